@@ -1,0 +1,80 @@
+// One line of a log. Its fields are kept in a standard spelling, so that `==` compares them fairly.
+import time
+import unicode
+
+const minutes_per_day = 24 * 60
+
+// Minutes since the start of 1970, in UTC. The range covers the years 0 to 9999.
+pub type Minute = Int where -719_528 * minutes_per_day <= it < 2_932_897 * minutes_per_day
+
+pub data Entry {
+  station: Text,  // The call sign of the log that this entry is in.
+  line: Size,
+  minute: Minute,
+  band: Text,
+  call: Text,  // The other station's call sign, as this one copied it.
+  sent: Text,
+  received: Text,
+}
+
+pub table Unreadable | reason: Str {
+  field_count        | "expected five fields: time, band, call, sent, received"
+  bad_time           | "expected a time such as 2027-01-02 13:45"
+  bad_band           | "expected a band such as 20m or 70cm"
+  nothing_sent       | "the sent exchange is blank"
+}
+
+// The call and the received exchange may be anything, even blank. Refusing a badly copied one would
+// cost the other operator a confirmation.
+pub fn parse_entry(station: Str, line: Size, text: Str) -> Entry {
+  [when, band, call, sent, received] = text.split(',').list() else fail Unreadable.field_count
+  entry = Entry {
+    station,
+    line,
+    minute: parse_minute(when) else fail Unreadable.bad_time,
+    band: parse_band(band) else fail Unreadable.bad_band,
+    call: standard_call(call),
+    sent: standard_exchange(sent),
+    received: standard_exchange(received),
+  }
+
+  if entry.sent.is_empty() { fail Unreadable.nothing_sent }
+  entry
+}
+
+fn parse_minute(text: Str) -> Minute? {
+  [day, clock] = text.words().list() else return none
+  if clock.size != "HH:MM".size { return none }
+  date = try time.Date.parse(day)
+  time_of_day = try time.TimeOfDay.parse(clock)
+  date.day_number() * minutes_per_day + time_of_day.hour * 60 + time_of_day.minute
+}
+
+pub fn format_minute(minute: Minute) -> Text {
+  date = time.Date.from_day_number(minute.floor_div(minutes_per_day))
+  of_day = minute.floor_mod(minutes_per_day)
+  "{date} {(of_day / 60).zero_pad(2)}:{(of_day % 60).zero_pad(2)}"
+}
+
+const wavelength_chars = ascii_set("0123456789.")
+
+// A band has to be a wavelength. A "20" or a "14MHz" would silently match no other log's "20m".
+fn parse_band(text: Str) -> Text? {
+  band = without_spaces(text).lower_ascii()
+  unit_start = band.skip(0, wavelength_chars)
+  if unit_start > 0 and band[unit_start..] is "m" | "cm" | "mm" { band } else { none }
+}
+
+pub fn standard_call(text: Str) -> Text { without_spaces(text).upper_ascii() }
+
+fn standard_exchange(text: Str) -> Text {
+  unicode.upper(text).words().map(word => without_leading_zeros(word)).join(" ")
+}
+
+fn without_spaces(text: Str) -> Text { text.words().list().join("") }
+
+// Serial numbers are padded in some logs and not in others.
+fn without_leading_zeros(word: Str) -> Text {
+  if not word.bytes.all(byte => byte.is_digit()) { return word }
+  word[min(word.skip(0, "0"), word.size - 1)..]
+}
