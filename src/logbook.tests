@@ -1,0 +1,51 @@
+test "unreadable lines are set aside, and the rest are read" {
+  log = parse_logbook("""
+    # Winter sprint
+    Callsign: k1abc/p
+
+    2027-01-02 12:00, 20m, W2XYZ, 001, 007
+    2027-01-02 12:01, 20m, N3QQ
+    CALLSIGN: K1ABC/P
+    2027-01-02 12:02, 40m, G4AAA, 003, 019
+    """)
+
+  expect log.station == "K1ABC/P"
+  expect log.entries.map(entry => "{entry.line} {entry.call}") == ["4 W2XYZ", "7 G4AAA"]
+  expect log.unreadable
+    == [UnreadableLine { line: 5, text: "2027-01-02 12:01, 20m, N3QQ", problem: :field_count }]
+}
+
+test "a byte-order mark, CR LF and Latin-1 are accepted" {
+  log = parse_logbook(concat([
+    "\u{feff}CALLSIGN: K1ABC\r\n2027-01-02 12:00, 20m, DL1A, BOB, J",
+    [0xf6],
+    "rg\r\n",
+  ]))
+
+  expect log.entries.map(entry => entry.received) == ["JÖRG"]
+}
+
+test "a file has to name exactly one station" {
+  expect parse_logbook(each("", "# nothing", "2027-01-02 12:00, 20m, W2XYZ, 1, 2")) fails :no_header
+  expect parse_logbook("CALLSIGN: K1ABC\nCALLSIGN: W2XYZ") fails :two_stations
+}
+
+test "a station's call sign can't name another file" {
+  call = each("", "../K1ABC", "K1ABC_P", "K".repeat(33))
+  expect parse_logbook("CALLSIGN: {call}") fails :bad_station
+}
+
+table Line   | text: Str {
+  readable   | "2027-01-02 12:00, 20m, W2XYZ, 1, 2"
+  unreadable | "2027-01-02 12:00, 20m"
+  comment    | " # a remark"
+  blank      | " "
+}
+
+test "every line is accounted for under its own number" (lines: List<Line>) {
+  log = parse_logbook("CALLSIGN: K1ABC\n" + lines.map(line => line.text).join("\n"))
+  for index, line in lines {
+    expect log.entries.count(entry => entry.line == index + 2) == Int(line is :readable)
+    expect log.unreadable.count(bad => bad.line == index + 2) == Int(line is :unreadable)
+  }
+}
