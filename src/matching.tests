@@ -1,0 +1,55 @@
+import random
+
+fn edges_of(triples: [(Size, Size, Size)]) -> List<Edge> {
+  triples.map(((a, b, weight)) => Edge { a, b, weight })
+}
+
+test "the heaviest edge is given up for two that weigh more together" {
+  expect heaviest_matching(4, edges_of([(0, 1, 2), (1, 2, 3), (2, 3, 2)]))
+    == edges_of([(0, 1, 2), (2, 3, 2)])
+}
+
+test "two edges are given up for one that weighs more" {
+  expect heaviest_matching(4, edges_of([(0, 1, 2), (1, 2, 5), (2, 3, 2)])) == edges_of([(1, 2, 5)])
+}
+
+test "a triangle's best edge is given up to reach a node outside it" {
+  expect heaviest_matching(4, edges_of([(0, 1, 8), (0, 2, 9), (1, 2, 10), (2, 3, 7)]))
+    == edges_of([(0, 1, 8), (2, 3, 7)])
+}
+
+// Tries the first edge both ways.
+fn greatest_weight(edges: [Edge]) -> Int {
+  first = edges.first() else return 0
+  taken = [first.a, first.b]
+  compatible = edges.filter(edge => not taken.has(edge.a) and not taken.has(edge.b))
+  max(first.weight + greatest_weight(compatible), greatest_weight(edges[1..]))
+}
+
+// Weights that are close together make for many blossoms.
+fn random_edges(edit rng: random.Rng, node_count: Size) -> List<Edge> {
+  percent = 10 + rng.below(70)
+  lightest = rng.below(40)
+  spread = 1 + rng.below(20)
+  var edges = List<Edge>()
+  for b in 0..node_count {
+    for a in 0..b {
+      if rng.below(100) < percent {
+        edges.push(Edge { a, b, weight: lightest + rng.below(spread) })
+      }
+    }
+  }
+
+  rng.shuffle(edit edges)
+  edges
+}
+
+test "no matching of a small graph is heavier" (seed: u64) {
+  var rng = random.new(seed)
+  for node_count in 0..=10 {
+    edges = random_edges(edit rng, node_count)
+    chosen = heaviest_matching(node_count, edges)
+    expect Set.of(chosen.flat_map(edge => [edge.a, edge.b])).size == 2 * chosen.size
+    expect chosen.sum(edge => edge.weight) == greatest_weight(edges)
+  }
+}
