@@ -8,7 +8,7 @@
 //
 // Each search starts from one node and visits only what competes with it. So the time is close to
 // linear for a contest, whose graph is a great many tiny pieces.
-import ./matching { Edge }
+import ./matching { Edge, Group, Prices }
 
 type Neighbor { node: Size, weight: Size }
 
@@ -26,13 +26,13 @@ type Blossom {
   children: List<Size> = [],  // The first one holds the base.
   links: List<Link> = [],     // From each child to the next. Those at odd indexes are matched.
   parent: Size? = none,
-  price: Int = 0,  // A single node's is in Solver.prices.
+  price: Size = 0,  // A single node's is in Solver.prices.
   label: Label = :unreached,
 }
 
 type Solver {
   neighbors: List<List<Neighbor>>,
-  prices: List<Int>,
+  prices: List<Size>,
   mates: List<Size?>,
   outermost: List<Size>,  // For each node, the largest blossom that holds it.
   blossoms: List<Blossom>,
@@ -40,19 +40,28 @@ type Solver {
 
 type Tree { blossoms: List<Size> = [], outer_nodes: List<Size> = [] }
 
-pub fn solve(node_count: Size, edges: [Edge]) -> List<Edge> {
+// Returns each node's mate, and the prices that show that no matching is heavier.
+pub fn solve(node_count: Size, edges: [Edge]) -> (List<Size?>, Prices) {
   var solver = Solver.new(node_count, edges)
   for root in 0..node_count {
     while solver.mates[root] is none and solver.prices[root] > 0 { solver.search(root) }
   }
 
-  edges.filter(edge => solver.mates[edge.a] == edge.b)
+  var groups = List<Group>()
+  for blossom in solver.blossoms {
+    if blossom.price > 0 {
+      groups.push(Group { nodes: Set.of(blossom.nodes), price: blossom.price })
+    }
+  }
+
+  (solver.mates, Prices { nodes: solver.prices, groups })
 }
 
 // Each node starts at the weight of its heaviest edge, so an edge that's the best for both of its
 // ends is tight at once.
 fn Solver.new(node_count: Size, edges: [Edge]) -> Solver {
-  var neighbors = List.filled(node_count, List<Neighbor>()), prices = List.filled(node_count, 0)
+  var neighbors = List.filled(node_count, List<Neighbor>())
+  var prices: List<Size> = List.filled(node_count, 0)
   for edge in edges {
     for (node, other) in [(edge.a, edge.b), (edge.b, edge.a)] {
       neighbors[node].push(Neighbor { node: other, weight: edge.weight })

@@ -1,10 +1,106 @@
 // The heaviest matching of a graph: the edges with the greatest total weight that share no node.
+// The blossom module proposes one, and the proved checks here decide whether it's right.
+part proofs/matching
+
 import ./blossom
 
 pub data Edge { a: Size, b: Size, weight: Size }
 
-// No edge may join a node to itself, and no two edges may join the same nodes. Where several
-// matchings are equally heavy, the same arguments always give the same one.
+// Evidence of how heavy a matching can be. If every edge costs at least twice its weight, no
+// matching weighs more than half of what all the nodes and groups are worth.
+pub data Prices { nodes: List<Size>, groups: List<Group> }
+
+// An edge pays a group's price if both its ends are in the group.
+pub data Group { nodes: Set<Size>, price: Size }
+
+pub spec fn touches(edge: Edge, node: Int) -> Bool { edge.a == node or edge.b == node }
+
+pub spec fn is_matching(chosen: [Edge]) -> Bool {
+  every i, edge in chosen {
+    edge.a != edge.b and every j in 0..i {
+      not touches(chosen[j], edge.a) and not touches(chosen[j], edge.b)
+    }
+  }
+}
+
+pub spec fn is_matching_of(chosen: [Edge], edges: [Edge]) -> Bool {
+  is_matching(chosen) and every edge in chosen { edges.has(edge) }
+}
+
+pub spec fn total_weight(edges: [Edge]) -> Int { edges.sum(edge => edge.weight) }
+
+// No two edges may join the same nodes. Where several matchings are equally heavy, the same
+// arguments always give the same one.
 pub fn heaviest_matching(node_count: Size, edges: [Edge]) -> List<Edge> {
-  blossom.solve(node_count, edges)
+  require every edge in edges { edge.a != edge.b and max(edge.a, edge.b) < node_count }
+  claim is_matching_of(result, edges)
+  claim every rival: List<Edge> {
+    if is_matching_of(rival, edges) { total_weight(rival) <= total_weight(result) }
+  }
+
+  (mates, prices) = blossom.solve(node_count, edges)
+  chosen = edges.filter(edge => mates[edge.a] == edge.b)
+  if not shares_no_node(node_count, chosen) { panic("the solver used a node twice") }
+  if not prices.show_heaviest(chosen, edges) { panic("the solver missed a heavier matching") }
+  chosen
+}
+
+fn shares_no_node(node_count: Size, chosen: [Edge]) -> Bool {
+  claim if result { is_matching(chosen) }
+
+  var is_used = List.filled(node_count, false)
+  for at, edge in chosen {
+    invariant is_matching(chosen[..at])
+    invariant every done in chosen[..at] {
+      done.a < is_used.size and done.b < is_used.size and is_used[done.a] and is_used[done.b]
+    }
+
+    if edge.a == edge.b or is_used[edge.a] or is_used[edge.b] { return false }
+    is_used[edge.a] = true
+    is_used[edge.b] = true
+  }
+
+  true
+}
+
+fn Prices.show_heaviest(self, chosen: [Edge], edges: [Edge]) -> Bool {
+  claim every rival: List<Edge> {
+    if result and is_matching_of(rival, edges) { total_weight(rival) <= total_weight(chosen) }
+  } by {
+    bounded_by_worth(self, rival)
+  }
+
+  for at, edge in edges {
+    invariant every done in edges[..at] { is_covered(self, done) }
+
+    if not @covers(edge) { return false }
+  }
+
+  var weight: i128 = 0
+  for edge in chosen { weight += edge.weight }
+  @worth() <= 2 * weight
+}
+
+fn Prices.covers(self, edge: Edge) -> Bool {
+  claim result == is_covered(self, edge)
+
+  if edge.a >= @nodes.size or edge.b >= @nodes.size { return false }
+  var cost = @nodes[edge.a] + @nodes[edge.b]
+  for at, group in @groups {
+    invariant cost == node_cost(@nodes, edge) + group_cost(@groups[..at], edge)
+
+    if cost >= 2 * edge.weight { return true }
+    if group.nodes.has(edge.a) and group.nodes.has(edge.b) { cost += group.price }
+  }
+
+  cost >= 2 * edge.weight
+}
+
+fn Prices.worth(self) -> i128 {
+  claim result == @nodes.sum() + group_worth(@groups)
+
+  var worth: i128 = 0
+  for price in @nodes { worth += price }
+  for group in @groups { worth += i128(group.price) * (group.nodes.size / 2) }
+  worth
 }

@@ -29,7 +29,7 @@ fn greatest_weight(edges: [Edge]) -> Int {
 // Weights that are close together make for many blossoms.
 fn random_edges(edit rng: random.Rng, node_count: Size) -> List<Edge> {
   percent = 10 + rng.below(70)
-  lightest = rng.below(40)
+  lightest = 1 + rng.below(40)
   spread = 1 + rng.below(20)
   var edges = List<Edge>()
   for b in 0..node_count {
@@ -52,4 +52,23 @@ test "no matching of a small graph is heavier" (seed: u64) {
     expect Set.of(chosen.flat_map(edge => [edge.a, edge.b])).size == 2 * chosen.size
     expect chosen.sum(edge => edge.weight) == greatest_weight(edges)
   }
+}
+
+// These have nested blossoms, and are too large for the search above. The answer's own check
+// judges.
+test "a large graph's matching passes its check" (seed: u64) {
+  var rng = random.new(seed)
+  node_count = 20 + rng.below(40)
+  edges = random_edges(edit rng, node_count)
+  expect heaviest_matching(node_count, edges.first_items(node_count * (1 + rng.below(6)))).size > 0
+}
+
+test "the checks reject a shared node, a light matching and an edge that's too cheap" {
+  triangle = edges_of([(0, 1, 2), (1, 2, 2), (0, 2, 1)])
+  prices = Prices { nodes: [0, 0, 0], groups: [Group { nodes: Set.of([0, 1, 2]), price: 4 }] }
+
+  expect prices.show_heaviest(triangle[..1], triangle)
+  expect not prices.show_heaviest(triangle[2..], triangle)
+  expect not Prices { nodes: [2, 2, 0], groups: [] }.show_heaviest(triangle[..1], triangle)
+  expect not shares_no_node(3, triangle[..2])
 }

@@ -1,0 +1,101 @@
+// Why prices limit the weight of a matching: its edges pay each node's price at most once, and each
+// group's price at most once for every two nodes in the group.
+part of matching
+
+spec fn node_cost(prices: [Size], edge: Edge) -> Int {
+  (prices.get(edge.a) else 0) + (prices.get(edge.b) else 0)
+}
+
+spec fn is_inside(edge: Edge, nodes: [Size]) -> Bool { nodes.has(edge.a) and nodes.has(edge.b) }
+
+spec fn charge(group: Group, edge: Edge) -> Int {
+  if is_inside(edge, group.nodes.keys()) { group.price } else { 0 }
+}
+
+spec fn group_cost(groups: [Group], edge: Edge) -> Int { groups.sum(group => charge(group, edge)) }
+
+spec fn group_worth(groups: [Group]) -> Int {
+  groups.sum(group => group.price * (group.nodes.size / 2))
+}
+
+spec fn is_covered(prices: Prices, edge: Edge) -> Bool {
+  edge.a < prices.nodes.size
+    and edge.b < prices.nodes.size
+    and 2 * edge.weight <= node_cost(prices.nodes, edge) + group_cost(prices.groups, edge)
+}
+
+proof fn bounded_by_worth(prices: Prices, chosen: [Edge]) {
+  claim if is_matching(chosen) and every edge in chosen { is_covered(prices, edge) } {
+    2 * total_weight(chosen) <= prices.nodes.sum() + group_worth(prices.groups)
+  }
+
+  if is_matching(chosen) and every edge in chosen { is_covered(prices, edge) } {
+    nodes_are_paid_once(prices.nodes, chosen)
+    groups_are_paid_by_twos(prices.groups, chosen)
+    prove 2 * total_weight(chosen)
+      <= chosen.sum(edge => node_cost(prices.nodes, edge))
+        + chosen.sum(edge => group_cost(prices.groups, edge))
+  }
+}
+
+proof fn nodes_are_paid_once(prices: [Size], chosen: [Edge]) {
+  require is_matching(chosen)
+  require every edge in chosen { edge.a < prices.size and edge.b < prices.size }
+  claim chosen.sum(edge => node_cost(prices, edge)) <= prices.sum()
+  decreases chosen.size
+
+  if chosen.last() is some(last) {
+    rest = chosen[..chosen.size - 1]
+    unpaid = prices.with_item_at(last.a, 0).with_item_at(last.b, 0)
+    nodes_are_paid_once(unpaid, rest)
+    sum_same(rest, edge => node_cost(prices, edge), edge => node_cost(unpaid, edge))
+    prove unpaid.sum() == prices.sum() - node_cost(prices, last)
+  }
+}
+
+proof fn groups_are_paid_by_twos(groups: [Group], chosen: [Edge]) {
+  require is_matching(chosen)
+  claim chosen.sum(edge => group_cost(groups, edge)) <= group_worth(groups)
+  decreases groups.size
+
+  if groups.last() is some(last) {
+    rest = groups[..groups.size - 1]
+    groups_are_paid_by_twos(rest, chosen)
+    group_is_paid_by_twos(last, chosen)
+    prove every edge in chosen {
+      group_cost(groups, edge) == group_cost(rest, edge) + charge(last, edge)
+    }
+
+    prove chosen.sum(edge => group_cost(groups, edge))
+      == chosen.sum(edge => group_cost(rest, edge)) + chosen.sum(edge => charge(last, edge))
+  }
+}
+
+proof fn group_is_paid_by_twos(group: Group, chosen: [Edge]) {
+  require is_matching(chosen)
+  claim chosen.sum(edge => charge(group, edge)) <= group.price * (group.nodes.size / 2)
+
+  inside = chosen.sum(edge => Int(is_inside(edge, group.nodes.keys())))
+  each_edge_takes_two(group.nodes.keys(), chosen)
+  sum_scaled(
+    chosen,
+    group.price,
+    edge => Int(is_inside(edge, group.nodes.keys())),
+    edge => charge(group, edge),
+  )
+  prove inside <= group.nodes.size / 2
+}
+
+proof fn each_edge_takes_two(nodes: [Size], chosen: [Edge]) {
+  require is_matching(chosen)
+  claim 2 * chosen.count(edge => is_inside(edge, nodes)) <= nodes.size
+  decreases chosen.size
+
+  if chosen.last() is some(last) {
+    rest = chosen[..chosen.size - 1]
+    left = nodes.filter(node => not touches(last, node))
+    each_edge_takes_two(left, rest)
+    count_same(rest, edge => is_inside(edge, nodes), edge => is_inside(edge, left))
+    prove left.size == nodes.size - nodes.count_of(last.a) - nodes.count_of(last.b)
+  }
+}
