@@ -7,15 +7,19 @@ const minutes_per_day = 24 * 60
 // Minutes since the start of 1970, in UTC. The range covers the years 0 to 9999.
 pub type Minute = Int where -719_528 * minutes_per_day <= it < 2_932_897 * minutes_per_day
 
+// Entries sort by these fields in turn. Pairing searches by the first three, and breaks ties by the
+// rest, so the line number has to come after all that the line says.
 pub data Entry {
   station: Text,  // The call sign of the log that this entry is in.
-  line: Size,
-  minute: Minute,
   band: Text,
+  minute: Minute,
   call: Text,  // The other station's call sign, as this one copied it.
   sent: Text,
   received: Text,
+  line: Size,
 }
+
+pub Entry is Ordered
 
 pub table Unreadable | reason: Str {
   field_count        | "expected five fields: time, band, call, sent, received"

@@ -1,0 +1,55 @@
+// Pairs up the entries of a whole contest, so that as many as possible earn credit.
+import ./entry { Entry }
+import ./evidence { Tolerance, copied_call, earns_credit, may_pair, minutes_apart }
+import ./matching { Edge, heaviest_matching }
+
+// Each pair holds two indexes into `entries`, which have to be sorted.
+pub fn pair_up(entries: [Entry], tolerance: Tolerance) -> List<Edge> {
+  heaviest_matching(entries.size, candidates(entries, tolerance))
+}
+
+// Every two entries that may be paired, once each.
+fn candidates(entries: [Entry], tolerance: Tolerance) -> List<Edge> {
+  // One credit outweighs all the tie-breaking in the contest.
+  credit_weight = entries.size * best_fit + 1
+
+  var edges = List<Edge>()
+  for a, entry in entries {
+    (start, end) = window(entries, entry, tolerance)
+    for b in start..end {
+      other = entries[b]
+      was_found_from_other = b < a and copied_call(other, entry)
+      if was_found_from_other or not may_pair(entry, other, tolerance) { continue }
+      edges.push(Edge { a, b, weight: credits(entry, other) * credit_weight + fit(entry, other) })
+    }
+  }
+
+  edges
+}
+
+// The range of the called station's entries that are on the same band, and within the tolerance.
+fn window(entries: [Entry], entry: Entry, tolerance: Tolerance) -> (Size, Size) {
+  earliest = (entry.call[..], entry.band[..], entry.minute - tolerance)
+  latest = (entry.call[..], entry.band[..], entry.minute + tolerance)
+  (
+    entries.partition_point(other => search_key(other) < earliest),
+    entries.partition_point(other => search_key(other) <= latest),
+  )
+}
+
+fn search_key(entry: Entry) -> (Str, Str, Int) { (entry.station, entry.band, entry.minute) }
+
+fn credits(a: Entry, b: Entry) -> Int { Int(earns_credit(a, b)) + Int(earns_credit(b, a)) }
+
+// For tie-breaking, every gap of a day or more is as bad as another.
+const day = 24 * 60
+const best_fit = 4 * day
+
+type Fit = Int where 0 <= it <= best_fit
+
+// Breaks ties between pairings that earn as much credit. A flawless pair is worth more than two
+// that each have a mistake, and then closer times are better.
+fn fit(a: Entry, b: Entry) -> Fit {
+  agreement = if credits(a, b) == 2 { 4 } else { 1 }
+  agreement * day - min(minutes_apart(a, b), day - 1)
+}
