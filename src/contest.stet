@@ -1,0 +1,42 @@
+// Cross-checks all of a contest's logs, and reaches a verdict on each entry.
+import ./entry { Entry }
+import ./evidence { Tolerance, earns_credit }
+import ./logbook { Logbook }
+import ./pairing { pair_up }
+
+// A number is the index of the other entry that the verdict rests on.
+pub type Verdict = confirmed(Size) | miscopied(Size) | absent | uncheckable
+
+// There's a verdict for each entry, at the same index.
+pub data Outcome { entries: List<Entry>, verdicts: List<Verdict> }
+
+// Each log has to be from a different station.
+pub fn cross_check(logs: [Logbook], tolerance: Tolerance) -> Outcome {
+  // Sorting leaves no trace of the order that the logs came in.
+  entries = logs.flat_map(log => log.entries).sorted()
+  entrants = Set.of(logs.map(log => log.station))
+  verdicts = judge(entries, entrants, tolerance)
+  Outcome { entries, verdicts }
+}
+
+fn judge(entries: [Entry], entrants: Set<Text>, tolerance: Tolerance) -> List<Verdict> {
+  var verdicts = entries.map(entry => unpaired_verdict(entry, entrants))
+  for pair in pair_up(entries, tolerance) {
+    verdicts[pair.a] = paired_verdict(entries, pair.a, pair.b)
+    verdicts[pair.b] = paired_verdict(entries, pair.b, pair.a)
+  }
+
+  verdicts
+}
+
+fn unpaired_verdict(entry: Entry, entrants: Set<Text>) -> Verdict {
+  if entrants.has(entry.call) { :absent } else { :uncheckable }
+}
+
+fn paired_verdict(entries: [Entry], index: Size, partner: Size) -> Verdict {
+  if earns_credit(entries[index], entries[partner]) {
+    :confirmed(partner)
+  } else {
+    :miscopied(partner)
+  }
+}

@@ -1,0 +1,35 @@
+import ./helpers { log_of }
+
+// The verdicts of each log in the order of its lines, with a bar between logs.
+fn verdicts(logs: [Logbook]) -> Text {
+  outcome = cross_check(logs, 5)
+  logs.map(log => log.entries.map(entry => verdict_name(outcome, entry)).join(" ")).join(" | ")
+}
+
+fn verdict_name(outcome: Outcome, entry: Entry) -> Text {
+  index = outcome.entries.find(entry) else panic("an entry was lost")
+  "{outcome.verdicts[index]}".cut('(').0.trim_prefix(":")
+}
+
+fn two_logs(k1abc: [Str], w2xyz: [Str]) -> Text {
+  verdicts([log_of("K1ABC", k1abc), log_of("W2XYZ", w2xyz)])
+}
+
+test "entries that agree confirm each other" {
+  expect two_logs(["12:00, 20m, w2xyz, 001, 007"], ["12:02, 20M, K1ABC, 7, 1"])
+    == "confirmed | confirmed"
+}
+
+test "a miscopied exchange costs only the operator who copied it" {
+  expect two_logs(["12:00, 20m, W2XYZ, 1, 7"], ["12:00, 20m, K1ABC, 7, {each("2", "")}"])
+    == "confirmed | miscopied"
+  expect two_logs(["12:00, 20m, W2XYZ, 1, 8"], ["12:00, 20m, K1ABC, 7, 2"])
+    == "miscopied | miscopied"
+}
+
+test "a contact is absent if the other station sent a log, even an empty one" {
+  expect two_logs(["12:00, 20m, W2XYZ, 1, 7", "12:01, 20m, N3QQ, 2, 4"], [])
+    == "absent uncheckable | "
+}
+
+test "a contest may have no entries" { expect two_logs([], []) == " | " }
