@@ -3,9 +3,10 @@ import ./entry { Entry }
 import ./evidence { Tolerance, earns_credit }
 import ./logbook { Logbook }
 import ./pairing { pair_up }
+import ./repeats { find_repeats }
 
 // A number is the index of the other entry that the verdict rests on.
-pub type Verdict = confirmed(Size) | miscopied(Size) | absent | uncheckable
+pub type Verdict = confirmed(Size) | miscopied(Size) | duplicated(Size) | absent | uncheckable
 
 // There's a verdict for each entry, at the same index.
 pub data Outcome { entries: List<Entry>, verdicts: List<Verdict> }
@@ -24,6 +25,11 @@ fn judge(entries: [Entry], entrants: Set<Text>, tolerance: Tolerance) -> List<Ve
   for pair in pair_up(entries, tolerance) {
     verdicts[pair.a] = paired_verdict(entries, pair.a, pair.b)
     verdicts[pair.b] = paired_verdict(entries, pair.b, pair.a)
+  }
+
+  is_paired = verdicts.map(verdict => verdict is :confirmed(_) | :miscopied(_))
+  for index, original in find_repeats(entries, is_paired, tolerance) {
+    verdicts[index] = :duplicated(original)
   }
 
   verdicts

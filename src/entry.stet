@@ -17,6 +17,7 @@ pub data Entry {
   sent: Text,
   received: Text,
   line: Size,
+  is_copy: Bool = false,  // Whether an earlier line of the log says exactly the same.
 }
 
 pub Entry is Ordered

@@ -19,6 +19,17 @@ pub fn may_pair(a: Entry, b: Entry, tolerance: Tolerance) -> Bool {
   a.station != b.station
     and a.band == b.band
     and minutes_apart(a, b) <= tolerance
-    and copied_call(a, b)
-    and copied_call(b, a)
+    and points_to(a, b)
+    and points_to(b, a)
+}
+
+// A copy of a line is no further evidence of a contact, even if the other log has a copy too.
+fn points_to(entry: Entry, other: Entry) -> Bool { copied_call(entry, other) and not entry.is_copy }
+
+// Whether two entries look like one contact that was logged twice.
+pub fn is_repeat(a: Entry, b: Entry, tolerance: Tolerance) -> Bool {
+  a.station == b.station
+    and a.band == b.band
+    and a.call == b.call
+    and (minutes_apart(a, b) <= tolerance or (a.sent == b.sent and a.received == b.received))
 }

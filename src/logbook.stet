@@ -36,7 +36,17 @@ pub fn parse_logbook(bytes: [u8]) -> Logbook {
     log.entries.push(entry)
   }
 
+  mark_copies(edit log.entries)
   log
+}
+
+fn mark_copies(edit entries: List<Entry>) {
+  var seen = Set<Entry>()
+  for edit entry in entries {
+    content = Entry { ..entry, line: 0 }
+    entry.is_copy = seen.has(content)
+    seen.add(content)
+  }
 }
 
 // Returns the lines that aren't blank or comments, each with its number.
