@@ -63,3 +63,61 @@ test "an uncheckable contact can be duplicated too" {
   expect two_logs(["12:01, 20m, N3QQ, 2, 7", "12:00, 20m, N3QQ, 1, 7"], [])
     == "duplicated uncheckable | "
 }
+
+test "a miscopied call costs only the operator who copied it" {
+  call = each("K1ABD", "K1A", "K1?B?", "K1ABC/P")
+  expect two_logs(["12:00, 20m, W2XYZ, 1, 7"], ["12:01, 20m, {call}, 7, {each("1", "2")}"])
+    == "confirmed | miscopied"
+}
+
+test "serial numbers identify a contact however badly the call was copied" {
+  ours = ["12:00, 20m, W2XYZ, 31, 7"]
+  call = each("G4QQ", "")
+  expect two_logs(ours, ["12:01, 20m, {call}, 7, 31"]) == "confirmed | miscopied"
+  expect two_logs(ours, ["12:01, 20m, {call}, 7, 32"]) == "absent | uncheckable"
+}
+
+test "a zone that's sent to everyone doesn't identify a contact" {
+  expect two_logs(
+    ["12:00, 20m, W2XYZ, 5, 4"],
+    ["12:01, 20m, N3QQ, 4, 5", "13:00, 20m, G4QQ, 4, 14"],
+  ) == "absent | uncheckable uncheckable"
+}
+
+test "a similar call isn't enough if neither exchange agrees" {
+  expect two_logs(["12:00, 20m, W2XYZ, 1, 7"], ["12:01, 20m, K1ABD, 8, 2"])
+    == "absent | uncheckable"
+}
+
+test "a call may be miscopied as another entrant's" {
+  expect verdicts([
+    log_of("K1ABC", ["12:00, 20m, W2XYZ, 1, 7"]),
+    log_of("K1ABD", []),
+    log_of("W2XYZ", ["12:00, 20m, K1ABD, 7, 1"]),
+  ]) == "confirmed |  | miscopied"
+}
+
+test "a station with a similar call can't take over someone else's contact" {
+  expect verdicts([
+    log_of("K1ABC", ["12:00, 20m, W2XYZ, MA, NY"]),
+    log_of("K1ABD", ["12:04, 20m, W2XYZ, MA, {each("NY", "NJ")}"]),
+    log_of("W2XYZ", ["12:00, 20m, K1ABD, NY, MA"]),
+  ]).starts_with("absent")
+}
+
+test "a miscopied call may look like a doubled line" {
+  expect verdicts([
+    log_of("K1ABC", ["12:00, 20m, W2XYZ, MA, NY"]),
+    log_of("K1ABD", ["12:00, 20m, W2XYZ, MA, NY"]),
+    log_of("W2XYZ", ["12:00, 20m, K1ABD, NY, MA", "12:00, 20m, K1ABD, NY, MA"]),
+  ]) == "confirmed | confirmed | confirmed miscopied"
+}
+
+// K1ABD's contact fits either of W2XYZ's entries, and K1ABC's only the closer one.
+test "a closer time gives way so that a miscopied call can be paired" {
+  expect verdicts([
+    log_of("K1ABC", ["11:56, 20m, W2XYZ, MA, NY"]),
+    log_of("K1ABD", ["12:00, 20m, W2XYZ, MA, NY"]),
+    log_of("W2XYZ", ["12:00, 20m, K1ABD, NY, MA", "12:04, 20m, K1ABD, NY, MA"]),
+  ]) == "confirmed | confirmed | miscopied confirmed"
+}

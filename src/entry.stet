@@ -17,7 +17,8 @@ pub data Entry {
   sent: Text,
   received: Text,
   line: Size,
-  is_copy: Bool = false,  // Whether an earlier line of the log says exactly the same.
+  is_copy: Bool = false,     // Whether an earlier line of the log says exactly the same.
+  has_serial: Bool = false,  // Whether the log sends this exchange to no other call.
 }
 
 pub Entry is Ordered

@@ -1,4 +1,5 @@
 // What two entries say about each other.
+import ./calls
 import ./entry { Entry }
 
 // The most that two logs' times for one contact may differ, in minutes.
@@ -16,15 +17,27 @@ pub fn earns_credit(entry: Entry, other: Entry) -> Bool {
 
 // Whether two entries could be the two ends of one contact.
 pub fn may_pair(a: Entry, b: Entry, tolerance: Tolerance) -> Bool {
-  a.station != b.station
-    and a.band == b.band
-    and minutes_apart(a, b) <= tolerance
-    and points_to(a, b)
-    and points_to(b, a)
+  if a.station == b.station or a.band != b.band or minutes_apart(a, b) > tolerance { return false }
+
+  // A copy of a line is no further evidence of a contact with the station that it names, even if
+  // that log has a copy too. It may still be a contact with another, whose call was miscopied.
+  match (copied_call(a, b), copied_call(b, a)) {
+    (true, true) => not a.is_copy and not b.is_copy
+    (true, false) => not a.is_copy and shows_miscopied_call(b, a)
+    (false, true) => not b.is_copy and shows_miscopied_call(a, b)
+    (false, false) => false
+  }
 }
 
-// A copy of a line is no further evidence of a contact, even if the other log has a copy too.
-fn points_to(entry: Entry, other: Entry) -> Bool { copied_call(entry, other) and not entry.is_copy }
+// Whether an entry that names some other station was really a contact with `other`'s. Exchanges
+// alone show that only if they're serials, since many stations may send the same zone or state.
+fn shows_miscopied_call(entry: Entry, other: Entry) -> Bool {
+  match (copied_exchange(entry, other), copied_exchange(other, entry)) {
+    (true, true) if entry.has_serial and other.has_serial => true
+    (false, false) => false
+    else => calls.are_alike(entry.call, other.station)
+  }
+}
 
 // Whether two entries look like one contact that was logged twice.
 pub fn is_repeat(a: Entry, b: Entry, tolerance: Tolerance) -> Bool {

@@ -37,6 +37,7 @@ pub fn parse_logbook(bytes: [u8]) -> Logbook {
   }
 
   mark_copies(edit log.entries)
+  mark_serials(edit log.entries)
   log
 }
 
@@ -47,6 +48,15 @@ fn mark_copies(edit entries: List<Entry>) {
     entry.is_copy = seen.has(content)
     seen.add(content)
   }
+}
+
+fn mark_serials(edit entries: List<Entry>) {
+  var first_calls = Map<Text, Text>(), reused = Set<Text>()
+  for entry in entries {
+    if first_calls.get_or_insert(entry.sent, entry.call) != entry.call { reused.add(entry.sent) }
+  }
+
+  for edit entry in entries { entry.has_serial = not reused.has(entry.sent) }
 }
 
 // Returns the lines that aren't blank or comments, each with its number.

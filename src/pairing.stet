@@ -41,15 +41,23 @@ fn search_key(entry: Entry) -> (Str, Str, Int) { (entry.station, entry.band, ent
 
 fn credits(a: Entry, b: Entry) -> Int { Int(earns_credit(a, b)) + Int(earns_credit(b, a)) }
 
+// How well two entries agree. A flawless pair is worth more than two others, and a credit between
+// stations that name each other is worth more than one that supposes a miscopied call.
+table agreement(are_calls_right: Bool, credit_count: Int) -> Int {
+  true  | 2 => 9
+  true  | 1 => 4
+  true  | _ => 2
+  false | _ => 1
+}
+
 // For tie-breaking, every gap of a day or more is as bad as another.
 const day = 24 * 60
-const best_fit = 4 * day
+const best_fit = 9 * day
 
 type Fit = Int where 0 <= it <= best_fit
 
-// Breaks ties between pairings that earn as much credit. A flawless pair is worth more than two
-// that each have a mistake, and then closer times are better.
+// Breaks ties between pairings that earn as much credit, by fewer mistakes and then closer times.
 fn fit(a: Entry, b: Entry) -> Fit {
-  agreement = if credits(a, b) == 2 { 4 } else { 1 }
-  agreement * day - min(minutes_apart(a, b), day - 1)
+  are_calls_right = copied_call(a, b) and copied_call(b, a)
+  agreement(are_calls_right, credits(a, b)) * day - min(minutes_apart(a, b), day - 1)
 }
