@@ -8,8 +8,17 @@ import ./repeats { find_repeats }
 // A number is the index of the other entry that the verdict rests on.
 pub type Verdict = confirmed(Size) | miscopied(Size) | duplicated(Size) | absent | uncheckable
 
-// There's a verdict for each entry, at the same index.
+// The entries are sorted, and each has its verdict at the same index.
 pub data Outcome { entries: List<Entry>, verdicts: List<Verdict> }
+
+// The indexes of one station's entries, in the order of its log's lines.
+pub fn Outcome.indexes_of(self, station: Str) -> List<Size> {
+  start = @entries.partition_point(entry => entry.station < station)
+  end = @entries.partition_point(entry => entry.station <= station)
+  var indexes: List<Size> = List.filled_by(end - start, offset => start + offset)
+  indexes.sort_by_int(index => @entries[index].line)
+  indexes
+}
 
 // Each log has to be from a different station.
 pub fn cross_check(logs: [Logbook], tolerance: Tolerance) -> Outcome {

@@ -3,12 +3,8 @@ import ./helpers { log_of }
 // The verdicts of each log in the order of its lines, with a bar between logs.
 fn verdicts(logs: [Logbook]) -> Text {
   outcome = cross_check(logs, 5)
-  logs.map(log => log.entries.map(entry => verdict_name(outcome, entry)).join(" ")).join(" | ")
-}
-
-fn verdict_name(outcome: Outcome, entry: Entry) -> Text {
-  index = outcome.entries.find(entry) else panic("an entry was lost")
-  "{outcome.verdicts[index]}".cut('(').0.trim_prefix(":")
+  names = outcome.verdicts.map(verdict => copy "{verdict}".cut('(').0.trim_prefix(":"))
+  logs.map(log => outcome.indexes_of(log.station).map(index => names[index]).join(" ")).join(" | ")
 }
 
 fn two_logs(k1abc: [Str], w2xyz: [Str]) -> Text {

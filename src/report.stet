@@ -1,0 +1,127 @@
+// Words the outcome of a contest, for each entrant and for the judge.
+import printf
+import ./contest { Outcome, Verdict }
+import ./entry { Entry, format_minute }
+import ./evidence { Tolerance, copied_call, copied_exchange }
+import ./logbook { Logbook }
+
+table Heading {
+  confirmed
+  miscopied
+  duplicated
+  absent
+  uncheckable
+}
+
+table heading(verdict: Verdict) -> Heading {
+  :confirmed(_)  => :confirmed
+  :miscopied(_)  => :miscopied
+  :duplicated(_) => :duplicated
+  :absent        => :absent
+  :uncheckable   => :uncheckable
+}
+
+// A station's call has no underscore, so no two entrants share a file.
+pub fn file_name(log: Logbook) -> Text { "{log.station.replace("/", "_")}.txt" }
+
+pub fn entrant_report(log: Logbook, outcome: Outcome, tolerance: Tolerance) -> Text {
+  var sections: List<Text> = [
+    "Report for {log.station}, with a tolerance of {tolerance.with_noun("minute", "minutes")}\n",
+    aligned(totals(log, outcome).map(((name, count)) => [name, "{count}"])),
+  ]
+
+  if not log.entries.is_empty() {
+    var rows: List<List<Text>> = [["line", "time", "band", "call", "sent", "received", "verdict"]]
+    for index in outcome.indexes_of(log.station) { rows.push(entry_row(outcome, index)) }
+    sections.push(aligned(rows))
+  }
+
+  for bad in log.unreadable {
+    shown = printf.replace_control_chars(bad.text)
+    sections.push("Line {bad.line} is unreadable: {bad.problem.reason}\n  {shown}\n")
+  }
+
+  sections.join("\n")
+}
+
+// A table of every entrant's totals, in order of their call signs.
+pub fn summary(logs: [Logbook], outcome: Outcome) -> Text {
+  var rows = List<List<Text>>()
+  for log in logs {
+    rows.push([log.station] + totals(log, outcome).map(((_, count)) => "{count}"))
+  }
+
+  rows.sort()
+  rows.insert(0, ["station"] + total_names())
+  aligned(rows)
+}
+
+fn total_names() -> List<Text> { Heading.all.map(kind => copy kind.name) + ["unreadable"] }
+
+fn totals(log: Logbook, outcome: Outcome) -> List<(Text, Size)> {
+  headings = outcome.indexes_of(log.station).map(index => heading(outcome.verdicts[index]))
+  counts = Heading.all.map(kind => headings.count(other => other == kind)) + [log.unreadable.size]
+  names = total_names()
+  List.filled_by(names.size, index => (names[index], counts[index]))
+}
+
+fn entry_row(outcome: Outcome, index: Size) -> List<Text> {
+  entry = outcome.entries[index]
+  verdict = outcome.verdicts[index]
+  [
+    "{entry.line}",
+    format_minute(entry.minute),
+    entry.band,
+    or_blank(entry.call),
+    entry.sent,
+    or_blank(entry.received),
+    "{heading(verdict).name}: {explanation(entry, verdict, outcome.entries)}",
+  ]
+}
+
+fn explanation(entry: Entry, verdict: Verdict, entries: [Entry]) -> Text {
+  match verdict {
+    :confirmed(partner) => place(entries[partner])
+    :miscopied(partner) => "{corrections(entry, entries[partner])} ({place(entries[partner])})"
+    :duplicated(original) => "repeats line {entries[original].line}"
+    :absent => "{entry.call}'s log has no entry for it"
+    :uncheckable => "no log from {or_blank(entry.call)}"
+  }
+}
+
+fn place(entry: Entry) -> Text { "line {entry.line} of {entry.station}'s log" }
+
+fn corrections(entry: Entry, partner: Entry) -> Text {
+  var mistakes = List<Text>()
+  if not copied_call(entry, partner) { mistakes.push("the call was {partner.station}") }
+  if not copied_exchange(entry, partner) { mistakes.push("the exchange was {partner.sent}") }
+  mistakes.join(", and ")
+}
+
+fn or_blank(field: Str) -> Text {
+  if field.is_empty() { "(blank)" } else { field }
+}
+
+// A longer cell pushes its own row out of line. Padding every row to match it would let one huge
+// field fill the disk.
+const max_column_width = 32
+
+// The rows all have to be the same length.
+fn aligned(rows: [List<Text>]) -> Text {
+  last = rows[0].size - 1
+  var widths = List.filled(last, 0)
+  for row in rows {
+    for column, edit width in widths {
+      width = max(width, min(row[column].char_count(), max_column_width))
+    }
+  }
+
+  var text = ""
+  for row in rows {
+    var line = ""
+    for column, width in widths { line.add("{row[column].pad_end(width)}  ") }
+    text.add("{printf.replace_control_chars(line + row[last])}\n")
+  }
+
+  text
+}
