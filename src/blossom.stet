@@ -19,6 +19,14 @@ type Link { from: Size, to: Size }
 // The root is outer. An inner blossom is entered by an unmatched edge, and left by its base's mate.
 type Label = unreached | outer | inner(Link)
 
+// As a search's clock runs, outer nodes get cheaper and inner ones dearer. A blossom's own price
+// moves twice as fast the other way, which keeps the edges inside it tight.
+table price_rate(label: Label) -> Int {
+  :unreached => 0
+  :outer     => -1
+  :inner(_)  => 1
+}
+
 // Blossom n, for each node n, is just that node. The others are cycles of smaller blossoms.
 type Blossom {
   nodes: List<Size>,
@@ -26,25 +34,42 @@ type Blossom {
   children: List<Size> = [],  // The first one holds the base.
   links: List<Link> = [],     // From each child to the next. Those at odd indexes are matched.
   parent: Size? = none,
-  price: Size = 0,  // A single node's is in Solver.prices.
+  price: Int = 0,  // A single node's is in Solver.prices.
   label: Label = :unreached,
 }
 
+// What stops the clock, since going on would make an edge too cheap or a price negative.
+type Event = edge_tight(Size, Neighbor) | node_free(Size) | blossom_free(Size)
+
+// The order of the events at one time. Dissolving has to wait until the tree can't grow. Only then
+// is a blossom sure to stay inner, so that restarts can't form it and dissolve it forever.
+type Priority = finish | grow | dissolve
+
+type Scheduled { time: Int, priority: Priority, serial: Size, event: Event }
+
+type Search {
+  clock: Int = 0,
+  events: Heap<Scheduled> = Heap(),
+  event_count: Size = 0,
+  labeled: List<Size> = [],
+}
+
+// During a search, a labeled blossom's prices are stored as they'd have been with the clock at 0.
 type Solver {
   neighbors: List<List<Neighbor>>,
-  prices: List<Size>,
+  prices: List<Int>,
   mates: List<Size?>,
   outermost: List<Size>,  // For each node, the largest blossom that holds it.
   blossoms: List<Blossom>,
+  search: Search = Search {},
 }
-
-type Tree { blossoms: List<Size> = [], outer_nodes: List<Size> = [] }
 
 // Returns each node's mate, and the prices that show that no matching is heavier.
 pub fn solve(node_count: Size, edges: [Edge]) -> (List<Size?>, Prices) {
   var solver = Solver.new(node_count, edges)
+  for edge in edges { solver.match_if_easy(edge) }
   for root in 0..node_count {
-    while solver.mates[root] is none and solver.prices[root] > 0 { solver.search(root) }
+    while solver.mates[root] is none and solver.prices[root] > 0 { solver.search_from(root) }
   }
 
   var groups = List<Group>()
@@ -54,14 +79,23 @@ pub fn solve(node_count: Size, edges: [Edge]) -> (List<Size?>, Prices) {
     }
   }
 
-  (solver.mates, Prices { nodes: solver.prices, groups })
+  (solver.mates, Prices { nodes: solver.prices.map(price => Size(price)), groups })
+}
+
+// This settles most nodes without a search, and keeps searches from taking their edges away.
+fn Solver.match_if_easy(edit self, edge: Edge) {
+  is_tight = @prices[edge.a] + @prices[edge.b] == 2 * edge.weight
+  if is_tight and @mates[edge.a] is none and @mates[edge.b] is none {
+    @mates[edge.a] = edge.b
+    @mates[edge.b] = edge.a
+  }
 }
 
 // Each node starts at the weight of its heaviest edge, so an edge that's the best for both of its
 // ends is tight at once.
 fn Solver.new(node_count: Size, edges: [Edge]) -> Solver {
   var neighbors = List.filled(node_count, List<Neighbor>())
-  var prices: List<Size> = List.filled(node_count, 0)
+  var prices = List.filled(node_count, 0)
   for edge in edges {
     for (node, other) in [(edge.a, edge.b), (edge.b, edge.a)] {
       neighbors[node].push(Neighbor { node: other, weight: edge.weight })
@@ -78,56 +112,118 @@ fn Solver.new(node_count: Size, edges: [Edge]) -> Solver {
   }
 }
 
-// Matches the root if tight edges allow it, and otherwise changes the prices for the next try.
-// Every try grows its tree afresh, which saves relabeling the parts of a dissolved blossom.
-fn Solver.search(edit self, root: Size) {
-  var tree = Tree {}
-  @add_to_tree(edit tree, @outermost[root], :outer)
-  if @grow(edit tree) is some(link) {
-    @rematch_to_root(link.from, link.to)
-    @rematch_to_root(link.to, link.from)
-  } else {
-    @adjust_prices(tree)
+// Grows a tree until the root is matched, or its price is 0, or a blossom has to be dissolved. In
+// that last case the caller starts again, which saves fitting the blossom's parts into the tree.
+fn Solver.search_from(edit self, root: Size) {
+  @add_to_tree(@outermost[root], :outer)
+  loop {
+    next = @search.events.pop(is_sooner) else panic("the root's price reaches 0 in the end")
+    @search.clock = next.time
+    if @handle(next.event) { break }
   }
 
-  for id in tree.blossoms { @blossoms[id].label = :unreached }
+  for id in replace(edit @search.labeled, []) { @relabel(id, :unreached) }
+  @search = Search {}
 }
 
-fn Solver.add_to_tree(edit self, edit tree: Tree, id: Size, label: Label) {
-  @blossoms[id].label = label
-  tree.blossoms.push(id)
-  if label is :outer { tree.outer_nodes.extend(@blossoms[id].nodes) }
+fn is_sooner(a: Scheduled, b: Scheduled) -> Bool {
+  (a.time, Int(a.priority), a.serial) < (b.time, Int(b.priority), b.serial)
 }
 
-// How far an edge between two outermost blossoms is from being tight.
-fn Solver.slack(self, node: Size, neighbor: Neighbor) -> Int {
-  @prices[node] + @prices[neighbor.node] - 2 * neighbor.weight
-}
-
-// Follows tight edges, and returns the first one that leads to a blossom with an unmatched base.
-fn Solver.grow(edit self, edit tree: Tree) -> Link? {
-  var visited = 0
-  while tree.outer_nodes.get(visited) is some(node) {
-    visited += 1
-    for index in 0..@neighbors[node].size {
-      neighbor = @neighbors[node][index]
-      id = @outermost[neighbor.node]
-      if id == @outermost[node] or @slack(node, neighbor) > 0 { continue }
-
-      link = Link { from: node, to: neighbor.node }
-      match @blossoms[id].label {
-        :unreached => {
-          mate = @mates[@blossoms[id].base] else return link
-          @add_to_tree(edit tree, id, :inner(link))
-          @add_to_tree(edit tree, @outermost[mate], :outer)
-        }
-        :outer => @form_blossom(edit tree, link)
-        :inner(_) => {}
-      }
+// Returns whether the search is over. The tree may have grown since the event was scheduled.
+fn Solver.handle(edit self, event: Event) -> Bool {
+  match event {
+    :edge_tight(node, neighbor) =>
+      @time_until_tight(node, neighbor) == 0 and @follow(Link { from: node, to: neighbor.node })
+    :node_free(node) => {
+      // A node whose price is 0 may go unmatched, so it gives way to the root.
+      @rematch_to_root(node, none)
+      true
+    }
+    :blossom_free(id) => {
+      if @blossoms[id].parent is not none { return false }
+      @dissolve(id)
+      true
     }
   }
+}
 
-  none
+// Follows a tight edge from an outer node, and returns whether that matched the root.
+fn Solver.follow(edit self, link: Link) -> Bool {
+  id = @outermost[link.to]
+  if @blossoms[id].label is :outer {
+    @form_blossom(link)
+    return false
+  }
+
+  if @mates[@blossoms[id].base] is some(mate) {
+    @add_to_tree(id, :inner(link))
+    @add_to_tree(@outermost[mate], :outer)
+    return false
+  }
+
+  @rematch_to_root(link.from, link.to)
+  @rematch_to_root(link.to, link.from)
+  true
+}
+
+fn Solver.add_to_tree(edit self, id: Size, label: Label) {
+  price = @blossoms[id].price
+  @relabel(id, label)
+  if label is :outer {
+    for node in copy @blossoms[id].nodes { @schedule_outer(node) }
+  } else if not @blossoms[id].children.is_empty() {
+    @schedule(@search.clock + price / 2, :blossom_free(id))
+  }
+}
+
+// Changes the stored prices too, so that the present ones stay as they are.
+fn Solver.relabel(edit self, id: Size, label: Label) {
+  edit blossom = @blossoms[id]
+  shift = (price_rate(blossom.label) - price_rate(label)) * @search.clock
+  blossom.label = label
+  if label is not :unreached { @search.labeled.push(id) }
+  if shift == 0 { return }
+
+  for node in blossom.nodes { @prices[node] += shift }
+  if not blossom.children.is_empty() { blossom.price -= 2 * shift }
+}
+
+fn Solver.present_price(self, node: Size) -> Int {
+  @prices[node] + price_rate(@blossoms[@outermost[node]].label) * @search.clock
+}
+
+// For an edge from an outer node. It's none if the edge isn't getting any cheaper.
+fn Solver.time_until_tight(self, node: Size, neighbor: Neighbor) -> Int? {
+  id = @outermost[neighbor.node]
+  if id == @outermost[node] { return none }
+  slack = @present_price(node) + @present_price(neighbor.node) - 2 * neighbor.weight
+  match @blossoms[id].label {
+    :unreached => slack
+    // This is exact. Blossoms' prices are even, so a tree's nodes' are all even or all odd.
+    :outer => slack / 2
+    :inner(_) => none
+  }
+}
+
+fn Solver.schedule_outer(edit self, node: Size) {
+  @schedule(@search.clock + @present_price(node), :node_free(node))
+  for index in 0..@neighbors[node].size {
+    neighbor = @neighbors[node][index]
+    wait = @time_until_tight(node, neighbor) else continue
+    @schedule(@search.clock + wait, :edge_tight(node, neighbor))
+  }
+}
+
+fn Solver.schedule(edit self, time: Int, event: Event) {
+  priority: Priority = match event {
+    :edge_tight(_, neighbor) => if @mates[neighbor.node] is none { :finish } else { :grow }
+    :node_free(_) => :finish
+    :blossom_free(_) => :dissolve
+  }
+
+  @search.events.push(Scheduled { time, priority, serial: @search.event_count, event }, is_sooner)
+  @search.event_count += 1
 }
 
 // The edge by which the tree reached a blossom. The root has none.
@@ -149,7 +245,7 @@ fn Solver.path_from_root(self, node: Size) -> List<Link> {
 }
 
 // An edge between two outer blossoms closes an odd cycle, which becomes one outer blossom.
-fn Solver.form_blossom(edit self, edit tree: Tree, closing: Link) {
+fn Solver.form_blossom(edit self, closing: Link) {
   down = @path_from_root(closing.from)
   up = @path_from_root(closing.to)
   var common = 0
@@ -161,70 +257,23 @@ fn Solver.form_blossom(edit self, edit tree: Tree, closing: Link) {
 
   id = @blossoms.size
   children = links.map(link => @outermost[link.from])
-  var nodes = List<Size>()
+  var nodes = List<Size>(), newly_outer = List<Size>()
   for child in children {
-    edit part = @blossoms[child]
-    part.parent = id
-    nodes.extend(part.nodes)
-    if part.label is :inner(_) { tree.outer_nodes.extend(part.nodes) }
+    nodes.extend(@blossoms[child].nodes)
+    if @blossoms[child].label is :inner(_) { newly_outer.extend(@blossoms[child].nodes) }
+    @relabel(child, :unreached)
+    @blossoms[child].parent = id
   }
 
   for node in nodes { @outermost[node] = id }
   base = @blossoms[children[0]].base
-  @blossoms.push(Blossom { nodes, base, children, links, label: :outer })
-  tree.blossoms.push(id)
+  @blossoms.push(Blossom { nodes, base, children, links })
+  @relabel(id, :outer)
+  for node in newly_outer { @schedule_outer(node) }
 }
-
-// Makes outer nodes cheaper and inner ones dearer, until an edge becomes tight or a price is 0.
-fn Solver.adjust_prices(edit self, tree: Tree) {
-  members = tree.blossoms.filter(id => @blossoms[id].parent is none)
-  step = @largest_step(members, tree.outer_nodes)
-  for id in members {
-    edit member = @blossoms[id]
-    change = if member.label is :outer { -step } else { step }
-    for node in member.nodes { @prices[node] += change }
-    if member.is_cycle() { member.price -= 2 * change }
-  }
-
-  // A node whose price is 0 may go unmatched, so it gives way to the root.
-  if tree.outer_nodes.first_where(node => @prices[node] == 0) is some(node) {
-    @rematch_to_root(node, none)
-    return
-  }
-
-  for id in members {
-    if @blossoms[id].is_inner_cycle() and @blossoms[id].price == 0 { @dissolve(id) }
-  }
-}
-
-// The largest change that leaves no price negative and no edge too cheap. The halves are exact:
-// blossoms' prices are even, so nodes that tight edges join are all even or all odd.
-fn Solver.largest_step(self, members: [Size], outer_nodes: [Size]) -> Int {
-  var step = Int.max_value()
-  for id in members {
-    if @blossoms[id].is_inner_cycle() { step = min(step, @blossoms[id].price / 2) }
-  }
-
-  for node in outer_nodes {
-    step = min(step, @prices[node])
-    for neighbor in @neighbors[node] {
-      id = @outermost[neighbor.node]
-      if id == @outermost[node] { continue }
-      match @blossoms[id].label {
-        :unreached => step = min(step, @slack(node, neighbor))
-        :outer => step = min(step, @slack(node, neighbor) / 2)
-        :inner(_) => {}
-      }
-    }
-  }
-
-  step
-}
-
-fn Blossom.is_cycle(self) -> Bool { not @children.is_empty() }
-fn Blossom.is_inner_cycle(self) -> Bool { @is_cycle() and @label is :inner(_) }
 
 fn Solver.dissolve(edit self, id: Size) {
+  @relabel(id, :unreached)
   @blossoms[id].nodes = []
   for child in replace(edit @blossoms[id].children, []) {
     @blossoms[child].parent = none

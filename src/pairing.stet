@@ -15,6 +15,9 @@ fn candidates(entries: [Entry], tolerance: Tolerance) -> List<Edge> {
 
   var edges = List<Edge>()
   for a, entry in entries {
+    // A copy can't be paired with the station that it names, so its window would be wasted work.
+    if entry.is_copy { continue }
+
     (start, end) = window(entries, entry, tolerance)
     for b in start..end {
       other = entries[b]
