@@ -20,8 +20,45 @@ pub fn Outcome.indexes_of(self, station: Str) -> List<Size> {
   indexes
 }
 
+spec fn partner_in(verdict: Verdict) -> Size? {
+  if verdict is :confirmed(partner) | :miscopied(partner) { partner } else { none }
+}
+
+// Partners name each other, so no entry is the partner of two.
+spec fn are_partners_mutual(verdicts: [Verdict]) -> Bool {
+  every index, verdict in verdicts {
+    if partner_in(verdict) is some(partner) {
+      partner < verdicts.size and partner_in(verdicts[partner]) == index
+    }
+  }
+}
+
+// What an entrant can count on, said without the evidence module's help.
+spec fn is_fair(entry: Entry, verdict: Verdict, entries: [Entry], tolerance: Tolerance) -> Bool {
+  partner = partner_in(verdict) else return true
+  other = entries.get(partner) else return false
+  is_copied_right = entry.call == other.station and entry.received == other.sent
+  other.station != entry.station
+    and other.band == entry.band
+    and -tolerance <= entry.minute - other.minute <= tolerance
+    and if verdict is :confirmed(_) {
+      is_copied_right and not entry.is_copy
+    } else {
+      not is_copied_right
+    }
+}
+
+spec fn are_all_fair(entries: [Entry], verdicts: [Verdict], tolerance: Tolerance) -> Bool {
+  verdicts.size == entries.size
+    and every index, verdict in verdicts { is_fair(entries[index], verdict, entries, tolerance) }
+}
+
 // Each log has to be from a different station.
 pub fn cross_check(logs: [Logbook], tolerance: Tolerance) -> Outcome {
+  claim is_permutation(result.entries, logs.flat_map(log => log.entries))
+  claim are_all_fair(result.entries, result.verdicts, tolerance)
+  claim are_partners_mutual(result.verdicts)
+
   // Sorting leaves no trace of the order that the logs came in.
   entries = logs.flat_map(log => log.entries).sorted()
   entrants = Set.of(logs.map(log => log.station))
@@ -30,14 +67,30 @@ pub fn cross_check(logs: [Logbook], tolerance: Tolerance) -> Outcome {
 }
 
 fn judge(entries: [Entry], entrants: Set<Text>, tolerance: Tolerance) -> List<Verdict> {
+  claim are_all_fair(entries, result, tolerance)
+  claim are_partners_mutual(result)
+
   var verdicts = entries.map(entry => unpaired_verdict(entry, entrants))
-  for pair in pair_up(entries, tolerance) {
+  pairs = pair_up(entries, tolerance)
+  for at, pair in pairs {
+    invariant are_all_fair(entries, verdicts, tolerance)
+    invariant are_partners_mutual(verdicts)
+    invariant every later in at..pairs.size {
+      partner_in(verdicts[pairs[later].a]) is none and partner_in(verdicts[pairs[later].b]) is none
+    }
+
     verdicts[pair.a] = paired_verdict(entries, pair.a, pair.b)
     verdicts[pair.b] = paired_verdict(entries, pair.b, pair.a)
   }
 
   is_paired = verdicts.map(verdict => verdict is :confirmed(_) | :miscopied(_))
+  spec before = verdicts
   for index, original in find_repeats(entries, is_paired, tolerance) {
+    invariant verdicts.size == before.size
+    invariant every i, verdict in verdicts {
+      verdict == before[i] or (partner_in(verdict) is none and partner_in(before[i]) is none)
+    }
+
     verdicts[index] = :duplicated(original)
   }
 

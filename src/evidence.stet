@@ -29,6 +29,22 @@ pub fn may_pair(a: Entry, b: Entry, tolerance: Tolerance) -> Bool {
   }
 }
 
+pub proof fn pairing_is_mutual(a: Entry, b: Entry, tolerance: Tolerance) {
+  claim may_pair(a, b, tolerance) == may_pair(b, a, tolerance)
+}
+
+// If I copied a contact correctly, the other entry can still confirm it whatever exchange it has as
+// received, and whatever it has as my call, so long as that's like mine.
+pub proof fn their_mistakes_keep_my_evidence(mine: Entry, theirs: Entry, tolerance: Tolerance) {
+  require mine.station != theirs.station, mine.band == theirs.band
+  require -tolerance <= mine.minute - theirs.minute <= tolerance
+  require mine.call == theirs.station, mine.received == theirs.sent
+  require not mine.is_copy, not theirs.is_copy
+  claim if theirs.call == mine.station or calls.are_alike(theirs.call, mine.station) {
+    may_pair(mine, theirs, tolerance) and earns_credit(mine, theirs)
+  }
+}
+
 // Whether an entry that names some other station was really a contact with `other`'s. Exchanges
 // alone show that only if they're serials, since many stations may send the same zone or state.
 fn shows_miscopied_call(entry: Entry, other: Entry) -> Bool {

@@ -1,15 +1,30 @@
 // Pairs up the entries of a whole contest, so that as many as possible earn credit.
 import ./entry { Entry }
 import ./evidence { Tolerance, copied_call, earns_credit, may_pair, minutes_apart }
-import ./matching { Edge, heaviest_matching }
+import ./matching { Edge, heaviest_matching, is_matching }
+
+pub spec fn is_allowed(pair: Edge, entries: [Entry], tolerance: Tolerance) -> Bool {
+  pair.a < entries.size
+    and pair.b < entries.size
+    and may_pair(entries[pair.a], entries[pair.b], tolerance)
+}
+
+// No entry is in two pairs, and the evidence allows each pair. The weights are ignored.
+pub spec fn is_pairing(pairs: [Edge], entries: [Entry], tolerance: Tolerance) -> Bool {
+  is_matching(pairs) and every pair in pairs { is_allowed(pair, entries, tolerance) }
+}
 
 // Each pair holds two indexes into `entries`, which have to be sorted.
 pub fn pair_up(entries: [Entry], tolerance: Tolerance) -> List<Edge> {
+  claim is_pairing(result, entries, tolerance)
+
   heaviest_matching(entries.size, candidates(entries, tolerance))
 }
 
 // Every two entries that may be paired, once each.
 fn candidates(entries: [Entry], tolerance: Tolerance) -> List<Edge> {
+  claim every edge in result { is_allowed(edge, entries, tolerance) }
+
   // One credit outweighs all the tie-breaking in the contest.
   credit_weight = entries.size * best_fit + 1
 

@@ -5,6 +5,8 @@ import ./evidence { Tolerance, is_repeat }
 // Maps each unpaired entry that repeats a paired or an earlier one to that original. So of the
 // entries for one contact, at least one keeps its own verdict. The entries have to be sorted.
 pub fn find_repeats(entries: [Entry], is_paired: [Bool], tolerance: Tolerance) -> Map<Size, Size> {
+  claim every index, _ in result { index < is_paired.size and not is_paired[index] }
+
   var originals = Map<Size, Size>()
   for group in groups_by_call(entries) {
     paired = group.filter(index => is_paired[index])
