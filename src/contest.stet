@@ -2,7 +2,8 @@
 import ./entry { Entry }
 import ./evidence { Tolerance, earns_credit }
 import ./logbook { Logbook }
-import ./pairing { pair_up }
+import ./matching { Edge }
+import ./pairing { is_pairing, pair_up, total_credits }
 import ./repeats { find_repeats }
 
 // A number is the index of the other entry that the verdict rests on.
@@ -53,11 +54,24 @@ spec fn are_all_fair(entries: [Entry], verdicts: [Verdict], tolerance: Tolerance
     and every index, verdict in verdicts { is_fair(entries[index], verdict, entries, tolerance) }
 }
 
+spec fn confirmed_count(verdicts: [Verdict]) -> Int {
+  verdicts.count(verdict => verdict is :confirmed(_))
+}
+
+spec fn confirms_most(entries: [Entry], verdicts: [Verdict], tolerance: Tolerance) -> Bool {
+  every rival: List<Edge> {
+    if is_pairing(rival, entries, tolerance) {
+      total_credits(rival, entries) <= confirmed_count(verdicts)
+    }
+  }
+}
+
 // Each log has to be from a different station.
 pub fn cross_check(logs: [Logbook], tolerance: Tolerance) -> Outcome {
   claim is_permutation(result.entries, logs.flat_map(log => log.entries))
   claim are_all_fair(result.entries, result.verdicts, tolerance)
   claim are_partners_mutual(result.verdicts)
+  claim confirms_most(result.entries, result.verdicts, tolerance)
 
   // Sorting leaves no trace of the order that the logs came in.
   entries = logs.flat_map(log => log.entries).sorted()
@@ -67,14 +81,17 @@ pub fn cross_check(logs: [Logbook], tolerance: Tolerance) -> Outcome {
 }
 
 fn judge(entries: [Entry], entrants: Set<Text>, tolerance: Tolerance) -> List<Verdict> {
+  proved require entries.is_sorted()
   claim are_all_fair(entries, result, tolerance)
   claim are_partners_mutual(result)
+  claim confirms_most(entries, result, tolerance)
 
   var verdicts = entries.map(entry => unpaired_verdict(entry, entrants))
   pairs = pair_up(entries, tolerance)
   for at, pair in pairs {
     invariant are_all_fair(entries, verdicts, tolerance)
     invariant are_partners_mutual(verdicts)
+    invariant confirmed_count(verdicts) == total_credits(pairs[..at], entries)
     invariant every later in at..pairs.size {
       partner_in(verdicts[pairs[later].a]) is none and partner_in(verdicts[pairs[later].b]) is none
     }
@@ -86,7 +103,7 @@ fn judge(entries: [Entry], entrants: Set<Text>, tolerance: Tolerance) -> List<Ve
   is_paired = verdicts.map(verdict => verdict is :confirmed(_) | :miscopied(_))
   spec before = verdicts
   for index, original in find_repeats(entries, is_paired, tolerance) {
-    invariant verdicts.size == before.size
+    invariant verdicts.size == before.size and confirmed_count(verdicts) == confirmed_count(before)
     invariant every i, verdict in verdicts {
       verdict == before[i] or (partner_in(verdict) is none and partner_in(before[i]) is none)
     }

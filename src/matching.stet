@@ -29,14 +29,17 @@ pub spec fn is_matching_of(chosen: [Edge], edges: [Edge]) -> Bool {
 
 pub spec fn total_weight(edges: [Edge]) -> Int { edges.sum(edge => edge.weight) }
 
+pub spec fn is_heaviest(chosen: [Edge], edges: [Edge]) -> Bool {
+  is_matching_of(chosen, edges) and every rival: List<Edge> {
+    if is_matching_of(rival, edges) { total_weight(rival) <= total_weight(chosen) }
+  }
+}
+
 // No two edges may join the same nodes. Where several matchings are equally heavy, the same
 // arguments always give the same one.
 pub fn heaviest_matching(node_count: Size, edges: [Edge]) -> List<Edge> {
   require every edge in edges { edge.a != edge.b and max(edge.a, edge.b) < node_count }
-  claim is_matching_of(result, edges)
-  claim every rival: List<Edge> {
-    if is_matching_of(rival, edges) { total_weight(rival) <= total_weight(result) }
-  }
+  claim is_heaviest(result, edges)
 
   (mates, prices) = blossom.solve(node_count, edges)
   chosen = edges.filter(edge => mates[edge.a] == edge.b)

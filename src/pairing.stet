@@ -1,7 +1,12 @@
 // Pairs up the entries of a whole contest, so that as many as possible earn credit.
+part proofs/pairing
+
 import ./entry { Entry }
 import ./evidence { Tolerance, copied_call, earns_credit, may_pair, minutes_apart }
-import ./matching { Edge, heaviest_matching, is_matching }
+import ./matching {
+  Edge, fewer_edges_than_nodes, heaviest_matching, is_heaviest, is_matching, is_matching_of,
+  total_weight,
+}
 
 pub spec fn is_allowed(pair: Edge, entries: [Entry], tolerance: Tolerance) -> Bool {
   pair.a < entries.size
@@ -14,31 +19,83 @@ pub spec fn is_pairing(pairs: [Edge], entries: [Entry], tolerance: Tolerance) ->
   is_matching(pairs) and every pair in pairs { is_allowed(pair, entries, tolerance) }
 }
 
-// Each pair holds two indexes into `entries`, which have to be sorted.
-pub fn pair_up(entries: [Entry], tolerance: Tolerance) -> List<Edge> {
-  claim is_pairing(result, entries, tolerance)
+// How many of a pair's two entries are confirmed by it.
+pub spec fn pair_credits(pair: Edge, entries: [Entry]) -> Int {
+  a = entries.get(pair.a) else return 0
+  b = entries.get(pair.b) else return 0
+  Int(a.call == b.station and a.received == b.sent)
+    + Int(b.call == a.station and b.received == a.sent)
+}
 
-  heaviest_matching(entries.size, candidates(entries, tolerance))
+pub spec fn total_credits(pairs: [Edge], entries: [Entry]) -> Int {
+  pairs.sum(pair => pair_credits(pair, entries))
+}
+
+// Each pair holds two indexes into `entries`.
+pub fn pair_up(entries: [Entry], tolerance: Tolerance) -> List<Edge> {
+  proved require entries.is_sorted()
+  claim is_pairing(result, entries, tolerance)
+  claim every rival: List<Edge> {
+    if is_pairing(rival, entries, tolerance) {
+      total_credits(rival, entries) <= total_credits(result, entries)
+    }
+  }
+
+  edges = candidates(entries, tolerance)
+  pairs = heaviest_matching(entries.size, edges)
+  proof fewer_edges_than_nodes(pairs, entries.size)
+  prove every rival: List<Edge> {
+    if is_pairing(rival, entries, tolerance) {
+      total_credits(rival, entries) <= total_credits(pairs, entries)
+    }
+  } by {
+    if is_pairing(rival, entries, tolerance) {
+      fewer_edges_than_nodes(rival, entries.size)
+      heaviest_earns_most(entries, tolerance, edges, pairs, rival)
+    }
+  }
+
+  pairs
 }
 
 // Every two entries that may be paired, once each.
 fn candidates(entries: [Entry], tolerance: Tolerance) -> List<Edge> {
-  claim every edge in result { is_allowed(edge, entries, tolerance) }
+  proved require entries.is_sorted()
+  claim every edge in result {
+    is_allowed(edge, entries, tolerance) and is_weighed(edge, entries)
+  }
+
+  claim has_every_pair(result, entries, entries.size, tolerance)
 
   // One credit outweighs all the tie-breaking in the contest.
-  credit_weight = entries.size * best_fit + 1
+  per_credit = entries.size * best_fit + 1
 
   var edges = List<Edge>()
   for a, entry in entries {
+    invariant every edge in edges {
+      is_allowed(edge, entries, tolerance) and is_weighed(edge, entries)
+    }
+
+    invariant has_every_pair(edges, entries, a, tolerance)
+
     // A copy can't be paired with the station that it names, so its window would be wasted work.
     if entry.is_copy { continue }
 
     (start, end) = window(entries, entry, tolerance)
     for b in start..end {
+      invariant every edge in edges {
+        is_allowed(edge, entries, tolerance) and is_weighed(edge, entries)
+      }
+
+      invariant has_every_pair(edges, entries, a, tolerance)
+      invariant every seen in start..b {
+        if is_found_from(entries, a, seen, tolerance) { has_edge(edges, a, seen) }
+      }
+
       other = entries[b]
       was_found_from_other = b < a and copied_call(other, entry)
       if was_found_from_other or not may_pair(entry, other, tolerance) { continue }
-      edges.push(Edge { a, b, weight: credits(entry, other) * credit_weight + fit(entry, other) })
+      edges.push(Edge { a, b, weight: credits(entry, other) * per_credit + fit(entry, other) })
     }
   }
 
@@ -47,6 +104,15 @@ fn candidates(entries: [Entry], tolerance: Tolerance) -> List<Edge> {
 
 // The range of the called station's entries that are on the same band, and within the tolerance.
 fn window(entries: [Entry], entry: Entry, tolerance: Tolerance) -> (Size, Size) {
+  proved require entries.is_sorted()
+  claim every index, other in entries {
+    if other.station == entry.call
+        and other.band == entry.band
+        and -tolerance <= other.minute - entry.minute <= tolerance {
+      result.0 <= index < result.1
+    }
+  }
+
   earliest = (entry.call[..], entry.band[..], entry.minute - tolerance)
   latest = (entry.call[..], entry.band[..], entry.minute + tolerance)
   (

@@ -99,3 +99,14 @@ proof fn each_edge_takes_two(nodes: [Size], chosen: [Edge]) {
     prove left.size == nodes.size - nodes.count_of(last.a) - nodes.count_of(last.b)
   }
 }
+
+pub proof fn fewer_edges_than_nodes(chosen: [Edge], node_count: Size) {
+  require is_matching(chosen)
+  require every edge in chosen { edge.a < node_count and edge.b < node_count }
+  claim chosen.size <= node_count
+
+  nodes = range_list(0, node_count)
+  each_edge_takes_two(nodes, chosen)
+  prove every edge in chosen { nodes[edge.a] == edge.a and nodes[edge.b] == edge.b }
+  prove every edge in chosen { is_inside(edge, nodes) }
+}
