@@ -1,4 +1,6 @@
 // Cross-checks all of a contest's logs, and reaches a verdict on each entry.
+part proofs/contest
+
 import ./entry { Entry }
 import ./evidence { Tolerance, earns_credit }
 import ./logbook { Logbook }
@@ -73,11 +75,30 @@ pub fn cross_check(logs: [Logbook], tolerance: Tolerance) -> Outcome {
   claim are_partners_mutual(result.verdicts)
   claim confirms_most(result.entries, result.verdicts, tolerance)
 
-  // Sorting leaves no trace of the order that the logs came in.
-  entries = logs.flat_map(log => log.entries).sorted()
-  entrants = Set.of(logs.map(log => log.station))
-  verdicts = judge(entries, entrants, tolerance)
+  entries = sorted_entries(logs)
+  verdicts = judge(entries, Set.of(sorted_stations(logs)), tolerance)
   Outcome { entries, verdicts }
+}
+
+// Sorting leaves no trace of the order that the logs came in.
+fn sorted_entries(logs: [Logbook]) -> List<Entry> { logs.flat_map(log => log.entries).sorted() }
+fn sorted_stations(logs: [Logbook]) -> List<Text> { logs.map(log => log.station).sorted() }
+
+pub proof fn order_is_ignored(logs: [Logbook], shuffled: [Logbook], tolerance: Tolerance) {
+  require is_permutation(logs, shuffled)
+  claim if cross_check(logs, tolerance) returns first {
+    if cross_check(shuffled, tolerance) returns second { first == second }
+  }
+
+  same_entries(logs, shuffled)
+  permutation_map(logs, shuffled, log => log.station)
+  prove if sorted_entries(logs) returns a {
+    if sorted_entries(shuffled) returns b { a == b }
+  }
+
+  prove if sorted_stations(logs) returns a {
+    if sorted_stations(shuffled) returns b { a == b }
+  }
 }
 
 fn judge(entries: [Entry], entrants: Set<Text>, tolerance: Tolerance) -> List<Verdict> {
