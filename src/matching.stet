@@ -53,7 +53,6 @@ fn shares_no_node(node_count: Size, chosen: [Edge]) -> Bool {
 
   var is_used = List.filled(node_count, false)
   for at, edge in chosen {
-    invariant is_matching(chosen[..at])
     invariant every done in chosen[..at] {
       done.a < is_used.size and done.b < is_used.size and is_used[done.a] and is_used[done.b]
     }
@@ -89,9 +88,7 @@ fn Prices.covers(self, edge: Edge) -> Bool {
 
   if edge.a >= @nodes.size or edge.b >= @nodes.size { return false }
   var cost = @nodes[edge.a] + @nodes[edge.b]
-  for at, group in @groups {
-    invariant cost == node_cost(@nodes, edge) + group_cost(@groups[..at], edge)
-
+  for group in @groups {
     if cost >= 2 * edge.weight { return true }
     if group.nodes.has(edge.a) and group.nodes.has(edge.b) { cost += group.price }
   }

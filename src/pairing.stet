@@ -72,21 +72,11 @@ fn candidates(entries: [Entry], tolerance: Tolerance) -> List<Edge> {
 
   var edges = List<Edge>()
   for a, entry in entries {
-    invariant every edge in edges {
-      is_allowed(edge, entries, tolerance) and is_weighed(edge, entries)
-    }
-
-    invariant has_every_pair(edges, entries, a, tolerance)
-
     // A copy can't be paired with the station that it names, so its window would be wasted work.
     if entry.is_copy { continue }
 
     (start, end) = window(entries, entry, tolerance)
     for b in start..end {
-      invariant every edge in edges {
-        is_allowed(edge, entries, tolerance) and is_weighed(edge, entries)
-      }
-
       invariant has_every_pair(edges, entries, a, tolerance)
       invariant every seen in start..b {
         if is_found_from(entries, a, seen, tolerance) { has_edge(edges, a, seen) }

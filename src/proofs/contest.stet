@@ -9,8 +9,8 @@ proof fn same_entries(logs: [Logbook], shuffled: [Logbook]) {
     all_entries(logs).count_of(entry) == all_entries(shuffled).count_of(entry)
   } by {
     counts_add_up(logs, entry)
-    counts_add_up(shuffled, entry)
-    permutation_sum(logs, shuffled, log => log.entries.count_of(entry))
+    counts_add_up(shuffled, entry)  // Each side is a sum over its logs,
+    permutation_sum(logs, shuffled, log => log.entries.count_of(entry))  // in any order.
   }
 }
 

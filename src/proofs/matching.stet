@@ -32,9 +32,6 @@ proof fn bounded_by_worth(prices: Prices, chosen: [Edge]) {
   if is_matching(chosen) and every edge in chosen { is_covered(prices, edge) } {
     nodes_are_paid_once(prices.nodes, chosen)
     groups_are_paid_by_twos(prices.groups, chosen)
-    prove 2 * total_weight(chosen)
-      <= chosen.sum(edge => node_cost(prices.nodes, edge))
-        + chosen.sum(edge => group_cost(prices.groups, edge))
   }
 }
 
@@ -48,8 +45,6 @@ proof fn nodes_are_paid_once(prices: [Size], chosen: [Edge]) {
     rest = chosen[..chosen.size - 1]
     unpaid = prices.with_item_at(last.a, 0).with_item_at(last.b, 0)
     nodes_are_paid_once(unpaid, rest)
-    sum_same(rest, edge => node_cost(prices, edge), edge => node_cost(unpaid, edge))
-    prove unpaid.sum() == prices.sum() - node_cost(prices, last)
   }
 }
 
@@ -65,9 +60,6 @@ proof fn groups_are_paid_by_twos(groups: [Group], chosen: [Edge]) {
     prove every edge in chosen {
       group_cost(groups, edge) == group_cost(rest, edge) + charge(last, edge)
     }
-
-    prove chosen.sum(edge => group_cost(groups, edge))
-      == chosen.sum(edge => group_cost(rest, edge)) + chosen.sum(edge => charge(last, edge))
   }
 }
 
@@ -75,7 +67,6 @@ proof fn group_is_paid_by_twos(group: Group, chosen: [Edge]) {
   require is_matching(chosen)
   claim chosen.sum(edge => charge(group, edge)) <= group.price * (group.nodes.size / 2)
 
-  inside = chosen.sum(edge => Int(is_inside(edge, group.nodes.keys())))
   each_edge_takes_two(group.nodes.keys(), chosen)
   sum_scaled(
     chosen,
@@ -83,7 +74,6 @@ proof fn group_is_paid_by_twos(group: Group, chosen: [Edge]) {
     edge => Int(is_inside(edge, group.nodes.keys())),
     edge => charge(group, edge),
   )
-  prove inside <= group.nodes.size / 2
 }
 
 proof fn each_edge_takes_two(nodes: [Size], chosen: [Edge]) {
@@ -96,7 +86,6 @@ proof fn each_edge_takes_two(nodes: [Size], chosen: [Edge]) {
     left = nodes.filter(node => not touches(last, node))
     each_edge_takes_two(left, rest)
     count_same(rest, edge => is_inside(edge, nodes), edge => is_inside(edge, left))
-    prove left.size == nodes.size - nodes.count_of(last.a) - nodes.count_of(last.b)
   }
 }
 
@@ -108,5 +97,4 @@ pub proof fn fewer_edges_than_nodes(chosen: [Edge], node_count: Size) {
   nodes = range_list(0, node_count)
   each_edge_takes_two(nodes, chosen)
   prove every edge in chosen { nodes[edge.a] == edge.a and nodes[edge.b] == edge.b }
-  prove every edge in chosen { is_inside(edge, nodes) }
 }

@@ -74,9 +74,6 @@ proof fn is_candidate(entries: [Entry], tolerance: Tolerance, edges: [Edge], pai
   require has_every_pair(edges, entries, entries.size, tolerance)
   require is_allowed(pair, entries, tolerance)
   claim has_edge(edges, pair.a, pair.b)
-
-  prove is_found_from(entries, pair.a, pair.b, tolerance)
-    or is_found_from(entries, pair.b, pair.a, tolerance)
 }
 
 proof fn weight_follows_credits(pairs: [Edge], entries: [Entry]) {
