@@ -7,8 +7,11 @@
   contact. A contest that allows one contact for each band needs one more rule.
 - **How much evidence shows that a call sign was miscopied?** The spec counts on finding such a
   contact, or the other operator would lose credit, but doesn't say how. README.md gives the test
-  that's used. If both operators miscopied the call sign, the entries aren't paired. Neither could
-  have earned credit.
+  that's used. It can err both ways. A call that's nothing like the right one, with no serials to
+  tie it to the contact, leaves the other operator's entry absent. And where a station sends everyone
+  the same exchange, a stray or repeated entry can be confirmed by its unpaired contact with a
+  similar call. If both operators miscopied the call sign, the entries aren't paired, and neither
+  could have earned credit.
 - **What if two readings of the logs credit different stations?** An entry may fit two others, and
   it can be paired with only one. The reading that confirms the most entries in the whole contest
   wins, so the operator whom the other reading favors goes without.
@@ -21,3 +24,15 @@
 4. I don't lose credit because the other operator miscopied my exchange or my call sign.
 5. The names and the order of the files don't change the outcome.
 6. Every entry of mine is in my report, with its verdict or the reason that it couldn't be read.
+
+## Other rules
+- An entrant's call sign is 1 to 32 letters, digits or slashes. In its report's name, a slash is `_`.
+- A log may repeat its CALLSIGN line, but a file that names two stations isn't a log.
+- An entry's call and received exchange may be garbled or blank. A blank sent exchange, or a comma
+  inside a field, makes the line unreadable.
+- A line that isn't UTF-8 is read as Latin-1.
+- Reports show fields in their standard spelling, so `599 007` appears as `599 7`.
+- An entry that names its own station is absent, unless it's a miscopied call or a duplicate.
+- The reports may go in a subfolder of the logs, but not in the same folder. A run replaces the
+  reports of the stations that it checked, and removes nothing, so a withdrawn log's old report stays.
+- A folder with no logs is refused, and so is a link that leads out of the folder.

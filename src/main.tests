@@ -3,6 +3,7 @@ import server/scenarios { CommandResult, read_file, run_command, write_file }
 
 const k1abc = "CALLSIGN: K1ABC/P\n2027-01-02 12:00, 20m, W2XYZ, 599 001, 599 007\n"
 const w2xyz = "CALLSIGN: W2XYZ\n2027-01-02 12:04, 20m, K1ABC/P, 599 007, 599 001\n"
+const example_logs = embed "../example/"
 const header = "station  confirmed  miscopied  duplicated  absent  uncheckable  unreadable\n"
 
 fn with_logs(scene: fn()) {
@@ -58,6 +59,18 @@ test "every file that stops the check is named, and nothing is written" with sce
       "d isn't a log: it doesn't begin with a line such as CALLSIGN: K1ABC",
     ])
     expect read_file("out/K1ABC_P.txt") is none
+  })
+}
+
+test "the README's example" with scenarios {
+  with_logs(() => {
+    for (name, contents) in example_logs { write_file("example/{name}", contents) }
+    expect run_command("example tmp/reports --tolerance 3") == CommandResult {
+      stdout: header
+        + "G4AAA    2          0          0           0       0            0\n"
+        + "K1ABC    1          1          1           1       1            0\n"
+        + "W2XYZ    1          1          0           0       0            0\n",
+    }
   })
 }
 
