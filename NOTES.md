@@ -8,10 +8,10 @@
 - **How much evidence shows that a call sign was miscopied?** The spec counts on finding such a
   contact, or the other operator would lose credit, but doesn't say how. README.md gives the test
   that's used. It can err both ways. A call that's nothing like the right one, with no serials to
-  tie it to the contact, leaves the other operator's entry absent. And where a station sends everyone
-  the same exchange, a stray or repeated entry can be confirmed by its unpaired contact with a
-  similar call. If both operators miscopied the call sign, the entries aren't paired, and neither
-  could have earned credit.
+  tie it to the contact, leaves the other operator's entry absent. And where a station sends
+  everyone the same exchange, a stray or repeated entry can be confirmed by its unpaired contact
+  with a similar call. If both operators miscopied the call sign, the entries aren't paired, and
+  neither could have earned credit.
 - **What if two readings of the logs credit different stations?** An entry may fit two others, and
   it can be paired with only one. The reading that confirms the most entries in the whole contest
   wins, so the operator whom the other reading favors goes without.
