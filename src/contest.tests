@@ -61,7 +61,7 @@ test "an uncheckable contact can be duplicated too" {
 }
 
 test "a miscopied call costs only the operator who copied it" {
-  call = each("K1ABD", "K1A", "K1?B?", "K1ABC/P")
+  call = each("K1ABD", "K1A", "K1?B?", "KØABD", "K1ABC/P")
   expect two_logs(["12:00, 20m, W2XYZ, 1, 7"], ["12:01, 20m, {call}, 7, {each("1", "2")}"])
     == "confirmed | miscopied"
 }
