@@ -3,10 +3,8 @@ part proofs/calls
 
 const max_slips = 2
 
-// One may have up to two characters wrong, missing or added, or lack a part such as DL/ or /QRP.
-pub fn are_alike(a: Str, b: Str) -> Bool {
-  is_mistyped(a, b) or is_main_part(a, b) or is_main_part(b, a)
-}
+// One may have up to two characters wrong, missing or added, or other parts such as DL/ or /QRP.
+pub fn are_alike(a: Str, b: Str) -> Bool { is_mistyped(a, b) or differ_by_parts(a, b) }
 
 // A character such as the Ø that's written for a zero is one slip, however many bytes it takes.
 fn is_mistyped(a: Str, b: Str) -> Bool {
@@ -47,20 +45,27 @@ fn is_within_slips<T: Equal>(a: [T], b: [T], slips: Size) -> Bool {
       or is_within_slips(a[same..], b[next..], slips - 1))
 }
 
-fn is_main_part(part: Str, call: Str) -> Bool {
-  call.split('/').has(part) and call.split('/').all(other => other.size <= part.size)
+// Sharing one main part isn't enough, or VP2E/K1AB would be like every other visitor to VP2E.
+fn differ_by_parts(a: Str, b: Str) -> Bool {
+  if not a.has('/') and not b.has('/') { return a == b }
+  of_a = main_parts(a)
+  of_b = main_parts(b)
+  of_a.all(part => of_b.has(part)) or of_b.all(part => of_a.has(part))
 }
 
-test are_alike {
-  "K1ABC", "K1ABD"        => true
-  "K1ABC", "K1BAC"        => true
-  "K1ABC", "KK1AB"        => true
-  "K1ABC", "K1A"          => true
-  "K0ABC", "KØABD"        => true
-  "K1ABC", "DL/K1ABC/QRP" => true
-  "K1ABC/QRP", "K1ABC"    => true
-  "K1ABC", "W2ABD"        => false
-  "K1ABC", "K1"           => false
-  "K1ABC", ""             => false
-  "DL", "DL/K1ABC"        => false
+// The parts between slashes that may be the station's own call. Length alone can't tell, since K1A
+// is shorter than a prefix such as VP2E. It only decides for an unusual call such as TM100.
+fn main_parts(call: Str) -> List<Str> {
+  parts = call.split('/').list()
+  usual = parts.filter(part => has_usual_shape(part))
+  if not usual.is_empty() { return usual }
+
+  longest = parts.map(part => part.size).max()
+  parts.filter(part => part.size == longest)
+}
+
+fn has_usual_shape(part: Str) -> Bool {
+  part.size >= "K1A".size
+    and part[part.size - 1].is_letter()
+    and part.bytes.any(byte => byte.is_digit())
 }

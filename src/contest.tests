@@ -66,6 +66,14 @@ test "a miscopied call costs only the operator who copied it" {
     == "confirmed | miscopied"
 }
 
+test "a portable station keeps its credit whichever parts of its call were copied" {
+  call = each("K1A", "K1A/QRP", "VP2E/K1A", "VP2E/K1A/M")
+  expect verdicts([
+    log_of("VP2E/K1A/QRP", ["12:00, 20m, W2XYZ, 1, 7"]),
+    log_of("W2XYZ", ["12:01, 20m, {call}, 7, 2"]),
+  ]) == "confirmed | miscopied"
+}
+
 test "serial numbers identify a contact however badly the call was copied" {
   ours = ["12:00, 20m, W2XYZ, 31, 7"]
   call = each("G4QQ", "")
