@@ -62,9 +62,9 @@ fn mark_serials(edit entries: List<Entry>) {
 // Returns the lines that aren't blank or comments, each with its number.
 fn significant_lines(bytes: [u8]) -> List<(Size, Text)> {
   var lines = List<(Size, Text)>()
-  without_mark = bytes.strip_prefix("\u{feff}") else bytes
-  for index, line in without_mark.split('\n').list() {
-    trimmed = line.trim()
+  for index, line in bytes.split('\n').list() {
+    // If files were joined, a byte-order mark may come before a later CALLSIGN line too.
+    trimmed = (line.strip_prefix("\u{feff}") else line).trim()
     if trimmed.is_empty() or trimmed.starts_with("#") { continue }
     lines.push((index + 1, decode(trimmed)))
   }

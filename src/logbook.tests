@@ -30,6 +30,12 @@ test "a file has to name exactly one station" {
   expect parse_logbook("CALLSIGN: K1ABC\nCALLSIGN: W2XYZ") fails :two_stations
 }
 
+test "a byte-order mark doesn't hide the second of two joined logs" {
+  first = "\u{feff}CALLSIGN: K1ABC\r\n"
+  expect parse_logbook(first + "\u{feff}CALLSIGN: W2XYZ\r\n") fails :two_stations
+  expect parse_logbook(first + first).unreadable.is_empty()
+}
+
 test "a station's call sign can't name another file" {
   call = each("", "../K1ABC", "K1ABC_P", "K".repeat(33))
   expect parse_logbook("CALLSIGN: {call}") fails :bad_station
