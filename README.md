@@ -52,8 +52,17 @@ and one of these holds:
 
 A line that says exactly what an earlier one does is never paired with the station that it names.
 
-Of all the pairings that this allows, one that confirms the most entries is chosen. Ties favor fewer
-mistakes, and then closer times.
+Of all the pairings that this allows, one that confirms the most entries is chosen. Ties go to the
+pairing with the highest score. A pair scores its points below, less 1/1440 of a point for each
+minute between its two times, up to 1,439 minutes. So closer times decide between equal points, and
+outweigh a point only if they save more than a day in all.
+
+| The pair | Points |
+|-|-|
+| has no mistake | 9 |
+| has both calls right, and one exchange | 4 |
+| has both calls right, and neither exchange | 2 |
+| has a miscopied call | 1 |
 
 ## What's proved
 These are proved of the verdicts, starting from the entries as they were read:

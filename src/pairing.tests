@@ -42,6 +42,11 @@ test "a tie goes to the closer time" {
   ) == [(1, 0)]
 }
 
+test "a tie goes to the right call, even if a similar one is closer in time" {
+  expect pairs(["12:00, 20m, W2XYZ, 1, 7"], ["12:00, 20m, K1ABD, 7, 1", "12:05, 20m, K1ABC, 7, 2"])
+    == [(0, 1)]
+}
+
 // Crossing them would also earn two credits, but both would be K1ABC's.
 test "a flawless pair isn't split into two with mistakes" {
   expect pairs(

@@ -1,4 +1,5 @@
 // A slow model of README.md's rules, which calls none of the code's.
+import ./entry { Entry }
 
 // The model doesn't work out which part of a call is the station's own. It knows only these.
 pub const prefixes: List<Text> = ["", "DL/", "KH6/", "9A/"]
@@ -27,4 +28,66 @@ fn slips(a: Str, b: Str) -> Int {
   }
 
   row[row.size - 1]
+}
+
+pub fn says(entry: Entry) -> Text {
+  "{entry.station} {entry.band} {entry.minute} {entry.call} {entry.sent} {entry.received}"
+}
+
+fn is_doubled(all: [Entry], entry: Entry) -> Bool {
+  all.any(other => other.line < entry.line and says(other) == says(entry))
+}
+
+fn sends_serial(all: [Entry], entry: Entry) -> Bool {
+  all.all(
+    other => other.station != entry.station or other.sent != entry.sent or other.call == entry.call
+  )
+}
+
+pub fn fits(all: [Entry], a: Entry, b: Entry, tolerance: Int) -> Bool {
+  if a.station == b.station or a.band != b.band { return false }
+  if a.minute > b.minute + tolerance or b.minute > a.minute + tolerance { return false }
+  if a.call != b.station { return b.call == a.station and fits(all, b, a, tolerance) }
+  if is_doubled(all, a) { return false }
+  if b.call == a.station { return not is_doubled(all, b) }
+
+  agreeing = Int(a.sent == b.received) + Int(b.sent == a.received)
+  (agreeing >= 1 and are_similar(b.call, a.station))
+    or (agreeing == 2 and sends_serial(all, a) and sends_serial(all, b))
+}
+
+pub fn is_right(entry: Entry, other: Entry) -> Bool {
+  entry.call == other.station and entry.received == other.sent
+}
+
+// How good a pairing is. Credits come first, and the closeness only breaks ties.
+pub data Score { credits: Int = 0, closeness: Int = 0 }
+
+pub Score is Ordered
+
+pub fn with_pair(score: Score, a: Entry, b: Entry) -> Score {
+  credits = Int(is_right(a, b)) + Int(is_right(b, a))
+  points = if a.call == b.station and b.call == a.station { [2, 4, 9][credits] } else { 1 }
+  Score {
+    credits: score.credits + credits,
+    closeness: score.closeness + points * 1440 - min((a.minute - b.minute).abs(), 1439),
+  }
+}
+
+// Tries every partner for the first entry that's left, and no partner.
+pub fn best_score(all: [Entry], left: [Entry], tolerance: Int) -> Score {
+  first = left.first() else return Score {}
+  var best = best_score(all, left[1..], tolerance)
+  for other in left[1..].filter(other => fits(all, first, other, tolerance)) {
+    rest = best_score(all, left[1..].filter(entry => entry != other), tolerance)
+    score = with_pair(rest, first, other)
+    if score > best { best = score }
+  }
+
+  best
+}
+
+pub fn logs_again(a: Entry, b: Entry, tolerance: Int) -> Bool {
+  (a.station, a.band, a.call) == (b.station, b.band, b.call)
+    and ((a.minute - b.minute).abs() <= tolerance or (a.sent, a.received) == (b.sent, b.received))
 }
