@@ -1,5 +1,8 @@
 // These tests run the real main on a simulated machine.
+import random
 import server/scenarios { CommandResult, read_file, run_command, write_file }
+import ./samples { crowded_contest }
+import ./wording { expected_report, expected_summary, squeezed }
 
 const k1abc = "CALLSIGN: K1ABC/P\n2027-01-02 12:00, 20m, W2XYZ, 599 001, 599 007\n"
 const w2xyz = "CALLSIGN: W2XYZ\n2027-01-02 12:04, 20m, K1ABC/P, 599 007, 599 001\n"
@@ -74,6 +77,51 @@ test "the README's example" with scenarios {
   })
 }
 
+// model.tests checks these contests' verdicts. This checks that they reach the right reports.
+test "every line is in its owner's report once, whatever the files are called" (seed: u64)
+    with scenarios {
+  var rng = random.new(seed)
+  var contest = crowded_contest(edit rng), is_all_readable = true
+  for edit lines in contest.lines {
+    for _ in 0..rng.below(3) {
+      extra = ["", "# a remark", "lost the log here"][rng.below(3)]
+      lines.insert(rng.below(lines.size + 1), extra)
+      if extra.starts_with("lost") { is_all_readable = false }
+    }
+  }
+
+  outcome = cross_check(contest.logs(), contest.tolerance)
+  var names: List<Text> = ["a", "B.log", "c.txt", "4"]
+  rng.shuffle(edit names)
+  scenarios.run(main, autostart: false, () => {
+    for entrant, name in names { write_file("logs/{name}", contest.text_of(entrant)) }
+    result = run_command("logs out -t {contest.tolerance}")
+    expect result.exit_code == if is_all_readable { 0 } else { 1 }
+    expect squeezed(result.stdout) == expected_summary(contest, outcome)
+    for entrant, station in contest.entrants {
+      saved = read_file("out/{station.replace("/", "_")}.txt") else ""
+      expect squeezed(saved) == expected_report(contest, entrant, outcome)
+    }
+  })
+}
+
+test "the tolerance is five minutes unless it's given" with scenarios {
+  with_logs(() => {
+    (time, verdict) = each(("12:05", "confirmed: "), ("12:06", "absent: "))
+    write_file("logs/b", w2xyz.replace("12:04", time))
+    expect run_command("logs out").exit_code == 0
+    expect report_has("out/W2XYZ.txt", verdict)
+  })
+}
+
+test "a log that can't be opened stops the check" with scenarios {
+  with_logs(() => {
+    scenarios.main_host().edit_disk(disk => disk.denied = ["logs/b"])
+    expect run_command("logs out") == refusal(["\"logs/b\": access is denied"])
+    expect read_file("out/K1ABC_P.txt") is none
+  })
+}
+
 test "a wrong folder or tolerance is refused" with scenarios {
   with_logs(() => {
     write_file("empty/.keep", "")
@@ -90,5 +138,11 @@ test "a report that can't be saved is a failure" with scenarios {
     write_file("out/W2XYZ.txt/in-the-way", "")
     result = run_command("logs out")
     expect result.exit_code == 3 and result.stderr.contains("the output is incomplete")
+  })
+}
+
+test "a crash or a failing disk never leaves part of a report" with scenarios {
+  scenarios.run(main, autostart: false, files: [("logs/a", k1abc)], () => {
+    scenarios.check_all_or_nothing("logs out")
   })
 }

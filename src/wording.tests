@@ -1,0 +1,92 @@
+// What the reports should say, worked out from the logs' own lines without the report module.
+// Columns are left unaligned, so compare these with a `squeezed` report.
+import ./contest { Outcome }
+import ./samples { Contest }
+
+const headings: List<Text> = ["confirmed", "miscopied", "duplicated", "absent", "uncheckable"]
+
+// The lines that aren't blank, with one space between words.
+pub fn squeezed(text: Str) -> List<Text> {
+  text.lines().filter(line => not line.is_blank()).map(line => line.words().list().join(" "))
+}
+
+pub fn expected_report(contest: Contest, entrant: Size, outcome: Outcome) -> List<Text> {
+  minutes = contest.tolerance.with_noun("minute", "minutes")
+  var report: List<Text> = ["Report for {contest.entrants[entrant]}, with a tolerance of {minutes}"]
+  for (name, count) in totals(contest, entrant, outcome) { report.push("{name} {count}") }
+
+  rows = entry_rows(contest, entrant, outcome)
+  if not rows.is_empty() { report.push("line time band call sent received verdict") }
+  report.append(rows)
+  for index, line in contest.lines[entrant] {
+    if is_unreadable(line) {
+      report.push(
+        "Line {index + 2} is unreadable: expected five fields: time, band, call, sent, received"
+      )
+      report.push(line)
+    }
+  }
+
+  report
+}
+
+pub fn expected_summary(contest: Contest, outcome: Outcome) -> List<Text> {
+  var summary: List<Text> = ["station {headings.join(" ")} unreadable"]
+  for station in contest.entrants.sorted() {
+    entrant = contest.entrants.find(station) else panic("it came from that list")
+    counts = totals(contest, entrant, outcome).map(((_, count)) => "{count}")
+    summary.push("{station} {counts.join(" ")}")
+  }
+
+  summary
+}
+
+fn is_unreadable(line: Str) -> Bool {
+  not line.is_empty() and not line.starts_with("#") and not line.has(',')
+}
+
+// The verdicts are counted in the rows' own words.
+fn totals(contest: Contest, entrant: Size, outcome: Outcome) -> List<(Text, Int)> {
+  rows = entry_rows(contest, entrant, outcome)
+  var counts = headings.map(name => (copy name, rows.count(row => row.contains(" {name}: "))))
+  counts.push(("unreadable", contest.lines[entrant].count(line => is_unreadable(line))))
+  counts
+}
+
+fn entry_rows(contest: Contest, entrant: Size, outcome: Outcome) -> List<Text> {
+  var rows = List<Text>()
+  for index, line in contest.lines[entrant] {
+    if not line.has(',') { continue }
+    place = (contest.entrants[entrant][..], index + 2)
+    at = outcome.entries.find_where(entry => (entry.station[..], entry.line) == place)
+      else panic("an entry was lost")
+    fields = line.split(',').map(field => or_blank(field.trim()))
+    rows.push("{index + 2} {fields.join(" ")} {verdict_words(outcome, at)}")
+  }
+
+  rows
+}
+
+fn verdict_words(outcome: Outcome, at: Size) -> Text {
+  entry = outcome.entries[at]
+  match outcome.verdicts[at] {
+    :confirmed(partner) => "confirmed: line {outcome.entries[partner].line} of {entry.call}'s log"
+    :miscopied(partner) => {
+      other = outcome.entries[partner]
+      mistakes = match (entry.call == other.station, entry.received == other.sent) {
+        (true, _) => "the exchange was {other.sent}"
+        (false, true) => "the call was {other.station}"
+        (false, false) => "the call was {other.station}, and the exchange was {other.sent}"
+      }
+
+      "miscopied: {mistakes} (line {other.line} of {other.station}'s log)"
+    }
+    :duplicated(original) => "duplicated: repeats line {outcome.entries[original].line}"
+    :absent => "absent: {entry.call}'s log has no entry for it"
+    :uncheckable => "uncheckable: no log from {or_blank(entry.call)}"
+  }
+}
+
+fn or_blank(field: Str) -> Text {
+  if field.is_empty() { "(blank)" } else { field }
+}
