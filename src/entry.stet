@@ -33,6 +33,8 @@ pub table Unreadable | reason: Str {
 // The call and the received exchange may be anything, even blank. Refusing a badly copied one would
 // cost the other operator a confirmation.
 pub fn parse_entry(station: Str, line: Size, text: Str) -> Entry {
+  claim if succeeds { result.station == station and result.line == line }
+
   [when, band, call, sent, received] = text.split(',').list() else fail Unreadable.field_count
   entry = Entry {
     station,

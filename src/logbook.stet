@@ -1,10 +1,20 @@
 // One entrant's log: a line that names the station, and then a line for each entry.
 import ./entry { Entry, Unreadable, parse_entry, standard_call }
+import ./marks { are_marks_right, is_one_log, mark }
 
 // An entrant's call sign names its report's file, so it's limited to what's safe there.
 const max_station_size = 32
 
-pub data Logbook { station: Text, entries: List<Entry>, unreadable: List<UnreadableLine> }
+pub type Logbook {
+  pub readonly station: Text,
+  pub readonly entries: List<Entry>,
+  pub readonly unreadable: List<UnreadableLine>,
+}
+  claim every entry in @entries { entry.station == @station }
+  claim is_one_log(@entries)
+  claim are_marks_right(@entries)
+
+pub Logbook is Equal
 
 pub data UnreadableLine { line: Size, text: Text, problem: Unreadable }
 
@@ -20,8 +30,12 @@ pub fn parse_logbook(bytes: [u8]) -> Logbook {
   station = header_station(first) else fail NotALog.no_header
   if not is_station(station) { fail NotALog.bad_station }
 
-  var log = Logbook { station, entries: [], unreadable: [] }
-  for (line, text) in lines[1..] {
+  var entries = List<Entry>(), unreadable = List<UnreadableLine>()
+  body = lines[1..]
+  for at, (line, text) in body {
+    invariant is_one_log(entries)
+    invariant every entry in entries { entry.station == station and entry.line <= lines[at].0 }
+
     // Logs that were joined by mistake would give one station the other's contacts.
     if header_station(text) is some(named) {
       if named != station { fail NotALog.two_stations }
@@ -29,40 +43,27 @@ pub fn parse_logbook(bytes: [u8]) -> Logbook {
     }
 
     entry = parse_entry(station, line, text) catch problem {
-      log.unreadable.push(UnreadableLine { line, text, problem })
+      unreadable.push(UnreadableLine { line, text, problem })
       continue
     }
 
-    log.entries.push(entry)
+    entries.push(entry)
   }
 
-  mark_copies(edit log.entries)
-  mark_serials(edit log.entries)
-  log
-}
-
-fn mark_copies(edit entries: List<Entry>) {
-  var seen = Set<Entry>()
-  for edit entry in entries {
-    content = Entry { ..entry, line: 0 }
-    entry.is_copy = seen.has(content)
-    seen.add(content)
-  }
-}
-
-fn mark_serials(edit entries: List<Entry>) {
-  var first_calls = Map<Text, Text>(), reused = Set<Text>()
-  for entry in entries {
-    if first_calls.get_or_insert(entry.sent, entry.call) != entry.call { reused.add(entry.sent) }
-  }
-
-  for edit entry in entries { entry.has_serial = not reused.has(entry.sent) }
+  mark(edit entries)
+  Logbook { station, entries, unreadable }
 }
 
 // Returns the lines that aren't blank or comments, each with its number.
 fn significant_lines(bytes: [u8]) -> List<(Size, Text)> {
+  claim every at, (line, _) in result {
+    every before in 0..at { result[before].0 < line }
+  }
+
   var lines = List<(Size, Text)>()
   for index, line in bytes.split('\n').list() {
+    invariant every (number, _) in lines { number <= index }
+
     // If files were joined, a byte-order mark may come before a later CALLSIGN line too.
     trimmed = (line.strip_prefix("\u{feff}") else line).trim()
     if trimmed.is_empty() or trimmed.starts_with("#") { continue }
