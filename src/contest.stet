@@ -3,7 +3,8 @@ part proofs/contest
 
 import ./entry { Entry }
 import ./evidence { Tolerance, earns_credit }
-import ./logbook { Logbook }
+import ./logbook { Logbook, are_from_different_stations }
+import ./marks { are_marks_right, is_doubled, says_the_same, sends_serial }
 import ./matching { Edge }
 import ./pairing { is_pairing, pair_up, total_credits }
 import ./repeats { find_repeats }
@@ -68,14 +69,28 @@ spec fn confirms_most(entries: [Entry], verdicts: [Verdict], tolerance: Toleranc
   }
 }
 
-// Each log has to be from a different station.
+// Of the lines of a log that say the same, at most one earns credit.
+spec fn credits_no_line_twice(entries: [Entry], verdicts: [Verdict]) -> Bool {
+  verdicts.size == entries.size and every a, entry in entries {
+    every b, other in entries {
+      if entry.line != other.line and says_the_same(entry, other) {
+        verdicts[a] is not :confirmed(_) or verdicts[b] is not :confirmed(_)
+      }
+    }
+  }
+}
+
 pub fn cross_check(logs: [Logbook], tolerance: Tolerance) -> Outcome {
+  proved require are_from_different_stations(logs)
   claim is_permutation(result.entries, logs.flat_map(log => log.entries))
+  claim are_marks_right(result.entries)
+  claim credits_no_line_twice(result.entries, result.verdicts)
   claim are_all_fair(result.entries, result.verdicts, tolerance)
   claim are_partners_mutual(result.verdicts)
   claim confirms_most(result.entries, result.verdicts, tolerance)
 
   entries = sorted_entries(logs)
+  proof marks_carry_over(logs, entries)
   verdicts = judge(entries, Set.of(sorted_stations(logs)), tolerance)
   Outcome { entries, verdicts }
 }
@@ -86,6 +101,7 @@ fn sorted_stations(logs: [Logbook]) -> List<Text> { logs.map(log => log.station)
 
 pub proof fn order_is_ignored(logs: [Logbook], shuffled: [Logbook], tolerance: Tolerance) {
   require is_permutation(logs, shuffled)
+  require are_from_different_stations(logs), are_from_different_stations(shuffled)
   claim if cross_check(logs, tolerance) returns first {
     if cross_check(shuffled, tolerance) returns second { first == second }
   }

@@ -24,6 +24,12 @@ pub table NotALog | reason: Str {
   two_stations    | "it has CALLSIGN lines for two stations"
 }
 
+pub spec fn are_from_different_stations(logs: [Logbook]) -> Bool {
+  every at, log in logs {
+    every before in 0..at { logs[before].station != log.station }
+  }
+}
+
 pub fn parse_logbook(bytes: [u8]) -> Logbook {
   lines = significant_lines(bytes)
   (_, first) = lines.first() else fail NotALog.no_header

@@ -6,7 +6,7 @@ import io
 import system
 import ./contest { cross_check }
 import ./evidence { Tolerance }
-import ./logbook { Logbook, NotALog, parse_logbook }
+import ./logbook { Logbook, NotALog, are_from_different_stations, parse_logbook }
 import ./report
 
 // Cross-checks the contest logs in a folder, and writes a report for each entrant.
@@ -59,8 +59,13 @@ fn run(log_folder: Path, report_folder: Path, tolerance: Tolerance) -> Exit {
 // Leaving out a bad file, or choosing between two from one station, would change other entrants'
 // verdicts. So this names every such file, and fails.
 fn read_logs(folder: Path) -> List<Logbook> {
+  claim if succeeds { are_from_different_stations(result) }
+
   var logs = List<Logbook>(), file_names = Map<Text, Text>(), is_complete = true
   for name in io.list_names(folder) {
+    invariant every log in logs { file_names.has(log.station) }
+    invariant if is_complete { are_from_different_stations(logs) }
+
     if name.starts_with(".") { continue }
     found = read_log("{folder}/{name}") catch e {
       warn(match e {
@@ -97,6 +102,8 @@ fn read_log(path: Path) -> Logbook? {
 }
 
 fn publish(logs: [Logbook], folder: Path, tolerance: Tolerance) {
+  proved require are_from_different_stations(logs)
+
   outcome = cross_check(logs, tolerance)
   io.make_folders(folder)
   for log in logs {

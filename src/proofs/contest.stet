@@ -1,4 +1,4 @@
-// Why reordering the logs only reorders their entries.
+// Why reordering the logs only reorders their entries, and joining them keeps their marks right.
 part of contest
 
 proof fn same_entries(logs: [Logbook], shuffled: [Logbook]) {
@@ -19,3 +19,55 @@ proof fn counts_add_up(logs: [Logbook], entry: Entry) {
 }
 
 spec fn all_entries(logs: [Logbook]) -> [Entry] { logs.flat_map(log => log.entries) }
+
+// A station's entries in the whole contest are just those in its own log.
+spec fn holds_log(entries: [Entry], log: Logbook) -> Bool {
+  (every entry in log.entries { entries.has(entry) }) and every entry in entries {
+    if entry.station == log.station { log.entries.has(entry) }
+  }
+}
+
+proof fn entries_come_from_logs(logs: [Logbook]) {
+  claim every entry in all_entries(logs) {
+    any log in logs { log.entries.has(entry) }
+  }
+
+  claim every log in logs {
+    every entry in log.entries { all_entries(logs).has(entry) }
+  }
+}
+
+proof fn logs_are_held(logs: [Logbook], entries: [Entry]) {
+  require are_from_different_stations(logs), is_permutation(entries, all_entries(logs))
+  claim every log in logs { holds_log(entries, log) }
+  claim every entry in entries {
+    any log in logs { log.entries.has(entry) }
+  }
+
+  entries_come_from_logs(logs)
+  permutation_has_same_items(entries, all_entries(logs))
+}
+
+proof fn marks_carry_over(logs: [Logbook], entries: [Entry]) {
+  require are_from_different_stations(logs), is_permutation(entries, all_entries(logs))
+  claim are_marks_right(entries)
+
+  logs_are_held(logs, entries)
+  prove every entry in entries {
+    entry.is_copy == is_doubled(entry, entries) and entry.has_serial == sends_serial(entry, entries)
+  } by {
+    if logs.first_where(log => log.entries.has(entry)) is some(log) {
+      mark_carries_over(log, entries, entry)
+    }
+  }
+}
+
+proof fn mark_carries_over(log: Logbook, entries: [Entry], entry: Entry) {
+  require holds_log(entries, log), log.entries.has(entry)
+  claim entry.is_copy == is_doubled(entry, entries)
+  claim entry.has_serial == sends_serial(entry, entries)
+
+  prove entry.station == log.station
+  prove is_doubled(entry, entries) == is_doubled(entry, log.entries)
+  prove sends_serial(entry, entries) == sends_serial(entry, log.entries)
+}
