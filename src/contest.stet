@@ -2,7 +2,7 @@
 part proofs/contest
 
 import ./entry { Entry }
-import ./evidence { Tolerance, earns_credit }
+import ./evidence { Tolerance, earns_credit, points_to }
 import ./logbook { Logbook, are_from_different_stations }
 import ./marks { are_marks_right, is_doubled, says_the_same, sends_serial }
 import ./matching { Edge }
@@ -37,7 +37,7 @@ spec fn are_partners_mutual(verdicts: [Verdict]) -> Bool {
   }
 }
 
-// What an entrant can count on, said without the evidence module's help.
+// What an entrant can count on. It shares no code with the pairing but the test for similar calls.
 spec fn is_fair(entry: Entry, verdict: Verdict, entries: [Entry], tolerance: Tolerance) -> Bool {
   partner = partner_in(verdict) else return true
   other = entries.get(partner) else return false
@@ -45,6 +45,8 @@ spec fn is_fair(entry: Entry, verdict: Verdict, entries: [Entry], tolerance: Tol
   other.station != entry.station
     and other.band == entry.band
     and -tolerance <= entry.minute - other.minute <= tolerance
+    and points_to(entry, other)
+    and points_to(other, entry)
     and if verdict is :confirmed(_) {
       is_copied_right and not entry.is_copy
     } else {

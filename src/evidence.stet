@@ -15,8 +15,27 @@ pub fn earns_credit(entry: Entry, other: Entry) -> Bool {
   copied_call(entry, other) and copied_exchange(entry, other)
 }
 
-// Whether two entries could be the two ends of one contact.
+// Whether an entry names the other's station, or there's evidence that it was meant to.
+pub spec fn points_to(entry: Entry, other: Entry) -> Bool {
+  if entry.call == other.station { return not entry.is_copy }
+  agreeing = Int(entry.received == other.sent) + Int(other.received == entry.sent)
+  other.call == entry.station
+    and ((agreeing == 2 and entry.has_serial and other.has_serial)
+      or (agreeing >= 1 and calls.are_alike(entry.call, other.station)))
+}
+
+// README.md's rule for which entries may be paired.
+pub spec fn could_be_one_contact(a: Entry, b: Entry, tolerance: Tolerance) -> Bool {
+  a.station != b.station
+    and a.band == b.band
+    and -tolerance <= a.minute - b.minute <= tolerance
+    and points_to(a, b)
+    and points_to(b, a)
+}
+
 pub fn may_pair(a: Entry, b: Entry, tolerance: Tolerance) -> Bool {
+  claim result == could_be_one_contact(a, b, tolerance)
+
   if a.station == b.station or a.band != b.band or minutes_apart(a, b) > tolerance { return false }
 
   // A copy of a line is no further evidence of a contact with the station that it names, even if

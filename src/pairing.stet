@@ -2,7 +2,9 @@
 part proofs/pairing
 
 import ./entry { Entry }
-import ./evidence { Tolerance, copied_call, earns_credit, may_pair, minutes_apart }
+import ./evidence {
+  Tolerance, copied_call, could_be_one_contact, earns_credit, may_pair, minutes_apart,
+}
 import ./matching {
   Edge, fewer_edges_than_nodes, heaviest_matching, is_heaviest, is_matching, is_matching_of,
   total_weight,
@@ -11,7 +13,7 @@ import ./matching {
 pub spec fn is_allowed(pair: Edge, entries: [Entry], tolerance: Tolerance) -> Bool {
   pair.a < entries.size
     and pair.b < entries.size
-    and may_pair(entries[pair.a], entries[pair.b], tolerance)
+    and could_be_one_contact(entries[pair.a], entries[pair.b], tolerance)
 }
 
 // No entry is in two pairs, and the evidence allows each pair. The weights are ignored.

@@ -14,7 +14,7 @@ spec fn has_edge(edges: [Edge], a: Int, b: Int) -> Bool {
 spec fn is_found_from(entries: [Entry], a: Int, b: Int, tolerance: Tolerance) -> Bool {
   0 <= a < entries.size
     and 0 <= b < entries.size
-    and may_pair(entries[a], entries[b], tolerance)
+    and could_be_one_contact(entries[a], entries[b], tolerance)
     and entries[a].call == entries[b].station
     and (a < b or entries[b].call != entries[a].station)
 }
