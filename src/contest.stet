@@ -7,7 +7,7 @@ import ./logbook { Logbook, are_from_different_stations }
 import ./marks { are_marks_right, is_doubled, says_the_same, sends_serial }
 import ./matching { Edge }
 import ./pairing { is_pairing, pair_up, total_credits }
-import ./repeats { find_repeats }
+import ./repeats { find_repeats, repeats, repeats_nothing }
 
 // A number is the index of the other entry that the verdict rests on.
 pub type Verdict = confirmed(Size) | miscopied(Size) | duplicated(Size) | absent | uncheckable
@@ -59,6 +59,26 @@ spec fn are_all_fair(entries: [Entry], verdicts: [Verdict], tolerance: Tolerance
     and every index, verdict in verdicts { is_fair(entries[index], verdict, entries, tolerance) }
 }
 
+spec fn paired_flags(verdicts: [Verdict]) -> [Bool] {
+  verdicts.map(verdict => verdict is :confirmed(_) | :miscopied(_))
+}
+
+// An unpaired entry is duplicated just when it repeats another, and it names one that it repeats.
+spec fn are_duplicates_right(entries: [Entry], verdicts: [Verdict], tolerance: Tolerance) -> Bool {
+  is_paired = paired_flags(verdicts)
+  every index, verdict in verdicts {
+    match verdict {
+      :duplicated(original) => repeats(index, original, entries, is_paired, tolerance)
+      :absent | :uncheckable => repeats_nothing(index, entries, is_paired, tolerance)
+      :confirmed(_) | :miscopied(_) => true
+    }
+  }
+}
+
+spec fn fits_sender(verdict: Verdict, did_send_log: Bool) -> Bool {
+  if did_send_log { verdict is not :uncheckable } else { verdict is not :absent }
+}
+
 spec fn confirmed_count(verdicts: [Verdict]) -> Int {
   verdicts.count(verdict => verdict is :confirmed(_))
 }
@@ -89,6 +109,11 @@ pub fn cross_check(logs: [Logbook], tolerance: Tolerance) -> Outcome {
   claim credits_no_line_twice(result.entries, result.verdicts)
   claim are_all_fair(result.entries, result.verdicts, tolerance)
   claim are_partners_mutual(result.verdicts)
+  claim are_duplicates_right(result.entries, result.verdicts, tolerance)
+  claim every index, entry in result.entries {
+    fits_sender(result.verdicts[index], any log in logs { log.station == entry.call })
+  }
+
   claim confirms_most(result.entries, result.verdicts, tolerance)
 
   entries = sorted_entries(logs)
@@ -99,7 +124,16 @@ pub fn cross_check(logs: [Logbook], tolerance: Tolerance) -> Outcome {
 
 // Sorting leaves no trace of the order that the logs came in.
 fn sorted_entries(logs: [Logbook]) -> List<Entry> { logs.flat_map(log => log.entries).sorted() }
-fn sorted_stations(logs: [Logbook]) -> List<Text> { logs.map(log => log.station).sorted() }
+
+fn sorted_stations(logs: [Logbook]) -> List<Text> {
+  claim every station in result {
+    any log in logs { log.station == station }
+  }
+
+  claim every log in logs { result.has(log.station) }
+
+  logs.map(log => log.station).sorted()
+}
 
 pub proof fn order_is_ignored(logs: [Logbook], shuffled: [Logbook], tolerance: Tolerance) {
   require is_permutation(logs, shuffled)
@@ -123,6 +157,8 @@ fn judge(entries: [Entry], entrants: Set<Text>, tolerance: Tolerance) -> List<Ve
   proved require entries.is_sorted()
   claim are_all_fair(entries, result, tolerance)
   claim are_partners_mutual(result)
+  claim are_duplicates_right(entries, result, tolerance)
+  claim every index, entry in entries { fits_sender(result[index], entrants.has(entry.call)) }
   claim confirms_most(entries, result, tolerance)
 
   var verdicts = entries.map(entry => unpaired_verdict(entry, entrants))
@@ -130,6 +166,10 @@ fn judge(entries: [Entry], entrants: Set<Text>, tolerance: Tolerance) -> List<Ve
   for at, pair in pairs {
     invariant are_all_fair(entries, verdicts, tolerance)
     invariant are_partners_mutual(verdicts)
+    invariant every index, verdict in verdicts {
+      verdict is not :duplicated(_) and fits_sender(verdict, entrants.has(entries[index].call))
+    }
+
     invariant confirmed_count(verdicts) == total_credits(pairs[..at], entries)
     invariant every later in at..pairs.size {
       partner_in(verdicts[pairs[later].a]) is none and partner_in(verdicts[pairs[later].b]) is none
@@ -139,18 +179,34 @@ fn judge(entries: [Entry], entrants: Set<Text>, tolerance: Tolerance) -> List<Ve
     verdicts[pair.b] = paired_verdict(entries, pair.b, pair.a)
   }
 
+  mark_duplicates(edit verdicts, entries, tolerance)
+  verdicts
+}
+
+fn mark_duplicates(edit verdicts: List<Verdict>, entries: [Entry], tolerance: Tolerance) {
+  proved require entries.is_sorted(), verdicts.size == entries.size
+  proved require every verdict in verdicts { verdict is not :duplicated(_) }
+  claim are_duplicates_right(entries, verdicts, tolerance)
+  claim only_adds_duplicates(verdicts, old verdicts)
+  claim confirmed_count(verdicts) == confirmed_count(old verdicts)
+
   is_paired = verdicts.map(verdict => verdict is :confirmed(_) | :miscopied(_))
-  spec before = verdicts
-  for index, original in find_repeats(entries, is_paired, tolerance) {
-    invariant verdicts.size == before.size and confirmed_count(verdicts) == confirmed_count(before)
+  originals = find_repeats(entries, is_paired, tolerance)
+  for index, original in originals {
+    invariant only_adds_duplicates(verdicts, old verdicts)
+    invariant confirmed_count(verdicts) == confirmed_count(old verdicts)
     invariant every i, verdict in verdicts {
-      verdict == before[i] or (partner_in(verdict) is none and partner_in(before[i]) is none)
+      if originals.has(i) and not _rest.has(i) {
+        verdict is :duplicated(found) and originals.get(i) == found
+      } else {
+        verdict is not :duplicated(_)
+      }
     }
 
     verdicts[index] = :duplicated(original)
   }
 
-  verdicts
+  prove paired_flags(verdicts) == is_paired
 }
 
 fn unpaired_verdict(entry: Entry, entrants: Set<Text>) -> Verdict {

@@ -71,3 +71,9 @@ proof fn mark_carries_over(log: Logbook, entries: [Entry], entry: Entry) {
   prove is_doubled(entry, entries) == is_doubled(entry, log.entries)
   prove sends_serial(entry, entries) == sends_serial(entry, log.entries)
 }
+
+spec fn only_adds_duplicates(verdicts: [Verdict], before: [Verdict]) -> Bool {
+  verdicts.size == before.size and every index, verdict in verdicts {
+    verdict == before[index] or (verdict is :duplicated(_) and partner_in(before[index]) is none)
+  }
+}
