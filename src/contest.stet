@@ -5,8 +5,8 @@ import ./entry { Entry }
 import ./evidence { Tolerance, earns_credit, points_to }
 import ./logbook { Logbook, are_from_different_stations }
 import ./marks { are_marks_right, is_doubled, says_the_same, sends_serial }
-import ./matching { Edge }
-import ./pairing { is_pairing, pair_up, total_credits }
+import ./matching { Edge, touches }
+import ./pairing { is_best_pairing, is_pairing, pair_up, total_credits }
 import ./repeats { find_repeats, repeats, repeats_nothing }
 
 // A number is the index of the other entry that the verdict rests on.
@@ -91,6 +91,25 @@ spec fn confirms_most(entries: [Entry], verdicts: [Verdict], tolerance: Toleranc
   }
 }
 
+// The verdicts' partners are these pairs, and no others.
+spec fn has_just_pairs(verdicts: [Verdict], pairs: [Edge]) -> Bool {
+  (every pair in pairs {
+    pair.a < verdicts.size
+      and pair.b < verdicts.size
+      and partner_in(verdicts[pair.a]) == pair.b
+      and partner_in(verdicts[pair.b]) == pair.a
+  })
+    and every index, verdict in verdicts {
+      partner_in(verdict) is none or any pair in pairs { touches(pair, index) }
+    }
+}
+
+spec fn wins_ties(entries: [Entry], verdicts: [Verdict], tolerance: Tolerance) -> Bool {
+  any pairs: List<Edge> {
+    has_just_pairs(verdicts, pairs) and is_best_pairing(pairs, entries, tolerance)
+  }
+}
+
 // Of the lines of a log that say the same, at most one earns credit.
 spec fn credits_no_line_twice(entries: [Entry], verdicts: [Verdict]) -> Bool {
   verdicts.size == entries.size and every a, entry in entries {
@@ -115,6 +134,7 @@ pub fn cross_check(logs: [Logbook], tolerance: Tolerance) -> Outcome {
   }
 
   claim confirms_most(result.entries, result.verdicts, tolerance)
+  claim wins_ties(result.entries, result.verdicts, tolerance)
 
   entries = sorted_entries(logs)
   proof marks_carry_over(logs, entries)
@@ -160,12 +180,35 @@ fn judge(entries: [Entry], entrants: Set<Text>, tolerance: Tolerance) -> List<Ve
   claim are_duplicates_right(entries, result, tolerance)
   claim every index, entry in entries { fits_sender(result[index], entrants.has(entry.call)) }
   claim confirms_most(entries, result, tolerance)
+  claim wins_ties(entries, result, tolerance)
+
+  pairs = pair_up(entries, tolerance)
+  var verdicts = verdicts_from(pairs, entries, entrants, tolerance)
+  mark_duplicates(edit verdicts, entries, tolerance)
+  prove has_just_pairs(verdicts, pairs)
+  verdicts
+}
+
+fn verdicts_from(
+  pairs: [Edge],
+  entries: [Entry],
+  entrants: Set<Text>,
+  tolerance: Tolerance,
+) -> List<Verdict> {
+  proved require is_pairing(pairs, entries, tolerance)
+  claim are_all_fair(entries, result, tolerance)
+  claim are_partners_mutual(result)
+  claim has_just_pairs(result, pairs)
+  claim confirmed_count(result) == total_credits(pairs, entries)
+  claim every index, verdict in result {
+    verdict is not :duplicated(_) and fits_sender(verdict, entrants.has(entries[index].call))
+  }
 
   var verdicts = entries.map(entry => unpaired_verdict(entry, entrants))
-  pairs = pair_up(entries, tolerance)
   for at, pair in pairs {
     invariant are_all_fair(entries, verdicts, tolerance)
     invariant are_partners_mutual(verdicts)
+    invariant has_just_pairs(verdicts, pairs[..at])
     invariant every index, verdict in verdicts {
       verdict is not :duplicated(_) and fits_sender(verdict, entrants.has(entries[index].call))
     }
@@ -179,7 +222,6 @@ fn judge(entries: [Entry], entrants: Set<Text>, tolerance: Tolerance) -> List<Ve
     verdicts[pair.b] = paired_verdict(entries, pair.b, pair.a)
   }
 
-  mark_duplicates(edit verdicts, entries, tolerance)
   verdicts
 }
 

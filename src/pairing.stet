@@ -33,27 +33,55 @@ pub spec fn total_credits(pairs: [Edge], entries: [Entry]) -> Int {
   pairs.sum(pair => pair_credits(pair, entries))
 }
 
+// README.md's score for breaking ties, in 1,440ths of a point.
+pub spec fn pair_score(pair: Edge, entries: [Entry]) -> Int {
+  claim 0 <= result <= 9 * 1440
+
+  a = entries.get(pair.a) else return 0
+  b = entries.get(pair.b) else return 0
+  points = if a.call != b.station or b.call != a.station {
+    1
+  } else {
+    match pair_credits(pair, entries) {
+      2 => 9
+      1 => 4
+      else => 2
+    }
+  }
+
+  points * 1440 - min((a.minute - b.minute).abs(), 1439)
+}
+
+pub spec fn total_score(pairs: [Edge], entries: [Entry]) -> Int {
+  pairs.sum(pair => pair_score(pair, entries))
+}
+
+pub spec fn is_no_better(rival: [Edge], pairs: [Edge], entries: [Entry]) -> Bool {
+  total_credits(rival, entries) < total_credits(pairs, entries)
+    or (total_credits(rival, entries) == total_credits(pairs, entries)
+      and total_score(rival, entries) <= total_score(pairs, entries))
+}
+
+pub spec fn is_best_pairing(pairs: [Edge], entries: [Entry], tolerance: Tolerance) -> Bool {
+  is_pairing(pairs, entries, tolerance) and every rival: List<Edge> {
+    if is_pairing(rival, entries, tolerance) { is_no_better(rival, pairs, entries) }
+  }
+}
+
 // Each pair holds two indexes into `entries`.
 pub fn pair_up(entries: [Entry], tolerance: Tolerance) -> List<Edge> {
   proved require entries.is_sorted()
-  claim is_pairing(result, entries, tolerance)
-  claim every rival: List<Edge> {
-    if is_pairing(rival, entries, tolerance) {
-      total_credits(rival, entries) <= total_credits(result, entries)
-    }
-  }
+  claim is_best_pairing(result, entries, tolerance)
 
   edges = candidates(entries, tolerance)
   pairs = heaviest_matching(entries.size, edges)
   proof fewer_edges_than_nodes(pairs, entries.size)
   prove every rival: List<Edge> {
-    if is_pairing(rival, entries, tolerance) {
-      total_credits(rival, entries) <= total_credits(pairs, entries)
-    }
+    if is_pairing(rival, entries, tolerance) { is_no_better(rival, pairs, entries) }
   } by {
     if is_pairing(rival, entries, tolerance) {
       fewer_edges_than_nodes(rival, entries.size)
-      heaviest_earns_most(entries, tolerance, edges, pairs, rival)
+      heaviest_is_best(entries, tolerance, edges, pairs, rival)
     }
   }
 

@@ -1,4 +1,4 @@
-// Why the heaviest matching of the candidates earns the most credit: every allowed pair is a
+// Why the heaviest matching of the candidates is the best pairing: every allowed pair is a
 // candidate, and all the tie-breaking together weighs less than one credit.
 part of pairing
 
@@ -28,7 +28,7 @@ spec fn has_every_pair(edges: [Edge], entries: [Entry], done: Int, tolerance: To
 }
 
 spec fn is_weighed(edge: Edge, entries: [Entry]) -> Bool {
-  0 <= edge.weight - credit_weight(entries) * pair_credits(edge, entries) <= best_fit
+  edge.weight == credit_weight(entries) * pair_credits(edge, entries) + pair_score(edge, entries)
 }
 
 spec fn credit_weight(entries: [Entry]) -> Int { entries.size * best_fit + 1 }
@@ -38,7 +38,7 @@ spec fn as_candidate(pair: Edge, edges: [Edge]) -> Edge {
   edges.first_where(edge => joins(edge, pair.a, pair.b)) else pair
 }
 
-proof fn heaviest_earns_most(
+proof fn heaviest_is_best(
   entries: [Entry],
   tolerance: Tolerance,
   edges: [Edge],
@@ -49,7 +49,7 @@ proof fn heaviest_earns_most(
   require every edge in edges { is_weighed(edge, entries) }
   require is_heaviest(chosen, edges), chosen.size <= entries.size
   require is_pairing(rival, entries, tolerance), rival.size <= entries.size
-  claim total_credits(rival, entries) <= total_credits(chosen, entries)
+  claim is_no_better(rival, chosen, entries)
 
   weighed = rival.map(pair => as_candidate(pair, edges))
   prove every pair in rival { has_edge(edges, pair.a, pair.b) } by {
@@ -57,17 +57,39 @@ proof fn heaviest_earns_most(
   }
 
   prove every i, edge in weighed { joins(edge, rival[i].a, rival[i].b) and edges.has(edge) }
-  prove is_matching_of(weighed, edges)
-  prove total_weight(weighed) <= total_weight(chosen)
-  prove every pair in rival {
-    pair_credits(as_candidate(pair, edges), entries) == pair_credits(pair, entries)
-  }
+  same_ends_are_as_good(weighed, rival, entries)
+  none_is_heavier(chosen, weighed, edges)
+  heavier_is_better(weighed, chosen, entries)
+}
 
-  prove total_credits(weighed, entries) == total_credits(rival, entries)
-  weight_follows_credits(weighed, entries)
-  weight_follows_credits(chosen, entries)
-  prove credit_weight(entries) * total_credits(rival, entries)
-    < credit_weight(entries) * (total_credits(chosen, entries) + 1)
+proof fn same_ends_are_as_good(weighed: [Edge], rival: [Edge], entries: [Entry]) {
+  require weighed.size == rival.size, is_matching(rival)
+  require every i, edge in weighed { joins(edge, rival[i].a, rival[i].b) }
+  claim is_matching(weighed)
+  claim total_credits(weighed, entries) == total_credits(rival, entries)
+  claim total_score(weighed, entries) == total_score(rival, entries)
+  decreases rival.size
+
+  if rival.size > 0 {
+    same_ends_are_as_good(weighed[..rival.size - 1], rival[..rival.size - 1], entries)
+  }
+}
+
+proof fn none_is_heavier(chosen: [Edge], rival: [Edge], edges: [Edge]) {
+  require is_heaviest(chosen, edges), is_matching_of(rival, edges), rival.size <= 1 << 48
+  claim total_weight(rival) <= total_weight(chosen)
+}
+
+proof fn heavier_is_better(light: [Edge], heavy: [Edge], entries: [Entry]) {
+  require every pair in light { is_weighed(pair, entries) }
+  require every pair in heavy { is_weighed(pair, entries) }
+  require heavy.size <= entries.size, total_weight(light) <= total_weight(heavy)
+  claim is_no_better(light, heavy, entries)
+
+  weight_follows_credits(light, entries)
+  weight_follows_credits(heavy, entries)
+  prove credit_weight(entries) * total_credits(light, entries)
+    < credit_weight(entries) * (total_credits(heavy, entries) + 1)
 }
 
 proof fn is_candidate(entries: [Entry], tolerance: Tolerance, edges: [Edge], pair: Edge) {
@@ -78,9 +100,9 @@ proof fn is_candidate(entries: [Entry], tolerance: Tolerance, edges: [Edge], pai
 
 proof fn weight_follows_credits(pairs: [Edge], entries: [Entry]) {
   require every pair in pairs { is_weighed(pair, entries) }
-  claim 0
-    <= total_weight(pairs) - credit_weight(entries) * total_credits(pairs, entries)
-    <= best_fit * pairs.size
+  claim total_weight(pairs)
+    == credit_weight(entries) * total_credits(pairs, entries) + total_score(pairs, entries)
+  claim 0 <= total_score(pairs, entries) <= best_fit * pairs.size
   decreases pairs.size
 
   if pairs.size > 0 { weight_follows_credits(pairs[..pairs.size - 1], entries) }
