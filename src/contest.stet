@@ -37,7 +37,7 @@ spec fn are_partners_mutual(verdicts: [Verdict]) -> Bool {
   }
 }
 
-// What an entrant can count on. It shares no code with the pairing but the test for similar calls.
+// What an entrant can count on. It calls none of the code that it judges.
 spec fn is_fair(entry: Entry, verdict: Verdict, entries: [Entry], tolerance: Tolerance) -> Bool {
   partner = partner_in(verdict) else return true
   other = entries.get(partner) else return false

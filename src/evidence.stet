@@ -21,7 +21,7 @@ pub spec fn points_to(entry: Entry, other: Entry) -> Bool {
   agreeing = Int(entry.received == other.sent) + Int(other.received == entry.sent)
   other.call == entry.station
     and ((agreeing == 2 and entry.has_serial and other.has_serial)
-      or (agreeing >= 1 and calls.are_alike(entry.call, other.station)))
+      or (agreeing >= 1 and calls.are_similar(entry.call, other.station)))
 }
 
 // README.md's rule for which entries may be paired.

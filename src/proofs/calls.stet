@@ -1,4 +1,4 @@
-// Why the characters that two calls begin with can be skipped.
+// Why the characters that two calls begin with can be skipped, and ASCII compared by its bytes.
 part of calls
 
 proof fn same_start_is_free<T: Exact>(a: [T], b: [T]) {
@@ -27,5 +27,29 @@ proof fn distance_is_mutual<T: Exact>(a: [T], b: [T]) {
     distance_is_mutual(a[1..], b[1..])
     distance_is_mutual(a[1..], b)
     distance_is_mutual(a, b[1..])
+  }
+}
+
+proof fn ascii_is_its_chars(text: [u8]) {
+  require every byte in text { byte < 128 }
+  claim utf8_chars(text) == text.map(byte => Int(byte))
+  decreases text.size
+
+  if text.size > 0 { ascii_is_its_chars(text[1..]) }
+}
+
+proof fn same_matches_same_distance<T: Exact, U: Exact>(a: [T], b: [T], c: [U], d: [U]) {
+  require a.size == c.size, b.size == d.size
+  require every i in 0..a.size {
+    every j in 0..b.size { (a[i] == b[j]) == (c[i] == d[j]) }
+  }
+
+  claim edit_distance(a, b) == edit_distance(c, d)
+  decreases a.size + b.size
+
+  if a.size > 0 and b.size > 0 {
+    same_matches_same_distance(a[1..], b[1..], c[1..], d[1..])
+    same_matches_same_distance(a[1..], b, c[1..], d)
+    same_matches_same_distance(a, b[1..], c, d[1..])
   }
 }
