@@ -1,12 +1,16 @@
 // Cross-checks all of a contest's logs, and reaches a verdict on each entry.
-part proofs/contest
+part proofs/contest, proofs/credit
 
+import ./calls { are_similar }
 import ./entry { Entry }
-import ./evidence { Tolerance, earns_credit, points_to }
+import ./evidence { Tolerance, could_be_one_contact, earns_credit, points_to }
 import ./logbook { Logbook, are_from_different_stations }
 import ./marks { are_marks_right, is_doubled, says_the_same, sends_serial }
-import ./matching { Edge, touches }
-import ./pairing { is_best_pairing, is_pairing, pair_up, total_credits }
+import ./matching { Edge, fewer_edges_than_nodes, is_matching, touches }
+import ./pairing {
+  is_allowed, is_best_pairing, is_pairing, pair_credits, pair_up, pair_score, total_score,
+  is_no_better, total_credits,
+}
 import ./repeats { find_repeats, repeats, repeats_nothing }
 
 // A number is the index of the other entry that the verdict rests on.
@@ -110,6 +114,41 @@ spec fn wins_ties(entries: [Entry], verdicts: [Verdict], tolerance: Tolerance) -
   }
 }
 
+// Whether an entry is in a pair that confirms either of its two entries.
+spec fn gives_or_gets_credit(index: Int, verdicts: [Verdict]) -> Bool {
+  match verdicts.get(index) else :absent {
+    :confirmed(_) => true
+    :miscopied(partner) => verdicts.get(partner) is some(:confirmed(_))
+    else => false
+  }
+}
+
+// Two entries that fit aren't both left unpaired. If mine is copied correctly, I go without credit
+// only because one of the two earns credit in another pair, whatever theirs got wrong.
+spec fn is_evidence_used(
+  a: Int,
+  b: Int,
+  entries: [Entry],
+  verdicts: [Verdict],
+  tolerance: Tolerance,
+) -> Bool {
+  mine = entries.get(a) else return false
+  theirs = entries.get(b) else return false
+  if verdicts.size != entries.size { return false }
+  if not could_be_one_contact(mine, theirs, tolerance) { return true }
+  if mine.call == theirs.station and mine.received == theirs.sent {
+    gives_or_gets_credit(a, verdicts) or gives_or_gets_credit(b, verdicts)
+  } else {
+    partner_in(verdicts[a]) is not none or partner_in(verdicts[b]) is not none
+  }
+}
+
+spec fn wastes_no_evidence(entries: [Entry], verdicts: [Verdict], tolerance: Tolerance) -> Bool {
+  every a in 0..entries.size {
+    every b in 0..entries.size { is_evidence_used(a, b, entries, verdicts, tolerance) }
+  }
+}
+
 // Of the lines of a log that say the same, at most one earns credit.
 spec fn credits_no_line_twice(entries: [Entry], verdicts: [Verdict]) -> Bool {
   verdicts.size == entries.size and every a, entry in entries {
@@ -135,6 +174,7 @@ pub fn cross_check(logs: [Logbook], tolerance: Tolerance) -> Outcome {
 
   claim confirms_most(result.entries, result.verdicts, tolerance)
   claim wins_ties(result.entries, result.verdicts, tolerance)
+  claim wastes_no_evidence(result.entries, result.verdicts, tolerance)
 
   entries = sorted_entries(logs)
   proof marks_carry_over(logs, entries)
@@ -153,6 +193,47 @@ fn sorted_stations(logs: [Logbook]) -> List<Text> {
   claim every log in logs { result.has(log.station) }
 
   logs.map(log => log.station).sorted()
+}
+
+// If I copied a contact correctly, it's confirmed whatever the other operator wrote down as my
+// exchange, and whatever similar call, so long as no third entry competes for either of ours.
+pub proof fn their_mistakes_cost_me_nothing(
+  logs: [Logbook],
+  tolerance: Tolerance,
+  a: Size,
+  b: Size,
+) {
+  require are_from_different_stations(logs)
+  claim if cross_check(logs, tolerance) returns outcome {
+    if copied_correctly(a, b, outcome.entries, tolerance)
+        and has_no_rival(a, b, outcome.entries, tolerance) {
+      outcome.verdicts[a] == :confirmed(b)
+    }
+  }
+}
+
+spec fn copied_correctly(a: Int, b: Int, entries: [Entry], tolerance: Tolerance) -> Bool {
+  mine = entries.get(a) else return false
+  theirs = entries.get(b) else return false
+  mine.station != theirs.station
+    and mine.band == theirs.band
+    and -tolerance <= mine.minute - theirs.minute <= tolerance
+    and mine.call == theirs.station
+    and mine.received == theirs.sent
+    and not is_doubled(mine, entries)
+    and not is_doubled(theirs, entries)
+    and (theirs.call == mine.station or are_similar(theirs.call, mine.station))
+}
+
+spec fn has_no_rival(a: Int, b: Int, entries: [Entry], tolerance: Tolerance) -> Bool {
+  mine = entries.get(a) else return false
+  theirs = entries.get(b) else return false
+  every c, third in entries {
+    c == a
+      or c == b
+      or not (could_be_one_contact(mine, third, tolerance)
+        or could_be_one_contact(theirs, third, tolerance))
+  }
 }
 
 pub proof fn order_is_ignored(logs: [Logbook], shuffled: [Logbook], tolerance: Tolerance) {
@@ -181,11 +262,13 @@ fn judge(entries: [Entry], entrants: Set<Text>, tolerance: Tolerance) -> List<Ve
   claim every index, entry in entries { fits_sender(result[index], entrants.has(entry.call)) }
   claim confirms_most(entries, result, tolerance)
   claim wins_ties(entries, result, tolerance)
+  claim wastes_no_evidence(entries, result, tolerance)
 
   pairs = pair_up(entries, tolerance)
   var verdicts = verdicts_from(pairs, entries, entrants, tolerance)
   mark_duplicates(edit verdicts, entries, tolerance)
   prove has_just_pairs(verdicts, pairs)
+  proof best_wastes_no_evidence(pairs, entries, verdicts, tolerance)
   verdicts
 }
 

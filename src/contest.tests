@@ -125,3 +125,28 @@ test "a closer time gives way so that a miscopied call can be paired" {
     log_of("W2XYZ", ["12:00, 20m, K1ABD, NY, MA", "12:04, 20m, K1ABD, NY, MA"]),
   ]) == "confirmed | confirmed | miscopied confirmed"
 }
+
+// This is the exception in `wastes_no_evidence`, and an open question in NOTES.md.
+test "a contact with a mistake gives way to two that other logs claim" {
+  (received, expected) = each(
+    ("MA", "confirmed | confirmed | absent | absent"),
+    ("ME", "miscopied | miscopied | confirmed | confirmed"),
+  )
+  expect verdicts([
+    log_of("K1ABC", ["12:00, 20m, W2XYZ, MA, NY"]),
+    log_of("W2XYZ", ["12:00, 20m, K1ABC, NY, {received}"]),
+    log_of("K1ABD", ["12:00, 20m, W2XYZ, CT, NY"]),
+    log_of("W2XYA", ["12:00, 20m, K1ABC, NJ, MA"]),
+  ]) == expected
+}
+
+// This is an open question in NOTES.md.
+test "a doubled line with a miscopied call confirms two entries, unless they're doubled too" {
+  theirs = "12:00, 20m, K1ABD, 7, 1"
+  (again, expected) = each(
+    ("12:00", "confirmed duplicated | miscopied duplicated"),
+    ("12:01", "confirmed confirmed | miscopied miscopied"),
+  )
+  expect two_logs(["12:00, 20m, W2XYZ, 1, 7", "{again}, 20m, W2XYZ, 1, 7"], [theirs, theirs])
+    == expected
+}

@@ -1,0 +1,70 @@
+// Why the best pairing wastes no evidence: otherwise, breaking up the pairs that hold the two
+// entries, and pairing those two, would give a better one.
+part of contest
+
+spec fn overlaps(pair: Edge, other: Edge) -> Bool {
+  touches(pair, other.a) or touches(pair, other.b)
+}
+
+spec fn apart_from(pairs: [Edge], wanted: Edge) -> [Edge] {
+  pairs.filter(pair => not overlaps(pair, wanted))
+}
+
+proof fn best_wastes_no_evidence(
+  pairs: [Edge],
+  entries: [Entry],
+  verdicts: [Verdict],
+  tolerance: Tolerance,
+) {
+  require is_best_pairing(pairs, entries, tolerance), has_just_pairs(verdicts, pairs)
+  require are_all_fair(entries, verdicts, tolerance), entries.size <= 1 << 48
+  claim wastes_no_evidence(entries, verdicts, tolerance)
+
+  prove every a in 0..entries.size {
+    every b in 0..entries.size { is_evidence_used(a, b, entries, verdicts, tolerance) }
+  } by {
+    if could_be_one_contact(entries[a], entries[b], tolerance) {
+      evidence_is_used(Edge { a, b, weight: 0 }, pairs, entries, verdicts, tolerance)
+    }
+  }
+}
+
+proof fn evidence_is_used(
+  wanted: Edge,
+  pairs: [Edge],
+  entries: [Entry],
+  verdicts: [Verdict],
+  tolerance: Tolerance,
+) {
+  require is_best_pairing(pairs, entries, tolerance), has_just_pairs(verdicts, pairs)
+  require are_all_fair(entries, verdicts, tolerance), entries.size <= 1 << 48
+  require is_allowed(wanted, entries, tolerance)
+  claim is_evidence_used(wanted.a, wanted.b, entries, verdicts, tolerance)
+
+  rival = apart_from(pairs, wanted) + [wanted]
+  swap_is_allowed(wanted, pairs, entries, tolerance)
+  fewer_edges_than_nodes(rival, entries.size)
+  prove is_no_better(rival, pairs, entries)
+  if not is_evidence_used(wanted.a, wanted.b, entries, verdicts, tolerance) {
+    if entries[wanted.a].call == entries[wanted.b].station
+        and entries[wanted.a].received == entries[wanted.b].sent {
+      prove every pair in pairs {
+        if overlaps(pair, wanted) { pair_credits(pair, entries) == 0 }
+      }
+
+      prove total_credits(apart_from(pairs, wanted), entries) == total_credits(pairs, entries)
+    } else {
+      prove every pair in pairs { not overlaps(pair, wanted) }
+      prove apart_from(pairs, wanted) == pairs
+      prove pair_score(wanted, entries) > 0
+      prove total_score(rival, entries) > total_score(pairs, entries)
+    }
+  }
+}
+
+proof fn swap_is_allowed(wanted: Edge, pairs: [Edge], entries: [Entry], tolerance: Tolerance) {
+  require is_pairing(pairs, entries, tolerance), is_allowed(wanted, entries, tolerance)
+  claim is_pairing(apart_from(pairs, wanted) + [wanted], entries, tolerance)
+
+  prove is_matching(apart_from(pairs, wanted))
+}
