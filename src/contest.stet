@@ -1,11 +1,11 @@
 // Cross-checks all of a contest's logs, and reaches a verdict on each entry.
-part promises, proofs/contest, proofs/credit
+part promises, proofs/contest, proofs/credit, proofs/outcome
 
 import ./calls { are_similar }
 import ./entry { Entry }
 import ./evidence { Tolerance, could_be_one_contact, earns_credit, points_to }
 import ./logbook { Logbook, are_from_different_stations }
-import ./marks { are_marks_right, is_doubled, says_the_same, sends_serial }
+import ./marks { are_marks_right, is_doubled, is_one_log, says_the_same, sends_serial }
 import ./matching { Edge, fewer_edges_than_nodes, is_matching, touches }
 import ./pairing {
   is_allowed, is_best_pairing, is_no_better, is_pairing, pair_credits, pair_score, pair_up,
@@ -16,21 +16,36 @@ import ./repeats { find_repeats, repeats, repeats_nothing }
 // A number is the index of the other entry that the verdict rests on.
 pub type Verdict = confirmed(Size) | miscopied(Size) | duplicated(Size) | absent | uncheckable
 
-// The entries are sorted, and each has its verdict at the same index.
-pub data Outcome { entries: List<Entry>, verdicts: List<Verdict> }
+// Each entry has its verdict at the same index.
+pub type Outcome { pub readonly entries: List<Entry>, pub readonly verdicts: List<Verdict> }
+  claim @entries.is_sorted() and @verdicts.size == @entries.size
 
-// The indexes of one station's entries, in the order of its log's lines.
-pub fn Outcome.indexes_of(self, station: Str) -> List<Size> {
-  start = @entries.partition_point(entry => entry.station < station)
-  end = @entries.partition_point(entry => entry.station <= station)
+// Whether the outcome's entries for this log's station are just the log's own.
+pub spec fn Outcome.covers(self, log: Logbook) -> Bool {
+  is_permutation(entries_from(log.station, @entries), log.entries)
+}
+
+// Where each of a log's entries is, in the order of its lines.
+pub fn Outcome.indexes_of(self, log: Logbook) -> List<Size> {
+  proved require @covers(log)
+  claim result.size == log.entries.size
+  claim every at, index in result { @entries.get(index) == log.entries[at] }
+
+  start = @entries.partition_point(entry => entry.station < log.station)
+  end = @entries.partition_point(entry => entry.station <= log.station)
+  prove every index, entry in @entries { (start <= index < end) == (entry.station == log.station) }
   var indexes: List<Size> = List.filled_by(end - start, offset => start + offset)
+  spec unsorted = indexes
   indexes.sort_by_int(index => @entries[index].line)
+  proof range_is_the_station(log.station, @entries, start, end)
+  proof sorting_restores_log(log, @entries, start, end, unsorted, indexes)
   indexes
 }
 
 pub fn cross_check(logs: [Logbook], tolerance: Tolerance) -> Outcome {
   proved require are_from_different_stations(logs)
   claim is_permutation(result.entries, logs.flat_map(log => log.entries))
+  claim every log in logs { result.covers(log) }
   claim are_marks_right(result.entries)
   claim credits_no_line_twice(result.entries, result.verdicts)
   claim are_all_fair(result.entries, result.verdicts, tolerance)
@@ -46,6 +61,13 @@ pub fn cross_check(logs: [Logbook], tolerance: Tolerance) -> Outcome {
 
   entries = sorted_entries(logs)
   proof marks_carry_over(logs, entries)
+  prove every at, log in logs {
+    is_permutation(entries_from(log.station, entries), log.entries)
+  } by {
+    log_is_among_all(logs, at)
+    permutation_filter(entries, all_entries(logs), entry => entry.station == log.station)
+  }
+
   verdicts = judge(entries, Set.of(sorted_stations(logs)), tolerance)
   Outcome { entries, verdicts }
 }

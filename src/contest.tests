@@ -4,7 +4,7 @@ import ./helpers { log_of }
 fn verdicts(logs: [Logbook]) -> Text {
   outcome = cross_check(logs, 5)
   names = outcome.verdicts.map(verdict => copy "{verdict}".cut('(').0.trim_prefix(":"))
-  logs.map(log => outcome.indexes_of(log.station).map(index => names[index]).join(" ")).join(" | ")
+  logs.map(log => outcome.indexes_of(log).map(index => names[index]).join(" ")).join(" | ")
 }
 
 fn two_logs(k1abc: [Str], w2xyz: [Str]) -> Text {

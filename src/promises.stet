@@ -1,6 +1,10 @@
 // The terms in which `cross_check` says what an entrant can count on.
 part of contest
 
+pub spec fn entries_from(station: [u8], entries: [Entry]) -> [Entry] {
+  entries.filter(entry => entry.station == station)
+}
+
 spec fn partner_in(verdict: Verdict) -> Size? {
   if verdict is :confirmed(partner) | :miscopied(partner) { partner } else { none }
 }

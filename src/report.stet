@@ -25,14 +25,16 @@ table heading(verdict: Verdict) -> Heading {
 pub fn file_name(log: Logbook) -> Text { "{log.station.replace("/", "_")}.txt" }
 
 pub fn entrant_report(log: Logbook, outcome: Outcome, tolerance: Tolerance) -> Text {
+  proved require outcome.covers(log)
+
   var sections: List<Text> = [
     "Report for {log.station}, with a tolerance of {tolerance.with_noun("minute", "minutes")}\n",
     aligned(totals(log, outcome).map(((name, count)) => [name, "{count}"])),
   ]
 
   if not log.entries.is_empty() {
-    var rows: List<List<Text>> = [["line", "time", "band", "call", "sent", "received", "verdict"]]
-    for index in outcome.indexes_of(log.station) { rows.push(entry_row(outcome, index)) }
+    var rows = entry_rows(log, outcome)
+    rows.insert(0, ["line", "time", "band", "call", "sent", "received", "verdict"])
     sections.push(aligned(rows))
   }
 
@@ -46,6 +48,8 @@ pub fn entrant_report(log: Logbook, outcome: Outcome, tolerance: Tolerance) -> T
 
 // A table of every entrant's totals, in order of their call signs.
 pub fn summary(logs: [Logbook], outcome: Outcome) -> Text {
+  proved require every log in logs { outcome.covers(log) }
+
   var rows = List<List<Text>>()
   for log in logs {
     rows.push([log.station] + totals(log, outcome).map(((_, count)) => "{count}"))
@@ -59,13 +63,46 @@ pub fn summary(logs: [Logbook], outcome: Outcome) -> Text {
 fn total_names() -> List<Text> { Heading.all.map(kind => copy kind.name) + ["unreadable"] }
 
 fn totals(log: Logbook, outcome: Outcome) -> List<(Text, Size)> {
-  headings = outcome.indexes_of(log.station).map(index => heading(outcome.verdicts[index]))
+  proved require outcome.covers(log)
+
+  headings = outcome.indexes_of(log).map(index => heading(outcome.verdicts[index]))
   counts = Heading.all.map(kind => headings.count(other => other == kind)) + [log.unreadable.size]
   names = total_names()
   List.filled_by(names.size, index => (names[index], counts[index]))
 }
 
+// Whether a row has this line's number, and ends with this verdict.
+spec fn shows(row: [Text], entry: Entry, verdict: Verdict) -> Bool {
+  row.size == 7 and row[0] == signed_decimal(entry.line) and is_under(row, match verdict {
+    :confirmed(_) => "confirmed"
+    :miscopied(_) => "miscopied"
+    :duplicated(_) => "duplicated"
+    :absent => "absent"
+    :uncheckable => "uncheckable"
+  })
+}
+
+spec fn is_under(row: [Text], name: [u8]) -> Bool {
+  row.last() is some(words) and name.is_prefix_of(words)
+}
+
+// A row for each entry of the log, in the log's order.
+fn entry_rows(log: Logbook, outcome: Outcome) -> List<List<Text>> {
+  proved require outcome.covers(log)
+  claim result.size == log.entries.size
+  claim every at, entry in log.entries {
+    any index, judged in outcome.entries {
+      judged == entry and shows(result[at], entry, outcome.verdicts[index])
+    }
+  }
+
+  outcome.indexes_of(log).map(index => entry_row(outcome, index))
+}
+
 fn entry_row(outcome: Outcome, index: Size) -> List<Text> {
+  claim index < outcome.entries.size
+    and shows(result, outcome.entries[index], outcome.verdicts[index])
+
   entry = outcome.entries[index]
   verdict = outcome.verdicts[index]
   [
