@@ -30,7 +30,18 @@ pub spec fn are_from_different_stations(logs: [Logbook]) -> Bool {
   }
 }
 
+spec fn times_listed(line: Int, entries: [Entry], unreadable: [UnreadableLine]) -> Int {
+  entries.count(entry => entry.line == line) + unreadable.count(bad => bad.line == line)
+}
+
 pub fn parse_logbook(bytes: [u8]) -> Logbook {
+  // Each line that isn't a CALLSIGN line is either an entry or unreadable, under its own number.
+  claim if succeeds {
+    every (line, text) in significant_lines(bytes) {
+      times_listed(line, result.entries, result.unreadable) == Int(header_station(text) is none)
+    }
+  }
+
   lines = significant_lines(bytes)
   (_, first) = lines.first() else fail NotALog.no_header
   station = header_station(first) else fail NotALog.no_header
@@ -40,6 +51,10 @@ pub fn parse_logbook(bytes: [u8]) -> Logbook {
   body = lines[1..]
   for at, (line, text) in body {
     invariant is_one_log(entries)
+    invariant every k, (number, words) in lines {
+      times_listed(number, entries, unreadable) == Int(k <= at and header_station(words) is none)
+    }
+
     invariant every entry in entries { entry.station == station and entry.line <= lines[at].0 }
 
     // Logs that were joined by mistake would give one station the other's contacts.
