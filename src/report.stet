@@ -1,4 +1,6 @@
 // Words the outcome of a contest, for each entrant and for the judge.
+part proofs/report
+
 import printf
 import ./contest { Outcome, Verdict }
 import ./entry { Entry, format_minute }
@@ -62,11 +64,52 @@ pub fn summary(logs: [Logbook], outcome: Outcome) -> Text {
 
 fn total_names() -> List<Text> { Heading.all.map(kind => copy kind.name) + ["unreadable"] }
 
+// Each total is the number of rows that give its verdict, and together they count every line once.
+pub proof fn totals_match_rows(log: Logbook, outcome: Outcome) {
+  require outcome.covers(log)
+  claim if entry_rows(log, outcome) returns rows {
+    if totals(log, outcome) returns counts {
+      counts.size == 6
+        and (every (name, count) in counts[..5] { count == rows.count(row => is_under(row, name)) })
+        and counts[5].0 == "unreadable"
+        and counts[5].1 == log.unreadable.size
+        and counts.sum(((_, count)) => count) == log.entries.size + log.unreadable.size
+    }
+  }
+
+  if headings_of(log, outcome) returns headings {
+    if entry_rows(log, outcome) returns rows {
+      prove every kind: Heading {
+        headings.count_of(kind) == rows.count(row => is_under(row, kind.name))
+      } by {
+        rows_are_counted(kind, headings, rows)
+      }
+    }
+  }
+}
+
 fn totals(log: Logbook, outcome: Outcome) -> List<(Text, Size)> {
   proved require outcome.covers(log)
 
-  headings = outcome.indexes_of(log).map(index => heading(outcome.verdicts[index]))
-  counts = Heading.all.map(kind => headings.count(other => other == kind)) + [log.unreadable.size]
+  count_up(headings_of(log, outcome), log.unreadable.size)
+}
+
+fn headings_of(log: Logbook, outcome: Outcome) -> List<Heading> {
+  proved require outcome.covers(log)
+
+  outcome.indexes_of(log).map(index => heading(outcome.verdicts[index]))
+}
+
+fn count_up(headings: [Heading], unreadable: Size) -> List<(Text, Size)> {
+  claim result.size == 6 and result[5].0 == "unreadable" and result[5].1 == unreadable
+  claim every at, kind in Heading.all {
+    result[at].0 == kind.name and result[at].1 == headings.count_of(kind)
+  }
+
+  claim result.sum(((_, count)) => count) == headings.size + unreadable
+
+  proof every_heading_is_counted(headings)
+  counts = Heading.all.map(kind => headings.count(other => other == kind)) + [unreadable]
   names = total_names()
   List.filled_by(names.size, index => (names[index], counts[index]))
 }

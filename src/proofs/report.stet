@@ -1,0 +1,18 @@
+// Why counting the verdicts' headings counts the rows.
+part of report
+
+proof fn every_heading_is_counted(headings: [Heading]) {
+  claim headings.size
+    == headings.count_of(:confirmed)
+      + headings.count_of(:miscopied)
+      + headings.count_of(:duplicated)
+      + headings.count_of(:absent)
+      + headings.count_of(:uncheckable)
+}
+
+proof fn rows_are_counted(kind: Heading, headings: [Heading], rows: [List<Text>]) {
+  require rows.size == headings.size, every at, row in rows { is_under(row, headings[at].name) }
+  claim headings.count_of(kind) == rows.count(row => is_under(row, kind.name))
+
+  prove every at, row in rows { is_under(row, kind.name) == (headings[at] == kind) }
+}
