@@ -92,15 +92,8 @@ pub proof fn order_is_ignored(logs: [Logbook], shuffled: [Logbook], tolerance: T
     if cross_check(shuffled, tolerance) returns second { first == second }
   }
 
-  same_entries(logs, shuffled)
-  permutation_map(logs, shuffled, log => log.station)
-  prove if sorted_entries(logs) returns a {
-    if sorted_entries(shuffled) returns b { a == b }
-  }
-
-  prove if sorted_stations(logs) returns a {
-    if sorted_stations(shuffled) returns b { a == b }
-  }
+  same_sorted_entries(logs, shuffled)
+  same_sorted_stations(logs, shuffled)
 }
 
 fn judge(entries: [Entry], entrants: Set<Text>, tolerance: Tolerance) -> List<Verdict> {

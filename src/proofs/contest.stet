@@ -1,6 +1,36 @@
 // Why reordering the logs only reorders their entries, and joining them keeps their marks right.
 part of contest
 
+proof fn same_sorted_entries(logs: [Logbook], shuffled: [Logbook]) {
+  require is_permutation(logs, shuffled)
+  claim if sorted_entries(logs) returns a {
+    if sorted_entries(shuffled) returns b { a == b }
+  }
+
+  same_entries(logs, shuffled)
+  if sorted_entries(logs) returns a {
+    if sorted_entries(shuffled) returns b {
+      prove is_permutation(a, b)
+      permutation_sorted(a, b, (x, y) => x < y)
+    }
+  }
+}
+
+proof fn same_sorted_stations(logs: [Logbook], shuffled: [Logbook]) {
+  require is_permutation(logs, shuffled)
+  claim if sorted_stations(logs) returns a {
+    if sorted_stations(shuffled) returns b { a == b }
+  }
+
+  permutation_map(logs, shuffled, log => log.station)
+  if sorted_stations(logs) returns a {
+    if sorted_stations(shuffled) returns b {
+      prove is_permutation(a, b)
+      permutation_sorted(a, b, (x, y) => x < y)
+    }
+  }
+}
+
 proof fn same_entries(logs: [Logbook], shuffled: [Logbook]) {
   require is_permutation(logs, shuffled)
   claim is_permutation(all_entries(logs), all_entries(shuffled))
