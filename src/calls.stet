@@ -54,7 +54,7 @@ fn is_mistyped(a: Str, b: Str) -> Bool {
 
   if a.bytes.is_ascii() and b.bytes.is_ascii() {
     proof ascii_is_its_chars(a)
-    proof ascii_is_its_chars(b)
+    proof ascii_is_its_chars(b)  // So bytes match just where characters do.
     proof same_matches_same_distance(a.bytes, b.bytes, utf8_chars(a), utf8_chars(b))
     is_within_slips(a.bytes, b.bytes, max_slips)  // This saves making two lists.
   } else {
@@ -69,6 +69,7 @@ fn is_within_slips<T: Equal>(a: [T], b: [T], slips: Size) -> Bool {
 
   var same = 0
   while same < min(a.size, b.size) and a[same] == b[same] {
+    // Skipping what both begin with changes nothing.
     invariant edit_distance(a[same..], b[same..]) == edit_distance(a, b)
 
     proof same_start_is_free(a[same..], b[same..])

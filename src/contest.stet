@@ -65,7 +65,6 @@ pub fn cross_check(logs: [Logbook], tolerance: Tolerance) -> Outcome {
     is_permutation(entries_from(log.station, entries), log.entries)
   } by {
     log_is_among_all(logs, at)
-    permutation_filter(entries, all_entries(logs), entry => entry.station == log.station)
   }
 
   verdicts = judge(entries, Set.of(sorted_stations(logs)), tolerance)
@@ -109,7 +108,6 @@ fn judge(entries: [Entry], entrants: Set<Text>, tolerance: Tolerance) -> List<Ve
   pairs = pair_up(entries, tolerance)
   var verdicts = verdicts_from(pairs, entries, entrants, tolerance)
   mark_duplicates(edit verdicts, entries, tolerance)
-  prove has_just_pairs(verdicts, pairs)
   proof best_wastes_no_evidence(pairs, entries, verdicts, tolerance)
   verdicts
 }

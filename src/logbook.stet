@@ -50,7 +50,6 @@ pub fn parse_logbook(bytes: [u8]) -> Logbook {
   var entries = List<Entry>(), unreadable = List<UnreadableLine>()
   body = lines[1..]
   for at, (line, text) in body {
-    invariant is_one_log(entries)
     invariant every k, (number, words) in lines {
       times_listed(number, entries, unreadable) == Int(k <= at and header_station(words) is none)
     }

@@ -56,7 +56,6 @@ fn mark_copies(edit entries: List<Entry>) {
 
   var seen = Set<Entry>()
   for at, edit entry in entries {
-    invariant differ_only_in_marks(entries, old entries)
     invariant every done in 0..at { seen.has(content(entries[done])) }
     invariant every said in seen {
       any done in 0..at { said == content((old entries)[done]) }

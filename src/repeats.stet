@@ -56,7 +56,6 @@ pub fn find_repeats(entries: [Entry], is_paired: [Bool], tolerance: Tolerance) -
   var originals = Map<Size, Size>()
   groups = groups_by_call(entries)
   for at, group in groups {
-    invariant are_all_repeats(originals, entries, is_paired, tolerance)
     invariant every done in groups[..at] {
       every index in done {
         is_paired[index]
@@ -126,7 +125,6 @@ fn first_by_exchanges(indexes: [Size], entries: [Entry]) -> Map<(Str, Str), Size
 
   var first = Map<(Str, Str), Size>()
   for at, index in indexes {
-    invariant every done in 0..at { has_first(first, indexes, done, entries) }
     invariant every key, found in first {
       found < entries.size
         and exchanges(entries[found]) == key
@@ -147,10 +145,6 @@ fn groups_by_call(entries: [Entry]) -> List<List<Size>> {
 
   var groups = List<List<Size>>(), start: Size = 0
   while start < entries.size {
-    invariant start <= entries.size and is_boundary(start, entries)
-    invariant every group in groups { is_group(group, entries) }
-    invariant every index in 0..start { is_grouped(index, groups, entries) }
-
     end = end_of_band(entries, start)
     found = groups_between(entries, start, end)
     groups.append(found)

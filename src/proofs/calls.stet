@@ -5,10 +5,10 @@ proof fn same_start_is_free<T: Exact>(a: [T], b: [T]) {
   require a.size > 0, b.size > 0, a[0] == b[0]
   claim edit_distance(a, b) == edit_distance(a[1..], b[1..])
 
-  dropping_costs_one(a, b[1..])
-  dropping_costs_one(b, a[1..])
+  dropping_costs_one(a, b[1..])  // Adding b's first character is no cheaper than keeping it,
+  dropping_costs_one(b, a[1..])  // and nor is dropping a's,
   distance_is_mutual(a[1..], b)
-  distance_is_mutual(a[1..], b[1..])
+  distance_is_mutual(a[1..], b[1..])  // which is the same fact the other way round.
 }
 
 proof fn dropping_costs_one<T: Exact>(a: [T], b: [T]) {

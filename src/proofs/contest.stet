@@ -75,7 +75,6 @@ proof fn logs_are_held(logs: [Logbook], entries: [Entry]) {
   }
 
   entries_come_from_logs(logs)
-  permutation_has_same_items(entries, all_entries(logs))
 }
 
 proof fn marks_carry_over(logs: [Logbook], entries: [Entry]) {
@@ -96,10 +95,6 @@ proof fn mark_carries_over(log: Logbook, entries: [Entry], entry: Entry) {
   require holds_log(entries, log), log.entries.has(entry)
   claim entry.is_copy == is_doubled(entry, entries)
   claim entry.has_serial == sends_serial(entry, entries)
-
-  prove entry.station == log.station
-  prove is_doubled(entry, entries) == is_doubled(entry, log.entries)
-  prove sends_serial(entry, entries) == sends_serial(entry, log.entries)
 }
 
 spec fn only_adds_duplicates(verdicts: [Verdict], before: [Verdict]) -> Bool {

@@ -8,18 +8,12 @@ proof fn log_is_among_all(logs: [Logbook], at: Size) {
   station = logs[at].station
   others_are_left_out(station, logs[..at])
   others_are_left_out(station, logs[at + 1..])
-  filter_all(logs[at].entries, entry => entry.station == station)
   prove logs == logs[..at] + [logs[at]] + logs[at + 1..]
-  prove all_entries(logs)
-    == all_entries(logs[..at]) + logs[at].entries + all_entries(logs[at + 1..])
 }
 
 proof fn others_are_left_out(station: [u8], logs: [Logbook]) {
   require every log in logs { log.station != station }
   claim entries_from(station, all_entries(logs)).size == 0
-
-  entries_come_from_logs(logs)
-  filter_none(all_entries(logs), entry => entry.station == station)
 }
 
 proof fn range_is_the_station(station: [u8], entries: [Entry], start: Size, end: Size) {
@@ -29,8 +23,6 @@ proof fn range_is_the_station(station: [u8], entries: [Entry], start: Size, end:
 
   filter_none(entries[..start], entry => entry.station == station)
   filter_all(entries[start..end], entry => entry.station == station)
-  filter_none(entries[end..], entry => entry.station == station)
-  prove entries == entries[..start] + entries[start..end] + entries[end..]
 }
 
 proof fn sorting_restores_log(
@@ -49,8 +41,6 @@ proof fn sorting_restores_log(
   claim every at, index in indexes { entries[index] == log.entries[at] }
 
   found = indexes.map(index => entries[index])
-  permutation_map(indexes, unsorted, index => entries[index])
   prove unsorted.map(index => entries[index]) == entries[start..end]
-  prove is_permutation(found, log.entries)
   permutation_sorted(found, log.entries, (a, b) => a.line < b.line)
 }

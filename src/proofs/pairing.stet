@@ -52,13 +52,9 @@ proof fn heaviest_is_best(
   claim is_no_better(rival, chosen, entries)
 
   weighed = rival.map(pair => as_candidate(pair, edges))
-  prove every pair in rival { has_edge(edges, pair.a, pair.b) } by {
-    is_candidate(entries, tolerance, edges, pair)
-  }
+  prove every pair in rival { has_edge(edges, pair.a, pair.b) }
 
-  prove every i, edge in weighed { joins(edge, rival[i].a, rival[i].b) and edges.has(edge) }
   same_ends_are_as_good(weighed, rival, entries)
-  none_is_heavier(chosen, weighed, edges)
   heavier_is_better(weighed, chosen, entries)
 }
 
@@ -75,11 +71,6 @@ proof fn same_ends_are_as_good(weighed: [Edge], rival: [Edge], entries: [Entry])
   }
 }
 
-proof fn none_is_heavier(chosen: [Edge], rival: [Edge], edges: [Edge]) {
-  require is_heaviest(chosen, edges), is_matching_of(rival, edges), rival.size <= 1 << 48
-  claim total_weight(rival) <= total_weight(chosen)
-}
-
 proof fn heavier_is_better(light: [Edge], heavy: [Edge], entries: [Entry]) {
   require every pair in light { is_weighed(pair, entries) }
   require every pair in heavy { is_weighed(pair, entries) }
@@ -88,14 +79,10 @@ proof fn heavier_is_better(light: [Edge], heavy: [Edge], entries: [Entry]) {
 
   weight_follows_credits(light, entries)
   weight_follows_credits(heavy, entries)
+
+  // All the tie-breaking together weighs less than one credit.
   prove credit_weight(entries) * total_credits(light, entries)
     < credit_weight(entries) * (total_credits(heavy, entries) + 1)
-}
-
-proof fn is_candidate(entries: [Entry], tolerance: Tolerance, edges: [Edge], pair: Edge) {
-  require has_every_pair(edges, entries, entries.size, tolerance)
-  require is_allowed(pair, entries, tolerance)
-  claim has_edge(edges, pair.a, pair.b)
 }
 
 proof fn weight_follows_credits(pairs: [Edge], entries: [Entry]) {

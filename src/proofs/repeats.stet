@@ -130,20 +130,11 @@ proof fn first_alike_is_found(
     and is_first_alike(alike, group[position], entries, is_paired)
 
   index = group[position]
-  prove has_first(first, paired + group, paired.size + position, entries)
   alike = first.get(exchanges(entries[index])) else index
   prove every at, other in paired {
     if is_alike(other, index, entries) { paired.has(alike) }
   } by {
     prove has_first(first, paired + group, at, entries)
-  }
-
-  prove every at, other in group {
-    if is_alike(other, index, entries) {
-      paired.has(alike) or (group.has(alike) and alike <= other)
-    }
-  } by {
-    prove has_first(first, paired + group, paired.size + at, entries)
   }
 }
 
@@ -162,12 +153,4 @@ proof fn next_paired_is_found(
     entries,
     is_paired,
   )
-
-  prove paired.is_partitioned(other => other < index)
-
-  next = paired.partition_point(other => other < index)
-  prove every at, other in paired { (at < next) == (other < index) }
-  prove every other in paired {
-    if other > index { next < paired.size and paired[next] <= other }
-  }
 }

@@ -13,6 +13,4 @@ proof fn every_heading_is_counted(headings: [Heading]) {
 proof fn rows_are_counted(kind: Heading, headings: [Heading], rows: [List<Text>]) {
   require rows.size == headings.size, every at, row in rows { is_under(row, headings[at].name) }
   claim headings.count_of(kind) == rows.count(row => is_under(row, kind.name))
-
-  prove every at, row in rows { is_under(row, kind.name) == (headings[at] == kind) }
 }
