@@ -3,8 +3,10 @@
 ## Open questions about the spec
 - **May a station be worked twice on one band?** The spec doesn't forbid it, and asks for as many
   confirmations as the evidence allows. So if both logs hold two entries, they're two contacts, even
-  a minute apart. Only lines that are the same in every field, down to the minute, are always one
-  contact. A contest that allows one contact for each band needs one more rule.
+  a minute apart. Lines that are the same in every field, down to the minute, earn their own station
+  credit only once. But each may be read as a miscopied call, so two of them can confirm two entries
+  of a station with a similar call, which would have had one if the call had been right. A contest
+  that allows one contact for each band needs one more rule.
 - **How much evidence shows that a call sign was miscopied?** The spec counts on finding such a
   contact, or the other operator would lose credit, but doesn't say how. README.md gives the test
   that's used. It can err both ways. A call that's nothing like the right one, with no serials to
@@ -14,7 +16,10 @@
   neither could have earned credit.
 - **What if two readings of the logs credit different stations?** An entry may fit two others, and
   it can be paired with only one. The reading that confirms the most entries in the whole contest
-  wins, so the operator whom the other reading favors goes without.
+  wins, so the operator whom the other reading favors goes without. Here rules 3 and 4 below can
+  conflict, and rule 3 wins. If I copy you correctly and you miscopy my exchange, our pair confirms
+  one entry. If two stations with calls like ours each have an unpaired entry that fits one of ours,
+  those two are confirmed instead, and I'm marked miscopied.
 
 ## Rules that must always hold
 1. I get credit only if the station that I logged has the contact too, on the same band and within

@@ -65,25 +65,56 @@ outweigh a point only if they save more than a day in all.
 | has a miscopied call | 1 |
 
 ## What's proved
-These are proved of the verdicts, starting from the entries as they were read:
-- Every entry gets one verdict.
-- A confirmed entry's partner is in the log of the station that it names, on the same band and within
-  the tolerance, and sent what the entry received. No station confirms itself.
-- No entry is paired with two others, so none confirms two.
-- An entry is marked miscopied only if its own call or received exchange differs from what its
-  partner's log gives.
-- An entry that's copied correctly may still be paired, and then earns credit, whatever exchange the
-  other operator wrote down and whatever similar call, unless either line is an exact repeat.
+The proofs start from a file's lines, once each has been split into its fields. They end at a
+report's rows and totals, before those are laid out as text. They're about runs that finish.
+
+Of the logs:
+- Each line other than a blank, a comment or a CALLSIGN line becomes one entry or is set aside as
+  unreadable, and never both.
+- Exact repeats and serials are recognized as described above, and so are similar calls.
+- Two logs from one station are never checked together.
+
+Of the verdicts:
+- Every entry gets one verdict, and it's the one that the table of verdicts gives. A duplicated
+  entry names a paired or an earlier entry that it really repeats.
+- Paired entries meet the rule above. So a confirmed entry's partner is in the log of the station
+  that it names, on the same band and within the tolerance, and sent what the entry received. No
+  station confirms itself.
+- No entry is paired with two others, so none confirms two. Of the lines in a log that say exactly
+  the same, at most one earns credit.
+- If I copied a contact correctly, it's confirmed whatever the other operator wrote down as my
+  exchange, and whatever similar call, provided that neither line is an exact repeat and no third
+  entry could be paired with either.
 - The order of the logs changes no verdict.
 
-That no allowed pairing confirms more is **checked on every run**. The search for the best pairing
-isn't proved, but a proved check judges its answer, and stops the program before any report is
-written if it can't show that it's the best.
+Of a report:
+- It has one row for each entry of the log, in the log's order, with that entry's line number and
+  verdict.
+- Each verdict's total is the number of rows that give it, and the totals add up to the log's entries
+  and unreadable lines.
 
-These are only tested: reading the logs, spotting exact repeats and serials, which calls are similar,
-that the pairs allowed are just those above, the tie-breaking, the choice among duplicated, absent
-and uncheckable, and the reports. The tests compare small contests with a slow model that tries
-every pairing, and with simulated contests whose true contacts are known.
+### Checked on every run
+The search for the best pairing isn't proved. A proved check judges its answer, and stops the program
+before any report is written if it can't show that it's the best. The verdicts are proved from that
+check, and these rest on it most directly:
+- No entry is in two pairs, no allowed pairing confirms more, and none that confirms as many has a
+  higher score.
+- Two entries that could be paired aren't both left unpaired.
+- Even if other entries compete, a correct entry that could be paired with the other log's goes
+  without credit only if one of the two is in another pair that earns someone credit.
+
+The promise about the other operator's mistakes rests on it too.
+
+### Only tested
+- Splitting a file into lines and a line into fields, and reading times, bands and exchanges.
+- That the search always passes its check, and how long it takes.
+- That the order of a log's lines doesn't change the verdicts.
+- A row's other columns and its explanation, the list of unreadable lines, the layout, the summary's
+  table, saving the files, and the exit codes.
+
+The tests compare small random contests with a slow model that tries every pairing, and with
+simulated contests whose true contacts are known. They also run random contests through the whole
+command, and compare the words of every report and of the summary with a model's.
 
 ## Size
 A million entries took 5 seconds and 750 MB, and five million in 10,000 logs took 30 seconds and
