@@ -32,9 +32,9 @@
 
 ## Other rules
 - An entrant's call sign is 1 to 32 letters, digits or slashes. In its report's name, a slash is `_`.
-- Of a call's parts between slashes, the main ones have three or more characters, a digit and a final
-  letter, or failing that are the longest. Two calls differ only by parts if all of one's main parts
-  are main parts of the other.
+- Of a call's parts between slashes, the main ones have three or more characters, a digit and a
+  final letter, or failing that are the longest. Two calls differ only by parts if all of one's main
+  parts are main parts of the other.
 - A log may repeat its CALLSIGN line, but a file that names two stations isn't a log.
 - An entry's call and received exchange may be garbled or blank. A blank sent exchange, or a comma
   inside a field, makes the line unreadable.

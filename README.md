@@ -90,13 +90,13 @@ Of the verdicts:
 Of a report:
 - It has one row for each entry of the log, in the log's order, with that entry's line number and
   verdict.
-- Each verdict's total is the number of rows that give it, and the totals add up to the log's entries
-  and unreadable lines.
+- Each verdict's total is the number of rows that give it, and the totals add up to the log's
+  entries and unreadable lines.
 
 ### Checked on every run
-The search for the best pairing isn't proved. A proved check judges its answer, and stops the program
-before any report is written if it can't show that it's the best. The verdicts are proved from that
-check, and these rest on it most directly:
+The search for the best pairing isn't proved. A proved check judges its answer, and stops the
+program before any report is written if it can't show that it's the best. The verdicts are proved
+from that check, and these rest on it most directly:
 - No entry is in two pairs, no allowed pairing confirms more, and none that confirms as many has a
   higher score.
 - Two entries that could be paired aren't both left unpaired.
@@ -106,7 +106,8 @@ check, and these rest on it most directly:
 The promise about the other operator's mistakes rests on it too.
 
 ### Only tested
-- Splitting a file into lines and a line into fields, and reading times, bands and exchanges.
+- Splitting a file into lines and a line into fields, recognizing blanks, comments and CALLSIGN
+  lines, and reading times, bands, calls and exchanges.
 - That the search always passes its check, and how long it takes.
 - That the order of a log's lines doesn't change the verdicts.
 - A row's other columns and its explanation, the list of unreadable lines, the layout, the summary's

@@ -26,7 +26,8 @@ pub fn Contest.logs(self) -> List<Logbook> {
 pub fn time_at(minute: Size) -> Text {
   since_midnight = 23 * 60 + 58 + minute
   day = 1 + since_midnight / 1440
-  "2027-01-{day.zero_pad(2)} {(since_midnight / 60 % 24).zero_pad(2)}:{(since_midnight % 60).zero_pad(2)}"
+  hour = since_midnight / 60 % 24
+  "2027-01-{day.zero_pad(2)} {hour.zero_pad(2)}:{(since_midnight % 60).zero_pad(2)}"
 }
 
 pub fn crowded_contest(edit rng: random.Rng) -> Contest {
