@@ -11,7 +11,7 @@ import ./pairing {
   is_allowed, is_best_pairing, is_no_better, is_pairing, pair_credits, pair_score, pair_up,
   total_credits, total_score,
 }
-import ./repeats { find_repeats, repeats, repeats_nothing }
+import ./repeats { find_repeats, have_same_call, repeats, repeats_nothing }
 
 // A number is the index of the other entry that the verdict rests on.
 pub type Verdict = confirmed(Size) | miscopied(Size) | duplicated(Size) | absent | uncheckable
@@ -48,6 +48,7 @@ pub fn cross_check(logs: [Logbook], tolerance: Tolerance) -> Outcome {
   claim every log in logs { result.covers(log) }
   claim are_marks_right(result.entries)
   claim credits_no_line_twice(result.entries, result.verdicts)
+  claim credits_no_contact_twice(result.entries, result.verdicts, tolerance)
   claim are_all_fair(result.entries, result.verdicts, tolerance)
   claim are_partners_mutual(result.verdicts)
   claim are_duplicates_right(result.entries, result.verdicts, tolerance)

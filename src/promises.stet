@@ -137,6 +137,29 @@ spec fn credits_no_line_twice(entries: [Entry], verdicts: [Verdict]) -> Bool {
   }
 }
 
+// If one entry of the other log could confirm either of two of mine, both earn credit only if that
+// log shows both contacts: each partner has my call, or what I sent in that entry alone.
+spec fn credits_no_contact_twice(
+  entries: [Entry],
+  verdicts: [Verdict],
+  tolerance: Tolerance,
+) -> Bool {
+  verdicts.size == entries.size and every a, mine in entries {
+    every b, again in entries {
+      if a != b
+          and have_same_call(mine, again)
+          and mine.received == again.received
+          and -2 * tolerance <= mine.minute - again.minute <= 2 * tolerance
+          and verdicts[a] is :confirmed(partner)
+          and verdicts[b] is :confirmed(_) {
+        entries.get(partner) is some(theirs)
+          and (theirs.call == mine.station
+            or (theirs.received == mine.sent and theirs.received != again.sent))
+      }
+    }
+  }
+}
+
 // If I copied a contact correctly, it's confirmed whatever the other operator wrote down as my
 // exchange, and whatever similar call, so long as no third entry competes for either of ours.
 pub proof fn their_mistakes_cost_me_nothing(
