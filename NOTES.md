@@ -2,18 +2,19 @@
 
 ## Open questions about the spec
 - **May a station be worked twice on one band?** The spec doesn't forbid it, and asks for as many
-  confirmations as the evidence allows. So if both logs hold two entries, they're two contacts, even
-  a minute apart. Lines that are the same in every field, down to the minute, earn their own station
-  credit only once. But each may be read as a miscopied call, so two of them can confirm two entries
-  of a station with a similar call, which would have had one if the call had been right. A contest
-  that allows one contact for each band needs one more rule.
+  confirmations as the evidence allows. So if both logs hold two entries that name each other,
+  they're two contacts, even a minute apart and with the same serials. So two operators who both log
+  one contact twice both get two credits, unless either's lines agree to the minute. If the other
+  log has my call wrong in the second, I get a second credit only if an exchange or the time tells
+  the two apart (README.md's twins). A contest that allows one contact for each band needs one more
+  rule.
 - **How much evidence shows that a call sign was miscopied?** The spec counts on finding such a
   contact, or the other operator would lose credit, but doesn't say how. README.md gives the test
   that's used. It can err both ways. A call that's nothing like the right one, with no serials to
   tie it to the contact, leaves the other operator's entry absent. And where a station sends
-  everyone the same exchange, a stray or repeated entry can be confirmed by its unpaired contact
-  with a similar call. If both operators miscopied the call sign, the entries aren't paired, and
-  neither could have earned credit.
+  everyone the same exchange, a stray entry, or one that I log again more than twice the tolerance
+  later, can be confirmed by its unpaired contact with a similar call. If both operators miscopied
+  the call sign, the entries aren't paired, and neither could have earned credit.
 - **What if two readings of the logs credit different stations?** An entry may fit two others, and
   it can be paired with only one. The reading that confirms the most entries in the whole contest
   wins, so the operator whom the other reading favors goes without. Here rules 3 and 4 below can

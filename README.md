@@ -52,6 +52,12 @@ and one of these holds:
 
 A line that says exactly what an earlier one does is never paired with the station that it names.
 
+Two of my entries are twins if they have the same call, band and received exchange, and are at most
+twice the tolerance apart. They may be one contact, so an entry that has my call wrong confirms only
+the twin with the best evidence, unless it has what one twin sent and the other didn't. The best
+evidence is an entry that would confirm the twin and has my call, then one that has my exchange, and
+then any that would confirm it. Between equals, the other twin gives way to the earlier one.
+
 Of all the pairings that this allows, one that confirms the most entries is chosen. Ties go to the
 pairing with the highest score. A pair scores its points below, less 1/1440 of a point for each
 minute between its two times, up to 1,439 minutes. So closer times decide between equal points, and
@@ -82,9 +88,11 @@ Of the verdicts:
   station confirms itself.
 - No entry is paired with two others, so none confirms two. Of the lines in a log that say exactly
   the same, at most one earns credit.
+- Two twins both earn credit only if the other log shows both contacts: each one's partner has my
+  call right, or has what that twin alone sent.
 - If I copied a contact correctly, it's confirmed whatever the other operator wrote down as my
-  exchange, and whatever similar call, provided that neither line is an exact repeat and no third
-  entry could be paired with either.
+  exchange, and whatever similar call, provided that neither line is an exact repeat, no third
+  entry could be paired with either, and mine doesn't give way to a twin.
 - The order of the logs changes no verdict.
 
 Of a report:

@@ -8,10 +8,11 @@ import ./logbook { Logbook, are_from_different_stations }
 import ./marks { are_marks_right, is_doubled, is_one_log, says_the_same, sends_serial }
 import ./matching { Edge, fewer_edges_than_nodes, is_matching, touches }
 import ./pairing {
-  is_allowed, is_best_pairing, is_no_better, is_pairing, pair_credits, pair_score, pair_up,
-  total_credits, total_score,
+  are_pairable, is_allowed, is_best_pairing, is_no_better, is_pairing, pair_credits, pair_score,
+  pair_up, total_credits, total_score,
 }
 import ./repeats { find_repeats, have_same_call, repeats, repeats_nothing }
+import ./twins { could_earn_credit, gives_way }
 
 // A number is the index of the other entry that the verdict rests on.
 pub type Verdict = confirmed(Size) | miscopied(Size) | duplicated(Size) | absent | uncheckable
@@ -98,6 +99,7 @@ pub proof fn order_is_ignored(logs: [Logbook], shuffled: [Logbook], tolerance: T
 
 fn judge(entries: [Entry], entrants: Set<Text>, tolerance: Tolerance) -> List<Verdict> {
   proved require entries.is_sorted()
+  claim credits_no_contact_twice(entries, result, tolerance)
   claim are_all_fair(entries, result, tolerance)
   claim are_partners_mutual(result)
   claim are_duplicates_right(entries, result, tolerance)
@@ -110,6 +112,7 @@ fn judge(entries: [Entry], entrants: Set<Text>, tolerance: Tolerance) -> List<Ve
   var verdicts = verdicts_from(pairs, entries, entrants, tolerance)
   mark_duplicates(edit verdicts, entries, tolerance)
   proof best_wastes_no_evidence(pairs, entries, verdicts, tolerance)
+  proof twins_earn_once(pairs, entries, verdicts, tolerance)
   verdicts
 }
 

@@ -174,13 +174,9 @@ test "a contact with a mistake gives way to two that other logs claim" {
   ]) == expected
 }
 
-// This is an open question in NOTES.md.
-test "a doubled line with a miscopied call confirms two entries, unless they're doubled too" {
+test "a doubled line with a miscopied call confirms a contact once" {
   theirs = "12:00, 20m, K1ABD, 7, 1"
-  (again, expected) = each(
-    ("12:00", "confirmed duplicated | miscopied duplicated"),
-    ("12:01", "confirmed confirmed | miscopied miscopied"),
-  )
+  again = each("12:00", "12:01")
   expect two_logs(["12:00, 20m, W2XYZ, 1, 7", "{again}, 20m, W2XYZ, 1, 7"], [theirs, theirs])
-    == expected
+    == "confirmed duplicated | miscopied duplicated"
 }

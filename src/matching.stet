@@ -15,6 +15,14 @@ pub data Group { nodes: Set<Size>, price: Size }
 
 pub spec fn touches(edge: Edge, node: Int) -> Bool { edge.a == node or edge.b == node }
 
+pub spec fn joins(edge: Edge, a: Int, b: Int) -> Bool {
+  (edge.a == a and edge.b == b) or (edge.a == b and edge.b == a)
+}
+
+pub spec fn has_edge(edges: [Edge], a: Int, b: Int) -> Bool {
+  any edge in edges { joins(edge, a, b) }
+}
+
 pub spec fn is_matching(chosen: [Edge]) -> Bool {
   every i, edge in chosen {
     edge.a != edge.b and every j in 0..i {

@@ -6,14 +6,20 @@ import ./evidence {
   Tolerance, copied_call, could_be_one_contact, earns_credit, may_pair, minutes_apart,
 }
 import ./matching {
-  Edge, fewer_edges_than_nodes, heaviest_matching, is_heaviest, is_matching, is_matching_of,
-  total_weight,
+  Edge, fewer_edges_than_nodes, has_edge, heaviest_matching, is_heaviest, is_matching,
+  is_matching_of, joins, total_weight,
+}
+import ./twins { are_all_fits, risks_second_credit, without_second_credits }
+
+pub spec fn are_pairable(a: Int, b: Int, entries: [Entry], tolerance: Tolerance) -> Bool {
+  0 <= a < entries.size
+    and 0 <= b < entries.size
+    and could_be_one_contact(entries[a], entries[b], tolerance)
+    and not risks_second_credit(a, b, entries, tolerance)
 }
 
 pub spec fn is_allowed(pair: Edge, entries: [Entry], tolerance: Tolerance) -> Bool {
-  pair.a < entries.size
-    and pair.b < entries.size
-    and could_be_one_contact(entries[pair.a], entries[pair.b], tolerance)
+  are_pairable(pair.a, pair.b, entries, tolerance)
 }
 
 // No entry is in two pairs, and the evidence allows each pair. The weights are ignored.
@@ -95,7 +101,16 @@ fn candidates(entries: [Entry], tolerance: Tolerance) -> List<Edge> {
     is_allowed(edge, entries, tolerance) and is_weighed(edge, entries)
   }
 
-  claim has_every_pair(result, entries, entries.size, tolerance)
+  claim has_every_allowed(result, entries, tolerance)
+
+  without_second_credits(fitting_pairs(entries, tolerance), entries, tolerance)
+}
+
+// Every two entries that could be one contact, once each.
+fn fitting_pairs(entries: [Entry], tolerance: Tolerance) -> List<Edge> {
+  proved require entries.is_sorted()
+  claim are_all_fits(result, entries, tolerance)
+  claim every edge in result { is_weighed(edge, entries) }
 
   // One credit outweighs all the tie-breaking in the contest.
   per_credit = entries.size * best_fit + 1

@@ -112,7 +112,7 @@ spec fn is_evidence_used(
   mine = entries.get(a) else return false
   theirs = entries.get(b) else return false
   if verdicts.size != entries.size { return false }
-  if not could_be_one_contact(mine, theirs, tolerance) { return true }
+  if not are_pairable(a, b, entries, tolerance) { return true }
   if mine.call == theirs.station and mine.received == theirs.sent {
     gives_or_gets_credit(a, verdicts) or gives_or_gets_credit(b, verdicts)
   } else {
@@ -161,7 +161,8 @@ spec fn credits_no_contact_twice(
 }
 
 // If I copied a contact correctly, it's confirmed whatever the other operator wrote down as my
-// exchange, and whatever similar call, so long as no third entry competes for either of ours.
+// exchange, and whatever similar call, so long as no third entry competes for either of ours, and
+// mine doesn't give way to a twin.
 pub proof fn their_mistakes_cost_me_nothing(
   logs: [Logbook],
   tolerance: Tolerance,
@@ -171,7 +172,8 @@ pub proof fn their_mistakes_cost_me_nothing(
   require are_from_different_stations(logs)
   claim if cross_check(logs, tolerance) returns outcome {
     if copied_correctly(a, b, outcome.entries, tolerance)
-        and has_no_rival(a, b, outcome.entries, tolerance) {
+        and has_no_rival(a, b, outcome.entries, tolerance)
+        and not gives_way(a, b, outcome.entries, tolerance) {
       outcome.verdicts[a] == :confirmed(b)
     }
   }

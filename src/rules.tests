@@ -45,9 +45,41 @@ fn sends_serial(all: [Entry], entry: Entry) -> Bool {
 }
 
 pub fn fits(all: [Entry], a: Entry, b: Entry, tolerance: Int) -> Bool {
+  looks_alike(all, a, b, tolerance)
+    and not gives_way(all, a, b, tolerance)
+    and not gives_way(all, b, a, tolerance)
+}
+
+fn gives_way(all: [Entry], mine: Entry, theirs: Entry, tolerance: Int) -> Bool {
+  if theirs.call == mine.station or not is_right(mine, theirs) { return false }
+  twins = all.filter(twin => {
+    twin != mine
+      and (twin.station, twin.band, twin.call) == (mine.station, mine.band, mine.call)
+      and twin.received == mine.received
+      and (twin.minute - mine.minute).abs() <= 2 * tolerance
+  })
+
+  twins.any(twin => {
+    backers =
+      all.filter(other => is_right(twin, other) and looks_alike(all, twin, other, tolerance))
+    is_named = backers.any(other => other.call == twin.station)
+    is_heard = backers.any(other => other.received == twin.sent)
+    is_earlier = twin < mine
+    if theirs.received == mine.sent {
+      twin.sent == mine.sent and (is_named or (is_heard and is_earlier))
+    } else {
+      is_named or is_heard or (is_earlier and not backers.is_empty())
+    }
+  })
+}
+
+fn looks_alike(all: [Entry], a: Entry, b: Entry, tolerance: Int) -> Bool {
   if a.station == b.station or a.band != b.band { return false }
   if a.minute > b.minute + tolerance or b.minute > a.minute + tolerance { return false }
-  if a.call != b.station { return b.call == a.station and fits(all, b, a, tolerance) }
+  if a.call != b.station {
+    return b.call == a.station and looks_alike(all, b, a, tolerance)
+  }
+
   if is_doubled(all, a) { return false }
   if b.call == a.station { return not is_doubled(all, b) }
 

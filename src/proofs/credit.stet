@@ -23,7 +23,7 @@ proof fn best_wastes_no_evidence(
   prove every a in 0..entries.size {
     every b in 0..entries.size { is_evidence_used(a, b, entries, verdicts, tolerance) }
   } by {
-    if could_be_one_contact(entries[a], entries[b], tolerance) {
+    if are_pairable(a, b, entries, tolerance) {
       evidence_is_used(Edge { a, b, weight: 0 }, pairs, entries, verdicts, tolerance)
     }
   }
@@ -66,4 +66,22 @@ proof fn evidence_is_used(
 proof fn swap_is_allowed(wanted: Edge, pairs: [Edge], entries: [Entry], tolerance: Tolerance) {
   require is_pairing(pairs, entries, tolerance), is_allowed(wanted, entries, tolerance)
   claim is_pairing(apart_from(pairs, wanted) + [wanted], entries, tolerance)
+}
+
+proof fn twins_earn_once(
+  pairs: [Edge],
+  entries: [Entry],
+  verdicts: [Verdict],
+  tolerance: Tolerance,
+) {
+  require is_pairing(pairs, entries, tolerance), has_just_pairs(verdicts, pairs)
+  require are_all_fair(entries, verdicts, tolerance)
+  claim credits_no_contact_twice(entries, verdicts, tolerance)
+
+  // If the other log didn't show both contacts, one of two confirmed twins would have given way.
+  prove every a, verdict in verdicts {
+    if verdict is :confirmed(b) {
+      could_earn_credit(a, b, entries, tolerance) and not gives_way(a, b, entries, tolerance)
+    }
+  }
 }

@@ -2,15 +2,7 @@
 // candidate, and all the tie-breaking together weighs less than one credit.
 part of pairing
 
-spec fn joins(edge: Edge, a: Int, b: Int) -> Bool {
-  (edge.a == a and edge.b == b) or (edge.a == b and edge.b == a)
-}
-
-spec fn has_edge(edges: [Edge], a: Int, b: Int) -> Bool {
-  any edge in edges { joins(edge, a, b) }
-}
-
-// Whether `candidates` finds the pair when it looks at entry a.
+// Whether `fitting_pairs` finds the pair when it looks at entry a.
 spec fn is_found_from(entries: [Entry], a: Int, b: Int, tolerance: Tolerance) -> Bool {
   0 <= a < entries.size
     and 0 <= b < entries.size
@@ -23,6 +15,14 @@ spec fn has_every_pair(edges: [Edge], entries: [Entry], done: Int, tolerance: To
   every a in 0..done {
     every b in 0..entries.size {
       if is_found_from(entries, a, b, tolerance) { has_edge(edges, a, b) }
+    }
+  }
+}
+
+spec fn has_every_allowed(edges: [Edge], entries: [Entry], tolerance: Tolerance) -> Bool {
+  every a in 0..entries.size {
+    every b in 0..entries.size {
+      if are_pairable(a, b, entries, tolerance) { has_edge(edges, a, b) }
     }
   }
 }
@@ -45,7 +45,7 @@ proof fn heaviest_is_best(
   chosen: [Edge],
   rival: [Edge],
 ) {
-  require has_every_pair(edges, entries, entries.size, tolerance)
+  require has_every_allowed(edges, entries, tolerance)
   require every edge in edges { is_weighed(edge, entries) }
   require is_heaviest(chosen, edges), chosen.size <= entries.size
   require is_pairing(rival, entries, tolerance), rival.size <= entries.size
