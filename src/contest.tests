@@ -143,6 +143,14 @@ test "a station with a similar call can't take over someone else's contact" {
   ]).starts_with("absent")
 }
 
+test "a miscopied call goes to the station whose exchange was copied, and not the closest in time" {
+  expect verdicts([
+    log_of("K1ABC", ["12:05, 20m, W2XYZ, 31, NY"]),
+    log_of("K1ABD", ["12:00, 20m, W2XYZ, 502, NY"]),
+    log_of("W2XYZ", ["12:00, 20m, K1ABX, NY, 31"]),
+  ]) == "confirmed | absent | miscopied"
+}
+
 test "a miscopied call may look like a doubled line" {
   expect verdicts([
     log_of("K1ABC", ["12:00, 20m, W2XYZ, MA, NY"]),
