@@ -1,6 +1,7 @@
 // Compares whole contests with the slow model in rules.tests, and with what really happened.
 import random
 import ./contest { Outcome, cross_check }
+import ./entry { Entry }
 import ./rules { Score, are_similar, best_score, fits, is_right, logs_again, says, with_pair }
 import ./samples { Contest, crowded_contest, entrant_count, stations, time_at }
 
@@ -60,6 +61,30 @@ fn compare_with_model(contest: Contest) {
       expect verdict == if contest.entrants.has(entry.call) { :absent } else { :uncheckable }
     } else {
       expect verdict is :duplicated(original) and originals.has(original)
+    }
+  }
+}
+
+fn mistakes(a: Entry, b: Entry) -> Int {
+  [a.call == b.station, a.received == b.sent, b.call == a.station, b.received == a.sent].count(
+    is_copied => not is_copied
+  )
+}
+
+// This knows nothing of the score, so it still holds if that's changed.
+test "no entry loses its partner to one that needs more mistakes to explain" (seed: u64) {
+  var rng = random.new(seed)
+  for _ in 0..10 {
+    contest = crowded_contest(edit rng)
+    outcome = cross_check(contest.logs(), contest.tolerance)
+    all = outcome.entries
+    for index, mine in all {
+      if partner_of(outcome, index) is not none { continue }
+      for other, theirs in all {
+        rival = partner_of(outcome, other) else continue
+        expect not fits(all, mine, theirs, contest.tolerance)
+          or mistakes(all[rival], theirs) <= mistakes(mine, theirs)
+      }
     }
   }
 }
