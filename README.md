@@ -65,10 +65,11 @@ outweigh a point only if they save more than a day in all.
 
 | The pair | Points |
 |-|-|
-| has no mistake | 9 |
-| has both calls right, and one exchange | 4 |
+| has no mistake | 15 |
+| has both calls right, and one exchange | 7 |
+| has a miscopied call, and both exchanges right | 4 |
 | has both calls right, and neither exchange | 2 |
-| has a miscopied call | 1 |
+| has a miscopied call, and one exchange right | 1 |
 
 ## What's proved
 The proofs start from a file's lines, once each has been split into its fields. They end at a

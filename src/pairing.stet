@@ -3,7 +3,8 @@ part proofs/pairing
 
 import ./entry { Entry }
 import ./evidence {
-  Tolerance, copied_call, could_be_one_contact, earns_credit, may_pair, minutes_apart,
+  Tolerance, copied_call, copied_exchange, could_be_one_contact, earns_credit, may_pair,
+  minutes_apart,
 }
 import ./matching {
   Edge, fewer_edges_than_nodes, has_edge, heaviest_matching, is_heaviest, is_matching,
@@ -41,16 +42,16 @@ pub spec fn total_credits(pairs: [Edge], entries: [Entry]) -> Int {
 
 // README.md's score for breaking ties, in 1,440ths of a point.
 pub spec fn pair_score(pair: Edge, entries: [Entry]) -> Int {
-  claim 0 <= result <= 9 * 1440
+  claim 0 <= result <= 15 * 1440
 
   a = entries.get(pair.a) else return 0
   b = entries.get(pair.b) else return 0
   points = if a.call != b.station or b.call != a.station {
-    1
+    if a.received == b.sent and b.received == a.sent { 4 } else { 1 }
   } else {
     match pair_credits(pair, entries) {
-      2 => 9
-      1 => 4
+      2 => 15
+      1 => 7
       else => 2
     }
   }
@@ -160,23 +161,25 @@ fn search_key(entry: Entry) -> (Str, Str, Int) { (entry.station, entry.band, ent
 
 fn credits(a: Entry, b: Entry) -> Int { Int(earns_credit(a, b)) + Int(earns_credit(b, a)) }
 
-// How well two entries agree. A flawless pair is worth more than two others, and a credit between
-// stations that name each other is worth more than one that supposes a miscopied call.
-table agreement(are_calls_right: Bool, credit_count: Int) -> Int {
-  true  | 2 => 9
-  true  | 1 => 4
+// How well two entries agree. Splitting a pair frees both its entries, so each row that earns a
+// credit outweighs any two lower ones that would earn as much.
+table agreement(are_calls_right: Bool, right_exchanges: Int) -> Int {
+  true  | 2 => 15
+  true  | 1 => 7
+  false | 2 => 4
   true  | _ => 2
   false | _ => 1
 }
 
 // For tie-breaking, every gap of a day or more is as bad as another.
 const day = 24 * 60
-const best_fit = 9 * day
+const best_fit = 15 * day
 
 type Fit = Int where 0 <= it <= best_fit
 
 // Breaks ties between pairings that earn as much credit, by fewer mistakes and then closer times.
 fn fit(a: Entry, b: Entry) -> Fit {
   are_calls_right = copied_call(a, b) and copied_call(b, a)
-  agreement(are_calls_right, credits(a, b)) * day - min(minutes_apart(a, b), day - 1)
+  right_exchanges = Int(copied_exchange(a, b)) + Int(copied_exchange(b, a))
+  agreement(are_calls_right, right_exchanges) * day - min(minutes_apart(a, b), day - 1)
 }

@@ -99,10 +99,11 @@ pub Score is Ordered
 
 pub fn with_pair(score: Score, a: Entry, b: Entry) -> Score {
   credits = Int(is_right(a, b)) + Int(is_right(b, a))
-  points = if a.call == b.station and b.call == a.station { [2, 4, 9][credits] } else { 1 }
+  agreeing = Int(a.sent == b.received) + Int(b.sent == a.received)
+  points = if a.call == b.station and b.call == a.station { [2, 7, 15] } else { [1, 1, 4] }
   Score {
     credits: score.credits + credits,
-    closeness: score.closeness + points * 1440 - min((a.minute - b.minute).abs(), 1439),
+    closeness: score.closeness + points[agreeing] * 1440 - min((a.minute - b.minute).abs(), 1439),
   }
 }
 
