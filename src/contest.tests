@@ -16,6 +16,12 @@ test "entries that agree confirm each other" {
     == "confirmed | confirmed"
 }
 
+test "a band is the same however its wavelength is written" {
+  (ours, theirs) = each(("20m", "20.0m"), ("40m", "040m"), ("70cm", "0.7m"))
+  expect two_logs(["12:00, {ours}, W2XYZ, 1, 7"], ["12:00, {theirs}, K1ABC, 7, 1"])
+    == "confirmed | confirmed"
+}
+
 test "a miscopied exchange costs only the operator who copied it" {
   expect two_logs(["12:00, 20m, W2XYZ, 1, 7"], ["12:00, 20m, K1ABC, 7, {each("2", "")}"])
     == "confirmed | miscopied"

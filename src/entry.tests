@@ -33,6 +33,7 @@ test parse_band {
   "20"    => none
   "14MHz" => none
   "m"     => none
+  "2..m"  => none
   ""      => none
 }
 
