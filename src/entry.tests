@@ -37,6 +37,25 @@ test parse_band {
   ""      => none
 }
 
+type Micrometers = Int where 1 <= it <= 3_000_000_000
+
+// A length in each unit, with and without spare zeros.
+fn spellings(length: Micrometers) -> List<Text> {
+  [("m", 6), ("cm", 4), ("mm", 3)].flat_map(((unit, places)) => {
+    number = "{length / 10.pow(places)}.{(length % 10.pow(places)).zero_pad(places)}"
+    ["{number}{unit}", "0{number}0{unit}", "{number.without_trailing_zeros()}{unit}"]
+  })
+}
+
+test "two bands are equal just when their wavelengths are" (a: Micrometers, b: Micrometers) {
+  for ours in spellings(a) {
+    band = parse_band(ours)
+    expect band is some(standard) and spellings(a).has(standard)
+    for theirs in spellings(a) { expect parse_band(theirs) == band }
+    for theirs in spellings(b) { expect (parse_band(theirs) == band) == (a == b) }
+  }
+}
+
 test without_leading_zeros {
   "007" => "7"
   "000" => "0"
