@@ -24,8 +24,9 @@ skipped.
     # time, band, call, sent, received
     2027-01-02 12:00, 20m, W2XYZ, 599 001, 599 007
 
-Times are in UTC, and a band is a wavelength such as 20m or 70cm. Case, extra spaces and the leading
-zeros of an exchange's numbers are ignored, and so are blank lines and lines that begin with `#`.
+Times are in UTC, and a band is a wavelength such as 20m or 70cm, which is the same band as 0.7m.
+Case, extra spaces and the leading zeros of an exchange's numbers are ignored, and so are blank
+lines and lines that begin with `#`.
 
 | Exit code | Meaning |
 |-|-|

@@ -66,11 +66,26 @@ pub fn format_minute(minute: Minute) -> Text {
 
 const wavelength_chars = ascii_set("0123456789.")
 
+type Length = Decimal(6)
+
+table Unit | millimeters: Int {
+  m        | 1000
+  cm       | 10
+  mm       | 1
+}
+
 // A band has to be a wavelength. A "20" or a "14MHz" would silently match no other log's "20m".
+// It's spelled in the largest unit that it has one of, so 0.7m becomes 70cm.
 fn parse_band(text: Str) -> Text? {
   band = without_spaces(text).lower_ascii()
   unit_start = band.skip(0, wavelength_chars)
-  if unit_start > 0 and band[unit_start..] is "m" | "cm" | "mm" { band } else { none }
+  number = try Length.read(band[..unit_start])
+  unit = try Unit.from_name(band[unit_start..])
+  millimeters = try number.mul_div(unit.millimeters, 1, :down)
+
+  standard = Unit.all.first_where(size => millimeters.to_int(:down) >= size.millimeters) else :mm
+  length = millimeters.div(standard.millimeters, :down)
+  "{length.text().without_trailing_zeros()}{standard.name}"
 }
 
 pub fn standard_call(text: Str) -> Text { without_spaces(text).upper_ascii() }
