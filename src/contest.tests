@@ -22,6 +22,12 @@ test "a band is the same however its wavelength is written" {
     == "confirmed | confirmed"
 }
 
+test "how the other log's text is encoded costs me nothing" {
+  sent = each("JÖRG\u{a0}7", "JO\u{308}RG 7")
+  expect two_logs(["12:00, 20m, W2XYZ, 1, JÖRG 7"], ["12:00, 20m, K1ABC, {sent}, 1"])
+    == "confirmed | confirmed"
+}
+
 test "a miscopied exchange costs only the operator who copied it" {
   expect two_logs(["12:00, 20m, W2XYZ, 1, 7"], ["12:00, 20m, K1ABC, 7, {each("2", "")}"])
     == "confirmed | miscopied"

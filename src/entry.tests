@@ -12,6 +12,12 @@ test "an entry is read in a standard spelling" {
   }
 }
 
+test "other kinds of space, separate accents and lowercase letters make no difference" {
+  line = "2027-01-02 12:00, 20 m, KØAB /P, 599 007, JÖRG"
+  (usual, other) = each((" ", "\u{a0}"), (" ", "\u{3000}"), ("Ö", "o\u{308}"), ("Ø", "ø"))
+  expect parse(line.replace(usual, other)) == parse(line)
+}
+
 test "what was copied may be garbled or blank" {
   expect parse("2027-01-02 12:00, 20m, W2?Y*, 1, ?").call == "W2?Y*"
   expect parse("2027-01-02 12:00, 20m, , 1,").received == ""
