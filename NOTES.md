@@ -39,7 +39,8 @@
 - A log may repeat its CALLSIGN line, but a file that names two stations isn't a log.
 - An entry's call and received exchange may be garbled or blank. A blank sent exchange, or a comma
   inside a field, makes the line unreadable.
-- A line that isn't UTF-8 is read as Latin-1.
+- A line that isn't UTF-8 is read as Latin-1. Inside a field, a no-break space or any other kind is
+  a space, and an accented letter is the same however it's encoded.
 - Reports show fields in their standard spelling, so `599 007` appears as `599 7`.
 - An entry that names its own station is absent, unless it's a miscopied call or a duplicate.
 - The reports may go in a subfolder of the logs, but not in the same folder. A run replaces the

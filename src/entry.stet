@@ -51,7 +51,7 @@ pub fn parse_entry(station: Str, line: Size, text: Str) -> Entry {
 }
 
 fn parse_minute(text: Str) -> Minute? {
-  [day, clock] = text.words().list() else return none
+  [day, clock] = unicode.words(text) else return none
   if clock.size != "HH:MM".size { return none }
   date = try time.Date.parse(day)
   time_of_day = try time.TimeOfDay.parse(clock)
@@ -88,13 +88,16 @@ fn parse_band(text: Str) -> Text? {
   "{length.text().without_trailing_zeros()}{standard.name}"
 }
 
-pub fn standard_call(text: Str) -> Text { without_spaces(text).upper_ascii() }
+pub fn standard_call(text: Str) -> Text { without_spaces(capitals(text)) }
 
 fn standard_exchange(text: Str) -> Text {
-  unicode.upper(text).words().map(word => without_leading_zeros(word)).join(" ")
+  unicode.words(capitals(text)).map(word => without_leading_zeros(word)).join(" ")
 }
 
-fn without_spaces(text: Str) -> Text { text.words().list().join("") }
+// An accent may be written as part of its letter or after it.
+fn capitals(text: Str) -> Text { unicode.nfc(unicode.upper(text)) }
+
+fn without_spaces(text: Str) -> Text { unicode.words(text).join("") }
 
 // Serial numbers are padded in some logs and not in others.
 fn without_leading_zeros(word: Str) -> Text {
