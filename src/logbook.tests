@@ -36,6 +36,12 @@ test "a byte-order mark doesn't hide the second of two joined logs" {
   expect parse_logbook(first + first).unreadable.is_empty()
 }
 
+test "two joined logs are refused even if the first has no final newline" {
+  first = "CALLSIGN: K1ABC\n2027-01-02 12:00, 20m, G4AAA, 1, 7"
+  second = "CALLSIGN: W2XYZ\n2027-01-02 12:00, 20m, G4AAA, 4, 8\n"
+  expect parse_logbook(first + second) fails :two_stations
+}
+
 test "a station's call sign can't name another file" {
   call = each("", "../K1ABC", "K1ABC_P", "K".repeat(33))
   expect parse_logbook("CALLSIGN: {call}") fails :bad_station
