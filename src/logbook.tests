@@ -61,3 +61,21 @@ test "every line is accounted for under its own number" (lines: List<Line>) {
     expect log.unreadable.count(bad => bad.line == index + 2) == Int(line is :unreadable)
   }
 }
+
+fn log_file(station: Str, lines: [Line], start: Str, newline: Str) -> Text {
+  "{start}Callsign : {station}" + lines.map(line => "{newline}{line.text}").join("")
+}
+
+// A CALLSIGN line that's joined to the end of a comment can't be told from the comment's own words.
+test "two stations' logs are never read as one" (first: List<Line>, second: List<Line>) {
+  for start in ["", "\u{feff}", "# a remark\n"] {
+    for newline in ["\n", "\r\n"] {
+      for ending in ["", " ", newline] {
+        if first.last() is some(:comment) and ending != newline { continue }
+        ours = log_file("K1ABC", first, start, newline) + ending
+        expect parse_logbook(ours).station == "K1ABC"
+        expect parse_logbook(ours + log_file("W2XYZ", second, start, newline)) fails NotALog(_)
+      }
+    }
+  }
+}
