@@ -5,6 +5,8 @@ import ./marks { are_marks_right, is_one_log, mark }
 // An entrant's call sign names its report's file, so it's limited to what's safe there.
 const max_station_size = 32
 
+const header_key = "CALLSIGN"
+
 pub type Logbook {
   pub readonly station: Text,
   pub readonly entries: List<Entry>,
@@ -57,10 +59,8 @@ pub fn parse_logbook(bytes: [u8]) -> Logbook {
     invariant every entry in entries { entry.station == station and entry.line <= lines[at].0 }
 
     // Logs that were joined by mistake would give one station the other's contacts.
-    if header_station(text) is some(named) {
-      if named != station { fail NotALog.two_stations }
-      continue
-    }
+    if named_station(text) is some(named) and named != station { fail NotALog.two_stations }
+    if header_station(text) is not none { continue }
 
     entry = parse_entry(station, line, text) catch problem {
       unreadable.push(UnreadableLine { line, text, problem })
@@ -103,8 +103,17 @@ fn decode(line: [u8]) -> Text {
 
 fn header_station(line: Str) -> Text? {
   (key, some(value)) = line.cut(':') else return none
-  if key.trim().equals_no_case_ascii("CALLSIGN") { standard_call(value) } else { none }
+  if is_header_key(key.trim()) { standard_call(value) } else { none }
 }
+
+// If a file with no final newline was joined to another, a CALLSIGN line ends some other line.
+fn named_station(line: Str) -> Text? {
+  if header_station(line) is some(named) { return named }
+  (before, some(value)) = line.cut_last(':') else return none
+  if is_header_key(before.trim().last_bytes(header_key.size)) { standard_call(value) } else { none }
+}
+
+fn is_header_key(text: Str) -> Bool { text.equals_no_case_ascii(header_key) }
 
 fn is_station(call: Str) -> Bool {
   1 <= call.size <= max_station_size
