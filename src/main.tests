@@ -133,6 +133,16 @@ test "a wrong folder or tolerance is refused" with scenarios {
   })
 }
 
+test "a report doesn't replace a log" with scenarios {
+  with_logs(() => {
+    write_file("logs/late/W2XYZ.txt", w2xyz)
+    expect run_command("logs logs/late")
+      == refusal(["W2XYZ.txt is in the reports' folder, but isn't a report"])
+    expect read_file("logs/late/W2XYZ.txt") == w2xyz
+    expect read_file("logs/late/K1ABC_P.txt") is none
+  })
+}
+
 test "a report that can't be saved is a failure" with scenarios {
   with_logs(() => {
     write_file("out/W2XYZ.txt/in-the-way", "")

@@ -22,3 +22,12 @@ code=0
 [ "$code" = 2 ]
 grep -qF pipe err
 [ ! -e third ]
+
+# A log that's read through a link isn't replaced by its own report.
+mkdir -p linked/sent
+cp logs/b.log linked/sent/W2XYZ.txt
+ln -s sent/W2XYZ.txt linked/b.log
+code=0
+"$PROGRAM" linked linked/sent > linked.out 2> err || code=$?
+cmp logs/b.log linked/sent/W2XYZ.txt
+[ "$code" = 2 ]
