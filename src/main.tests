@@ -1,6 +1,6 @@
 // These tests run the real main on a simulated machine.
 import random
-import server/scenarios { CommandResult, read_file, run_command, write_file }
+import server/scenarios { CommandResult, read_file, read_file_bytes, run_command, write_file }
 import ./samples { crowded_contest }
 import ./wording { expected_report, expected_summary, squeezed }
 
@@ -140,6 +140,16 @@ test "a report doesn't replace a log" with scenarios {
       == refusal(["W2XYZ.txt is in the reports' folder, but isn't a report"])
     expect read_file("logs/late/W2XYZ.txt") == w2xyz
     expect read_file("logs/late/K1ABC_P.txt") is none
+  })
+}
+
+test "a run changes no file but its own reports" (contents: List<u8>) with scenarios {
+  with_logs(() => {
+    name = each("out/K1ABC_P.txt", "out/W2XYZ.txt", "out/N3QQ.txt")
+    write_file(name, contents)
+    _ = run_command("logs out")
+    expect read_file_bytes(name) == contents or contents.starts_with("Report for ")
+    expect read_file("logs/a") == k1abc and read_file("logs/b") == w2xyz
   })
 }
 
