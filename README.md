@@ -32,7 +32,7 @@ lines and lines that begin with `#`.
 |-|-|
 | 0 | Every line was checked. |
 | 1 | Some lines were unreadable. They're listed on standard error and in their owners' reports, and they confirm nothing. The rest were checked. |
-| 2 | No reports were written, because an argument is wrong, a file isn't a readable log, or two logs are from one station. |
+| 2 | No reports were written, because an argument is wrong, a file isn't a readable log, two logs are from one station, or a report would replace a file that isn't a report. |
 | 3 | A report or the totals couldn't be written. |
 
 ## Verdicts

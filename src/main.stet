@@ -41,7 +41,9 @@ fn run(log_folder: Path, report_folder: Path, tolerance: Tolerance) -> Exit {
       refuse("the reports need a folder of their own")
     }
 
-    read_logs(log_folder)
+    found = read_logs(log_folder)
+    for log in found { check_replaceable(report_folder, report.file_name(log)) }
+    found
   } catch e {
     if e is io.Error(reason) { warn("{reason}") }
     warn("no reports were written")
@@ -99,6 +101,15 @@ fn read_log(path: Path) -> Logbook? {
   if stat.kind is :folder { return none }
   if stat.kind is not :file { fail io.error(path, :not_file) }
   parse_logbook(io.read(path))
+}
+
+// A log may have a report's name, so a mistaken folder could cost the judge the only copy.
+fn check_replaceable(folder: Path, name: Str) {
+  path: Path = "{folder}/{name}"
+  if io.stat(path)?.kind is not some(:file) { return }
+  if io.open(path).read_exact(0, report.opening.size) != report.opening.bytes {
+    refuse("{name} is in the reports' folder, but isn't a report")
+  }
 }
 
 fn publish(logs: [Logbook], folder: Path, tolerance: Tolerance) {

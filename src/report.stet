@@ -23,6 +23,9 @@ table heading(verdict: Verdict) -> Heading {
   :uncheckable   => :uncheckable
 }
 
+// Every report begins with this, and no log can.
+pub const opening = "Report for "
+
 // A station's call has no underscore, so no two entrants share a file.
 pub fn file_name(log: Logbook) -> Text { "{log.station.replace("/", "_")}.txt" }
 
@@ -30,7 +33,7 @@ pub fn entrant_report(log: Logbook, outcome: Outcome, tolerance: Tolerance) -> T
   proved require outcome.covers(log)
 
   var sections: List<Text> = [
-    "Report for {log.station}, with a tolerance of {tolerance.with_noun("minute", "minutes")}\n",
+    "{opening}{log.station}, with a tolerance of {tolerance.with_noun("minute", "minutes")}\n",
     aligned(totals(log, outcome).map(((name, count)) => [name, "{count}"])),
   ]
 
