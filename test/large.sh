@@ -4,13 +4,18 @@ set -eu
 
 # Checks a folder within a minute, and compares the sums of the summary's columns.
 expect_totals() {
-  timeout 60 "$PROGRAM" "$1" "$1.reports" > summary
+  timeout 60 "$PROGRAM" "$1" "$1.reports" > summary || { echo "$1: exit code $?"; exit 1; }
   totals=$(awk 'NR > 1 { for (i = 2; i <= 7; i++) sum[i] += $i }
     END { print sum[2], sum[3], sum[4], sum[5], sum[6], sum[7] }' summary)
   [ "$totals" = "$2" ] || { echo "$1: expected $2, but got $totals"; exit 1; }
 }
 
-clock='function clock(m) { return sprintf("2027-01-%02d %02d:%02d", 1 + m / 1440, m / 60 % 24, m % 60) }'
+# Minutes count from the start of 2027, and use only the first 28 days of each month.
+clock='function clock(m,  day) {
+  day = int(m / 1440)
+  return sprintf("%d-%02d-%02d %02d:%02d",
+    2027 + day / 336, 1 + day / 28 % 12, 1 + day % 28, m / 60 % 24, m % 60)
+}'
 
 # 500 stations all work each other. Station 0 miscopies every exchange, and station 1 every call.
 mkdir contest
@@ -52,3 +57,34 @@ awk "$clock"' BEGIN {
   }
 }'
 expect_totals copies "2 0 199998 0 0 0"
+
+# One station logs the other every minute, and is logged every second minute.
+mkdir uneven
+awk "$clock"' BEGIN {
+  print "CALLSIGN: K1A" > "uneven/a"
+  print "CALLSIGN: W2B" > "uneven/b"
+  for (m = 0; m < 100000; m++) {
+    print clock(m) ", 20m, W2B, MA, NY" > "uneven/a"
+    if (m % 2 == 0) print clock(m) ", 20m, K1A, NY, MA" > "uneven/b"
+  }
+}'
+expect_totals uneven "100000 0 50000 0 0 0"
+
+# Three similar calls log each other in a ring, so any two of each three entries may be paired.
+mkdir rings
+awk "$clock"' BEGIN {
+  for (a = 0; a < 3; a++) {
+    file = "rings/" a
+    print "CALLSIGN: K" a "A" > file
+    for (n = 0; n < 150000; n++) print clock(11 * n) ", 20m, K" (a + 1) % 3 "A, " n ", " n > file
+  }
+}'
+expect_totals rings "150000 150000 0 150000 0 0"
+
+# A station logs its own call 200,000 times in one minute.
+mkdir itself
+awk "$clock"' BEGIN {
+  print "CALLSIGN: K1A"
+  for (n = 0; n < 200000; n++) print clock(0) ", 20m, K1A, " n ", " n
+}' > itself/a
+expect_totals itself "0 0 199999 1 0 0"
