@@ -68,8 +68,8 @@ type Solver {
 pub fn solve(node_count: Size, edges: [Edge]) -> (List<Size?>, Prices) {
   var solver = Solver.new(node_count, edges)
   for edge in edges { solver.match_if_easy(edge) }
-  for root in 0..node_count {
-    while solver.mates[root] is none and solver.prices[root] > 0 { solver.search_from(root) }
+  for node in 0..node_count {
+    if solver.needs_search(node) { solver.settle_piece(node) }
   }
 
   var groups = List<Group>()
@@ -80,6 +80,35 @@ pub fn solve(node_count: Size, edges: [Edge]) -> (List<Size?>, Prices) {
   }
 
   (solver.mates, Prices { nodes: solver.prices.map(price => Size(price)), groups })
+}
+
+fn Solver.needs_search(self, node: Size) -> Bool { @mates[node] is none and @prices[node] > 0 }
+
+// Takes a piece's roots in an order that keeps halving the gaps between them. In a long chain a
+// search stops about where earlier ones began, so going from one end would cross it every time.
+fn Solver.settle_piece(edit self, start: Size) {
+  piece = @piece_of(start)
+  places = List.filled_by(piece.size, place => place)
+  for place in places.sorted_by(place => u64(place).reverse_bits()) {
+    while @needs_search(piece[place]) { @search_from(piece[place]) }
+  }
+}
+
+// The nodes that edges connect with this one, nearest first.
+fn Solver.piece_of(self, start: Size) -> List<Size> {
+  var piece: List<Size> = [start], seen = Set.of(piece), done = 0
+  while done < piece.size {
+    for neighbor in @neighbors[piece[done]] {
+      if not seen.has(neighbor.node) {
+        seen.add(neighbor.node)
+        piece.push(neighbor.node)
+      }
+    }
+
+    done += 1
+  }
+
+  piece
 }
 
 // This settles most nodes without a search, and keeps searches from taking their edges away.
