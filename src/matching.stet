@@ -80,10 +80,11 @@ fn Prices.show_heaviest(self, chosen: [Edge], edges: [Edge]) -> Bool {
     bounded_by_worth(self, rival)
   }
 
+  holders = @holders_by_node()
   for at, edge in edges {
     invariant every done in edges[..at] { is_covered(self, done) }
 
-    if not @covers(edge) { return false }
+    if edge.a >= holders.size or not @covers(edge, holders[edge.a]) { return false }
   }
 
   var weight: i128 = 0
@@ -91,14 +92,41 @@ fn Prices.show_heaviest(self, chosen: [Edge], edges: [Edge]) -> Bool {
   @worth() <= 2 * weight
 }
 
-fn Prices.covers(self, edge: Edge) -> Bool {
+// For each node, the indexes of the groups that hold it.
+fn Prices.holders_by_node(self) -> List<List<Size>> {
+  claim result.size == @nodes.size
+  claim every node, holders in result { are_holders(holders, node, @groups) }
+
+  var by_node = List.filled(@nodes.size, List<Size>())
+  for at, group in @groups {
+    invariant by_node.size == @nodes.size
+    invariant every node, holders in by_node { are_holders(holders, node, @groups[..at]) }
+
+    for member in group.nodes {
+      invariant by_node.size == @nodes.size
+      invariant every node, holders in by_node {
+        are_holders(holders, node, if _rest.has(node) { @groups[..at] } else { @groups[..at + 1] })
+      }
+
+      by_node[member].push(at)
+    }
+  }
+
+  by_node
+}
+
+fn Prices.covers(self, edge: Edge, holders: [Size]) -> Bool {
+  proved require are_holders(holders, edge.a, @groups)
   claim result == is_covered(self, edge)
 
   if edge.a >= @nodes.size or edge.b >= @nodes.size { return false }
   var cost = @nodes[edge.a] + @nodes[edge.b]
-  for group in @groups {
+  proof only_holders_charge(holders, @groups, edge)
+  for at, index in holders {
+    invariant cost == node_cost(@nodes, edge) + holders_cost(holders[..at], @groups, edge)
+
     if cost >= 2 * edge.weight { return true }
-    if group.nodes.has(edge.a) and group.nodes.has(edge.b) { cost += group.price }
+    if @groups[index].nodes.has(edge.b) { cost += @groups[index].price }
   }
 
   cost >= 2 * edge.weight

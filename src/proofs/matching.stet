@@ -24,6 +24,38 @@ spec fn is_covered(prices: Prices, edge: Edge) -> Bool {
     and 2 * edge.weight <= node_cost(prices.nodes, edge) + group_cost(prices.groups, edge)
 }
 
+// The indexes of just the groups that hold a node, in order.
+spec fn are_holders(holders: [Size], node: Int, groups: [Group]) -> Bool {
+  (every at, index in holders {
+    index < groups.size
+      and groups[index].nodes.has(node)
+      and every before in 0..at { holders[before] < index }
+  })
+    and every index, group in groups {
+      if group.nodes.has(node) { holders.has(index) }
+    }
+}
+
+spec fn holders_cost(holders: [Size], groups: [Group], edge: Edge) -> Int {
+  holders.sum(index => if groups.get(index) is some(group) { charge(group, edge) } else { 0 })
+}
+
+proof fn only_holders_charge(holders: [Size], groups: [Group], edge: Edge) {
+  require are_holders(holders, edge.a, groups)
+  claim holders_cost(holders, groups, edge) == group_cost(groups, edge)
+  decreases groups.size
+
+  if groups.last() is some(last) {
+    rest = groups[..groups.size - 1]
+    if last.nodes.has(edge.a) {
+      prove holders[holders.size - 1] == rest.size
+      only_holders_charge(holders[..holders.size - 1], rest, edge)
+    } else {
+      only_holders_charge(holders, rest, edge)
+    }
+  }
+}
+
 proof fn bounded_by_worth(prices: Prices, chosen: [Edge]) {
   claim if is_matching(chosen) and every edge in chosen { is_covered(prices, edge) } {
     2 * total_weight(chosen) <= prices.nodes.sum() + group_worth(prices.groups)
