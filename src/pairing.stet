@@ -118,8 +118,8 @@ fn fitting_pairs(entries: [Entry], tolerance: Tolerance) -> List<Edge> {
 
   var edges = List<Edge>()
   for a, entry in entries {
-    // A copy can't be paired with the station that it names, so its window would be wasted work.
-    if entry.is_copy { continue }
+    // These can't be paired with the station that they name, so their windows would be wasted work.
+    if entry.is_copy or entry.call == entry.station { continue }
 
     (start, end) = window(entries, entry, tolerance)
     for b in start..end {
