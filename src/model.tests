@@ -3,7 +3,7 @@ import random
 import ./contest { Outcome, cross_check }
 import ./entry { Entry }
 import ./rules { Score, are_similar, best_score, fits, is_right, logs_again, says, with_pair }
-import ./samples { Contest, crowded_contest, entrant_count, stations, time_at }
+import ./samples { Contest, crowded_contest, entrant_count, repetitive_contest, stations, time_at }
 
 fn partner_of(outcome: Outcome, index: Size) -> Size? {
   if outcome.verdicts[index] is :confirmed(partner) | :miscopied(partner) { partner } else { none }
@@ -30,6 +30,11 @@ fn score_of(outcome: Outcome) -> Score {
 test "no pairing confirms more or wins the tie, and every verdict is the model's" (seed: u64) {
   var rng = random.new(seed)
   for _ in 0..10 { compare_with_model(crowded_contest(edit rng)) }
+}
+
+test "twins give way just as the model says" (seed: u64) {
+  var rng = random.new(seed)
+  for _ in 0..20 { compare_with_model(repetitive_contest(edit rng)) }
 }
 
 fn compare_with_model(contest: Contest) {

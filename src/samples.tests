@@ -55,3 +55,19 @@ fn crowded_log(edit rng: random.Rng, calls: [Text], step: Size) -> List<Text> {
 
   lines
 }
+
+// Two stations that log each other again and again, often with a similar call, so twins are common.
+pub fn repetitive_contest(edit rng: random.Rng) -> Contest {
+  Contest {
+    entrants: ["K1AA", "W2XY"],
+    lines: [repetitive_log(edit rng, "W2XY"), repetitive_log(edit rng, "K1AA")],
+    tolerance: rng.below(4),
+  }
+}
+
+fn repetitive_log(edit rng: random.Rng, other: Str) -> List<Text> {
+  List.filled_by(2 + rng.below(3), _ => {
+    slip = ["", "X"][rng.below(2)]
+    "{time_at(rng.below(7))}, 20m, {other}{slip}, {rng.below(2)}, {rng.below(2)}"
+  })
+}
