@@ -34,6 +34,7 @@ lines and lines that begin with `#`.
 | 1 | Some lines were unreadable. They're listed on standard error and in their owners' reports, and they confirm nothing. The rest were checked. |
 | 2 | No reports were written, because an argument is wrong, a file isn't a readable log, two logs are from one station, or a report would replace a file that isn't a report. |
 | 3 | A report or the totals couldn't be written. |
+| 101 | The program found a bug in itself, such as a pairing that failed its check. |
 
 ## Verdicts
 | Verdict | The entry |
@@ -54,10 +55,10 @@ and one of these holds:
 A line that says exactly what an earlier one does is never paired with the station that it names.
 
 Two of my entries are twins if they have the same call, band and received exchange, and are at most
-twice the tolerance apart. They may be one contact, so an entry that has my call wrong confirms only
-the twin with the best evidence, unless it has what one twin sent and the other didn't. The best
-evidence is an entry that would confirm the twin and has my call, then one that has my exchange, and
-then any that would confirm it. Between equals, the other twin gives way to the earlier one.
+twice the tolerance apart. They may be one contact. So an entry that has my call wrong can't confirm
+one twin if the other has better evidence, unless it has what this twin sent and the other didn't.
+The best evidence is an entry that would confirm the twin and has my call, then one that has my
+exchange, and then any that would confirm it. Between equals, the later twin gives way.
 
 Of all the pairings that this allows, one that confirms the most entries is chosen. Ties go to the
 pairing with the highest score. A pair scores its points below, less 1/1440 of a point for each
@@ -113,7 +114,7 @@ from that check, and these rest on it most directly:
 - Even if other entries compete, a correct entry that could be paired with the other log's goes
   without credit only if one of the two is in another pair that earns someone credit.
 
-The promise about the other operator's mistakes rests on it too.
+The promises about twins and about the other operator's mistakes rest on it too.
 
 ### Only tested
 - Splitting a file into lines and a line into fields, recognizing blanks, comments and CALLSIGN
@@ -121,13 +122,14 @@ The promise about the other operator's mistakes rests on it too.
 - That the search always passes its check, and how long it takes.
 - That the order of a log's lines doesn't change the verdicts.
 - A row's other columns and its explanation, the list of unreadable lines, the layout, the summary's
-  table, saving the files, and the exit codes.
+  table, saving the files and replacing only reports, and the exit codes.
 
 The tests compare small random contests with a slow model that tries every pairing, and with
 simulated contests whose true contacts are known. They also run random contests through the whole
 command, and compare the words of every report and of the summary with a model's.
 
 ## Size
-A million entries took 5 seconds and 750 MB, and five million in 10,000 logs took 30 seconds and
-3.8 GB. It's much slower if most entries fit hundreds of others: ten nearly identical calls that
-logged only each other, 8,000 times in four hours with the same three exchanges, took 23 seconds.
+A million entries took 8 seconds and 800 MB, and five million in 10,000 logs took 40 seconds and
+3.7 GB. Time and memory grow much faster if most entries fit hundreds of others. Ten nearly
+identical calls that logged only each other, 8,000 times in 20 minutes, took 9 seconds. Two stations
+that each logged the other 8,000 times in one minute, with different exchanges, took 3.5 GB.
