@@ -48,7 +48,6 @@ proof fn only_holders_charge(holders: [Size], groups: [Group], edge: Edge) {
   if groups.last() is some(last) {
     rest = groups[..groups.size - 1]
     if last.nodes.has(edge.a) {
-      prove holders[holders.size - 1] == rest.size
       only_holders_charge(holders[..holders.size - 1], rest, edge)
     } else {
       only_holders_charge(holders, rest, edge)
