@@ -41,7 +41,8 @@
 6. Every entry of mine is in my report, with its verdict or the reason that it couldn't be read.
 
 ## Other rules
-- An entrant's call sign is 1 to 32 letters, digits or slashes. In its report's name, a slash is `_`.
+- An entrant's call sign is 1 to 32 letters, digits or slashes. In its report's name, a slash is
+  `_`.
 - Of a call's parts between slashes, the main ones have three or more characters, a digit and a
   final letter, or failing that are the longest. Two calls differ only by parts if all of one's main
   parts are main parts of the other.

@@ -22,6 +22,7 @@ for seed in $(seq 1 24); do
           1 + day % 28, m / 60 % 24, m % 60, to[i] > ("logs" seed "/" from[i])
       }
     }'
-  timeout 20 "$PROGRAM" "logs$seed" reports > summary || { echo "seed $seed: exit code $?"; exit 1; }
+  timeout 20 "$PROGRAM" "logs$seed" reports > summary ||
+    { echo "seed $seed: exit code $?"; exit 1; }
   rm -r "logs$seed"
 done
