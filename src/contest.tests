@@ -88,6 +88,46 @@ test "a second contact keeps its credit if no one entry is within the tolerance 
   ) == expected
 }
 
+// K1ABC's first try fits W2XYZ's contact with K1AXY, but K1AXY's own entry fits that better.
+test "an entry doesn't give way to a twin that earns nothing" {
+  (call, verdict) = each(("K1ABC", "confirmed"), ("K1ABD", "miscopied"))
+  expect verdicts([
+    log_of("K1ABC", ["12:00, 20m, W2XYZ, 599 5, 599 5", "12:08, 20m, W2XYZ, 599 5, 599 5"]),
+    log_of("K1AXY", ["12:00, 20m, W2XYZ, 599 5, 599 5"]),
+    log_of("W2XYZ", ["12:00, 20m, K1AXY, 599 5, 599 5", "12:08, 20m, {call}, 599 5, 599 5"]),
+  ]) == "duplicated confirmed | confirmed | confirmed {verdict}"
+}
+
+// Both of K1ABC's twins fit W2XYZ's contact with K1AXY best, so they give way to each other.
+fn with_contested_twins(w2xyz: [Str]) -> Text {
+  verdicts([
+    log_of("K1ABC", ["12:00, 20m, W2XYZ, 599 5, 599 5", "12:01, 20m, W2XYZ, 599 5, 599 5"]),
+    log_of("K1AXY", ["12:02, 20m, W2XYZ, 599 5, 599 5"]),
+    log_of("W2XYZ", w2xyz + ["12:02, 20m, K1AXY, 599 5, 599 5"]),
+  ])
+}
+
+test "twins that both gave way earn one credit, however many entries would confirm them" {
+  first = "12:00, 20m, K1ABD, 599 5, 599 4"
+  expect with_contested_twins([first]) == "confirmed duplicated | confirmed | miscopied confirmed"
+  expect with_contested_twins([first, "12:01, 20m, K1ABE, 599 5, 599 3"])
+    == "confirmed duplicated | confirmed | miscopied uncheckable confirmed"
+}
+
+test "an entry still gives way to a twin that's confirmed" {
+  expect two_logs(
+    ["12:00, 20m, W2XYZ, 599 5, 599 5", "12:01, 20m, W2XYZ, 599 5, 599 5"],
+    ["12:00, 20m, K1ABC, 599 5, 599 5", "12:02, 20m, K1AXY, 599 5, 599 5"],
+  ) == "confirmed duplicated | confirmed uncheckable"
+}
+
+test "an entry doesn't give way to a twin that gave way itself" {
+  expect two_logs(
+    ["12:00, 20m, W2XYZ, MA, NY", "12:08, 20m, W2XYZ, MA, NY", "12:16, 20m, W2XYZ, MA, NY"],
+    ["12:00, 20m, K1ABD, NY, MA", "12:08, 20m, K1ABD, NY, MA", "12:16, 20m, K1ABD, NY, MA"],
+  ) == "confirmed duplicated confirmed | miscopied duplicated miscopied"
+}
+
 test "a corrected entry gets the credit, and the first try is the duplicate" {
   expect two_logs(
     ["12:00, 20m, W2XYZ, 1, 9", "12:01, 20m, W2XYZ, 1, 7"],

@@ -1,6 +1,7 @@
 // These tests run the real main on a simulated machine.
 import random
 import server/scenarios { CommandResult, read_file, read_file_bytes, run_command, write_file }
+import ./helpers { log_text }
 import ./samples { crowded_contest }
 import ./wording { expected_report, expected_summary, squeezed }
 
@@ -50,6 +51,29 @@ test "an unreadable line is reported, and the rest is checked" with scenarios {
     expect result.stderr == "crosscheck: b:3: expected a time such as 2027-01-02 13:45\n"
     expect report_has("out/W2XYZ.txt", "Line 3 is unreadable")
     expect report_has("out/W2XYZ.txt", "confirmed: line 2")
+  })
+}
+
+test "a second try earns the credit that its twin didn't" with scenarios {
+  scenarios.run(main, autostart: false, () => {
+    write_file("logs/k1abc.log", log_text("K1ABC", [
+      "12:00, 20m, W2XYZ, 599 5, 599 5",
+      "12:08, 20m, W2XYZ, 599 5, 599 5",
+    ]))
+    write_file("logs/k1axy.log", log_text("K1AXY", ["12:00, 20m, W2XYZ, 599 5, 599 5"]))
+    write_file("logs/w2xyz.log", log_text("W2XYZ", [
+      "12:00, 20m, K1AXY, 599 5, 599 5",
+      "12:08, 20m, K1ABD, 599 5, 599 5",
+    ]))
+
+    expect run_command("logs out") == CommandResult {
+      stdout: header
+        + "K1ABC    1          0          1           0       0            0\n"
+        + "K1AXY    1          0          0           0       0            0\n"
+        + "W2XYZ    1          1          0           0       0            0\n",
+    }
+
+    expect report_has("out/W2XYZ.txt", "miscopied: the call was K1ABC (line 3 of K1ABC's log)")
   })
 }
 
