@@ -12,7 +12,7 @@ import ./pairing {
   pair_up, total_credits, total_score,
 }
 import ./repeats { find_repeats, have_same_call, repeats, repeats_nothing }
-import ./twins { could_earn_credit, gives_way }
+import ./twins { are_twins, could_earn_credit, gives_way }
 
 // A number is the index of the other entry that the verdict rests on.
 pub type Verdict = confirmed(Size) | miscopied(Size) | duplicated(Size) | absent | uncheckable

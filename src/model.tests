@@ -2,8 +2,13 @@
 import random
 import ./contest { Outcome, cross_check }
 import ./entry { Entry }
-import ./rules { Score, are_similar, best_score, fits, is_right, logs_again, says, with_pair }
-import ./samples { Contest, crowded_contest, entrant_count, repetitive_contest, stations, time_at }
+import ./rules {
+  Score, are_similar, best_score, fits, is_right, logs_again, looks_alike, says, twins_of,
+  with_pair,
+}
+import ./samples {
+  Contest, contested_contest, crowded_contest, entrant_count, repetitive_contest, stations, time_at,
+}
 
 fn partner_of(outcome: Outcome, index: Size) -> Size? {
   if outcome.verdicts[index] is :confirmed(partner) | :miscopied(partner) { partner } else { none }
@@ -66,6 +71,38 @@ fn compare_with_model(contest: Contest) {
       expect verdict == if contest.entrants.has(entry.call) { :absent } else { :uncheckable }
     } else {
       expect verdict is :duplicated(original) and originals.has(original)
+    }
+  }
+}
+
+fn is_confirmed(outcome: Outcome, entry: Entry) -> Bool {
+  outcome.entries.find(entry) is some(index) and outcome.verdicts[index] is :confirmed(_)
+}
+
+fn is_in_earning_pair(outcome: Outcome, index: Size) -> Bool {
+  partner = partner_of(outcome, index) else return false
+  outcome.verdicts[index] is :confirmed(_) or outcome.verdicts[partner] is :confirmed(_)
+}
+
+// This knows nothing of which twin gives way, so it still holds if that's changed.
+test "a correct entry goes without credit only if a twin or another pair earns it" (seed: u64) {
+  var rng = random.new(seed)
+  for _ in 0..20 {
+    for contest in [repetitive_contest(edit rng), contested_contest(edit rng)] {
+      tolerance = contest.tolerance
+      outcome = cross_check(contest.logs(), tolerance)
+      all = outcome.entries
+      for a, mine in all {
+        for b, theirs in all {
+          if not is_right(mine, theirs) or not looks_alike(all, mine, theirs, tolerance) {
+            continue
+          }
+
+          expect is_in_earning_pair(outcome, a)
+            or is_in_earning_pair(outcome, b)
+            or twins_of(all, mine, tolerance).any(twin => is_confirmed(outcome, twin))
+        }
+      }
     }
   }
 }

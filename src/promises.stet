@@ -100,8 +100,22 @@ spec fn gives_or_gets_credit(index: Int, verdicts: [Verdict]) -> Bool {
   }
 }
 
+// The only excuse that the rule for twins has: the entry gives way, and a twin really is confirmed.
+spec fn yields_to_confirmed_twin(
+  a: Int,
+  b: Int,
+  entries: [Entry],
+  verdicts: [Verdict],
+  tolerance: Tolerance,
+) -> Bool {
+  gives_way(a, b, entries, tolerance) and any c, twin in entries {
+    c != a and are_twins(entries[a], twin, tolerance) and verdicts.get(c) is some(:confirmed(_))
+  }
+}
+
 // Two entries that fit aren't both left unpaired. If mine is copied correctly, I go without credit
-// only because one of the two earns credit in another pair, whatever theirs got wrong.
+// only because one of the two earns credit in another pair, whatever theirs got wrong. The
+// exception to both is an entry that has a confirmed twin.
 spec fn is_evidence_used(
   a: Int,
   b: Int,
@@ -112,7 +126,9 @@ spec fn is_evidence_used(
   mine = entries.get(a) else return false
   theirs = entries.get(b) else return false
   if verdicts.size != entries.size { return false }
-  if not are_pairable(a, b, entries, tolerance) { return true }
+  if not could_be_one_contact(mine, theirs, tolerance) { return true }
+  if yields_to_confirmed_twin(a, b, entries, verdicts, tolerance) { return true }
+  if yields_to_confirmed_twin(b, a, entries, verdicts, tolerance) { return true }
   if mine.call == theirs.station and mine.received == theirs.sent {
     gives_or_gets_credit(a, verdicts) or gives_or_gets_credit(b, verdicts)
   } else {
@@ -162,7 +178,7 @@ spec fn credits_no_contact_twice(
 
 // If I copied a contact correctly, it's confirmed whatever the other operator wrote down as my
 // exchange, and whatever similar call, so long as no third entry competes for either of ours, and
-// mine doesn't give way to a twin.
+// no twin of mine is confirmed instead.
 pub proof fn their_mistakes_cost_me_nothing(
   logs: [Logbook],
   tolerance: Tolerance,
@@ -172,9 +188,9 @@ pub proof fn their_mistakes_cost_me_nothing(
   require are_from_different_stations(logs)
   claim if cross_check(logs, tolerance) returns outcome {
     if copied_correctly(a, b, outcome.entries, tolerance)
-        and has_no_rival(a, b, outcome.entries, tolerance)
-        and not gives_way(a, b, outcome.entries, tolerance) {
+        and has_no_rival(a, b, outcome.entries, tolerance) {
       outcome.verdicts[a] == :confirmed(b)
+        or yields_to_confirmed_twin(a, b, outcome.entries, outcome.verdicts, tolerance)
     }
   }
 }

@@ -50,16 +50,18 @@ pub fn fits(all: [Entry], a: Entry, b: Entry, tolerance: Int) -> Bool {
     and not gives_way(all, b, a, tolerance)
 }
 
-fn gives_way(all: [Entry], mine: Entry, theirs: Entry, tolerance: Int) -> Bool {
-  if theirs.call == mine.station or not is_right(mine, theirs) { return false }
-  twins = all.filter(twin => {
+pub fn twins_of(all: [Entry], mine: Entry, tolerance: Int) -> List<Entry> {
+  all.filter(twin => {
     twin != mine
       and (twin.station, twin.band, twin.call) == (mine.station, mine.band, mine.call)
       and twin.received == mine.received
       and (twin.minute - mine.minute).abs() <= 2 * tolerance
   })
+}
 
-  twins.any(twin => {
+fn gives_way(all: [Entry], mine: Entry, theirs: Entry, tolerance: Int) -> Bool {
+  if theirs.call == mine.station or not is_right(mine, theirs) { return false }
+  twins_of(all, mine, tolerance).any(twin => {
     backers =
       all.filter(other => is_right(twin, other) and looks_alike(all, twin, other, tolerance))
     is_named = backers.any(other => other.call == twin.station)
@@ -73,7 +75,7 @@ fn gives_way(all: [Entry], mine: Entry, theirs: Entry, tolerance: Int) -> Bool {
   })
 }
 
-fn looks_alike(all: [Entry], a: Entry, b: Entry, tolerance: Int) -> Bool {
+pub fn looks_alike(all: [Entry], a: Entry, b: Entry, tolerance: Int) -> Bool {
   if a.station == b.station or a.band != b.band { return false }
   if a.minute > b.minute + tolerance or b.minute > a.minute + tolerance { return false }
   if a.call != b.station {

@@ -71,3 +71,18 @@ fn repetitive_log(edit rng: random.Rng, other: Str) -> List<Text> {
     "{time_at(rng.below(7))}, 20m, {other}{slip}, {rng.below(2)}, {rng.below(2)}"
   })
 }
+
+// Two similar calls log one station, and so compete for the entries that would confirm their twins.
+pub fn contested_contest(edit rng: random.Rng) -> Contest {
+  var busy_log = List<Text>()
+  for _ in 0..3 + rng.below(3) {
+    call = ["K1AA", "K1AB", "K1AX"][rng.below(3)]
+    busy_log.push("{time_at(rng.below(7))}, 20m, {call}, {rng.below(4) / 3}, {rng.below(2)}")
+  }
+
+  Contest {
+    entrants: ["K1AA", "K1AB", "W2XY"],
+    lines: [repetitive_log(edit rng, "W2XY"), repetitive_log(edit rng, "W2XY"), busy_log],
+    tolerance: 1 + rng.below(3),
+  }
+}

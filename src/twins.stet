@@ -7,7 +7,7 @@ import ./evidence { Tolerance, copied_call, copied_exchange, could_be_one_contac
 import ./matching { Edge, has_edge }
 
 // Two entries of one log, either of which one entry of the other log could confirm.
-spec fn are_twins(a: Entry, b: Entry, tolerance: Tolerance) -> Bool {
+pub spec fn are_twins(a: Entry, b: Entry, tolerance: Tolerance) -> Bool {
   a.station == b.station
     and a.band == b.band
     and a.call == b.call
