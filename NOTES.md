@@ -36,7 +36,8 @@
    the tolerance, and I copied what it sent.
 2. One entry confirms at most one other, so logging a contact twice never earns credit twice.
 3. No other way of pairing the entries would confirm more contacts.
-4. I don't lose credit because the other operator miscopied my exchange or my call sign.
+4. I don't lose credit because the other operator miscopied my exchange or my call sign, unless a
+   twin of my entry is confirmed instead.
 5. The names and the order of the files don't change the outcome.
 6. Every entry of mine is in my report, with its verdict or the reason that it couldn't be read.
 

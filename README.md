@@ -55,13 +55,14 @@ and one of these holds:
 A line that says exactly what an earlier one does is never paired with the station that it names.
 
 Two of my entries are twins if they have the same call, band and received exchange, and are at most
-twice the tolerance apart. They may be one contact. So an entry that has my call wrong can't confirm
-one twin if the other has better evidence, unless it has what this twin sent and the other didn't.
-The best evidence is an entry that would confirm the twin and has my call, then one that has my
-exchange, and then any that would confirm it. Between equals, the later twin gives way.
+twice the tolerance apart. They may be one contact. So a twin gives way if the other has better
+evidence: its pair with an entry that has my call wrong is set aside, unless that entry has what
+this twin sent and the other didn't. The best evidence is an entry that would confirm the twin and
+has my call, then one that has my exchange, and then any that would confirm it. Between equals, the
+later twin gives way.
 
-Of all the pairings that this allows, one that confirms the most entries is chosen. Ties go to the
-pairing with the highest score. A pair scores its points below, less 1/1440 of a point for each
+Of all the pairings that this allows, one that confirms the most entries is chosen first. Ties go to
+the pairing with the highest score. A pair scores its points below, less 1/1440 of a point for each
 minute between its two times, up to 1,439 minutes. So closer times decide between equal points, and
 outweigh a point only if they save more than a day in all.
 
@@ -72,6 +73,12 @@ outweigh a point only if they save more than a day in all.
 | has a miscopied call, and both exchanges right | 4 |
 | has both calls right, and neither exchange | 2 |
 | has a miscopied call, and one exchange right | 1 |
+
+An entry that gave way then gets a second chance, since its twin may have earned nothing. The pairs
+that were set aside are tried one at a time, with the highest score first, and between equals in
+order of station, band and time. One is made if no twin of its entry is confirmed, and neither of
+its two entries is in a pair that earns credit. It replaces any pair that earns nothing, whose other
+entry may then be paired with an unpaired one, again with the highest score first.
 
 ## What's proved
 The proofs start from a file's lines, once each has been split into its fields. They end at a
@@ -93,9 +100,9 @@ Of the verdicts:
   the same, at most one earns credit.
 - Two twins both earn credit only if the other log shows both contacts: each one's partner has my
   call right, or has what that twin alone sent.
-- If I copied a contact correctly, it's confirmed whatever the other operator wrote down as my
-  exchange, and whatever similar call, provided that neither line is an exact repeat, no third
-  entry could be paired with either, and mine doesn't give way to a twin.
+- If I copied a contact correctly, it or a twin of it is confirmed, whatever the other operator
+  wrote down as my exchange, and whatever similar call, provided that neither line is an exact
+  repeat, and no third entry could be paired with either.
 - The order of the logs changes no verdict.
 
 Of a report:
@@ -108,11 +115,14 @@ Of a report:
 The search for the best pairing isn't proved. A proved check judges its answer, and stops the
 program before any report is written if it can't show that it's the best. The verdicts are proved
 from that check, and these rest on it most directly:
-- No entry is in two pairs, no allowed pairing confirms more, and none that confirms as many has a
-  higher score.
-- Two entries that could be paired aren't both left unpaired.
+- No entry is in two pairs, and no pairing confirms more without a pair that was set aside.
+- The first pairing has the highest score of those that confirm as many. A second chance takes away
+  none of its credits, and breaks up only a pair that earns nothing.
+- Two entries that could be paired aren't both left unpaired, unless one gave way and has a
+  confirmed twin.
 - Even if other entries compete, a correct entry that could be paired with the other log's goes
-  without credit only if one of the two is in another pair that earns someone credit.
+  without credit only if it has a confirmed twin, or one of the two is in another pair that earns
+  someone credit.
 
 The promises about twins and about the other operator's mistakes rest on it too.
 
@@ -120,6 +130,7 @@ The promises about twins and about the other operator's mistakes rest on it too.
 - Splitting a file into lines and a line into fields, recognizing blanks, comments and CALLSIGN
   lines, and reading times, bands, calls and exchanges.
 - That the search always passes its check, and how long it takes.
+- The order in which second chances are given, and in which entries are paired anew.
 - That the order of a log's lines doesn't change the verdicts.
 - A row's other columns and its explanation, the list of unreadable lines, the layout, the summary's
   table, saving the files and replacing only reports, and the exit codes.

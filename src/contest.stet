@@ -6,13 +6,13 @@ import ./entry { Entry }
 import ./evidence { Tolerance, could_be_one_contact, earns_credit, points_to }
 import ./logbook { Logbook, are_from_different_stations }
 import ./marks { are_marks_right, is_doubled, is_one_log, says_the_same, sends_serial }
-import ./matching { Edge, fewer_edges_than_nodes, is_matching, touches }
+import ./matching { Edge, touches }
 import ./pairing {
-  are_pairable, is_allowed, is_best_pairing, is_no_better, is_pairing, pair_credits, pair_score,
-  pair_up, total_credits, total_score,
+  builds_on_best, is_in_earning_pair, is_pairing, misses_no_credit, pair_up, total_credits,
 }
 import ./repeats { find_repeats, have_same_call, repeats, repeats_nothing }
-import ./twins { are_twins, could_earn_credit, gives_way }
+import ./second_chance { is_safe_pairing, misses_no_chance, misses_no_pair }
+import ./twins { are_twins, could_earn_credit, gives_way, has_confirmed_twin }
 
 // A number is the index of the other entry that the verdict rests on.
 pub type Verdict = confirmed(Size) | miscopied(Size) | duplicated(Size) | absent | uncheckable
@@ -111,7 +111,7 @@ fn judge(entries: [Entry], entrants: Set<Text>, tolerance: Tolerance) -> List<Ve
   pairs = pair_up(entries, tolerance)
   var verdicts = verdicts_from(pairs, entries, entrants, tolerance)
   mark_duplicates(edit verdicts, entries, tolerance)
-  proof best_wastes_no_evidence(pairs, entries, verdicts, tolerance)
+  proof pairs_waste_no_evidence(pairs, entries, verdicts, tolerance)
   proof twins_earn_once(pairs, entries, verdicts, tolerance)
   verdicts
 }
@@ -122,7 +122,7 @@ fn verdicts_from(
   entrants: Set<Text>,
   tolerance: Tolerance,
 ) -> List<Verdict> {
-  proved require is_pairing(pairs, entries, tolerance)
+  proved require is_safe_pairing(pairs, entries, tolerance)
   claim are_all_fair(entries, result, tolerance)
   claim are_partners_mutual(result)
   claim has_just_pairs(result, pairs)

@@ -128,6 +128,32 @@ test "an entry doesn't give way to a twin that gave way itself" {
   ) == "confirmed duplicated confirmed | miscopied duplicated miscopied"
 }
 
+test "a second chance goes to the pair with the highest score, and then to the earlier entry" {
+  (time, expected) = each(
+    ("12:00", "confirmed duplicated | confirmed | miscopied confirmed"),
+    ("12:01", "duplicated confirmed | confirmed | miscopied confirmed"),
+  )
+  expect with_contested_twins(["{time}, 20m, K1ABD, 599 5, 599 4"]) == expected
+  expect with_contested_twins([
+    "12:01, 20m, K1ABD, 599 5, 599 4",
+    "12:00, 20m, K1ABE, 599 5, 599 4",
+  ]) == "confirmed duplicated | confirmed | uncheckable miscopied confirmed"
+}
+
+// K1ABD and W2XYZ name each other at 12:08, but each has the other's exchange wrong.
+test "a pair that earns nothing doesn't block a second chance, and its other entry is paired anew" {
+  expect verdicts([
+    log_of("K1ABC", ["12:00, 20m, W2XYZ, MA, NY", "12:08, 20m, W2XYZ, MA, NY"]),
+    log_of("K1AXY", ["12:00, 20m, W2XYZ, MA, NY"]),
+    log_of("K1ABD", ["12:10, 20m, W2XYZ, CT, NJ"]),
+    log_of("W2XYZ", [
+      "12:00, 20m, K1AXY, NY, MA",
+      "12:08, 20m, K1ABD, NY, MA",
+      "12:15, 20m, K1ABD, NY, RI",
+    ]),
+  ]) == "duplicated confirmed | confirmed | miscopied | confirmed miscopied miscopied"
+}
+
 test "a corrected entry gets the credit, and the first try is the duplicate" {
   expect two_logs(
     ["12:00, 20m, W2XYZ, 1, 9", "12:01, 20m, W2XYZ, 1, 7"],

@@ -15,6 +15,10 @@ pub data Group { nodes: Set<Size>, price: Size }
 
 pub spec fn touches(edge: Edge, node: Int) -> Bool { edge.a == node or edge.b == node }
 
+pub spec fn has_node(edges: [Edge], node: Int) -> Bool {
+  any edge in edges { touches(edge, node) }
+}
+
 pub spec fn joins(edge: Edge, a: Int, b: Int) -> Bool {
   (edge.a == a and edge.b == b) or (edge.a == b and edge.b == a)
 }

@@ -3,8 +3,8 @@ import random
 import ./contest { Outcome, cross_check }
 import ./entry { Entry }
 import ./rules {
-  Score, are_similar, best_score, fits, is_right, logs_again, looks_alike, says, twins_of,
-  with_pair,
+  after_second_chances, are_similar, best_pairings, fits, is_right, logs_again, looks_alike,
+  partner_among, says, twins_of,
 }
 import ./samples {
   Contest, contested_contest, crowded_contest, entrant_count, repetitive_contest, stations, time_at,
@@ -21,17 +21,6 @@ fn originals_of(outcome: Outcome, index: Size, tolerance: Int) -> List<Int> {
   })
 }
 
-fn score_of(outcome: Outcome) -> Score {
-  var score = Score {}
-  for index, entry in outcome.entries {
-    if partner_of(outcome, index) is some(partner) and index < partner {
-      score = with_pair(score, entry, outcome.entries[partner])
-    }
-  }
-
-  score
-}
-
 test "no pairing confirms more or wins the tie, and every verdict is the model's" (seed: u64) {
   var rng = random.new(seed)
   for _ in 0..10 { compare_with_model(crowded_contest(edit rng)) }
@@ -42,6 +31,11 @@ test "twins give way just as the model says" (seed: u64) {
   for _ in 0..20 { compare_with_model(repetitive_contest(edit rng)) }
 }
 
+test "twins get a second chance just as the model says" (seed: u64) {
+  var rng = random.new(seed)
+  for _ in 0..10 { compare_with_model(contested_contest(edit rng)) }
+}
+
 fn compare_with_model(contest: Contest) {
   logs = contest.logs()
   tolerance = contest.tolerance
@@ -50,14 +44,18 @@ fn compare_with_model(contest: Contest) {
   expect all.size == contest.lines.sum(lines => lines.size)
   expect Set.of(all) == Set.of(logs.flat_map(log => log.entries))
 
-  best = best_score(all, all, tolerance)
-  expect outcome.verdicts.count(verdict => verdict is :confirmed(_)) == best.credits
-  expect score_of(outcome) == best
+  (best, pairings) = best_pairings(all, all, tolerance)
+  expect outcome.verdicts.count(verdict => verdict is :confirmed(_)) >= best.credits
+  partners = List.filled_by(all.size, index => partner_of(outcome, index).map(at => copy all[at]))
+  expect pairings.any(first => {
+    pairs = after_second_chances(all, first, tolerance)
+    all.map(entry => partner_among(pairs, entry)) == partners
+  })
 
   for index, entry in all {
     verdict = outcome.verdicts[index]
     if partner_of(outcome, index) is some(partner) {
-      expect partner_of(outcome, partner) == index and fits(all, entry, all[partner], tolerance)
+      expect partner_of(outcome, partner) == index
       expect (verdict is :confirmed(_)) == is_right(entry, all[partner])
       continue
     }

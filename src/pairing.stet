@@ -1,5 +1,5 @@
 // Pairs up the entries of a whole contest, so that as many as possible earn credit.
-part proofs/pairing
+part proofs/pairing, proofs/earning
 
 import ./entry { Entry }
 import ./evidence {
@@ -8,9 +8,12 @@ import ./evidence {
 }
 import ./matching {
   Edge, fewer_edges_than_nodes, has_edge, heaviest_matching, is_heaviest, is_matching,
-  is_matching_of, joins, total_weight,
+  is_matching_of, joins, total_weight, touches,
 }
-import ./twins { are_all_fits, risks_second_credit, without_second_credits }
+import ./second_chance {
+  builds_on, is_safe_pairing, misses_no_chance, misses_no_pair, with_second_chances,
+}
+import ./twins { are_all_fits, risks_second_credit, set_aside_second_credits }
 
 pub spec fn are_pairable(a: Int, b: Int, entries: [Entry], tolerance: Tolerance) -> Bool {
   0 <= a < entries.size
@@ -75,12 +78,51 @@ pub spec fn is_best_pairing(pairs: [Edge], entries: [Entry], tolerance: Toleranc
   }
 }
 
+pub spec fn is_in_earning_pair(index: Int, pairs: [Edge], entries: [Entry]) -> Bool {
+  any pair in pairs { touches(pair, index) and pair_credits(pair, entries) > 0 }
+}
+
+// If an allowed pair would confirm an entry, one of its two is in a pair that earns credit.
+pub spec fn misses_no_credit(pairs: [Edge], entries: [Entry], tolerance: Tolerance) -> Bool {
+  every a, mine in entries {
+    every b, theirs in entries {
+      if are_pairable(a, b, entries, tolerance) and earns_credit(mine, theirs) {
+        is_in_earning_pair(a, pairs, entries) or is_in_earning_pair(b, pairs, entries)
+      }
+    }
+  }
+}
+
+pub spec fn builds_on_best(pairs: [Edge], entries: [Entry], tolerance: Tolerance) -> Bool {
+  any best: List<Edge> {
+    is_best_pairing(best, entries, tolerance) and builds_on(best, pairs, entries)
+  }
+}
+
 // Each pair holds two indexes into `entries`.
 pub fn pair_up(entries: [Entry], tolerance: Tolerance) -> List<Edge> {
   proved require entries.is_sorted()
+  claim is_safe_pairing(result, entries, tolerance)
+  claim builds_on_best(result, entries, tolerance)
+  claim misses_no_credit(result, entries, tolerance)
+  claim misses_no_chance(result, entries, tolerance)
+  claim misses_no_pair(result, entries, tolerance)
+
+  (allowed, set_aside) =
+    set_aside_second_credits(fitting_pairs(entries, tolerance), entries, tolerance)
+  best = best_pairing(allowed, entries, tolerance)
+  proof best_misses_no_credit(best, entries, tolerance)
+  with_second_chances(best, allowed, set_aside, entries, tolerance)
+}
+
+fn best_pairing(edges: [Edge], entries: [Entry], tolerance: Tolerance) -> List<Edge> {
+  proved require every edge in edges {
+    is_allowed(edge, entries, tolerance) and is_weighed(edge, entries)
+  }
+
+  proved require has_every_allowed(edges, entries, tolerance)
   claim is_best_pairing(result, entries, tolerance)
 
-  edges = candidates(entries, tolerance)
   pairs = heaviest_matching(entries.size, edges)
   proof fewer_edges_than_nodes(pairs, entries.size)
   prove every rival: List<Edge> {
@@ -93,18 +135,6 @@ pub fn pair_up(entries: [Entry], tolerance: Tolerance) -> List<Edge> {
   }
 
   pairs
-}
-
-// Every two entries that may be paired, once each.
-fn candidates(entries: [Entry], tolerance: Tolerance) -> List<Edge> {
-  proved require entries.is_sorted()
-  claim every edge in result {
-    is_allowed(edge, entries, tolerance) and is_weighed(edge, entries)
-  }
-
-  claim has_every_allowed(result, entries, tolerance)
-
-  without_second_credits(fitting_pairs(entries, tolerance), entries, tolerance)
 }
 
 // Every two entries that could be one contact, once each.

@@ -85,9 +85,10 @@ spec fn has_just_pairs(verdicts: [Verdict], pairs: [Edge]) -> Bool {
     }
 }
 
+// The partners are the best pairing's, but for what the second chances add.
 spec fn wins_ties(entries: [Entry], verdicts: [Verdict], tolerance: Tolerance) -> Bool {
   any pairs: List<Edge> {
-    has_just_pairs(verdicts, pairs) and is_best_pairing(pairs, entries, tolerance)
+    has_just_pairs(verdicts, pairs) and builds_on_best(pairs, entries, tolerance)
   }
 }
 

@@ -99,7 +99,7 @@ pub data Score { credits: Int = 0, closeness: Int = 0 }
 
 pub Score is Ordered
 
-pub fn with_pair(score: Score, a: Entry, b: Entry) -> Score {
+fn with_pair(score: Score, a: Entry, b: Entry) -> Score {
   credits = Int(is_right(a, b)) + Int(is_right(b, a))
   agreeing = Int(a.sent == b.received) + Int(b.sent == a.received)
   points = if a.call == b.station and b.call == a.station { [2, 7, 15] } else { [1, 1, 4] }
@@ -109,17 +109,63 @@ pub fn with_pair(score: Score, a: Entry, b: Entry) -> Score {
   }
 }
 
-// Tries every partner for the first entry that's left, and no partner.
-pub fn best_score(all: [Entry], left: [Entry], tolerance: Int) -> Score {
-  first = left.first() else return Score {}
-  var best = best_score(all, left[1..], tolerance)
+pub data Pair { mine: Entry, theirs: Entry }
+
+// Tries every partner for the first entry that's left, and no partner. Keeps all that tie for best.
+pub fn best_pairings(all: [Entry], left: [Entry], tolerance: Int) -> (Score, List<List<Pair>>) {
+  first = left.first() else return (Score {}, [[]])
+  var (best, pairings) = best_pairings(all, left[1..], tolerance)
   for other in left[1..].filter(other => fits(all, first, other, tolerance)) {
-    rest = best_score(all, left[1..].filter(entry => entry != other), tolerance)
+    (rest, endings) = best_pairings(all, left[1..].filter(entry => entry != other), tolerance)
     score = with_pair(rest, first, other)
-    if score > best { best = score }
+    if score > best {
+      best = score
+      pairings.clear()
+    }
+
+    if score == best {
+      for ending in endings {
+        pairings.push(ending + [Pair { mine: first, theirs: other }])
+      }
+    }
   }
 
-  best
+  (best, pairings)
+}
+
+pub fn partner_among(pairs: [Pair], entry: Entry) -> Entry? {
+  pair = try pairs.first_where(pair => pair.mine == entry or pair.theirs == entry)
+  if pair.mine == entry { pair.theirs } else { pair.mine }
+}
+
+fn has_credit(pairs: [Pair], entry: Entry) -> Bool {
+  partner_among(pairs, entry) is some(partner) and is_right(entry, partner)
+}
+
+pub fn after_second_chances(all: [Entry], best: [Pair], tolerance: Int) -> List<Pair> {
+  offers = all
+    .flat_map(mine => all.map(theirs => Pair { mine, theirs }))
+    .filter(pair => pair.mine.call == pair.theirs.station)
+    .filter(pair => looks_alike(all, pair.mine, pair.theirs, tolerance))
+    .sorted_by(pair => -with_pair(Score {}, pair.mine, pair.theirs).closeness)
+
+  var pairs = best.filter(pair => has_credit(best, pair.mine) or has_credit(best, pair.theirs))
+  for offer in offers.filter(pair => gives_way(all, pair.mine, pair.theirs, tolerance)) {
+    if twins_of(all, offer.mine, tolerance).any(twin => has_credit(pairs, twin)) { continue }
+    add_if_unpaired(edit pairs, offer)
+  }
+
+  for pair in best + offers.filter(pair => fits(all, pair.mine, pair.theirs, tolerance)) {
+    add_if_unpaired(edit pairs, pair)
+  }
+
+  pairs
+}
+
+fn add_if_unpaired(edit pairs: List<Pair>, pair: Pair) {
+  if partner_among(pairs, pair.mine) is none and partner_among(pairs, pair.theirs) is none {
+    pairs.push(pair)
+  }
 }
 
 pub fn logs_again(a: Entry, b: Entry, tolerance: Int) -> Bool {

@@ -1,7 +1,8 @@
 // Keeps a contact that's logged twice from earning a second credit through a miscopied call.
 //
 // Once the real contact has confirmed one of the two entries, the other is left over, and it may
-// fit the other station's contact with a similar call. So only the better of them is tried there.
+// fit the other station's contact with a similar call. So only the better of them is tried there
+// at first. The other waits, in case no twin of it is confirmed.
 import ./entry { Entry }
 import ./evidence { Tolerance, copied_call, copied_exchange, could_be_one_contact, earns_credit }
 import ./matching { Edge, has_edge }
@@ -28,7 +29,7 @@ spec fn evidence_for(mine: Entry, theirs: Entry) -> Int {
   if theirs.call == mine.station { 2 } else { Int(theirs.received == mine.sent) }
 }
 
-// README.md's rule for when entry a isn't paired with b, which would confirm it.
+// README.md's rule for when entry a's pair with b, which would confirm it, is set aside.
 pub spec fn gives_way(a: Int, b: Int, entries: [Entry], tolerance: Tolerance) -> Bool {
   could_earn_credit(a, b, entries, tolerance) and any c, twin in entries {
     any d, other in entries {
@@ -65,21 +66,61 @@ pub spec fn are_all_fits(edges: [Edge], entries: [Entry], tolerance: Tolerance) 
 // The indexes of an entry, and of one that would confirm it.
 type Credit { mine: Size, theirs: Size }
 
-pub fn without_second_credits(edges: [Edge], entries: [Entry], tolerance: Tolerance) -> List<Edge> {
+// Each edge leads from an entry that gives way to one that would confirm it, and none is missing.
+pub spec fn are_all_set_aside(edges: [Edge], entries: [Entry], tolerance: Tolerance) -> Bool {
+  (every edge in edges { gives_way(edge.a, edge.b, entries, tolerance) })
+    and every a in 0..entries.size {
+      every b in 0..entries.size {
+        if gives_way(a, b, entries, tolerance) {
+          any edge in edges { edge.a == a and edge.b == b }
+        }
+      }
+    }
+}
+
+// Returns the edges that can't earn a second credit, and those that are set aside since they might.
+pub fn set_aside_second_credits(
+  edges: [Edge],
+  entries: [Entry],
+  tolerance: Tolerance,
+) -> (List<Edge>, List<Edge>) {
   proved require are_all_fits(edges, entries, tolerance)
-  claim every edge in result {
+  claim every edge in result.0 {
     edges.has(edge) and not risks_second_credit(edge.a, edge.b, entries, tolerance)
   }
 
   claim every edge in edges {
-    result.has(edge) or risks_second_credit(edge.a, edge.b, entries, tolerance)
+    result.0.has(edge) or risks_second_credit(edge.a, edge.b, entries, tolerance)
   }
 
+  claim are_all_set_aside(result.1, entries, tolerance)
+
   credits = possible_credits(edges, entries, tolerance)
-  edges.filter(edge => {
-    not has_better_twin(Credit { mine: edge.a, theirs: edge.b }, credits, entries, tolerance)
-      and not has_better_twin(Credit { mine: edge.b, theirs: edge.a }, credits, entries, tolerance)
-  })
+  var allowed = List<Edge>(), set_aside = List<Edge>()
+  for at, edge in edges {
+    invariant every done in edges[..at] {
+      every (a, b) in [(done.a, done.b), (done.b, done.a)] {
+        if gives_way(a, b, entries, tolerance) {
+          any aside in set_aside { aside.a == a and aside.b == b }
+        }
+      }
+    }
+
+    if has_better_twin(Credit { mine: edge.a, theirs: edge.b }, credits, entries, tolerance) {
+      set_aside.push(edge)
+    } else if has_better_twin(
+      Credit { mine: edge.b, theirs: edge.a },
+      credits,
+      entries,
+      tolerance,
+    ) {
+      set_aside.push(Edge { ..edge, a: edge.b, b: edge.a })
+    } else {
+      allowed.push(edge)
+    }
+  }
+
+  (allowed, set_aside)
 }
 
 spec fn are_all_credits(credits: [Credit], entries: [Entry], tolerance: Tolerance) -> Bool {
@@ -150,6 +191,107 @@ fn rank(credit: Credit, entries: [Entry]) -> (Int, Size) {
   theirs = entries[credit.theirs]
   place = if copied_call(theirs, mine) { 0 } else if copied_exchange(theirs, mine) { 1 } else { 2 }
   (place, credit.mine)
+}
+
+// Whether a pair confirms a twin of entry a.
+pub spec fn confirms_twin(pair: Edge, a: Int, entries: [Entry], tolerance: Tolerance) -> Bool {
+  mine = entries.get(a) else return false
+  first = entries.get(pair.a) else return false
+  second = entries.get(pair.b) else return false
+  (pair.a != a and are_twins(mine, first, tolerance) and earns_credit(first, second))
+    or (pair.b != a and are_twins(mine, second, tolerance) and earns_credit(second, first))
+}
+
+pub spec fn has_confirmed_twin(
+  a: Int,
+  pairs: [Edge],
+  entries: [Entry],
+  tolerance: Tolerance,
+) -> Bool {
+  any pair in pairs { confirms_twin(pair, a, entries, tolerance) }
+}
+
+// Entries that gave way, and may still be confirmed if none of their twins is.
+pub type Waiting { in_order: List<Size>, is_ruled_out: List<Bool> }
+
+// Whether it holds the offers' entries, and has ruled out just those whose twins the pairs confirm.
+pub spec fn Waiting.follows(
+  self,
+  offers: [Edge],
+  pairs: [Edge],
+  entries: [Entry],
+  tolerance: Tolerance,
+) -> Bool {
+  @is_in_order(entries) and every offer in offers {
+    @in_order.has(offer.a)
+      and @is_ruled_out.get(offer.a) == has_confirmed_twin(offer.a, pairs, entries, tolerance)
+  }
+}
+
+pub spec fn Waiting.is_in_order(self, entries: [Entry]) -> Bool {
+  @is_ruled_out.size == entries.size
+    and (every index in @in_order { index < entries.size })
+    and every at, index in @in_order {
+      every before in 0..at {
+        twin_key(entries[@in_order[before]], 0) <= twin_key(entries[index], 0)
+      }
+    }
+}
+
+pub fn Waiting.new(offers: [Edge], entries: [Entry]) -> Waiting {
+  proved require every offer in offers { offer.a < entries.size }
+  claim every tolerance: Tolerance { result.follows(offers, [], entries, tolerance) }
+
+  indexes = Set.of(offers.map(offer => offer.a)).keys()
+  Waiting {
+    in_order: indexes.sorted_by(index => twin_key(entries[index], 0)),
+    is_ruled_out: List.filled(entries.size, false),
+  }
+}
+
+pub fn Waiting.has(self, index: Size) -> Bool { not @is_ruled_out[index] }
+
+// Rules out the twins of whichever entries the pair confirms.
+pub fn Waiting.rule_out_twins(edit self, pair: Edge, entries: [Entry], tolerance: Tolerance) {
+  proved require @is_in_order(entries)
+  claim @in_order == old @in_order and @is_ruled_out.size == entries.size
+  claim every index in @in_order {
+    @is_ruled_out[index]
+      == ((old @is_ruled_out)[index] or confirms_twin(pair, index, entries, tolerance))
+  }
+
+  if earns_credit(entries[pair.a], entries[pair.b]) { @rule_out(pair.a, entries, tolerance) }
+  if earns_credit(entries[pair.b], entries[pair.a]) { @rule_out(pair.b, entries, tolerance) }
+}
+
+fn Waiting.rule_out(edit self, confirmed: Size, entries: [Entry], tolerance: Tolerance) {
+  proved require @is_in_order(entries)
+  claim @in_order == old @in_order and @is_ruled_out.size == entries.size
+  claim confirmed < entries.size and every index in @in_order {
+    @is_ruled_out[index]
+      == ((old @is_ruled_out)[index]
+        or (index != confirmed and are_twins(entries[index], entries[confirmed], tolerance)))
+  }
+
+  earliest = twin_key(entries[confirmed], -2 * tolerance)
+  latest = twin_key(entries[confirmed], 2 * tolerance)
+  start = @in_order.partition_point(index => twin_key(entries[index], 0) < earliest)
+  end = @in_order.partition_point(index => twin_key(entries[index], 0) <= latest)
+  prove every at, index in @in_order {
+    (start <= at < end) == are_twins(entries[index], entries[confirmed], tolerance)
+  }
+
+  for at in start..end {
+    invariant @in_order == old @in_order and @is_ruled_out.size == entries.size
+    invariant every index, is_out in @is_ruled_out {
+      is_out
+        == ((old @is_ruled_out)[index]
+          or (index != confirmed and any done in start..at { @in_order[done] == index }))
+    }
+
+    twin = @in_order[at]
+    if twin != confirmed { @is_ruled_out[twin] = true }
+  }
 }
 
 // In this order an entry's twins are next to it. The offset is added to its time.

@@ -70,6 +70,20 @@ awk "$clock"' BEGIN {
 }'
 expect_totals uneven "100000 0 50000 0 0 0"
 
+# One station logs the other every minute, and is always logged with a similar call. Each entry
+# gives way to the one before, and every eleventh has no confirmed twin. That makes 3,666 in
+# January, and 6,335 after the days that the clock skips.
+mkdir twins
+awk "$clock"' BEGIN {
+  print "CALLSIGN: K1A" > "twins/a"
+  print "CALLSIGN: W2B" > "twins/b"
+  for (m = 0; m < 110000; m++) {
+    print clock(m) ", 20m, W2B, MA, NY" > "twins/a"
+    print clock(m) ", 20m, K1X, NY, MA" > "twins/b"
+  }
+}'
+expect_totals twins "10001 10001 199998 0 0 0"
+
 # Three similar calls log each other in a ring, so any two of each three entries may be paired.
 mkdir rings
 awk "$clock"' BEGIN {

@@ -1,71 +1,28 @@
-// Why the best pairing wastes no evidence: otherwise, breaking up the pairs that hold the two
-// entries, and pairing those two, would give a better one.
+// Why what's known of the pairs holds of the verdicts too.
 part of contest
 
-spec fn overlaps(pair: Edge, other: Edge) -> Bool {
-  touches(pair, other.a) or touches(pair, other.b)
-}
-
-spec fn apart_from(pairs: [Edge], wanted: Edge) -> [Edge] {
-  pairs.filter(pair => not overlaps(pair, wanted))
-}
-
-proof fn best_wastes_no_evidence(
+proof fn pairs_waste_no_evidence(
   pairs: [Edge],
   entries: [Entry],
   verdicts: [Verdict],
   tolerance: Tolerance,
 ) {
-  require is_best_pairing(pairs, entries, tolerance), has_just_pairs(verdicts, pairs)
-  require are_all_fair(entries, verdicts, tolerance), entries.size <= 1 << 48
+  require has_just_pairs(verdicts, pairs), are_all_fair(entries, verdicts, tolerance)
+  require misses_no_credit(pairs, entries, tolerance), misses_no_chance(pairs, entries, tolerance)
+  require misses_no_pair(pairs, entries, tolerance)
   claim wastes_no_evidence(entries, verdicts, tolerance)
 
+  prove every index in 0..entries.size {
+    if is_in_earning_pair(index, pairs, entries) { gives_or_gets_credit(index, verdicts) }
+  }
+
   prove every a in 0..entries.size {
-    every b in 0..entries.size { is_evidence_used(a, b, entries, verdicts, tolerance) }
-  } by {
-    if are_pairable(a, b, entries, tolerance) {
-      evidence_is_used(Edge { a, b, weight: 0 }, pairs, entries, verdicts, tolerance)
-    }
-  }
-}
-
-proof fn evidence_is_used(
-  wanted: Edge,
-  pairs: [Edge],
-  entries: [Entry],
-  verdicts: [Verdict],
-  tolerance: Tolerance,
-) {
-  require is_best_pairing(pairs, entries, tolerance), has_just_pairs(verdicts, pairs)
-  require are_all_fair(entries, verdicts, tolerance), entries.size <= 1 << 48
-  require is_allowed(wanted, entries, tolerance)
-  claim is_evidence_used(wanted.a, wanted.b, entries, verdicts, tolerance)
-
-  rival = apart_from(pairs, wanted) + [wanted]
-  swap_is_allowed(wanted, pairs, entries, tolerance)
-  fewer_edges_than_nodes(rival, entries.size)
-  prove is_no_better(rival, pairs, entries)
-  if not is_evidence_used(wanted.a, wanted.b, entries, verdicts, tolerance) {
-    if entries[wanted.a].call == entries[wanted.b].station
-        and entries[wanted.a].received == entries[wanted.b].sent {
-      prove every pair in pairs {
-        if overlaps(pair, wanted) { pair_credits(pair, entries) == 0 }
+    every b in 0..entries.size {
+      if gives_way(a, b, entries, tolerance) and has_confirmed_twin(a, pairs, entries, tolerance) {
+        yields_to_confirmed_twin(a, b, entries, verdicts, tolerance)
       }
-
-      // So breaking them up loses nothing, and the new pair gains a credit.
-      prove total_credits(apart_from(pairs, wanted), entries) == total_credits(pairs, entries)
-    } else {
-      prove every pair in pairs { not overlaps(pair, wanted) }
-
-      // So nothing is broken up, and the new pair wins the tie.
-      prove total_score(rival, entries) > total_score(pairs, entries)
     }
   }
-}
-
-proof fn swap_is_allowed(wanted: Edge, pairs: [Edge], entries: [Entry], tolerance: Tolerance) {
-  require is_pairing(pairs, entries, tolerance), is_allowed(wanted, entries, tolerance)
-  claim is_pairing(apart_from(pairs, wanted) + [wanted], entries, tolerance)
 }
 
 proof fn twins_earn_once(
@@ -74,14 +31,24 @@ proof fn twins_earn_once(
   verdicts: [Verdict],
   tolerance: Tolerance,
 ) {
-  require is_pairing(pairs, entries, tolerance), has_just_pairs(verdicts, pairs)
+  require is_safe_pairing(pairs, entries, tolerance), has_just_pairs(verdicts, pairs)
   require are_all_fair(entries, verdicts, tolerance)
   claim credits_no_contact_twice(entries, verdicts, tolerance)
+
+  prove every a, mine in entries {
+    every c, twin in entries {
+      if c != a and are_twins(mine, twin, tolerance) and verdicts[c] is :confirmed(_) {
+        has_confirmed_twin(a, pairs, entries, tolerance)
+      }
+    }
+  }
 
   // If the other log didn't show both contacts, one of two confirmed twins would have given way.
   prove every a, verdict in verdicts {
     if verdict is :confirmed(b) {
-      could_earn_credit(a, b, entries, tolerance) and not gives_way(a, b, entries, tolerance)
+      could_earn_credit(a, b, entries, tolerance)
+        and not (gives_way(a, b, entries, tolerance)
+          and has_confirmed_twin(a, pairs, entries, tolerance))
     }
   }
 }

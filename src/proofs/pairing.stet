@@ -19,7 +19,7 @@ spec fn has_every_pair(edges: [Edge], entries: [Entry], done: Int, tolerance: To
   }
 }
 
-spec fn has_every_allowed(edges: [Edge], entries: [Entry], tolerance: Tolerance) -> Bool {
+pub spec fn has_every_allowed(edges: [Edge], entries: [Entry], tolerance: Tolerance) -> Bool {
   every a in 0..entries.size {
     every b in 0..entries.size {
       if are_pairable(a, b, entries, tolerance) { has_edge(edges, a, b) }

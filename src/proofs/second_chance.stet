@@ -1,0 +1,38 @@
+// Why the pairs that are added after the second chances undo nothing.
+part of second_chance
+
+proof fn more_pairs_earn_no_less(first: [Edge], pairs: [Edge], entries: [Entry]) {
+  require first.is_prefix_of(pairs)
+  claim total_credits(pairs, entries) >= total_credits(first, entries)
+  claim every pair in first { pairs.has(pair) }
+  claim every index: Int {
+    if is_in_earning_pair(index, first, entries) { is_in_earning_pair(index, pairs, entries) }
+  }
+
+  prove pairs == first + pairs[first.size..]
+}
+
+proof fn later_pairs_earn_nothing(
+  first: [Edge],
+  pairs: [Edge],
+  entries: [Entry],
+  tolerance: Tolerance,
+) {
+  require is_safe_pairing(first, entries, tolerance), misses_no_credit(first, entries, tolerance)
+  require misses_no_chance(first, entries, tolerance)
+  require is_matching(pairs), first.is_prefix_of(pairs)
+  require every pair in pairs {
+    first.has(pair) or (is_allowed(pair, entries, tolerance) and is_apart(pair, first))
+  }
+
+  claim is_safe_pairing(pairs, entries, tolerance)
+  claim misses_no_credit(pairs, entries, tolerance)
+  claim misses_no_chance(pairs, entries, tolerance)
+
+  more_pairs_earn_no_less(first, pairs, entries)
+  prove every pair in pairs { first.has(pair) or pair_credits(pair, entries) == 0 }
+  prove every a in 0..entries.size {
+    has_confirmed_twin(a, pairs, entries, tolerance)
+      == has_confirmed_twin(a, first, entries, tolerance)
+  }
+}

@@ -1,0 +1,206 @@
+// An entry gives way to a twin before it's known whether the twin will be confirmed. So once the
+// best pairing is found, an entry that has no confirmed twin gets a second chance.
+//
+// This takes one pass. Pairing what's left over again and again would take a round for each link in
+// a chain of twins.
+part proofs/second_chance
+
+import ./entry { Entry }
+import ./evidence { Tolerance, earns_credit }
+import ./matching { Edge, has_node, is_matching, touches }
+import ./pairing {
+  are_pairable, has_every_allowed, is_allowed, is_in_earning_pair, is_pairing, misses_no_credit,
+  pair_credits, total_credits,
+}
+import ./twins { Waiting, are_all_set_aside, gives_way, has_confirmed_twin }
+
+// No entry is in two pairs, and one that gave way is paired only if no twin of it is confirmed.
+pub spec fn is_safe_pairing(pairs: [Edge], entries: [Entry], tolerance: Tolerance) -> Bool {
+  is_matching(pairs) and every pair in pairs {
+    is_allowed(pair, entries, tolerance)
+      or (gives_way(pair.a, pair.b, entries, tolerance)
+        and not has_confirmed_twin(pair.a, pairs, entries, tolerance))
+  }
+}
+
+// Each of the first pairs is kept, unless it earns nothing and one that earns credit replaces it.
+pub spec fn builds_on(first: [Edge], pairs: [Edge], entries: [Entry]) -> Bool {
+  total_credits(pairs, entries) >= total_credits(first, entries) and every pair in first {
+    pairs.has(pair)
+      or (pair_credits(pair, entries) == 0
+        and (is_in_earning_pair(pair.a, pairs, entries)
+          or is_in_earning_pair(pair.b, pairs, entries)))
+  }
+}
+
+// An entry that gave way has a confirmed twin, unless it or the one that would confirm it is taken.
+pub spec fn misses_no_chance(pairs: [Edge], entries: [Entry], tolerance: Tolerance) -> Bool {
+  every a in 0..entries.size {
+    every b in 0..entries.size {
+      if gives_way(a, b, entries, tolerance) {
+        is_in_earning_pair(a, pairs, entries)
+          or is_in_earning_pair(b, pairs, entries)
+          or has_confirmed_twin(a, pairs, entries, tolerance)
+      }
+    }
+  }
+}
+
+pub spec fn misses_no_pair(pairs: [Edge], entries: [Entry], tolerance: Tolerance) -> Bool {
+  every a in 0..entries.size {
+    every b in 0..entries.size {
+      if are_pairable(a, b, entries, tolerance) { has_node(pairs, a) or has_node(pairs, b) }
+    }
+  }
+}
+
+pub fn with_second_chances(
+  best: [Edge],
+  allowed: [Edge],
+  set_aside: [Edge],
+  entries: [Entry],
+  tolerance: Tolerance,
+) -> List<Edge> {
+  proved require is_pairing(best, entries, tolerance), misses_no_credit(best, entries, tolerance)
+  proved require every edge in allowed { is_allowed(edge, entries, tolerance) }
+  proved require has_every_allowed(allowed, entries, tolerance)
+  proved require are_all_set_aside(set_aside, entries, tolerance)
+  claim is_safe_pairing(result, entries, tolerance)
+  claim builds_on(best, result, entries)
+  claim misses_no_credit(result, entries, tolerance)
+  claim misses_no_chance(result, entries, tolerance)
+  claim misses_no_pair(result, entries, tolerance)
+
+  // A pair that earns nothing doesn't stand in the way of one that would.
+  var pairs = Pairs(earning_pairs(best, entries), entries.size)
+  spec earning = pairs.list
+  restore(edit pairs, set_aside, entries, tolerance)
+  spec restored = pairs.list
+  proof more_pairs_earn_no_less(earning, restored, entries)
+  prove misses_no_credit(restored, entries, tolerance)
+  pairs.add_if_free(best)
+  prove every pair in best { pairs.list.has(pair) or not is_apart(pair, restored) }
+
+  // An entry that has just lost its partner may fit another.
+  pairs.add_if_free(pairs.best_free(allowed))
+  proof later_pairs_earn_nothing(restored, pairs.list, entries, tolerance)
+  proof more_pairs_earn_no_less(restored, pairs.list, entries)
+  prove every pair in best {
+    pairs.list.has(pair) or (pair_credits(pair, entries) == 0 and not is_apart(pair, restored))
+  }
+
+  pairs.list
+}
+
+fn earning_pairs(pairs: [Edge], entries: [Entry]) -> List<Edge> {
+  proved require is_matching(pairs)
+  claim is_matching(result)
+  claim every pair in result { pairs.has(pair) and pair_credits(pair, entries) > 0 }
+  claim every pair in pairs { result.has(pair) or pair_credits(pair, entries) == 0 }
+  claim total_credits(result, entries) == total_credits(pairs, entries)
+
+  pairs.filter(pair => {
+    earns_credit(entries[pair.a], entries[pair.b]) or earns_credit(entries[pair.b], entries[pair.a])
+  })
+}
+
+fn restore(edit pairs: Pairs, set_aside: [Edge], entries: [Entry], tolerance: Tolerance) {
+  proved require is_pairing(pairs.list, entries, tolerance)
+  proved require every pair in pairs.list { pair_credits(pair, entries) > 0 }
+  proved require are_all_set_aside(set_aside, entries, tolerance)
+  claim (old pairs.list).is_prefix_of(pairs.list)
+  claim every pair in pairs.list { pair_credits(pair, entries) > 0 }
+  claim is_safe_pairing(pairs.list, entries, tolerance)
+  claim misses_no_chance(pairs.list, entries, tolerance)
+
+  offers = pairs.best_free(set_aside)
+  var waiting = Waiting(offers, entries)
+  for at, pair in pairs.list {
+    invariant waiting.follows(offers, pairs.list[..at], entries, tolerance)
+
+    waiting.rule_out_twins(pair, entries, tolerance)
+  }
+
+  for at, offer in offers {
+    invariant (old pairs.list).is_prefix_of(pairs.list)
+    invariant every pair in pairs.list { pair_credits(pair, entries) > 0 }
+    invariant is_safe_pairing(pairs.list, entries, tolerance)
+    invariant waiting.follows(offers, pairs.list, entries, tolerance)
+    invariant every done in offers[..at] {
+      has_node(pairs.list, done.a)
+        or has_node(pairs.list, done.b)
+        or has_confirmed_twin(done.a, pairs.list, entries, tolerance)
+    }
+
+    if pairs.is_free(offer) and waiting.has(offer.a) {
+      pairs.add(offer)
+      waiting.rule_out_twins(offer, entries, tolerance)
+    }
+  }
+}
+
+type Pairs { list: List<Edge>, is_paired: List<Bool> }
+  claim is_matching(@list)
+  claim every index, is_paired in @is_paired { is_paired == has_node(@list, index) }
+
+fn Pairs.new(list: [Edge], entry_count: Size) -> Pairs {
+  proved require is_matching(list)
+  claim result.list == list
+
+  var pairs = Pairs { list: [], is_paired: List.filled(entry_count, false) }
+  for at, pair in list {
+    invariant pairs.list == list[..at]
+
+    pairs.add(pair)
+  }
+
+  pairs
+}
+
+spec fn is_apart(edge: Edge, pairs: [Edge]) -> Bool {
+  not has_node(pairs, edge.a) and not has_node(pairs, edge.b)
+}
+
+fn Pairs.is_free(self, edge: Edge) -> Bool {
+  claim result == is_apart(edge, @list)
+
+  not @is_paired[edge.a] and not @is_paired[edge.b]
+}
+
+// The edges whose entries are both unpaired, with the heaviest first. Equals keep their order.
+fn Pairs.best_free(self, edges: [Edge]) -> List<Edge> {
+  claim every edge in result { edges.has(edge) }
+  claim every edge in edges { result.has(edge) or not is_apart(edge, @list) }
+
+  edges.filter(edge => @is_free(edge)).sorted_by(edge => -edge.weight)
+}
+
+fn Pairs.add(edit self, edge: Edge) {
+  proved require edge.a != edge.b, is_apart(edge, @list)
+  claim @list == old @list + [edge]
+
+  @list.push(edge)
+  @is_paired[edge.a] = true
+  @is_paired[edge.b] = true
+}
+
+fn Pairs.add_if_free(edit self, edges: [Edge]) {
+  proved require every edge in edges { edge.a != edge.b }
+  claim (old @list).is_prefix_of(@list)
+  claim every pair in @list {
+    (old @list).has(pair) or (edges.has(pair) and is_apart(pair, old @list))
+  }
+
+  claim every edge in edges { not is_apart(edge, @list) }
+
+  for at, edge in edges {
+    invariant (old @list).is_prefix_of(@list)
+    invariant every pair in @list {
+      (old @list).has(pair) or (edges.has(pair) and is_apart(pair, old @list))
+    }
+
+    invariant every done in edges[..at] { not is_apart(done, @list) }
+
+    if @is_free(edge) { @add(edge) }
+  }
+}
