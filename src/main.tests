@@ -77,6 +77,36 @@ test "a second try earns the credit that its twin didn't" with scenarios {
   })
 }
 
+test "entries after a lone CR are checked" with scenarios {
+  with_logs(() => {
+    write_file(
+      "logs/a",
+      "CALLSIGN: K1ABC\n# 20m run\r"
+        + "2027-01-02 12:00, 20m, W2XYZ, 599 1, 599 1\r2027-01-02 12:05, 20m, G4AAA, 599 2, 599 1\r",
+    )
+    write_file("logs/b", log_text("W2XYZ", ["12:00, 20m, K1ABC, 599 1, 599 1"]))
+    expect run_command("logs out") == CommandResult {
+      stdout: header
+        + "K1ABC    1          0          0           0       1            0\n"
+        + "W2XYZ    1          0          0           0       0            0\n",
+    }
+  })
+}
+
+test "a lone CR and a CR LF each count as one line end" with scenarios {
+  with_logs(() => {
+    write_file("logs/a", "CALLSIGN: K1ABC\r\r\n2027-01-02 12:00, 20m, W2XYZ, 599 1, 599 1\rjunk\r")
+    write_file("logs/b", "CALLSIGN: W2XYZ\r2027-01-02 12:00, 20m, K1ABC, 599 1, 599 1\r")
+    expect run_command("logs out") == CommandResult {
+      exit_code: 1,
+      stdout: header
+        + "K1ABC    1          0          0           0       0            1\n"
+        + "W2XYZ    1          0          0           0       0            0\n",
+      stderr: "crosscheck: a:4: expected five fields: time, band, call, sent, received\n",
+    }
+  })
+}
+
 test "every file that stops the check is named, and nothing is written" with scenarios {
   with_logs(() => {
     write_file("logs/c", w2xyz)
