@@ -62,6 +62,18 @@ test "every line is accounted for under its own number" (lines: List<Line>) {
   }
 }
 
+table LineEnd | text: Str {
+  lf          | "\n"
+  cr_lf       | "\r\n"
+  cr          | "\r"
+}
+
+test "a log reads the same with any mixture of line ends" (lines: List<(LineEnd, Line)>) {
+  plain = "CALLSIGN: K1ABC" + lines.map(((_, line)) => "\n{line.text}").join("")
+  mixed = "CALLSIGN: K1ABC" + lines.map(((end, line)) => "{end.text}{line.text}").join("")
+  expect parse_logbook(mixed + each("", "\n", "\r\n", "\r")) == parse_logbook(plain)
+}
+
 fn log_file(station: Str, lines: [Line], start: Str, newline: Str) -> Text {
   "{start}Callsign : {station}" + lines.map(line => "{newline}{line.text}").join("")
 }
@@ -69,7 +81,7 @@ fn log_file(station: Str, lines: [Line], start: Str, newline: Str) -> Text {
 // A CALLSIGN line that's joined to the end of a comment can't be told from the comment's own words.
 test "two stations' logs are never read as one" (first: List<Line>, second: List<Line>) {
   for start in ["", "\u{feff}", "# a remark\n"] {
-    for newline in ["\n", "\r\n"] {
+    for newline in LineEnd.all.map(end => end.text) {
       for ending in ["", " ", newline] {
         if first.last() is some(:comment) and ending != newline { continue }
         ours = log_file("K1ABC", first, start, newline) + ending
