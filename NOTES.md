@@ -39,7 +39,8 @@
 4. I don't lose credit because the other operator miscopied my exchange or my call sign, unless a
    twin of my entry is confirmed instead.
 5. The names and the order of the files don't change the outcome.
-6. Every entry of mine is in my report, with its verdict or the reason that it couldn't be read.
+6. Every entry of mine is in my report, with its verdict or the reason that it couldn't be read,
+   whatever my line ends are.
 
 ## Other rules
 - An entrant's call sign is 1 to 32 letters, digits or slashes. In its report's name, a slash is
@@ -49,7 +50,6 @@
   parts are main parts of the other.
 - A log may repeat its CALLSIGN line, but a file that names two stations isn't a log, even if the
   second CALLSIGN line is run on to the end of another line. One at the end of a comment is ignored.
-- A line ends with LF or CR LF. A CR by itself doesn't end a line or a comment.
 - An entry's call and received exchange may be garbled or blank. A blank sent exchange, or a comma
   inside a field, makes the line unreadable.
 - A line that isn't UTF-8 is read as Latin-1. Inside a field, a no-break space or any other kind is

@@ -26,7 +26,8 @@ skipped.
 
 Times are in UTC, and a band is a wavelength such as 20m or 70cm, which is the same band as 0.7m.
 Case, extra spaces and the leading zeros of an exchange's numbers are ignored, and so are blank
-lines and lines that begin with `#`.
+lines and lines that begin with `#`. A line ends with LF, CR LF or a CR by itself, in any mixture,
+and line numbers count all three alike.
 
 | Exit code | Meaning |
 |-|-|

@@ -80,8 +80,9 @@ fn significant_lines(bytes: [u8]) -> List<(Size, Text)> {
     every before in 0..at { result[before].0 < line }
   }
 
+  with_plain_ends = bytes.replace("\r\n", "\n").replace("\r", "\n")
   var lines = List<(Size, Text)>()
-  for index, line in bytes.split('\n').list() {
+  for index, line in with_plain_ends.split('\n').list() {
     invariant every (number, _) in lines { number <= index }
 
     // If files were joined, a byte-order mark may come before a later CALLSIGN line too.
