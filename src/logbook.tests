@@ -42,6 +42,22 @@ test "two joined logs are refused even if the first has no final newline" {
   expect parse_logbook(first + second) fails :two_stations
 }
 
+test "a comment that doesn't end with another station's CALLSIGN line stays a comment" {
+  comment = each(
+    "#CALLSIGN: K1OLD",
+    " ## #\t\u{a0}callsign : K1OLD",
+    "# 73CALLSIGN: k1abc",
+    "# About my callsign: it's new.",
+    "# Operator: K1OLD",
+  )
+  expect parse_logbook("CALLSIGN: K1ABC\n{comment}") == parse_logbook("CALLSIGN: K1ABC")
+}
+
+test "a commented-out CALLSIGN line doesn't hide one that's joined to it" {
+  joint = each("# CALLSIGN: K1OLD", "# CALLSIGN:", "#\u{feff}")
+  expect parse_logbook("CALLSIGN: K1ABC\n{joint}CALLSIGN: G4AAA") fails :two_stations
+}
+
 test "a station's call sign can't name another file" {
   call = each("", "../K1ABC", "K1ABC_P", "K".repeat(33))
   expect parse_logbook("CALLSIGN: {call}") fails :bad_station

@@ -119,6 +119,40 @@ test "every file that stops the check is named, and nothing is written" with sce
   })
 }
 
+test "two logs that are joined at a comment are refused" with scenarios {
+  scenarios.run(main, autostart: false, () => {
+    write_file(
+      "logs/joined.log",
+      log_text("K1ABC", ["12:00, 20m, W2XYZ, 599 1, 599 1"])
+        + "# 73"
+        + log_text("G4AAA", ["12:05, 20m, W2XYZ, 599 1, 599 2"]),
+    )
+    write_file("logs/w2xyz.log", log_text("W2XYZ", [
+      "12:00, 20m, K1ABC, 599 1, 599 1",
+      "12:05, 20m, G4AAA, 599 2, 599 1",
+    ]))
+
+    expect run_command("logs out")
+      == refusal(["joined.log isn't a log: it has CALLSIGN lines for two stations"])
+    expect read_file("out/K1ABC.txt") is none
+  })
+}
+
+test "a CALLSIGN line may be commented out" with scenarios {
+  with_logs(() => {
+    write_file(
+      "logs/a",
+      "# CALLSIGN: K1OLD\n" + log_text("K1ABC", ["12:00, 20m, W2XYZ, 599 1, 599 1"]),
+    )
+    write_file("logs/b", log_text("W2XYZ", ["12:00, 20m, K1ABC, 599 1, 599 1"]))
+    expect run_command("logs out") == CommandResult {
+      stdout: header
+        + "K1ABC    1          0          0           0       0            0\n"
+        + "W2XYZ    1          0          0           0       0            0\n",
+    }
+  })
+}
+
 test "the README's example" with scenarios {
   with_logs(() => {
     for (name, contents) in example_logs { write_file("example/{name}", contents) }
