@@ -94,16 +94,21 @@ fn log_file(station: Str, lines: [Line], start: Str, newline: Str) -> Text {
   "{start}Callsign : {station}" + lines.map(line => "{newline}{line.text}").join("")
 }
 
-// A CALLSIGN line that's joined to the end of a comment can't be told from the comment's own words.
 test "two stations' logs are never read as one" (first: List<Line>, second: List<Line>) {
   for start in ["", "\u{feff}", "# a remark\n"] {
     for newline in LineEnd.all.map(end => end.text) {
       for ending in ["", " ", newline] {
-        if first.last() is some(:comment) and ending != newline { continue }
         ours = log_file("K1ABC", first, start, newline) + ending
         expect parse_logbook(ours).station == "K1ABC"
         expect parse_logbook(ours + log_file("W2XYZ", second, start, newline)) fails NotALog(_)
       }
     }
   }
+}
+
+test "no words in a last comment hide a joined log" (before: List<u8>, after: List<u8>) {
+  word = each("73", "CALLSIGN: K1OLD", "CALLSIGN: K1ABC", "12:00", "Jörg")
+  comment = concat(["#", before, word, after]).filter(byte => byte != '\n' and byte != '\r')
+  second = log_file("W2XYZ", [:readable], each("", "\u{feff}"), "\n")
+  expect parse_logbook(concat(["CALLSIGN: K1ABC\n", comment, second])) fails :two_stations
 }
