@@ -48,8 +48,9 @@
 - Of a call's parts between slashes, the main ones have three or more characters, a digit and a
   final letter, or failing that are the longest. Two calls differ only by parts if all of one's main
   parts are main parts of the other.
-- A log may repeat its CALLSIGN line, but a file that names two stations isn't a log, even if the
-  second CALLSIGN line is run on to the end of another line. One at the end of a comment is ignored.
+- A log may repeat its CALLSIGN line.
+- A comment anywhere in a file can name a second station, so `# my old callsign: K1OLD` gets the
+  file refused. It stays a comment if what follows the colon can't be an entrant's call sign.
 - An entry's call and received exchange may be garbled or blank. A blank sent exchange, or a comma
   inside a field, makes the line unreadable.
 - A line that isn't UTF-8 is read as Latin-1. Inside a field, a no-break space or any other kind is

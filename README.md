@@ -29,6 +29,11 @@ Case, extra spaces and the leading zeros of an exchange's numbers are ignored, a
 lines and lines that begin with `#`. A line ends with LF, CR LF or a CR by itself, in any mixture,
 and line numbers count all three alike.
 
+A file with CALLSIGN lines for two stations is refused, even if one is run on to the end of an entry
+or a comment, as happens when a log with no final newline is joined to another. The limit is that a
+comment with nothing but `#` signs and spaces before the word CALLSIGN, such as `# CALLSIGN: K1OLD`,
+stays a comment. So a log that's joined to a last line such as `####` isn't noticed.
+
 | Exit code | Meaning |
 |-|-|
 | 0 | Every line was checked. |

@@ -1,4 +1,5 @@
 // One entrant's log: a line that names the station, and then a line for each entry.
+import unicode
 import ./entry { Entry, Unreadable, parse_entry, standard_call }
 import ./marks { are_marks_right, is_one_log, mark }
 
@@ -36,31 +37,36 @@ spec fn times_listed(line: Int, entries: [Entry], unreadable: [UnreadableLine]) 
   entries.count(entry => entry.line == line) + unreadable.count(bad => bad.line == line)
 }
 
+spec fn is_entry_line(text: Str) -> Bool { not is_comment(text) and header_station(text) is none }
+
 pub fn parse_logbook(bytes: [u8]) -> Logbook {
-  // Each line that isn't a CALLSIGN line is either an entry or unreadable, under its own number.
+  // Each line that isn't a comment or a CALLSIGN line is either an entry or unreadable, under its
+  // own number.
   claim if succeeds {
-    every (line, text) in significant_lines(bytes) {
-      times_listed(line, result.entries, result.unreadable) == Int(header_station(text) is none)
+    every (line, text) in numbered_lines(bytes) {
+      times_listed(line, result.entries, result.unreadable) == Int(is_entry_line(text))
     }
   }
 
-  lines = significant_lines(bytes)
-  (_, first) = lines.first() else fail NotALog.no_header
+  lines = numbered_lines(bytes)
+  (_, first) = lines.first_where(((_, text)) => not is_comment(text)) else fail NotALog.no_header
   station = header_station(first) else fail NotALog.no_header
   if not is_station(station) { fail NotALog.bad_station }
 
   var entries = List<Entry>(), unreadable = List<UnreadableLine>()
-  body = lines[1..]
-  for at, (line, text) in body {
+  for at, (line, text) in lines {
     invariant every k, (number, words) in lines {
-      times_listed(number, entries, unreadable) == Int(k <= at and header_station(words) is none)
+      times_listed(number, entries, unreadable) == Int(k < at and is_entry_line(words))
     }
 
-    invariant every entry in entries { entry.station == station and entry.line <= lines[at].0 }
+    invariant every entry in entries {
+      entry.station == station and at > 0 and entry.line <= lines[at - 1].0
+    }
 
     // Logs that were joined by mistake would give one station the other's contacts.
-    if named_station(text) is some(named) and named != station { fail NotALog.two_stations }
-    if header_station(text) is not none { continue }
+    found = if is_comment(text) { station_after_comment(text) } else { named_station(text) }
+    if found is some(named) and named != station { fail NotALog.two_stations }
+    if is_comment(text) or header_station(text) is not none { continue }
 
     entry = parse_entry(station, line, text) catch problem {
       unreadable.push(UnreadableLine { line, text, problem })
@@ -74,8 +80,8 @@ pub fn parse_logbook(bytes: [u8]) -> Logbook {
   Logbook { station, entries, unreadable }
 }
 
-// Returns the lines that aren't blank or comments, each with its number.
-fn significant_lines(bytes: [u8]) -> List<(Size, Text)> {
+// Returns the lines that aren't blank, each with its number.
+fn numbered_lines(bytes: [u8]) -> List<(Size, Text)> {
   claim every at, (line, _) in result {
     every before in 0..at { result[before].0 < line }
   }
@@ -87,7 +93,7 @@ fn significant_lines(bytes: [u8]) -> List<(Size, Text)> {
 
     // If files were joined, a byte-order mark may come before a later CALLSIGN line too.
     trimmed = (line.strip_prefix("\u{feff}") else line).trim()
-    if trimmed.is_empty() or trimmed.starts_with("#") { continue }
+    if trimmed.is_empty() { continue }
     lines.push((index + 1, decode(trimmed)))
   }
 
@@ -102,6 +108,8 @@ fn decode(line: [u8]) -> Text {
   text
 }
 
+fn is_comment(line: Str) -> Bool { line.starts_with("#") }
+
 fn header_station(line: Str) -> Text? {
   (key, some(value)) = line.cut(':') else return none
   if is_header_key(key.trim()) { standard_call(value) } else { none }
@@ -112,6 +120,14 @@ fn named_station(line: Str) -> Text? {
   if header_station(line) is some(named) { return named }
   (before, some(value)) = line.cut_last(':') else return none
   if is_header_key(before.trim().last_bytes(header_key.size)) { standard_call(value) } else { none }
+}
+
+// A comment may be a CALLSIGN line that's commented out, or may only mention a call sign.
+fn station_after_comment(comment: Str) -> Text? {
+  named = try named_station(comment)
+  (before, _) = comment.cut_last(':')
+  is_commented_out = is_header_key(unicode.trim(before.replace("#", "")))
+  if is_commented_out or not is_station(named) { none } else { named }
 }
 
 fn is_header_key(text: Str) -> Bool { text.equals_no_case_ascii(header_key) }
