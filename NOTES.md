@@ -1,48 +1,42 @@
 # Notes
 
 ## Open questions about the spec
-- **May a station be worked twice on one band?** The spec doesn't forbid it, and asks for as many
-  confirmations as the evidence allows. So if both logs hold two entries that name each other,
-  they're two contacts, even a minute apart and with the same serials. So two operators who both log
-  one contact twice both get two credits, unless either's lines agree to the minute. If the other
-  log has my call wrong in the second, I get a second credit only if an exchange or the time tells
-  the two apart (README.md's twins), so there rule 2 below wins over rule 4. A contest that allows
-  one contact for each band needs one more rule.
-- **How much evidence shows that a call sign was miscopied?** The spec counts on finding such a
-  contact, or the other operator would lose credit, but doesn't say how. README.md gives the test
-  that's used. It can err both ways, and loosening it for one makes the other likelier.
-  - A call that isn't similar, with no serials to tie it to the contact, leaves the other operator's
-    entry absent. K1ABD isn't similar to K1ABC/P, and a serial that's used again on another band
-    isn't a serial. Either could be allowed.
-  - Where a station sends everyone the same exchange, a stray entry, or one that I log again more
-    than twice the tolerance later, can be confirmed by its unpaired contact with a similar call.
-    Asking both exchanges to agree would make that rarer, but then I'd lose a contact in which the
-    other operator miscopied both my call and my exchange.
-  - If both operators miscopied the call sign, the entries aren't paired, and neither could have
-    earned credit.
-- **What if two readings of the logs credit different stations?** An entry may fit two others, and
-  it can be paired with only one. The reading that confirms the most entries in the whole contest
-  wins, so the operator whom the other reading favors goes without. Here rules 3 and 4 below can
-  conflict, and rule 3 wins. If I copy you correctly and you miscopy my exchange, our pair confirms
-  one entry. If two stations with calls like ours each have an unpaired entry that fits one of ours,
-  those two are confirmed instead, and I'm marked miscopied. The alternative is to pair entries that
-  name each other first, which would keep my credit and confirm fewer in all.
-- **Should an unreadable line cost the other operator?** It confirms nothing, so a stray comma in
-  your line leaves my entry absent. The judge gets exit code 1, and can mend the line and run again.
-  The alternative is to guess at such a line's fields.
+- **Does rule 3 have to be exact where twins compete?** It holds exactly for the pairings that use
+  no pair which was set aside for a twin. Second chances then follow one simple rule, and never move
+  a pair that earns credit, so a search of every choice could sometimes confirm more. Say that K1ABC
+  logs one contact twice, the other log has two miscopied calls that could confirm it, and K1AXY's
+  entry fits only one of those. If K1ABC's better twin needs that one too, only one of the two
+  stations earns credit, though both could have. The alternative is that search, whose time can grow
+  exponentially along a chain of twins.
 
 ## Rules that must always hold
 1. I get credit only if the station that I logged has the contact too, on the same band and within
    the tolerance, and I copied what it sent.
-2. One entry confirms at most one other, so logging a contact twice never earns credit twice.
-3. No other way of pairing the entries would confirm more contacts.
-4. I don't lose credit because the other operator miscopied my exchange or my call sign, unless a
-   twin of my entry is confirmed instead.
+2. One entry confirms at most one other, so logging a contact twice never earns credit twice, not
+   even through a miscopied call. Two twins both earn credit only if the other log shows both
+   contacts.
+3. No other way of pairing the entries would confirm more contacts. The open question above gives
+   the limit of this.
+4. I don't lose credit because the other operator miscopied my exchange or my call sign. There are
+   two exceptions: where two readings of the logs credit different stations, the higher total wins,
+   and an entry may go without if a twin of it is confirmed. So if I copied a contact correctly, and
+   nothing else competes for the two entries, I earn credit for it or for its twin, whatever similar
+   call the other operator wrote.
 5. The names and the order of the files don't change the outcome.
 6. Every entry of mine is in my report, with its verdict or the reason that it couldn't be read,
    whatever my line ends are.
 
 ## Other rules
+- Two entries in each log that name each other are two contacts, even on one band, a minute apart
+  and with the same serials, unless a line says exactly what an earlier one does.
+- The evidence for a miscopied call is just what README.md gives. So K1ABD isn't similar to K1ABC/P,
+  an exchange that's sent to another call on another band isn't a serial, a stray entry can be
+  confirmed by an unpaired contact with a similar call, and two entries that both have the call
+  wrong aren't paired.
+- The higher total wins even over two entries that name each other. If I copy you correctly and you
+  miscopy my exchange, and two stations with calls like ours each have an unpaired entry that fits
+  one of ours, those two are confirmed, and I'm marked miscopied.
+- An unreadable line confirms nothing, so a stray comma in your line leaves my entry absent.
 - An entrant's call sign is 1 to 32 letters, digits or slashes. In its report's name, a slash is
   `_`.
 - Of a call's parts between slashes, the main ones have three or more characters, a digit and a

@@ -154,6 +154,15 @@ test "a pair that earns nothing doesn't block a second chance, and its other ent
   ]) == "duplicated confirmed | confirmed | miscopied | confirmed miscopied miscopied"
 }
 
+// This is the open question in NOTES.md. Pairing 12:05 with 12:00 would leave 12:03 for K1AXY.
+test "a second chance doesn't move a pair that earns credit" {
+  expect verdicts([
+    log_of("K1ABC", ["12:05, 20m, W2XYZ, ME, NY", "12:08, 20m, W2XYZ, MA, NY"]),
+    log_of("K1AXY", ["12:07, 20m, W2XYZ, CT, NY"]),
+    log_of("W2XYZ", ["12:00, 20m, K1ABY, NY, MA", "12:03, 20m, K1ABD, NY, MA"]),
+  ]) == "duplicated confirmed | absent | uncheckable miscopied"
+}
+
 test "a corrected entry gets the credit, and the first try is the duplicate" {
   expect two_logs(
     ["12:00, 20m, W2XYZ, 1, 9", "12:01, 20m, W2XYZ, 1, 7"],
@@ -246,7 +255,7 @@ test "a closer time gives way so that a miscopied call can be paired" {
   ]) == "confirmed | confirmed | miscopied confirmed"
 }
 
-// This is the exception in `wastes_no_evidence`, and an open question in NOTES.md.
+// The higher total wins. This is an exception in `wastes_no_evidence`, and in NOTES.md's rule 4.
 test "a contact with a mistake gives way to two that other logs claim" {
   (received, expected) = each(
     ("MA", "confirmed | confirmed | absent | absent"),
