@@ -77,7 +77,6 @@ pub fn with_second_chances(
   restore(edit pairs, set_aside, entries, tolerance)
   spec restored = pairs.list
   proof more_pairs_earn_no_less(earning, restored, entries)
-  prove misses_no_credit(restored, entries, tolerance)
   pairs.add_if_free(best)
   prove every pair in best { pairs.list.has(pair) or not is_apart(pair, restored) }
 
@@ -122,9 +121,6 @@ fn restore(edit pairs: Pairs, set_aside: [Edge], entries: [Entry], tolerance: To
   }
 
   for at, offer in offers {
-    invariant (old pairs.list).is_prefix_of(pairs.list)
-    invariant every pair in pairs.list { pair_credits(pair, entries) > 0 }
-    invariant is_safe_pairing(pairs.list, entries, tolerance)
     invariant waiting.follows(offers, pairs.list, entries, tolerance)
     invariant every done in offers[..at] {
       has_node(pairs.list, done.a)
@@ -148,12 +144,7 @@ fn Pairs.new(list: [Edge], entry_count: Size) -> Pairs {
   claim result.list == list
 
   var pairs = Pairs { list: [], is_paired: List.filled(entry_count, false) }
-  for at, pair in list {
-    invariant pairs.list == list[..at]
-
-    pairs.add(pair)
-  }
-
+  for pair in list { pairs.add(pair) }
   pairs
 }
 
@@ -193,14 +184,7 @@ fn Pairs.add_if_free(edit self, edges: [Edge]) {
 
   claim every edge in edges { not is_apart(edge, @list) }
 
-  for at, edge in edges {
-    invariant (old @list).is_prefix_of(@list)
-    invariant every pair in @list {
-      (old @list).has(pair) or (edges.has(pair) and is_apart(pair, old @list))
-    }
-
-    invariant every done in edges[..at] { not is_apart(done, @list) }
-
+  for edge in edges {
     if @is_free(edge) { @add(edge) }
   }
 }

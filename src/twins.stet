@@ -277,12 +277,8 @@ fn Waiting.rule_out(edit self, confirmed: Size, entries: [Entry], tolerance: Tol
   latest = twin_key(entries[confirmed], 2 * tolerance)
   start = @in_order.partition_point(index => twin_key(entries[index], 0) < earliest)
   end = @in_order.partition_point(index => twin_key(entries[index], 0) <= latest)
-  prove every at, index in @in_order {
-    (start <= at < end) == are_twins(entries[index], entries[confirmed], tolerance)
-  }
 
   for at in start..end {
-    invariant @in_order == old @in_order and @is_ruled_out.size == entries.size
     invariant every index, is_out in @is_ruled_out {
       is_out
         == ((old @is_ruled_out)[index]

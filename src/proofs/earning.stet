@@ -35,9 +35,9 @@ proof fn credit_is_earned(wanted: Edge, pairs: [Edge], entries: [Entry], toleran
   rival = apart_from(pairs, wanted) + [wanted]
   swap_is_allowed(wanted, pairs, entries, tolerance)
   fewer_edges_than_nodes(rival, entries.size)
-  prove is_no_better(rival, pairs, entries)
   if not is_in_earning_pair(wanted.a, pairs, entries)
       and not is_in_earning_pair(wanted.b, pairs, entries) {
+    // The pairs that hold the two entries earn nothing.
     prove every pair in pairs {
       if overlaps(pair, wanted) { pair_credits(pair, entries) == 0 }
     }

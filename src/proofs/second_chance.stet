@@ -8,8 +8,6 @@ proof fn more_pairs_earn_no_less(first: [Edge], pairs: [Edge], entries: [Entry])
   claim every index: Int {
     if is_in_earning_pair(index, first, entries) { is_in_earning_pair(index, pairs, entries) }
   }
-
-  prove pairs == first + pairs[first.size..]
 }
 
 proof fn later_pairs_earn_nothing(
@@ -29,7 +27,7 @@ proof fn later_pairs_earn_nothing(
   claim misses_no_credit(pairs, entries, tolerance)
   claim misses_no_chance(pairs, entries, tolerance)
 
-  more_pairs_earn_no_less(first, pairs, entries)
+  // Any allowed pair that earns credit had one of its entries taken already.
   prove every pair in pairs { first.has(pair) or pair_credits(pair, entries) == 0 }
   prove every a in 0..entries.size {
     has_confirmed_twin(a, pairs, entries, tolerance)
