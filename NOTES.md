@@ -1,13 +1,7 @@
 # Notes
 
 ## Open questions about the spec
-- **Does rule 3 have to be exact where twins compete?** It holds exactly for the pairings that use
-  no pair which was set aside for a twin. Second chances then follow one simple rule, and never move
-  a pair that earns credit, so a search of every choice could sometimes confirm more. Say that K1ABC
-  logs one contact twice, the other log has two miscopied calls that could confirm it, and K1AXY's
-  entry fits only one of those. If K1ABC's better twin needs that one too, only one of the two
-  stations earns credit, though both could have. The alternative is that search, whose time can grow
-  exponentially along a chain of twins.
+None.
 
 ## Rules that must always hold
 1. I get credit only if the station that I logged has the contact too, on the same band and within
@@ -15,28 +9,33 @@
 2. One entry confirms at most one other, so logging a contact twice never earns credit twice, not
    even through a miscopied call. Two twins both earn credit only if the other log shows both
    contacts.
-3. No other way of pairing the entries would confirm more contacts. The open question above gives
-   the limit of this.
+3. No other way of pairing the entries would confirm more claimed contacts. The limit is where twins
+   compete: the rule is exact for the pairings that use no pair which was set aside for a twin.
+   Second chances then follow one simple rule, and never move a pair that earns credit, even where a
+   search of every choice would confirm more.
 4. I don't lose credit because the other operator miscopied my exchange or my call sign. There are
    two exceptions: where two readings of the logs credit different stations, the higher total wins,
-   and an entry may go without if a twin of it is confirmed. So if I copied a contact correctly, and
-   nothing else competes for the two entries, I earn credit for it or for its twin, whatever similar
-   call the other operator wrote.
+   and an entry may go without if a twin of it is confirmed. So if I claim a contact that I copied
+   correctly, and nothing else competes for the two entries, I earn credit for it or for its twin,
+   whatever similar call the other operator wrote.
 5. The names and the order of the files don't change the outcome.
 6. Every entry of mine is in my report, with its verdict or the reason that it couldn't be read,
    whatever my line ends are.
+7. An X-QSO never earns its own station credit, and confirms at most one entry.
+8. No entry is paired with one in a different mode. A plain entry has no mode, and fits any.
+9. Claimed contacts in one mode get the same verdicts, whichever format each log is in.
 
 ## Other rules
 - Two entries in each log that name each other are two contacts, even on one band, a minute apart
   and with the same serials, unless a line says exactly what an earlier one does.
 - The evidence for a miscopied call is just what README.md gives. So K1ABD isn't similar to K1ABC/P,
-  an exchange that's sent to another call on another band isn't a serial, a stray entry can be
-  confirmed by an unpaired contact with a similar call, and two entries that both have the call
-  wrong aren't paired.
+  an exchange that's sent to another call isn't a serial (even on another band, in another mode or
+  in an X-QSO), a stray entry can be confirmed by an unpaired contact with a similar call, and two
+  entries that both have the call wrong aren't paired.
 - The higher total wins even over two entries that name each other. If I copy you correctly and you
   miscopy my exchange, and two stations with calls like ours each have an unpaired entry that fits
   one of ours, those two are confirmed, and I'm marked miscopied.
-- An unreadable line confirms nothing, so a stray comma in your line leaves my entry absent.
+- An unreadable line confirms nothing, so a stray comma in your plain line leaves my entry absent.
 - An entrant's call sign is 1 to 32 letters, digits or slashes. In its report's name, a slash is
   `_`.
 - Of a call's parts between slashes, the main ones have three or more characters, a digit and a
@@ -45,11 +44,16 @@
 - A log may repeat its CALLSIGN line.
 - A comment anywhere in a file can name a second station, so `# my old callsign: K1OLD` gets the
   file refused. It stays a comment if what follows the colon can't be an entrant's call sign.
-- An entry's call and received exchange may be garbled or blank. A blank sent exchange, or a comma
-  inside a field, makes the line unreadable.
+- A plain entry's call and received exchange may be garbled or blank. A blank sent exchange, or a
+  comma inside a field, makes the line unreadable. In Cabrillo, a comma is just part of its word.
+- A Cabrillo tag may have spaces before its colon. A CALLSIGN that's run on to another line can get
+  a file refused, but never gives the file its station.
+- A frequency has no sign or exponent, and a decimal point needs digits on both sides. A band's name
+  and a transmitter's number have to be exact, so `50.0` is unreadable, and `01` isn't dropped.
+- An unreadable X-QSO counts as unreadable, and doesn't bring in the `unclaimed` total.
 - A line that isn't UTF-8 is read as Latin-1. Inside a field, a no-break space or any other kind is
   a space, and an accented letter is the same however it's encoded.
-- Reports show fields in their standard spelling, so `599 007` appears as `599 7`.
+- Reports show fields in their standard spelling, so `599 007` appears as `599 7`, and FM as PH.
 - Of two entries in the same minute, the earlier is the one whose exchanges sort first as text, so a
   duplicated line may name a later one.
 - An entry that names its own station is absent, unless it's a miscopied call or a duplicate.
