@@ -24,8 +24,10 @@ pub data UnreadableLine { line: Size, text: Text, problem: Unreadable }
 pub table NotALog | reason: Str {
   no_header       | "it doesn't begin with a line such as CALLSIGN: K1ABC"
   bad_station     | "its call sign has to be 1 to 32 letters, digits or slashes"
-  two_stations    | "it has CALLSIGN lines for two stations"
 }
+
+// The line is the first that names another station than the log's own.
+pub data TwoStations { line: Size }
 
 pub spec fn are_from_different_stations(logs: [Logbook]) -> Bool {
   every at, log in logs {
@@ -65,7 +67,7 @@ pub fn parse_logbook(bytes: [u8]) -> Logbook {
 
     // Logs that were joined by mistake would give one station the other's contacts.
     found = if is_comment(text) { station_after_comment(text) } else { named_station(text) }
-    if found is some(named) and named != station { fail NotALog.two_stations }
+    if found is some(named) and named != station { fail TwoStations { line } }
     if is_comment(text) or header_station(text) is not none { continue }
 
     entry = parse_entry(station, line, text) catch problem {

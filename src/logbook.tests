@@ -27,19 +27,19 @@ test "a byte-order mark, CR LF and Latin-1 are accepted" {
 
 test "a file has to name exactly one station" {
   expect parse_logbook(each("", "# nothing", "2027-01-02 12:00, 20m, W2XYZ, 1, 2")) fails :no_header
-  expect parse_logbook("CALLSIGN: K1ABC\nCALLSIGN: W2XYZ") fails :two_stations
+  expect parse_logbook("CALLSIGN: K1ABC\nCALLSIGN: W2XYZ") fails TwoStations { line: 2 }
 }
 
 test "a byte-order mark doesn't hide the second of two joined logs" {
   first = "\u{feff}CALLSIGN: K1ABC\r\n"
-  expect parse_logbook(first + "\u{feff}CALLSIGN: W2XYZ\r\n") fails :two_stations
+  expect parse_logbook(first + "\u{feff}CALLSIGN: W2XYZ\r\n") fails TwoStations { line: 2 }
   expect parse_logbook(first + first).unreadable.is_empty()
 }
 
 test "two joined logs are refused even if the first has no final newline" {
   first = "CALLSIGN: K1ABC\n2027-01-02 12:00, 20m, G4AAA, 1, 7"
   second = "CALLSIGN: W2XYZ\n2027-01-02 12:00, 20m, G4AAA, 4, 8\n"
-  expect parse_logbook(first + second) fails :two_stations
+  expect parse_logbook(first + second) fails TwoStations { line: 2 }
 }
 
 test "a comment that doesn't end with another station's CALLSIGN line stays a comment" {
@@ -55,7 +55,7 @@ test "a comment that doesn't end with another station's CALLSIGN line stays a co
 
 test "a commented-out CALLSIGN line doesn't hide one that's joined to it" {
   joint = each("# CALLSIGN: K1OLD", "# CALLSIGN:", "#\u{feff}")
-  expect parse_logbook("CALLSIGN: K1ABC\n{joint}CALLSIGN: G4AAA") fails :two_stations
+  expect parse_logbook("CALLSIGN: K1ABC\n{joint}CALLSIGN: G4AAA") fails TwoStations { line: 2 }
 }
 
 test "a station's call sign can't name another file" {
@@ -100,7 +100,12 @@ test "two stations' logs are never read as one" (first: List<Line>, second: List
       for ending in ["", " ", newline] {
         ours = log_file("K1ABC", first, start, newline) + ending
         expect parse_logbook(ours).station == "K1ABC"
-        expect parse_logbook(ours + log_file("W2XYZ", second, start, newline)) fails NotALog(_)
+        joined = ours + log_file("W2XYZ", second, start, newline)
+        if first.is_empty() and ending != newline {
+          expect parse_logbook(joined) fails NotALog.bad_station
+        } else {
+          expect parse_logbook(joined) fails TwoStations(_)
+        }
       }
     }
   }
@@ -110,5 +115,5 @@ test "no words in a last comment hide a joined log" (before: List<u8>, after: Li
   word = each("73", "CALLSIGN: K1OLD", "CALLSIGN: K1ABC", "12:00", "Jörg")
   comment = concat(["#", before, word, after]).filter(byte => byte != '\n' and byte != '\r')
   second = log_file("W2XYZ", [:readable], each("", "\u{feff}"), "\n")
-  expect parse_logbook(concat(["CALLSIGN: K1ABC\n", comment, second])) fails :two_stations
+  expect parse_logbook(concat(["CALLSIGN: K1ABC\n", comment, second])) fails TwoStations { line: 2 }
 }

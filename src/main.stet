@@ -6,7 +6,7 @@ import io
 import system
 import ./contest { cross_check }
 import ./evidence { Tolerance }
-import ./logbook { Logbook, NotALog, are_from_different_stations, parse_logbook }
+import ./logbook { Logbook, NotALog, TwoStations, are_from_different_stations, parse_logbook }
 import ./report
 
 // Cross-checks the contest logs in a folder, and writes a report for each entrant.
@@ -72,6 +72,7 @@ fn read_logs(folder: Path) -> List<Logbook> {
     found = read_log("{folder}/{name}") catch e {
       warn(match e {
         NotALog(problem) => "{name} isn't a log: {problem.reason}"
+        TwoStations(second) => "{name}:{second.line}: the file has CALLSIGN lines for two stations"
         io.Error(reason) => "{reason}"
       })
 

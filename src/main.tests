@@ -133,7 +133,7 @@ test "two logs that are joined at a comment are refused" with scenarios {
     ]))
 
     expect run_command("logs out")
-      == refusal(["joined.log isn't a log: it has CALLSIGN lines for two stations"])
+      == refusal(["joined.log:3: the file has CALLSIGN lines for two stations"])
     expect read_file("out/K1ABC.txt") is none
   })
 }
