@@ -7,6 +7,14 @@ const minutes_per_day = 24 * 60
 // Minutes since the start of 1970, in UTC. The range covers the years 0 to 9999.
 pub type Minute = Int where -719_528 * minutes_per_day <= it < 2_932_897 * minutes_per_day
 
+// A mode is a number since entries have to sort, and a variant doesn't.
+pub type Mode = u8 where it <= 3
+
+pub const no_mode: Mode = 0  // A plain log doesn't give one.
+pub const cw: Mode = 1
+pub const phone: Mode = 2
+pub const digital: Mode = 3
+
 // Entries sort by these fields in turn. Pairing searches by the first three, and breaks ties by the
 // rest, so the line number has to come after all that the line says.
 pub data Entry {
@@ -16,6 +24,7 @@ pub data Entry {
   call: Text,  // The other station's call sign, as this one copied it.
   sent: Text,
   received: Text,
+  mode: Mode = no_mode,
   line: Size,
   is_copy: Bool = false,     // Whether an earlier line of the log says exactly the same.
   has_serial: Bool = false,  // Whether the log sends this exchange to no other call.
@@ -28,6 +37,10 @@ pub table Unreadable | reason: Str {
   bad_time           | "expected a time such as 2027-01-02 13:45"
   bad_band           | "expected a band such as 20m or 70cm"
   nothing_sent       | "the sent exchange is blank"
+  no_call            | "expected a frequency, mode, date, time, own call, sent exchange and call"
+  bad_frequency      | "expected a frequency in a contest band, such as 14025 or 1.2G"
+  bad_mode           | "expected a mode: CW, PH, FM, DG or RY"
+  bad_qso_time       | "expected a date and time such as 2027-01-02 1345"
 }
 
 // The call and the received exchange may be anything, even blank. Refusing a badly copied one would
@@ -52,6 +65,10 @@ pub fn parse_entry(station: Str, line: Size, text: Str) -> Entry {
 
 fn parse_minute(text: Str) -> Minute? {
   [day, clock] = unicode.words(text) else return none
+  minute_of(day, clock)
+}
+
+pub fn minute_of(day: Str, clock: Str) -> Minute? {
   if clock.size != "HH:MM".size { return none }
   date = try time.Date.parse(day)
   time_of_day = try time.TimeOfDay.parse(clock)
@@ -90,7 +107,7 @@ fn parse_band(text: Str) -> Text? {
 
 pub fn standard_call(text: Str) -> Text { without_spaces(capitals(text)) }
 
-fn standard_exchange(text: Str) -> Text {
+pub fn standard_exchange(text: Str) -> Text {
   unicode.words(capitals(text)).map(word => without_leading_zeros(word)).join(" ")
 }
 

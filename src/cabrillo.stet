@@ -1,0 +1,95 @@
+// The lines of a Cabrillo log, which is what logging programs write.
+import unicode
+import ./entry {
+  Entry, Minute, Mode, Unreadable, cw, digital, minute_of, phone, standard_call, standard_exchange,
+}
+
+// How many words each station sends. Nothing else on a line shows where the other call is.
+pub type ExchangeWords = Int where it >= 1
+
+pub const usual_exchange_words = 2
+
+const digits = ascii_set("0123456789")
+
+// Reads what follows a QSO tag. As in a plain log, any call and received exchange will do.
+pub fn parse_qso(station: Str, line: Size, text: Str, exchange_words: ExchangeWords) -> Entry {
+  claim if succeeds { result.station == station and result.line == line }
+
+  words = unicode.words(text)
+  [frequency, mode, day, clock, _own_call, ..] = words else fail Unreadable.no_call
+  contact = words[5..]
+  call = contact.get(exchange_words) else fail Unreadable.no_call
+  received = without_transmitter(contact[exchange_words + 1..], exchange_words)
+  Entry {
+    station,
+    line,
+    band: parse_frequency(frequency) else fail Unreadable.bad_frequency,
+    mode: parse_mode(mode.upper_ascii()) else fail Unreadable.bad_mode,
+    minute: parse_time(day, clock) else fail Unreadable.bad_qso_time,
+    call: standard_call(call),
+    sent: standard_exchange(contact[..exchange_words].join(" ")),
+    received: standard_exchange(received.join(" ")),
+  }
+}
+
+fn without_transmitter(received: [Str], exchange_words: ExchangeWords) -> [Str] {
+  if received.size - 1 == exchange_words and received[exchange_words] is "0" | "1" {
+    received[..exchange_words]
+  } else {
+    received
+  }
+}
+
+table parse_mode(name: Str) -> Mode? {
+  "CW"         => cw
+  "PH" or "FM" => phone
+  "DG" or "RY" => digital
+  else         => none
+}
+
+fn parse_time(day: Str, clock: Str) -> Minute? {
+  if clock.size != "HHMM".size or not is_number(clock) { return none }
+  minute_of(day, "{clock[..2]}:{clock[2..]}")
+}
+
+// Returns the band, spelled as in a plain entry.
+fn parse_frequency(word: Str) -> Text? {
+  if band_named(word.upper_ascii()) is some(band) { return band }
+  (whole, fraction) = word.cut('.')
+  kilohertz = try whole.parse_digits(10)
+  band = try band_at(kilohertz)
+  decimals = fraction else return band
+  if not is_number(decimals) { return none }
+
+  // A band ends on a whole number, so any fraction more is outside it, however small.
+  if decimals.trim_chars("0").is_empty() or band_at(kilohertz + 1) == band { band } else { none }
+}
+
+table band_at(kilohertz: Int) -> Str? {
+  1800..=2000       => "160m"
+  3500..=4000       => "80m"
+  7000..=7300       => "40m"
+  14_000..=14_350   => "20m"
+  21_000..=21_450   => "15m"
+  28_000..=29_700   => "10m"
+  50_000..=54_000   => "6m"
+  144_000..=148_000 => "2m"
+  else              => none
+}
+
+table band_named(name: Str) -> Str? {
+  "50"   => "6m"
+  "70"   => "4m"
+  "144"  => "2m"
+  "222"  => "1.25m"
+  "432"  => "70cm"
+  "902"  => "33cm"
+  "1.2G" => "23cm"
+  "2.3G" => "13cm"
+  "3.4G" => "9cm"
+  "5.7G" => "6cm"
+  "10G"  => "3cm"
+  else   => none
+}
+
+fn is_number(text: Str) -> Bool { not text.is_empty() and text.skip(0, digits) == text.size }
