@@ -10,9 +10,33 @@ pub type ExchangeWords = Int where it >= 1
 pub const usual_exchange_words = 2
 
 const digits = ascii_set("0123456789")
+const tag_chars = ascii_set_where(c => c is 'A'..='Z' | 'a'..='z' | '0'..='9' | '-')
+
+pub type Tag = start_of_log | end_of_log | callsign | qso | other
+
+pub fn tag_of(line: Str) -> Tag? {
+  (before, some(_)) = line.cut(':') else return none
+  name = before.trim()
+  if is_made_of(name, tag_chars) { tag_named(name.upper_ascii()) } else { none }
+}
+
+table tag_named(name: Str) -> Tag {
+  "START-OF-LOG" => :start_of_log
+  "END-OF-LOG"   => :end_of_log
+  "CALLSIGN"     => :callsign
+  "QSO"          => :qso
+  else           => :other
+}
+
+pub fn parse_line(station: Str, line: Size, text: Str, exchange_words: ExchangeWords) -> Entry {
+  claim if succeeds { result.station == station and result.line == line }
+
+  (some(:qso), some(rest)) = (tag_of(text), text.cut(':').1) else fail Unreadable.no_tag
+  parse_qso(station, line, rest, exchange_words)
+}
 
 // Reads what follows a QSO tag. As in a plain log, any call and received exchange will do.
-pub fn parse_qso(station: Str, line: Size, text: Str, exchange_words: ExchangeWords) -> Entry {
+fn parse_qso(station: Str, line: Size, text: Str, exchange_words: ExchangeWords) -> Entry {
   claim if succeeds { result.station == station and result.line == line }
 
   words = unicode.words(text)
@@ -48,7 +72,7 @@ table parse_mode(name: Str) -> Mode? {
 }
 
 fn parse_time(day: Str, clock: Str) -> Minute? {
-  if clock.size != "HHMM".size or not is_number(clock) { return none }
+  if clock.size != "HHMM".size or not is_made_of(clock, digits) { return none }
   minute_of(day, "{clock[..2]}:{clock[2..]}")
 }
 
@@ -59,7 +83,7 @@ fn parse_frequency(word: Str) -> Text? {
   kilohertz = try whole.parse_digits(10)
   band = try band_at(kilohertz)
   decimals = fraction else return band
-  if not is_number(decimals) { return none }
+  if not is_made_of(decimals, digits) { return none }
 
   // A band ends on a whole number, so any fraction more is outside it, however small.
   if decimals.trim_chars("0").is_empty() or band_at(kilohertz + 1) == band { band } else { none }
@@ -92,4 +116,6 @@ table band_named(name: Str) -> Str? {
   else   => none
 }
 
-fn is_number(text: Str) -> Bool { not text.is_empty() and text.skip(0, digits) == text.size }
+fn is_made_of(text: Str, chars: AsciiSet) -> Bool {
+  not text.is_empty() and text.skip(0, chars) == text.size
+}

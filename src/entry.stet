@@ -37,6 +37,7 @@ pub table Unreadable | reason: Str {
   bad_time           | "expected a time such as 2027-01-02 13:45"
   bad_band           | "expected a band such as 20m or 70cm"
   nothing_sent       | "the sent exchange is blank"
+  no_tag             | "expected a tag such as QSO:"
   no_call            | "expected a frequency, mode, date, time, own call, sent exchange and call"
   bad_frequency      | "expected a frequency in a contest band, such as 14025 or 1.2G"
   bad_mode           | "expected a mode: CW, PH, FM, DG or RY"

@@ -1,5 +1,6 @@
-// One entrant's log: a line that names the station, and then a line for each entry.
+// One entrant's log: a line that names the station, and a line for each entry.
 import unicode
+import ./cabrillo { ExchangeWords, tag_of, usual_exchange_words }
 import ./entry { Entry, Unreadable, parse_entry, standard_call }
 import ./marks { are_marks_right, is_one_log, mark }
 
@@ -8,8 +9,11 @@ const max_station_size = 32
 
 const header_key = "CALLSIGN"
 
+pub type Format = plain | cabrillo
+
 pub type Logbook {
   pub readonly station: Text,
+  pub readonly format: Format,
   pub readonly entries: List<Entry>,
   pub readonly unreadable: List<UnreadableLine>,
 }
@@ -23,6 +27,7 @@ pub data UnreadableLine { line: Size, text: Text, problem: Unreadable }
 
 pub table NotALog | reason: Str {
   no_header       | "it doesn't begin with a line such as CALLSIGN: K1ABC"
+  no_station      | "it has no line such as CALLSIGN: K1ABC"
   bad_station     | "its call sign has to be 1 to 32 letters, digits or slashes"
 }
 
@@ -39,38 +44,56 @@ spec fn times_listed(line: Int, entries: [Entry], unreadable: [UnreadableLine]) 
   entries.count(entry => entry.line == line) + unreadable.count(bad => bad.line == line)
 }
 
-spec fn is_entry_line(text: Str) -> Bool { not is_comment(text) and header_station(text) is none }
+spec fn is_entry_line(text: Str, format: Format) -> Bool {
+  not is_comment(text)
+    and header_station(text) is none
+    and (format is :plain or tag_of(text) is none | some(:qso))
+}
 
-pub fn parse_logbook(bytes: [u8]) -> Logbook {
-  // Each line that isn't a comment or a CALLSIGN line is either an entry or unreadable, under its
-  // own number.
+pub fn parse_logbook(bytes: [u8], exchange_words: ExchangeWords = usual_exchange_words) -> Logbook {
+  // Each line that isn't a comment, a CALLSIGN line or another of Cabrillo's headers is either an
+  // entry or unreadable, under its own number.
   claim if succeeds {
     every (line, text) in numbered_lines(bytes) {
-      times_listed(line, result.entries, result.unreadable) == Int(is_entry_line(text))
+      times_listed(line, result.entries, result.unreadable)
+        == Int(is_entry_line(text, result.format))
     }
   }
 
   lines = numbered_lines(bytes)
   (_, first) = lines.first_where(((_, text)) => not is_comment(text)) else fail NotALog.no_header
-  station = header_station(first) else fail NotALog.no_header
+  format: Format = if tag_of(first) is some(:start_of_log) { :cabrillo } else { :plain }
+  station = match format {
+    :plain => header_station(first) else fail NotALog.no_header
+    :cabrillo => first_station(lines) else fail NotALog.no_station
+  }
+
   if not is_station(station) { fail NotALog.bad_station }
 
   var entries = List<Entry>(), unreadable = List<UnreadableLine>()
   for at, (line, text) in lines {
     invariant every k, (number, words) in lines {
-      times_listed(number, entries, unreadable) == Int(k < at and is_entry_line(words))
+      times_listed(number, entries, unreadable) == Int(k < at and is_entry_line(words, format))
     }
 
     invariant every entry in entries {
       entry.station == station and at > 0 and entry.line <= lines[at - 1].0
     }
 
+    // These may be free text, such as "SOAPBOX: my old callsign: K1OLD".
+    tag = if format is :cabrillo { tag_of(text) } else { none }
+    if tag is some(:start_of_log | :other) { continue }
+
     // Logs that were joined by mistake would give one station the other's contacts.
     found = if is_comment(text) { station_after_comment(text) } else { named_station(text) }
     if found is some(named) and named != station { fail TwoStations { line } }
     if is_comment(text) or header_station(text) is not none { continue }
+    if tag is some(:callsign | :end_of_log) { continue }
 
-    entry = parse_entry(station, line, text) catch problem {
+    entry = match format {
+      :plain => parse_entry(station, line, text)
+      :cabrillo => cabrillo.parse_line(station, line, text, exchange_words)
+    } catch problem {
       unreadable.push(UnreadableLine { line, text, problem })
       continue
     }
@@ -79,7 +102,7 @@ pub fn parse_logbook(bytes: [u8]) -> Logbook {
   }
 
   mark(edit entries)
-  Logbook { station, entries, unreadable }
+  Logbook { station, format, entries, unreadable }
 }
 
 // Returns the lines that aren't blank, each with its number.
@@ -115,6 +138,11 @@ fn is_comment(line: Str) -> Bool { line.starts_with("#") }
 fn header_station(line: Str) -> Text? {
   (key, some(value)) = line.cut(':') else return none
   if is_header_key(key.trim()) { standard_call(value) } else { none }
+}
+
+fn first_station(lines: [(Size, Text)]) -> Text? {
+  (_, header) = try lines.first_where(((_, text)) => header_station(text) is not none)
+  header_station(header)
 }
 
 // If a file with no final newline was joined to another, a CALLSIGN line ends some other line.

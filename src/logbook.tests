@@ -117,3 +117,48 @@ test "no words in a last comment hide a joined log" (before: List<u8>, after: Li
   second = log_file("W2XYZ", [:readable], each("", "\u{feff}"), "\n")
   expect parse_logbook(concat(["CALLSIGN: K1ABC\n", comment, second])) fails TwoStations { line: 2 }
 }
+
+const qso = "QSO: 14025 CW 2027-01-02 1200 K1ABC 599 1 W2XYZ 599 7"
+
+test "a Cabrillo log's headers are skipped, wherever they are" {
+  log = parse_logbook("""
+    # sent by mail
+
+    Start-of-log : 3.0
+    {qso}
+    X-2ND-OP:
+    thanks to all: 73
+    : 73
+    END-OF-LOG:
+    {qso.replace("QSO: ", "qso :")}
+    callsign: k1abc
+    """)
+
+  expect log.station == "K1ABC" and log.format == :cabrillo
+  expect log.entries.map(entry => entry.line) == [4, 9]
+  expect log.unreadable.map(bad => (bad.line, bad.problem)) == [(6, :no_tag), (7, :no_tag)]
+}
+
+test "only its first line makes a log Cabrillo" {
+  log = parse_logbook("CALLSIGN: K1ABC\nSTART-OF-LOG: 3.0\n{qso}")
+  expect log.format == :plain and log.unreadable.size == 2
+}
+
+test "a Cabrillo log needs a CALLSIGN line of its own" {
+  line = each(qso, "END-OF-LOG:CALLSIGN: K1ABC", "# CALLSIGN: K1ABC", "X-CALLSIGN: K1ABC")
+  expect parse_logbook("START-OF-LOG:\n{line}") fails :no_station
+  expect parse_logbook("START-OF-LOG:\nCALLSIGN: ../K1ABC") fails :bad_station
+}
+
+test "a second station in a Cabrillo log is refused" {
+  joint = each("", qso, "END-OF-LOG:", "end-of-log: \u{feff}", "# 73", "73 ")
+  expect parse_logbook("START-OF-LOG:\nCALLSIGN: K1ABC\n{joint}CALLSIGN: G4AAA") fails TwoStations {
+    line: 3,
+  }
+}
+
+test "other headers name no station" {
+  header = each("SOAPBOX: my old ", "START-OF-LOG: 3.0", "X-")
+  log = parse_logbook("START-OF-LOG:\n{header}CALLSIGN: K1OLD\nCALLSIGN: K1ABC")
+  expect log.station == "K1ABC" and log.unreadable.is_empty()
+}

@@ -1,9 +1,10 @@
-// crosscheck LOGS REPORTS [--tolerance MINUTES]
+// crosscheck LOGS REPORTS [--tolerance MINUTES] [--exchange-words N]
 //
 // Reads the logs, cross-checks them and saves the reports. Only this module touches files.
 import cli
 import io
 import system
+import ./cabrillo { ExchangeWords, usual_exchange_words }
 import ./contest { cross_check }
 import ./evidence { Tolerance }
 import ./logbook { Logbook, NotALog, TwoStations, are_from_different_stations, parse_logbook }
@@ -14,10 +15,15 @@ data Options {
   logs: cli.File,            // the folder of logs, with one file for each entrant
   reports: cli.File,         // the folder to write the reports in
   tolerance: Tolerance = 5,  // how many minutes two logs' times may differ by
+  // how many words a sent exchange has in Cabrillo logs
+  exchange_words: ExchangeWords = usual_exchange_words,
 }
 
 Options is cli.Cli {
-  logs as "LOGS", reports as "REPORTS", tolerance as "-t --tolerance MINUTES"
+  logs as "LOGS",
+  reports as "REPORTS",
+  tolerance as "-t --tolerance MINUTES",
+  exchange_words as "--exchange-words N"
 }
 
 table Exit          | code: u8 {
@@ -32,16 +38,21 @@ type Refused {}
 
 fn main() -> u8 {
   options = cli.read<Options>("crosscheck") catch e { return cli.report(e) }
-  run(options.logs.path(), options.reports.path(), options.tolerance).code
+  run(options.logs.path(), options.reports.path(), options.tolerance, options.exchange_words).code
 }
 
-fn run(log_folder: Path, report_folder: Path, tolerance: Tolerance) -> Exit {
+fn run(
+  log_folder: Path,
+  report_folder: Path,
+  tolerance: Tolerance,
+  exchange_words: ExchangeWords,
+) -> Exit {
   logs = {
     if io.is_same_file(log_folder, report_folder) {
       refuse("the reports need a folder of their own")
     }
 
-    found = read_logs(log_folder)
+    found = read_logs(log_folder, exchange_words)
     for log in found { check_replaceable(report_folder, report.file_name(log)) }
     found
   } catch e {
@@ -60,7 +71,7 @@ fn run(log_folder: Path, report_folder: Path, tolerance: Tolerance) -> Exit {
 
 // Leaving out a bad file, or choosing between two from one station, would change other entrants'
 // verdicts. So this names every such file, and fails.
-fn read_logs(folder: Path) -> List<Logbook> {
+fn read_logs(folder: Path, exchange_words: ExchangeWords) -> List<Logbook> {
   claim if succeeds { are_from_different_stations(result) }
 
   var logs = List<Logbook>(), file_names = Map<Text, Text>(), is_complete = true
@@ -69,7 +80,7 @@ fn read_logs(folder: Path) -> List<Logbook> {
     invariant if is_complete { are_from_different_stations(logs) }
 
     if name.starts_with(".") { continue }
-    found = read_log("{folder}/{name}") catch e {
+    found = read_log("{folder}/{name}", exchange_words) catch e {
       warn(match e {
         NotALog(problem) => "{name} isn't a log: {problem.reason}"
         TwoStations(second) => "{name}:{second.line}: the file has CALLSIGN lines for two stations"
@@ -97,11 +108,11 @@ fn read_logs(folder: Path) -> List<Logbook> {
 }
 
 // Returns none for a folder, which may be where the reports go.
-fn read_log(path: Path) -> Logbook? {
+fn read_log(path: Path, exchange_words: ExchangeWords) -> Logbook? {
   stat = io.stat(path) else fail io.error(path, :missing)
   if stat.kind is :folder { return none }
   if stat.kind is not :file { fail io.error(path, :not_file) }
-  parse_logbook(io.read(path))
+  parse_logbook(io.read(path), exchange_words)
 }
 
 // A log may have a report's name, so a mistaken folder could cost the judge the only copy.

@@ -254,3 +254,167 @@ test "a crash or a failing disk never leaves part of a report" with scenarios {
     scenarios.check_all_or_nothing("logs out")
   })
 }
+
+test "Cabrillo logs are read as they come, alongside plain ones" with scenarios {
+  scenarios.run(main, autostart: false, () => {
+    write_file(
+      "logs/k1abc.log",
+      """
+        START-OF-LOG: 3.0
+        CONTEST: CQ-WPX-CW
+        CALLSIGN: K1ABC
+        CATEGORY-TRANSMITTER: TWO
+        ADDRESS: 1 Main St, Boston, MA
+        SOAPBOX: my old callsign: K1OLD
+        QSO: 14025 CW 2027-01-02 1200 K1ABC         599 0001  W2XYZ         599 0007  0
+        QSO:  7010 CW 2027-01-02 1210 K1ABC         599 0002  G4AAA         599 0001  1
+        QSO: 21030 CW 2027-01-02 1220 K1ABC         599 0003  JA1QQ         599 0120  0
+        END-OF-LOG:
+        """.replace("\n", "\r\n"),
+    )
+    write_file(
+      "logs/w2xyz.log",
+      """
+        # sent by mail
+        start-of-log: 2.0
+        qso:\t14026.5\tcw\t2027-01-02\t1202\tw2xyz\t599\t7\tk1abd\t599\t1
+        callsign: w2xyz
+        """,
+    )
+    write_file(
+      "logs/g4aaa.log",
+      """
+        CALLSIGN: G4AAA
+        2027-01-02 12:09, 40m, K1ABC, 599 1, 599 2
+        """,
+    )
+
+    result = run_command("logs reports")
+    expect result.exit_code == 0
+    expect result.stdout == """
+      station  confirmed  miscopied  duplicated  absent  uncheckable  unreadable
+      G4AAA    1          0          0           0       0            0
+      K1ABC    2          0          0           0       1            0
+      W2XYZ    0          1          0           0       0            0
+
+      """
+  })
+}
+
+test "too much or too little received costs only the one who copied it" with scenarios {
+  scenarios.run(main, autostart: false, () => {
+    write_file(
+      "logs/k1abc.log",
+      """
+        START-OF-LOG: 3.0
+        CALLSIGN: K1ABC
+        QSO: 1830 CW 2027-01-02 1000 K1ABC 599 1 W2XYZ 599 11
+        QSO: 3520 CW 2027-01-02 1100 K1ABC 599 2 W2XYZ 599 12
+        QSO: 7020 CW 2027-01-02 1200 K1ABC 599 3 W2XYZ 599 13
+        QSO: 14020 CW 2027-01-02 1300 K1ABC 599 4 W2XYZ 599 14
+        QSO: 21020 CW 2027-01-02 1400 K1ABC 599 5 W2XYZ 599 15
+        QSO: 28020 CW 2027-01-02 1500 K1ABC 599 6 W2XYZ 599 16
+        END-OF-LOG:
+        """,
+    )
+    write_file(
+      "logs/w2xyz.log",
+      """
+        START-OF-LOG: 3.0
+        CALLSIGN: W2XYZ
+        QSO: 1830 CW 2027-01-02 1000 W2XYZ 599 11 K1ABC
+        QSO: 3520 CW 2027-01-02 1100 W2XYZ 599 12 K1ABC 599
+        QSO: 7020 CW 2027-01-02 1200 W2XYZ 599 13 K1ABC 599 3 2
+        QSO: 14020 CW 2027-01-02 1300 W2XYZ 599 14 K1ABC 599 4 1
+        QSO: 21020 CW 2027-01-02 1400 W2XYZ 599 15 K1ABC 599 5 0 1
+        QSO: 28020 CW 2027-01-02 1500 W2XYZ 599 16
+        END-OF-LOG:
+        """,
+    )
+
+    result = run_command("logs reports")
+    expect result.exit_code == 1
+    expect result.stdout == """
+      station  confirmed  miscopied  duplicated  absent  uncheckable  unreadable
+      K1ABC    5          0          0           1       0            0
+      W2XYZ    1          4          0           0       0            1
+
+      """
+    expect result.stderr.contains("w2xyz.log:8: expected a frequency, mode, date")
+  })
+}
+
+test "a bad QSO is unreadable, and END-OF-LOG ends nothing" with scenarios {
+  scenarios.run(main, autostart: false, () => {
+    write_file(
+      "logs/k1abc.log",
+      """
+        START-OF-LOG: 3.0
+        CALLSIGN: K1ABC
+        QSO: 1800 CW 2027-01-02 0000 K1ABC 599 1 W2XYZ 599 1
+        QSO: 14350 CW 2027-01-02 0100 K1ABC 599 2 W2XYZ 599 2
+        QSO: 14350.1 CW 2027-01-02 0200 K1ABC 599 3 W2XYZ 599 3
+        QSO: 6999 CW 2027-01-02 0300 K1ABC 599 4 G4AAA 599 1
+        QSO: 7000 ZZ 2027-01-02 0400 K1ABC 599 5 G4AAA 599 2
+        QSO: 7000 CW 2027-01-02 0460 K1ABC 599 6 G4AAA 599 3
+        2027-01-02 05:00, 40m, G4AAA, 599 7, 599 4
+        END-OF-LOG:
+        QSO: 29700 FM 2027-01-02 2359 K1ABC/P 59 8 W2XYZ 59 4
+        """,
+    )
+    write_file(
+      "logs/w2xyz.log",
+      """
+        CALLSIGN: W2XYZ
+        2027-01-02 00:00, 160m, K1ABC, 599 1, 599 1
+        2027-01-02 01:00, 20m, K1ABC, 599 2, 599 2
+        2027-01-02 02:00, 20m, K1ABC, 599 3, 599 3
+        2027-01-02 23:59, 10m, K1ABC, 59 4, 59 8
+        """,
+    )
+
+    result = run_command("logs reports")
+    expect result.exit_code == 1
+    expect result.stdout == """
+      station  confirmed  miscopied  duplicated  absent  uncheckable  unreadable
+      K1ABC    3          0          0           0       0            5
+      W2XYZ    3          0          0           1       0            0
+
+      """
+    expect result.stderr.contains("k1abc.log:9: expected a tag such as QSO:")
+  })
+}
+
+test "a log that's joined to END-OF-LOG is refused" with scenarios {
+  scenarios.run(main, autostart: false, () => {
+    write_file(
+      "logs/joined.log",
+      """
+        START-OF-LOG: 3.0
+        CALLSIGN: K1ABC
+        QSO: 14025 CW 2027-01-02 1200 K1ABC 599 1 W2XYZ 599 1
+        END-OF-LOG:CALLSIGN: G4AAA
+        2027-01-02 12:05, 20m, W2XYZ, 599 1, 599 2
+        """,
+    )
+    write_file(
+      "logs/w2xyz.log",
+      """
+        CALLSIGN: W2XYZ
+        2027-01-02 12:00, 20m, K1ABC, 599 1, 599 1
+        """,
+    )
+
+    result = run_command("logs reports")
+    expect result.exit_code == 2
+    expect result.stdout == ""
+    expect result.stderr.contains("joined.log:4: the file has CALLSIGN lines for two stations")
+  })
+}
+
+test "an exchange has at least one word, and plain logs ignore its length" with scenarios {
+  with_logs(() => {
+    expect run_command("logs out --exchange-words={each("0", "-1", "two")}").exit_code == 2
+    expect run_command("logs out --exchange-words 1") == run_command("logs out")
+  })
+}
