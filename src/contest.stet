@@ -2,7 +2,7 @@
 part promises, proofs/contest, proofs/credit, proofs/outcome
 
 import ./calls { are_similar }
-import ./entry { Entry }
+import ./entry { Entry, no_mode }
 import ./evidence { Tolerance, could_be_one_contact, earns_credit, points_to }
 import ./logbook { Logbook, are_from_different_stations }
 import ./marks { are_marks_right, is_doubled, is_one_log, says_the_same, sends_serial }

@@ -1,6 +1,6 @@
 // What two entries say about each other.
 import ./calls
-import ./entry { Entry }
+import ./entry { Entry, no_mode }
 
 // The most that two logs' times for one contact may differ, in minutes.
 pub type Tolerance = Size
@@ -28,6 +28,7 @@ pub spec fn points_to(entry: Entry, other: Entry) -> Bool {
 pub spec fn could_be_one_contact(a: Entry, b: Entry, tolerance: Tolerance) -> Bool {
   a.station != b.station
     and a.band == b.band
+    and (a.mode == b.mode or a.mode == no_mode or b.mode == no_mode)
     and -tolerance <= a.minute - b.minute <= tolerance
     and points_to(a, b)
     and points_to(b, a)
@@ -37,6 +38,7 @@ pub fn may_pair(a: Entry, b: Entry, tolerance: Tolerance) -> Bool {
   claim result == could_be_one_contact(a, b, tolerance)
 
   if a.station == b.station or a.band != b.band or minutes_apart(a, b) > tolerance { return false }
+  if a.mode != b.mode and a.mode != no_mode and b.mode != no_mode { return false }
 
   // A copy of a line is no further evidence of a contact with the station that it names, even if
   // that log has a copy too. It may still be a contact with another, whose call was miscopied.
@@ -56,6 +58,7 @@ pub proof fn pairing_is_mutual(a: Entry, b: Entry, tolerance: Tolerance) {
 // received, and whatever it has as my call, so long as that's like mine.
 pub proof fn their_mistakes_keep_my_evidence(mine: Entry, theirs: Entry, tolerance: Tolerance) {
   require mine.station != theirs.station, mine.band == theirs.band
+  require mine.mode == theirs.mode or mine.mode == no_mode or theirs.mode == no_mode
   require -tolerance <= mine.minute - theirs.minute <= tolerance
   require mine.call == theirs.station, mine.received == theirs.sent
   require not mine.is_copy, not theirs.is_copy
@@ -78,6 +81,7 @@ fn shows_miscopied_call(entry: Entry, other: Entry) -> Bool {
 pub fn is_repeat(a: Entry, b: Entry, tolerance: Tolerance) -> Bool {
   a.station == b.station
     and a.band == b.band
+    and a.mode == b.mode
     and a.call == b.call
     and (minutes_apart(a, b) <= tolerance or (a.sent == b.sent and a.received == b.received))
 }

@@ -418,3 +418,92 @@ test "an exchange has at least one word, and plain logs ignore its length" with 
     expect run_command("logs out --exchange-words 1") == run_command("logs out")
   })
 }
+
+test "entries in different modes are different contacts" with scenarios {
+  scenarios.run(main, autostart: false, () => {
+    write_file(
+      "logs/k1abc.log",
+      """
+        START-OF-LOG: 3.0
+        CALLSIGN: K1ABC
+        QSO: 50 CW 2027-01-02 1200 K1ABC FN42 W2XYZ FN20
+        QSO: 50 PH 2027-01-02 1200 K1ABC FN42 W2XYZ FN20
+        QSO: 144 FM 2027-01-02 1300 K1ABC FN42 W2XYZ FN20
+        QSO: 144 CW 2027-01-02 1301 K1ABC FN42 W2XYZ FN20
+        QSO: 432 RY 2027-01-02 1400 K1ABC FN42 W2XYZ FN20
+        QSO: 222 CW 2027-01-02 1500 K1ABC FN42 W2XYZ FN20
+        QSO: 1.2G CW 2027-01-02 1600 K1ABC FN42 N3QQ FM19
+        QSO: 1.2G PH 2027-01-02 1601 K1ABC FN42 N3QQ FM19
+        END-OF-LOG:
+        """,
+    )
+    write_file(
+      "logs/w2xyz.log",
+      """
+        START-OF-LOG: 3.0
+        CALLSIGN: W2XYZ
+        QSO: 50090 CW 2027-01-02 1200 W2XYZ FN20 K1ABC FN42
+        QSO: 50 PH 2027-01-02 1200 W2XYZ FN20 K1ABC FN42
+        QSO: 144200 PH 2027-01-02 1300 W2XYZ FN20 K1ABC FN42
+        QSO: 432 DG 2027-01-02 1400 W2XYZ FN20 K1ABC FN42
+        QSO: 222 PH 2027-01-02 1500 W2XYZ FN20 K1ABC FN42
+        END-OF-LOG:
+        """,
+    )
+    write_file(
+      "logs/n3qq.log",
+      """
+        CALLSIGN: N3QQ
+        2027-01-02 16:00, 23cm, K1ABC, FM19, FN42
+        """,
+    )
+
+    result = run_command("logs reports --exchange-words 1")
+    expect result.exit_code == 0
+    expect result.stdout == """
+      station  confirmed  miscopied  duplicated  absent  uncheckable  unreadable
+      K1ABC    5          0          0           3       0            0
+      N3QQ     1          0          0           0       0            0
+      W2XYZ    4          0          0           1       0            0
+
+      """
+  })
+}
+
+test "entries in different modes aren't twins" with scenarios {
+  scenarios.run(main, autostart: false, () => {
+    write_file(
+      "logs/k1abc.log",
+      """
+        START-OF-LOG: 3.0
+        CALLSIGN: K1ABC
+        QSO: 14025 CW 2027-01-02 1200 K1ABC ANN MA W2XYZ BOB NY
+        QSO: 14250 PH 2027-01-02 1202 K1ABC ANN MA W2XYZ BOB NY
+        QSO: 7025 CW 2027-01-02 1300 K1ABC ANN MA W2XYZ BOB NY
+        QSO: 7025 CW 2027-01-02 1302 K1ABC ANN MA W2XYZ BOB NY
+        END-OF-LOG:
+        """,
+    )
+    write_file(
+      "logs/w2xyz.log",
+      """
+        START-OF-LOG: 3.0
+        CALLSIGN: W2XYZ
+        QSO: 14025 CW 2027-01-02 1200 W2XYZ BOB NY K1ABC ANN MA
+        QSO: 14250 PH 2027-01-02 1202 W2XYZ BOB NY K1ABD ANN MA
+        QSO: 7025 CW 2027-01-02 1300 W2XYZ BOB NY K1ABC ANN MA
+        QSO: 7025 CW 2027-01-02 1302 W2XYZ BOB NY K1ABD ANN MA
+        END-OF-LOG:
+        """,
+    )
+
+    result = run_command("logs reports")
+    expect result.exit_code == 0
+    expect result.stdout == """
+      station  confirmed  miscopied  duplicated  absent  uncheckable  unreadable
+      K1ABC    3          0          1           0       0            0
+      W2XYZ    2          1          0           0       1            0
+
+      """
+  })
+}

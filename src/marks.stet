@@ -4,6 +4,7 @@ import ./entry { Entry }
 pub spec fn says_the_same(a: Entry, b: Entry) -> Bool {
   a.station == b.station
     and a.band == b.band
+    and a.mode == b.mode
     and a.minute == b.minute
     and a.call == b.call
     and a.sent == b.sent

@@ -1,13 +1,14 @@
 // Compares whole contests with the slow model in rules.tests, and with what really happened.
 import random
 import ./contest { Outcome, cross_check }
-import ./entry { Entry }
+import ./entry { Entry, no_mode }
 import ./rules {
   after_second_chances, are_similar, best_pairings, fits, is_right, logs_again, looks_alike,
   partner_among, says, twins_of,
 }
 import ./samples {
-  Contest, contested_contest, crowded_contest, entrant_count, repetitive_contest, stations, time_at,
+  Contest, any_contest, contested_contest, crowded_contest, entrant_count, repetitive_contest,
+  stations, time_at,
 }
 
 fn partner_of(outcome: Outcome, index: Size) -> Size? {
@@ -34,6 +35,23 @@ test "twins give way just as the model says" (seed: u64) {
 test "twins get a second chance just as the model says" (seed: u64) {
   var rng = random.new(seed)
   for _ in 0..10 { compare_with_model(contested_contest(edit rng)) }
+}
+
+test "Cabrillo logs are judged just as the model says" (seed: u64) {
+  var rng = random.new(seed)
+  for _ in 0..20 { compare_with_model(any_contest(edit rng).mixed(edit rng)) }
+}
+
+test "claimed contacts in one mode get the same verdicts in either format" (seed: u64) {
+  var rng = random.new(seed)
+  for _ in 0..10 {
+    plain = any_contest(edit rng)
+    spellings = ["CW", "PH FM", "DG RY"][rng.below(3)].words().list()
+    before = cross_check(plain.logs(), plain.tolerance)
+    after = cross_check(plain.with_cabrillo(edit rng, spellings).logs(), plain.tolerance)
+    expect after.entries.map(entry => Entry { ..entry, mode: no_mode }) == before.entries
+    expect after.verdicts == before.verdicts
+  }
 }
 
 fn compare_with_model(contest: Contest) {
@@ -132,6 +150,7 @@ test "no entry loses its partner to one that needs more mistakes to explain" (se
 test "the order of the logs and of their lines changes no verdict" (seed: u64) {
   var rng = random.new(seed)
   var contest = crowded_contest(edit rng)
+  if each(false, true) { contest = contest.mixed(edit rng) }
   before = cross_check(contest.logs(), contest.tolerance)
 
   for edit log in contest.lines { rng.shuffle(edit log) }

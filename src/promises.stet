@@ -25,6 +25,7 @@ spec fn is_fair(entry: Entry, verdict: Verdict, entries: [Entry], tolerance: Tol
   is_copied_right = entry.call == other.station and entry.received == other.sent
   other.station != entry.station
     and other.band == entry.band
+    and (other.mode == entry.mode or other.mode == no_mode or entry.mode == no_mode)
     and -tolerance <= entry.minute - other.minute <= tolerance
     and points_to(entry, other)
     and points_to(other, entry)
@@ -201,6 +202,7 @@ spec fn copied_correctly(a: Int, b: Int, entries: [Entry], tolerance: Tolerance)
   theirs = entries.get(b) else return false
   mine.station != theirs.station
     and mine.band == theirs.band
+    and (mine.mode == theirs.mode or mine.mode == no_mode or theirs.mode == no_mode)
     and -tolerance <= mine.minute - theirs.minute <= tolerance
     and mine.call == theirs.station
     and mine.received == theirs.sent

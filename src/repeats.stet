@@ -1,11 +1,11 @@
 // Finds the entries that were left unpaired because they log a contact again.
 part proofs/repeats
 
-import ./entry { Entry }
+import ./entry { Entry, Mode }
 import ./evidence { Tolerance, is_repeat }
 
 pub spec fn have_same_call(a: Entry, b: Entry) -> Bool {
-  a.station == b.station and a.band == b.band and a.call == b.call
+  a.station == b.station and a.band == b.band and a.mode == b.mode and a.call == b.call
 }
 
 // README.md's rule for a duplicate: the entry at `index` repeats a paired or an earlier one.
@@ -137,7 +137,7 @@ fn first_by_exchanges(indexes: [Size], entries: [Entry]) -> Map<(Str, Str), Size
   first
 }
 
-// The indexes, in order of time, for each call that a log has more than once on a band.
+// The indexes, in order of time, for each call that a log has more than once in a band and mode.
 fn groups_by_call(entries: [Entry]) -> List<List<Size>> {
   proved require entries.is_sorted()
   claim every group in result { is_group(group, entries) }
@@ -170,18 +170,19 @@ fn groups_between(entries: [Entry], start: Size, end: Size) -> List<List<Size>> 
   claim every group in result { is_group(group, entries) }
   claim every index in start..end { is_grouped(index, result, entries) }
 
-  var by_call = Map<Str, List<Size>>()
+  var by_call = Map<(Str, Mode), List<Size>>()
   for index in start..end {
-    invariant every call, group in by_call {
-      is_rising(group)
-        and every member in group { start <= member < index and entries[member].call == call }
+    invariant every key, group in by_call {
+      is_rising(group) and every member in group {
+        start <= member < index and group_key(entries[member]) == key
+      }
     }
 
     invariant every done in start..index {
-      by_call.get(entries[done].call) is some(group) and group.has(done)
+      by_call.get(group_key(entries[done])) is some(group) and group.has(done)
     }
 
-    by_call.get_or_insert(entries[index].call, []).push(index)
+    by_call.get_or_insert(group_key(entries[index]), []).push(index)
   }
 
   prove every _, group in by_call { is_group(group, entries) }
@@ -192,5 +193,7 @@ fn groups_between(entries: [Entry], start: Size, end: Size) -> List<List<Size>> 
 
   all.filter(group => group.size > 1)
 }
+
+fn group_key(entry: Entry) -> (Str, Mode) { (entry.call, entry.mode) }
 
 fn exchanges(entry: Entry) -> (Str, Str) { (entry.sent, entry.received) }

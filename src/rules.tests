@@ -1,5 +1,5 @@
 // A slow model of README.md's rules, which calls none of the code's.
-import ./entry { Entry }
+import ./entry { Entry, no_mode }
 
 // The model doesn't work out which part of a call is the station's own. It knows only these.
 pub const prefixes: List<Text> = ["", "DL/", "KH6/", "9A/"]
@@ -31,7 +31,7 @@ fn slips(a: Str, b: Str) -> Int {
 }
 
 pub fn says(entry: Entry) -> Text {
-  "{entry.station} {entry.band} {entry.minute} {entry.call} {entry.sent} {entry.received}"
+  "{(entry.station, entry.band, entry.mode, entry.minute, entry.call, entry.sent, entry.received)}"
 }
 
 fn is_doubled(all: [Entry], entry: Entry) -> Bool {
@@ -54,7 +54,7 @@ pub fn twins_of(all: [Entry], mine: Entry, tolerance: Int) -> List<Entry> {
   all.filter(twin => {
     twin != mine
       and (twin.station, twin.band, twin.call) == (mine.station, mine.band, mine.call)
-      and twin.received == mine.received
+      and (twin.mode, twin.received) == (mine.mode, mine.received)
       and (twin.minute - mine.minute).abs() <= 2 * tolerance
   })
 }
@@ -77,6 +77,7 @@ fn gives_way(all: [Entry], mine: Entry, theirs: Entry, tolerance: Int) -> Bool {
 
 pub fn looks_alike(all: [Entry], a: Entry, b: Entry, tolerance: Int) -> Bool {
   if a.station == b.station or a.band != b.band { return false }
+  if a.mode != b.mode and not [a.mode, b.mode].has(no_mode) { return false }
   if a.minute > b.minute + tolerance or b.minute > a.minute + tolerance { return false }
   if a.call != b.station {
     return b.call == a.station and looks_alike(all, b, a, tolerance)
@@ -169,6 +170,6 @@ fn add_if_unpaired(edit pairs: List<Pair>, pair: Pair) {
 }
 
 pub fn logs_again(a: Entry, b: Entry, tolerance: Int) -> Bool {
-  (a.station, a.band, a.call) == (b.station, b.band, b.call)
+  (a.station, a.band, a.mode, a.call) == (b.station, b.band, b.mode, b.call)
     and ((a.minute - b.minute).abs() <= tolerance or (a.sent, a.received) == (b.sent, b.received))
 }

@@ -11,15 +11,41 @@ pub const entrant_count = 4
 
 const garbled_calls: List<Text> = ["", "KØAB", "K1"]
 
-// Each entrant's lines, after its CALLSIGN line, are at the entrant's own index.
-pub data Contest { entrants: List<Text>, lines: List<List<Text>>, tolerance: Size }
+// Each entrant's lines, after its first, are at the entrant's own index.
+pub data Contest {
+  entrants: List<Text>,
+  lines: List<List<Text>>,
+  tolerance: Size,
+  in_cabrillo: List<Size> = [],
+}
 
 pub fn Contest.text_of(self, index: Size) -> Text {
-  "CALLSIGN: {@entrants[index]}\n{@lines[index].join("\n")}"
+  header = "CALLSIGN: {@entrants[index]}"
+  body = @lines[index].join("\n")
+  if @in_cabrillo.has(index) { "START-OF-LOG: 3.0\n{body}\n{header}" } else { "{header}\n{body}" }
+}
+
+// Rewrites most of the logs in Cabrillo, which has no way to write a blank call.
+pub fn Contest.with_cabrillo(self, edit rng: random.Rng, modes: [Str]) -> Contest {
+  var contest = self
+  for index, edit lines in contest.lines {
+    if rng.below(4) == 0 or lines.any(line => line.contains(", ,")) { continue }
+    contest.in_cabrillo.push(index)
+    for edit line in lines { line = as_qso(line, modes[rng.below(modes.size)]) }
+  }
+
+  contest
+}
+
+fn as_qso(line: Str, mode: Str) -> Text {
+  [when, band, call, sent, received] =
+    line.split(',').map(field => field.trim()) else panic("it's a plain entry")
+  frequency = if band == "20m" { 14_025 } else { 7025 }
+  "QSO: {frequency} {mode} {when.replace(":", "")} MYCALL {sent} {call} {received}"
 }
 
 pub fn Contest.logs(self) -> List<Logbook> {
-  List.filled_by(@entrants.size, index => parse_logbook(@text_of(index)))
+  List.filled_by(@entrants.size, index => parse_logbook(@text_of(index), exchange_words: 1))
 }
 
 // The times cross midnight, and in some contests are so far apart that the tolerance is days.
@@ -85,4 +111,17 @@ pub fn contested_contest(edit rng: random.Rng) -> Contest {
     lines: [repetitive_log(edit rng, "W2XY"), repetitive_log(edit rng, "W2XY"), busy_log],
     tolerance: 1 + rng.below(3),
   }
+}
+
+pub fn any_contest(edit rng: random.Rng) -> Contest {
+  match rng.below(3) {
+    0 => crowded_contest(edit rng)
+    1 => repetitive_contest(edit rng)
+    else => contested_contest(edit rng)
+  }
+}
+
+// One mode is commonest, so that entries still compete.
+pub fn Contest.mixed(self, edit rng: random.Rng) -> Contest {
+  @with_cabrillo(edit rng, ["CW", "CW", "CW", "CW", "PH", "DG"])
 }

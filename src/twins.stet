@@ -3,7 +3,7 @@
 // Once the real contact has confirmed one of the two entries, the other is left over, and it may
 // fit the other station's contact with a similar call. So only the better of them is tried there
 // at first. The other waits, in case no twin of it is confirmed.
-import ./entry { Entry }
+import ./entry { Entry, Mode }
 import ./evidence { Tolerance, copied_call, copied_exchange, could_be_one_contact, earns_credit }
 import ./matching { Edge, has_edge }
 
@@ -11,6 +11,7 @@ import ./matching { Edge, has_edge }
 pub spec fn are_twins(a: Entry, b: Entry, tolerance: Tolerance) -> Bool {
   a.station == b.station
     and a.band == b.band
+    and a.mode == b.mode
     and a.call == b.call
     and a.received == b.received
     and -2 * tolerance <= a.minute - b.minute <= 2 * tolerance
@@ -291,6 +292,6 @@ fn Waiting.rule_out(edit self, confirmed: Size, entries: [Entry], tolerance: Tol
 }
 
 // In this order an entry's twins are next to it. The offset is added to its time.
-fn twin_key(entry: Entry, offset: Int) -> (Str, Str, Str, Str, Int) {
-  (entry.station, entry.band, entry.call, entry.received, entry.minute + offset)
+fn twin_key(entry: Entry, offset: Int) -> (Str, Str, Str, Str, Mode, Int) {
+  (entry.station, entry.band, entry.call, entry.received, entry.mode, entry.minute + offset)
 }
