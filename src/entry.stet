@@ -15,6 +15,8 @@ pub const cw: Mode = 1
 pub const phone: Mode = 2
 pub const digital: Mode = 3
 
+pub const mode_names: List<Text> = ["", "CW", "PH", "DG"]
+
 // Entries sort by these fields in turn. Pairing searches by the first three, and breaks ties by the
 // rest, so the line number has to come after all that the line says.
 pub data Entry {

@@ -6,3 +6,13 @@ pub fn log_text(station: Str, entries: [Str]) -> Text {
 }
 
 pub fn log_of(station: Str, entries: [Str]) -> Logbook { parse_logbook(log_text(station, entries)) }
+
+// Each entry is a QSO line with no frequency, date or own call, as in "QSO: CW 1200 1 W2XYZ 7".
+pub fn cabrillo_log(station: Str, entries: [Str]) -> Logbook {
+  lines = entries.map(entry => {
+    words = entry.words().list()
+    "{words[0]} 14025 {words[1]} 2027-01-02 {words[2]} {station} {words[3..].join(" ")}\n"
+  })
+
+  parse_logbook("START-OF-LOG: 3.0\nCALLSIGN: {station}\n{lines.join("")}", exchange_words: 1)
+}

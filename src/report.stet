@@ -3,9 +3,9 @@ part proofs/report
 
 import printf
 import ./contest { Outcome, Verdict }
-import ./entry { Entry, format_minute }
+import ./entry { Entry, format_minute, mode_names }
 import ./evidence { Tolerance, copied_call, copied_exchange }
-import ./logbook { Logbook }
+import ./logbook { Format, Logbook }
 
 table Heading {
   confirmed
@@ -26,6 +26,8 @@ table heading(verdict: Verdict) -> Heading {
 // Every report begins with this, and no log can.
 pub const opening = "Report for "
 
+const mode_column = 3
+
 // A station's call has no underscore, so no two entrants share a file.
 pub fn file_name(log: Logbook) -> Text { "{log.station.replace("/", "_")}.txt" }
 
@@ -39,7 +41,9 @@ pub fn entrant_report(log: Logbook, outcome: Outcome, tolerance: Tolerance) -> T
 
   if not log.entries.is_empty() {
     var rows = entry_rows(log, outcome)
-    rows.insert(0, ["line", "time", "band", "call", "sent", "received", "verdict"])
+    var titles: List<Text> = ["line", "time", "band", "call", "sent", "received", "verdict"]
+    if log.format is :cabrillo { titles.insert(mode_column, "mode") }
+    rows.insert(0, titles)
     sections.push(aligned(rows))
   }
 
@@ -118,14 +122,16 @@ fn count_up(headings: [Heading], unreadable: Size) -> List<(Text, Size)> {
 }
 
 // Whether a row has this line's number, and ends with this verdict.
-spec fn shows(row: [Text], entry: Entry, verdict: Verdict) -> Bool {
-  row.size == 7 and row[0] == signed_decimal(entry.line) and is_under(row, match verdict {
-    :confirmed(_) => "confirmed"
-    :miscopied(_) => "miscopied"
-    :duplicated(_) => "duplicated"
-    :absent => "absent"
-    :uncheckable => "uncheckable"
-  })
+spec fn shows(row: [Text], entry: Entry, verdict: Verdict, format: Format) -> Bool {
+  row.size == 7 + Int(format is :cabrillo)
+    and row[0] == signed_decimal(entry.line)
+    and is_under(row, match verdict {
+      :confirmed(_) => "confirmed"
+      :miscopied(_) => "miscopied"
+      :duplicated(_) => "duplicated"
+      :absent => "absent"
+      :uncheckable => "uncheckable"
+    })
 }
 
 spec fn is_under(row: [Text], name: [u8]) -> Bool {
@@ -138,20 +144,20 @@ fn entry_rows(log: Logbook, outcome: Outcome) -> List<List<Text>> {
   claim result.size == log.entries.size
   claim every at, entry in log.entries {
     any index, judged in outcome.entries {
-      judged == entry and shows(result[at], entry, outcome.verdicts[index])
+      judged == entry and shows(result[at], entry, outcome.verdicts[index], log.format)
     }
   }
 
-  outcome.indexes_of(log).map(index => entry_row(outcome, index))
+  outcome.indexes_of(log).map(index => entry_row(outcome, index, log.format))
 }
 
-fn entry_row(outcome: Outcome, index: Size) -> List<Text> {
+fn entry_row(outcome: Outcome, index: Size, format: Format) -> List<Text> {
   claim index < outcome.entries.size
-    and shows(result, outcome.entries[index], outcome.verdicts[index])
+    and shows(result, outcome.entries[index], outcome.verdicts[index], format)
 
   entry = outcome.entries[index]
   verdict = outcome.verdicts[index]
-  [
+  var row: List<Text> = [
     "{entry.line}",
     format_minute(entry.minute),
     entry.band,
@@ -160,6 +166,9 @@ fn entry_row(outcome: Outcome, index: Size) -> List<Text> {
     or_blank(entry.received),
     "{heading(verdict).name}: {explanation(entry, verdict, outcome.entries)}",
   ]
+
+  if format is :cabrillo { row.insert(mode_column, mode_names[entry.mode]) }
+  row
 }
 
 fn explanation(entry: Entry, verdict: Verdict, entries: [Entry]) -> Text {

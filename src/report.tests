@@ -1,5 +1,5 @@
 import ./contest { cross_check }
-import ./helpers { log_of }
+import ./helpers { cabrillo_log, log_of }
 
 fn sample_logs() -> List<Logbook> {
   [
@@ -44,6 +44,28 @@ test "a report explains each line of the log" {
       2027-01-02 12:35, 20, N3QQ, 6, 44
 
     """
+}
+
+test "only a Cabrillo log's report has a column for the mode" {
+  logs = [
+    cabrillo_log("K1ABC", [
+      "QSO: CW 1200 1 W2XYZ 7",
+      "QSO: FM 1201 2 N3QQ",
+      "QSO: RY 1202 3 N3QQ 9",
+    ]),
+    log_of("W2XYZ", ["12:00, 20m, K1ABC, 7, 1"]),
+  ]
+  outcome = cross_check(logs, 5)
+  expect not entrant_report(logs[1], outcome, 5).contains("mode")
+  expect entrant_report(logs[0], outcome, 5).ends_with("""
+    unreadable   0
+
+    line  time              band  mode  call   sent  received  verdict
+    3     2027-01-02 12:00  20m   CW    W2XYZ  1     7         confirmed: line 2 of W2XYZ's log
+    4     2027-01-02 12:01  20m   PH    N3QQ   2     (blank)   uncheckable: no log from N3QQ
+    5     2027-01-02 12:02  20m   DG    N3QQ   3     9         uncheckable: no log from N3QQ
+
+    """)
 }
 
 test "the summary has a row for each entrant" {
