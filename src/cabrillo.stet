@@ -12,7 +12,7 @@ pub const usual_exchange_words = 2
 const digits = ascii_set("0123456789")
 const tag_chars = ascii_set_where(c => c is 'A'..='Z' | 'a'..='z' | '0'..='9' | '-')
 
-pub type Tag = start_of_log | end_of_log | callsign | qso | other
+pub type Tag = start_of_log | end_of_log | callsign | qso | x_qso | other
 
 pub fn tag_of(line: Str) -> Tag? {
   (before, some(_)) = line.cut(':') else return none
@@ -25,17 +25,19 @@ table tag_named(name: Str) -> Tag {
   "END-OF-LOG"   => :end_of_log
   "CALLSIGN"     => :callsign
   "QSO"          => :qso
+  "X-QSO"        => :x_qso
   else           => :other
 }
 
 pub fn parse_line(station: Str, line: Size, text: Str, exchange_words: ExchangeWords) -> Entry {
   claim if succeeds { result.station == station and result.line == line }
 
-  (some(:qso), some(rest)) = (tag_of(text), text.cut(':').1) else fail Unreadable.no_tag
-  parse_qso(station, line, rest, exchange_words)
+  tag = tag_of(text)
+  (some(:qso | :x_qso), some(rest)) = (tag, text.cut(':').1) else fail Unreadable.no_tag
+  Entry { ..parse_qso(station, line, rest, exchange_words), is_unclaimed: tag is some(:x_qso) }
 }
 
-// Reads what follows a QSO tag. As in a plain log, any call and received exchange will do.
+// Reads what follows an entry's tag. As in a plain log, any call and received exchange will do.
 fn parse_qso(station: Str, line: Size, text: Str, exchange_words: ExchangeWords) -> Entry {
   claim if succeeds { result.station == station and result.line == line }
 

@@ -15,11 +15,22 @@ import ./second_chance { is_safe_pairing, misses_no_chance, misses_no_pair }
 import ./twins { are_twins, could_earn_credit, gives_way, has_confirmed_twin }
 
 // A number is the index of the other entry that the verdict rests on.
-pub type Verdict = confirmed(Size) | miscopied(Size) | duplicated(Size) | absent | uncheckable
+pub type Verdict =
+  | confirmed(Size)
+  | miscopied(Size)
+  | duplicated(Size)
+  | absent
+  | uncheckable
+  | unclaimed(Size?)
 
 // Each entry has its verdict at the same index.
-pub type Outcome { pub readonly entries: List<Entry>, pub readonly verdicts: List<Verdict> }
+pub type Outcome {
+  pub readonly entries: List<Entry>,
+  pub readonly verdicts: List<Verdict>,
+  pub readonly has_unclaimed: Bool,
+}
   claim @entries.is_sorted() and @verdicts.size == @entries.size
+  claim @has_unclaimed == any verdict in @verdicts { verdict is :unclaimed(_) }
 
 // Whether the outcome's entries for this log's station are just the log's own.
 pub spec fn Outcome.covers(self, log: Logbook) -> Bool {
@@ -70,7 +81,8 @@ pub fn cross_check(logs: [Logbook], tolerance: Tolerance) -> Outcome {
   }
 
   verdicts = judge(entries, Set.of(sorted_stations(logs)), tolerance)
-  Outcome { entries, verdicts }
+  has_unclaimed = verdicts.any(verdict => verdict is :unclaimed(_))
+  Outcome { entries, verdicts, has_unclaimed }
 }
 
 // Sorting leaves no trace of the order that the logs came in.
@@ -165,25 +177,28 @@ fn mark_duplicates(edit verdicts: List<Verdict>, entries: [Entry], tolerance: To
     invariant only_adds_duplicates(verdicts, old verdicts)
     invariant confirmed_count(verdicts) == confirmed_count(old verdicts)
     invariant every i, verdict in verdicts {
-      if originals.has(i) and not _rest.has(i) {
+      if originals.has(i) and not _rest.has(i) and verdict is not :unclaimed(_) {
         verdict is :duplicated(found) and originals.get(i) == found
       } else {
         verdict is not :duplicated(_)
       }
     }
 
-    verdicts[index] = :duplicated(original)
+    if verdicts[index] is not :unclaimed(_) { verdicts[index] = :duplicated(original) }
   }
 
   prove paired_flags(verdicts) == is_paired
 }
 
 fn unpaired_verdict(entry: Entry, entrants: Set<Text>) -> Verdict {
+  if entry.is_unclaimed { return :unclaimed(none) }
   if entrants.has(entry.call) { :absent } else { :uncheckable }
 }
 
 fn paired_verdict(entries: [Entry], index: Size, partner: Size) -> Verdict {
-  if earns_credit(entries[index], entries[partner]) {
+  if entries[index].is_unclaimed {
+    :unclaimed(partner)
+  } else if earns_credit(entries[index], entries[partner]) {
     :confirmed(partner)
   } else {
     :miscopied(partner)

@@ -27,8 +27,10 @@ pub data Entry {
   sent: Text,
   received: Text,
   mode: Mode = no_mode,
+  // Whether it's an X-QSO, which is there for the other station's sake.
+  is_unclaimed: Bool = false,
   line: Size,
-  is_copy: Bool = false,     // Whether an earlier line of the log says exactly the same.
+  is_copy: Bool = false,     // Whether it's an exact repeat of another line of the log.
   has_serial: Bool = false,  // Whether the log sends this exchange to no other call.
 }
 

@@ -47,7 +47,7 @@ spec fn times_listed(line: Int, entries: [Entry], unreadable: [UnreadableLine]) 
 spec fn is_entry_line(text: Str, format: Format) -> Bool {
   not is_comment(text)
     and header_station(text) is none
-    and (format is :plain or tag_of(text) is none | some(:qso))
+    and (format is :plain or tag_of(text) is none | some(:qso | :x_qso))
 }
 
 pub fn parse_logbook(bytes: [u8], exchange_words: ExchangeWords = usual_exchange_words) -> Logbook {

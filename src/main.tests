@@ -170,6 +170,7 @@ test "every line is in its owner's report once, whatever the files are called" (
     with scenarios {
   var rng = random.new(seed)
   var contest = crowded_contest(edit rng), is_all_readable = true
+  if each(false, true) { contest = contest.mixed(edit rng) }
   for edit lines in contest.lines {
     for _ in 0..rng.below(3) {
       extra = ["", "# a remark", "lost the log here"][rng.below(3)]
@@ -183,7 +184,7 @@ test "every line is in its owner's report once, whatever the files are called" (
   rng.shuffle(edit names)
   scenarios.run(main, autostart: false, () => {
     for entrant, name in names { write_file("logs/{name}", contest.text_of(entrant)) }
-    result = run_command("logs out -t {contest.tolerance}")
+    result = run_command("logs out -t {contest.tolerance} --exchange-words 1")
     expect result.exit_code == if is_all_readable { 0 } else { 1 }
     expect squeezed(result.stdout) == expected_summary(contest, outcome)
     for entrant, station in contest.entrants {
@@ -505,5 +506,105 @@ test "entries in different modes aren't twins" with scenarios {
       W2XYZ    2          1          0           0       1            0
 
       """
+  })
+}
+
+test "an X-QSO earns nothing, and confirms one entry" with scenarios {
+  scenarios.run(main, autostart: false, () => {
+    write_file(
+      "logs/k1abc.log",
+      """
+        START-OF-LOG: 3.0
+        CALLSIGN: K1ABC
+        X-QSO: 14025 CW 2027-01-02 1200 K1ABC 599 1 W2XYZ 599 1
+        X-QSO: 7025 CW 2027-01-02 1300 K1ABC 599 2 G4AAB 599 1
+        X-QSO: 21025 CW 2027-01-02 1400 K1ABC 599 3 JA1QQ 599 9
+        X-QSO: 3525 CW 2027-01-02 1500 K1ABC 599 4 W2XYZ 599 2
+        X-QSO: 28025 CW 2027-01-02 1600 K1ABC 599 5 G4AAA 599 2
+        END-OF-LOG:
+        """,
+    )
+    write_file(
+      "logs/w2xyz.log",
+      """
+        START-OF-LOG: 3.0
+        CALLSIGN: W2XYZ
+        QSO: 14025 CW 2027-01-02 1200 W2XYZ 599 1 K1ABC 599 1
+        QSO: 14025 CW 2027-01-02 1201 W2XYZ 599 1 K1ABC 599 1
+        X-QSO: 3525 CW 2027-01-02 1500 W2XYZ 599 2 K1ABC 599 4
+        END-OF-LOG:
+        """,
+    )
+    write_file(
+      "logs/g4aaa.log",
+      """
+        CALLSIGN: G4AAA
+        2027-01-02 13:00, 40m, K1ABC, 599 1, 599 2
+        2027-01-02 16:00, 10m, K1ABC, 599 2, 599 55
+        """,
+    )
+
+    result = run_command("logs reports")
+    expect result.exit_code == 0
+    expect result.stdout == """
+      station  confirmed  miscopied  duplicated  absent  uncheckable  unreadable  unclaimed
+      G4AAA    1          1          0           0       0            0           0
+      K1ABC    0          0          0           0       0            0           5
+      W2XYZ    1          0          1           0       0            0           1
+
+      """
+
+    expect report_has("reports/K1ABC.txt", "unclaimed: line 2 of G4AAA's log\n")
+    expect report_has("reports/K1ABC.txt", "unclaimed: not paired\n")
+    expect report_has("reports/G4AAA.txt", "unreadable   0\nunclaimed    0\n")
+  })
+}
+
+test "a QSO never repeats an X-QSO, nor gives way to one" with scenarios {
+  scenarios.run(main, autostart: false, () => {
+    write_file(
+      "logs/k1abc.log",
+      """
+        START-OF-LOG: 3.0
+        CALLSIGN: K1ABC
+        X-QSO: 14025 CW 2027-01-02 1200 K1ABC 599 5 W2XYZ 599 5
+        QSO: 14025 CW 2027-01-02 1200 K1ABC 599 5 W2XYZ 599 5
+        X-QSO: 7025 CW 2027-01-02 1300 K1ABC 599 5 W2XYZ 599 5
+        QSO: 7025 CW 2027-01-02 1303 K1ABC 599 5 W2XYZ 599 5
+        X-QSO: 3525 CW 2027-01-02 1400 K1ABC 599 5 W2XYZ 599 5
+        QSO: 3525 CW 2027-01-02 1408 K1ABC 599 5 W2XYZ 599 5
+        X-QSO: 21025 CW 2027-01-02 1500 K1ABC 599 5 JA1QQ 599 25
+        QSO: 21025 CW 2027-01-02 1501 K1ABC 599 5 JA1QQ 599 25
+        END-OF-LOG:
+        """,
+    )
+    write_file(
+      "logs/w2xyz.log",
+      """
+        CALLSIGN: W2XYZ
+        2027-01-02 12:00, 20m, K1ABC, 599 5, 599 5
+        2027-01-02 12:01, 20m, K1ABC, 599 5, 599 5
+        2027-01-02 13:00, 40m, K1ABC, 599 5, 599 5
+        2027-01-02 14:00, 80m, K1ABC, 599 5, 599 5
+        2027-01-02 14:08, 80m, K1ABD, 599 5, 599 5
+        """,
+    )
+
+    result = run_command("logs reports")
+    expect result.exit_code == 0
+    expect result.stdout == """
+      station  confirmed  miscopied  duplicated  absent  uncheckable  unreadable  unclaimed
+      K1ABC    3          0          0           0       1            0           4
+      W2XYZ    3          1          1           0       0            0           0
+
+      """
+  })
+}
+
+test "an unreadable X-QSO isn't counted as unclaimed" with scenarios {
+  with_logs(() => {
+    write_file("logs/c", "START-OF-LOG:\nCALLSIGN: N3QQ\nX-QSO: 14025 CW\n")
+    result = run_command("logs out")
+    expect result.exit_code == 1 and result.stdout.starts_with(header)
   })
 }

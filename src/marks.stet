@@ -11,8 +11,16 @@ pub spec fn says_the_same(a: Entry, b: Entry) -> Bool {
     and a.received == b.received
 }
 
+// Of the lines that say the same, the original is the first QSO, or failing that the first X-QSO.
 pub spec fn is_doubled(entry: Entry, entries: [Entry]) -> Bool {
-  any other in entries { other.line < entry.line and says_the_same(other, entry) }
+  any other in entries {
+    says_the_same(other, entry)
+      and if other.is_unclaimed == entry.is_unclaimed {
+        other.line < entry.line
+      } else {
+        entry.is_unclaimed
+      }
+  }
 }
 
 pub spec fn sends_serial(entry: Entry, entries: [Entry]) -> Bool {
@@ -37,8 +45,11 @@ pub spec fn is_one_log(entries: [Entry]) -> Bool {
 }
 
 pub spec fn differ_only_in_marks(a: [Entry], b: [Entry]) -> Bool {
-  a.size == b.size
-    and every at, entry in a { entry.line == b[at].line and says_the_same(entry, b[at]) }
+  a.size == b.size and every at, entry in a {
+    entry.line == b[at].line
+      and entry.is_unclaimed == b[at].is_unclaimed
+      and says_the_same(entry, b[at])
+  }
 }
 
 pub fn mark(edit entries: List<Entry>) {
@@ -63,12 +74,20 @@ fn mark_copies(edit entries: List<Entry>) {
     }
 
     invariant every done in 0..at {
-      entries[done].is_copy == is_doubled((old entries)[done], old entries)
+      entries[done].is_copy == any before in 0..done {
+        content((old entries)[before]) == content((old entries)[done])
+      }
     }
 
     said = content(entry)
     entry.is_copy = seen.has(said)
     seen.add(said)
+  }
+
+  for edit entry in entries {
+    if entry.is_unclaimed and seen.has(Entry { ..content(entry), is_unclaimed: false }) {
+      entry.is_copy = true
+    }
   }
 }
 

@@ -3,7 +3,7 @@ import random
 import ./contest { Outcome, cross_check }
 import ./entry { Entry, no_mode }
 import ./rules {
-  after_second_chances, are_similar, best_pairings, fits, is_right, logs_again, looks_alike,
+  after_second_chances, are_similar, best_pairings, earns, fits, logs_again, looks_alike,
   partner_among, says, twins_of,
 }
 import ./samples {
@@ -12,12 +12,19 @@ import ./samples {
 }
 
 fn partner_of(outcome: Outcome, index: Size) -> Size? {
-  if outcome.verdicts[index] is :confirmed(partner) | :miscopied(partner) { partner } else { none }
+  if outcome.verdicts[index] is :confirmed(partner)
+      | :miscopied(partner)
+      | :unclaimed(some(partner)) {
+    partner
+  } else {
+    none
+  }
 }
 
 fn originals_of(outcome: Outcome, index: Size, tolerance: Int) -> List<Int> {
   List.filled_by(outcome.entries.size, other => other).filter(other => {
     (other < index or partner_of(outcome, other) is not none)
+      and not outcome.entries[other].is_unclaimed
       and logs_again(outcome.entries[other], outcome.entries[index], tolerance)
   })
 }
@@ -72,9 +79,10 @@ fn compare_with_model(contest: Contest) {
 
   for index, entry in all {
     verdict = outcome.verdicts[index]
+    expect (verdict is :unclaimed(_)) == entry.is_unclaimed
     if partner_of(outcome, index) is some(partner) {
       expect partner_of(outcome, partner) == index
-      expect (verdict is :confirmed(_)) == is_right(entry, all[partner])
+      expect (verdict is :confirmed(_)) == earns(entry, all[partner])
       continue
     }
 
@@ -82,6 +90,7 @@ fn compare_with_model(contest: Contest) {
       expect partner_of(outcome, other) is not none or not fits(all, entry, candidate, tolerance)
     }
 
+    if entry.is_unclaimed { continue }
     originals = originals_of(outcome, index, tolerance)
     if originals.is_empty() {
       expect verdict == if contest.entrants.has(entry.call) { :absent } else { :uncheckable }
@@ -104,15 +113,17 @@ fn is_in_earning_pair(outcome: Outcome, index: Size) -> Bool {
 test "a correct entry goes without credit only if a twin or another pair earns it" (seed: u64) {
   var rng = random.new(seed)
   for _ in 0..20 {
-    for contest in [repetitive_contest(edit rng), contested_contest(edit rng)] {
+    for contest in [
+      repetitive_contest(edit rng),
+      contested_contest(edit rng),
+      any_contest(edit rng).mixed(edit rng),
+    ] {
       tolerance = contest.tolerance
       outcome = cross_check(contest.logs(), tolerance)
       all = outcome.entries
       for a, mine in all {
         for b, theirs in all {
-          if not is_right(mine, theirs) or not looks_alike(all, mine, theirs, tolerance) {
-            continue
-          }
+          if not earns(mine, theirs) or not looks_alike(all, mine, theirs, tolerance) { continue }
 
           expect is_in_earning_pair(outcome, a)
             or is_in_earning_pair(outcome, b)

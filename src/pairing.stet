@@ -35,8 +35,8 @@ pub spec fn is_pairing(pairs: [Edge], entries: [Entry], tolerance: Tolerance) ->
 pub spec fn pair_credits(pair: Edge, entries: [Entry]) -> Int {
   a = entries.get(pair.a) else return 0
   b = entries.get(pair.b) else return 0
-  Int(a.call == b.station and a.received == b.sent)
-    + Int(b.call == a.station and b.received == a.sent)
+  Int(not a.is_unclaimed and a.call == b.station and a.received == b.sent)
+    + Int(not b.is_unclaimed and b.call == a.station and b.received == a.sent)
 }
 
 pub spec fn total_credits(pairs: [Edge], entries: [Entry]) -> Int {
@@ -52,7 +52,7 @@ pub spec fn pair_score(pair: Edge, entries: [Entry]) -> Int {
   points = if a.call != b.station or b.call != a.station {
     if a.received == b.sent and b.received == a.sent { 4 } else { 1 }
   } else {
-    match pair_credits(pair, entries) {
+    match Int(a.received == b.sent) + Int(b.received == a.sent) {
       2 => 15
       1 => 7
       else => 2

@@ -6,7 +6,11 @@ pub spec fn entries_from(station: [u8], entries: [Entry]) -> [Entry] {
 }
 
 spec fn partner_in(verdict: Verdict) -> Size? {
-  if verdict is :confirmed(partner) | :miscopied(partner) { partner } else { none }
+  if verdict is :confirmed(partner) | :miscopied(partner) | :unclaimed(some(partner)) {
+    partner
+  } else {
+    none
+  }
 }
 
 // Partners name each other, so no entry is the partner of two.
@@ -20,6 +24,7 @@ spec fn are_partners_mutual(verdicts: [Verdict]) -> Bool {
 
 // What an entrant can count on. It calls none of the code that it judges.
 spec fn is_fair(entry: Entry, verdict: Verdict, entries: [Entry], tolerance: Tolerance) -> Bool {
+  if entry.is_unclaimed != (verdict is :unclaimed(_)) { return false }
   partner = partner_in(verdict) else return true
   other = entries.get(partner) else return false
   is_copied_right = entry.call == other.station and entry.received == other.sent
@@ -32,7 +37,7 @@ spec fn is_fair(entry: Entry, verdict: Verdict, entries: [Entry], tolerance: Tol
     and if verdict is :confirmed(_) {
       is_copied_right and not entry.is_copy
     } else {
-      not is_copied_right
+      entry.is_unclaimed or not is_copied_right
     }
 }
 
@@ -52,7 +57,7 @@ spec fn are_duplicates_right(entries: [Entry], verdicts: [Verdict], tolerance: T
     match verdict {
       :duplicated(original) => repeats(index, original, entries, is_paired, tolerance)
       :absent | :uncheckable => repeats_nothing(index, entries, is_paired, tolerance)
-      :confirmed(_) | :miscopied(_) => true
+      :confirmed(_) | :miscopied(_) | :unclaimed(_) => true
     }
   }
 }
@@ -97,7 +102,7 @@ spec fn wins_ties(entries: [Entry], verdicts: [Verdict], tolerance: Tolerance) -
 spec fn gives_or_gets_credit(index: Int, verdicts: [Verdict]) -> Bool {
   match verdicts.get(index) else :absent {
     :confirmed(_) => true
-    :miscopied(partner) => verdicts.get(partner) is some(:confirmed(_))
+    :miscopied(partner) | :unclaimed(some(partner)) => verdicts.get(partner) is some(:confirmed(_))
     else => false
   }
 }
@@ -115,9 +120,9 @@ spec fn yields_to_confirmed_twin(
   }
 }
 
-// Two entries that fit aren't both left unpaired. If mine is copied correctly, I go without credit
-// only because one of the two earns credit in another pair, whatever theirs got wrong. The
-// exception to both is an entry that has a confirmed twin.
+// Two entries that fit aren't both left unpaired. If mine is claimed and copied correctly, I go
+// without credit only because one of the two earns credit in another pair, whatever theirs got
+// wrong. The exception to both is an entry that has a confirmed twin.
 spec fn is_evidence_used(
   a: Int,
   b: Int,
@@ -131,7 +136,7 @@ spec fn is_evidence_used(
   if not could_be_one_contact(mine, theirs, tolerance) { return true }
   if yields_to_confirmed_twin(a, b, entries, verdicts, tolerance) { return true }
   if yields_to_confirmed_twin(b, a, entries, verdicts, tolerance) { return true }
-  if mine.call == theirs.station and mine.received == theirs.sent {
+  if not mine.is_unclaimed and mine.call == theirs.station and mine.received == theirs.sent {
     gives_or_gets_credit(a, verdicts) or gives_or_gets_credit(b, verdicts)
   } else {
     partner_in(verdicts[a]) is not none or partner_in(verdicts[b]) is not none
@@ -206,6 +211,7 @@ spec fn copied_correctly(a: Int, b: Int, entries: [Entry], tolerance: Tolerance)
     and -tolerance <= mine.minute - theirs.minute <= tolerance
     and mine.call == theirs.station
     and mine.received == theirs.sent
+    and not mine.is_unclaimed
     and not is_doubled(mine, entries)
     and not is_doubled(theirs, entries)
     and (theirs.call == mine.station or are_similar(theirs.call, mine.station))

@@ -4,8 +4,13 @@ part proofs/repeats
 import ./entry { Entry, Mode }
 import ./evidence { Tolerance, is_repeat }
 
+// Entries in different modes never repeat each other, and a QSO never repeats an X-QSO.
 pub spec fn have_same_call(a: Entry, b: Entry) -> Bool {
-  a.station == b.station and a.band == b.band and a.mode == b.mode and a.call == b.call
+  a.station == b.station
+    and a.band == b.band
+    and a.mode == b.mode
+    and a.is_unclaimed == b.is_unclaimed
+    and a.call == b.call
 }
 
 // README.md's rule for a duplicate: the entry at `index` repeats a paired or an earlier one.
@@ -170,7 +175,7 @@ fn groups_between(entries: [Entry], start: Size, end: Size) -> List<List<Size>> 
   claim every group in result { is_group(group, entries) }
   claim every index in start..end { is_grouped(index, result, entries) }
 
-  var by_call = Map<(Str, Mode), List<Size>>()
+  var by_call = Map<(Str, Mode, Bool), List<Size>>()
   for index in start..end {
     invariant every key, group in by_call {
       is_rising(group) and every member in group {
@@ -194,6 +199,6 @@ fn groups_between(entries: [Entry], start: Size, end: Size) -> List<List<Size>> 
   all.filter(group => group.size > 1)
 }
 
-fn group_key(entry: Entry) -> (Str, Mode) { (entry.call, entry.mode) }
+fn group_key(entry: Entry) -> (Str, Mode, Bool) { (entry.call, entry.mode, entry.is_unclaimed) }
 
 fn exchanges(entry: Entry) -> (Str, Str) { (entry.sent, entry.received) }

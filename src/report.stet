@@ -13,6 +13,7 @@ table Heading {
   duplicated
   absent
   uncheckable
+  unclaimed
 }
 
 table heading(verdict: Verdict) -> Heading {
@@ -21,6 +22,7 @@ table heading(verdict: Verdict) -> Heading {
   :duplicated(_) => :duplicated
   :absent        => :absent
   :uncheckable   => :uncheckable
+  :unclaimed(_)  => :unclaimed
 }
 
 // Every report begins with this, and no log can.
@@ -65,19 +67,23 @@ pub fn summary(logs: [Logbook], outcome: Outcome) -> Text {
   }
 
   rows.sort()
-  rows.insert(0, ["station"] + total_names())
+  rows.insert(0, ["station"] + total_names(outcome.has_unclaimed))
   aligned(rows)
 }
 
-fn total_names() -> List<Text> { Heading.all.map(kind => copy kind.name) + ["unreadable"] }
+fn total_names(has_unclaimed: Bool) -> List<Text> {
+  count_up([], 0, has_unclaimed).map(((name, _)) => name)
+}
 
 // Each total is the number of rows that give its verdict, and together they count every line once.
 pub proof fn totals_match_rows(log: Logbook, outcome: Outcome) {
   require outcome.covers(log)
   claim if entry_rows(log, outcome) returns rows {
     if totals(log, outcome) returns counts {
-      counts.size == 6
-        and (every (name, count) in counts[..5] { count == rows.count(row => is_under(row, name)) })
+      counts.size == 6 + Int(outcome.has_unclaimed)
+        and (every at, (name, count) in counts {
+          at == 5 or count == rows.count(row => is_under(row, name))
+        })
         and counts[5].0 == "unreadable"
         and counts[5].1 == log.unreadable.size
         and counts.sum(((_, count)) => count) == log.entries.size + log.unreadable.size
@@ -98,7 +104,7 @@ pub proof fn totals_match_rows(log: Logbook, outcome: Outcome) {
 fn totals(log: Logbook, outcome: Outcome) -> List<(Text, Size)> {
   proved require outcome.covers(log)
 
-  count_up(headings_of(log, outcome), log.unreadable.size)
+  count_up(headings_of(log, outcome), log.unreadable.size, outcome.has_unclaimed)
 }
 
 fn headings_of(log: Logbook, outcome: Outcome) -> List<Heading> {
@@ -107,18 +113,36 @@ fn headings_of(log: Logbook, outcome: Outcome) -> List<Heading> {
   outcome.indexes_of(log).map(index => heading(outcome.verdicts[index]))
 }
 
-fn count_up(headings: [Heading], unreadable: Size) -> List<(Text, Size)> {
-  claim result.size == 6 and result[5].0 == "unreadable" and result[5].1 == unreadable
-  claim every at, kind in Heading.all {
+fn count_up(headings: [Heading], unreadable: Size, has_unclaimed: Bool) -> List<(Text, Size)> {
+  proved require has_unclaimed or not headings.has(:unclaimed)
+  claim result.size == 6 + Int(has_unclaimed)
+  claim result[5].0 == "unreadable" and result[5].1 == unreadable
+  claim if has_unclaimed {
+    result[6].0 == "unclaimed" and result[6].1 == headings.count_of(:unclaimed)
+  }
+
+  claim every at, kind in Heading.all[..5] {
     result[at].0 == kind.name and result[at].1 == headings.count_of(kind)
   }
 
   claim result.sum(((_, count)) => count) == headings.size + unreadable
 
   proof every_heading_is_counted(headings)
-  counts = Heading.all.map(kind => headings.count(other => other == kind)) + [unreadable]
-  names = total_names()
-  List.filled_by(names.size, index => (names[index], counts[index]))
+  var counts: List<(Text, Size)> = [
+    total(:confirmed, headings),
+    total(:miscopied, headings),
+    total(:duplicated, headings),
+    total(:absent, headings),
+    total(:uncheckable, headings),
+    ("unreadable", unreadable),
+  ]
+
+  if has_unclaimed { counts.push(total(:unclaimed, headings)) }
+  counts
+}
+
+fn total(kind: Heading, headings: [Heading]) -> (Text, Size) {
+  (kind.name, headings.count(other => other == kind))
 }
 
 // Whether a row has this line's number, and ends with this verdict.
@@ -131,6 +155,7 @@ spec fn shows(row: [Text], entry: Entry, verdict: Verdict, format: Format) -> Bo
       :duplicated(_) => "duplicated"
       :absent => "absent"
       :uncheckable => "uncheckable"
+      :unclaimed(_) => "unclaimed"
     })
 }
 
@@ -178,6 +203,8 @@ fn explanation(entry: Entry, verdict: Verdict, entries: [Entry]) -> Text {
     :duplicated(original) => "repeats line {entries[original].line}"
     :absent => "{entry.call}'s log has no entry for it"
     :uncheckable => "no log from {or_blank(entry.call)}"
+    :unclaimed(some(partner)) => place(entries[partner])
+    :unclaimed(none) => "not paired"
   }
 }
 

@@ -35,7 +35,8 @@ pub fn says(entry: Entry) -> Text {
 }
 
 fn is_doubled(all: [Entry], entry: Entry) -> Bool {
-  all.any(other => other.line < entry.line and says(other) == says(entry))
+  same = all.filter(other => says(other) == says(entry)).sorted_by(other => other.line)
+  entry != (same.first_where(other => not other.is_unclaimed) else same[0])
 }
 
 fn sends_serial(all: [Entry], entry: Entry) -> Bool {
@@ -60,10 +61,9 @@ pub fn twins_of(all: [Entry], mine: Entry, tolerance: Int) -> List<Entry> {
 }
 
 fn gives_way(all: [Entry], mine: Entry, theirs: Entry, tolerance: Int) -> Bool {
-  if theirs.call == mine.station or not is_right(mine, theirs) { return false }
+  if theirs.call == mine.station or not earns(mine, theirs) { return false }
   twins_of(all, mine, tolerance).any(twin => {
-    backers =
-      all.filter(other => is_right(twin, other) and looks_alike(all, twin, other, tolerance))
+    backers = all.filter(other => earns(twin, other) and looks_alike(all, twin, other, tolerance))
     is_named = backers.any(other => other.call == twin.station)
     is_heard = backers.any(other => other.received == twin.sent)
     is_earlier = twin < mine
@@ -91,8 +91,12 @@ pub fn looks_alike(all: [Entry], a: Entry, b: Entry, tolerance: Int) -> Bool {
     or (agreeing == 2 and sends_serial(all, a) and sends_serial(all, b))
 }
 
-pub fn is_right(entry: Entry, other: Entry) -> Bool {
+fn is_right(entry: Entry, other: Entry) -> Bool {
   entry.call == other.station and entry.received == other.sent
+}
+
+pub fn earns(entry: Entry, other: Entry) -> Bool {
+  is_right(entry, other) and not entry.is_unclaimed
 }
 
 // How good a pairing is. Credits come first, and the closeness only breaks ties.
@@ -101,7 +105,7 @@ pub data Score { credits: Int = 0, closeness: Int = 0 }
 pub Score is Ordered
 
 fn with_pair(score: Score, a: Entry, b: Entry) -> Score {
-  credits = Int(is_right(a, b)) + Int(is_right(b, a))
+  credits = Int(earns(a, b)) + Int(earns(b, a))
   agreeing = Int(a.sent == b.received) + Int(b.sent == a.received)
   points = if a.call == b.station and b.call == a.station { [2, 7, 15] } else { [1, 1, 4] }
   Score {
@@ -140,7 +144,7 @@ pub fn partner_among(pairs: [Pair], entry: Entry) -> Entry? {
 }
 
 fn has_credit(pairs: [Pair], entry: Entry) -> Bool {
-  partner_among(pairs, entry) is some(partner) and is_right(entry, partner)
+  partner_among(pairs, entry) is some(partner) and earns(entry, partner)
 }
 
 pub fn after_second_chances(all: [Entry], best: [Pair], tolerance: Int) -> List<Pair> {

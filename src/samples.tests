@@ -121,7 +121,14 @@ pub fn any_contest(edit rng: random.Rng) -> Contest {
   }
 }
 
-// One mode is commonest, so that entries still compete.
+// Adds modes and X-QSOs. One mode is commonest, so that entries still compete.
 pub fn Contest.mixed(self, edit rng: random.Rng) -> Contest {
-  @with_cabrillo(edit rng, ["CW", "CW", "CW", "CW", "PH", "DG"])
+  var contest = @with_cabrillo(edit rng, ["CW", "CW", "CW", "CW", "PH", "DG"])
+  for edit lines in contest.lines {
+    for edit line in lines {
+      if rng.below(4) == 0 { line = line.replace("QSO:", "X-QSO:") }
+    }
+  }
+
+  contest
 }

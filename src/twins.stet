@@ -21,6 +21,7 @@ pub spec fn could_earn_credit(a: Int, b: Int, entries: [Entry], tolerance: Toler
   mine = entries.get(a) else return false
   theirs = entries.get(b) else return false
   could_be_one_contact(mine, theirs, tolerance)
+    and not mine.is_unclaimed
     and mine.call == theirs.station
     and mine.received == theirs.sent
 }

@@ -16,13 +16,20 @@ pub fn expected_report(contest: Contest, entrant: Size, outcome: Outcome) -> Lis
   for (name, count) in totals(contest, entrant, outcome) { report.push("{name} {count}") }
 
   rows = entry_rows(contest, entrant, outcome)
-  if not rows.is_empty() { report.push("line time band call sent received verdict") }
+  (mode, expected) = if contest.in_cabrillo.has(entrant) {
+    ("mode ", "a tag such as QSO:")
+  } else {
+    ("", "five fields: time, band, call, sent, received")
+  }
+
+  if not rows.is_empty() {
+    report.push("line time band {mode}call sent received verdict")
+  }
+
   report.append(rows)
   for index, line in contest.lines[entrant] {
     if is_unreadable(line) {
-      report.push(
-        "Line {index + 2} is unreadable: expected five fields: time, band, call, sent, received"
-      )
+      report.push("Line {index + 2} is unreadable: expected {expected}")
       report.push(line)
     }
   }
@@ -32,6 +39,7 @@ pub fn expected_report(contest: Contest, entrant: Size, outcome: Outcome) -> Lis
 
 pub fn expected_summary(contest: Contest, outcome: Outcome) -> List<Text> {
   var summary: List<Text> = ["station {headings.join(" ")} unreadable"]
+  if has_x_qso(contest) { summary[0].add(" unclaimed") }
   for station in contest.entrants.sorted() {
     entrant = contest.entrants.find(station) else panic("it came from that list")
     counts = totals(contest, entrant, outcome).map(((_, count)) => "{count}")
@@ -42,7 +50,13 @@ pub fn expected_summary(contest: Contest, outcome: Outcome) -> List<Text> {
 }
 
 fn is_unreadable(line: Str) -> Bool {
-  not line.is_empty() and not line.starts_with("#") and not line.has(',')
+  not line.is_empty() and not line.starts_with("#") and not is_entry(line)
+}
+
+fn is_entry(line: Str) -> Bool { line.has(',') or line.contains("QSO:") }
+
+fn has_x_qso(contest: Contest) -> Bool {
+  contest.lines.any(lines => lines.any(line => line.starts_with("X-QSO:")))
 }
 
 // The verdicts are counted in the rows' own words.
@@ -50,21 +64,35 @@ fn totals(contest: Contest, entrant: Size, outcome: Outcome) -> List<(Text, Int)
   rows = entry_rows(contest, entrant, outcome)
   var counts = headings.map(name => (copy name, rows.count(row => row.contains(" {name}: "))))
   counts.push(("unreadable", contest.lines[entrant].count(line => is_unreadable(line))))
+  if has_x_qso(contest) {
+    counts.push(("unclaimed", contest.lines[entrant].count(line => line.starts_with("X-QSO:"))))
+  }
+
   counts
 }
 
 fn entry_rows(contest: Contest, entrant: Size, outcome: Outcome) -> List<Text> {
   var rows = List<Text>()
   for index, line in contest.lines[entrant] {
-    if not line.has(',') { continue }
+    if not is_entry(line) { continue }
     place = (contest.entrants[entrant][..], index + 2)
     at = outcome.entries.find_where(entry => (entry.station[..], entry.line) == place)
       else panic("an entry was lost")
-    fields = line.split(',').map(field => or_blank(field.trim()))
-    rows.push("{index + 2} {fields.join(" ")} {verdict_words(outcome, at)}")
+    rows.push("{index + 2} {columns(line)} {verdict_words(outcome, at)}")
   }
 
   rows
+}
+
+fn columns(line: Str) -> Text {
+  if line.has(',') {
+    return line.split(',').map(field => or_blank(field.trim())).join(" ")
+  }
+
+  [_, frequency, mode, day, clock, _, sent, call, received] =
+    line.words().list() else panic("it's a QSO")
+  band = if frequency == "7025" { "40m" } else { "20m" }
+  "{day} {clock[..2]}:{clock[2..]} {band} {mode} {call} {sent} {received}"
 }
 
 fn verdict_words(outcome: Outcome, at: Size) -> Text {
@@ -84,6 +112,11 @@ fn verdict_words(outcome: Outcome, at: Size) -> Text {
     :duplicated(original) => "duplicated: repeats line {outcome.entries[original].line}"
     :absent => "absent: {entry.call}'s log has no entry for it"
     :uncheckable => "uncheckable: no log from {or_blank(entry.call)}"
+    :unclaimed(some(partner)) => {
+      other = outcome.entries[partner]
+      "unclaimed: line {other.line} of {other.station}'s log"
+    }
+    :unclaimed(none) => "unclaimed: not paired"
   }
 }
 

@@ -99,6 +99,7 @@ proof fn mark_carries_over(log: Logbook, entries: [Entry], entry: Entry) {
 
 spec fn only_adds_duplicates(verdicts: [Verdict], before: [Verdict]) -> Bool {
   verdicts.size == before.size and every index, verdict in verdicts {
-    verdict == before[index] or (verdict is :duplicated(_) and partner_in(before[index]) is none)
+    verdict == before[index]
+      or (verdict is :duplicated(_) and before[index] is :absent | :uncheckable)
   }
 }
