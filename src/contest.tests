@@ -1,4 +1,4 @@
-import ./helpers { log_of }
+import ./helpers { cabrillo_log, log_of }
 
 // The verdicts of each log in the order of its lines, with a bar between logs.
 fn verdicts(logs: [Logbook]) -> Text {
@@ -274,4 +274,38 @@ test "a doubled line with a miscopied call confirms a contact once" {
   again = each("12:00", "12:01")
   expect two_logs(["12:00, 20m, W2XYZ, 1, 7", "{again}, 20m, W2XYZ, 1, 7"], [theirs, theirs])
     == "confirmed duplicated | miscopied duplicated"
+}
+
+fn cabrillo_and_plain(k1abc: [Str], w2xyz: [Str]) -> Text {
+  verdicts([cabrillo_log("K1ABC", k1abc), log_of("W2XYZ", w2xyz)])
+}
+
+test "an X-QSO gives way to a confirmed twin" {
+  expect cabrillo_and_plain(
+    ["QSO: CW 1200 MA W2XYZ NY", "X-QSO: CW 1208 MA W2XYZ NY"],
+    ["12:00, 20m, K1ABC, NY, MA", "12:08, 20m, K1AXY, NY, MA"],
+  ) == "confirmed unclaimed | confirmed uncheckable"
+}
+
+// The X-QSO confirms W2XYZ's first entry, and the second confirms the QSO, which scores higher.
+test "a QSO doesn't give way to an X-QSO that has better evidence" {
+  expect cabrillo_and_plain(
+    ["QSO: CW 1200 MA W2XYZ NY", "X-QSO: CW 1201 MA W2XYZ NY"],
+    ["12:00, 20m, K1ABC, NY, MA", "12:02, 20m, K1AXY, NY, MA"],
+  ) == "confirmed unclaimed | confirmed miscopied"
+}
+
+// K1ABC's first entry loses its partner to K1AXY, and the later ones gave way to it.
+test "an X-QSO gets a second chance, but not one that a QSO could use" {
+  (tag, ours) =
+    each(("X-QSO", "absent unclaimed unclaimed"), ("QSO", "duplicated unclaimed confirmed"))
+  expect verdicts([
+    cabrillo_log("K1ABC", [
+      "QSO: CW 1200 MA W2XYZ NY",
+      "X-QSO: CW 1208 MA W2XYZ NY",
+      "{tag}: CW 1209 MA W2XYZ NY",
+    ]),
+    log_of("K1AXY", ["12:00, 20m, W2XYZ, MA, NY"]),
+    log_of("W2XYZ", ["12:00, 20m, K1AXY, NY, MA", "12:08, 20m, K1ABD, NY, MA"]),
+  ]) == "{ours} | confirmed | confirmed miscopied"
 }

@@ -10,9 +10,13 @@ pub fn minutes_apart(a: Entry, b: Entry) -> Size { (a.minute - b.minute).abs() }
 pub fn copied_call(entry: Entry, other: Entry) -> Bool { entry.call == other.station }
 pub fn copied_exchange(entry: Entry, other: Entry) -> Bool { entry.received == other.sent }
 
+pub fn copied_both(entry: Entry, other: Entry) -> Bool {
+  copied_call(entry, other) and copied_exchange(entry, other)
+}
+
 // Only an entry's own copying counts. What the other operator wrote down has no say.
 pub fn earns_credit(entry: Entry, other: Entry) -> Bool {
-  not entry.is_unclaimed and copied_call(entry, other) and copied_exchange(entry, other)
+  not entry.is_unclaimed and copied_both(entry, other)
 }
 
 // Whether an entry names the other's station, or there's evidence that it was meant to.

@@ -61,7 +61,7 @@ pub fn twins_of(all: [Entry], mine: Entry, tolerance: Int) -> List<Entry> {
 }
 
 fn gives_way(all: [Entry], mine: Entry, theirs: Entry, tolerance: Int) -> Bool {
-  if theirs.call == mine.station or not earns(mine, theirs) { return false }
+  if theirs.call == mine.station or not is_right(mine, theirs) { return false }
   twins_of(all, mine, tolerance).any(twin => {
     backers = all.filter(other => earns(twin, other) and looks_alike(all, twin, other, tolerance))
     is_named = backers.any(other => other.call == twin.station)
@@ -155,16 +155,23 @@ pub fn after_second_chances(all: [Entry], best: [Pair], tolerance: Int) -> List<
     .sorted_by(pair => -with_pair(Score {}, pair.mine, pair.theirs).closeness)
 
   var pairs = best.filter(pair => has_credit(best, pair.mine) or has_credit(best, pair.theirs))
-  for offer in offers.filter(pair => gives_way(all, pair.mine, pair.theirs, tolerance)) {
-    if twins_of(all, offer.mine, tolerance).any(twin => has_credit(pairs, twin)) { continue }
-    add_if_unpaired(edit pairs, offer)
-  }
+  chances = offers.filter(pair => gives_way(all, pair.mine, pair.theirs, tolerance))
+  add_chances(edit pairs, chances.filter(pair => not pair.mine.is_unclaimed), all, tolerance)
+  for pair in best { add_if_unpaired(edit pairs, pair) }
+  add_chances(edit pairs, chances.filter(pair => pair.mine.is_unclaimed), all, tolerance)
 
-  for pair in best + offers.filter(pair => fits(all, pair.mine, pair.theirs, tolerance)) {
+  for pair in offers.filter(pair => fits(all, pair.mine, pair.theirs, tolerance)) {
     add_if_unpaired(edit pairs, pair)
   }
 
   pairs
+}
+
+fn add_chances(edit pairs: List<Pair>, chances: [Pair], all: [Entry], tolerance: Int) {
+  for chance in chances {
+    if twins_of(all, chance.mine, tolerance).any(twin => has_credit(pairs, twin)) { continue }
+    add_if_unpaired(edit pairs, chance)
+  }
 }
 
 fn add_if_unpaired(edit pairs: List<Pair>, pair: Pair) {

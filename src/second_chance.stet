@@ -74,11 +74,13 @@ pub fn with_second_chances(
   // A pair that earns nothing doesn't stand in the way of one that would.
   var pairs = Pairs(earning_pairs(best, entries), entries.size)
   spec earning = pairs.list
-  restore(edit pairs, set_aside, entries, tolerance)
+  unclaimed = restore(edit pairs, set_aside, entries, tolerance)
   spec restored = pairs.list
   proof more_pairs_earn_no_less(earning, restored, entries)
   pairs.add_if_free(best)
   prove every pair in best { pairs.list.has(pair) or not is_apart(pair, restored) }
+
+  pairs.add_if_free(unclaimed)
 
   // An entry that has just lost its partner may fit another.
   pairs.add_if_free(pairs.best_free(allowed))
@@ -103,7 +105,13 @@ fn earning_pairs(pairs: [Edge], entries: [Entry]) -> List<Edge> {
   })
 }
 
-fn restore(edit pairs: Pairs, set_aside: [Edge], entries: [Entry], tolerance: Tolerance) {
+// Returns the second chances that X-QSOs may still have. Those earn nothing, so they have to wait.
+fn restore(
+  edit pairs: Pairs,
+  set_aside: [Edge],
+  entries: [Entry],
+  tolerance: Tolerance,
+) -> List<Edge> {
   proved require is_pairing(pairs.list, entries, tolerance)
   proved require every pair in pairs.list { pair_credits(pair, entries) > 0 }
   proved require are_all_set_aside(set_aside, entries, tolerance)
@@ -128,11 +136,13 @@ fn restore(edit pairs: Pairs, set_aside: [Edge], entries: [Entry], tolerance: To
         or has_confirmed_twin(done.a, pairs.list, entries, tolerance)
     }
 
-    if pairs.is_free(offer) and waiting.has(offer.a) {
+    if not entries[offer.a].is_unclaimed and pairs.is_free(offer) and waiting.has(offer.a) {
       pairs.add(offer)
       waiting.rule_out_twins(offer, entries, tolerance)
     }
   }
+
+  offers.filter(offer => entries[offer.a].is_unclaimed and waiting.has(offer.a))
 }
 
 type Pairs { list: List<Edge>, is_paired: List<Bool> }

@@ -4,7 +4,9 @@
 // fit the other station's contact with a similar call. So only the better of them is tried there
 // at first. The other waits, in case no twin of it is confirmed.
 import ./entry { Entry, Mode }
-import ./evidence { Tolerance, copied_call, copied_exchange, could_be_one_contact, earns_credit }
+import ./evidence {
+  Tolerance, copied_both, copied_call, copied_exchange, could_be_one_contact, earns_credit,
+}
 import ./matching { Edge, has_edge }
 
 // Two entries of one log, either of which one entry of the other log could confirm.
@@ -17,13 +19,16 @@ pub spec fn are_twins(a: Entry, b: Entry, tolerance: Tolerance) -> Bool {
     and -2 * tolerance <= a.minute - b.minute <= 2 * tolerance
 }
 
-pub spec fn could_earn_credit(a: Int, b: Int, entries: [Entry], tolerance: Tolerance) -> Bool {
+spec fn is_right_about(a: Int, b: Int, entries: [Entry], tolerance: Tolerance) -> Bool {
   mine = entries.get(a) else return false
   theirs = entries.get(b) else return false
   could_be_one_contact(mine, theirs, tolerance)
-    and not mine.is_unclaimed
     and mine.call == theirs.station
     and mine.received == theirs.sent
+}
+
+pub spec fn could_earn_credit(a: Int, b: Int, entries: [Entry], tolerance: Tolerance) -> Bool {
+  is_right_about(a, b, entries, tolerance) and not entries[a].is_unclaimed
 }
 
 // How much of my entry theirs has right. My call counts for more than my exchange.
@@ -31,9 +36,11 @@ spec fn evidence_for(mine: Entry, theirs: Entry) -> Int {
   if theirs.call == mine.station { 2 } else { Int(theirs.received == mine.sent) }
 }
 
-// README.md's rule for when entry a's pair with b, which would confirm it, is set aside.
+// README.md's rule for when entry a's pair with b, which it copied correctly, is set aside. An
+// X-QSO gives way too, or b would be blamed for miscopying a call on the word of a line logged
+// twice.
 pub spec fn gives_way(a: Int, b: Int, entries: [Entry], tolerance: Tolerance) -> Bool {
-  could_earn_credit(a, b, entries, tolerance) and any c, twin in entries {
+  is_right_about(a, b, entries, tolerance) and any c, twin in entries {
     any d, other in entries {
       (mine, theirs) = (entries[a], entries[b])
       c != a
@@ -174,7 +181,7 @@ fn has_better_twin(
 
   mine = entries[credit.mine]
   theirs = entries[credit.theirs]
-  if copied_call(theirs, mine) or not earns_credit(mine, theirs) { return false }
+  if copied_call(theirs, mine) or not copied_both(mine, theirs) { return false }
 
   earliest = twin_key(mine, -2 * tolerance)
   latest = twin_key(mine, 2 * tolerance)
