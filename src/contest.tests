@@ -309,3 +309,16 @@ test "an X-QSO gets a second chance, but not one that a QSO could use" {
     log_of("W2XYZ", ["12:00, 20m, K1AXY, NY, MA", "12:08, 20m, K1ABD, NY, MA"]),
   ]) == "{ours} | confirmed | confirmed miscopied"
 }
+
+test "a QSO with a miscopied call is paired, and not the X-QSO that says the same" {
+  (first, second) = each(("QSO", "X-QSO"), ("X-QSO", "QSO"))
+  expect cabrillo_and_plain(
+    ["{first}: CW 1200 1 W2XYA 7", "{second}: CW 1200 1 W2XYA 7"],
+    ["12:00, 20m, K1ABC, 7, 1"],
+  )
+    == if first == "QSO" {
+      "miscopied unclaimed | confirmed"
+    } else {
+      "unclaimed miscopied | confirmed"
+    }
+}

@@ -4,7 +4,7 @@ import ./contest { Outcome, cross_check }
 import ./entry { Entry, no_mode }
 import ./rules {
   after_second_chances, are_similar, best_pairings, earns, fits, logs_again, looks_alike,
-  partner_among, says, twins_of,
+  partner_among, passes_over_qso, says, twins_of,
 }
 import ./samples {
   Contest, any_contest, contested_contest, crowded_contest, entrant_count, repetitive_contest,
@@ -49,6 +49,19 @@ test "Cabrillo logs are judged just as the model says" (seed: u64) {
   for _ in 0..20 { compare_with_model(any_contest(edit rng).mixed(edit rng)) }
 }
 
+test "an X-QSO that says what a QSO does is the repeat, wherever it comes" (seed: u64) {
+  var rng = random.new(seed)
+  for _ in 0..20 {
+    var contest = repetitive_contest(edit rng).mixed(edit rng)
+    for edit lines in contest.lines {
+      lines.append(lines.filter(line => line.starts_with("QSO")).map(line => "X-{line}"))
+      rng.shuffle(edit lines)
+    }
+
+    compare_with_model(contest)
+  }
+}
+
 test "claimed contacts in one mode get the same verdicts in either format" (seed: u64) {
   var rng = random.new(seed)
   for _ in 0..10 {
@@ -74,7 +87,7 @@ fn compare_with_model(contest: Contest) {
   partners = List.filled_by(all.size, index => partner_of(outcome, index).map(at => copy all[at]))
   expect pairings.any(first => {
     pairs = after_second_chances(all, first, tolerance)
-    all.map(entry => partner_among(pairs, entry)) == partners
+    all.map(entry => partner_among(pairs, entry)) == partners and not passes_over_qso(all, first)
   })
 
   for index, entry in all {

@@ -7,7 +7,7 @@ import ./evidence {
   minutes_apart,
 }
 import ./matching {
-  Edge, fewer_edges_than_nodes, has_edge, heaviest_matching, is_heaviest, is_matching,
+  Edge, StandIn, fewer_edges_than_nodes, has_edge, heaviest_matching, is_heaviest, is_matching,
   is_matching_of, joins, total_weight, touches,
 }
 import ./second_chance {
@@ -123,7 +123,7 @@ fn best_pairing(edges: [Edge], entries: [Entry], tolerance: Tolerance) -> List<E
   proved require has_every_allowed(edges, entries, tolerance)
   claim is_best_pairing(result, entries, tolerance)
 
-  pairs = heaviest_matching(entries.size, edges)
+  pairs = heaviest_matching(entries.size, edges, unclaimed_copies(entries))
   proof fewer_edges_than_nodes(pairs, entries.size)
   prove every rival: List<Edge> {
     if is_pairing(rival, entries, tolerance) { is_no_better(rival, pairs, entries) }
@@ -135,6 +135,21 @@ fn best_pairing(edges: [Edge], entries: [Entry], tolerance: Tolerance) -> List<E
   }
 
   pairs
+}
+
+// If its call was miscopied, an X-QSO fits just as well as the QSO that it repeats, but it mustn't
+// be paired in that one's place. A line's copies sort straight after it.
+fn unclaimed_copies(entries: [Entry]) -> List<StandIn> {
+  var copies = List<StandIn>(), original: Size = 0
+  for index, entry in entries {
+    if not entry.is_copy {
+      original = index
+    } else if entry.is_unclaimed {
+      copies.push(StandIn { node: index, original })
+    }
+  }
+
+  copies
 }
 
 // Every two entries that could be one contact, once each.

@@ -143,6 +143,16 @@ pub fn partner_among(pairs: [Pair], entry: Entry) -> Entry? {
   if pair.mine == entry { pair.theirs } else { pair.mine }
 }
 
+// Whether an X-QSO is paired in place of the QSO that it repeats.
+pub fn passes_over_qso(all: [Entry], pairs: [Pair]) -> Bool {
+  left_out = all.filter(entry => not entry.is_unclaimed and partner_among(pairs, entry) is none)
+  all.any(repeat => {
+    repeat.is_unclaimed
+      and partner_among(pairs, repeat) is not none
+      and left_out.any(entry => says(entry) == says(repeat) and not is_doubled(all, entry))
+  })
+}
+
 fn has_credit(pairs: [Pair], entry: Entry) -> Bool {
   partner_among(pairs, entry) is some(partner) and earns(entry, partner)
 }

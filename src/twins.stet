@@ -36,9 +36,8 @@ spec fn evidence_for(mine: Entry, theirs: Entry) -> Int {
   if theirs.call == mine.station { 2 } else { Int(theirs.received == mine.sent) }
 }
 
-// README.md's rule for when entry a's pair with b, which it copied correctly, is set aside. An
-// X-QSO gives way too, or b would be blamed for miscopying a call on the word of a line logged
-// twice.
+// README.md's rule for when entry a's pair with b, which it copied correctly, is set aside. Entry a
+// may be an X-QSO, but its twin has to be claimed.
 pub spec fn gives_way(a: Int, b: Int, entries: [Entry], tolerance: Tolerance) -> Bool {
   is_right_about(a, b, entries, tolerance) and any c, twin in entries {
     any d, other in entries {
