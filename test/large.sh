@@ -5,8 +5,8 @@ set -eu
 # Checks a folder within a minute, and compares the sums of the summary's columns.
 expect_totals() {
   timeout 60 "$PROGRAM" "$1" "$1.reports" > summary || { echo "$1: exit code $?"; exit 1; }
-  totals=$(awk 'NR > 1 { for (i = 2; i <= 7; i++) sum[i] += $i }
-    END { print sum[2], sum[3], sum[4], sum[5], sum[6], sum[7] }' summary)
+  totals=$(awk 'NR > 1 { for (i = 2; i <= NF; i++) sum[i] += $i }
+    END { for (i = 2; i in sum; i++) printf "%s%d", (i > 2 ? " " : ""), sum[i] }' summary)
   [ "$totals" = "$2" ] || { echo "$1: expected $2, but got $totals"; exit 1; }
 }
 
@@ -32,6 +32,27 @@ awk "$clock"' BEGIN {
   }
 }'
 expect_totals contest "248502 998 0 0 0 0"
+
+# 300 stations all work each other in two modes at once. Station 0 claims none of its contacts.
+mkdir cabrillo
+awk "$clock"' BEGIN {
+  for (a = 0; a < 300; a++) {
+    file = "cabrillo/" a
+    print "START-OF-LOG: 3.0" > file
+    for (b = 0; b < 300; b++) {
+      if (a == b) continue
+      when = clock(a + b + a % 3)
+      sub(":", "", when)
+      tag = a == 0 ? "X-QSO:" : "QSO:"
+      words = when " K" a "A 599 " b " K" b "A 599 " a
+      print tag, "14025 CW", words > file
+      print tag, "14250 PH", words, 1 > file
+    }
+    print "CALLSIGN: K" a "A" > file
+    close(file)
+  }
+}'
+expect_totals cabrillo "178802 0 0 0 0 0 598"
 
 # Two stations log each other every minute, with clocks three minutes apart. The closest times leave
 # three entries over at each end, and the only way to confirm those is to shift a whole chain.
