@@ -11,7 +11,9 @@ import ./pairing {
   builds_on_best, is_in_earning_pair, is_pairing, misses_no_credit, pair_up, total_credits,
 }
 import ./repeats { find_repeats, have_same_call, repeats, repeats_nothing }
-import ./second_chance { is_safe_pairing, misses_no_chance, misses_no_pair }
+import ./second_chance {
+  is_safe_pairing, misses_no_chance, misses_no_pair, misses_no_unclaimed_chance,
+}
 import ./twins { are_twins, could_earn_credit, gives_way, has_confirmed_twin }
 
 // A number is the index of the other entry that the verdict rests on.

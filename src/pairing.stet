@@ -11,7 +11,8 @@ import ./matching {
   is_matching_of, joins, total_weight, touches,
 }
 import ./second_chance {
-  builds_on, is_safe_pairing, misses_no_chance, misses_no_pair, with_second_chances,
+  builds_on, is_safe_pairing, misses_no_chance, misses_no_pair, misses_no_unclaimed_chance,
+  with_second_chances,
 }
 import ./twins { are_all_fits, risks_second_credit, set_aside_second_credits }
 
@@ -107,6 +108,7 @@ pub fn pair_up(entries: [Entry], tolerance: Tolerance) -> List<Edge> {
   claim misses_no_credit(result, entries, tolerance)
   claim misses_no_chance(result, entries, tolerance)
   claim misses_no_pair(result, entries, tolerance)
+  claim misses_no_unclaimed_chance(result, entries, tolerance)
 
   (allowed, set_aside) =
     set_aside_second_credits(fitting_pairs(entries, tolerance), entries, tolerance)

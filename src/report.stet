@@ -81,12 +81,18 @@ pub proof fn totals_match_rows(log: Logbook, outcome: Outcome) {
   claim if entry_rows(log, outcome) returns rows {
     if totals(log, outcome) returns counts {
       counts.size == 6 + Int(outcome.has_unclaimed)
-        and (every at, (name, count) in counts {
-          at == 5 or count == rows.count(row => is_under(row, name))
-        })
+        and (every (name, count) in counts[..5] { count == rows.count(row => is_under(row, name)) })
         and counts[5].0 == "unreadable"
         and counts[5].1 == log.unreadable.size
         and counts.sum(((_, count)) => count) == log.entries.size + log.unreadable.size
+    }
+  }
+
+  claim if entry_rows(log, outcome) returns rows {
+    if totals(log, outcome) returns counts {
+      if counts.get(6) is some((name, count)) {
+        name == "unclaimed" and count == rows.count(row => is_under(row, Heading.unclaimed.name))
+      }
     }
   }
 
@@ -97,12 +103,15 @@ pub proof fn totals_match_rows(log: Logbook, outcome: Outcome) {
       } by {
         rows_are_counted(kind, headings, rows)
       }
+
+      if totals(log, outcome) returns counts { first_totals_are_counted(counts, headings, rows) }
     }
   }
 }
 
 fn totals(log: Logbook, outcome: Outcome) -> List<(Text, Size)> {
   proved require outcome.covers(log)
+  claim result.sum(((_, count)) => count) == log.entries.size + log.unreadable.size
 
   count_up(headings_of(log, outcome), log.unreadable.size, outcome.has_unclaimed)
 }

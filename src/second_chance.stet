@@ -33,11 +33,12 @@ pub spec fn builds_on(first: [Edge], pairs: [Edge], entries: [Entry]) -> Bool {
   }
 }
 
-// An entry that gave way has a confirmed twin, unless it or the one that would confirm it is taken.
+// A claimed entry that gave way has a confirmed twin, unless it or the one that would confirm it is
+// taken.
 pub spec fn misses_no_chance(pairs: [Edge], entries: [Entry], tolerance: Tolerance) -> Bool {
   every a in 0..entries.size {
     every b in 0..entries.size {
-      if gives_way(a, b, entries, tolerance) {
+      if gives_way(a, b, entries, tolerance) and not entries[a].is_unclaimed {
         is_in_earning_pair(a, pairs, entries)
           or is_in_earning_pair(b, pairs, entries)
           or has_confirmed_twin(a, pairs, entries, tolerance)
@@ -52,6 +53,54 @@ pub spec fn misses_no_pair(pairs: [Edge], entries: [Entry], tolerance: Tolerance
       if are_pairable(a, b, entries, tolerance) { has_node(pairs, a) or has_node(pairs, b) }
     }
   }
+}
+
+// An X-QSO gave way, and no twin of it is confirmed.
+spec fn is_unclaimed_chance(
+  a: Int,
+  b: Int,
+  pairs: [Edge],
+  entries: [Entry],
+  tolerance: Tolerance,
+) -> Bool {
+  gives_way(a, b, entries, tolerance)
+    and entries[a].is_unclaimed
+    and not has_confirmed_twin(a, pairs, entries, tolerance)
+}
+
+pub spec fn misses_no_unclaimed_chance(
+  pairs: [Edge],
+  entries: [Entry],
+  tolerance: Tolerance,
+) -> Bool {
+  every a in 0..entries.size {
+    every b in 0..entries.size {
+      if is_unclaimed_chance(a, b, pairs, entries, tolerance) {
+        has_node(pairs, a) or has_node(pairs, b)
+      }
+    }
+  }
+}
+
+// The edges are the second chances of X-QSOs, and include all whose entries are both unpaired.
+spec fn are_unclaimed_chances(
+  edges: [Edge],
+  pairs: [Edge],
+  entries: [Entry],
+  tolerance: Tolerance,
+) -> Bool {
+  (every edge in edges {
+    edge.a != edge.b and is_unclaimed_chance(edge.a, edge.b, pairs, entries, tolerance)
+  })
+    and every a in 0..entries.size {
+      every b in 0..entries.size {
+        if is_unclaimed_chance(a, b, pairs, entries, tolerance) {
+          has_node(pairs, a)
+            or has_node(pairs, b)
+            or any edge in edges { edge.a == a and edge.b == b }
+        }
+      }
+    }
 }
 
 pub fn with_second_chances(
@@ -70,6 +119,7 @@ pub fn with_second_chances(
   claim misses_no_credit(result, entries, tolerance)
   claim misses_no_chance(result, entries, tolerance)
   claim misses_no_pair(result, entries, tolerance)
+  claim misses_no_unclaimed_chance(result, entries, tolerance)
 
   // A pair that earns nothing doesn't stand in the way of one that would.
   var pairs = Pairs(earning_pairs(best, entries), entries.size)
@@ -79,11 +129,14 @@ pub fn with_second_chances(
   proof more_pairs_earn_no_less(earning, restored, entries)
   pairs.add_if_free(best)
   prove every pair in best { pairs.list.has(pair) or not is_apart(pair, restored) }
-
   pairs.add_if_free(unclaimed)
+  spec with_unclaimed = pairs.list
 
   // An entry that has just lost its partner may fit another.
   pairs.add_if_free(pairs.best_free(allowed))
+  proof more_pairs_free_nothing(with_unclaimed, pairs.list)
+  proof allowed_are_used(allowed, pairs.list, entries, tolerance)
+  proof unclaimed_chances_are_used(unclaimed, restored, pairs.list, entries, tolerance)
   proof later_pairs_earn_nothing(restored, pairs.list, entries, tolerance)
   proof more_pairs_earn_no_less(restored, pairs.list, entries)
   prove every pair in best {
@@ -119,6 +172,7 @@ fn restore(
   claim every pair in pairs.list { pair_credits(pair, entries) > 0 }
   claim is_safe_pairing(pairs.list, entries, tolerance)
   claim misses_no_chance(pairs.list, entries, tolerance)
+  claim are_unclaimed_chances(result, pairs.list, entries, tolerance)
 
   offers = pairs.best_free(set_aside)
   var waiting = Waiting(offers, entries)
@@ -131,7 +185,8 @@ fn restore(
   for at, offer in offers {
     invariant waiting.follows(offers, pairs.list, entries, tolerance)
     invariant every done in offers[..at] {
-      has_node(pairs.list, done.a)
+      entries[done.a].is_unclaimed
+        or has_node(pairs.list, done.a)
         or has_node(pairs.list, done.b)
         or has_confirmed_twin(done.a, pairs.list, entries, tolerance)
     }

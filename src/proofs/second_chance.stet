@@ -20,7 +20,9 @@ proof fn later_pairs_earn_nothing(
   require misses_no_chance(first, entries, tolerance)
   require is_matching(pairs), first.is_prefix_of(pairs)
   require every pair in pairs {
-    first.has(pair) or (is_allowed(pair, entries, tolerance) and is_apart(pair, first))
+    first.has(pair)
+      or (is_allowed(pair, entries, tolerance) and is_apart(pair, first))
+      or is_unclaimed_chance(pair.a, pair.b, first, entries, tolerance)
   }
 
   claim is_safe_pairing(pairs, entries, tolerance)
@@ -33,4 +35,32 @@ proof fn later_pairs_earn_nothing(
     has_confirmed_twin(a, pairs, entries, tolerance)
       == has_confirmed_twin(a, first, entries, tolerance)
   }
+}
+
+proof fn more_pairs_free_nothing(first: [Edge], pairs: [Edge]) {
+  require first.is_prefix_of(pairs)
+  claim every index: Int {
+    if has_node(first, index) { has_node(pairs, index) }
+  }
+}
+
+proof fn allowed_are_used(allowed: [Edge], pairs: [Edge], entries: [Entry], tolerance: Tolerance) {
+  require has_every_allowed(allowed, entries, tolerance)
+  require every edge in allowed { not is_apart(edge, pairs) }
+  claim misses_no_pair(pairs, entries, tolerance)
+}
+
+proof fn unclaimed_chances_are_used(
+  chances: [Edge],
+  first: [Edge],
+  pairs: [Edge],
+  entries: [Entry],
+  tolerance: Tolerance,
+) {
+  require are_unclaimed_chances(chances, first, entries, tolerance), first.is_prefix_of(pairs)
+  require every edge in chances { not is_apart(edge, pairs) }
+  claim misses_no_unclaimed_chance(pairs, entries, tolerance)
+
+  more_pairs_free_nothing(first, pairs)
+  prove every pair in first { pairs.has(pair) }
 }
