@@ -227,3 +227,30 @@ spec fn has_no_rival(a: Int, b: Int, entries: [Entry], tolerance: Tolerance) -> 
         or could_be_one_contact(theirs, third, tolerance))
   }
 }
+
+// An X-QSO never earns its own station credit, and confirms at most one entry.
+pub proof fn unclaimed_only_confirms_once(logs: [Logbook], tolerance: Tolerance, unclaimed: Size) {
+  require are_from_different_stations(logs)
+  claim if cross_check(logs, tolerance) returns outcome {
+    if outcome.entries.get(unclaimed) is some(entry) and entry.is_unclaimed {
+      outcome.verdicts[unclaimed] is :unclaimed(partner)
+        and every index, verdict in outcome.verdicts {
+          if verdict == :confirmed(unclaimed) { partner == index }
+        }
+    }
+  }
+}
+
+// Two entries in different modes are never paired, and neither is marked as the other's duplicate.
+pub proof fn modes_stay_apart(logs: [Logbook], tolerance: Tolerance, a: Size, b: Size) {
+  require are_from_different_stations(logs)
+  claim if cross_check(logs, tolerance) returns outcome {
+    if outcome.entries.get(a) is some(mine)
+        and outcome.entries.get(b) is some(other)
+        and mine.mode != other.mode
+        and mine.mode != no_mode
+        and other.mode != no_mode {
+      partner_in(outcome.verdicts[a]) != b and outcome.verdicts[a] != :duplicated(b)
+    }
+  }
+}
