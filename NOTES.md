@@ -50,6 +50,8 @@ None.
   a file refused, but never gives the file its station.
 - A frequency has no sign or exponent, and a decimal point needs digits on both sides. A band's name
   and a transmitter's number have to be exact, so `50.0` is unreadable, and `01` isn't dropped.
+- Since a QSO doesn't give way to an X-QSO, my X-QSO may take your entry that names me while its
+  claimed twin takes your contact with a similar call, which is then marked miscopied.
 - An unreadable X-QSO counts as unreadable, and doesn't bring in the `unclaimed` total.
 - A line that isn't UTF-8 is read as Latin-1. Inside a field, a no-break space or any other kind is
   a space, and an accented letter is the same however it's encoded.

@@ -18,7 +18,7 @@ The tolerance is how many minutes two logs' times for a contact may differ by. I
 
 ## Logs
 Each file in the folder is one station's log, whatever its name. Hidden files and subfolders are
-skipped.
+skipped. A log is either Cabrillo or plain, like this one:
 
     CALLSIGN: K1ABC
     # time, band, call, sent, received
@@ -30,10 +30,48 @@ lines and lines that begin with `#`. A line ends with LF, CR LF or a CR by itsel
 and line numbers count all three alike.
 
 A file with CALLSIGN lines for two stations is refused, even if one is run on to the end of an entry
-or a comment, as happens when a log with no final newline is joined to another. The limit is that a
-comment with nothing but `#` signs and spaces before the word CALLSIGN, such as `# CALLSIGN: K1OLD`,
-stays a comment. So a log that's joined to a last line such as `####` isn't noticed.
+or a comment, as happens when a log with no final newline is joined to another. The message gives
+the line. The limit is that a comment with nothing but `#` signs and spaces before the word
+CALLSIGN, such as `# CALLSIGN: K1OLD`, stays a comment. So a log that's joined to a last line such
+as `####` isn't noticed.
 
+### Cabrillo
+A file is Cabrillo if it begins, after blanks and comments, with `START-OF-LOG:`. Case, spacing,
+comments and line ends are treated as in a plain log.
+
+    START-OF-LOG: 3.0
+    CONTEST: CQ-WPX-CW
+    CALLSIGN: K1ABC
+    QSO:   14025 CW 2027-01-02 1200 K1ABC 599 001 W2XYZ 599 007
+    X-QSO:  7010 CW 2027-01-02 1210 K1ABC 599 002 G4AAA 599 001
+    END-OF-LOG:
+
+The `QSO:` and `X-QSO:` lines are the entries. There has to be a `CALLSIGN:` line, anywhere. Lines
+with other tags are skipped, and lines with no tag are unreadable. `END-OF-LOG:` is optional and
+ends nothing. A second station's CALLSIGN line gets the file refused as above, also if it's run on
+to `END-OF-LOG:`, but isn't noticed at the end of any other skipped line.
+
+An entry's words are the frequency, mode, date, time, own call (which is ignored), sent exchange,
+call and received exchange. `--exchange-words N` says how many words the sent exchange has, and is 2
+by default. **So all stations have to send equally many words.** Everything after the call was
+received, except that if it's N+1 words and the last is `0` or `1`, that one is a transmitter's
+number, and is dropped.
+
+A frequency is in kHz, perhaps with decimals, and a band includes its ends: 1800–2000 is 160m,
+3500–4000 80m, 7000–7300 40m, 14000–14350 20m, 21000–21450 15m, 28000–29700 10m, 50000–54000 6m and
+144000–148000 2m. Or it's a name: 50 is 6m, 70 4m, 144 2m, 222 1.25m, 432 70cm, 902 33cm, 1.2G 23cm,
+2.3G 13cm, 3.4G 9cm, 5.7G 6cm and 10G 3cm.
+
+The modes are CW, PH (or FM) and DG (or RY), and the log's report has a column for them. Entries in
+different modes are different contacts, so they're never paired, twins or repeats of each other. A
+plain entry has no mode, and may be paired with any.
+
+An X-QSO is a contact that its entrant doesn't claim, left in so that the other operator keeps the
+credit. It's paired like any entry, but never earns credit. A QSO never counts as repeating an
+X-QSO, and where the two say exactly the same, the X-QSO is the repeat. If the contest has a
+readable X-QSO, the summary and every report have a last total, `unclaimed`.
+
+## Exit codes
 | Exit code | Meaning |
 |-|-|
 | 0 | Every line was checked. |
@@ -47,12 +85,13 @@ stays a comment. So a log that's joined to a last line such as `####` isn't noti
 |-|-|
 | confirmed | is paired, and has the other station's call and exchange right. Only this earns credit. |
 | miscopied | is paired, but has the call or the exchange wrong. The report gives the right one. |
-| duplicated | isn't paired, and repeats a paired or an earlier entry: it has the same call and band, and either a time within the tolerance or the same two exchanges. |
+| duplicated | isn't paired, and repeats a paired or an earlier entry: it has the same call, band and mode, and either a time within the tolerance or the same two exchanges. |
 | absent | is none of those, and the station that it names sent a log. |
 | uncheckable | is none of those, and that station sent no log. |
+| unclaimed | is an X-QSO, which never gets another verdict. The report gives its partner, or says `not paired`. |
 
 Two entries in different logs may be paired if they're on the same band and within the tolerance,
-and one of these holds:
+aren't in different modes, and one of these holds:
 - Each names the other's station.
 - One does, the other names a similar call, and at least one exchange agrees. A similar call has up
   to two characters wrong, missing or added, or differs only by parts such as DL/ or /QRP.
@@ -60,12 +99,12 @@ and one of these holds:
 
 A line that says exactly what an earlier one does is never paired with the station that it names.
 
-Two of my entries are twins if they have the same call, band and received exchange, and are at most
-twice the tolerance apart. They may be one contact. So a twin gives way if the other has better
+Two of my entries are twins if they have the same call, band, mode and received exchange, and are at
+most twice the tolerance apart. They may be one contact. So a twin gives way if the other has better
 evidence: its pair with an entry that has my call wrong is set aside, unless that entry has what
 this twin sent and the other didn't. The best evidence is an entry that would confirm the twin and
 has my call, then one that has my exchange, and then any that would confirm it. Between equals, the
-later twin gives way.
+later twin gives way. An X-QSO may give way to a QSO, but nothing gives way to an X-QSO.
 
 Of all the pairings that this allows, one that confirms the most entries is chosen first. Ties go to
 the pairing with the highest score. A pair scores its points below, less 1/1440 of a point for each
@@ -84,15 +123,16 @@ An entry that gave way then gets a second chance, since its twin may have earned
 that were set aside are tried one at a time, with the highest score first, and between equals in
 order of station, band and time. One is made if no twin of its entry is confirmed, and neither of
 its two entries is in a pair that earns credit. It replaces any pair that earns nothing, whose other
-entry may then be paired with an unpaired one, again with the highest score first.
+entry may then be paired with an unpaired one, again with the highest score first. An X-QSO's second
+chance earns nothing, so it comes after those of the QSOs, and replaces no pair.
 
 ## What's proved
 The proofs start from a file's lines, once each has been split into its fields. They end at a
 report's rows and totals, before those are laid out as text. They're about runs that finish.
 
 Of the logs:
-- Each line other than a blank, a comment or a CALLSIGN line becomes one entry or is set aside as
-  unreadable, and never both.
+- Each line other than a blank, a comment, a CALLSIGN line or a skipped Cabrillo line becomes one
+  entry or is set aside as unreadable, and never both.
 - Exact repeats and serials are recognized as described above, and so are similar calls.
 - Two logs from one station are never checked together.
 
@@ -104,11 +144,13 @@ Of the verdicts:
   station confirms itself.
 - No entry is paired with two others, so none confirms two. Of the lines in a log that say exactly
   the same, at most one earns credit.
+- An X-QSO never earns its own station credit, and confirms at most one entry.
+- No entry is paired with one in a different mode, or is marked as a duplicate of one.
 - Two twins both earn credit only if the other log shows both contacts: each one's partner has my
   call right, or has what that twin alone sent.
-- If I copied a contact correctly, it or a twin of it is confirmed, whatever the other operator
-  wrote down as my exchange, and whatever similar call, provided that neither line is an exact
-  repeat, and no third entry could be paired with either.
+- If I claim a contact that I copied correctly, it or a twin of it is confirmed, whatever the other
+  operator wrote down as my exchange, and whatever similar call, provided that neither line is an
+  exact repeat, and no third entry could be paired with either.
 - The order of the logs changes no verdict.
 
 Of a report:
@@ -126,15 +168,17 @@ from that check, and these rest on it most directly:
   none of its credits, and breaks up only a pair that earns nothing.
 - Two entries that could be paired aren't both left unpaired, unless one gave way and has a
   confirmed twin.
-- Even if other entries compete, a correct entry that could be paired with the other log's goes
-  without credit only if it has a confirmed twin, or one of the two is in another pair that earns
-  someone credit.
+- Even if other entries compete, a correct, claimed entry that could be paired with the other log's
+  goes without credit only if it has a confirmed twin, or one of the two is in another pair that
+  earns someone credit.
 
 The promises about twins and about the other operator's mistakes rest on it too.
 
 ### Only tested
-- Splitting a file into lines and a line into fields, recognizing blanks, comments and CALLSIGN
-  lines, and reading times, bands, calls and exchanges.
+- Splitting a file into lines and a line into fields, recognizing its format, blanks, comments, tags
+  and CALLSIGN lines, and reading times, bands, frequencies, modes, calls and exchanges.
+- That claimed contacts in one mode get the same verdicts, whichever format each log is in.
+- That the best pairing takes a QSO with a miscopied call before an X-QSO that says the same.
 - That the search always passes its check, and how long it takes.
 - The order in which second chances are given, and in which entries are paired anew.
 - That the order of a log's lines doesn't change the verdicts.
@@ -147,6 +191,8 @@ command, and compare the words of every report and of the summary with a model's
 
 ## Size
 A million entries took 8 seconds and 800 MB, and five million in 10,000 logs took 40 seconds and
-3.7 GB. Time and memory grow much faster if most entries fit hundreds of others. Ten nearly
-identical calls that logged only each other, 8,000 times in 20 minutes, took 9 seconds. Two stations
-that each logged the other 8,000 times in one minute, with different exchanges, took 3.5 GB.
+3.7 GB. Five million Cabrillo entries took 50 seconds in the same memory.
+
+Time and memory grow much faster if most entries fit hundreds of others. Ten nearly identical calls
+that logged only each other, 8,000 times in 20 minutes, took 9 seconds. Two stations that each
+logged the other 8,000 times in one minute, with different exchanges, took 3.5 GB.

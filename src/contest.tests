@@ -154,7 +154,7 @@ test "a pair that earns nothing doesn't block a second chance, and its other ent
   ]) == "duplicated confirmed | confirmed | miscopied | confirmed miscopied miscopied"
 }
 
-// This is the open question in NOTES.md. Pairing 12:05 with 12:00 would leave 12:03 for K1AXY.
+// This is the limit of NOTES.md's rule 3. Pairing 12:05 with 12:00 would leave 12:03 for K1AXY.
 test "a second chance doesn't move a pair that earns credit" {
   expect verdicts([
     log_of("K1ABC", ["12:05, 20m, W2XYZ, ME, NY", "12:08, 20m, W2XYZ, MA, NY"]),
