@@ -130,11 +130,9 @@ pub fn with_second_chances(
   pairs.add_if_free(best)
   prove every pair in best { pairs.list.has(pair) or not is_apart(pair, restored) }
   pairs.add_if_free(unclaimed)
-  spec with_unclaimed = pairs.list
 
   // An entry that has just lost its partner may fit another.
   pairs.add_if_free(pairs.best_free(allowed))
-  proof more_pairs_free_nothing(with_unclaimed, pairs.list)
   proof allowed_are_used(allowed, pairs.list, entries, tolerance)
   proof unclaimed_chances_are_used(unclaimed, restored, pairs.list, entries, tolerance)
   proof later_pairs_earn_nothing(restored, pairs.list, entries, tolerance)

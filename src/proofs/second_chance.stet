@@ -31,16 +31,11 @@ proof fn later_pairs_earn_nothing(
 
   // Any allowed pair that earns credit had one of its entries taken already.
   prove every pair in pairs { first.has(pair) or pair_credits(pair, entries) == 0 }
+
+  // So no more twins are confirmed.
   prove every a in 0..entries.size {
     has_confirmed_twin(a, pairs, entries, tolerance)
       == has_confirmed_twin(a, first, entries, tolerance)
-  }
-}
-
-proof fn more_pairs_free_nothing(first: [Edge], pairs: [Edge]) {
-  require first.is_prefix_of(pairs)
-  claim every index: Int {
-    if has_node(first, index) { has_node(pairs, index) }
   }
 }
 
@@ -60,7 +55,4 @@ proof fn unclaimed_chances_are_used(
   require are_unclaimed_chances(chances, first, entries, tolerance), first.is_prefix_of(pairs)
   require every edge in chances { not is_apart(edge, pairs) }
   claim misses_no_unclaimed_chance(pairs, entries, tolerance)
-
-  more_pairs_free_nothing(first, pairs)
-  prove every pair in first { pairs.has(pair) }
 }
