@@ -85,7 +85,7 @@ readable X-QSO, the summary and every report have a last total, `unclaimed`.
 |-|-|
 | confirmed | is paired, and has the other station's call and exchange right. Only this earns credit. |
 | miscopied | is paired, but has the call or the exchange wrong. The report gives the right one. |
-| duplicated | isn't paired, and repeats a paired or an earlier entry: it has the same call, band and mode, and either a time within the tolerance or the same two exchanges. |
+| duplicated | isn't paired, and repeats a paired or an earlier entry that's claimed: it has the same call, band and mode, and either a time within the tolerance or the same two exchanges. |
 | absent | is none of those, and the station that it names sent a log. |
 | uncheckable | is none of those, and that station sent no log. |
 | unclaimed | is an X-QSO, which never gets another verdict. The report gives its partner, or says `not paired`. |
@@ -97,7 +97,8 @@ aren't in different modes, and one of these holds:
   to two characters wrong, missing or added, or differs only by parts such as DL/ or /QRP.
 - One does, and both exchanges agree and are serials, which their logs send to no other call.
 
-A line that says exactly what an earlier one does is never paired with the station that it names.
+Of the lines in a log that say exactly the same, only one may be paired with the station that they
+name. That's the first claimed one, or failing that the first X-QSO.
 
 Two of my entries are twins if they have the same call, band, mode and received exchange, and are at
 most twice the tolerance apart. They may be one contact. So a twin gives way if the other has better
