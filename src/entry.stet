@@ -32,6 +32,7 @@ pub data Entry {
   line: Size,
   is_copy: Bool = false,     // Whether it's an exact repeat of another line of the log.
   has_serial: Bool = false,  // Whether the log sends this exchange to no other call.
+  is_outside: Bool = false,  // Whether its time is outside the contest's period.
 }
 
 pub Entry is Ordered

@@ -3,6 +3,7 @@ import unicode
 import ./cabrillo { ExchangeWords, tag_of, usual_exchange_words }
 import ./entry { Entry, Unreadable, parse_entry, standard_call }
 import ./marks { are_marks_right, is_one_log, mark }
+import ./period { Period }
 
 // An entrant's call sign names its report's file, so it's limited to what's safe there.
 const max_station_size = 32
@@ -103,6 +104,12 @@ pub fn parse_logbook(bytes: [u8], exchange_words: ExchangeWords = usual_exchange
 
   mark(edit entries)
   Logbook { station, format, entries, unreadable }
+}
+
+// Marks the entries that are outside the period.
+pub fn Logbook.for_period(take self, period: Period) -> Logbook {
+  for edit entry in @entries { entry.is_outside = not period.has(entry.minute) }
+  self
 }
 
 // Returns the lines that aren't blank, each with its number.
