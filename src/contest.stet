@@ -3,16 +3,17 @@ part promises, proofs/contest, proofs/credit, proofs/outcome
 
 import ./calls { are_similar }
 import ./entry { Entry, no_mode }
-import ./evidence { Tolerance, could_be_one_contact, earns_credit, points_to }
+import ./evidence { Tolerance, could_be_one_contact, counts, earns_credit, points_to }
 import ./logbook { Logbook, are_from_different_stations }
 import ./marks { are_marks_right, is_doubled, is_one_log, says_the_same, sends_serial }
 import ./matching { Edge, touches }
 import ./pairing {
   builds_on_best, is_in_earning_pair, is_pairing, misses_no_credit, pair_up, total_credits,
 }
+import ./period { Period, all_time }
 import ./repeats { find_repeats, have_same_call, repeats, repeats_nothing }
 import ./second_chance {
-  is_safe_pairing, misses_no_chance, misses_no_pair, misses_no_unclaimed_chance,
+  is_safe_pairing, misses_no_chance, misses_no_pair, misses_no_uncounted_chance,
 }
 import ./twins { are_twins, could_earn_credit, gives_way, has_confirmed_twin }
 
@@ -24,12 +25,14 @@ pub type Verdict =
   | absent
   | uncheckable
   | unclaimed(Size?)
+  | outside(Size?)
 
 // Each entry has its verdict at the same index.
 pub type Outcome {
   pub readonly entries: List<Entry>,
   pub readonly verdicts: List<Verdict>,
   pub readonly has_unclaimed: Bool,
+  pub readonly period: Period,
 }
   claim @entries.is_sorted() and @verdicts.size == @entries.size
   claim @has_unclaimed == any verdict in @verdicts { verdict is :unclaimed(_) }
@@ -56,7 +59,7 @@ pub fn Outcome.indexes_of(self, log: Logbook) -> List<Size> {
   indexes
 }
 
-pub fn cross_check(logs: [Logbook], tolerance: Tolerance) -> Outcome {
+pub fn cross_check(logs: [Logbook], tolerance: Tolerance, period: Period = all_time) -> Outcome {
   proved require are_from_different_stations(logs)
   claim is_permutation(result.entries, logs.flat_map(log => log.entries))
   claim every log in logs { result.covers(log) }
@@ -84,7 +87,7 @@ pub fn cross_check(logs: [Logbook], tolerance: Tolerance) -> Outcome {
 
   verdicts = judge(entries, Set.of(sorted_stations(logs)), tolerance)
   has_unclaimed = verdicts.any(verdict => verdict is :unclaimed(_))
-  Outcome { entries, verdicts, has_unclaimed }
+  Outcome { entries, verdicts, has_unclaimed, period }
 }
 
 // Sorting leaves no trace of the order that the logs came in.
@@ -179,14 +182,16 @@ fn mark_duplicates(edit verdicts: List<Verdict>, entries: [Entry], tolerance: To
     invariant only_adds_duplicates(verdicts, old verdicts)
     invariant confirmed_count(verdicts) == confirmed_count(old verdicts)
     invariant every i, verdict in verdicts {
-      if originals.has(i) and not _rest.has(i) and verdict is not :unclaimed(_) {
+      if originals.has(i) and not _rest.has(i) and verdict is not :unclaimed(_) | :outside(_) {
         verdict is :duplicated(found) and originals.get(i) == found
       } else {
         verdict is not :duplicated(_)
       }
     }
 
-    if verdicts[index] is not :unclaimed(_) { verdicts[index] = :duplicated(original) }
+    if verdicts[index] is not :unclaimed(_) | :outside(_) {
+      verdicts[index] = :duplicated(original)
+    }
   }
 
   prove paired_flags(verdicts) == is_paired
@@ -194,12 +199,15 @@ fn mark_duplicates(edit verdicts: List<Verdict>, entries: [Entry], tolerance: To
 
 fn unpaired_verdict(entry: Entry, entrants: Set<Text>) -> Verdict {
   if entry.is_unclaimed { return :unclaimed(none) }
+  if entry.is_outside { return :outside(none) }
   if entrants.has(entry.call) { :absent } else { :uncheckable }
 }
 
 fn paired_verdict(entries: [Entry], index: Size, partner: Size) -> Verdict {
   if entries[index].is_unclaimed {
     :unclaimed(partner)
+  } else if entries[index].is_outside {
+    :outside(partner)
   } else if earns_credit(entries[index], entries[partner]) {
     :confirmed(partner)
   } else {

@@ -14,9 +14,12 @@ pub fn copied_both(entry: Entry, other: Entry) -> Bool {
   copied_call(entry, other) and copied_exchange(entry, other)
 }
 
+// An entry that doesn't count earns nothing, but it's still paired, for the other station's sake.
+pub fn counts(entry: Entry) -> Bool { not entry.is_unclaimed and not entry.is_outside }
+
 // Only an entry's own copying counts. What the other operator wrote down has no say.
 pub fn earns_credit(entry: Entry, other: Entry) -> Bool {
-  not entry.is_unclaimed and copied_both(entry, other)
+  counts(entry) and copied_both(entry, other)
 }
 
 // Whether an entry names the other's station, or there's evidence that it was meant to.
@@ -65,7 +68,7 @@ pub proof fn their_mistakes_keep_my_evidence(mine: Entry, theirs: Entry, toleran
   require mine.mode == theirs.mode or mine.mode == no_mode or theirs.mode == no_mode
   require -tolerance <= mine.minute - theirs.minute <= tolerance
   require mine.call == theirs.station, mine.received == theirs.sent
-  require not mine.is_copy, not theirs.is_copy, not mine.is_unclaimed
+  require not mine.is_copy, not theirs.is_copy, not mine.is_unclaimed, not mine.is_outside
   claim if theirs.call == mine.station or calls.are_alike(theirs.call, mine.station) {
     may_pair(mine, theirs, tolerance) and earns_credit(mine, theirs)
   }
@@ -86,7 +89,7 @@ pub fn is_repeat(a: Entry, b: Entry, tolerance: Tolerance) -> Bool {
   a.station == b.station
     and a.band == b.band
     and a.mode == b.mode
-    and a.is_unclaimed == b.is_unclaimed
+    and counts(a) == counts(b)
     and a.call == b.call
     and (minutes_apart(a, b) <= tolerance or (a.sent == b.sent and a.received == b.received))
 }

@@ -3,7 +3,7 @@ part proofs/pairing, proofs/earning
 
 import ./entry { Entry }
 import ./evidence {
-  Tolerance, copied_call, copied_exchange, could_be_one_contact, earns_credit, may_pair,
+  Tolerance, copied_call, copied_exchange, could_be_one_contact, counts, earns_credit, may_pair,
   minutes_apart,
 }
 import ./matching {
@@ -11,7 +11,7 @@ import ./matching {
   is_matching_of, joins, total_weight, touches,
 }
 import ./second_chance {
-  builds_on, is_safe_pairing, misses_no_chance, misses_no_pair, misses_no_unclaimed_chance,
+  builds_on, is_safe_pairing, misses_no_chance, misses_no_pair, misses_no_uncounted_chance,
   with_second_chances,
 }
 import ./twins { are_all_fits, risks_second_credit, set_aside_second_credits }
@@ -36,8 +36,8 @@ pub spec fn is_pairing(pairs: [Edge], entries: [Entry], tolerance: Tolerance) ->
 pub spec fn pair_credits(pair: Edge, entries: [Entry]) -> Int {
   a = entries.get(pair.a) else return 0
   b = entries.get(pair.b) else return 0
-  Int(not a.is_unclaimed and a.call == b.station and a.received == b.sent)
-    + Int(not b.is_unclaimed and b.call == a.station and b.received == a.sent)
+  Int(counts(a) and a.call == b.station and a.received == b.sent)
+    + Int(counts(b) and b.call == a.station and b.received == a.sent)
 }
 
 pub spec fn total_credits(pairs: [Edge], entries: [Entry]) -> Int {
@@ -108,7 +108,7 @@ pub fn pair_up(entries: [Entry], tolerance: Tolerance) -> List<Edge> {
   claim misses_no_credit(result, entries, tolerance)
   claim misses_no_chance(result, entries, tolerance)
   claim misses_no_pair(result, entries, tolerance)
-  claim misses_no_unclaimed_chance(result, entries, tolerance)
+  claim misses_no_uncounted_chance(result, entries, tolerance)
 
   (allowed, set_aside) =
     set_aside_second_credits(fitting_pairs(entries, tolerance), entries, tolerance)

@@ -57,7 +57,7 @@ spec fn are_duplicates_right(entries: [Entry], verdicts: [Verdict], tolerance: T
     match verdict {
       :duplicated(original) => repeats(index, original, entries, is_paired, tolerance)
       :absent | :uncheckable => repeats_nothing(index, entries, is_paired, tolerance)
-      :confirmed(_) | :miscopied(_) | :unclaimed(_) => true
+      :confirmed(_) | :miscopied(_) | :unclaimed(_) | :outside(_) => true
     }
   }
 }

@@ -2,14 +2,15 @@
 part proofs/repeats
 
 import ./entry { Entry, Mode }
-import ./evidence { Tolerance, is_repeat }
+import ./evidence { Tolerance, counts, is_repeat }
 
-// Entries in different modes never repeat each other, and a QSO never repeats an X-QSO.
+// Entries in different modes never repeat each other, and one that counts never repeats one that
+// doesn't.
 pub spec fn have_same_call(a: Entry, b: Entry) -> Bool {
   a.station == b.station
     and a.band == b.band
     and a.mode == b.mode
-    and a.is_unclaimed == b.is_unclaimed
+    and counts(a) == counts(b)
     and a.call == b.call
 }
 
@@ -199,6 +200,6 @@ fn groups_between(entries: [Entry], start: Size, end: Size) -> List<List<Size>> 
   all.filter(group => group.size > 1)
 }
 
-fn group_key(entry: Entry) -> (Str, Mode, Bool) { (entry.call, entry.mode, entry.is_unclaimed) }
+fn group_key(entry: Entry) -> (Str, Mode, Bool) { (entry.call, entry.mode, counts(entry)) }
 
 fn exchanges(entry: Entry) -> (Str, Str) { (entry.sent, entry.received) }

@@ -6,6 +6,7 @@ import ./contest { Outcome, Verdict }
 import ./entry { Entry, format_minute, mode_names }
 import ./evidence { Tolerance, copied_call, copied_exchange }
 import ./logbook { Format, Logbook }
+import ./period { Period, all_time }
 
 table Heading {
   confirmed
@@ -14,6 +15,7 @@ table Heading {
   absent
   uncheckable
   unclaimed
+  outside
 }
 
 table heading(verdict: Verdict) -> Heading {
@@ -23,6 +25,7 @@ table heading(verdict: Verdict) -> Heading {
   :absent        => :absent
   :uncheckable   => :uncheckable
   :unclaimed(_)  => :unclaimed
+  :outside(_)    => :outside
 }
 
 // Every report begins with this, and no log can.
@@ -37,7 +40,7 @@ pub fn entrant_report(log: Logbook, outcome: Outcome, tolerance: Tolerance) -> T
   proved require outcome.covers(log)
 
   var sections: List<Text> = [
-    "{opening}{log.station}, with a tolerance of {tolerance.with_noun("minute", "minutes")}\n",
+    first_line(log, tolerance, outcome.period),
     aligned(totals(log, outcome).map(((name, count)) => [name, "{count}"])),
   ]
 
@@ -57,6 +60,14 @@ pub fn entrant_report(log: Logbook, outcome: Outcome, tolerance: Tolerance) -> T
   sections.join("\n")
 }
 
+fn first_line(log: Logbook, tolerance: Tolerance, period: Period) -> Text {
+  minutes = tolerance.with_noun("minute", "minutes")
+  var line = "{opening}{log.station}, with a tolerance of {minutes}"
+  if period.start is some(start) { line.add(", from {format_minute(start)}") }
+  if period.end is some(end) { line.add(", until {format_minute(end)}") }
+  line + "\n"
+}
+
 // A table of every entrant's totals, in order of their call signs.
 pub fn summary(logs: [Logbook], outcome: Outcome) -> Text {
   proved require every log in logs { outcome.covers(log) }
@@ -67,12 +78,12 @@ pub fn summary(logs: [Logbook], outcome: Outcome) -> Text {
   }
 
   rows.sort()
-  rows.insert(0, ["station"] + total_names(outcome.has_unclaimed))
+  rows.insert(0, ["station"] + total_names(outcome))
   aligned(rows)
 }
 
-fn total_names(has_unclaimed: Bool) -> List<Text> {
-  count_up([], 0, has_unclaimed).map(((name, _)) => name)
+fn total_names(outcome: Outcome) -> List<Text> {
+  count_up([], 0, outcome.has_unclaimed, outcome.period).map(((name, _)) => name)
 }
 
 // Each total is the number of rows that give its verdict, and together they count every line once.
@@ -113,7 +124,7 @@ fn totals(log: Logbook, outcome: Outcome) -> List<(Text, Size)> {
   proved require outcome.covers(log)
   claim result.sum(((_, count)) => count) == log.entries.size + log.unreadable.size
 
-  count_up(headings_of(log, outcome), log.unreadable.size, outcome.has_unclaimed)
+  count_up(headings_of(log, outcome), log.unreadable.size, outcome.has_unclaimed, outcome.period)
 }
 
 fn headings_of(log: Logbook, outcome: Outcome) -> List<Heading> {
@@ -122,7 +133,12 @@ fn headings_of(log: Logbook, outcome: Outcome) -> List<Heading> {
   outcome.indexes_of(log).map(index => heading(outcome.verdicts[index]))
 }
 
-fn count_up(headings: [Heading], unreadable: Size, has_unclaimed: Bool) -> List<(Text, Size)> {
+fn count_up(
+  headings: [Heading],
+  unreadable: Size,
+  has_unclaimed: Bool,
+  period: Period,
+) -> List<(Text, Size)> {
   proved require has_unclaimed or not headings.has(:unclaimed)
   claim result.size == 6 + Int(has_unclaimed)
   claim result[5].0 == "unreadable" and result[5].1 == unreadable
@@ -147,6 +163,7 @@ fn count_up(headings: [Heading], unreadable: Size, has_unclaimed: Bool) -> List<
   ]
 
   if has_unclaimed { counts.push(total(:unclaimed, headings)) }
+  if period != all_time { counts.push(total(:outside, headings)) }
   counts
 }
 
@@ -165,6 +182,7 @@ spec fn shows(row: [Text], entry: Entry, verdict: Verdict, format: Format) -> Bo
       :absent => "absent"
       :uncheckable => "uncheckable"
       :unclaimed(_) => "unclaimed"
+      :outside(_) => "outside"
     })
 }
 
@@ -198,14 +216,14 @@ fn entry_row(outcome: Outcome, index: Size, format: Format) -> List<Text> {
     or_blank(entry.call),
     entry.sent,
     or_blank(entry.received),
-    "{heading(verdict).name}: {explanation(entry, verdict, outcome.entries)}",
+    "{heading(verdict).name}: {explanation(entry, verdict, outcome.entries, outcome.period)}",
   ]
 
   if format is :cabrillo { row.insert(mode_column, mode_names[entry.mode]) }
   row
 }
 
-fn explanation(entry: Entry, verdict: Verdict, entries: [Entry]) -> Text {
+fn explanation(entry: Entry, verdict: Verdict, entries: [Entry], period: Period) -> Text {
   match verdict {
     :confirmed(partner) => place(entries[partner])
     :miscopied(partner) => "{corrections(entry, entries[partner])} ({place(entries[partner])})"
@@ -214,6 +232,8 @@ fn explanation(entry: Entry, verdict: Verdict, entries: [Entry]) -> Text {
     :uncheckable => "no log from {or_blank(entry.call)}"
     :unclaimed(some(partner)) => place(entries[partner])
     :unclaimed(none) => "not paired"
+    :outside(_) if period.starts_after(entry.minute) => "before the start"
+    :outside(_) => "after the end"
   }
 }
 

@@ -1,5 +1,5 @@
 import ./contest { cross_check }
-import ./helpers { cabrillo_log, log_of }
+import ./helpers { cabrillo_log, log_of, minute_at }
 
 fn sample_logs() -> List<Logbook> {
   [
@@ -91,4 +91,33 @@ test "a huge field doesn't widen the other rows" {
   logs = [log_of("K1ABC", ["12:00, 20m, {"W".repeat(1000)}, 1, 7", "12:01, 20m, N3QQ, 2, 8"])]
   expect entrant_report(logs[0], cross_check(logs, 5), 5).lines().count(line => line.size > 200)
     == 1
+}
+
+test "a report gives the period, and says which side of it an entry is on" {
+  period = Period { start: minute_at("12:00"), end: minute_at("13:00") }
+  log = cabrillo_log("K1ABC", [
+    "QSO: CW 1159 1 N3QQ 7",
+    "QSO: CW 1200 1 N3QQ 7",
+    "QSO: CW 1301 1 N3QQ 7",
+    "X-QSO: CW 1302 1 N3QQ 7",
+  ]).for_period(period)
+  expect entrant_report(log, cross_check([log], 5, period), 5) == """
+    Report for K1ABC, with a tolerance of 5 minutes, from 2027-01-02 12:00, until 2027-01-02 13:00
+
+    confirmed    0
+    miscopied    0
+    duplicated   0
+    absent       0
+    uncheckable  1
+    unreadable   0
+    unclaimed    1
+    outside      2
+
+    line  time              band  mode  call  sent  received  verdict
+    3     2027-01-02 11:59  20m   CW    N3QQ  1     7         outside: before the start
+    4     2027-01-02 12:00  20m   CW    N3QQ  1     7         uncheckable: no log from N3QQ
+    5     2027-01-02 13:01  20m   CW    N3QQ  1     7         outside: after the end
+    6     2027-01-02 13:02  20m   CW    N3QQ  1     7         unclaimed: not paired
+
+    """
 }

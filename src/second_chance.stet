@@ -6,7 +6,7 @@
 part proofs/second_chance
 
 import ./entry { Entry }
-import ./evidence { Tolerance, earns_credit }
+import ./evidence { Tolerance, counts, earns_credit }
 import ./matching { Edge, has_node, is_matching, touches }
 import ./pairing {
   are_pairable, has_every_allowed, is_allowed, is_in_earning_pair, is_pairing, misses_no_credit,
@@ -33,12 +33,12 @@ pub spec fn builds_on(first: [Edge], pairs: [Edge], entries: [Entry]) -> Bool {
   }
 }
 
-// A claimed entry that gave way has a confirmed twin, unless it or the one that would confirm it is
-// taken.
+// An entry that counts and gave way has a confirmed twin, unless it or the one that would confirm
+// it is taken.
 pub spec fn misses_no_chance(pairs: [Edge], entries: [Entry], tolerance: Tolerance) -> Bool {
   every a in 0..entries.size {
     every b in 0..entries.size {
-      if gives_way(a, b, entries, tolerance) and not entries[a].is_unclaimed {
+      if gives_way(a, b, entries, tolerance) and counts(entries[a]) {
         is_in_earning_pair(a, pairs, entries)
           or is_in_earning_pair(b, pairs, entries)
           or has_confirmed_twin(a, pairs, entries, tolerance)
@@ -55,8 +55,8 @@ pub spec fn misses_no_pair(pairs: [Edge], entries: [Entry], tolerance: Tolerance
   }
 }
 
-// An X-QSO gave way, and no twin of it is confirmed.
-spec fn is_unclaimed_chance(
+// An entry that doesn't count gave way, and no twin of it is confirmed.
+spec fn is_uncounted_chance(
   a: Int,
   b: Int,
   pairs: [Edge],
@@ -64,37 +64,38 @@ spec fn is_unclaimed_chance(
   tolerance: Tolerance,
 ) -> Bool {
   gives_way(a, b, entries, tolerance)
-    and entries[a].is_unclaimed
+    and not counts(entries[a])
     and not has_confirmed_twin(a, pairs, entries, tolerance)
 }
 
-pub spec fn misses_no_unclaimed_chance(
+pub spec fn misses_no_uncounted_chance(
   pairs: [Edge],
   entries: [Entry],
   tolerance: Tolerance,
 ) -> Bool {
   every a in 0..entries.size {
     every b in 0..entries.size {
-      if is_unclaimed_chance(a, b, pairs, entries, tolerance) {
+      if is_uncounted_chance(a, b, pairs, entries, tolerance) {
         has_node(pairs, a) or has_node(pairs, b)
       }
     }
   }
 }
 
-// The edges are the second chances of X-QSOs, and include all whose entries are both unpaired.
-spec fn are_unclaimed_chances(
+// The edges are the second chances of entries that don't count, and include all whose entries are
+// both unpaired.
+spec fn are_uncounted_chances(
   edges: [Edge],
   pairs: [Edge],
   entries: [Entry],
   tolerance: Tolerance,
 ) -> Bool {
   (every edge in edges {
-    edge.a != edge.b and is_unclaimed_chance(edge.a, edge.b, pairs, entries, tolerance)
+    edge.a != edge.b and is_uncounted_chance(edge.a, edge.b, pairs, entries, tolerance)
   })
     and every a in 0..entries.size {
       every b in 0..entries.size {
-        if is_unclaimed_chance(a, b, pairs, entries, tolerance) {
+        if is_uncounted_chance(a, b, pairs, entries, tolerance) {
           has_node(pairs, a)
             or has_node(pairs, b)
             or any edge in edges { edge.a == a and edge.b == b }
@@ -119,22 +120,22 @@ pub fn with_second_chances(
   claim misses_no_credit(result, entries, tolerance)
   claim misses_no_chance(result, entries, tolerance)
   claim misses_no_pair(result, entries, tolerance)
-  claim misses_no_unclaimed_chance(result, entries, tolerance)
+  claim misses_no_uncounted_chance(result, entries, tolerance)
 
   // A pair that earns nothing doesn't stand in the way of one that would.
   var pairs = Pairs(earning_pairs(best, entries), entries.size)
   spec earning = pairs.list
-  unclaimed = restore(edit pairs, set_aside, entries, tolerance)
+  uncounted = restore(edit pairs, set_aside, entries, tolerance)
   spec restored = pairs.list
   proof more_pairs_earn_no_less(earning, restored, entries)
   pairs.add_if_free(best)
   prove every pair in best { pairs.list.has(pair) or not is_apart(pair, restored) }
-  pairs.add_if_free(unclaimed)
+  pairs.add_if_free(uncounted)
 
   // An entry that has just lost its partner may fit another.
   pairs.add_if_free(pairs.best_free(allowed))
   proof allowed_are_used(allowed, pairs.list, entries, tolerance)
-  proof unclaimed_chances_are_used(unclaimed, restored, pairs.list, entries, tolerance)
+  proof uncounted_chances_are_used(uncounted, restored, pairs.list, entries, tolerance)
   proof later_pairs_earn_nothing(restored, pairs.list, entries, tolerance)
   proof more_pairs_earn_no_less(restored, pairs.list, entries)
   prove every pair in best {
@@ -156,7 +157,8 @@ fn earning_pairs(pairs: [Edge], entries: [Entry]) -> List<Edge> {
   })
 }
 
-// Returns the second chances that X-QSOs may still have. Those earn nothing, so they have to wait.
+// Returns the second chances that are left for entries that don't count. Those earn nothing, so
+// they have to wait.
 fn restore(
   edit pairs: Pairs,
   set_aside: [Edge],
@@ -170,7 +172,7 @@ fn restore(
   claim every pair in pairs.list { pair_credits(pair, entries) > 0 }
   claim is_safe_pairing(pairs.list, entries, tolerance)
   claim misses_no_chance(pairs.list, entries, tolerance)
-  claim are_unclaimed_chances(result, pairs.list, entries, tolerance)
+  claim are_uncounted_chances(result, pairs.list, entries, tolerance)
 
   offers = pairs.best_free(set_aside)
   var waiting = Waiting(offers, entries)
@@ -183,19 +185,19 @@ fn restore(
   for at, offer in offers {
     invariant waiting.follows(offers, pairs.list, entries, tolerance)
     invariant every done in offers[..at] {
-      entries[done.a].is_unclaimed
+      not counts(entries[done.a])
         or has_node(pairs.list, done.a)
         or has_node(pairs.list, done.b)
         or has_confirmed_twin(done.a, pairs.list, entries, tolerance)
     }
 
-    if not entries[offer.a].is_unclaimed and pairs.is_free(offer) and waiting.has(offer.a) {
+    if counts(entries[offer.a]) and pairs.is_free(offer) and waiting.has(offer.a) {
       pairs.add(offer)
       waiting.rule_out_twins(offer, entries, tolerance)
     }
   }
 
-  offers.filter(offer => entries[offer.a].is_unclaimed and waiting.has(offer.a))
+  offers.filter(offer => not counts(entries[offer.a]) and waiting.has(offer.a))
 }
 
 type Pairs { list: List<Edge>, is_paired: List<Bool> }

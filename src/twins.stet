@@ -5,7 +5,7 @@
 // at first. The other waits, in case no twin of it is confirmed.
 import ./entry { Entry, Mode }
 import ./evidence {
-  Tolerance, copied_both, copied_call, copied_exchange, could_be_one_contact, earns_credit,
+  Tolerance, copied_both, copied_call, copied_exchange, could_be_one_contact, counts, earns_credit,
 }
 import ./matching { Edge, has_edge }
 
@@ -28,7 +28,7 @@ spec fn is_right_about(a: Int, b: Int, entries: [Entry], tolerance: Tolerance) -
 }
 
 pub spec fn could_earn_credit(a: Int, b: Int, entries: [Entry], tolerance: Tolerance) -> Bool {
-  is_right_about(a, b, entries, tolerance) and not entries[a].is_unclaimed
+  is_right_about(a, b, entries, tolerance) and counts(entries[a])
 }
 
 // How much of my entry theirs has right. My call counts for more than my exchange.
@@ -37,7 +37,7 @@ spec fn evidence_for(mine: Entry, theirs: Entry) -> Int {
 }
 
 // README.md's rule for when entry a's pair with b, which it copied correctly, is set aside. Entry a
-// may be an X-QSO, but its twin has to be claimed.
+// may be an X-QSO or outside the period, but its twin has to count.
 pub spec fn gives_way(a: Int, b: Int, entries: [Entry], tolerance: Tolerance) -> Bool {
   is_right_about(a, b, entries, tolerance) and any c, twin in entries {
     any d, other in entries {

@@ -117,6 +117,9 @@ fn verdict_words(outcome: Outcome, at: Size) -> Text {
       "unclaimed: line {other.line} of {other.station}'s log"
     }
     :unclaimed(none) => "unclaimed: not paired"
+    :outside(_) if outcome.period.end is some(end) and entry.minute > end =>
+      "outside: after the end"
+    :outside(_) => "outside: before the start"
   }
 }
 

@@ -10,7 +10,7 @@ proof fn pairs_waste_no_evidence(
   require has_just_pairs(verdicts, pairs), are_all_fair(entries, verdicts, tolerance)
   require misses_no_credit(pairs, entries, tolerance), misses_no_chance(pairs, entries, tolerance)
   require misses_no_pair(pairs, entries, tolerance)
-  require misses_no_unclaimed_chance(pairs, entries, tolerance)
+  require misses_no_uncounted_chance(pairs, entries, tolerance)
   claim wastes_no_evidence(entries, verdicts, tolerance)
 
   prove every index in 0..entries.size {

@@ -22,7 +22,7 @@ proof fn later_pairs_earn_nothing(
   require every pair in pairs {
     first.has(pair)
       or (is_allowed(pair, entries, tolerance) and is_apart(pair, first))
-      or is_unclaimed_chance(pair.a, pair.b, first, entries, tolerance)
+      or is_uncounted_chance(pair.a, pair.b, first, entries, tolerance)
   }
 
   claim is_safe_pairing(pairs, entries, tolerance)
@@ -45,14 +45,14 @@ proof fn allowed_are_used(allowed: [Edge], pairs: [Edge], entries: [Entry], tole
   claim misses_no_pair(pairs, entries, tolerance)
 }
 
-proof fn unclaimed_chances_are_used(
+proof fn uncounted_chances_are_used(
   chances: [Edge],
   first: [Edge],
   pairs: [Edge],
   entries: [Entry],
   tolerance: Tolerance,
 ) {
-  require are_unclaimed_chances(chances, first, entries, tolerance), first.is_prefix_of(pairs)
+  require are_uncounted_chances(chances, first, entries, tolerance), first.is_prefix_of(pairs)
   require every edge in chances { not is_apart(edge, pairs) }
-  claim misses_no_unclaimed_chance(pairs, entries, tolerance)
+  claim misses_no_uncounted_chance(pairs, entries, tolerance)
 }
