@@ -69,7 +69,7 @@ pub fn parse_entry(station: Str, line: Size, text: Str) -> Entry {
   entry
 }
 
-fn parse_minute(text: Str) -> Minute? {
+pub fn parse_minute(text: Str) -> Minute? {
   [day, clock] = unicode.words(text) else return none
   minute_of(day, clock)
 }

@@ -1,4 +1,4 @@
-// crosscheck LOGS REPORTS [--tolerance MINUTES] [--exchange-words N]
+// crosscheck LOGS REPORTS [--tolerance MINUTES] [--exchange-words N] [--start TIME] [--end TIME]
 //
 // Reads the logs, cross-checks them and saves the reports. Only this module touches files.
 import cli
@@ -6,8 +6,10 @@ import io
 import system
 import ./cabrillo { ExchangeWords, usual_exchange_words }
 import ./contest { cross_check }
+import ./entry { Minute, format_minute, parse_minute }
 import ./evidence { Tolerance }
 import ./logbook { Logbook, NotALog, TwoStations, are_from_different_stations, parse_logbook }
+import ./period { Period }
 import ./report
 
 // Cross-checks the contest logs in a folder, and writes a report for each entrant.
@@ -17,13 +19,34 @@ data Options {
   tolerance: Tolerance = 5,  // how many minutes two logs' times may differ by
   // how many words a sent exchange has in Cabrillo logs
   exchange_words: ExchangeWords = usual_exchange_words,
-}
+  start: Time?,  // the contest's first minute, in UTC, such as "2027-01-02 12:00"
+  end: Time?,    // the contest's last minute
+} where are_in_order(start, end), "--start is later than the end"
 
 Options is cli.Cli {
   logs as "LOGS",
   reports as "REPORTS",
   tolerance as "-t --tolerance MINUTES",
-  exchange_words as "--exchange-words N"
+  exchange_words as "--exchange-words N",
+  start as "--start TIME",
+  end as "--end TIME"
+}
+
+// A minute that's written as in a plain entry.
+data Time { minute: Minute }
+
+Time is Shown {
+  fn text(self) -> Text { format_minute(@minute) }
+}
+
+Time is FromText {
+  misfit = "must be a time such as 2027-01-02 13:45"
+  fn read(text: Str) -> Time? { Time { minute: try parse_minute(text) } }
+}
+
+fn are_in_order(start: Time?, end: Time?) -> Bool {
+  (some(first), some(last)) = (start, end) else return true
+  first.minute <= last.minute
 }
 
 table Exit          | code: u8 {
@@ -38,7 +61,14 @@ type Refused {}
 
 fn main() -> u8 {
   options = cli.read<Options>("crosscheck") catch e { return cli.report(e) }
-  run(options.logs.path(), options.reports.path(), options.tolerance, options.exchange_words).code
+  period = Period { start: options.start?.minute, end: options.end?.minute }
+  run(
+    options.logs.path(),
+    options.reports.path(),
+    options.tolerance,
+    options.exchange_words,
+    period,
+  ).code
 }
 
 fn run(
@@ -46,13 +76,14 @@ fn run(
   report_folder: Path,
   tolerance: Tolerance,
   exchange_words: ExchangeWords,
+  period: Period,
 ) -> Exit {
   logs = {
     if io.is_same_file(log_folder, report_folder) {
       refuse("the reports need a folder of their own")
     }
 
-    found = read_logs(log_folder, exchange_words)
+    found = read_logs(log_folder, exchange_words, period)
     for log in found { check_replaceable(report_folder, report.file_name(log)) }
     found
   } catch e {
@@ -61,7 +92,7 @@ fn run(
     return :nothing_checked
   }
 
-  publish(logs, report_folder, tolerance) catch e {
+  publish(logs, report_folder, tolerance, period) catch e {
     warn("the output is incomplete: {e}")
     return :output_incomplete
   }
@@ -71,7 +102,7 @@ fn run(
 
 // Leaving out a bad file, or choosing between two from one station, would change other entrants'
 // verdicts. So this names every such file, and fails.
-fn read_logs(folder: Path, exchange_words: ExchangeWords) -> List<Logbook> {
+fn read_logs(folder: Path, exchange_words: ExchangeWords, period: Period) -> List<Logbook> {
   claim if succeeds { are_from_different_stations(result) }
 
   var logs = List<Logbook>(), file_names = Map<Text, Text>(), is_complete = true
@@ -99,7 +130,7 @@ fn read_logs(folder: Path, exchange_words: ExchangeWords) -> List<Logbook> {
 
     for bad in log.unreadable { warn("{name}:{bad.line}: {bad.problem.reason}") }
     file_names[log.station] = name
-    logs.push(log)
+    logs.push(log.for_period(period))
   }
 
   if not is_complete { fail Refused {} }
@@ -124,10 +155,10 @@ fn check_replaceable(folder: Path, name: Str) {
   }
 }
 
-fn publish(logs: [Logbook], folder: Path, tolerance: Tolerance) {
+fn publish(logs: [Logbook], folder: Path, tolerance: Tolerance, period: Period) {
   proved require are_from_different_stations(logs)
 
-  outcome = cross_check(logs, tolerance)
+  outcome = cross_check(logs, tolerance, period)
   io.make_folders(folder)
   for log in logs {
     io.save("{folder}/{report.file_name(log)}", report.entrant_report(log, outcome, tolerance))

@@ -608,3 +608,176 @@ test "an unreadable X-QSO isn't counted as unclaimed" with scenarios {
     expect result.exit_code == 1 and result.stdout.starts_with(header)
   })
 }
+
+test "only the contacts from the first minute to the last earn credit" with scenarios {
+  scenarios.run(main, autostart: false, () => {
+    write_file(
+      "logs/k.log",
+      """
+        CALLSIGN: K1ABC
+        2027-01-02 11:59, 40m, W2XYZ, 599 1, 599 1
+        2027-01-02 12:00, 20m, W2XYZ, 599 2, 599 2
+        2027-01-03 11:59, 15m, W2XYZ, 599 3, 599 3
+        2027-01-03 12:00, 10m, W2XYZ, 599 4, 599 4
+        """,
+    )
+    write_file(
+      "logs/w.log",
+      """
+        CALLSIGN: W2XYZ
+        2027-01-02 11:59, 40m, K1ABC, 599 1, 599 1
+        2027-01-02 12:00, 20m, K1ABC, 599 2, 599 2
+        2027-01-03 11:59, 15m, K1ABC, 599 3, 599 3
+        2027-01-03 12:00, 10m, K1ABC, 599 4, 599 4
+        """,
+    )
+
+    result = run_command("logs reports --start '2027-01-02 12:00' --end '2027-01-03 11:59'")
+    expect result.exit_code == 0
+    expect result.stdout == """
+      station  confirmed  miscopied  duplicated  absent  uncheckable  unreadable  outside
+      K1ABC    2          0          0           0       0            0           2
+      W2XYZ    2          0          0           0       0            0           2
+
+      """
+  })
+}
+
+test "an entry is outside whatever else is wrong with it" with scenarios {
+  scenarios.run(main, autostart: false, () => {
+    write_file(
+      "logs/k.log",
+      """
+        CALLSIGN: K1ABC
+        2027-01-02 10:00, 20m, W2XYZ, 599 1, 599 9
+        2027-01-02 10:00, 20m, W2XYZ, 599 1, 599 9
+        2027-01-02 10:30, 40m, W2XYZ, 599 2, 599 2
+        2027-01-02 11:00, 20m, G4AAA, 599 3, 599 1
+        2027-02-01 00:00, 15m, W2XYZ, 599 4, 599 2
+        """,
+    )
+    write_file(
+      "logs/w.log",
+      """
+        CALLSIGN: W2XYZ
+        2027-01-02 10:00, 20m, K1ABC, 599 1, 599 1
+        2027-02-01 00:01, 15m, K1ABC, 599 2, 599 5
+        """,
+    )
+
+    result = run_command("logs reports --start '2027-01-02 12:00'")
+    expect result.exit_code == 0
+    expect result.stdout == """
+      station  confirmed  miscopied  duplicated  absent  uncheckable  unreadable  outside
+      K1ABC    1          0          0           0       0            0           4
+      W2XYZ    0          1          0           0       0            0           1
+
+      """
+  })
+}
+
+test "an X-QSO and an unreadable line stay what they are outside the period" with scenarios {
+  scenarios.run(main, autostart: false, () => {
+    write_file(
+      "logs/k.cbr",
+      """
+        START-OF-LOG: 3.0
+        CALLSIGN: K1ABC
+        QSO: 14025 CW 2026-12-31 0900 K1ABC 599 1 W2XYZ 599 1
+        QSO: 7010 CW 2027-01-03 1300 K1ABC 599 2 W2XYZ 599 2
+        X-QSO: 21010 CW 2027-01-03 1400 K1ABC 599 3 W2XYZ 599 3
+        QSO: 9999 CW 2027-01-03 1500 K1ABC 599 4 G4AAA 599 1
+        END-OF-LOG:
+        """,
+    )
+    write_file(
+      "logs/w.log",
+      """
+        CALLSIGN: W2XYZ
+        2026-12-31 09:00, 20m, K1ABC, 599 1, 599 1
+        2027-01-03 13:00, 40m, K1ABC, 599 2, 599 2
+        2027-01-03 14:00, 15m, K1ABC, 599 3, 599 3
+        """,
+    )
+
+    result = run_command("logs reports --end '2027-01-03 11:59'")
+    expect result.exit_code == 1
+    expect result.stdout == """
+      station  confirmed  miscopied  duplicated  absent  uncheckable  unreadable  unclaimed  outside
+      K1ABC    1          0          0           0       0            1           1          1
+      W2XYZ    1          0          0           0       0            0           0          2
+
+      """
+    expect result.stderr.contains("k.cbr:6:")
+  })
+}
+
+test "a repeat of an entry outside the period isn't a duplicate" with scenarios {
+  scenarios.run(main, autostart: false, () => {
+    write_file(
+      "logs/k.log",
+      """
+        CALLSIGN: K1ABC
+        2027-01-02 11:58, 20m, G4AAA, 599 5, 599 14
+        2027-01-02 12:01, 20m, G4AAA, 599 5, 599 14
+        2027-01-02 12:02, 20m, G4AAA, 599 5, 599 14
+        """,
+    )
+
+    result = run_command("logs reports --start '2027-01-02 12:00' --end '2027-01-03 11:59'")
+    expect result.exit_code == 0
+    expect result.stdout == """
+      station  confirmed  miscopied  duplicated  absent  uncheckable  unreadable  outside
+      K1ABC    0          0          1           0       1            0           1
+
+      """
+  })
+}
+
+test "a period may be one minute, and its total is shown even if it's 0" with scenarios {
+  scenarios.run(main, autostart: false, () => {
+    write_file(
+      "logs/k.log",
+      """
+        CALLSIGN: K1ABC
+        2027-01-02 12:00, 20m, W2XYZ, 599 1, 599 7
+        """,
+    )
+    write_file(
+      "logs/w.log",
+      """
+        CALLSIGN: W2XYZ
+        2027-01-02 12:00, 20m, K1ABD, 599 7, 599 1
+        """,
+    )
+
+    result = run_command("logs reports --start '2027-01-02 12:00' --end '2027-01-02 12:00'")
+    expect result.exit_code == 0
+    expect result.stdout == """
+      station  confirmed  miscopied  duplicated  absent  uncheckable  unreadable  outside
+      K1ABC    1          0          0           0       0            0           0
+      W2XYZ    0          1          0           0       0            0           0
+
+      """
+  })
+}
+
+test "a start that's later than the end is refused" with scenarios {
+  with_logs(() => {
+    result = run_command("logs out --start '2027-01-02 12:01' --end '2027-01-02 12:00'")
+    expect result.exit_code == 2 and result.stdout == ""
+    expect result.stderr.contains("--start is later than the end")
+    expect read_file("out/W2XYZ.txt") is none
+  })
+}
+
+test "a bad time is refused, by its option's name" with scenarios {
+  with_logs(() => {
+    option = each("--start", "--end")
+    time = each("2027-02-30 12:00", "2027-01-02 24:00", "2027-01-02 1200", "2027-01-02", "")
+    result = run_command("logs out {option} '{time}'")
+    expect result.exit_code == 2 and result.stdout == ""
+    expect result.stderr.lines()[0].contains(option)
+    expect read_file("out/W2XYZ.txt") is none
+  })
+}
