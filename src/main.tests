@@ -171,6 +171,7 @@ test "every line is in its owner's report once, whatever the files are called" (
   var rng = random.new(seed)
   var contest = crowded_contest(edit rng), is_all_readable = true
   if each(false, true) { contest = contest.mixed(edit rng) }
+  if each(false, true) { contest = contest.with_period(edit rng) }
   for edit lines in contest.lines {
     for _ in 0..rng.below(3) {
       extra = ["", "# a remark", "lost the log here"][rng.below(3)]
@@ -179,12 +180,15 @@ test "every line is in its owner's report once, whatever the files are called" (
     }
   }
 
-  outcome = cross_check(contest.logs(), contest.tolerance)
+  outcome = cross_check(contest.logs(), contest.tolerance, contest.period)
+  var arguments = "logs out -t {contest.tolerance} --exchange-words 1"
+  if contest.period.start is some(start) { arguments.add(" --start '{format_minute(start)}'") }
+  if contest.period.end is some(end) { arguments.add(" --end '{format_minute(end)}'") }
   var names: List<Text> = ["a", "B.log", "c.txt", "4"]
   rng.shuffle(edit names)
   scenarios.run(main, autostart: false, () => {
     for entrant, name in names { write_file("logs/{name}", contest.text_of(entrant)) }
-    result = run_command("logs out -t {contest.tolerance} --exchange-words 1")
+    result = run_command(arguments)
     expect result.exit_code == if is_all_readable { 0 } else { 1 }
     expect squeezed(result.stdout) == expected_summary(contest, outcome)
     for entrant, station in contest.entrants {

@@ -2,8 +2,9 @@
 import random
 import ./contest { Outcome, cross_check }
 import ./entry { Entry, no_mode }
+import ./period { Period }
 import ./rules {
-  after_second_chances, are_similar, best_pairings, earns, fits, logs_again, looks_alike,
+  after_second_chances, are_similar, best_pairings, earns, fits, logs_again, looks_alike, may_earn,
   partner_among, passes_over_qso, says, twins_of,
 }
 import ./samples {
@@ -14,7 +15,8 @@ import ./samples {
 fn partner_of(outcome: Outcome, index: Size) -> Size? {
   if outcome.verdicts[index] is :confirmed(partner)
       | :miscopied(partner)
-      | :unclaimed(some(partner)) {
+      | :unclaimed(some(partner))
+      | :outside(some(partner)) {
     partner
   } else {
     none
@@ -24,7 +26,7 @@ fn partner_of(outcome: Outcome, index: Size) -> Size? {
 fn originals_of(outcome: Outcome, index: Size, tolerance: Int) -> List<Int> {
   List.filled_by(outcome.entries.size, other => other).filter(other => {
     (other < index or partner_of(outcome, other) is not none)
-      and not outcome.entries[other].is_unclaimed
+      and may_earn(outcome.entries[other])
       and logs_again(outcome.entries[other], outcome.entries[index], tolerance)
   })
 }
@@ -59,6 +61,7 @@ test "an X-QSO that says what a QSO does is the repeat, wherever it comes" (seed
     }
 
     compare_with_model(contest)
+    compare_with_model(contest.with_period(edit rng))
   }
 }
 
@@ -74,10 +77,28 @@ test "claimed contacts in one mode get the same verdicts in either format" (seed
   }
 }
 
+test "a contest with a period is judged just as the model says" (seed: u64) {
+  var rng = random.new(seed)
+  for _ in 0..10 {
+    contest = any_contest(edit rng).with_period(edit rng)
+    compare_with_model(contest)
+    compare_with_model(contest.mixed(edit rng))
+  }
+}
+
+test "a period that only just covers every entry changes no verdict" (seed: u64) {
+  var rng = random.new(seed)
+  var contest = any_contest(edit rng).mixed(edit rng)
+  before = cross_check(contest.logs(), contest.tolerance)
+  minutes = before.entries.map(entry => entry.minute)
+  contest.period = Period { start: minutes.min(), end: minutes.max() }
+  expect cross_check(contest.logs(), contest.tolerance, contest.period).verdicts == before.verdicts
+}
+
 fn compare_with_model(contest: Contest) {
   logs = contest.logs()
   tolerance = contest.tolerance
-  outcome = cross_check(logs, tolerance)
+  outcome = cross_check(logs, tolerance, contest.period)
   all = outcome.entries
   expect all.size == contest.lines.sum(lines => lines.size)
   expect Set.of(all) == Set.of(logs.flat_map(log => log.entries))
@@ -93,6 +114,9 @@ fn compare_with_model(contest: Contest) {
   for index, entry in all {
     verdict = outcome.verdicts[index]
     expect (verdict is :unclaimed(_)) == entry.is_unclaimed
+    times = [contest.period.start, entry.minute, contest.period.end].filter_map(time => time)
+    expect entry.is_outside == not times.is_sorted()
+    expect (verdict is :outside(_)) == (entry.is_outside and not entry.is_unclaimed)
     if partner_of(outcome, index) is some(partner) {
       expect partner_of(outcome, partner) == index
       expect (verdict is :confirmed(_)) == earns(entry, all[partner])
@@ -103,7 +127,7 @@ fn compare_with_model(contest: Contest) {
       expect partner_of(outcome, other) is not none or not fits(all, entry, candidate, tolerance)
     }
 
-    if entry.is_unclaimed { continue }
+    if not may_earn(entry) { continue }
     originals = originals_of(outcome, index, tolerance)
     if originals.is_empty() {
       expect verdict == if contest.entrants.has(entry.call) { :absent } else { :uncheckable }
@@ -130,9 +154,10 @@ test "a correct entry goes without credit only if a twin or another pair earns i
       repetitive_contest(edit rng),
       contested_contest(edit rng),
       any_contest(edit rng).mixed(edit rng),
+      any_contest(edit rng).with_period(edit rng),
     ] {
       tolerance = contest.tolerance
-      outcome = cross_check(contest.logs(), tolerance)
+      outcome = cross_check(contest.logs(), tolerance, contest.period)
       all = outcome.entries
       for a, mine in all {
         for b, theirs in all {
@@ -175,12 +200,13 @@ test "the order of the logs and of their lines changes no verdict" (seed: u64) {
   var rng = random.new(seed)
   var contest = crowded_contest(edit rng)
   if each(false, true) { contest = contest.mixed(edit rng) }
-  before = cross_check(contest.logs(), contest.tolerance)
+  if each(false, true) { contest = contest.with_period(edit rng) }
+  before = cross_check(contest.logs(), contest.tolerance, contest.period)
 
   for edit log in contest.lines { rng.shuffle(edit log) }
   var logs = contest.logs()
   rng.shuffle(edit logs)
-  after = cross_check(logs, contest.tolerance)
+  after = cross_check(logs, contest.tolerance, contest.period)
 
   expect after.entries.map(says) == before.entries.map(says)
   expect after.verdicts == before.verdicts

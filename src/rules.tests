@@ -95,9 +95,9 @@ fn is_right(entry: Entry, other: Entry) -> Bool {
   entry.call == other.station and entry.received == other.sent
 }
 
-pub fn earns(entry: Entry, other: Entry) -> Bool {
-  is_right(entry, other) and not entry.is_unclaimed
-}
+pub fn earns(entry: Entry, other: Entry) -> Bool { is_right(entry, other) and may_earn(entry) }
+
+pub fn may_earn(entry: Entry) -> Bool { not (entry.is_unclaimed or entry.is_outside) }
 
 // How good a pairing is. Credits come first, and the closeness only breaks ties.
 pub data Score { credits: Int = 0, closeness: Int = 0 }
@@ -166,9 +166,9 @@ pub fn after_second_chances(all: [Entry], best: [Pair], tolerance: Int) -> List<
 
   var pairs = best.filter(pair => has_credit(best, pair.mine) or has_credit(best, pair.theirs))
   chances = offers.filter(pair => gives_way(all, pair.mine, pair.theirs, tolerance))
-  add_chances(edit pairs, chances.filter(pair => not pair.mine.is_unclaimed), all, tolerance)
+  add_chances(edit pairs, chances.filter(pair => may_earn(pair.mine)), all, tolerance)
   for pair in best { add_if_unpaired(edit pairs, pair) }
-  add_chances(edit pairs, chances.filter(pair => pair.mine.is_unclaimed), all, tolerance)
+  add_chances(edit pairs, chances.filter(pair => not may_earn(pair.mine)), all, tolerance)
 
   for pair in offers.filter(pair => fits(all, pair.mine, pair.theirs, tolerance)) {
     add_if_unpaired(edit pairs, pair)

@@ -1,6 +1,8 @@
 // Small random contests. With so few values, most entries fit several others.
 import random
+import ./entry { parse_minute }
 import ./logbook { Logbook, parse_logbook }
+import ./period { Period, all_time }
 
 // Some of these are similar, by slips or by parts, and some only begin with the same letter.
 pub const stations: List<Text> = [
@@ -17,6 +19,7 @@ pub data Contest {
   lines: List<List<Text>>,
   tolerance: Size,
   in_cabrillo: List<Size> = [],
+  period: Period = all_time,
 }
 
 pub fn Contest.text_of(self, index: Size) -> Text {
@@ -45,7 +48,9 @@ fn as_qso(line: Str, mode: Str) -> Text {
 }
 
 pub fn Contest.logs(self) -> List<Logbook> {
-  List.filled_by(@entrants.size, index => parse_logbook(@text_of(index), exchange_words: 1))
+  List.filled_by(@entrants.size, index => {
+    parse_logbook(@text_of(index), exchange_words: 1).for_period(@period)
+  })
 }
 
 // The times cross midnight, and in some contests are so far apart that the tolerance is days.
@@ -131,4 +136,13 @@ pub fn Contest.mixed(self, edit rng: random.Rng) -> Contest {
   }
 
   contest
+}
+
+// Adds a start, an end or both, among the entries' own times.
+pub fn Contest.with_period(self, edit rng: random.Rng) -> Contest {
+  first = rng.below(4)
+  start = parse_minute(time_at(first))
+  end = parse_minute(time_at(first + rng.below(4)))
+  period = [Period { start }, Period { end }, Period { start, end }][rng.below(3)]
+  Contest { ..self, period }
 }

@@ -1,6 +1,7 @@
 // What the reports should say, worked out from the logs' own lines without the report module.
 // Columns are left unaligned, so compare these with a `squeezed` report.
 import ./contest { Outcome }
+import ./entry { format_minute }
 import ./samples { Contest }
 
 const headings: List<Text> = ["confirmed", "miscopied", "duplicated", "absent", "uncheckable"]
@@ -13,6 +14,8 @@ pub fn squeezed(text: Str) -> List<Text> {
 pub fn expected_report(contest: Contest, entrant: Size, outcome: Outcome) -> List<Text> {
   minutes = contest.tolerance.with_noun("minute", "minutes")
   var report: List<Text> = ["Report for {contest.entrants[entrant]}, with a tolerance of {minutes}"]
+  if contest.period.start is some(start) { report[0].add(", from {format_minute(start)}") }
+  if contest.period.end is some(end) { report[0].add(", until {format_minute(end)}") }
   for (name, count) in totals(contest, entrant, outcome) { report.push("{name} {count}") }
 
   rows = entry_rows(contest, entrant, outcome)
@@ -40,6 +43,7 @@ pub fn expected_report(contest: Contest, entrant: Size, outcome: Outcome) -> Lis
 pub fn expected_summary(contest: Contest, outcome: Outcome) -> List<Text> {
   var summary: List<Text> = ["station {headings.join(" ")} unreadable"]
   if has_x_qso(contest) { summary[0].add(" unclaimed") }
+  if has_period(contest) { summary[0].add(" outside") }
   for station in contest.entrants.sorted() {
     entrant = contest.entrants.find(station) else panic("it came from that list")
     counts = totals(contest, entrant, outcome).map(((_, count)) => "{count}")
@@ -59,6 +63,10 @@ fn has_x_qso(contest: Contest) -> Bool {
   contest.lines.any(lines => lines.any(line => line.starts_with("X-QSO:")))
 }
 
+fn has_period(contest: Contest) -> Bool {
+  contest.period.start is not none or contest.period.end is not none
+}
+
 // The verdicts are counted in the rows' own words.
 fn totals(contest: Contest, entrant: Size, outcome: Outcome) -> List<(Text, Int)> {
   rows = entry_rows(contest, entrant, outcome)
@@ -66,6 +74,10 @@ fn totals(contest: Contest, entrant: Size, outcome: Outcome) -> List<(Text, Int)
   counts.push(("unreadable", contest.lines[entrant].count(line => is_unreadable(line))))
   if has_x_qso(contest) {
     counts.push(("unclaimed", contest.lines[entrant].count(line => line.starts_with("X-QSO:"))))
+  }
+
+  if has_period(contest) {
+    counts.push(("outside", rows.count(row => row.contains(" outside: "))))
   }
 
   counts

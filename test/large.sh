@@ -2,9 +2,11 @@
 # Runs the built program, $PROGRAM, on a large contest and on logs that are hard to pair.
 set -eu
 
-# Checks a folder within a minute, and compares the sums of the summary's columns.
+# Checks a folder within a minute, and compares the sums of the summary's columns. A third argument
+# is passed on as an option.
 expect_totals() {
-  timeout 60 "$PROGRAM" "$1" "$1.reports" > summary || { echo "$1: exit code $?"; exit 1; }
+  timeout 60 "$PROGRAM" "$1" "$1.reports" ${3:+"$3"} > summary ||
+    { echo "$1: exit code $?"; exit 1; }
   totals=$(awk 'NR > 1 { for (i = 2; i <= NF; i++) sum[i] += $i }
     END { for (i = 2; i in sum; i++) printf "%s%d", (i > 2 ? " " : ""), sum[i] }' summary)
   [ "$totals" = "$2" ] || { echo "$1: expected $2, but got $totals"; exit 1; }
@@ -66,6 +68,10 @@ awk "$clock"' BEGIN {
   }
 }'
 expect_totals chain "60000 0 0 0 0 0"
+
+# The first ten days hold 14,400 of K1A's entries, and three fewer of W2B's. All are confirmed.
+expect_totals chain "28797 0 0 0 0 0 31203" "--end=2027-01-10 23:59"
+expect_totals chain "31203 0 0 0 0 0 28797" "--start=2027-01-11 00:00"
 
 # Both logs hold one contact 100,000 times.
 mkdir copies
