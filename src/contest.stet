@@ -4,7 +4,7 @@ part promises, proofs/contest, proofs/credit, proofs/outcome
 import ./calls { are_similar }
 import ./entry { Entry, no_mode }
 import ./evidence { Tolerance, could_be_one_contact, counts, earns_credit, points_to }
-import ./logbook { Logbook, are_from_different_stations }
+import ./logbook { Logbook, are_for_period, are_from_different_stations, is_marked_for }
 import ./marks { are_marks_right, is_doubled, is_one_log, says_the_same, sends_serial }
 import ./matching { Edge, touches }
 import ./pairing {
@@ -36,6 +36,7 @@ pub type Outcome {
 }
   claim @entries.is_sorted() and @verdicts.size == @entries.size
   claim @has_unclaimed == any verdict in @verdicts { verdict is :unclaimed(_) }
+  claim @period != all_time or every verdict in @verdicts { verdict is not :outside(_) }
 
 // Whether the outcome's entries for this log's station are just the log's own.
 pub spec fn Outcome.covers(self, log: Logbook) -> Bool {
@@ -60,7 +61,8 @@ pub fn Outcome.indexes_of(self, log: Logbook) -> List<Size> {
 }
 
 pub fn cross_check(logs: [Logbook], tolerance: Tolerance, period: Period = all_time) -> Outcome {
-  proved require are_from_different_stations(logs)
+  proved require are_from_different_stations(logs), are_for_period(logs, period)
+  claim result.period == period and is_marked_for(result.entries, period)
   claim is_permutation(result.entries, logs.flat_map(log => log.entries))
   claim every log in logs { result.covers(log) }
   claim are_marks_right(result.entries)
@@ -79,6 +81,7 @@ pub fn cross_check(logs: [Logbook], tolerance: Tolerance, period: Period = all_t
 
   entries = sorted_entries(logs)
   proof marks_carry_over(logs, entries)
+  prove is_marked_for(entries, period) by { logs_are_held(logs, entries) }
   prove every at, log in logs {
     is_permutation(entries_from(log.station, entries), log.entries)
   } by {
@@ -103,11 +106,17 @@ fn sorted_stations(logs: [Logbook]) -> List<Text> {
   logs.map(log => log.station).sorted()
 }
 
-pub proof fn order_is_ignored(logs: [Logbook], shuffled: [Logbook], tolerance: Tolerance) {
+pub proof fn order_is_ignored(
+  logs: [Logbook],
+  shuffled: [Logbook],
+  tolerance: Tolerance,
+  period: Period,
+) {
   require is_permutation(logs, shuffled)
   require are_from_different_stations(logs), are_from_different_stations(shuffled)
-  claim if cross_check(logs, tolerance) returns first {
-    if cross_check(shuffled, tolerance) returns second { first == second }
+  require are_for_period(logs, period), are_for_period(shuffled, period)
+  claim if cross_check(logs, tolerance, period) returns first {
+    if cross_check(shuffled, tolerance, period) returns second { first == second }
   }
 
   same_sorted_entries(logs, shuffled)

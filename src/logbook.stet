@@ -41,6 +41,14 @@ pub spec fn are_from_different_stations(logs: [Logbook]) -> Bool {
   }
 }
 
+pub spec fn is_marked_for(entries: [Entry], period: Period) -> Bool {
+  every entry in entries { entry.is_outside == period.leaves_out(entry.minute) }
+}
+
+pub spec fn are_for_period(logs: [Logbook], period: Period) -> Bool {
+  every log in logs { is_marked_for(log.entries, period) }
+}
+
 spec fn times_listed(line: Int, entries: [Entry], unreadable: [UnreadableLine]) -> Int {
   entries.count(entry => entry.line == line) + unreadable.count(bad => bad.line == line)
 }
@@ -108,6 +116,13 @@ pub fn parse_logbook(bytes: [u8], exchange_words: ExchangeWords = usual_exchange
 
 // Marks the entries that are outside the period.
 pub fn Logbook.for_period(take self, period: Period) -> Logbook {
+  claim is_marked_for(result.entries, period)
+  claim result.station == (old self).station and result.format == (old self).format
+  claim result.unreadable == (old self).unreadable
+  claim result.entries.size == (old self).entries.size and every at, entry in result.entries {
+    entry == Entry { ..(old self).entries[at], is_outside: entry.is_outside }
+  }
+
   for edit entry in @entries { entry.is_outside = not period.has(entry.minute) }
   self
 }

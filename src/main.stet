@@ -8,7 +8,9 @@ import ./cabrillo { ExchangeWords, usual_exchange_words }
 import ./contest { cross_check }
 import ./entry { Minute, format_minute, parse_minute }
 import ./evidence { Tolerance }
-import ./logbook { Logbook, NotALog, TwoStations, are_from_different_stations, parse_logbook }
+import ./logbook {
+  Logbook, NotALog, TwoStations, are_for_period, are_from_different_stations, parse_logbook,
+}
 import ./period { Period }
 import ./report
 
@@ -103,7 +105,9 @@ fn run(
 // Leaving out a bad file, or choosing between two from one station, would change other entrants'
 // verdicts. So this names every such file, and fails.
 fn read_logs(folder: Path, exchange_words: ExchangeWords, period: Period) -> List<Logbook> {
-  claim if succeeds { are_from_different_stations(result) }
+  claim if succeeds {
+    are_from_different_stations(result) and are_for_period(result, period)
+  }
 
   var logs = List<Logbook>(), file_names = Map<Text, Text>(), is_complete = true
   for name in io.list_names(folder) {
@@ -156,7 +160,7 @@ fn check_replaceable(folder: Path, name: Str) {
 }
 
 fn publish(logs: [Logbook], folder: Path, tolerance: Tolerance, period: Period) {
-  proved require are_from_different_stations(logs)
+  proved require are_from_different_stations(logs), are_for_period(logs, period)
 
   outcome = cross_check(logs, tolerance, period)
   io.make_folders(folder)

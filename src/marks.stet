@@ -92,7 +92,7 @@ fn mark_copies(edit entries: List<Entry>) {
 }
 
 fn content(entry: Entry) -> Entry {
-  Entry { ..entry, line: 0, is_copy: false, has_serial: false }
+  Entry { ..entry, line: 0, is_copy: false, has_serial: false, is_outside: false }
 }
 
 fn mark_serials(edit entries: List<Entry>) {

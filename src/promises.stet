@@ -6,7 +6,10 @@ pub spec fn entries_from(station: [u8], entries: [Entry]) -> [Entry] {
 }
 
 spec fn partner_in(verdict: Verdict) -> Size? {
-  if verdict is :confirmed(partner) | :miscopied(partner) | :unclaimed(some(partner)) {
+  if verdict is :confirmed(partner)
+      | :miscopied(partner)
+      | :unclaimed(some(partner))
+      | :outside(some(partner)) {
     partner
   } else {
     none
@@ -25,6 +28,7 @@ spec fn are_partners_mutual(verdicts: [Verdict]) -> Bool {
 // What an entrant can count on. It calls none of the code that it judges.
 spec fn is_fair(entry: Entry, verdict: Verdict, entries: [Entry], tolerance: Tolerance) -> Bool {
   if entry.is_unclaimed != (verdict is :unclaimed(_)) { return false }
+  if (entry.is_outside and not entry.is_unclaimed) != (verdict is :outside(_)) { return false }
   partner = partner_in(verdict) else return true
   other = entries.get(partner) else return false
   is_copied_right = entry.call == other.station and entry.received == other.sent
@@ -37,7 +41,7 @@ spec fn is_fair(entry: Entry, verdict: Verdict, entries: [Entry], tolerance: Tol
     and if verdict is :confirmed(_) {
       is_copied_right and not entry.is_copy
     } else {
-      entry.is_unclaimed or not is_copied_right
+      entry.is_unclaimed or entry.is_outside or not is_copied_right
     }
 }
 
@@ -102,7 +106,8 @@ spec fn wins_ties(entries: [Entry], verdicts: [Verdict], tolerance: Tolerance) -
 spec fn gives_or_gets_credit(index: Int, verdicts: [Verdict]) -> Bool {
   match verdicts.get(index) else :absent {
     :confirmed(_) => true
-    :miscopied(partner) | :unclaimed(some(partner)) => verdicts.get(partner) is some(:confirmed(_))
+    :miscopied(partner) | :unclaimed(some(partner)) | :outside(some(partner)) =>
+      verdicts.get(partner) is some(:confirmed(_))
     else => false
   }
 }
@@ -120,9 +125,9 @@ spec fn yields_to_confirmed_twin(
   }
 }
 
-// Two entries that fit aren't both left unpaired. If mine is claimed and copied correctly, I go
-// without credit only because one of the two earns credit in another pair, whatever theirs got
-// wrong. The exception to both is an entry that has a confirmed twin.
+// Two entries that fit aren't both left unpaired. If mine is claimed, within the period and copied
+// correctly, I go without credit only because one of the two earns credit in another pair, whatever
+// theirs got wrong. The exception to both is an entry that has a confirmed twin.
 spec fn is_evidence_used(
   a: Int,
   b: Int,
@@ -136,7 +141,10 @@ spec fn is_evidence_used(
   if not could_be_one_contact(mine, theirs, tolerance) { return true }
   if yields_to_confirmed_twin(a, b, entries, verdicts, tolerance) { return true }
   if yields_to_confirmed_twin(b, a, entries, verdicts, tolerance) { return true }
-  if not mine.is_unclaimed and mine.call == theirs.station and mine.received == theirs.sent {
+  if not mine.is_unclaimed
+      and not mine.is_outside
+      and mine.call == theirs.station
+      and mine.received == theirs.sent {
     gives_or_gets_credit(a, verdicts) or gives_or_gets_credit(b, verdicts)
   } else {
     partner_in(verdicts[a]) is not none or partner_in(verdicts[b]) is not none
@@ -189,11 +197,12 @@ spec fn credits_no_contact_twice(
 pub proof fn their_mistakes_cost_me_nothing(
   logs: [Logbook],
   tolerance: Tolerance,
+  period: Period,
   a: Size,
   b: Size,
 ) {
-  require are_from_different_stations(logs)
-  claim if cross_check(logs, tolerance) returns outcome {
+  require are_from_different_stations(logs), are_for_period(logs, period)
+  claim if cross_check(logs, tolerance, period) returns outcome {
     if copied_correctly(a, b, outcome.entries, tolerance)
         and has_no_rival(a, b, outcome.entries, tolerance) {
       outcome.verdicts[a] == :confirmed(b)
@@ -212,6 +221,7 @@ spec fn copied_correctly(a: Int, b: Int, entries: [Entry], tolerance: Tolerance)
     and mine.call == theirs.station
     and mine.received == theirs.sent
     and not mine.is_unclaimed
+    and not mine.is_outside
     and not is_doubled(mine, entries)
     and not is_doubled(theirs, entries)
     and (theirs.call == mine.station or are_similar(theirs.call, mine.station))
@@ -229,9 +239,14 @@ spec fn has_no_rival(a: Int, b: Int, entries: [Entry], tolerance: Tolerance) -> 
 }
 
 // An X-QSO never earns its own station credit, and confirms at most one entry.
-pub proof fn unclaimed_only_confirms_once(logs: [Logbook], tolerance: Tolerance, unclaimed: Size) {
-  require are_from_different_stations(logs)
-  claim if cross_check(logs, tolerance) returns outcome {
+pub proof fn unclaimed_only_confirms_once(
+  logs: [Logbook],
+  tolerance: Tolerance,
+  period: Period,
+  unclaimed: Size,
+) {
+  require are_from_different_stations(logs), are_for_period(logs, period)
+  claim if cross_check(logs, tolerance, period) returns outcome {
     if outcome.entries.get(unclaimed) is some(entry) and entry.is_unclaimed {
       outcome.verdicts[unclaimed] is :unclaimed(partner)
         and every index, verdict in outcome.verdicts {
@@ -242,9 +257,15 @@ pub proof fn unclaimed_only_confirms_once(logs: [Logbook], tolerance: Tolerance,
 }
 
 // Two entries in different modes are never paired, and neither is marked as the other's duplicate.
-pub proof fn modes_stay_apart(logs: [Logbook], tolerance: Tolerance, a: Size, b: Size) {
-  require are_from_different_stations(logs)
-  claim if cross_check(logs, tolerance) returns outcome {
+pub proof fn modes_stay_apart(
+  logs: [Logbook],
+  tolerance: Tolerance,
+  period: Period,
+  a: Size,
+  b: Size,
+) {
+  require are_from_different_stations(logs), are_for_period(logs, period)
+  claim if cross_check(logs, tolerance, period) returns outcome {
     if outcome.entries.get(a) is some(mine)
         and outcome.entries.get(b) is some(other)
         and mine.mode != other.mode

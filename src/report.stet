@@ -91,7 +91,7 @@ pub proof fn totals_match_rows(log: Logbook, outcome: Outcome) {
   require outcome.covers(log)
   claim if entry_rows(log, outcome) returns rows {
     if totals(log, outcome) returns counts {
-      counts.size == 6 + Int(outcome.has_unclaimed)
+      counts.size == 6 + Int(outcome.has_unclaimed) + Int(outcome.period != all_time)
         and (every (name, count) in counts[..5] { count == rows.count(row => is_under(row, name)) })
         and counts[5].0 == "unreadable"
         and counts[5].1 == log.unreadable.size
@@ -101,8 +101,16 @@ pub proof fn totals_match_rows(log: Logbook, outcome: Outcome) {
 
   claim if entry_rows(log, outcome) returns rows {
     if totals(log, outcome) returns counts {
-      if counts.get(6) is some((name, count)) {
+      if outcome.has_unclaimed and counts.get(6) is some((name, count)) {
         name == "unclaimed" and count == rows.count(row => is_under(row, Heading.unclaimed.name))
+      }
+    }
+  }
+
+  claim if entry_rows(log, outcome) returns rows {
+    if totals(log, outcome) returns counts {
+      if outcome.period != all_time and counts.last() is some((name, count)) {
+        name == "outside" and count == rows.count(row => is_under(row, Heading.outside.name))
       }
     }
   }
@@ -140,10 +148,17 @@ fn count_up(
   period: Period,
 ) -> List<(Text, Size)> {
   proved require has_unclaimed or not headings.has(:unclaimed)
-  claim result.size == 6 + Int(has_unclaimed)
+  proved require period != all_time or not headings.has(:outside)
+  claim result.size == 6 + Int(has_unclaimed) + Int(period != all_time)
   claim result[5].0 == "unreadable" and result[5].1 == unreadable
   claim if has_unclaimed {
     result[6].0 == "unclaimed" and result[6].1 == headings.count_of(:unclaimed)
+  }
+
+  claim if period != all_time {
+    result.last() is some((name, count))
+      and name == "outside"
+      and count == headings.count_of(:outside)
   }
 
   claim every at, kind in Heading.all[..5] {

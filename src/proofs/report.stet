@@ -9,6 +9,7 @@ proof fn every_heading_is_counted(headings: [Heading]) {
       + headings.count_of(:absent)
       + headings.count_of(:uncheckable)
       + headings.count_of(:unclaimed)
+      + headings.count_of(:outside)
 }
 
 proof fn rows_are_counted(kind: Heading, headings: [Heading], rows: [List<Text>]) {
