@@ -84,6 +84,14 @@ fn mark_copies(edit entries: List<Entry>) {
     seen.add(said)
   }
 
+  prove every entry in entries {
+    every other in entries {
+      if says_the_same(other, entry) and not other.is_unclaimed {
+        seen.has(Entry { ..content(entry), is_unclaimed: false })
+      }
+    }
+  }
+
   for edit entry in entries {
     if entry.is_unclaimed and seen.has(Entry { ..content(entry), is_unclaimed: false }) {
       entry.is_copy = true

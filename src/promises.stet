@@ -275,3 +275,51 @@ pub proof fn modes_stay_apart(
     }
   }
 }
+
+// An entry that's timed outside the period is never confirmed, and no entry is marked as repeating
+// it. An entry inside is never struck out.
+pub proof fn only_the_period_counts(
+  logs: [Logbook],
+  tolerance: Tolerance,
+  period: Period,
+  index: Size,
+) {
+  require are_from_different_stations(logs), are_for_period(logs, period)
+  claim if cross_check(logs, tolerance, period) returns outcome {
+    if outcome.entries.get(index) is some(entry) {
+      if period.leaves_out(entry.minute) {
+        outcome.verdicts[index] is :outside(_) | :unclaimed(_)
+          and every verdict in outcome.verdicts { verdict != :duplicated(index) }
+      } else {
+        outcome.verdicts[index] is not :outside(_)
+      }
+    }
+  }
+}
+
+// A period that covers every entry changes no verdict. `open` and `marked` are the logs as main
+// passes them on, without the period and with it.
+pub proof fn covering_period_changes_nothing(
+  logs: [Logbook],
+  open: [Logbook],
+  marked: [Logbook],
+  tolerance: Tolerance,
+  period: Period,
+) {
+  require are_from_different_stations(logs)
+  require every log in logs {
+    every entry in log.entries { not period.leaves_out(entry.minute) }
+  }
+
+  require open.size == logs.size, marked.size == logs.size
+  require every at, log in logs { open[at] == log.for_period(all_time) }
+  require every at, log in logs { marked[at] == log.for_period(period) }
+  claim if cross_check(open, tolerance, all_time) returns without {
+    if cross_check(marked, tolerance, period) returns within_period {
+      within_period.entries == without.entries and within_period.verdicts == without.verdicts
+    }
+  }
+
+  prove every at, log in open { marked[at].entries == log.entries }
+  prove marked == open
+}
