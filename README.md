@@ -16,6 +16,17 @@ That saves a report for each station, such as tmp/reports/K1ABC.txt, and prints 
 
 The tolerance is how many minutes two logs' times for a contact may differ by. It's 5 by default.
 
+## The contest period
+    out/main example tmp/reports --start "2027-01-02 12:00" --end "2027-01-03 11:59"
+
+Only entries within the period earn credit. The times are in UTC, and both minutes belong to it.
+Either option may be given alone, which leaves the other side open. A bad time, or a start later
+than the end, is a wrong argument. With either option, each report's first line gives the period,
+and the summary and every report have a last total, `outside`.
+
+Each entry is judged by its own log's time, with no tolerance. One that's outside is still paired,
+so if I log a contact in the first minute and your clock puts it a minute early, I keep my credit.
+
 ## Logs
 Each file in the folder is one station's log, whatever its name. Hidden files and subfolders are
 skipped. A log is either Cabrillo or plain, like this one:
@@ -69,7 +80,7 @@ plain entry has no mode, and may be paired with any.
 An X-QSO is a contact that its entrant doesn't claim, left in so that the other operator keeps the
 credit. It's paired like any entry, but never earns credit. A QSO never counts as repeating an
 X-QSO, and where the two say exactly the same, the X-QSO is the repeat. If the contest has a
-readable X-QSO, the summary and every report have a last total, `unclaimed`.
+readable X-QSO, the summary and every report have a total, `unclaimed`, after `unreadable`.
 
 ## Exit codes
 | Exit code | Meaning |
@@ -85,10 +96,11 @@ readable X-QSO, the summary and every report have a last total, `unclaimed`.
 |-|-|
 | confirmed | is paired, and has the other station's call and exchange right. Only this earns credit. |
 | miscopied | is paired, but has the call or the exchange wrong. The report gives the right one. |
-| duplicated | isn't paired, and repeats a paired or an earlier entry that's claimed: it has the same call, band and mode, and either a time within the tolerance or the same two exchanges. |
+| duplicated | isn't paired, and repeats a paired or an earlier entry that's claimed and within the period: it has the same call, band and mode, and either a time within the tolerance or the same two exchanges. |
 | absent | is none of those, and the station that it names sent a log. |
 | uncheckable | is none of those, and that station sent no log. |
 | unclaimed | is an X-QSO, which never gets another verdict. The report gives its partner, or says `not paired`. |
+| outside | is any other entry that's timed `before the start` or `after the end`, as the report says, whatever else is right or wrong with it. |
 
 Two entries in different logs may be paired if they're on the same band and within the tolerance,
 aren't in different modes, and one of these holds:
@@ -105,7 +117,8 @@ most twice the tolerance apart. They may be one contact. So a twin gives way if 
 evidence: its pair with an entry that has my call wrong is set aside, unless that entry has what
 this twin sent and the other didn't. The best evidence is an entry that would confirm the twin and
 has my call, then one that has my exchange, and then any that would confirm it. Between equals, the
-later twin gives way. An X-QSO may give way to a QSO, but nothing gives way to an X-QSO.
+later twin gives way. An X-QSO may give way to a QSO, but nothing gives way to an X-QSO. The same
+goes for an entry outside the period.
 
 Of all the pairings that this allows, one that confirms the most entries is chosen first. Ties go to
 the pairing with the highest score. A pair scores its points below, less 1/1440 of a point for each
@@ -124,8 +137,9 @@ An entry that gave way then gets a second chance, since its twin may have earned
 that were set aside are tried one at a time, with the highest score first, and between equals in
 order of station, band and time. One is made if no twin of its entry is confirmed, and neither of
 its two entries is in a pair that earns credit. It replaces any pair that earns nothing, whose other
-entry may then be paired with an unpaired one, again with the highest score first. An X-QSO's second
-chance earns nothing, so it comes after those of the QSOs, and replaces no pair.
+entry may then be paired with an unpaired one, again with the highest score first. The second chance of
+an X-QSO or an entry outside the period earns nothing, so it comes after the others, and replaces no
+pair.
 
 ## What's proved
 The proofs start from a file's lines, once each has been split into its fields. They end at a
@@ -146,12 +160,16 @@ Of the verdicts:
 - No entry is paired with two others, so none confirms two. Of the lines in a log that say exactly
   the same, at most one earns credit.
 - An X-QSO never earns its own station credit, and confirms at most one entry.
+- An entry outside the period is never confirmed, and no entry is marked as repeating it. An entry
+  inside is never marked as outside.
+- A period that covers every entry changes no verdict.
 - No entry is paired with one in a different mode, or is marked as a duplicate of one.
 - Two twins both earn credit only if the other log shows both contacts: each one's partner has my
   call right, or has what that twin alone sent.
-- If I claim a contact that I copied correctly, it or a twin of it is confirmed, whatever the other
-  operator wrote down as my exchange, and whatever similar call, provided that neither line is an
-  exact repeat, and no third entry could be paired with either.
+- If I claim a contact that I copied correctly and timed within the period, it or a twin of it is
+  confirmed, whatever the other operator wrote down as my exchange, and whatever similar call, and
+  even if that entry is outside the period. That's provided that neither line is an exact repeat,
+  and no third entry could be paired with either.
 - The order of the logs changes no verdict.
 
 Of a report:
@@ -169,15 +187,16 @@ from that check, and these rest on it most directly:
   none of its credits, and breaks up only a pair that earns nothing.
 - Two entries that could be paired aren't both left unpaired, unless one gave way and has a
   confirmed twin.
-- Even if other entries compete, a correct, claimed entry that could be paired with the other log's
-  goes without credit only if it has a confirmed twin, or one of the two is in another pair that
-  earns someone credit.
+- Even if other entries compete, a correct, claimed entry within the period that could be paired
+  with the other log's goes without credit only if it has a confirmed twin, or one of the two is in
+  another pair that earns someone credit.
 
 The promises about twins and about the other operator's mistakes rest on it too.
 
 ### Only tested
 - Splitting a file into lines and a line into fields, recognizing its format, blanks, comments, tags
   and CALLSIGN lines, and reading times, bands, frequencies, modes, calls and exchanges.
+- Reading `--start` and `--end`, and which side of the period a report says that an entry is on.
 - That claimed contacts in one mode get the same verdicts, whichever format each log is in.
 - That the best pairing takes a QSO with a miscopied call before an X-QSO that says the same.
 - That the search always passes its check, and how long it takes.
@@ -197,3 +216,6 @@ A million entries took 8 seconds and 800 MB, and five million in 10,000 logs too
 Time and memory grow much faster if most entries fit hundreds of others. Ten nearly identical calls
 that logged only each other, 8,000 times in 20 minutes, took 9 seconds. Two stations that each
 logged the other 8,000 times in one minute, with different exchanges, took 3.5 GB.
+
+Long chains of entries that earn nothing, as X-QSOs or outside the period, can be slow too. Three
+similar calls that logged each other every two minutes for six weeks took 9 seconds and 1.2 GB.
