@@ -81,7 +81,7 @@ pub fn cross_check(logs: [Logbook], tolerance: Tolerance, period: Period = all_t
 
   entries = sorted_entries(logs)
   proof marks_carry_over(logs, entries)
-  prove is_marked_for(entries, period) by { logs_are_held(logs, entries) }
+  prove is_marked_for(entries, period)
   prove every at, log in logs {
     is_permutation(entries_from(log.station, entries), log.entries)
   } by {

@@ -320,6 +320,5 @@ pub proof fn covering_period_changes_nothing(
     }
   }
 
-  prove every at, log in open { marked[at].entries == log.entries }
   prove marked == open
 }

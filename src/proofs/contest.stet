@@ -22,7 +22,7 @@ proof fn same_sorted_stations(logs: [Logbook], shuffled: [Logbook]) {
     if sorted_stations(shuffled) returns b { a == b }
   }
 
-  permutation_map(logs, shuffled, log => log.station)
+  permutation_map(logs, shuffled, log => log.station)  // The stations are only reordered too.
   if sorted_stations(logs) returns a {
     if sorted_stations(shuffled) returns b {
       prove is_permutation(a, b)
