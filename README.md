@@ -145,18 +145,24 @@ pair.
 The proofs start from a file's lines, once each has been split into its fields. They end at a
 report's rows and totals, before those are laid out as text. They're about runs that finish.
 
+They show that the rules above are followed, and not that two paired entries were really one
+contact. The entry that confirms mine needn't have my call, and the higher total wins even over two
+entries that agree in full, if one is an X-QSO or outside the period. So setting a period can give
+credit to an entry that was absent without it, or take credit from a correct entry inside it.
+
 Of the logs:
 - Each line other than a blank, a comment, a CALLSIGN line or a skipped Cabrillo line becomes one
-  entry or is set aside as unreadable, and never both.
+  entry or is set aside as unreadable, and never both. A QSO with a mistyped tag, such as `QS0:`, is
+  a skipped line.
 - Exact repeats and serials are recognized as described above, and so are similar calls.
 - Two logs from one station are never checked together.
 
 Of the verdicts:
 - Every entry gets one verdict, and it's the one that the table of verdicts gives. A duplicated
   entry names a paired or an earlier entry that it really repeats.
-- Paired entries meet the rule above. So a confirmed entry's partner is in the log of the station
-  that it names, on the same band and within the tolerance, and sent what the entry received. No
-  station confirms itself.
+- Entries are paired only as the rules above allow. So if my entry is confirmed, its partner is in
+  the log of the station that I named, on the same band and within the tolerance, and sent what I
+  received. No station confirms itself.
 - No entry is paired with two others, so none confirms two. Of the lines in a log that say exactly
   the same, at most one earns credit.
 - An X-QSO never earns its own station credit, and confirms at most one entry.
@@ -166,10 +172,10 @@ Of the verdicts:
 - No entry is paired with one in a different mode, or is marked as a duplicate of one.
 - Two twins both earn credit only if the other log shows both contacts: each one's partner has my
   call right, or has what that twin alone sent.
-- If I claim a contact that I copied correctly and timed within the period, it or a twin of it is
-  confirmed, whatever the other operator wrote down as my exchange, and whatever similar call, and
-  even if that entry is outside the period. That's provided that neither line is an exact repeat,
-  and no third entry could be paired with either.
+- If I claim a contact within the period and copied it correctly, it or a twin of it is confirmed.
+  The other operator's entry may have my exchange wrong, have a call that's only similar to mine, or
+  be outside the period. Its band, mode and time still have to fit. This is proved only where
+  neither line is an exact repeat, and no third entry could be paired with either.
 - The order of the logs changes no verdict.
 
 Of a report:
@@ -182,9 +188,10 @@ Of a report:
 The search for the best pairing isn't proved. A proved check judges its answer, and stops the
 program before any report is written if it can't show that it's the best. The verdicts are proved
 from that check, and these rest on it most directly:
-- No entry is in two pairs, and no pairing confirms more without a pair that was set aside.
-- The first pairing has the highest score of those that confirm as many. A second chance takes away
-  none of its credits, and breaks up only a pair that earns nothing.
+- No entry is in two pairs. No other pairing confirms more, unless it uses a pair that was set aside
+  for a twin.
+- Before the second chances, the pairing has the highest score of those that confirm as many. A
+  second chance takes away no credit, and breaks up only a pair that earns nothing.
 - Two entries that could be paired aren't both left unpaired, unless one gave way and has a
   confirmed twin.
 - Even if other entries compete, a correct, claimed entry within the period that could be paired
