@@ -785,3 +785,107 @@ test "a bad time is refused, by its option's name" with scenarios {
     expect read_file("out/W2XYZ.txt") is none
   })
 }
+
+test "a period gives no credit for someone else's contact" with scenarios {
+  scenarios.run(main, autostart: false, () => {
+    write_file("logs/k1abc.log", log_text("K1ABC", ["11:59, 20m, W2XYZ, 599 5, 599 4"]))
+    write_file("logs/w2xyz.log", log_text("W2XYZ", ["11:59, 20m, K1ABC, 599 4, 599 5"]))
+    write_file("logs/k1abd.log", log_text("K1ABD", ["12:00, 20m, W2XYZ, 599 5, 599 4"]))
+
+    result = run_command("logs reports --start '2027-01-02 12:00'")
+    expect result.exit_code == 0
+    expect result.stdout == """
+      station  confirmed  miscopied  duplicated  absent  uncheckable  unreadable  outside
+      K1ABC    0          0          0           0       0            0           1
+      K1ABD    0          0          0           1       0            0           0
+      W2XYZ    0          0          0           0       0            0           1
+
+      """
+  })
+}
+
+test "a period doesn't cost a correct entry its credit" with scenarios {
+  scenarios.run(main, autostart: false, () => {
+    write_file("logs/k1abc.log", log_text("K1ABC", ["12:00, 20m, W2XYZ, 599 5, 599 4"]))
+    write_file("logs/w2xyz.log", log_text("W2XYZ", ["11:59, 20m, K1ABC, 599 4, 599 5"]))
+    write_file("logs/k1abd.log", log_text("K1ABD", ["12:00, 20m, W2XYZ, 599 5, 599 4"]))
+    write_file("logs/w2xyy.log", log_text("W2XYY", ["12:01, 20m, K1ABC, 599 4, 599 5"]))
+
+    result = run_command("logs reports --start '2027-01-02 12:00'")
+    expect result.exit_code == 0
+    expect result.stdout == """
+      station  confirmed  miscopied  duplicated  absent  uncheckable  unreadable  outside
+      K1ABC    1          0          0           0       0            0           0
+      K1ABD    0          0          0           1       0            0           0
+      W2XYY    0          0          0           1       0            0           0
+      W2XYZ    0          0          0           0       0            0           1
+
+      """
+  })
+}
+
+test "an X-QSO gives no credit for someone else's contact" with scenarios {
+  scenarios.run(main, autostart: false, () => {
+    write_file(
+      "logs/k1abc.log",
+      """
+        START-OF-LOG: 3.0
+        CALLSIGN: K1ABC
+        X-QSO: 14025 CW 2027-01-02 1200 K1ABC 599 5 W2XYZ 599 4
+        X-QSO: 7025 CW 2027-01-02 1300 K1ABC 599 5 W2XYZ 599 4
+        X-QSO: 21025 CW 2027-01-02 1400 K1ABC 599 5 W2XYZ 599 4
+        QSO: 21025 CW 2027-01-02 1405 K1ABC 599 5 W2XYZ 599 4
+        """,
+    )
+    write_file(
+      "logs/w2xyz.log",
+      """
+        START-OF-LOG: 3.0
+        CALLSIGN: W2XYZ
+        X-QSO: 14025 CW 2027-01-02 1200 W2XYZ 599 4 K1ABC 599 5
+        QSO: 7025 CW 2027-01-02 1300 W2XYZ 599 4 K1ABC 599 6
+        QSO: 21025 CW 2027-01-02 1400 W2XYZ 599 4 K1ABC 599 5
+        """,
+    )
+    write_file("logs/k1abd.log", log_text("K1ABD", [
+      "12:00, 20m, W2XYZ, 599 5, 599 4",
+      "13:00, 40m, W2XYZ, 599 5, 599 4",
+    ]))
+
+    result = run_command("logs reports")
+    expect result.exit_code == 0
+    expect result.stdout == """
+      station  confirmed  miscopied  duplicated  absent  uncheckable  unreadable  unclaimed
+      K1ABC    1          0          0           0       0            0           3
+      K1ABD    0          0          0           2       0            0           0
+      W2XYZ    1          1          0           0       0            0           1
+
+      """
+  })
+}
+
+test "a second chance doesn't break up a correct pair outside the period" with scenarios {
+  scenarios.run(main, autostart: false, () => {
+    write_file("logs/k1abc.log", log_text("K1ABC", [
+      "11:56, 20m, W2XYZ, 599 1, 599 1",
+      "11:59, 40m, W2XYZ, 599 2, 599 2",
+      "12:00, 20m, W2XYZ, 599 3, 599 1",
+    ]))
+    write_file("logs/w2xyz.log", log_text("W2XYZ", [
+      "11:56, 20m, K1ABC, 599 1, 599 1",
+      "11:59, 40m, K1ABC, 599 2, 599 2",
+      "12:01, 40m, K1ABC, 599 3, 599 2",
+    ]))
+    write_file("logs/k1abd.log", log_text("K1ABD", ["12:01, 40m, W2XYZ, 599 2, 599 3"]))
+
+    result = run_command("logs reports --start '2027-01-02 12:00'")
+    expect result.exit_code == 0
+    expect result.stdout == """
+      station  confirmed  miscopied  duplicated  absent  uncheckable  unreadable  outside
+      K1ABC    0          0          0           1       0            0           2
+      K1ABD    1          0          0           0       0            0           0
+      W2XYZ    0          1          0           0       0            0           2
+
+      """
+  })
+}
