@@ -6,9 +6,10 @@ import ./entry { Entry, no_mode }
 import ./evidence { Tolerance, could_be_one_contact, counts, earns_credit, points_to }
 import ./logbook { Logbook, are_for_period, are_from_different_stations, is_marked_for }
 import ./marks { are_marks_right, is_doubled, is_one_log, says_the_same, sends_serial }
-import ./matching { Edge, touches }
+import ./matching { Edge, is_matching, touches }
 import ./pairing {
   builds_on_best, is_in_earning_pair, is_pairing, misses_no_credit, pair_up, total_credits,
+  total_right,
 }
 import ./period { Period, all_time }
 import ./repeats { find_repeats, have_same_call, repeats, repeats_nothing }
@@ -75,6 +76,7 @@ pub fn cross_check(logs: [Logbook], tolerance: Tolerance, period: Period = all_t
     fits_sender(result.verdicts[index], any log in logs { log.station == entry.call })
   }
 
+  claim has_most_right(result.entries, result.verdicts, tolerance)
   claim confirms_most(result.entries, result.verdicts, tolerance)
   claim wins_ties(result.entries, result.verdicts, tolerance)
   claim wastes_no_evidence(result.entries, result.verdicts, tolerance)
@@ -130,6 +132,7 @@ fn judge(entries: [Entry], entrants: Set<Text>, tolerance: Tolerance) -> List<Ve
   claim are_partners_mutual(result)
   claim are_duplicates_right(entries, result, tolerance)
   claim every index, entry in entries { fits_sender(result[index], entrants.has(entry.call)) }
+  claim has_most_right(entries, result, tolerance)
   claim confirms_most(entries, result, tolerance)
   claim wins_ties(entries, result, tolerance)
   claim wastes_no_evidence(entries, result, tolerance)

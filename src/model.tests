@@ -4,12 +4,12 @@ import ./contest { Outcome, cross_check }
 import ./entry { Entry, no_mode }
 import ./period { Period }
 import ./rules {
-  after_second_chances, are_similar, best_pairings, earns, fits, logs_again, looks_alike, may_earn,
-  partner_among, passes_over_qso, says, twins_of,
+  after_second_chances, are_similar, best_pairings, earns, fits, is_right, logs_again, looks_alike,
+  may_earn, partner_among, passes_over_qso, says, twins_of,
 }
 import ./samples {
-  Contest, any_contest, contested_contest, crowded_contest, entrant_count, repetitive_contest,
-  stations, time_at,
+  Contest, any_contest, contested_contest, crowded_contest, entrant_count, overheard_contest,
+  repetitive_contest, stations, time_at,
 }
 
 fn partner_of(outcome: Outcome, index: Size) -> Size? {
@@ -93,6 +93,27 @@ test "a period that only just covers every entry changes no verdict" (seed: u64)
   minutes = before.entries.map(entry => entry.minute)
   contest.period = Period { start: minutes.min(), end: minutes.max() }
   expect cross_check(contest.logs(), contest.tolerance, contest.period).verdicts == before.verdicts
+}
+
+fn right_count(contest: Contest) -> Int {
+  outcome = cross_check(contest.logs(), contest.tolerance, contest.period)
+  all = outcome.entries
+  List
+    .filled_by(all.size, index => index)
+    .count(
+      index => partner_of(outcome, index) is some(partner) and is_right(all[index], all[partner])
+    )
+}
+
+// This knows nothing of how a pairing is chosen. It needs contests with no twins, since whether a
+// twin counts decides who may be paired.
+test "striking entries out changes nothing of how well the logs agree" (seed: u64) {
+  var rng = random.new(seed)
+  for _ in 0..10 {
+    claimed = overheard_contest(edit rng).with_cabrillo(edit rng, ["CW"])
+    expect right_count(claimed.with_period(edit rng)) == right_count(claimed)
+    expect right_count(claimed.with_x_qsos(edit rng)) == right_count(claimed)
+  }
 }
 
 fn compare_with_model(contest: Contest) {

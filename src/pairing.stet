@@ -32,6 +32,18 @@ pub spec fn is_pairing(pairs: [Edge], entries: [Entry], tolerance: Tolerance) ->
   is_matching(pairs) and every pair in pairs { is_allowed(pair, entries, tolerance) }
 }
 
+// How many of a pair's two entries have the call and the exchange right, whether or not they count.
+pub spec fn pair_right(pair: Edge, entries: [Entry]) -> Int {
+  a = entries.get(pair.a) else return 0
+  b = entries.get(pair.b) else return 0
+  Int(a.call == b.station and a.received == b.sent)
+    + Int(b.call == a.station and b.received == a.sent)
+}
+
+pub spec fn total_right(pairs: [Edge], entries: [Entry]) -> Int {
+  pairs.sum(pair => pair_right(pair, entries))
+}
+
 // How many of a pair's two entries are confirmed by it.
 pub spec fn pair_credits(pair: Edge, entries: [Entry]) -> Int {
   a = entries.get(pair.a) else return 0

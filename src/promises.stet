@@ -95,6 +95,17 @@ spec fn has_just_pairs(verdicts: [Verdict], pairs: [Edge]) -> Bool {
     }
 }
 
+// No other pairing has more entries copied right, whether or not they earn credit.
+spec fn has_most_right(entries: [Entry], verdicts: [Verdict], tolerance: Tolerance) -> Bool {
+  any pairs: List<Edge> {
+    is_matching(pairs) and has_just_pairs(verdicts, pairs) and every rival: List<Edge> {
+      if is_pairing(rival, entries, tolerance) {
+        total_right(rival, entries) <= total_right(pairs, entries)
+      }
+    }
+  }
+}
+
 // The partners are the best pairing's, but for what the second chances add.
 spec fn wins_ties(entries: [Entry], verdicts: [Verdict], tolerance: Tolerance) -> Bool {
   any pairs: List<Edge> {

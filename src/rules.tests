@@ -91,7 +91,7 @@ pub fn looks_alike(all: [Entry], a: Entry, b: Entry, tolerance: Int) -> Bool {
     or (agreeing == 2 and sends_serial(all, a) and sends_serial(all, b))
 }
 
-fn is_right(entry: Entry, other: Entry) -> Bool {
+pub fn is_right(entry: Entry, other: Entry) -> Bool {
   entry.call == other.station and entry.received == other.sent
 }
 

@@ -118,6 +118,21 @@ pub fn contested_contest(edit rng: random.Rng) -> Contest {
   }
 }
 
+// Stations with similar calls claim each other's contacts. No log has a call twice, or any twins.
+pub fn overheard_contest(edit rng: random.Rng) -> Contest {
+  entrants: List<Text> = ["K1AA", "K1AB", "W2XY", "W2XZ"]
+  var lines = List.filled(entrants.size, List<Text>())
+  for index, station in entrants {
+    for call in entrants {
+      if call[0] == station[0] or rng.below(3) == 0 { continue }
+      (sent, received) = (rng.below(5) / 4, rng.below(5) / 4)
+      lines[index].push("{time_at(rng.below(5))}, 20m, {call}, {sent}, {received}")
+    }
+  }
+
+  Contest { entrants, lines, tolerance: 1 + rng.below(4) }
+}
+
 pub fn any_contest(edit rng: random.Rng) -> Contest {
   match rng.below(3) {
     0 => crowded_contest(edit rng)
@@ -128,7 +143,11 @@ pub fn any_contest(edit rng: random.Rng) -> Contest {
 
 // Adds modes and X-QSOs. One mode is commonest, so that entries still compete.
 pub fn Contest.mixed(self, edit rng: random.Rng) -> Contest {
-  var contest = @with_cabrillo(edit rng, ["CW", "CW", "CW", "CW", "PH", "DG"])
+  @with_cabrillo(edit rng, ["CW", "CW", "CW", "CW", "PH", "DG"]).with_x_qsos(edit rng)
+}
+
+pub fn Contest.with_x_qsos(self, edit rng: random.Rng) -> Contest {
+  var contest = self
   for edit lines in contest.lines {
     for edit line in lines {
       if rng.below(4) == 0 { line = line.replace("QSO:", "X-QSO:") }
