@@ -1,9 +1,7 @@
 # Notes
 
 ## Open questions about the spec
-- Does an entry outside the period still confirm the other station's entry, if that one is inside?
-  The ticket says only that it "doesn't count". The program says yes, as it does for an X-QSO.
-  Otherwise your slow clock would cost me a contact in the first minute, against rule 4.
+None.
 
 ## Rules that must always hold
 1. I get credit only if the station that I logged has the contact too, on the same band and within
@@ -11,15 +9,17 @@
 2. One entry confirms at most one other, so logging a contact twice never earns credit twice, not
    even through a miscopied call. Two twins both earn credit only if the other log shows both
    contacts.
-3. No other way of pairing the entries would confirm more claimed contacts within the period. The
-   limit is where twins compete: the rule is exact for the pairings that use no pair which was set
-   aside for a twin. Second chances then follow one simple rule, and never move a pair that earns
-   credit, even where a search of every choice would confirm more.
+3. No other allowed pairing has more entries with the call and exchange right, whether or not they
+   earn credit. So with no X-QSO and no entry outside the period, none confirms more. The limit is
+   where twins compete: the rule is exact for the pairings that use no pair which was set aside for
+   a twin. Second chances then follow one simple rule, and never break up a pair in which either
+   entry has both right, even where a search of every choice would confirm more.
 4. I don't lose credit because the other operator miscopied my exchange or my call sign. There are
-   two exceptions: where two readings of the logs credit different stations, the higher total wins,
-   and an entry may go without if a twin of it is confirmed. So if I claim a contact that I copied
-   correctly and timed within the period, and nothing else competes for the two entries, I earn
-   credit for it or for its twin, whatever similar call the other operator wrote.
+   two exceptions: of two readings of the logs, the one with more entries right wins, or on a tie
+   the one with the higher score, and an entry may go without if a twin of it is confirmed. So if I
+   claim a contact that I copied correctly and timed within the period, and nothing else competes
+   for the two entries, I earn credit for it or for its twin, whatever similar call the other
+   operator wrote.
 5. The names and the order of the files don't change the outcome.
 6. Every entry of mine is in my report, with its verdict or the reason that it couldn't be read,
    whatever my line ends are.
@@ -27,6 +27,7 @@
 8. No entry is paired with one in a different mode. A plain entry has no mode, and fits any.
 9. Claimed contacts in one mode get the same verdicts, whichever format each log is in.
 10. An entry outside the period is never confirmed, and one inside is never marked as repeating it.
+    It still confirms the other station's entry inside.
 11. A period that covers every entry changes no verdict.
 
 ## Other rules
@@ -57,8 +58,9 @@
 - The bands above 2m are read only by name, so a frequency of `432100` is unreadable.
 - Since a QSO doesn't give way to an X-QSO, my X-QSO may take your entry that names me while its
   claimed twin takes your contact with a similar call, which is then marked miscopied.
-- If I log a contact on both sides of the period's edge, and the entry inside would earn nothing,
-  the one outside may take your entry. The one inside is then absent, since it repeats nothing.
+- If I log a contact on both sides of the period's edge, and the entry outside agrees better with
+  yours, it takes your entry, even if the one inside would have been confirmed. The one inside is
+  then absent, since it repeats nothing. The same goes for an X-QSO and a QSO.
 - An unreadable X-QSO counts as unreadable, and doesn't bring in the `unclaimed` total.
 - A line that isn't UTF-8 is read as Latin-1. Inside a field, a no-break space or any other kind is
   a space, and an accented letter is the same however it's encoded.

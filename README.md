@@ -27,6 +27,11 @@ and the summary and every report have a last total, `outside`.
 Each entry is judged by its own log's time, with no tolerance. One that's outside is still paired,
 so if I log a contact in the first minute and your clock puts it a minute early, I keep my credit.
 
+An entry outside is evidence just as one inside is, so it keeps its partner from a stray entry that
+fits less well. A period can still move credit between twins, since nothing gives way to a twin
+that's outside, or where the evidence is equal, since an entry that earns credit then wins. X-QSOs
+can do the same.
+
 ## Logs
 Each file in the folder is one station's log, whatever its name. Hidden files and subfolders are
 skipped. A log is either Cabrillo or plain, like this one:
@@ -120,9 +125,11 @@ has my call, then one that has my exchange, and then any that would confirm it. 
 later twin gives way. An X-QSO may give way to a QSO, but nothing gives way to an X-QSO. The same
 goes for an entry outside the period.
 
-Of all the pairings that this allows, one that confirms the most entries is chosen first. Ties go to
-the pairing with the highest score. A pair scores its points below, less 1/1440 of a point for each
-minute between its two times, up to 1,439 minutes. So closer times decide between equal points, and
+A paired entry is *right* if it has the other station's call and exchange right, even if it's an
+X-QSO or outside the period. Of all the pairings that these rules allow, one with the most right
+entries is chosen first. Ties go to the pairing with the highest score. A pair scores its points
+below, and half a point for each entry that earns credit, less 1/1440 of a point for each minute
+between its two times, up to 1,439 minutes. So closer times decide between equal points, and
 outweigh a point only if they save more than a day in all.
 
 | The pair | Points |
@@ -136,9 +143,9 @@ outweigh a point only if they save more than a day in all.
 An entry that gave way then gets a second chance, since its twin may have earned nothing. The pairs
 that were set aside are tried one at a time, with the highest score first, and between equals in
 order of station, band and time. One is made if no twin of its entry is confirmed, and neither of
-its two entries is in a pair that earns credit. It replaces any pair that earns nothing, whose other
-entry may then be paired with an unpaired one, again with the highest score first. The second chance of
-an X-QSO or an entry outside the period earns nothing, so it comes after the others, and replaces no
+its two entries is in a pair that has a right entry. It replaces any other pair, whose other entry
+may then be paired with an unpaired one, again with the highest score first. The second chance of an
+X-QSO or an entry outside the period earns nothing, so it comes after the others, and replaces no
 pair.
 
 ## What's proved
@@ -146,9 +153,8 @@ The proofs start from a file's lines, once each has been split into its fields. 
 report's rows and totals, before those are laid out as text. They're about runs that finish.
 
 They show that the rules above are followed, and not that two paired entries were really one
-contact. The entry that confirms mine needn't have my call, and the higher total wins even over two
-entries that agree in full, if one is an X-QSO or outside the period. So setting a period can give
-credit to an entry that was absent without it, or take credit from a correct entry inside it.
+contact. The entry that confirms mine needn't have my call, and a pairing with more right entries
+wins even over two entries that name each other.
 
 Of the logs:
 - Each line other than a blank, a comment, a CALLSIGN line or a skipped Cabrillo line becomes one
@@ -188,15 +194,16 @@ Of a report:
 The search for the best pairing isn't proved. A proved check judges its answer, and stops the
 program before any report is written if it can't show that it's the best. The verdicts are proved
 from that check, and these rest on it most directly:
-- No entry is in two pairs. No other pairing confirms more, unless it uses a pair that was set aside
-  for a twin.
-- Before the second chances, the pairing has the highest score of those that confirm as many. A
-  second chance takes away no credit, and breaks up only a pair that earns nothing.
+- No entry is in two pairs. No other pairing has more right entries, whether or not they earn
+  credit, unless it uses a pair that was set aside for a twin. So with no X-QSO and no entry outside
+  the period, no such pairing confirms more.
+- Before the second chances, the pairing has the highest score of those with as many right entries.
+  A second chance takes away no credit, and breaks up only a pair in which neither entry is right.
 - Two entries that could be paired aren't both left unpaired, unless one gave way and has a
   confirmed twin.
 - Even if other entries compete, a correct, claimed entry within the period that could be paired
   with the other log's goes without credit only if it has a confirmed twin, or one of the two is in
-  another pair that earns someone credit.
+  another pair that has a right entry.
 
 The promises about twins and about the other operator's mistakes rest on it too.
 

@@ -8,8 +8,8 @@ import ./logbook { Logbook, are_for_period, are_from_different_stations, is_mark
 import ./marks { are_marks_right, is_doubled, is_one_log, says_the_same, sends_serial }
 import ./matching { Edge, is_matching, touches }
 import ./pairing {
-  builds_on_best, is_in_earning_pair, is_pairing, misses_no_credit, pair_up, total_credits,
-  total_right,
+  builds_on_best, is_in_right_pair, is_pairing, misses_no_right_copy, pair_credits, pair_right,
+  pair_up, total_credits, total_right,
 }
 import ./period { Period, all_time }
 import ./repeats { find_repeats, have_same_call, repeats, repeats_nothing }
@@ -141,6 +141,7 @@ fn judge(entries: [Entry], entrants: Set<Text>, tolerance: Tolerance) -> List<Ve
   var verdicts = verdicts_from(pairs, entries, entrants, tolerance)
   mark_duplicates(edit verdicts, entries, tolerance)
   proof pairs_waste_no_evidence(pairs, entries, verdicts, tolerance)
+  proof most_right_confirms_most(pairs, entries, verdicts, tolerance)
   proof twins_earn_once(pairs, entries, verdicts, tolerance)
   verdicts
 }

@@ -31,7 +31,9 @@ fn originals_of(outcome: Outcome, index: Size, tolerance: Int) -> List<Int> {
   })
 }
 
-test "no pairing confirms more or wins the tie, and every verdict is the model's" (seed: u64) {
+test "no pairing has more entries right or wins the tie, and every verdict is the model's" (
+  seed: u64,
+) {
   var rng = random.new(seed)
   for _ in 0..10 { compare_with_model(crowded_contest(edit rng)) }
 }
@@ -86,6 +88,13 @@ test "a contest with a period is judged just as the model says" (seed: u64) {
   }
 }
 
+test "overheard contacts are judged just as the model says, whichever of them count" (seed: u64) {
+  var rng = random.new(seed)
+  for _ in 0..10 {
+    compare_with_model(overheard_contest(edit rng).mixed(edit rng).with_period(edit rng))
+  }
+}
+
 test "a period that only just covers every entry changes no verdict" (seed: u64) {
   var rng = random.new(seed)
   var contest = any_contest(edit rng).mixed(edit rng)
@@ -125,7 +134,11 @@ fn compare_with_model(contest: Contest) {
   expect Set.of(all) == Set.of(logs.flat_map(log => log.entries))
 
   (best, pairings) = best_pairings(all, all, tolerance)
-  expect outcome.verdicts.count(verdict => verdict is :confirmed(_)) >= best.credits
+  expect right_count(contest) >= best.right
+  if all.all(may_earn) {
+    expect outcome.verdicts.count(verdict => verdict is :confirmed(_)) >= best.right
+  }
+
   partners = List.filled_by(all.size, index => partner_of(outcome, index).map(at => copy all[at]))
   expect pairings.any(first => {
     pairs = after_second_chances(all, first, tolerance)
@@ -162,13 +175,14 @@ fn is_confirmed(outcome: Outcome, entry: Entry) -> Bool {
   outcome.entries.find(entry) is some(index) and outcome.verdicts[index] is :confirmed(_)
 }
 
-fn is_in_earning_pair(outcome: Outcome, index: Size) -> Bool {
+fn is_in_right_pair(outcome: Outcome, index: Size) -> Bool {
   partner = partner_of(outcome, index) else return false
-  outcome.verdicts[index] is :confirmed(_) or outcome.verdicts[partner] is :confirmed(_)
+  (mine, theirs) = (outcome.entries[index], outcome.entries[partner])
+  is_right(mine, theirs) or is_right(theirs, mine)
 }
 
 // This knows nothing of which twin gives way, so it still holds if that's changed.
-test "a correct entry goes without credit only if a twin or another pair earns it" (seed: u64) {
+test "a correct entry goes without credit only for a twin or another right entry" (seed: u64) {
   var rng = random.new(seed)
   for _ in 0..20 {
     for contest in [
@@ -184,8 +198,8 @@ test "a correct entry goes without credit only if a twin or another pair earns i
         for b, theirs in all {
           if not earns(mine, theirs) or not looks_alike(all, mine, theirs, tolerance) { continue }
 
-          expect is_in_earning_pair(outcome, a)
-            or is_in_earning_pair(outcome, b)
+          expect is_in_right_pair(outcome, a)
+            or is_in_right_pair(outcome, b)
             or twins_of(all, mine, tolerance).any(twin => is_confirmed(outcome, twin))
         }
       }

@@ -1,10 +1,10 @@
-// Pairs up the entries of a whole contest, so that as many as possible earn credit.
-part proofs/pairing, proofs/earning
+// Pairs up the entries of a whole contest, so that as many as possible are copied right.
+part proofs/pairing, proofs/right_copy
 
 import ./entry { Entry }
 import ./evidence {
-  Tolerance, copied_call, copied_exchange, could_be_one_contact, counts, earns_credit, may_pair,
-  minutes_apart,
+  Tolerance, copied_both, copied_call, copied_exchange, could_be_one_contact, counts, earns_credit,
+  may_pair, minutes_apart,
 }
 import ./matching {
   Edge, StandIn, fewer_edges_than_nodes, has_edge, heaviest_matching, is_heaviest, is_matching,
@@ -58,7 +58,7 @@ pub spec fn total_credits(pairs: [Edge], entries: [Entry]) -> Int {
 
 // README.md's score for breaking ties, in 1,440ths of a point.
 pub spec fn pair_score(pair: Edge, entries: [Entry]) -> Int {
-  claim 0 <= result <= 15 * 1440
+  claim 0 <= result <= 16 * 1440
 
   a = entries.get(pair.a) else return 0
   b = entries.get(pair.b) else return 0
@@ -72,7 +72,7 @@ pub spec fn pair_score(pair: Edge, entries: [Entry]) -> Int {
     }
   }
 
-  points * 1440 - min((a.minute - b.minute).abs(), 1439)
+  points * 1440 + pair_credits(pair, entries) * 720 - min((a.minute - b.minute).abs(), 1439)
 }
 
 pub spec fn total_score(pairs: [Edge], entries: [Entry]) -> Int {
@@ -80,8 +80,8 @@ pub spec fn total_score(pairs: [Edge], entries: [Entry]) -> Int {
 }
 
 pub spec fn is_no_better(rival: [Edge], pairs: [Edge], entries: [Entry]) -> Bool {
-  total_credits(rival, entries) < total_credits(pairs, entries)
-    or (total_credits(rival, entries) == total_credits(pairs, entries)
+  total_right(rival, entries) < total_right(pairs, entries)
+    or (total_right(rival, entries) == total_right(pairs, entries)
       and total_score(rival, entries) <= total_score(pairs, entries))
 }
 
@@ -95,12 +95,18 @@ pub spec fn is_in_earning_pair(index: Int, pairs: [Edge], entries: [Entry]) -> B
   any pair in pairs { touches(pair, index) and pair_credits(pair, entries) > 0 }
 }
 
-// If an allowed pair would confirm an entry, one of its two is in a pair that earns credit.
-pub spec fn misses_no_credit(pairs: [Edge], entries: [Entry], tolerance: Tolerance) -> Bool {
+// Whether it's in a pair in which either entry has the call and the exchange right.
+pub spec fn is_in_right_pair(index: Int, pairs: [Edge], entries: [Entry]) -> Bool {
+  any pair in pairs { touches(pair, index) and pair_right(pair, entries) > 0 }
+}
+
+// If an allowed pair would show an entry to be right, one of its two is in a pair that shows that
+// of an entry.
+pub spec fn misses_no_right_copy(pairs: [Edge], entries: [Entry], tolerance: Tolerance) -> Bool {
   every a, mine in entries {
     every b, theirs in entries {
-      if are_pairable(a, b, entries, tolerance) and earns_credit(mine, theirs) {
-        is_in_earning_pair(a, pairs, entries) or is_in_earning_pair(b, pairs, entries)
+      if are_pairable(a, b, entries, tolerance) and copied_both(mine, theirs) {
+        is_in_right_pair(a, pairs, entries) or is_in_right_pair(b, pairs, entries)
       }
     }
   }
@@ -117,7 +123,7 @@ pub fn pair_up(entries: [Entry], tolerance: Tolerance) -> List<Edge> {
   proved require entries.is_sorted()
   claim is_safe_pairing(result, entries, tolerance)
   claim builds_on_best(result, entries, tolerance)
-  claim misses_no_credit(result, entries, tolerance)
+  claim misses_no_right_copy(result, entries, tolerance)
   claim misses_no_chance(result, entries, tolerance)
   claim misses_no_pair(result, entries, tolerance)
   claim misses_no_uncounted_chance(result, entries, tolerance)
@@ -125,7 +131,7 @@ pub fn pair_up(entries: [Entry], tolerance: Tolerance) -> List<Edge> {
   (allowed, set_aside) =
     set_aside_second_credits(fitting_pairs(entries, tolerance), entries, tolerance)
   best = best_pairing(allowed, entries, tolerance)
-  proof best_misses_no_credit(best, entries, tolerance)
+  proof best_misses_no_right_copy(best, entries, tolerance)
   with_second_chances(best, allowed, set_aside, entries, tolerance)
 }
 
@@ -172,8 +178,8 @@ fn fitting_pairs(entries: [Entry], tolerance: Tolerance) -> List<Edge> {
   claim are_all_fits(result, entries, tolerance)
   claim every edge in result { is_weighed(edge, entries) }
 
-  // One credit outweighs all the tie-breaking in the contest.
-  per_credit = entries.size * best_fit + 1
+  // One entry that's copied right outweighs all the tie-breaking in the contest.
+  per_right = entries.size * best_fit + 1
 
   var edges = List<Edge>()
   for a, entry in entries {
@@ -190,7 +196,7 @@ fn fitting_pairs(entries: [Entry], tolerance: Tolerance) -> List<Edge> {
       other = entries[b]
       was_found_from_other = b < a and copied_call(other, entry)
       if was_found_from_other or not may_pair(entry, other, tolerance) { continue }
-      edges.push(Edge { a, b, weight: credits(entry, other) * per_credit + fit(entry, other) })
+      edges.push(Edge { a, b, weight: right_count(entry, other) * per_right + fit(entry, other) })
     }
   }
 
@@ -218,10 +224,12 @@ fn window(entries: [Entry], entry: Entry, tolerance: Tolerance) -> (Size, Size) 
 
 fn search_key(entry: Entry) -> (Str, Str, Int) { (entry.station, entry.band, entry.minute) }
 
+fn right_count(a: Entry, b: Entry) -> Int { Int(copied_both(a, b)) + Int(copied_both(b, a)) }
+
 fn credits(a: Entry, b: Entry) -> Int { Int(earns_credit(a, b)) + Int(earns_credit(b, a)) }
 
-// How well two entries agree. Splitting a pair frees both its entries, so each row that earns a
-// credit outweighs any two lower ones that would earn as much.
+// How well two entries agree. Splitting a pair frees both its entries, so each row that has an
+// entry right outweighs any two lower ones that would have as many.
 table agreement(are_calls_right: Bool, right_exchanges: Int) -> Int {
   true  | 2 => 15
   true  | 1 => 7
@@ -232,13 +240,16 @@ table agreement(are_calls_right: Bool, right_exchanges: Int) -> Int {
 
 // For tie-breaking, every gap of a day or more is as bad as another.
 const day = 24 * 60
-const best_fit = 15 * day
+const half_point = day / 2
+const best_fit = 15 * day + 2 * half_point
 
 type Fit = Int where 0 <= it <= best_fit
 
-// Breaks ties between pairings that earn as much credit, by fewer mistakes and then closer times.
+// Breaks ties between pairings that have as many entries right, by fewer mistakes, then more credit
+// and then closer times.
 fn fit(a: Entry, b: Entry) -> Fit {
   are_calls_right = copied_call(a, b) and copied_call(b, a)
   right_exchanges = Int(copied_exchange(a, b)) + Int(copied_exchange(b, a))
-  agreement(are_calls_right, right_exchanges) * day - min(minutes_apart(a, b), day - 1)
+  points = agreement(are_calls_right, right_exchanges) * day + credits(a, b) * half_point
+  points - min(minutes_apart(a, b), day - 1)
 }

@@ -74,8 +74,9 @@ spec fn confirmed_count(verdicts: [Verdict]) -> Int {
   verdicts.count(verdict => verdict is :confirmed(_))
 }
 
+// With no X-QSO and no entry outside the period, no other pairing confirms more.
 spec fn confirms_most(entries: [Entry], verdicts: [Verdict], tolerance: Tolerance) -> Bool {
-  every rival: List<Edge> {
+  (any entry in entries { entry.is_unclaimed or entry.is_outside }) or every rival: List<Edge> {
     if is_pairing(rival, entries, tolerance) {
       total_credits(rival, entries) <= confirmed_count(verdicts)
     }
@@ -113,14 +114,13 @@ spec fn wins_ties(entries: [Entry], verdicts: [Verdict], tolerance: Tolerance) -
   }
 }
 
-// Whether an entry is in a pair that confirms either of its two entries.
-spec fn gives_or_gets_credit(index: Int, verdicts: [Verdict]) -> Bool {
-  match verdicts.get(index) else :absent {
-    :confirmed(_) => true
-    :miscopied(partner) | :unclaimed(some(partner)) | :outside(some(partner)) =>
-      verdicts.get(partner) is some(:confirmed(_))
-    else => false
-  }
+// Whether an entry is in a pair in which either of the two has the call and the exchange right.
+spec fn is_right_or_copied_right(index: Int, entries: [Entry], verdicts: [Verdict]) -> Bool {
+  partner = partner_in(verdicts.get(index) else :absent) else return false
+  mine = entries.get(index) else return false
+  theirs = entries.get(partner) else return false
+  (mine.call == theirs.station and mine.received == theirs.sent)
+    or (theirs.call == mine.station and theirs.received == mine.sent)
 }
 
 // The only excuse that the rule for twins has: the entry gives way, and a twin really is confirmed.
@@ -137,8 +137,8 @@ spec fn yields_to_confirmed_twin(
 }
 
 // Two entries that fit aren't both left unpaired. If mine is claimed, within the period and copied
-// correctly, I go without credit only because one of the two earns credit in another pair, whatever
-// theirs got wrong. The exception to both is an entry that has a confirmed twin.
+// correctly, I go without credit only because one of the two is in another pair that has an entry
+// right, whatever theirs got wrong. The exception to both is an entry that has a confirmed twin.
 spec fn is_evidence_used(
   a: Int,
   b: Int,
@@ -156,7 +156,7 @@ spec fn is_evidence_used(
       and not mine.is_outside
       and mine.call == theirs.station
       and mine.received == theirs.sent {
-    gives_or_gets_credit(a, verdicts) or gives_or_gets_credit(b, verdicts)
+    is_right_or_copied_right(a, entries, verdicts) or is_right_or_copied_right(b, entries, verdicts)
   } else {
     partner_in(verdicts[a]) is not none or partner_in(verdicts[b]) is not none
   }

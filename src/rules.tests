@@ -99,18 +99,18 @@ pub fn earns(entry: Entry, other: Entry) -> Bool { is_right(entry, other) and ma
 
 pub fn may_earn(entry: Entry) -> Bool { not (entry.is_unclaimed or entry.is_outside) }
 
-// How good a pairing is. Credits come first, and the closeness only breaks ties.
-pub data Score { credits: Int = 0, closeness: Int = 0 }
+// How good a pairing is. The entries that are right come first, and the closeness only breaks ties.
+pub data Score { right: Int = 0, closeness: Int = 0 }
 
 pub Score is Ordered
 
 fn with_pair(score: Score, a: Entry, b: Entry) -> Score {
-  credits = Int(earns(a, b)) + Int(earns(b, a))
   agreeing = Int(a.sent == b.received) + Int(b.sent == a.received)
   points = if a.call == b.station and b.call == a.station { [2, 7, 15] } else { [1, 1, 4] }
+  half_points = 2 * points[agreeing] + Int(earns(a, b)) + Int(earns(b, a))
   Score {
-    credits: score.credits + credits,
-    closeness: score.closeness + points[agreeing] * 1440 - min((a.minute - b.minute).abs(), 1439),
+    right: score.right + Int(is_right(a, b)) + Int(is_right(b, a)),
+    closeness: score.closeness + half_points * 720 - min((a.minute - b.minute).abs(), 1439),
   }
 }
 
@@ -164,7 +164,8 @@ pub fn after_second_chances(all: [Entry], best: [Pair], tolerance: Int) -> List<
     .filter(pair => looks_alike(all, pair.mine, pair.theirs, tolerance))
     .sorted_by(pair => -with_pair(Score {}, pair.mine, pair.theirs).closeness)
 
-  var pairs = best.filter(pair => has_credit(best, pair.mine) or has_credit(best, pair.theirs))
+  var pairs =
+    best.filter(pair => is_right(pair.mine, pair.theirs) or is_right(pair.theirs, pair.mine))
   chances = offers.filter(pair => gives_way(all, pair.mine, pair.theirs, tolerance))
   add_chances(edit pairs, chances.filter(pair => may_earn(pair.mine)), all, tolerance)
   for pair in best { add_if_unpaired(edit pairs, pair) }

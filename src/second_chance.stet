@@ -6,11 +6,11 @@
 part proofs/second_chance
 
 import ./entry { Entry }
-import ./evidence { Tolerance, counts, earns_credit }
+import ./evidence { Tolerance, copied_both, counts }
 import ./matching { Edge, has_node, is_matching, touches }
 import ./pairing {
-  are_pairable, has_every_allowed, is_allowed, is_in_earning_pair, is_pairing, misses_no_credit,
-  pair_credits, total_credits,
+  are_pairable, has_every_allowed, is_allowed, is_in_earning_pair, is_in_right_pair, is_pairing,
+  misses_no_right_copy, pair_credits, pair_right, total_credits, total_right,
 }
 import ./twins { Waiting, are_all_set_aside, gives_way, has_confirmed_twin }
 
@@ -23,14 +23,17 @@ pub spec fn is_safe_pairing(pairs: [Edge], entries: [Entry], tolerance: Toleranc
   }
 }
 
-// Each of the first pairs is kept, unless it earns nothing and one that earns credit replaces it.
+// Each of the first pairs is kept, unless neither of its entries is right, and one that earns
+// credit replaces it.
 pub spec fn builds_on(first: [Edge], pairs: [Edge], entries: [Entry]) -> Bool {
-  total_credits(pairs, entries) >= total_credits(first, entries) and every pair in first {
-    pairs.has(pair)
-      or (pair_credits(pair, entries) == 0
-        and (is_in_earning_pair(pair.a, pairs, entries)
-          or is_in_earning_pair(pair.b, pairs, entries)))
-  }
+  total_right(pairs, entries) >= total_right(first, entries)
+    and total_credits(pairs, entries) >= total_credits(first, entries)
+    and every pair in first {
+      pairs.has(pair)
+        or (pair_right(pair, entries) == 0
+          and (is_in_earning_pair(pair.a, pairs, entries)
+            or is_in_earning_pair(pair.b, pairs, entries)))
+    }
 }
 
 // An entry that counts and gave way has a confirmed twin, unless it or the one that would confirm
@@ -39,8 +42,8 @@ pub spec fn misses_no_chance(pairs: [Edge], entries: [Entry], tolerance: Toleran
   every a in 0..entries.size {
     every b in 0..entries.size {
       if gives_way(a, b, entries, tolerance) and counts(entries[a]) {
-        is_in_earning_pair(a, pairs, entries)
-          or is_in_earning_pair(b, pairs, entries)
+        is_in_right_pair(a, pairs, entries)
+          or is_in_right_pair(b, pairs, entries)
           or has_confirmed_twin(a, pairs, entries, tolerance)
       }
     }
@@ -111,23 +114,24 @@ pub fn with_second_chances(
   entries: [Entry],
   tolerance: Tolerance,
 ) -> List<Edge> {
-  proved require is_pairing(best, entries, tolerance), misses_no_credit(best, entries, tolerance)
+  proved require is_pairing(best, entries, tolerance),
+    misses_no_right_copy(best, entries, tolerance)
   proved require every edge in allowed { is_allowed(edge, entries, tolerance) }
   proved require has_every_allowed(allowed, entries, tolerance)
   proved require are_all_set_aside(set_aside, entries, tolerance)
   claim is_safe_pairing(result, entries, tolerance)
   claim builds_on(best, result, entries)
-  claim misses_no_credit(result, entries, tolerance)
+  claim misses_no_right_copy(result, entries, tolerance)
   claim misses_no_chance(result, entries, tolerance)
   claim misses_no_pair(result, entries, tolerance)
   claim misses_no_uncounted_chance(result, entries, tolerance)
 
-  // A pair that earns nothing doesn't stand in the way of one that would.
-  var pairs = Pairs(earning_pairs(best, entries), entries.size)
-  spec earning = pairs.list
+  // A pair in which neither entry is right doesn't stand in the way of one that would earn credit.
+  var pairs = Pairs(right_pairs(best, entries), entries.size)
+  spec kept = pairs.list
   uncounted = restore(edit pairs, set_aside, entries, tolerance)
   spec restored = pairs.list
-  proof more_pairs_earn_no_less(earning, restored, entries)
+  proof more_pairs_earn_no_less(kept, restored, entries)
   pairs.add_if_free(best)
   prove every pair in best { pairs.list.has(pair) or not is_apart(pair, restored) }
   pairs.add_if_free(uncounted)
@@ -138,22 +142,21 @@ pub fn with_second_chances(
   proof uncounted_chances_are_used(uncounted, restored, pairs.list, entries, tolerance)
   proof later_pairs_earn_nothing(restored, pairs.list, entries, tolerance)
   proof more_pairs_earn_no_less(restored, pairs.list, entries)
-  prove every pair in best {
-    pairs.list.has(pair) or (pair_credits(pair, entries) == 0 and not is_apart(pair, restored))
-  }
+  proof only_earning_pairs_replace(best, kept, restored, pairs.list, entries)
 
   pairs.list
 }
 
-fn earning_pairs(pairs: [Edge], entries: [Entry]) -> List<Edge> {
+fn right_pairs(pairs: [Edge], entries: [Entry]) -> List<Edge> {
   proved require is_matching(pairs)
   claim is_matching(result)
-  claim every pair in result { pairs.has(pair) and pair_credits(pair, entries) > 0 }
-  claim every pair in pairs { result.has(pair) or pair_credits(pair, entries) == 0 }
+  claim every pair in result { pairs.has(pair) and pair_right(pair, entries) > 0 }
+  claim every pair in pairs { result.has(pair) or pair_right(pair, entries) == 0 }
+  claim total_right(result, entries) == total_right(pairs, entries)
   claim total_credits(result, entries) == total_credits(pairs, entries)
 
   pairs.filter(pair => {
-    earns_credit(entries[pair.a], entries[pair.b]) or earns_credit(entries[pair.b], entries[pair.a])
+    copied_both(entries[pair.a], entries[pair.b]) or copied_both(entries[pair.b], entries[pair.a])
   })
 }
 
@@ -166,10 +169,14 @@ fn restore(
   tolerance: Tolerance,
 ) -> List<Edge> {
   proved require is_pairing(pairs.list, entries, tolerance)
-  proved require every pair in pairs.list { pair_credits(pair, entries) > 0 }
+  proved require every pair in pairs.list { pair_right(pair, entries) > 0 }
   proved require are_all_set_aside(set_aside, entries, tolerance)
   claim (old pairs.list).is_prefix_of(pairs.list)
-  claim every pair in pairs.list { pair_credits(pair, entries) > 0 }
+  claim every pair in pairs.list { pair_right(pair, entries) > 0 }
+  claim every pair in pairs.list {
+    (old pairs.list).has(pair) or pair_credits(pair, entries) > 0
+  }
+
   claim is_safe_pairing(pairs.list, entries, tolerance)
   claim misses_no_chance(pairs.list, entries, tolerance)
   claim are_uncounted_chances(result, pairs.list, entries, tolerance)

@@ -1,5 +1,5 @@
 // Why the heaviest matching of the candidates is the best pairing: every allowed pair is a
-// candidate, and all the tie-breaking together weighs less than one credit.
+// candidate, and all the tie-breaking together weighs less than one entry that's right.
 part of pairing
 
 // Whether `fitting_pairs` finds the pair when it looks at entry a.
@@ -28,10 +28,10 @@ pub spec fn has_every_allowed(edges: [Edge], entries: [Entry], tolerance: Tolera
 }
 
 spec fn is_weighed(edge: Edge, entries: [Entry]) -> Bool {
-  edge.weight == credit_weight(entries) * pair_credits(edge, entries) + pair_score(edge, entries)
+  edge.weight == right_weight(entries) * pair_right(edge, entries) + pair_score(edge, entries)
 }
 
-spec fn credit_weight(entries: [Entry]) -> Int { entries.size * best_fit + 1 }
+spec fn right_weight(entries: [Entry]) -> Int { entries.size * best_fit + 1 }
 
 // The candidate that joins the same entries as a pair.
 spec fn as_candidate(pair: Edge, edges: [Edge]) -> Edge {
@@ -62,7 +62,7 @@ proof fn same_ends_are_as_good(weighed: [Edge], rival: [Edge], entries: [Entry])
   require weighed.size == rival.size, is_matching(rival)
   require every i, edge in weighed { joins(edge, rival[i].a, rival[i].b) }
   claim is_matching(weighed)
-  claim total_credits(weighed, entries) == total_credits(rival, entries)
+  claim total_right(weighed, entries) == total_right(rival, entries)
   claim total_score(weighed, entries) == total_score(rival, entries)
   decreases rival.size
 
@@ -77,20 +77,20 @@ proof fn heavier_is_better(light: [Edge], heavy: [Edge], entries: [Entry]) {
   require heavy.size <= entries.size, total_weight(light) <= total_weight(heavy)
   claim is_no_better(light, heavy, entries)
 
-  weight_follows_credits(light, entries)
-  weight_follows_credits(heavy, entries)
+  weight_follows_right(light, entries)
+  weight_follows_right(heavy, entries)
 
-  // All the tie-breaking together weighs less than one credit.
-  prove credit_weight(entries) * total_credits(light, entries)
-    < credit_weight(entries) * (total_credits(heavy, entries) + 1)
+  // All the tie-breaking together weighs less than one entry that's right.
+  prove right_weight(entries) * total_right(light, entries)
+    < right_weight(entries) * (total_right(heavy, entries) + 1)
 }
 
-proof fn weight_follows_credits(pairs: [Edge], entries: [Entry]) {
+proof fn weight_follows_right(pairs: [Edge], entries: [Entry]) {
   require every pair in pairs { is_weighed(pair, entries) }
   claim total_weight(pairs)
-    == credit_weight(entries) * total_credits(pairs, entries) + total_score(pairs, entries)
+    == right_weight(entries) * total_right(pairs, entries) + total_score(pairs, entries)
   claim 0 <= total_score(pairs, entries) <= best_fit * pairs.size
   decreases pairs.size
 
-  if pairs.size > 0 { weight_follows_credits(pairs[..pairs.size - 1], entries) }
+  if pairs.size > 0 { weight_follows_right(pairs[..pairs.size - 1], entries) }
 }

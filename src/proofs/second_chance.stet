@@ -3,10 +3,33 @@ part of second_chance
 
 proof fn more_pairs_earn_no_less(first: [Edge], pairs: [Edge], entries: [Entry]) {
   require first.is_prefix_of(pairs)
+  claim total_right(pairs, entries) >= total_right(first, entries)
   claim total_credits(pairs, entries) >= total_credits(first, entries)
   claim every pair in first { pairs.has(pair) }
   claim every index: Int {
     if is_in_earning_pair(index, first, entries) { is_in_earning_pair(index, pairs, entries) }
+  }
+
+  claim every index: Int {
+    if is_in_right_pair(index, first, entries) { is_in_right_pair(index, pairs, entries) }
+  }
+}
+
+proof fn only_earning_pairs_replace(
+  best: [Edge],
+  kept: [Edge],
+  restored: [Edge],
+  pairs: [Edge],
+  entries: [Entry],
+) {
+  require is_matching(best), restored.is_prefix_of(pairs)
+  require every pair in kept { best.has(pair) and restored.has(pair) }
+  require every pair in restored { kept.has(pair) or pair_credits(pair, entries) > 0 }
+  require every pair in best { pairs.has(pair) or not is_apart(pair, restored) }
+  claim every pair in best {
+    pairs.has(pair)
+      or is_in_earning_pair(pair.a, pairs, entries)
+      or is_in_earning_pair(pair.b, pairs, entries)
   }
 }
 
@@ -16,7 +39,8 @@ proof fn later_pairs_earn_nothing(
   entries: [Entry],
   tolerance: Tolerance,
 ) {
-  require is_safe_pairing(first, entries, tolerance), misses_no_credit(first, entries, tolerance)
+  require is_safe_pairing(first, entries, tolerance),
+    misses_no_right_copy(first, entries, tolerance)
   require misses_no_chance(first, entries, tolerance)
   require is_matching(pairs), first.is_prefix_of(pairs)
   require every pair in pairs {
@@ -26,7 +50,7 @@ proof fn later_pairs_earn_nothing(
   }
 
   claim is_safe_pairing(pairs, entries, tolerance)
-  claim misses_no_credit(pairs, entries, tolerance)
+  claim misses_no_right_copy(pairs, entries, tolerance)
   claim misses_no_chance(pairs, entries, tolerance)
 
   // Any allowed pair that earns credit had one of its entries taken already.
