@@ -889,3 +889,66 @@ test "a second chance doesn't break up a correct pair outside the period" with s
       """
   })
 }
+
+test "a Cabrillo log whose entries all give another own call is refused" with scenarios {
+  scenarios.run(main, autostart: false, () => {
+    write_file(
+      "logs/slip.log",
+      """
+        START-OF-LOG: 3.0
+        CALLSIGN: K1ABD
+        QSO: 14025 CW 2027-01-02 1200 K1ABC 599 1 W2XYZ 599 7
+        QSO: 7025 CW 2027-01-02 1300 K1ABC 599 2 W2XYZ 599 8
+        END-OF-LOG:
+        """,
+    )
+    write_file("logs/w2xyz.log", log_text("W2XYZ", [
+      "12:00, 20m, K1ABC, 599 7, 599 1",
+      "13:00, 40m, K1ABC, 599 8, 599 2",
+    ]))
+
+    result = run_command("logs reports")
+    expect result == refusal([
+      "slip.log: its CALLSIGN line says K1ABD, but its first entry's own call is K1ABC",
+    ])
+    expect read_file("reports/W2XYZ.txt") is none
+  })
+}
+
+test "one entry with the station as its own call is enough, and an empty log needs none"
+    with scenarios {
+  scenarios.run(main, autostart: false, () => {
+    write_file(
+      "logs/k1abc.log",
+      """
+        START-OF-LOG: 3.0
+        CALLSIGN: K1ABC
+        QSO: 14025 CW 2027-01-02 1200 K1ABC/P 599 1 W2XYZ 599 7
+        X-QSO: 7025 CW 2027-01-02 1300 k1abc 599 2 W2XYZ 599 8
+        END-OF-LOG:
+        """,
+    )
+    write_file("logs/w2xyz.log", log_text("W2XYZ", [
+      "12:00, 20m, K1ABC, 599 7, 599 1",
+      "13:00, 40m, K1ABC, 599 8, 599 2",
+    ]))
+    write_file(
+      "logs/g4aaa.log",
+      """
+        START-OF-LOG: 3.0
+        CALLSIGN: G4AAA
+        END-OF-LOG:
+        """,
+    )
+
+    result = run_command("logs reports")
+    expect result.exit_code == 0
+    expect result.stdout == """
+      station  confirmed  miscopied  duplicated  absent  uncheckable  unreadable  unclaimed
+      G4AAA    0          0          0           0       0            0           0
+      K1ABC    1          0          0           0       0            0           1
+      W2XYZ    2          0          0           0       0            0           0
+
+      """
+  })
+}
