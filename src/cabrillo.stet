@@ -37,6 +37,13 @@ pub fn parse_line(station: Str, line: Size, text: Str, exchange_words: ExchangeW
   Entry { ..parse_qso(station, line, rest, exchange_words), is_unclaimed: tag is some(:x_qso) }
 }
 
+// The call sign that an entry's line gives as its own station's.
+pub fn own_call(line: Str) -> Text? {
+  words = unicode.words(try line.cut(':').1)
+  [_frequency, _mode, _day, _clock, call, ..] = words else return none
+  standard_call(call)
+}
+
 // Reads what follows an entry's tag. As in a plain log, any call and received exchange will do.
 fn parse_qso(station: Str, line: Size, text: Str, exchange_words: ExchangeWords) -> Entry {
   claim if succeeds { result.station == station and result.line == line }

@@ -1,6 +1,6 @@
 // One entrant's log: a line that names the station, and a line for each entry.
 import unicode
-import ./cabrillo { ExchangeWords, tag_of, usual_exchange_words }
+import ./cabrillo { ExchangeWords, own_call, tag_of, usual_exchange_words }
 import ./entry { Entry, Unreadable, parse_entry, standard_call }
 import ./marks { are_marks_right, is_one_log, mark }
 import ./period { Period }
@@ -59,6 +59,13 @@ spec fn is_entry_line(text: Str, format: Format) -> Bool {
     and (format is :plain or tag_of(text) is none | some(:qso | :x_qso))
 }
 
+// Whether one of the entries is on a line that gives this station as its own call.
+spec fn is_signed_by(station: Text, entries: [Entry], lines: [(Size, Text)]) -> Bool {
+  any (line, text) in lines {
+    own_call(text) == station and any entry in entries { entry.line == line }
+  }
+}
+
 pub fn parse_logbook(bytes: [u8], exchange_words: ExchangeWords = usual_exchange_words) -> Logbook {
   // Each line that isn't a comment, a CALLSIGN line or another of Cabrillo's headers is either an
   // entry or unreadable, under its own number.
@@ -67,6 +74,11 @@ pub fn parse_logbook(bytes: [u8], exchange_words: ExchangeWords = usual_exchange
       times_listed(line, result.entries, result.unreadable)
         == Int(is_entry_line(text, result.format))
     }
+  }
+
+  // A Cabrillo log's entries are never checked under a call that none of them gives as its own.
+  claim if succeeds and result.format is :cabrillo and not result.entries.is_empty() {
+    is_signed_by(result.station, result.entries, numbered_lines(bytes))
   }
 
   lines = numbered_lines(bytes)

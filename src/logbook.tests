@@ -162,3 +162,34 @@ test "other headers name no station" {
   log = parse_logbook("START-OF-LOG:\n{header}CALLSIGN: K1OLD\nCALLSIGN: K1ABC")
   expect log.station == "K1ABC" and log.unreadable.is_empty()
 }
+
+table OwnCall | text: Str {
+  exact       | "K1ABC"
+  lower_case  | "k1aBc"
+  slip        | "K1ABD"
+  portable    | "K1ABC/P"
+  shorter     | "K1AB"
+}
+
+data Qso { own_call: OwnCall, is_unclaimed: Bool, is_readable: Bool }
+
+fn Qso.text(self) -> Text {
+  tag = if @is_unclaimed { "X-QSO" } else { "QSO" }
+  frequency = if @is_readable { 14_025 } else { 9999 }
+  "{tag}: {frequency} CW 2027-01-02 1200 {@own_call.text} 599 1 K1ABC 599 7"
+}
+
+test "a Cabrillo log is refused just if it has entries, and none is its station's" (
+  qsos: List<Qso>,
+) {
+  var lines = qsos.map(entry => entry.text())
+  lines.insert(each(0, lines.size), "CALLSIGN: {each("K1ABC", "k1abc")}")
+  text = "START-OF-LOG: 3.0\n{lines.join("\n")}"
+
+  own_calls = qsos.filter(entry => entry.is_readable).map(entry => entry.own_call)
+  if own_calls.is_empty() or own_calls.has(:exact) or own_calls.has(:lower_case) {
+    expect parse_logbook(text).entries.size == own_calls.size
+  } else {
+    expect parse_logbook(text) fails _
+  }
+}
