@@ -29,6 +29,7 @@ None.
 10. An entry outside the period is never confirmed, and one inside is never marked as repeating it.
     It still confirms the other station's entry inside.
 11. A period that covers every entry changes no verdict.
+12. A Cabrillo log's entries are never checked under a call that none of them gives as its own.
 
 ## Other rules
 - Two entries in each log that name each other are two contacts, even on one band, a minute apart

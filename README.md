@@ -67,11 +67,16 @@ with other tags are skipped, and lines with no tag are unreadable. `END-OF-LOG:`
 ends nothing. A second station's CALLSIGN line gets the file refused as above, also if it's run on
 to `END-OF-LOG:`, but isn't noticed at the end of any other skipped line.
 
-An entry's words are the frequency, mode, date, time, own call (which is ignored), sent exchange,
-call and received exchange. `--exchange-words N` says how many words the sent exchange has, and is 2
-by default. **So all stations have to send equally many words.** Everything after the call was
-received, except that if it's N+1 words and the last is `0` or `1`, that one is a transmitter's
-number, and is dropped.
+An entry's words are the frequency, mode, date, time, own call, sent exchange, call and received
+exchange. `--exchange-words N` says how many words the sent exchange has, and is 2 by default. **So
+all stations have to send equally many words.** Everything after the call was received, except that
+if it's N+1 words and the last is `0` or `1`, that one is a transmitter's number, and is dropped.
+
+A log that has readable entries is refused if none of them, X-QSOs included, gives exactly its
+station as the own call, ignoring case. The message gives the station and the first readable entry's
+own call. One match is enough, and the other own calls are then ignored. A plain log has no own
+calls, so it can't be checked this way: a slip in its CALLSIGN line goes unnoticed, and costs those
+who copied the call correctly.
 
 A frequency is in kHz, perhaps with decimals, and a band includes its ends: 1800–2000 is 160m,
 3500–4000 80m, 7000–7300 40m, 14000–14350 20m, 21000–21450 15m, 28000–29700 10m, 50000–54000 6m and
@@ -92,7 +97,7 @@ readable X-QSO, the summary and every report have a total, `unclaimed`, after `u
 |-|-|
 | 0 | Every line was checked. |
 | 1 | Some lines were unreadable. They're listed on standard error and in their owners' reports, and they confirm nothing. The rest were checked. |
-| 2 | No reports were written, because an argument is wrong, a file isn't a readable log, two logs are from one station, or a report would replace a file that isn't a report. |
+| 2 | No reports were written, because an argument is wrong, a file isn't a readable log, a Cabrillo log's entries don't give its station, two logs are from one station, or a report would replace a file that isn't a report. |
 | 3 | A report or the totals couldn't be written. |
 | 101 | The program found a bug in itself, such as a pairing that failed its check. |
 
@@ -162,6 +167,7 @@ Of the logs:
   a skipped line.
 - Exact repeats and serials are recognized as described above, and so are similar calls.
 - Two logs from one station are never checked together.
+- A Cabrillo log that has entries is checked only if one of them gives its station as the own call.
 
 Of the verdicts:
 - Every entry gets one verdict, and it's the one that the table of verdicts gives. A duplicated
@@ -210,6 +216,7 @@ The promises about twins and about the other operator's mistakes rest on it too.
 ### Only tested
 - Splitting a file into lines and a line into fields, recognizing its format, blanks, comments, tags
   and CALLSIGN lines, and reading times, bands, frequencies, modes, calls and exchanges.
+- That one matching own call is enough, and which own call a refusal gives.
 - Reading `--start` and `--end`, and which side of the period a report says that an entry is on.
 - That claimed contacts in one mode get the same verdicts, whichever format each log is in.
 - That the best pairing takes a QSO with a miscopied call before an X-QSO that says the same.

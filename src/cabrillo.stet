@@ -31,6 +31,7 @@ table tag_named(name: Str) -> Tag {
 
 pub fn parse_line(station: Str, line: Size, text: Str, exchange_words: ExchangeWords) -> Entry {
   claim if succeeds { result.station == station and result.line == line }
+  claim if succeeds { own_call(text) is not none }
 
   tag = tag_of(text)
   (some(:qso | :x_qso), some(rest)) = (tag, text.cut(':').1) else fail Unreadable.no_tag

@@ -35,6 +35,9 @@ pub table NotALog | reason: Str {
 // The line is the first that names another station than the log's own.
 pub data TwoStations { line: Size }
 
+// No entry gives the log's station as its own call. This is what the first gives.
+pub data WrongStation { station: Text, own_call: Text }
+
 pub spec fn are_from_different_stations(logs: [Logbook]) -> Bool {
   every at, log in logs {
     every before in 0..at { logs[before].station != log.station }
@@ -92,6 +95,7 @@ pub fn parse_logbook(bytes: [u8], exchange_words: ExchangeWords = usual_exchange
   if not is_station(station) { fail NotALog.bad_station }
 
   var entries = List<Entry>(), unreadable = List<UnreadableLine>()
+  var signature: Text? = none  // The first entry's own call, until one gives the station's.
   for at, (line, text) in lines {
     invariant every k, (number, words) in lines {
       times_listed(number, entries, unreadable) == Int(k < at and is_entry_line(words, format))
@@ -100,6 +104,9 @@ pub fn parse_logbook(bytes: [u8], exchange_words: ExchangeWords = usual_exchange
     invariant every entry in entries {
       entry.station == station and at > 0 and entry.line <= lines[at - 1].0
     }
+
+    invariant if format is :cabrillo and not entries.is_empty() { signature is not none }
+    invariant if signature == station { is_signed_by(station, entries, lines) }
 
     // These may be free text, such as "SOAPBOX: my old callsign: K1OLD".
     tag = if format is :cabrillo { tag_of(text) } else { none }
@@ -120,7 +127,14 @@ pub fn parse_logbook(bytes: [u8], exchange_words: ExchangeWords = usual_exchange
     }
 
     entries.push(entry)
+    if format is :cabrillo and signature != station {
+      call = own_call(text)
+      if signature is none or call == station { signature = call }
+    }
   }
+
+  // A slip in the CALLSIGN line would cost everyone who copied the call correctly.
+  if signature is some(call) and call != station { fail WrongStation { station, own_call: call } }
 
   mark(edit entries)
   Logbook { station, format, entries, unreadable }

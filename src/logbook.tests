@@ -190,6 +190,7 @@ test "a Cabrillo log is refused just if it has entries, and none is its station'
   if own_calls.is_empty() or own_calls.has(:exact) or own_calls.has(:lower_case) {
     expect parse_logbook(text).entries.size == own_calls.size
   } else {
-    expect parse_logbook(text) fails _
+    expect parse_logbook(text) fails WrongStation(wrong)
+      and wrong == WrongStation { station: "K1ABC", own_call: own_calls[0].text }
   }
 }

@@ -9,7 +9,8 @@ import ./contest { cross_check }
 import ./entry { Minute, format_minute, parse_minute }
 import ./evidence { Tolerance }
 import ./logbook {
-  Logbook, NotALog, TwoStations, are_for_period, are_from_different_stations, parse_logbook,
+  Logbook, NotALog, TwoStations, WrongStation, are_for_period, are_from_different_stations,
+  parse_logbook,
 }
 import ./period { Period }
 import ./report
@@ -119,6 +120,8 @@ fn read_logs(folder: Path, exchange_words: ExchangeWords, period: Period) -> Lis
       warn(match e {
         NotALog(problem) => "{name} isn't a log: {problem.reason}"
         TwoStations(second) => "{name}:{second.line}: the file has CALLSIGN lines for two stations"
+        WrongStation(wrong) => "{name}: its CALLSIGN line says {wrong.station}, "
+          + "but its first entry's own call is {wrong.own_call}"
         io.Error(reason) => "{reason}"
       })
 

@@ -34,17 +34,19 @@ pub fn Contest.with_cabrillo(self, edit rng: random.Rng, modes: [Str]) -> Contes
   for index, edit lines in contest.lines {
     if rng.below(4) == 0 or lines.any(line => line.contains(", ,")) { continue }
     contest.in_cabrillo.push(index)
-    for edit line in lines { line = as_qso(line, modes[rng.below(modes.size)]) }
+    for edit line in lines {
+      line = as_qso(line, @entrants[index], modes[rng.below(modes.size)])
+    }
   }
 
   contest
 }
 
-fn as_qso(line: Str, mode: Str) -> Text {
+fn as_qso(line: Str, station: Str, mode: Str) -> Text {
   [when, band, call, sent, received] =
     line.split(',').map(field => field.trim()) else panic("it's a plain entry")
   frequency = if band == "20m" { 14_025 } else { 7025 }
-  "QSO: {frequency} {mode} {when.replace(":", "")} MYCALL {sent} {call} {received}"
+  "QSO: {frequency} {mode} {when.replace(":", "")} {station} {sent} {call} {received}"
 }
 
 pub fn Contest.logs(self) -> List<Logbook> {
