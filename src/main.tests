@@ -952,3 +952,69 @@ test "one entry with the station as its own call is enough, and an empty log nee
       """
   })
 }
+
+const stray = "a contact is out of place, perhaps from a mistyped tag or a run-on line\n"
+
+test "a contact with a mistyped tag, or run on to a header, is unreadable" with scenarios {
+  scenarios.run(main, autostart: false, () => {
+    write_file(
+      "logs/k1abc.log",
+      """
+        START-OF-LOG: 3.0
+        CALLSIGN: K1ABC
+        OFFTIME: 2027-01-02 0300 2027-01-02 0743
+        SOAPBOX: First CW contest, from 2027-01-02 1200 on
+        QSO: 14025 CW 2027-01-02 1200 K1ABC 599 1 W2XYZ 599 7
+        QTC: 14025 CW 2027-01-02 1201 W2XYZ 001/1 K1ABC 1100 G4AAA 12
+        # QSO: 14025 CW 2027-01-02 1202 K1ABC 599 1 W2XYZ 599 7
+        QS0: 7025 CW 2027-01-02 1300 K1ABC 599 2 W2XYZ 599 8
+        SOAPBOX: Good funqso: 21025 ry 2027-01-02 1400 k1abc 599 3 g4aaa 599 1
+        END-OF-LOG:QSO: 28400 PH 2027-01-02 1500 K1ABC 59 4 G4AAA 59 2
+        """,
+    )
+    write_file("logs/w2xyz.log", log_text("W2XYZ", [
+      "12:00, 20m, K1ABC, 599 7, 599 1",
+      "13:00, 40m, K1ABC, 599 8, 599 2",
+    ]))
+
+    result = run_command("logs reports")
+    expect result.exit_code == 1
+    expect result.stdout == """
+      station  confirmed  miscopied  duplicated  absent  uncheckable  unreadable
+      K1ABC    1          0          0           0       0            3
+      W2XYZ    1          0          0           1       0            0
+
+      """
+    expect result.stderr == [8, 9, 10].map(line => "crosscheck: k1abc.log:{line}: {stray}").join("")
+    expect report_has("reports/K1ABC.txt", "Line 8 is unreadable: {stray}  QS0: 7025 CW")
+  })
+}
+
+test "an entry that has another run on to it is unreadable" with scenarios {
+  scenarios.run(main, autostart: false, () => {
+    write_file(
+      "logs/k1abc.log",
+      """
+        START-OF-LOG: 3.0
+        CALLSIGN: K1ABC
+        QSO: 14025 CW 2027-01-02 1200 K1ABC 599 1 W2XYZ 599 7QSO: 7025 CW 2027-01-02 1300 K1ABC 599 2 W2XYZ 599 8
+        QSO: 21025 CW 2027-01-02 1400 K1ABC 599 3 G4AAA 599 1
+        END-OF-LOG:
+        """,
+    )
+    write_file("logs/w2xyz.log", log_text("W2XYZ", [
+      "12:00, 20m, K1ABC, 599 7, 599 1",
+      "13:00, 40m, K1ABC, 599 8, 599 2",
+    ]))
+
+    result = run_command("logs reports")
+    expect result.exit_code == 1
+    expect result.stdout == """
+      station  confirmed  miscopied  duplicated  absent  uncheckable  unreadable
+      K1ABC    0          0          0           0       1            1
+      W2XYZ    0          0          0           2       0            0
+
+      """
+    expect result.stderr == "crosscheck: k1abc.log:3: {stray}"
+  })
+}
