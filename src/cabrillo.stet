@@ -12,7 +12,7 @@ pub const usual_exchange_words = 2
 const digits = ascii_set("0123456789")
 const tag_chars = ascii_set_where(c => c is 'A'..='Z' | 'a'..='z' | '0'..='9' | '-')
 
-pub type Tag = start_of_log | end_of_log | callsign | qso | x_qso | other
+pub type Tag = start_of_log | end_of_log | callsign | qso | x_qso | qtc | other
 
 pub fn tag_of(line: Str) -> Tag? {
   (before, some(_)) = line.cut(':') else return none
@@ -26,7 +26,31 @@ table tag_named(name: Str) -> Tag {
   "CALLSIGN"     => :callsign
   "QSO"          => :qso
   "X-QSO"        => :x_qso
+  "QTC"          => :qtc
   else           => :other
+}
+
+pub fn holds_contact_after_tag(line: Str) -> Bool {
+  line.cut(':').1 is some(rest) and holds_contact(unicode.words(rest))
+}
+
+// Whether three words in a row are like "CW 2027-01-02 1200". The date and time needn't exist.
+fn holds_contact(words: [Str]) -> Bool {
+  for at in 2..words.size {
+    if has_shape(words[at], "0000")
+        and has_shape(words[at - 1], "0000-00-00")
+        and parse_mode(words[at - 2].upper_ascii()) is not none {
+      return true
+    }
+  }
+
+  false
+}
+
+// A 0 in the shape stands for any digit.
+fn has_shape(word: Str, shape: Str) -> Bool {
+  word.size == shape.size
+    and word.bytes.map(byte => if byte.is_digit() { '0' } else { byte }) == shape.bytes
 }
 
 pub fn parse_line(station: Str, line: Size, text: Str, exchange_words: ExchangeWords) -> Entry {

@@ -1,6 +1,6 @@
 // One entrant's log: a line that names the station, and a line for each entry.
 import unicode
-import ./cabrillo { ExchangeWords, own_call, tag_of, usual_exchange_words }
+import ./cabrillo { ExchangeWords, holds_contact_after_tag, own_call, tag_of, usual_exchange_words }
 import ./entry { Entry, Unreadable, parse_entry, standard_call }
 import ./marks { are_marks_right, is_one_log, mark }
 import ./period { Period }
@@ -79,6 +79,15 @@ pub fn parse_logbook(bytes: [u8], exchange_words: ExchangeWords = usual_exchange
     }
   }
 
+  // A Cabrillo line that holds a contact is never skipped, unless it's a comment or a QTC.
+  claim if succeeds and result.format is :cabrillo {
+    every (line, text) in numbered_lines(bytes) {
+      if holds_contact_after_tag(text) and not is_comment(text) and tag_of(text) is not some(:qtc) {
+        times_listed(line, result.entries, result.unreadable) == 1
+      }
+    }
+  }
+
   // A Cabrillo log's entries are never checked under a call that none of them gives as its own.
   claim if succeeds and result.format is :cabrillo and not result.entries.is_empty() {
     is_signed_by(result.station, result.entries, numbered_lines(bytes))
@@ -110,7 +119,7 @@ pub fn parse_logbook(bytes: [u8], exchange_words: ExchangeWords = usual_exchange
 
     // These may be free text, such as "SOAPBOX: my old callsign: K1OLD".
     tag = if format is :cabrillo { tag_of(text) } else { none }
-    if tag is some(:start_of_log | :other) { continue }
+    if tag is some(:start_of_log | :qtc | :other) { continue }
 
     // Logs that were joined by mistake would give one station the other's contacts.
     found = if is_comment(text) { station_after_comment(text) } else { named_station(text) }

@@ -1,3 +1,5 @@
+import random
+
 test "unreadable lines are set aside, and the rest are read" {
   log = parse_logbook("""
     # Winter sprint
@@ -193,4 +195,50 @@ test "a Cabrillo log is refused just if it has entries, and none is its station'
     expect parse_logbook(text) fails WrongStation(wrong)
       and wrong == WrongStation { station: "K1ABC", own_call: own_calls[0].text }
   }
+}
+
+table Opening  | text: Str {
+  mistyped_tag | "QS0:"
+  lost_hyphen  | "xqso :"
+  like_qtc     | "X-QTC:"
+  no_tag       | "QSO"
+  start_of_log | "START-OF-LOG: 3.0QSO:"
+  end_of_log   | "END-OF-LOG:QSO:"
+  soapbox      | "SOAPBOX: My call: K1ABCX-QSO:"
+  entry        | "{qso}QSO:"
+  bare_entry   | "X-QSO: 14025 CW 2027-01-02 1200 K1ABC 599 1 W2XYZ"
+}
+
+test "a contact is unreadable, whatever takes the place of its tag" (opening: Opening, seed: u64) {
+  var rng = random.new(seed)
+  mode = ["CW", "ph", "Fm", "DG", "ry"][rng.below(5)]
+  day = "{rng.below(10_000).zero_pad(4)}-{rng.below(40).zero_pad(2)}-{rng.below(40).zero_pad(2)}"
+  contact = "{mode} {day} {rng.below(10_000).zero_pad(4)}"
+  frequency = if opening is :mistyped_tag and rng.below(2) == 0 { "" } else { " 7025 " }
+  words = frequency + contact + ["", " K1ABC", " K1ABC 599 2 G4AAA 599 8 1"][rng.below(3)]
+  line = opening.text + words.replace(" ", [" ", "\t", "  ", "\u{a0}"][rng.below(4)])
+
+  log = parse_logbook("START-OF-LOG:\nCALLSIGN: K1ABC\n{line}\n{qso}")
+  expect log.unreadable.map(bad => bad.line) == [3]
+  expect log.entries.map(entry => entry.line) == [4]
+}
+
+test "a comment or a QTC may hold a contact, and a header may come close" {
+  line = each(
+    "# {qso}",
+    "qtc : 14025 CW 2027-01-02 1201 W2XYZ 001/1 K1ABC 1100 G4AAA 12",
+    "SOAPBOX: CW from 2027-01-02 1200",
+    "SOAPBOX: SSB 2027-01-02 1200",
+    "SOAPBOX: CW 2027/01/02 1200",
+    "SOAPBOX: CW 2027-01-02 12:00",
+    "SOAPBOX: CW 2027-01-02 1200Z",
+    "CW: 2027-01-02 1200",
+  )
+  expect parse_logbook("START-OF-LOG:\nCALLSIGN: K1ABC\n{line}")
+    == parse_logbook("START-OF-LOG:\nCALLSIGN: K1ABC")
+}
+
+test "a contact that's run on to a CALLSIGN line gets the file refused" {
+  expect parse_logbook("START-OF-LOG:\nCALLSIGN: K1ABC{qso}") fails :bad_station
+  expect parse_logbook("START-OF-LOG:\nCALLSIGN: K1ABC\nCALLSIGN: K1ABC{qso}") fails TwoStations(_)
 }
