@@ -30,6 +30,7 @@ None.
     It still confirms the other station's entry inside.
 11. A period that covers every entry changes no verdict.
 12. A Cabrillo log's entries are never checked under a call that none of them gives as its own.
+13. A Cabrillo line that holds a contact is never silently skipped, unless it's a comment or a QTC.
 
 ## Other rules
 - Two entries in each log that name each other are two contacts, even on one band, a minute apart
@@ -54,6 +55,8 @@ None.
   comma inside a field, makes the line unreadable. In Cabrillo, a comma is just part of its word.
 - A Cabrillo tag may have spaces before its colon. A CALLSIGN that's run on to another line can get
   a file refused, but never gives the file its station.
+- Text holds a contact even if its date or time doesn't exist, as in `CW 2027-13-45 9999`. A contact
+  that's run on to a CALLSIGN line spoils that call sign, so the file is refused.
 - A frequency has no sign or exponent, and a decimal point needs digits on both sides. A band's name
   and a transmitter's number have to be exact, so `50.0` is unreadable, and `01` isn't dropped.
 - The bands above 2m are read only by name, so a frequency of `432100` is unreadable.

@@ -63,9 +63,18 @@ comments and line ends are treated as in a plain log.
     END-OF-LOG:
 
 The `QSO:` and `X-QSO:` lines are the entries. There has to be a `CALLSIGN:` line, anywhere. Lines
-with other tags are skipped, and lines with no tag are unreadable. `END-OF-LOG:` is optional and
-ends nothing. A second station's CALLSIGN line gets the file refused as above, also if it's run on
-to `END-OF-LOG:`, but isn't noticed at the end of any other skipped line.
+with other tags are skipped unless they hold a contact, and lines with no tag are unreadable.
+`END-OF-LOG:` is optional and ends nothing. A second station's CALLSIGN line gets the file refused
+as above, also if it's run on to an entry or to `END-OF-LOG:`, but isn't noticed after another tag.
+
+Text holds a contact if three words in a row are one of the five modes, a date and a time, shaped
+like `CW 2027-01-02 1200`, in either case. A line that would be skipped is unreadable if it holds a
+contact after its tag, unless the tag is `QTC`. So is an entry whose received exchange holds one.
+That catches a mistyped tag such as `QS0:`, and a contact that's run on to another line.
+
+The limit is that such a contact still gets no row and no warning if its mode, date or time is
+misshapen too, as in `QS0: 7025 CW 2027-01-02 13:00`, if it's run on to a comment or a QTC, or if
+it's run on to an entry that's cut so short that the mode comes before the received exchange.
 
 An entry's words are the frequency, mode, date, time, own call, sent exchange, call and received
 exchange. `--exchange-words N` says how many words the sent exchange has, and is 2 by default. **So
@@ -163,8 +172,9 @@ wins even over two entries that name each other.
 
 Of the logs:
 - Each line other than a blank, a comment, a CALLSIGN line or a skipped Cabrillo line becomes one
-  entry or is set aside as unreadable, and never both. A QSO with a mistyped tag, such as `QS0:`, is
-  a skipped line.
+  entry or is set aside as unreadable, and never both.
+- A Cabrillo line that holds a contact after its tag is never skipped, unless it's a comment or a
+  QTC. Recognizing the contact is only tested, and so is refusing one in a received exchange.
 - Exact repeats and serials are recognized as described above, and so are similar calls.
 - Two logs from one station are never checked together.
 - A Cabrillo log that has entries is checked only if one of them gives its station as the own call.

@@ -30,6 +30,16 @@ table tag_named(name: Str) -> Tag {
   else           => :other
 }
 
+// A line with another tag than an entry's is skipped, unless that would lose a contact. A QTC only
+// passes on what other contacts were.
+pub fn is_skipped(line: Str) -> Bool {
+  match tag_of(line) {
+    none | some(:qso | :x_qso) => false
+    some(:qtc) => true
+    some(:start_of_log | :end_of_log | :callsign | :other) => not holds_contact_after_tag(line)
+  }
+}
+
 pub fn holds_contact_after_tag(line: Str) -> Bool {
   line.cut(':').1 is some(rest) and holds_contact(unicode.words(rest))
 }
@@ -53,13 +63,14 @@ fn has_shape(word: Str, shape: Str) -> Bool {
     and word.bytes.map(byte => if byte.is_digit() { '0' } else { byte }) == shape.bytes
 }
 
+// Reads a line that isn't skipped.
 pub fn parse_line(station: Str, line: Size, text: Str, exchange_words: ExchangeWords) -> Entry {
   claim if succeeds { result.station == station and result.line == line }
   claim if succeeds { own_call(text) is not none }
 
-  tag = tag_of(text)
-  (some(:qso | :x_qso), some(rest)) = (tag, text.cut(':').1) else fail Unreadable.no_tag
-  Entry { ..parse_qso(station, line, rest, exchange_words), is_unclaimed: tag is some(:x_qso) }
+  (some(tag), some(rest)) = (tag_of(text), text.cut(':').1) else fail Unreadable.no_tag
+  if tag is not :qso | :x_qso { fail Unreadable.stray_contact }
+  Entry { ..parse_qso(station, line, rest, exchange_words), is_unclaimed: tag is :x_qso }
 }
 
 // The call sign that an entry's line gives as its own station's.
@@ -69,7 +80,8 @@ pub fn own_call(line: Str) -> Text? {
   standard_call(call)
 }
 
-// Reads what follows an entry's tag. As in a plain log, any call and received exchange will do.
+// Reads what follows an entry's tag. As in a plain log, the call and received exchange may be
+// garbled.
 fn parse_qso(station: Str, line: Size, text: Str, exchange_words: ExchangeWords) -> Entry {
   claim if succeeds { result.station == station and result.line == line }
 
@@ -78,7 +90,7 @@ fn parse_qso(station: Str, line: Size, text: Str, exchange_words: ExchangeWords)
   contact = words[5..]
   call = contact.get(exchange_words) else fail Unreadable.no_call
   received = without_transmitter(contact[exchange_words + 1..], exchange_words)
-  Entry {
+  entry = Entry {
     station,
     line,
     band: parse_frequency(frequency) else fail Unreadable.bad_frequency,
@@ -88,6 +100,9 @@ fn parse_qso(station: Str, line: Size, text: Str, exchange_words: ExchangeWords)
     sent: standard_exchange(contact[..exchange_words].join(" ")),
     received: standard_exchange(received.join(" ")),
   }
+
+  if holds_contact(received) { fail Unreadable.stray_contact }
+  entry
 }
 
 fn without_transmitter(received: [Str], exchange_words: ExchangeWords) -> [Str] {

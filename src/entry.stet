@@ -47,6 +47,7 @@ pub table Unreadable | reason: Str {
   bad_frequency      | "expected a frequency in a contest band, such as 14025 or 1.2G"
   bad_mode           | "expected a mode: CW, PH, FM, DG or RY"
   bad_qso_time       | "expected a date and time such as 2027-01-02 1345"
+  stray_contact      | "a contact is out of place, perhaps from a mistyped tag or a run-on line"
 }
 
 // The call and the received exchange may be anything, even blank. Refusing a badly copied one would

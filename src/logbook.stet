@@ -57,9 +57,10 @@ spec fn times_listed(line: Int, entries: [Entry], unreadable: [UnreadableLine]) 
 }
 
 spec fn is_entry_line(text: Str, format: Format) -> Bool {
-  not is_comment(text)
-    and header_station(text) is none
-    and (format is :plain or tag_of(text) is none | some(:qso | :x_qso))
+  if is_comment(text) { return false }
+  if format is :plain { return header_station(text) is none }
+  tag_of(text) is none | some(:qso | :x_qso)
+    or (holds_contact_after_tag(text) and tag_of(text) is not some(:qtc))
 }
 
 // Whether one of the entries is on a line that gives this station as its own call.
@@ -117,15 +118,9 @@ pub fn parse_logbook(bytes: [u8], exchange_words: ExchangeWords = usual_exchange
     invariant if format is :cabrillo and not entries.is_empty() { signature is not none }
     invariant if signature == station { is_signed_by(station, entries, lines) }
 
-    // These may be free text, such as "SOAPBOX: my old callsign: K1OLD".
-    tag = if format is :cabrillo { tag_of(text) } else { none }
-    if tag is some(:start_of_log | :qtc | :other) { continue }
-
     // Logs that were joined by mistake would give one station the other's contacts.
-    found = if is_comment(text) { station_after_comment(text) } else { named_station(text) }
-    if found is some(named) and named != station { fail TwoStations { line } }
-    if is_comment(text) or header_station(text) is not none { continue }
-    if tag is some(:callsign | :end_of_log) { continue }
+    if station_in(text, format) is some(named) and named != station { fail TwoStations { line } }
+    if is_skipped(text, format) { continue }
 
     entry = match format {
       :plain => parse_entry(station, line, text)
@@ -191,6 +186,20 @@ fn decode(line: [u8]) -> Text {
 }
 
 fn is_comment(line: Str) -> Bool { line.starts_with("#") }
+
+fn is_skipped(line: Str, format: Format) -> Bool {
+  is_comment(line) or match format {
+    :plain => header_station(line) is not none
+    :cabrillo => cabrillo.is_skipped(line)
+  }
+}
+
+// The station that a line names, if it is or ends with a CALLSIGN line.
+fn station_in(line: Str, format: Format) -> Text? {
+  // These may be free text, such as "SOAPBOX: my old callsign: K1OLD".
+  if format is :cabrillo and tag_of(line) is some(:start_of_log | :qtc | :other) { return none }
+  if is_comment(line) { station_after_comment(line) } else { named_station(line) }
+}
 
 fn header_station(line: Str) -> Text? {
   (key, some(value)) = line.cut(':') else return none

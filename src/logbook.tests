@@ -219,7 +219,8 @@ test "a contact is unreadable, whatever takes the place of its tag" (opening: Op
   line = opening.text + words.replace(" ", [" ", "\t", "  ", "\u{a0}"][rng.below(4)])
 
   log = parse_logbook("START-OF-LOG:\nCALLSIGN: K1ABC\n{line}\n{qso}")
-  expect log.unreadable.map(bad => bad.line) == [3]
+  problem: Unreadable = if opening is :no_tag { :no_tag } else { :stray_contact }
+  expect log.unreadable.map(bad => (bad.line, bad.problem)) == [(3, problem)]
   expect log.entries.map(entry => entry.line) == [4]
 }
 
