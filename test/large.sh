@@ -85,6 +85,16 @@ awk "$clock"' BEGIN {
 }'
 expect_totals copies "2 0 199998 0 0 0"
 
+# One log holds a contact 300,000 times, with a miscopied call. The first of them is paired.
+mkdir stuck
+awk "$clock"' BEGIN {
+  print "CALLSIGN: W2XYZ\n" clock(0) ", 20m, K1ABC, 599 4, 599 5" > "stuck/a"
+  print "CALLSIGN: K1ABC" > "stuck/b"
+  for (n = 0; n < 300000; n++) print clock(0) ", 20m, W2XYY, 599 5, 599 4" > "stuck/b"
+}'
+expect_totals stuck "1 1 299999 0 0 0"
+grep -qF "confirmed: line 2 of K1ABC's log" stuck.reports/W2XYZ.txt
+
 # One station logs the other every minute, and is logged every second minute.
 mkdir uneven
 awk "$clock"' BEGIN {
