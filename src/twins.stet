@@ -103,7 +103,7 @@ pub fn set_aside_second_credits(
 
   claim are_all_set_aside(result.1, entries, tolerance)
 
-  credits = possible_credits(edges, entries, tolerance)
+  credits = best_credits(edges, entries, tolerance)
   var allowed = List<Edge>(), set_aside = List<Edge>()
   for at, edge in edges {
     invariant every done in edges[..at] {
@@ -131,17 +131,27 @@ pub fn set_aside_second_credits(
   (allowed, set_aside)
 }
 
-spec fn are_all_credits(credits: [Credit], entries: [Entry], tolerance: Tolerance) -> Bool {
+// For each entry that could earn credit, there's a credit with the best evidence that it has.
+spec fn are_best_credits(credits: [Credit], entries: [Entry], tolerance: Tolerance) -> Bool {
   (every credit in credits {
     could_earn_credit(credit.mine, credit.theirs, entries, tolerance)
   })
     and every a in 0..entries.size {
       every b in 0..entries.size {
         if could_earn_credit(a, b, entries, tolerance) {
-          any credit in credits { credit.mine == a and credit.theirs == b }
+          any credit in credits {
+            credit.mine == a and is_as_good(credit.theirs, b, a, entries)
+          }
         }
       }
     }
+}
+
+// Whether entry b is at least as good evidence for entry a as the other is.
+spec fn is_as_good(b: Int, other: Int, a: Int, entries: [Entry]) -> Bool {
+  (some(mine), some(theirs), some(rival)) =
+    (entries.get(a), entries.get(b), entries.get(other)) else return false
+  evidence_for(mine, theirs) >= evidence_for(mine, rival)
 }
 
 spec fn are_twins_together(credits: [Credit], entries: [Entry]) -> Bool {
@@ -152,19 +162,42 @@ spec fn are_twins_together(credits: [Credit], entries: [Entry]) -> Bool {
   }
 }
 
-fn possible_credits(edges: [Edge], entries: [Entry], tolerance: Tolerance) -> List<Credit> {
+// Only an entry's best credit can outrank a twin's. Keeping them all would have each one compared
+// with every other, and one entry may fit any number of copies of a line.
+fn best_credits(edges: [Edge], entries: [Entry], tolerance: Tolerance) -> List<Credit> {
   proved require are_all_fits(edges, entries, tolerance)
-  claim are_all_credits(result, entries, tolerance)
+  claim are_best_credits(result, entries, tolerance)
   claim are_twins_together(result, entries)
 
-  var credits = List<Credit>()
-  for Edge { a, b, .. } in edges {
-    if earns_credit(entries[a], entries[b]) { credits.push(Credit { mine: a, theirs: b }) }
-    if earns_credit(entries[b], entries[a]) { credits.push(Credit { mine: b, theirs: a }) }
+  var best: List<Credit?> = List.filled_by(entries.size, _ => none)
+  for at, edge in edges {
+    invariant best.size == entries.size and every a, found in best {
+      if found is some(credit) {
+        credit.mine == a and could_earn_credit(a, credit.theirs, entries, tolerance)
+      }
+    }
+
+    invariant every done in edges[..at] {
+      every (a, b) in [(done.a, done.b), (done.b, done.a)] {
+        if could_earn_credit(a, b, entries, tolerance) {
+          best[a] is some(credit) and is_as_good(credit.theirs, b, a, entries)
+        }
+      }
+    }
+
+    keep_if_better(edit best[edge.a], Credit { mine: edge.a, theirs: edge.b }, entries)
+    keep_if_better(edit best[edge.b], Credit { mine: edge.b, theirs: edge.a }, entries)
   }
 
+  var credits = best.filter_map(credit => credit)
   credits.sort_by(credit => twin_key(entries[credit.mine], 0))
   credits
+}
+
+fn keep_if_better(edit best: Credit?, credit: Credit, entries: [Entry]) {
+  if not earns_credit(entries[credit.mine], entries[credit.theirs]) { return }
+  if best is some(earlier) and rank(earlier, entries) <= rank(credit, entries) { return }
+  best = credit
 }
 
 fn has_better_twin(
@@ -173,7 +206,7 @@ fn has_better_twin(
   entries: [Entry],
   tolerance: Tolerance,
 ) -> Bool {
-  proved require are_all_credits(credits, entries, tolerance), are_twins_together(credits, entries)
+  proved require are_best_credits(credits, entries, tolerance), are_twins_together(credits, entries)
   proved require credit.mine < entries.size, credit.theirs < entries.size
   proved require could_be_one_contact(entries[credit.mine], entries[credit.theirs], tolerance)
   claim result == gives_way(credit.mine, credit.theirs, entries, tolerance)
