@@ -2,14 +2,17 @@
 # Runs the built program, $PROGRAM, on a large contest and on logs that are hard to pair.
 set -eu
 
-# Checks a folder within a minute, and compares the sums of the summary's columns. A third argument
-# is passed on as an option.
+# Checks a folder within a minute, and compares the sums of the summary's columns. A sum that's given
+# as * is one that ties leave open. A third argument is passed on as an option.
 expect_totals() {
   timeout 60 "$PROGRAM" "$1" "$1.reports" ${3:+"$3"} > summary ||
     { echo "$1: exit code $?"; exit 1; }
   totals=$(awk 'NR > 1 { for (i = 2; i <= NF; i++) sum[i] += $i }
     END { for (i = 2; i in sum; i++) printf "%s%d", (i > 2 ? " " : ""), sum[i] }' summary)
-  [ "$totals" = "$2" ] || { echo "$1: expected $2, but got $totals"; exit 1; }
+  case "$totals" in
+    $2) ;;
+    *) echo "$1: expected $2, but got $totals"; exit 1 ;;
+  esac
 }
 
 # Minutes count from the start of 2027, and use only the first 28 days of each month.
@@ -131,6 +134,23 @@ awk "$clock"' BEGIN {
   }
 }'
 expect_totals rings "150000 150000 0 150000 0 0"
+
+# Three similar calls log each other six times a minute for a day, with mistakes in nearly every
+# entry. A great many pairings tie, or nearly, all along the day.
+mkdir tangle
+awk "$clock"' BEGIN {
+  for (a = 0; a < 3; a++) print "CALLSIGN: K" a "A" > ("tangle/" a)
+  for (m = 0; m < 1440; m++) {
+    print clock(m + 1) ", 20m, K2A, 5, 6" > "tangle/0"
+    print clock(m) ", 20m, K0A, 5, 7" > "tangle/1"
+    print clock(m + 1) ", 20m, K2A, 7, 5" > "tangle/1"
+    print clock(m + 3) ", 20m, K0A, 6, 7" > "tangle/1"
+    print clock(m + 3) ", 20m, K1A, 7, 5" > "tangle/2"
+    print clock(m + 3) ", 20m, K1A, 6, 5" > "tangle/2"
+  }
+}'
+expect_totals tangle "262 * * 0 0 0"
+expect_totals tangle "0 0 0 0 0 0 8640" "--end=2026-01-03 00:00"
 
 # A station logs its own call 200,000 times in one minute.
 mkdir itself
