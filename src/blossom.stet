@@ -69,7 +69,7 @@ pub fn solve(node_count: Size, edges: [Edge]) -> (List<Size?>, Prices) {
   var solver = Solver.new(node_count, edges)
   for edge in edges { solver.match_if_easy(edge) }
   for node in 0..node_count {
-    if solver.needs_search(node) { solver.settle_piece(node) }
+    if solver.needs_search(node) { solver.settle(solver.layers_around(node)) }
   }
 
   var groups = List<Group>()
@@ -84,31 +84,63 @@ pub fn solve(node_count: Size, edges: [Edge]) -> (List<Size?>, Prices) {
 
 fn Solver.needs_search(self, node: Size) -> Bool { @mates[node] is none and @prices[node] > 0 }
 
-// Takes a piece's roots in an order that keeps halving the gaps between them. In a long chain a
-// search stops about where earlier ones began, so going from one end would cross it every time.
-fn Solver.settle_piece(edit self, start: Size) {
-  piece = @piece_of(start)
-  places = List.filled_by(piece.size, place => place)
+// In a long chain of ties, nearly every search would cross the whole chain. But no edge skips a
+// layer, so holding back the middle one keeps the other layers' searches within their own half.
+fn Solver.settle(edit self, layers: [List<Size>]) {
+  middle = layers.size / 2
+  roots = layers.sum(layer => layer.count(node => @needs_search(node)))
+  if roots <= few_roots or not is_worth_cutting(roots, layers[middle].size) {
+    @search_from_each(layers.flat_map(layer => layer))
+    return
+  }
+
+  for node in layers[middle] { @hold_back(node) }
+  @settle(layers[..middle])
+  @settle(layers[middle + 1..])
+  @search_from_each(layers[middle])
+}
+
+// These two were tuned on the scripts in test/. They affect only the time, and the choice between
+// equally heavy matchings.
+const few_roots = 32
+
+// A cut costs a search for each node that's held back, and one for its mate.
+fn is_worth_cutting(roots: Int, held_back: Size) -> Bool { roots >= 4 * held_back }
+
+// Puts a node out of reach until its own search. At over twice the weight of its heaviest edge,
+// an edge to it would be tight only if the other end's price were negative.
+fn Solver.hold_back(edit self, node: Size) {
+  if @mates[node].take() is some(mate) { @mates[mate] = none }
+  @prices[node] = 2 * @prices[node] + 1
+}
+
+// Takes the roots in an order that keeps halving the gaps between them. A search often stops about
+// where earlier ones began, so going from one end would cross them all every time.
+fn Solver.search_from_each(edit self, nodes: [Size]) {
+  places = List.filled_by(nodes.size, place => place)
   for place in places.sorted_by(place => u64(place).reverse_bits()) {
-    while @needs_search(piece[place]) { @search_from(piece[place]) }
+    while @needs_search(nodes[place]) { @search_from(nodes[place]) }
   }
 }
 
-// The nodes that edges connect with this one, nearest first.
-fn Solver.piece_of(self, start: Size) -> List<Size> {
-  var piece: List<Size> = [start], seen = Set.of(piece), done = 0
-  while done < piece.size {
-    for neighbor in @neighbors[piece[done]] {
-      if not seen.has(neighbor.node) {
-        seen.add(neighbor.node)
-        piece.push(neighbor.node)
+// The nodes that edges connect with this one, in layers by how many edges it takes.
+fn Solver.layers_around(self, start: Size) -> List<List<Size>> {
+  var layers = List<List<Size>>(), layer: List<Size> = [start], seen = Set.of(layer)
+  while not layer.is_empty() {
+    var next = List<Size>()
+    for node in layer {
+      for neighbor in @neighbors[node] {
+        if not seen.has(neighbor.node) {
+          seen.add(neighbor.node)
+          next.push(neighbor.node)
+        }
       }
     }
 
-    done += 1
+    layers.push(replace(edit layer, next))
   }
 
-  piece
+  layers
 }
 
 // This settles most nodes without a search, and keeps searches from taking their edges away.

@@ -63,6 +63,25 @@ test "a large graph's matching passes its check" (seed: u64) {
   expect heaviest_matching(node_count, edges.first_items(node_count * (1 + rng.below(6)))).size > 0
 }
 
+// Each node's edges lead to the next few, in a short pattern that repeats, as a contest's may in
+// time. These are long enough to be cut several times, and their blossoms nest deeply.
+test "a long chain's matching passes its check" (seed: u64) {
+  var rng = random.new(seed)
+  node_count = 100 + rng.below(300)
+  reach = 2 + rng.below(4)
+  pattern = List.filled_by(1 + rng.below(6), _ => List.filled_by(reach, _ => rng.below(5)))
+  var edges = List<Edge>()
+  for a in 0..node_count - reach {
+    for gap, weight in pattern[a % pattern.size] {
+      if weight > 0 {
+        edges.push(Edge { a, b: a + 1 + gap, weight: 10 * weight + rng.below(2) })
+      }
+    }
+  }
+
+  expect heaviest_matching(node_count, edges).is_empty() == edges.is_empty()
+}
+
 test "the checks reject a shared node, a light matching and an edge that's too cheap" {
   triangle = edges_of([(0, 1, 2), (1, 2, 2), (0, 2, 1)])
   prices = Prices { nodes: [0, 0, 0], groups: [Group { nodes: Set.of([0, 1, 2]), price: 4 }] }
