@@ -41,8 +41,8 @@ type Blossom {
 // What stops the clock, since going on would make an edge too cheap or a price negative.
 type Event = edge_tight(Size, Neighbor) | node_free(Size) | blossom_free(Size)
 
-// The order of the events at one time. Dissolving has to wait until the tree can't grow. Only then
-// is a blossom sure to stay inner, so that restarts can't form it and dissolve it forever.
+// The order of the events at one time. A blossom needn't be dissolved if the search ends first, or
+// if it becomes part of an outer one.
 type Priority = finish | grow | dissolve
 
 type Scheduled { time: Int, priority: Priority, serial: Size, event: Event }
@@ -119,7 +119,7 @@ fn Solver.hold_back(edit self, node: Size) {
 fn Solver.search_from_each(edit self, nodes: [Size]) {
   places = List.filled_by(nodes.size, place => place)
   for place in places.sorted_by(place => u64(place).reverse_bits()) {
-    while @needs_search(nodes[place]) { @search_from(nodes[place]) }
+    if @needs_search(nodes[place]) { @search_from(nodes[place]) }
   }
 }
 
@@ -173,8 +173,7 @@ fn Solver.new(node_count: Size, edges: [Edge]) -> Solver {
   }
 }
 
-// Grows a tree until the root is matched, or its price is 0, or a blossom has to be dissolved. In
-// that last case the caller starts again, which saves fitting the blossom's parts into the tree.
+// Grows a tree until the root is matched, or its price is 0.
 fn Solver.search_from(edit self, root: Size) {
   @add_to_tree(@outermost[root], :outer)
   loop {
@@ -202,9 +201,8 @@ fn Solver.handle(edit self, event: Event) -> Bool {
       true
     }
     :blossom_free(id) => {
-      if @blossoms[id].parent is not none { return false }
-      @dissolve(id)
-      true
+      if @blossoms[id].parent is none { @dissolve(id) }
+      false
     }
   }
 }
@@ -269,11 +267,22 @@ fn Solver.time_until_tight(self, node: Size, neighbor: Neighbor) -> Int? {
 
 fn Solver.schedule_outer(edit self, node: Size) {
   @schedule(@search.clock + @present_price(node), :node_free(node))
+  for index in 0..@neighbors[node].size { @schedule_edge(node, @neighbors[node][index]) }
+}
+
+// Once a node has left the tree, the edges that lead to it from outer nodes get cheaper again.
+fn Solver.schedule_unreached(edit self, node: Size) {
   for index in 0..@neighbors[node].size {
     neighbor = @neighbors[node][index]
-    wait = @time_until_tight(node, neighbor) else continue
-    @schedule(@search.clock + wait, :edge_tight(node, neighbor))
+    if @blossoms[@outermost[neighbor.node]].label is :outer {
+      @schedule_edge(neighbor.node, Neighbor { ..neighbor, node })
+    }
   }
+}
+
+fn Solver.schedule_edge(edit self, node: Size, neighbor: Neighbor) {
+  wait = @time_until_tight(node, neighbor) else return
+  @schedule(@search.clock + wait, :edge_tight(node, neighbor))
 }
 
 fn Solver.schedule(edit self, time: Int, event: Event) {
@@ -312,10 +321,7 @@ fn Solver.form_blossom(edit self, closing: Link) {
   var common = 0
   while common < min(down.size, up.size) and down[common] == up[common] { common += 1 }
 
-  var links = copy down[common..]
-  links.push(closing)
-  for link in reverse up[common..] { links.push(Link { from: link.to, to: link.from }) }
-
+  links = down[common..] + [closing] + backward(up[common..])
   id = @blossoms.size
   children = links.map(link => @outermost[link.from])
   var nodes = List<Size>(), newly_outer = List<Size>()
@@ -333,12 +339,32 @@ fn Solver.form_blossom(edit self, closing: Link) {
   for node in newly_outer { @schedule_outer(node) }
 }
 
+fn backward(path: [Link]) -> List<Link> {
+  path.reversed().map(link => Link { from: link.to, to: link.from })
+}
+
+// Replaces an inner blossom by its children. The tree goes through them from its entrance to its
+// base, by the way round that begins with a matched edge. The other children leave the tree.
 fn Solver.dissolve(edit self, id: Size) {
+  entrance = @link_into(id) else panic("an inner blossom has a parent in the tree")
   @relabel(id, :unreached)
   @blossoms[id].nodes = []
-  for child in replace(edit @blossoms[id].children, []) {
+  children = replace(edit @blossoms[id].children, [])
+  links = replace(edit @blossoms[id].links, [])
+  for child in children {
     @blossoms[child].parent = none
     for node in @blossoms[child].nodes { @outermost[node] = child }
+  }
+
+  start = children.find(@outermost[entrance.to]) else panic("the entrance leads into the blossom")
+  path = if start % 2 == 1 { copy links[start..] } else { backward(links[..start]) }
+  for at, link in [entrance] + path {
+    @add_to_tree(@outermost[link.to], if at % 2 == 0 { :inner(link) } else { :outer })
+  }
+
+  for child in children {
+    if @blossoms[child].label is not :unreached { continue }
+    for node in copy @blossoms[child].nodes { @schedule_unreached(node) }
   }
 }
 
