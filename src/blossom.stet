@@ -7,7 +7,7 @@
 // matching is the heaviest once every unmatched node's price is 0.
 //
 // Each search starts from one node and visits only what competes with it. So the time is close to
-// linear for a contest, whose graph is a great many tiny pieces.
+// linear for a contest, whose graph is a great many tiny pieces. A long piece is cut up first.
 import ./matching { Edge, Group, Prices }
 
 type Neighbor { node: Size, weight: Size }
@@ -28,13 +28,18 @@ table price_rate(label: Label) -> Int {
 }
 
 // Blossom n, for each node n, is just that node. The others are cycles of smaller blossoms.
+//
+// Blossoms may nest thousands deep. So one takes over its largest child's leader and markup, and
+// that child's nodes aren't touched when it's formed or dissolved.
 type Blossom {
-  nodes: List<Size>,
+  leader: Size,               // One of its nodes, which stands for them all.
+  size: Size = 1,             // How many nodes it holds.
   base: Size,                 // The only node that isn't matched inside the blossom.
   children: List<Size> = [],  // The first one holds the base.
   links: List<Link> = [],     // From each child to the next. Those at odd indexes are matched.
   parent: Size? = none,
-  price: Int = 0,  // A single node's is in Solver.prices.
+  price: Int = 0,   // A single node's is in Solver.prices.
+  markup: Int = 0,  // While it has no parent, this is added to each of its nodes' prices.
   label: Label = :unreached,
 }
 
@@ -59,7 +64,8 @@ type Solver {
   neighbors: List<List<Neighbor>>,
   prices: List<Int>,
   mates: List<Size?>,
-  outermost: List<Size>,  // For each node, the largest blossom that holds it.
+  leaders: List<Size>,  // For each node, the leader of the largest blossom that holds it.
+  led: List<Size>,      // For each of those leaders, that blossom.
   blossoms: List<Blossom>,
   search: Search = Search {},
 }
@@ -73,16 +79,33 @@ pub fn solve(node_count: Size, edges: [Edge]) -> (List<Size?>, Prices) {
   }
 
   var groups = List<Group>()
-  for blossom in solver.blossoms {
+  for id, blossom in solver.blossoms {
     if blossom.price > 0 {
-      groups.push(Group { nodes: Set.of(blossom.nodes), price: blossom.price })
+      groups.push(Group { nodes: Set.of(solver.nodes_of(id)), price: blossom.price })
     }
   }
 
-  (solver.mates, Prices { nodes: solver.prices.map(price => Size(price)), groups })
+  nodes = List.filled_by(node_count, node => Size(solver.present_price(node)))
+  (solver.mates, Prices { nodes, groups })
 }
 
-fn Solver.needs_search(self, node: Size) -> Bool { @mates[node] is none and @prices[node] > 0 }
+fn Solver.needs_search(self, node: Size) -> Bool {
+  @mates[node] is none and @present_price(node) > 0
+}
+
+// The largest blossom that holds a node.
+fn Solver.outermost(self, node: Size) -> Size { @led[@leaders[node]] }
+
+fn Solver.nodes_of(self, id: Size) -> List<Size> {
+  var nodes = List<Size>(), pending: List<Size> = [id]
+  while pending.pop() is some(next) {
+    children = @blossoms[next].children
+    if children.is_empty() { nodes.push(next) }
+    for child in reverse children { pending.push(child) }
+  }
+
+  nodes
+}
 
 // In a long chain of ties, nearly every search would cross the whole chain. But no edge skips a
 // layer, so holding back the middle one keeps the other layers' searches within their own half.
@@ -168,14 +191,15 @@ fn Solver.new(node_count: Size, edges: [Edge]) -> Solver {
     neighbors,
     prices,
     mates: List.filled_by(node_count, _ => none),
-    outermost: List.filled_by(node_count, node => node),
-    blossoms: List.filled_by(node_count, node => Blossom { nodes: [node], base: node }),
+    leaders: List.filled_by(node_count, node => node),
+    led: List.filled_by(node_count, node => node),
+    blossoms: List.filled_by(node_count, node => Blossom { leader: node, base: node }),
   }
 }
 
 // Grows a tree until the root is matched, or its price is 0.
 fn Solver.search_from(edit self, root: Size) {
-  @add_to_tree(@outermost[root], :outer)
+  @add_to_tree(@outermost(root), :outer)
   loop {
     next = @search.events.pop(is_sooner) else panic("the root's price reaches 0 in the end")
     @search.clock = next.time
@@ -209,7 +233,7 @@ fn Solver.handle(edit self, event: Event) -> Bool {
 
 // Follows a tight edge from an outer node, and returns whether that matched the root.
 fn Solver.follow(edit self, link: Link) -> Bool {
-  id = @outermost[link.to]
+  id = @outermost(link.to)
   if @blossoms[id].label is :outer {
     @form_blossom(link)
     return false
@@ -217,7 +241,7 @@ fn Solver.follow(edit self, link: Link) -> Bool {
 
   if @mates[@blossoms[id].base] is some(mate) {
     @add_to_tree(id, :inner(link))
-    @add_to_tree(@outermost[mate], :outer)
+    @add_to_tree(@outermost(mate), :outer)
     return false
   }
 
@@ -230,7 +254,7 @@ fn Solver.add_to_tree(edit self, id: Size, label: Label) {
   price = @blossoms[id].price
   @relabel(id, label)
   if label is :outer {
-    for node in copy @blossoms[id].nodes { @schedule_outer(node) }
+    for node in @nodes_of(id) { @schedule_outer(node) }
   } else if not @blossoms[id].children.is_empty() {
     @schedule(@search.clock + price / 2, :blossom_free(id))
   }
@@ -242,20 +266,19 @@ fn Solver.relabel(edit self, id: Size, label: Label) {
   shift = (price_rate(blossom.label) - price_rate(label)) * @search.clock
   blossom.label = label
   if label is not :unreached { @search.labeled.push(id) }
-  if shift == 0 { return }
-
-  for node in blossom.nodes { @prices[node] += shift }
+  blossom.markup += shift
   if not blossom.children.is_empty() { blossom.price -= 2 * shift }
 }
 
 fn Solver.present_price(self, node: Size) -> Int {
-  @prices[node] + price_rate(@blossoms[@outermost[node]].label) * @search.clock
+  blossom = @blossoms[@outermost(node)]
+  @prices[node] + blossom.markup + price_rate(blossom.label) * @search.clock
 }
 
 // For an edge from an outer node. It's none if the edge isn't getting any cheaper.
 fn Solver.time_until_tight(self, node: Size, neighbor: Neighbor) -> Int? {
-  id = @outermost[neighbor.node]
-  if id == @outermost[node] { return none }
+  id = @outermost(neighbor.node)
+  if id == @outermost(node) { return none }
   slack = @present_price(node) + @present_price(neighbor.node) - 2 * neighbor.weight
   match @blossoms[id].label {
     :unreached => slack
@@ -274,7 +297,7 @@ fn Solver.schedule_outer(edit self, node: Size) {
 fn Solver.schedule_unreached(edit self, node: Size) {
   for index in 0..@neighbors[node].size {
     neighbor = @neighbors[node][index]
-    if @blossoms[@outermost[neighbor.node]].label is :outer {
+    if @blossoms[@outermost(neighbor.node)].label is :outer {
       @schedule_edge(neighbor.node, Neighbor { ..neighbor, node })
     }
   }
@@ -303,40 +326,60 @@ fn Solver.link_into(self, id: Size) -> Link? {
   Link { from: try @mates[base], to: base }
 }
 
-// The tree's edges from the root down to the blossom that holds a node.
-fn Solver.path_from_root(self, node: Size) -> List<Link> {
-  var path = List<Link>(), at = node
-  while @link_into(@outermost[at]) is some(link) {
-    path.push(link)
-    at = link.from
-  }
+// The tree's edges down to each end of a link between two outer blossoms, from where their paths
+// part. It climbs from both ends in turn, since the root may be much further away.
+fn Solver.paths_to_ends(self, link: Link) -> (List<Link>, List<Link>) {
+  var tips = [@outermost(link.from), @outermost(link.to)], climbs = [List<Link>(), List<Link>()]
+  var heights = Map.of_pairs([(tips[0], 0), (tips[1], 0)]), side = 0
+  loop {
+    if @link_into(tips[side]) is some(above) {
+      climbs[side].push(above)
+      tips[side] = @outermost(above.from)
+      if heights.get(tips[side]) is some(height) {
+        climbs[1 - side].truncate(height)
+        return (climbs[0].reversed(), climbs[1].reversed())
+      }
 
-  path.reversed()
+      heights[tips[side]] = climbs[side].size
+    }
+
+    side = 1 - side
+  }
 }
 
 // An edge between two outer blossoms closes an odd cycle, which becomes one outer blossom.
 fn Solver.form_blossom(edit self, closing: Link) {
-  down = @path_from_root(closing.from)
-  up = @path_from_root(closing.to)
-  var common = 0
-  while common < min(down.size, up.size) and down[common] == up[common] { common += 1 }
+  (down, up) = @paths_to_ends(closing)
+  links = down + [closing] + backward(up)
+  children = links.map(link => @outermost(link.from))
 
-  links = down[common..] + [closing] + backward(up[common..])
   id = @blossoms.size
-  children = links.map(link => @outermost[link.from])
-  var nodes = List<Size>(), newly_outer = List<Size>()
+  var newly_outer = List<Size>()
   for child in children {
-    nodes.extend(@blossoms[child].nodes)
-    if @blossoms[child].label is :inner(_) { newly_outer.extend(@blossoms[child].nodes) }
+    if @blossoms[child].label is :inner(_) { newly_outer.append(@nodes_of(child)) }
     @relabel(child, :unreached)
     @blossoms[child].parent = id
   }
 
-  for node in nodes { @outermost[node] = id }
+  largest = children.max_by(child => @blossoms[child].size) else panic("a cycle has children")
+  Blossom { leader, markup, .. } = @blossoms[largest]
+  for child in children { @regroup(child, leader, markup) }
+  @led[leader] = id
+
+  size = children.sum(child => @blossoms[child].size)
   base = @blossoms[children[0]].base
-  @blossoms.push(Blossom { nodes, base, children, links })
+  @blossoms.push(Blossom { leader, size, base, children, links, markup })
   @relabel(id, :outer)
   for node in newly_outer { @schedule_outer(node) }
+}
+
+// Puts a blossom's nodes under a leader that has this markup. Their present prices don't change.
+fn Solver.regroup(edit self, id: Size, leader: Size, markup: Int) {
+  if @leaders[@blossoms[id].leader] == leader { return }
+  for node in @nodes_of(id) {
+    @leaders[node] = leader
+    @prices[node] += @blossoms[id].markup - markup
+  }
 }
 
 fn backward(path: [Link]) -> List<Link> {
@@ -348,23 +391,26 @@ fn backward(path: [Link]) -> List<Link> {
 fn Solver.dissolve(edit self, id: Size) {
   entrance = @link_into(id) else panic("an inner blossom has a parent in the tree")
   @relabel(id, :unreached)
-  @blossoms[id].nodes = []
+  markup = @blossoms[id].markup
   children = replace(edit @blossoms[id].children, [])
   links = replace(edit @blossoms[id].links, [])
   for child in children {
+    leader = @blossoms[child].leader
     @blossoms[child].parent = none
-    for node in @blossoms[child].nodes { @outermost[node] = child }
+    @blossoms[child].markup = markup
+    @regroup(child, leader, markup)
+    @led[leader] = child
   }
 
-  start = children.find(@outermost[entrance.to]) else panic("the entrance leads into the blossom")
+  start = children.find(@outermost(entrance.to)) else panic("the entrance leads into the blossom")
   path = if start % 2 == 1 { copy links[start..] } else { backward(links[..start]) }
   for at, link in [entrance] + path {
-    @add_to_tree(@outermost[link.to], if at % 2 == 0 { :inner(link) } else { :outer })
+    @add_to_tree(@outermost(link.to), if at % 2 == 0 { :inner(link) } else { :outer })
   }
 
   for child in children {
     if @blossoms[child].label is not :unreached { continue }
-    for node in copy @blossoms[child].nodes { @schedule_unreached(node) }
+    for node in @nodes_of(child) { @schedule_unreached(node) }
   }
 }
 
@@ -373,11 +419,11 @@ fn Solver.dissolve(edit self, id: Size) {
 fn Solver.rematch_to_root(edit self, start: Size, new_mate: Size?) {
   var node = start, mate = new_mate
   loop {
-    matched_link = @link_into(@outermost[node])
+    matched_link = @link_into(@outermost(node))
     @move_base(node)
     @mates[node] = mate
 
-    inner = @outermost[(matched_link else return).from]
+    inner = @outermost((matched_link else return).from)
     entrance = @link_into(inner) else panic("an inner blossom has a parent in the tree")
     @move_base(entrance.to)
     @mates[entrance.to] = entrance.from
@@ -389,7 +435,7 @@ fn Solver.rematch_to_root(edit self, start: Size, new_mate: Size?) {
 // Makes a node the base of every blossom that holds it, and matches their other nodes to each
 // other.
 fn Solver.move_base(edit self, new_base: Size) {
-  var pending: List<(Size, Size)> = [(@outermost[new_base], new_base)]
+  var pending: List<(Size, Size)> = [(@outermost(new_base), new_base)]
   while pending.pop() is some((id, base)) {
     var child = base
     while child != id {
