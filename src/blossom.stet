@@ -111,8 +111,7 @@ fn Solver.nodes_of(self, id: Size) -> List<Size> {
 // layer, so holding back the middle one keeps the other layers' searches within their own half.
 fn Solver.settle(edit self, layers: [List<Size>]) {
   middle = layers.size / 2
-  roots = layers.sum(layer => layer.count(node => @needs_search(node)))
-  if roots <= few_roots or not is_worth_cutting(roots, layers[middle].size) {
+  if not @is_worth_cutting(layers, middle) {
     @search_from_each(layers.flat_map(layer => layer))
     return
   }
@@ -123,12 +122,13 @@ fn Solver.settle(edit self, layers: [List<Size>]) {
   @search_from_each(layers[middle])
 }
 
-// These two were tuned on the scripts in test/. They affect only the time, and the choice between
-// equally heavy matchings.
-const few_roots = 32
-
-// A cut costs a search for each node that's held back, and one for its mate.
-fn is_worth_cutting(roots: Int, held_back: Size) -> Bool { roots >= 4 * held_back }
+// A cut costs a search for each node that's held back, and one for its mate, so it only pays in a
+// long piece with many roots. These numbers were tuned on the scripts in test/. They affect only
+// the time, and the choice between equally heavy matchings.
+fn Solver.is_worth_cutting(self, layers: [List<Size>], middle: Size) -> Bool {
+  roots = layers.sum(layer => layer.count(node => @needs_search(node)))
+  layers.size > 6 and roots > 32 and roots >= 4 * layers[middle].size
+}
 
 // Puts a node out of reach until its own search. At over twice the weight of its heaviest edge,
 // an edge to it would be tight only if the other end's price were negative.
