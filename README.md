@@ -225,11 +225,12 @@ The promises about twins and about the other operator's mistakes rest on it too.
 
 ### Only tested
 - Splitting a file into lines and a line into fields, recognizing its format, blanks, comments, tags
-  and CALLSIGN lines, and reading times, bands, frequencies, modes, calls and exchanges.
+  and CALLSIGN lines, and reading times, bands, frequencies, modes, calls, own calls and exchanges.
 - That one matching own call is enough, and which own call a refusal gives.
 - Reading `--start` and `--end`, and which side of the period a report says that an entry is on.
 - That claimed contacts in one mode get the same verdicts, whichever format each log is in.
-- That the best pairing takes a QSO with a miscopied call before an X-QSO that says the same.
+- That the best pairing takes a QSO with a miscopied call before an X-QSO that says the same. That
+  holds only for the first such QSO, so an X-QSO may be paired in place of a second.
 - That the search always passes its check, and how long it takes.
 - The order in which second chances are given, and in which entries are paired anew.
 - That the order of a log's lines doesn't change the verdicts.
@@ -241,12 +242,17 @@ simulated contests whose true contacts are known. They also run random contests 
 command, and compare the words of every report and of the summary with a model's.
 
 ## Size
-A million entries took 8 seconds and 800 MB, and five million in 10,000 logs took 40 seconds and
-3.7 GB. Five million Cabrillo entries took 50 seconds in the same memory.
+A million entries took 6 seconds and 750 MB, or 20 seconds with a tolerance of a day. Five million
+took 40 to 50 seconds and 4 to 7 GB, in either format. A line that's logged over and over costs
+about as much as any other, whether or not its call is right: 400,000 copies took just over a
+second.
 
-Time and memory grow much faster if most entries fit hundreds of others. Ten nearly identical calls
-that logged only each other, 8,000 times in 20 minutes, took 9 seconds. Two stations that each
-logged the other 8,000 times in one minute, with different exchanges, took 3.5 GB.
-
-Long chains of entries that earn nothing, as X-QSOs or outside the period, can be slow too. Three
-similar calls that logged each other every two minutes for six weeks took 9 seconds and 1.2 GB.
+Two kinds of input remain slow, and honest logs are unlikely to look like either:
+- Most entries fit hundreds of others. Time and memory then grow much faster than the logs. Ten
+  nearly identical calls that logged only each other, 8,000 times in 20 minutes, took up to 9
+  seconds. Two stations that each logged the other 8,000 times in one minute, with different
+  exchanges, took 6 seconds and 3.5 GB.
+- A few similar calls log each other every minute without a break, with mistakes that make a great
+  many pairings tie. The worst that's known is three logs with six entries a minute in all, which
+  is `tangle` in test/large.sh. A day of those took just over a second and 240 MB, and 16 days took
+  20 seconds and 2.2 GB. With a tolerance of 10, a day took 3 seconds, and with 30 it took 16.

@@ -71,8 +71,8 @@ spec fn is_signed_by(station: Text, entries: [Entry], lines: [(Size, Text)]) -> 
 }
 
 pub fn parse_logbook(bytes: [u8], exchange_words: ExchangeWords = usual_exchange_words) -> Logbook {
-  // Each line that isn't a comment, a CALLSIGN line or another of Cabrillo's headers is either an
-  // entry or unreadable, under its own number.
+  // Each line that isn't a comment, a CALLSIGN line or one that Cabrillo skips is either an entry
+  // or unreadable, under its own number.
   claim if succeeds {
     every (line, text) in numbered_lines(bytes) {
       times_listed(line, result.entries, result.unreadable)
