@@ -2,8 +2,8 @@
 # Runs the built program, $PROGRAM, on a large contest and on logs that are hard to pair.
 set -eu
 
-# Checks a folder within a minute, and compares the sums of the summary's columns. A sum that's given
-# as * is one that ties leave open. A third argument is passed on as an option.
+# Checks a folder within a minute, and compares the sums of the summary's columns. A sum that's
+# given as * is one that ties leave open. A third argument is passed on as an option.
 expect_totals() {
   timeout 60 "$PROGRAM" "$1" "$1.reports" ${3:+"$3"} > summary ||
     { echo "$1: exit code $?"; exit 1; }
