@@ -14,10 +14,19 @@ const tag_chars = ascii_set_where(c => c is 'A'..='Z' | 'a'..='z' | '0'..='9' | 
 
 pub type Tag = start_of_log | end_of_log | callsign | qso | x_qso | qtc | other
 
-pub fn tag_of(line: Str) -> Tag? {
-  (before, some(_)) = line.cut(':') else return none
+// A line's tag, and all that follows its colon.
+data Tagged { tag: Tag, rest: Str }
+
+// An entry, and the word that its line has for its own station's call.
+pub data Qso { entry: Entry, own_call: Str }
+
+pub fn tag_of(line: Str) -> Tag? { split_tag(line)?.tag }
+
+fn split_tag(line: Str) -> Tagged? {
+  (before, some(rest)) = line.cut(':') else return none
   name = before.trim()
-  if is_made_of(name, tag_chars) { tag_named(name.upper_ascii()) } else { none }
+  if not is_made_of(name, tag_chars) { return none }
+  Tagged { tag: tag_named(name.upper_ascii()), rest }
 }
 
 table tag_named(name: Str) -> Tag {
@@ -30,18 +39,71 @@ table tag_named(name: Str) -> Tag {
   else           => :other
 }
 
-// A line with another tag than an entry's is skipped, unless that would lose a contact. A QTC only
-// passes on what other contacts were.
-pub fn is_skipped(line: Str) -> Bool {
+pub spec fn holds_contact_after_tag(line: Str) -> Bool {
+  split_tag(line) is some(tagged) and holds_contact(unicode.words(tagged.rest))
+}
+
+// README.md's rule for the lines that are neither entries nor unreadable.
+pub spec fn is_skipped(line: Str) -> Bool {
   match tag_of(line) {
     none | some(:qso | :x_qso) => false
     some(:qtc) => true
-    some(:start_of_log | :end_of_log | :callsign | :other) => not holds_contact_after_tag(line)
+    else => not holds_contact_after_tag(line)
   }
 }
 
-pub fn holds_contact_after_tag(line: Str) -> Bool {
-  line.cut(':').1 is some(rest) and holds_contact(unicode.words(rest))
+// The own call is the fifth word after the tag.
+pub spec fn has_own_call(line: Str, call: Str) -> Bool {
+  split_tag(line) is some(tagged) and unicode.words(tagged.rest).get(4) == call
+}
+
+// Reads any line but a comment. Returns none for one that's skipped, and fails if it's unreadable.
+pub fn parse_line(station: Str, line: Size, text: Str, exchange_words: ExchangeWords) -> Qso? {
+  claim (succeeds and result is none) == is_skipped(text)
+  claim if succeeds and result is some(qso) {
+    qso.entry.station == station and qso.entry.line == line and has_own_call(text, qso.own_call)
+  }
+
+  Tagged { tag, rest } = split_tag(text) else fail Unreadable.no_tag
+  match tag {
+    :qso | :x_qso => {
+      var qso = parse_qso(station, line, rest, exchange_words)
+      qso.entry.is_unclaimed = tag is :x_qso
+      qso
+    }
+    :qtc => none  // This only passes on what other contacts were.
+    :start_of_log | :end_of_log | :callsign | :other => {
+      if holds_contact(unicode.words(rest)) { fail Unreadable.stray_contact }
+      none
+    }
+  }
+}
+
+// Reads what follows an entry's tag. As in a plain log, the call and received exchange may be
+// garbled.
+fn parse_qso(station: Str, line: Size, text: Str, exchange_words: ExchangeWords) -> Qso {
+  claim if succeeds {
+    result.entry.station == station and result.entry.line == line
+  }
+
+  words = unicode.words(text)
+  [frequency, mode, day, clock, own_call, ..] = words else fail Unreadable.no_call
+  contact = words[5..]
+  call = contact.get(exchange_words) else fail Unreadable.no_call
+  received = without_transmitter(contact[exchange_words + 1..], exchange_words)
+  entry = Entry {
+    station,
+    line,
+    band: parse_frequency(frequency) else fail Unreadable.bad_frequency,
+    mode: parse_mode(mode.upper_ascii()) else fail Unreadable.bad_mode,
+    minute: parse_time(day, clock) else fail Unreadable.bad_qso_time,
+    call: standard_call(call),
+    sent: standard_exchange(contact[..exchange_words].join(" ")),
+    received: standard_exchange(received.join(" ")),
+  }
+
+  if holds_contact(received) { fail Unreadable.stray_contact }
+  Qso { entry, own_call }
 }
 
 // Whether three words in a row are like "CW 2027-01-02 1200". The date and time needn't exist.
@@ -61,48 +123,6 @@ fn holds_contact(words: [Str]) -> Bool {
 fn has_shape(word: Str, shape: Str) -> Bool {
   word.size == shape.size
     and word.bytes.map(byte => if byte.is_digit() { '0' } else { byte }) == shape.bytes
-}
-
-// Reads a line that isn't skipped.
-pub fn parse_line(station: Str, line: Size, text: Str, exchange_words: ExchangeWords) -> Entry {
-  claim if succeeds { result.station == station and result.line == line }
-  claim if succeeds { own_call(text) is not none }
-
-  (some(tag), some(rest)) = (tag_of(text), text.cut(':').1) else fail Unreadable.no_tag
-  if tag is not :qso | :x_qso { fail Unreadable.stray_contact }
-  Entry { ..parse_qso(station, line, rest, exchange_words), is_unclaimed: tag is :x_qso }
-}
-
-// The call sign that an entry's line gives as its own station's.
-pub fn own_call(line: Str) -> Text? {
-  words = unicode.words(try line.cut(':').1)
-  [_frequency, _mode, _day, _clock, call, ..] = words else return none
-  standard_call(call)
-}
-
-// Reads what follows an entry's tag. As in a plain log, the call and received exchange may be
-// garbled.
-fn parse_qso(station: Str, line: Size, text: Str, exchange_words: ExchangeWords) -> Entry {
-  claim if succeeds { result.station == station and result.line == line }
-
-  words = unicode.words(text)
-  [frequency, mode, day, clock, _own_call, ..] = words else fail Unreadable.no_call
-  contact = words[5..]
-  call = contact.get(exchange_words) else fail Unreadable.no_call
-  received = without_transmitter(contact[exchange_words + 1..], exchange_words)
-  entry = Entry {
-    station,
-    line,
-    band: parse_frequency(frequency) else fail Unreadable.bad_frequency,
-    mode: parse_mode(mode.upper_ascii()) else fail Unreadable.bad_mode,
-    minute: parse_time(day, clock) else fail Unreadable.bad_qso_time,
-    call: standard_call(call),
-    sent: standard_exchange(contact[..exchange_words].join(" ")),
-    received: standard_exchange(received.join(" ")),
-  }
-
-  if holds_contact(received) { fail Unreadable.stray_contact }
-  entry
 }
 
 fn without_transmitter(received: [Str], exchange_words: ExchangeWords) -> [Str] {

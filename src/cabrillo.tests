@@ -1,7 +1,7 @@
 import ./entry { parse_entry }
 
 fn parse(text: Str, exchange_words: ExchangeWords = 2) -> Entry {
-  parse_qso("K1ABC", 7, text, exchange_words)
+  parse_qso("K1ABC", 7, text, exchange_words).entry
 }
 
 test "a QSO reads as its plain entry does, but for the mode" {

@@ -1,6 +1,8 @@
 // One entrant's log: a line that names the station, and a line for each entry.
 import unicode
-import ./cabrillo { ExchangeWords, holds_contact_after_tag, own_call, tag_of, usual_exchange_words }
+import ./cabrillo {
+  ExchangeWords, has_own_call, holds_contact_after_tag, tag_of, usual_exchange_words,
+}
 import ./entry { Entry, Unreadable, parse_entry, standard_call }
 import ./marks { are_marks_right, is_one_log, mark }
 import ./period { Period }
@@ -65,8 +67,20 @@ spec fn is_entry_line(text: Str, format: Format) -> Bool {
 
 // Whether one of the entries is on a line that gives this station as its own call.
 spec fn is_signed_by(station: Text, entries: [Entry], lines: [(Size, Text)]) -> Bool {
+  any call: Str {
+    is_an_own_call(call, entries, lines) and standard_call(call) == station
+  }
+}
+
+spec fn is_an_own_call(call: Str, entries: [Entry], lines: [(Size, Text)]) -> Bool {
   any (line, text) in lines {
-    own_call(text) == station and any entry in entries { entry.line == line }
+    has_own_call(text, call) and any entry in entries { entry.line == line }
+  }
+}
+
+spec fn are_in_order(lines: [(Size, Text)]) -> Bool {
+  every at, (line, _) in lines {
+    every before in 0..at { lines[before].0 < line }
   }
 }
 
@@ -95,6 +109,15 @@ pub fn parse_logbook(bytes: [u8], exchange_words: ExchangeWords = usual_exchange
   }
 
   lines = numbered_lines(bytes)
+  (format, station) = format_and_station(lines)
+  refuse_joined_logs(lines, format, station)
+  var contents = read_contents(lines, format, station, exchange_words)
+  refuse_wrong_station(contents.own_calls, station)
+  mark(edit contents.entries)
+  Logbook { station, format, entries: contents.entries, unreadable: contents.unreadable }
+}
+
+fn format_and_station(lines: [(Size, Text)]) -> (Format, Text) {
   (_, first) = lines.first_where(((_, text)) => not is_comment(text)) else fail NotALog.no_header
   format: Format = if tag_of(first) is some(:start_of_log) { :cabrillo } else { :plain }
   station = match format {
@@ -103,9 +126,35 @@ pub fn parse_logbook(bytes: [u8], exchange_words: ExchangeWords = usual_exchange
   }
 
   if not is_station(station) { fail NotALog.bad_station }
+  (format, station)
+}
 
-  var entries = List<Entry>(), unreadable = List<UnreadableLine>()
-  var signature: Text? = none  // The first entry's own call, until one gives the station's.
+// Logs that were joined by mistake would give one station the other's contacts.
+fn refuse_joined_logs(lines: [(Size, Text)], format: Format, station: Str) {
+  for (line, text) in lines {
+    if station_in(text, format) is some(named) and named != station { fail TwoStations { line } }
+  }
+}
+
+// Only Cabrillo entries have own calls.
+data Contents { entries: List<Entry>, unreadable: List<UnreadableLine>, own_calls: List<Str> }
+
+fn read_contents(
+  lines: [(Size, Text)],
+  format: Format,
+  station: Str,
+  exchange_words: ExchangeWords,
+) -> Contents {
+  proved require are_in_order(lines)
+  claim every (line, text) in lines {
+    times_listed(line, result.entries, result.unreadable) == Int(is_entry_line(text, format))
+  }
+
+  claim is_one_log(result.entries) and every entry in result.entries { entry.station == station }
+  claim if format is :cabrillo { result.own_calls.size == result.entries.size }
+  claim every call in result.own_calls { is_an_own_call(call, result.entries, lines) }
+
+  var entries = List<Entry>(), unreadable = List<UnreadableLine>(), own_calls = List<Str>()
   for at, (line, text) in lines {
     invariant every k, (number, words) in lines {
       times_listed(number, entries, unreadable) == Int(k < at and is_entry_line(words, format))
@@ -115,33 +164,29 @@ pub fn parse_logbook(bytes: [u8], exchange_words: ExchangeWords = usual_exchange
       entry.station == station and at > 0 and entry.line <= lines[at - 1].0
     }
 
-    invariant if format is :cabrillo and not entries.is_empty() { signature is not none }
-    invariant if signature == station { is_signed_by(station, entries, lines) }
+    invariant every call in own_calls { is_an_own_call(call, entries, lines) }
 
-    // Logs that were joined by mistake would give one station the other's contacts.
-    if station_in(text, format) is some(named) and named != station { fail TwoStations { line } }
-    if is_skipped(text, format) { continue }
-
-    entry = match format {
-      :plain => parse_entry(station, line, text)
-      :cabrillo => cabrillo.parse_line(station, line, text, exchange_words)
+    if is_comment(text) { continue }
+    match format {
+      :plain => if header_station(text) is none { entries.push(parse_entry(station, line, text)) }
+      :cabrillo => if cabrillo.parse_line(station, line, text, exchange_words) is some(qso) {
+        own_calls.push(qso.own_call)
+        entries.push(qso.entry)
+      }
     } catch problem {
       unreadable.push(UnreadableLine { line, text, problem })
-      continue
-    }
-
-    entries.push(entry)
-    if format is :cabrillo and signature != station {
-      call = own_call(text)
-      if signature is none or call == station { signature = call }
     }
   }
 
-  // A slip in the CALLSIGN line would cost everyone who copied the call correctly.
-  if signature is some(call) and call != station { fail WrongStation { station, own_call: call } }
+  Contents { entries, unreadable, own_calls }
+}
 
-  mark(edit entries)
-  Logbook { station, format, entries, unreadable }
+// A slip in the CALLSIGN line would cost everyone who copied the call correctly.
+fn refuse_wrong_station(own_calls: [Str], station: Str) {
+  first = own_calls.first() else return
+  if not own_calls.any(call => standard_call(call) == station) {
+    fail WrongStation { station, own_call: standard_call(first) }
+  }
 }
 
 // Marks the entries that are outside the period.
@@ -159,9 +204,7 @@ pub fn Logbook.for_period(take self, period: Period) -> Logbook {
 
 // Returns the lines that aren't blank, each with its number.
 fn numbered_lines(bytes: [u8]) -> List<(Size, Text)> {
-  claim every at, (line, _) in result {
-    every before in 0..at { result[before].0 < line }
-  }
+  claim are_in_order(result)
 
   with_plain_ends = bytes.replace("\r\n", "\n").replace("\r", "\n")
   var lines = List<(Size, Text)>()
@@ -186,13 +229,6 @@ fn decode(line: [u8]) -> Text {
 }
 
 fn is_comment(line: Str) -> Bool { line.starts_with("#") }
-
-fn is_skipped(line: Str, format: Format) -> Bool {
-  is_comment(line) or match format {
-    :plain => header_station(line) is not none
-    :cabrillo => cabrillo.is_skipped(line)
-  }
-}
 
 // The station that a line names, if it is or ends with a CALLSIGN line.
 fn station_in(line: Str, format: Format) -> Text? {
