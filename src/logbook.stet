@@ -1,16 +1,11 @@
 // One entrant's log: a line that names the station, and a line for each entry.
-import unicode
 import ./cabrillo {
   ExchangeWords, has_own_call, holds_contact_after_tag, tag_of, usual_exchange_words,
 }
+import ./callsign_line { is_valid_station }
 import ./entry { Entry, Unreadable, parse_entry, standard_call }
 import ./marks { are_marks_right, is_one_log, mark }
 import ./period { Period }
-
-// An entrant's call sign names its report's file, so it's limited to what's safe there.
-const max_station_size = 32
-
-const header_key = "CALLSIGN"
 
 pub type Format = plain | cabrillo
 
@@ -60,7 +55,7 @@ spec fn times_listed(line: Int, entries: [Entry], unreadable: [UnreadableLine]) 
 
 spec fn is_entry_line(text: Str, format: Format) -> Bool {
   if is_comment(text) { return false }
-  if format is :plain { return header_station(text) is none }
+  if format is :plain { return callsign_line.parse(text) is none }
   tag_of(text) is none | some(:qso | :x_qso)
     or (holds_contact_after_tag(text) and tag_of(text) is not some(:qtc))
 }
@@ -121,19 +116,39 @@ fn format_and_station(lines: [(Size, Text)]) -> (Format, Text) {
   (_, first) = lines.first_where(((_, text)) => not is_comment(text)) else fail NotALog.no_header
   format: Format = if tag_of(first) is some(:start_of_log) { :cabrillo } else { :plain }
   station = match format {
-    :plain => header_station(first) else fail NotALog.no_header
-    :cabrillo => first_station(lines) else fail NotALog.no_station
+    :plain => callsign_line.parse(first) else fail NotALog.no_header
+    :cabrillo => station_of_first_callsign_line(lines) else fail NotALog.no_station
   }
 
-  if not is_station(station) { fail NotALog.bad_station }
+  if not is_valid_station(station) { fail NotALog.bad_station }
   (format, station)
+}
+
+fn station_of_first_callsign_line(lines: [(Size, Text)]) -> Text? {
+  for (_, text) in lines {
+    if callsign_line.parse(text) is some(station) { return station }
+  }
+
+  none
 }
 
 // Logs that were joined by mistake would give one station the other's contacts.
 fn refuse_joined_logs(lines: [(Size, Text)], format: Format, station: Str) {
   for (line, text) in lines {
-    if station_in(text, format) is some(named) and named != station { fail TwoStations { line } }
+    if names_other_station(text, format, station) { fail TwoStations { line } }
   }
+}
+
+fn names_other_station(text: Str, format: Format, station: Str) -> Bool {
+  // These may be free text, such as "SOAPBOX: my old callsign: K1OLD".
+  if format is :cabrillo and tag_of(text) is some(:start_of_log | :qtc | :other) { return false }
+  found = if is_comment(text) {
+    callsign_line.parse_run_on_to_comment(text)
+  } else {
+    callsign_line.parse_whole_or_run_on(text)
+  }
+
+  found is some(named) and named != station
 }
 
 // Only Cabrillo entries have own calls.
@@ -168,7 +183,9 @@ fn read_contents(
 
     if is_comment(text) { continue }
     match format {
-      :plain => if header_station(text) is none { entries.push(parse_entry(station, line, text)) }
+      :plain => if callsign_line.parse(text) is none {
+        entries.push(parse_entry(station, line, text))
+      }
       :cabrillo => if cabrillo.parse_line(station, line, text, exchange_words) is some(qso) {
         own_calls.push(qso.own_call)
         entries.push(qso.entry)
@@ -229,42 +246,3 @@ fn decode(line: [u8]) -> Text {
 }
 
 fn is_comment(line: Str) -> Bool { line.starts_with("#") }
-
-// The station that a line names, if it is or ends with a CALLSIGN line.
-fn station_in(line: Str, format: Format) -> Text? {
-  // These may be free text, such as "SOAPBOX: my old callsign: K1OLD".
-  if format is :cabrillo and tag_of(line) is some(:start_of_log | :qtc | :other) { return none }
-  if is_comment(line) { station_after_comment(line) } else { named_station(line) }
-}
-
-fn header_station(line: Str) -> Text? {
-  (key, some(value)) = line.cut(':') else return none
-  if is_header_key(key.trim()) { standard_call(value) } else { none }
-}
-
-fn first_station(lines: [(Size, Text)]) -> Text? {
-  (_, header) = try lines.first_where(((_, text)) => header_station(text) is not none)
-  header_station(header)
-}
-
-// If a file with no final newline was joined to another, a CALLSIGN line ends some other line.
-fn named_station(line: Str) -> Text? {
-  if header_station(line) is some(named) { return named }
-  (before, some(value)) = line.cut_last(':') else return none
-  if is_header_key(before.trim().last_bytes(header_key.size)) { standard_call(value) } else { none }
-}
-
-// A comment may be a CALLSIGN line that's commented out, or may only mention a call sign.
-fn station_after_comment(comment: Str) -> Text? {
-  named = try named_station(comment)
-  (before, _) = comment.cut_last(':')
-  is_commented_out = is_header_key(unicode.trim(before.replace("#", "")))
-  if is_commented_out or not is_station(named) { none } else { named }
-}
-
-fn is_header_key(text: Str) -> Bool { text.equals_no_case_ascii(header_key) }
-
-fn is_station(call: Str) -> Bool {
-  1 <= call.size <= max_station_size
-    and call.bytes.all(byte => byte.is_letter() or byte.is_digit() or byte == '/')
-}
