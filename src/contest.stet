@@ -5,11 +5,12 @@ import ./calls { are_similar }
 import ./entry { Entry, no_mode }
 import ./evidence { Tolerance, could_be_one_contact, counts, earns_credit, points_to }
 import ./logbook { Logbook, are_for_period, are_from_different_stations, is_marked_for }
-import ./marks { are_marks_right, is_doubled, is_one_log, says_the_same, sends_serial }
+import ./marks { are_marks_right, is_doubled, says_the_same, sends_serial }
 import ./matching { Edge, is_matching, touches }
-import ./pairing {
-  builds_on_best, is_in_right_pair, is_pairing, misses_no_right_copy, pair_credits, pair_right,
-  pair_up, total_credits, total_right,
+import ./pairing { builds_on_best, pair_up }
+import ./pairing_terms {
+  is_in_right_pair, is_pairing, misses_no_right_copy, pair_credits, pair_right, total_credits,
+  total_right,
 }
 import ./period { Period, all_time }
 import ./repeats { find_repeats, have_same_call, repeats, repeats_nothing }

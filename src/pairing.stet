@@ -3,58 +3,22 @@ part proofs/pairing, proofs/right_copy
 
 import ./entry { Entry }
 import ./evidence {
-  Tolerance, copied_both, copied_call, copied_exchange, could_be_one_contact, counts, earns_credit,
+  Tolerance, copied_both, copied_call, copied_exchange, could_be_one_contact, earns_credit,
   may_pair, minutes_apart,
 }
 import ./matching {
   Edge, StandIn, fewer_edges_than_nodes, has_edge, heaviest_matching, is_heaviest, is_matching,
-  is_matching_of, joins, total_weight, touches,
+  joins, total_weight, touches,
+}
+import ./pairing_terms {
+  are_pairable, has_every_allowed, is_allowed, is_in_right_pair, is_pairing, misses_no_right_copy,
+  pair_credits, pair_right, total_right,
 }
 import ./second_chance {
   builds_on, is_safe_pairing, misses_no_chance, misses_no_pair, misses_no_uncounted_chance,
   with_second_chances,
 }
-import ./twins { are_all_fits, risks_second_credit, set_aside_second_credits }
-
-pub spec fn are_pairable(a: Int, b: Int, entries: [Entry], tolerance: Tolerance) -> Bool {
-  0 <= a < entries.size
-    and 0 <= b < entries.size
-    and could_be_one_contact(entries[a], entries[b], tolerance)
-    and not risks_second_credit(a, b, entries, tolerance)
-}
-
-pub spec fn is_allowed(pair: Edge, entries: [Entry], tolerance: Tolerance) -> Bool {
-  are_pairable(pair.a, pair.b, entries, tolerance)
-}
-
-// No entry is in two pairs, and the evidence allows each pair. The weights are ignored.
-pub spec fn is_pairing(pairs: [Edge], entries: [Entry], tolerance: Tolerance) -> Bool {
-  is_matching(pairs) and every pair in pairs { is_allowed(pair, entries, tolerance) }
-}
-
-// How many of a pair's two entries have the call and the exchange right, whether or not they count.
-pub spec fn pair_right(pair: Edge, entries: [Entry]) -> Int {
-  a = entries.get(pair.a) else return 0
-  b = entries.get(pair.b) else return 0
-  Int(a.call == b.station and a.received == b.sent)
-    + Int(b.call == a.station and b.received == a.sent)
-}
-
-pub spec fn total_right(pairs: [Edge], entries: [Entry]) -> Int {
-  pairs.sum(pair => pair_right(pair, entries))
-}
-
-// How many of a pair's two entries are confirmed by it.
-pub spec fn pair_credits(pair: Edge, entries: [Entry]) -> Int {
-  a = entries.get(pair.a) else return 0
-  b = entries.get(pair.b) else return 0
-  Int(counts(a) and a.call == b.station and a.received == b.sent)
-    + Int(counts(b) and b.call == a.station and b.received == a.sent)
-}
-
-pub spec fn total_credits(pairs: [Edge], entries: [Entry]) -> Int {
-  pairs.sum(pair => pair_credits(pair, entries))
-}
+import ./twins { are_all_fits, set_aside_second_credits }
 
 // README.md's score for breaking ties, in 1,440ths of a point.
 pub spec fn pair_score(pair: Edge, entries: [Entry]) -> Int {
@@ -88,27 +52,6 @@ pub spec fn is_no_better(rival: [Edge], pairs: [Edge], entries: [Entry]) -> Bool
 pub spec fn is_best_pairing(pairs: [Edge], entries: [Entry], tolerance: Tolerance) -> Bool {
   is_pairing(pairs, entries, tolerance) and every rival: List<Edge> {
     if is_pairing(rival, entries, tolerance) { is_no_better(rival, pairs, entries) }
-  }
-}
-
-pub spec fn is_in_earning_pair(index: Int, pairs: [Edge], entries: [Entry]) -> Bool {
-  any pair in pairs { touches(pair, index) and pair_credits(pair, entries) > 0 }
-}
-
-// Whether it's in a pair in which either entry has the call and the exchange right.
-pub spec fn is_in_right_pair(index: Int, pairs: [Edge], entries: [Entry]) -> Bool {
-  any pair in pairs { touches(pair, index) and pair_right(pair, entries) > 0 }
-}
-
-// If an allowed pair would show an entry to be right, one of its two is in a pair that shows that
-// of an entry.
-pub spec fn misses_no_right_copy(pairs: [Edge], entries: [Entry], tolerance: Tolerance) -> Bool {
-  every a, mine in entries {
-    every b, theirs in entries {
-      if are_pairable(a, b, entries, tolerance) and copied_both(mine, theirs) {
-        is_in_right_pair(a, pairs, entries) or is_in_right_pair(b, pairs, entries)
-      }
-    }
   }
 }
 

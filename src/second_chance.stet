@@ -7,8 +7,8 @@ part proofs/second_chance
 
 import ./entry { Entry }
 import ./evidence { Tolerance, copied_both, counts }
-import ./matching { Edge, has_node, is_matching, touches }
-import ./pairing {
+import ./matching { Edge, has_node, is_matching }
+import ./pairing_terms {
   are_pairable, has_every_allowed, is_allowed, is_in_earning_pair, is_in_right_pair, is_pairing,
   misses_no_right_copy, pair_credits, pair_right, total_credits, total_right,
 }
@@ -151,7 +151,9 @@ fn right_pairs(pairs: [Edge], entries: [Entry]) -> List<Edge> {
   proved require is_matching(pairs)
   claim is_matching(result)
   claim every pair in result { pairs.has(pair) and pair_right(pair, entries) > 0 }
+
   claim every pair in pairs { result.has(pair) or pair_right(pair, entries) == 0 }
+
   claim total_right(result, entries) == total_right(pairs, entries)
   claim total_credits(result, entries) == total_credits(pairs, entries)
 

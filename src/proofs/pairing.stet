@@ -19,14 +19,6 @@ spec fn has_every_pair(edges: [Edge], entries: [Entry], done: Int, tolerance: To
   }
 }
 
-pub spec fn has_every_allowed(edges: [Edge], entries: [Entry], tolerance: Tolerance) -> Bool {
-  every a in 0..entries.size {
-    every b in 0..entries.size {
-      if are_pairable(a, b, entries, tolerance) { has_edge(edges, a, b) }
-    }
-  }
-}
-
 spec fn is_weighed(edge: Edge, entries: [Entry]) -> Bool {
   edge.weight == right_weight(entries) * pair_right(edge, entries) + pair_score(edge, entries)
 }
