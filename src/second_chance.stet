@@ -12,7 +12,8 @@ import ./pairing_terms {
   are_pairable, has_every_allowed, is_allowed, is_in_earning_pair, is_in_right_pair, is_pairing,
   misses_no_right_copy, pair_credits, pair_right, total_credits, total_right,
 }
-import ./twins { Waiting, are_all_set_aside, gives_way, has_confirmed_twin }
+import ./twins { are_all_set_aside, gives_way, has_confirmed_twin }
+import ./waiting { Waiting }
 
 // No entry is in two pairs, and one that gave way is paired only if no twin of it is confirmed.
 pub spec fn is_safe_pairing(pairs: [Edge], entries: [Entry], tolerance: Tolerance) -> Bool {
@@ -200,13 +201,13 @@ fn restore(
         or has_confirmed_twin(done.a, pairs.list, entries, tolerance)
     }
 
-    if counts(entries[offer.a]) and pairs.is_free(offer) and waiting.has(offer.a) {
+    if counts(entries[offer.a]) and pairs.is_free(offer) and not waiting.has_ruled_out(offer.a) {
       pairs.add(offer)
       waiting.rule_out_twins(offer, entries, tolerance)
     }
   }
 
-  offers.filter(offer => not counts(entries[offer.a]) and waiting.has(offer.a))
+  offers.filter(offer => not counts(entries[offer.a]) and not waiting.has_ruled_out(offer.a))
 }
 
 type Pairs { list: List<Edge>, is_paired: List<Bool> }

@@ -252,86 +252,7 @@ pub spec fn has_confirmed_twin(
   any pair in pairs { confirms_twin(pair, a, entries, tolerance) }
 }
 
-// Entries that gave way, and may still be confirmed if none of their twins is.
-pub type Waiting { in_order: List<Size>, is_ruled_out: List<Bool> }
-
-// Whether it holds the offers' entries, and has ruled out just those whose twins the pairs confirm.
-pub spec fn Waiting.follows(
-  self,
-  offers: [Edge],
-  pairs: [Edge],
-  entries: [Entry],
-  tolerance: Tolerance,
-) -> Bool {
-  @is_in_order(entries) and every offer in offers {
-    @in_order.has(offer.a)
-      and @is_ruled_out.get(offer.a) == has_confirmed_twin(offer.a, pairs, entries, tolerance)
-  }
-}
-
-pub spec fn Waiting.is_in_order(self, entries: [Entry]) -> Bool {
-  @is_ruled_out.size == entries.size
-    and (every index in @in_order { index < entries.size })
-    and every at, index in @in_order {
-      every before in 0..at {
-        twin_key(entries[@in_order[before]], 0) <= twin_key(entries[index], 0)
-      }
-    }
-}
-
-pub fn Waiting.new(offers: [Edge], entries: [Entry]) -> Waiting {
-  proved require every offer in offers { offer.a < entries.size }
-  claim every tolerance: Tolerance { result.follows(offers, [], entries, tolerance) }
-
-  indexes = Set.of(offers.map(offer => offer.a)).keys()
-  Waiting {
-    in_order: indexes.sorted_by(index => twin_key(entries[index], 0)),
-    is_ruled_out: List.filled(entries.size, false),
-  }
-}
-
-pub fn Waiting.has(self, index: Size) -> Bool { not @is_ruled_out[index] }
-
-// Rules out the twins of whichever entries the pair confirms.
-pub fn Waiting.rule_out_twins(edit self, pair: Edge, entries: [Entry], tolerance: Tolerance) {
-  proved require @is_in_order(entries)
-  claim @in_order == old @in_order and @is_ruled_out.size == entries.size
-  claim every index in @in_order {
-    @is_ruled_out[index]
-      == ((old @is_ruled_out)[index] or confirms_twin(pair, index, entries, tolerance))
-  }
-
-  if earns_credit(entries[pair.a], entries[pair.b]) { @rule_out(pair.a, entries, tolerance) }
-  if earns_credit(entries[pair.b], entries[pair.a]) { @rule_out(pair.b, entries, tolerance) }
-}
-
-fn Waiting.rule_out(edit self, confirmed: Size, entries: [Entry], tolerance: Tolerance) {
-  proved require @is_in_order(entries)
-  claim @in_order == old @in_order and @is_ruled_out.size == entries.size
-  claim confirmed < entries.size and every index in @in_order {
-    @is_ruled_out[index]
-      == ((old @is_ruled_out)[index]
-        or (index != confirmed and are_twins(entries[index], entries[confirmed], tolerance)))
-  }
-
-  earliest = twin_key(entries[confirmed], -2 * tolerance)
-  latest = twin_key(entries[confirmed], 2 * tolerance)
-  start = @in_order.partition_point(index => twin_key(entries[index], 0) < earliest)
-  end = @in_order.partition_point(index => twin_key(entries[index], 0) <= latest)
-
-  for at in start..end {
-    invariant every index, is_out in @is_ruled_out {
-      is_out
-        == ((old @is_ruled_out)[index]
-          or (index != confirmed and any done in start..at { @in_order[done] == index }))
-    }
-
-    twin = @in_order[at]
-    if twin != confirmed { @is_ruled_out[twin] = true }
-  }
-}
-
 // In this order an entry's twins are next to it. The offset is added to its time.
-fn twin_key(entry: Entry, offset: Int) -> (Str, Str, Str, Str, Mode, Int) {
+pub fn twin_key(entry: Entry, offset: Int) -> (Str, Str, Str, Str, Mode, Int) {
   (entry.station, entry.band, entry.call, entry.received, entry.mode, entry.minute + offset)
 }
