@@ -108,6 +108,25 @@ spec fn are_uncounted_chances(
     }
 }
 
+// The offers are pairs that were set aside, and include all whose entries are both unpaired.
+spec fn are_open_offers(
+  offers: [Edge],
+  pairs: [Edge],
+  entries: [Entry],
+  tolerance: Tolerance,
+) -> Bool {
+  (every offer in offers { gives_way(offer.a, offer.b, entries, tolerance) })
+    and every a in 0..entries.size {
+      every b in 0..entries.size {
+        if gives_way(a, b, entries, tolerance) {
+          has_node(pairs, a)
+            or has_node(pairs, b)
+            or any offer in offers { offer.a == a and offer.b == b }
+        }
+      }
+    }
+}
+
 pub fn with_second_chances(
   best: [Edge],
   allowed: [Edge],
@@ -130,20 +149,26 @@ pub fn with_second_chances(
   // A pair in which neither entry is right doesn't stand in the way of one that would earn credit.
   var pairs = Pairs(right_pairs(best, entries), entries.size)
   spec kept = pairs.list
-  uncounted = restore(edit pairs, set_aside, entries, tolerance)
-  spec restored = pairs.list
-  proof more_pairs_earn_no_less(kept, restored, entries)
+  offers = pairs.best_free(set_aside)
+  var waiting = Waiting(offers, pairs.list, entries, tolerance)
+  take_counted_offers(edit pairs, edit waiting, offers, entries, tolerance)
+  spec after_counted = pairs.list
+  proof more_pairs_earn_no_less(kept, after_counted, entries)
   pairs.add_if_free(best)
-  prove every pair in best { pairs.list.has(pair) or not is_apart(pair, restored) }
+  prove every pair in best { pairs.list.has(pair) or not is_apart(pair, after_counted) }
+
+  // The second chance of an entry that doesn't count earns nothing, so it replaces no pair.
+  uncounted = uncounted_offers(offers, waiting, entries)
+  prove are_uncounted_chances(uncounted, after_counted, entries, tolerance)
   pairs.add_if_free(uncounted)
 
   // An entry that has just lost its partner may fit another.
   pairs.add_if_free(pairs.best_free(allowed))
   proof allowed_are_used(allowed, pairs.list, entries, tolerance)
-  proof uncounted_chances_are_used(uncounted, restored, pairs.list, entries, tolerance)
-  proof later_pairs_earn_nothing(restored, pairs.list, entries, tolerance)
-  proof more_pairs_earn_no_less(restored, pairs.list, entries)
-  proof only_earning_pairs_replace(best, kept, restored, pairs.list, entries)
+  proof uncounted_chances_are_used(uncounted, after_counted, pairs.list, entries, tolerance)
+  proof later_pairs_earn_nothing(after_counted, pairs.list, entries, tolerance)
+  proof more_pairs_earn_no_less(after_counted, pairs.list, entries)
+  proof only_earning_pairs_replace(best, kept, after_counted, pairs.list, entries)
 
   pairs.list
 }
@@ -163,17 +188,18 @@ fn right_pairs(pairs: [Edge], entries: [Entry]) -> List<Edge> {
   })
 }
 
-// Returns the second chances that are left for entries that don't count. Those earn nothing, so
-// they have to wait.
-fn restore(
+// Pairs each entry that counts as it's offered, if both are free and no twin of it is confirmed.
+fn take_counted_offers(
   edit pairs: Pairs,
-  set_aside: [Edge],
+  edit waiting: Waiting,
+  offers: [Edge],
   entries: [Entry],
   tolerance: Tolerance,
-) -> List<Edge> {
+) {
   proved require is_pairing(pairs.list, entries, tolerance)
   proved require every pair in pairs.list { pair_right(pair, entries) > 0 }
-  proved require are_all_set_aside(set_aside, entries, tolerance)
+  proved require are_open_offers(offers, pairs.list, entries, tolerance)
+  proved require waiting.follows(offers, pairs.list, entries, tolerance)
   claim (old pairs.list).is_prefix_of(pairs.list)
   claim every pair in pairs.list { pair_right(pair, entries) > 0 }
   claim every pair in pairs.list {
@@ -182,15 +208,8 @@ fn restore(
 
   claim is_safe_pairing(pairs.list, entries, tolerance)
   claim misses_no_chance(pairs.list, entries, tolerance)
-  claim are_uncounted_chances(result, pairs.list, entries, tolerance)
-
-  offers = pairs.best_free(set_aside)
-  var waiting = Waiting(offers, entries)
-  for at, pair in pairs.list {
-    invariant waiting.follows(offers, pairs.list[..at], entries, tolerance)
-
-    waiting.rule_out_twins(pair, entries, tolerance)
-  }
+  claim are_open_offers(offers, pairs.list, entries, tolerance)
+  claim waiting.follows(offers, pairs.list, entries, tolerance)
 
   for at, offer in offers {
     invariant waiting.follows(offers, pairs.list, entries, tolerance)
@@ -206,7 +225,10 @@ fn restore(
       waiting.rule_out_twins(offer, entries, tolerance)
     }
   }
+}
 
+// The offers that are left for entries that don't count.
+fn uncounted_offers(offers: [Edge], waiting: Waiting, entries: [Entry]) -> List<Edge> {
   offers.filter(offer => not counts(entries[offer.a]) and not waiting.has_ruled_out(offer.a))
 }
 

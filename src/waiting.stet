@@ -33,15 +33,29 @@ pub spec fn Waiting.is_in_order(self, entries: [Entry]) -> Bool {
     }
 }
 
-pub fn Waiting.new(offers: [Edge], entries: [Entry]) -> Waiting {
+// Holds the first entry of each offer, and rules out those whose twins the pairs confirm.
+pub fn Waiting.new(
+  offers: [Edge],
+  pairs: [Edge],
+  entries: [Entry],
+  tolerance: Tolerance,
+) -> Waiting {
   proved require every offer in offers { offer.a < entries.size }
-  claim every tolerance: Tolerance { result.follows(offers, [], entries, tolerance) }
+  claim result.follows(offers, pairs, entries, tolerance)
 
   indexes = Set.of(offers.map(offer => offer.a)).keys()
-  Waiting {
+  var waiting = Waiting {
     in_order: indexes.sorted_by(index => twin_key(entries[index], 0)),
     is_ruled_out: List.filled(entries.size, false),
   }
+
+  for at, pair in pairs {
+    invariant waiting.follows(offers, pairs[..at], entries, tolerance)
+
+    waiting.rule_out_twins(pair, entries, tolerance)
+  }
+
+  waiting
 }
 
 pub fn Waiting.has_ruled_out(self, index: Size) -> Bool { @is_ruled_out[index] }

@@ -18,14 +18,14 @@ proof fn more_pairs_earn_no_less(first: [Edge], pairs: [Edge], entries: [Entry])
 proof fn only_earning_pairs_replace(
   best: [Edge],
   kept: [Edge],
-  restored: [Edge],
+  after_counted: [Edge],
   pairs: [Edge],
   entries: [Entry],
 ) {
-  require is_matching(best), restored.is_prefix_of(pairs)
-  require every pair in kept { best.has(pair) and restored.has(pair) }
-  require every pair in restored { kept.has(pair) or pair_credits(pair, entries) > 0 }
-  require every pair in best { pairs.has(pair) or not is_apart(pair, restored) }
+  require is_matching(best), after_counted.is_prefix_of(pairs)
+  require every pair in kept { best.has(pair) and after_counted.has(pair) }
+  require every pair in after_counted { kept.has(pair) or pair_credits(pair, entries) > 0 }
+  require every pair in best { pairs.has(pair) or not is_apart(pair, after_counted) }
   claim every pair in best {
     pairs.has(pair)
       or is_in_earning_pair(pair.a, pairs, entries)
