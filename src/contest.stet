@@ -13,7 +13,7 @@ import ./pairing_terms {
   total_right,
 }
 import ./period { Period, all_time }
-import ./repeats { find_repeats, have_same_call, repeats, repeats_nothing }
+import ./repeats { could_repeat, find_repeats, repeats, repeats_nothing }
 import ./second_chance {
   is_safe_pairing, misses_no_chance, misses_no_pair, misses_no_uncounted_chance,
 }

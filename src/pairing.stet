@@ -18,7 +18,7 @@ import ./second_chance {
   builds_on, is_safe_pairing, misses_no_chance, misses_no_pair, misses_no_uncounted_chance,
   with_second_chances,
 }
-import ./twins { are_all_fits, set_aside_second_credits }
+import ./twins { are_all_candidates, set_aside_second_credits }
 
 // README.md's score for breaking ties, in 1,440ths of a point.
 pub spec fn pair_score(pair: Edge, entries: [Entry]) -> Int {
@@ -72,7 +72,7 @@ pub fn pair_up(entries: [Entry], tolerance: Tolerance) -> List<Edge> {
   claim misses_no_uncounted_chance(result, entries, tolerance)
 
   (allowed, set_aside) =
-    set_aside_second_credits(fitting_pairs(entries, tolerance), entries, tolerance)
+    set_aside_second_credits(candidate_pairs(entries, tolerance), entries, tolerance)
   best = best_pairing(allowed, entries, tolerance)
   proof best_misses_no_right_copy(best, entries, tolerance)
   with_second_chances(best, allowed, set_aside, entries, tolerance)
@@ -116,13 +116,13 @@ fn unclaimed_copies(entries: [Entry]) -> List<StandIn> {
 }
 
 // Every two entries that could be one contact, once each.
-fn fitting_pairs(entries: [Entry], tolerance: Tolerance) -> List<Edge> {
+fn candidate_pairs(entries: [Entry], tolerance: Tolerance) -> List<Edge> {
   proved require entries.is_sorted()
-  claim are_all_fits(result, entries, tolerance)
+  claim are_all_candidates(result, entries, tolerance)
   claim every edge in result { is_weighed(edge, entries) }
 
   // One entry that's copied right outweighs all the tie-breaking in the contest.
-  per_right = entries.size * best_fit + 1
+  per_right = entries.size * max_tie_score + 1
 
   var edges = List<Edge>()
   for a, entry in entries {
@@ -139,7 +139,11 @@ fn fitting_pairs(entries: [Entry], tolerance: Tolerance) -> List<Edge> {
       other = entries[b]
       was_found_from_other = b < a and copied_call(other, entry)
       if was_found_from_other or not may_pair(entry, other, tolerance) { continue }
-      edges.push(Edge { a, b, weight: right_count(entry, other) * per_right + fit(entry, other) })
+      edges.push(Edge {
+        a,
+        b,
+        weight: right_count(entry, other) * per_right + tie_score(entry, other),
+      })
     }
   }
 
@@ -184,13 +188,13 @@ table agreement(are_calls_right: Bool, right_exchanges: Int) -> Int {
 // For tie-breaking, every gap of a day or more is as bad as another.
 const day = 24 * 60
 const half_point = day / 2
-const best_fit = 15 * day + 2 * half_point
+const max_tie_score = 15 * day + 2 * half_point
 
-type Fit = Int where 0 <= it <= best_fit
+type TieScore = Int where 0 <= it <= max_tie_score
 
 // Breaks ties between pairings that have as many entries right, by fewer mistakes, then more credit
 // and then closer times.
-fn fit(a: Entry, b: Entry) -> Fit {
+fn tie_score(a: Entry, b: Entry) -> TieScore {
   are_calls_right = copied_call(a, b) and copied_call(b, a)
   right_exchanges = Int(copied_exchange(a, b)) + Int(copied_exchange(b, a))
   points = agreement(are_calls_right, right_exchanges) * day + credits(a, b) * half_point

@@ -189,7 +189,7 @@ spec fn credits_no_contact_twice(
   verdicts.size == entries.size and every a, mine in entries {
     every b, again in entries {
       if a != b
-          and have_same_call(mine, again)
+          and could_repeat(mine, again)
           and mine.received == again.received
           and -2 * tolerance <= mine.minute - again.minute <= 2 * tolerance
           and verdicts[a] is :confirmed(partner)

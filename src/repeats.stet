@@ -4,9 +4,9 @@ part proofs/repeats
 import ./entry { Entry, Mode }
 import ./evidence { Tolerance, counts, is_repeat }
 
-// Entries in different modes never repeat each other, and one that counts never repeats one that
-// doesn't.
-pub spec fn have_same_call(a: Entry, b: Entry) -> Bool {
+// All that a repeat needs but a close time or the same exchanges. Entries in different modes never
+// repeat each other, and one that counts never repeats one that doesn't.
+pub spec fn could_repeat(a: Entry, b: Entry) -> Bool {
   a.station == b.station
     and a.band == b.band
     and a.mode == b.mode
@@ -25,7 +25,7 @@ pub spec fn repeats(
   a = entries.get(index) else return false
   b = entries.get(original) else return false
   (original < index or is_paired.get(original) == true)
-    and have_same_call(a, b)
+    and could_repeat(a, b)
     and (-tolerance <= a.minute - b.minute <= tolerance
       or (a.sent == b.sent and a.received == b.received))
 }

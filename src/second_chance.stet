@@ -153,7 +153,7 @@ pub fn with_second_chances(
   var waiting = Waiting(offers, pairs.list, entries, tolerance)
   take_counted_offers(edit pairs, edit waiting, offers, entries, tolerance)
   spec after_counted = pairs.list
-  proof more_pairs_earn_no_less(kept, after_counted, entries)
+  proof adding_pairs_loses_nothing(kept, after_counted, entries)
   pairs.add_if_free(best)
   prove every pair in best { pairs.list.has(pair) or not is_apart(pair, after_counted) }
 
@@ -167,7 +167,7 @@ pub fn with_second_chances(
   proof allowed_are_used(allowed, pairs.list, entries, tolerance)
   proof uncounted_chances_are_used(uncounted, after_counted, pairs.list, entries, tolerance)
   proof later_pairs_earn_nothing(after_counted, pairs.list, entries, tolerance)
-  proof more_pairs_earn_no_less(after_counted, pairs.list, entries)
+  proof adding_pairs_loses_nothing(after_counted, pairs.list, entries)
   proof only_earning_pairs_replace(best, kept, after_counted, pairs.list, entries)
 
   pairs.list

@@ -58,7 +58,7 @@ pub spec fn risks_second_credit(a: Int, b: Int, entries: [Entry], tolerance: Tol
 }
 
 // The edges join every two entries that could be one contact, and no others.
-pub spec fn are_all_fits(edges: [Edge], entries: [Entry], tolerance: Tolerance) -> Bool {
+pub spec fn are_all_candidates(edges: [Edge], entries: [Entry], tolerance: Tolerance) -> Bool {
   (every edge in edges {
     edge.a < entries.size
       and edge.b < entries.size
@@ -70,9 +70,6 @@ pub spec fn are_all_fits(edges: [Edge], entries: [Entry], tolerance: Tolerance) 
       }
     }
 }
-
-// The indexes of an entry, and of one that would confirm it.
-type Credit { mine: Size, theirs: Size }
 
 // Each edge leads from an entry that gives way to one that would confirm it, and none is missing.
 pub spec fn are_all_set_aside(edges: [Edge], entries: [Entry], tolerance: Tolerance) -> Bool {
@@ -86,13 +83,16 @@ pub spec fn are_all_set_aside(edges: [Edge], entries: [Entry], tolerance: Tolera
     }
 }
 
+// A candidate pair as one of its entries sees it: the index of that entry, and of the other.
+type Side { mine: Size, theirs: Size }
+
 // Returns the edges that can't earn a second credit, and those that are set aside since they might.
 pub fn set_aside_second_credits(
   edges: [Edge],
   entries: [Entry],
   tolerance: Tolerance,
 ) -> (List<Edge>, List<Edge>) {
-  proved require are_all_fits(edges, entries, tolerance)
+  proved require are_all_candidates(edges, entries, tolerance)
   claim every edge in result.0 {
     edges.has(edge) and not risks_second_credit(edge.a, edge.b, entries, tolerance)
   }
@@ -103,7 +103,7 @@ pub fn set_aside_second_credits(
 
   claim are_all_set_aside(result.1, entries, tolerance)
 
-  credits = best_credits(edges, entries, tolerance)
+  sides = best_earning_sides(edges, entries, tolerance)
   var allowed = List<Edge>(), set_aside = List<Edge>()
   for at, edge in edges {
     invariant every done in edges[..at] {
@@ -114,14 +114,9 @@ pub fn set_aside_second_credits(
       }
     }
 
-    if has_better_twin(Credit { mine: edge.a, theirs: edge.b }, credits, entries, tolerance) {
+    if has_better_twin(Side { mine: edge.a, theirs: edge.b }, sides, entries, tolerance) {
       set_aside.push(edge)
-    } else if has_better_twin(
-      Credit { mine: edge.b, theirs: edge.a },
-      credits,
-      entries,
-      tolerance,
-    ) {
+    } else if has_better_twin(Side { mine: edge.b, theirs: edge.a }, sides, entries, tolerance) {
       set_aside.push(Edge { ..edge, a: edge.b, b: edge.a })
     } else {
       allowed.push(edge)
@@ -131,17 +126,15 @@ pub fn set_aside_second_credits(
   (allowed, set_aside)
 }
 
-// For each entry that could earn credit, there's a credit with the best evidence that it has.
-spec fn are_best_credits(credits: [Credit], entries: [Entry], tolerance: Tolerance) -> Bool {
-  (every credit in credits {
-    could_earn_credit(credit.mine, credit.theirs, entries, tolerance)
+// For each entry that could earn credit, there's a side with the best evidence that it has.
+spec fn are_best_earning_sides(sides: [Side], entries: [Entry], tolerance: Tolerance) -> Bool {
+  (every side in sides {
+    could_earn_credit(side.mine, side.theirs, entries, tolerance)
   })
     and every a in 0..entries.size {
       every b in 0..entries.size {
         if could_earn_credit(a, b, entries, tolerance) {
-          any credit in credits {
-            credit.mine == a and is_as_good(credit.theirs, b, a, entries)
-          }
+          any side in sides { side.mine == a and is_as_good(side.theirs, b, a, entries) }
         }
       }
     }
@@ -154,84 +147,81 @@ spec fn is_as_good(b: Int, other: Int, a: Int, entries: [Entry]) -> Bool {
   evidence_for(mine, theirs) >= evidence_for(mine, rival)
 }
 
-spec fn are_twins_together(credits: [Credit], entries: [Entry]) -> Bool {
-  every at, credit in credits {
+spec fn are_twins_together(sides: [Side], entries: [Entry]) -> Bool {
+  every at, side in sides {
     every before in 0..at {
-      twin_key(entries[credits[before].mine], 0) <= twin_key(entries[credit.mine], 0)
+      twin_key(entries[sides[before].mine], 0) <= twin_key(entries[side.mine], 0)
     }
   }
 }
 
-// Only an entry's best credit can outrank a twin's. Keeping them all would have each one compared
-// with every other, and one entry may fit any number of copies of a line.
-fn best_credits(edges: [Edge], entries: [Entry], tolerance: Tolerance) -> List<Credit> {
-  proved require are_all_fits(edges, entries, tolerance)
-  claim are_best_credits(result, entries, tolerance)
+// Of the sides that would earn an entry credit, only its best can outrank a twin's. Keeping them
+// all would have each one compared with every other, and one entry may fit any number of copies of
+// a line.
+fn best_earning_sides(edges: [Edge], entries: [Entry], tolerance: Tolerance) -> List<Side> {
+  proved require are_all_candidates(edges, entries, tolerance)
+  claim are_best_earning_sides(result, entries, tolerance)
   claim are_twins_together(result, entries)
 
-  var best: List<Credit?> = List.filled_by(entries.size, _ => none)
+  var best: List<Side?> = List.filled_by(entries.size, _ => none)
   for at, edge in edges {
     invariant best.size == entries.size and every a, found in best {
-      if found is some(credit) {
-        credit.mine == a and could_earn_credit(a, credit.theirs, entries, tolerance)
+      if found is some(side) {
+        side.mine == a and could_earn_credit(a, side.theirs, entries, tolerance)
       }
     }
 
     invariant every done in edges[..at] {
       every (a, b) in [(done.a, done.b), (done.b, done.a)] {
         if could_earn_credit(a, b, entries, tolerance) {
-          best[a] is some(credit) and is_as_good(credit.theirs, b, a, entries)
+          best[a] is some(side) and is_as_good(side.theirs, b, a, entries)
         }
       }
     }
 
-    keep_if_better(edit best[edge.a], Credit { mine: edge.a, theirs: edge.b }, entries)
-    keep_if_better(edit best[edge.b], Credit { mine: edge.b, theirs: edge.a }, entries)
+    keep_if_better(edit best[edge.a], Side { mine: edge.a, theirs: edge.b }, entries)
+    keep_if_better(edit best[edge.b], Side { mine: edge.b, theirs: edge.a }, entries)
   }
 
-  var credits = best.filter_map(credit => credit)
-  credits.sort_by(credit => twin_key(entries[credit.mine], 0))
-  credits
+  var sides = best.filter_map(side => side)
+  sides.sort_by(side => twin_key(entries[side.mine], 0))
+  sides
 }
 
-fn keep_if_better(edit best: Credit?, credit: Credit, entries: [Entry]) {
-  if not earns_credit(entries[credit.mine], entries[credit.theirs]) { return }
-  if best is some(earlier) and rank(earlier, entries) <= rank(credit, entries) { return }
-  best = credit
+fn keep_if_better(edit best: Side?, side: Side, entries: [Entry]) {
+  if not earns_credit(entries[side.mine], entries[side.theirs]) { return }
+  if best is some(earlier) and rank(earlier, entries) <= rank(side, entries) { return }
+  best = side
 }
 
-fn has_better_twin(
-  credit: Credit,
-  credits: [Credit],
-  entries: [Entry],
-  tolerance: Tolerance,
-) -> Bool {
-  proved require are_best_credits(credits, entries, tolerance), are_twins_together(credits, entries)
-  proved require credit.mine < entries.size, credit.theirs < entries.size
-  proved require could_be_one_contact(entries[credit.mine], entries[credit.theirs], tolerance)
-  claim result == gives_way(credit.mine, credit.theirs, entries, tolerance)
+fn has_better_twin(side: Side, sides: [Side], entries: [Entry], tolerance: Tolerance) -> Bool {
+  proved require are_best_earning_sides(sides, entries, tolerance),
+    are_twins_together(sides, entries)
+  proved require side.mine < entries.size, side.theirs < entries.size
+  proved require could_be_one_contact(entries[side.mine], entries[side.theirs], tolerance)
+  claim result == gives_way(side.mine, side.theirs, entries, tolerance)
 
-  mine = entries[credit.mine]
-  theirs = entries[credit.theirs]
+  mine = entries[side.mine]
+  theirs = entries[side.theirs]
   if copied_call(theirs, mine) or not copied_both(mine, theirs) { return false }
 
   earliest = twin_key(mine, -2 * tolerance)
   latest = twin_key(mine, 2 * tolerance)
-  start = credits.partition_point(rival => twin_key(entries[rival.mine], 0) < earliest)
-  end = credits.partition_point(rival => twin_key(entries[rival.mine], 0) <= latest)
-  credits[start..end].any(rival => {
+  start = sides.partition_point(rival => twin_key(entries[rival.mine], 0) < earliest)
+  end = sides.partition_point(rival => twin_key(entries[rival.mine], 0) <= latest)
+  sides[start..end].any(rival => {
     is_told_apart =
       copied_exchange(theirs, mine) and not copied_exchange(theirs, entries[rival.mine])
-    rival.mine != credit.mine and not is_told_apart and rank(rival, entries) < rank(credit, entries)
+    rival.mine != side.mine and not is_told_apart and rank(rival, entries) < rank(side, entries)
   })
 }
 
 // The best comes first.
-fn rank(credit: Credit, entries: [Entry]) -> (Int, Size) {
-  mine = entries[credit.mine]
-  theirs = entries[credit.theirs]
+fn rank(side: Side, entries: [Entry]) -> (Int, Size) {
+  mine = entries[side.mine]
+  theirs = entries[side.theirs]
   place = if copied_call(theirs, mine) { 0 } else if copied_exchange(theirs, mine) { 1 } else { 2 }
-  (place, credit.mine)
+  (place, side.mine)
 }
 
 // Whether a pair confirms a twin of entry a.

@@ -2,7 +2,7 @@
 // candidate, and all the tie-breaking together weighs less than one entry that's right.
 part of pairing
 
-// Whether `fitting_pairs` finds the pair when it looks at entry a.
+// Whether `candidate_pairs` finds the pair when it looks at entry a.
 spec fn is_found_from(entries: [Entry], a: Int, b: Int, tolerance: Tolerance) -> Bool {
   0 <= a < entries.size
     and 0 <= b < entries.size
@@ -23,7 +23,7 @@ spec fn is_weighed(edge: Edge, entries: [Entry]) -> Bool {
   edge.weight == right_weight(entries) * pair_right(edge, entries) + pair_score(edge, entries)
 }
 
-spec fn right_weight(entries: [Entry]) -> Int { entries.size * best_fit + 1 }
+spec fn right_weight(entries: [Entry]) -> Int { entries.size * max_tie_score + 1 }
 
 // The candidate that joins the same entries as a pair.
 spec fn as_candidate(pair: Edge, edges: [Edge]) -> Edge {
@@ -81,7 +81,7 @@ proof fn weight_follows_right(pairs: [Edge], entries: [Entry]) {
   require every pair in pairs { is_weighed(pair, entries) }
   claim total_weight(pairs)
     == right_weight(entries) * total_right(pairs, entries) + total_score(pairs, entries)
-  claim 0 <= total_score(pairs, entries) <= best_fit * pairs.size
+  claim 0 <= total_score(pairs, entries) <= max_tie_score * pairs.size
   decreases pairs.size
 
   if pairs.size > 0 { weight_follows_right(pairs[..pairs.size - 1], entries) }

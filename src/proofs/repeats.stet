@@ -17,11 +17,11 @@ spec fn is_rising(indexes: [Size]) -> Bool {
   }
 }
 
-// All the entries that have one station, band and call.
+// All the entries that could repeat each other.
 spec fn is_group(group: [Size], entries: [Entry]) -> Bool {
   is_rising(group) and every member in group {
     member < entries.size and every other in 0..entries.size {
-      group.has(other) == have_same_call(entries[member], entries[other])
+      group.has(other) == could_repeat(entries[member], entries[other])
     }
   }
 }
@@ -29,7 +29,7 @@ spec fn is_group(group: [Size], entries: [Entry]) -> Bool {
 spec fn is_peer(other: Int, index: Int, entries: [Entry]) -> Bool {
   0 <= other < entries.size
     and 0 <= index < entries.size
-    and have_same_call(entries[index], entries[other])
+    and could_repeat(entries[index], entries[other])
 }
 
 spec fn is_grouped(index: Int, groups: [List<Size>], entries: [Entry]) -> Bool {

@@ -1,7 +1,7 @@
 // Why the pairs that are added after the second chances undo nothing.
 part of second_chance
 
-proof fn more_pairs_earn_no_less(first: [Edge], pairs: [Edge], entries: [Entry]) {
+proof fn adding_pairs_loses_nothing(first: [Edge], pairs: [Edge], entries: [Entry]) {
   require first.is_prefix_of(pairs)
   claim total_right(pairs, entries) >= total_right(first, entries)
   claim total_credits(pairs, entries) >= total_credits(first, entries)
