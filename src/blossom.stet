@@ -8,7 +8,7 @@
 //
 // Each search starts from one node and visits only what competes with it. So the time is close to
 // linear for a contest, whose graph is a great many tiny pieces. A long piece is cut up first.
-import ./matching { Edge, Group, Prices }
+import ./matching { Edge, Group, Prices, Proposal }
 
 type Neighbor { node: Size, weight: Size }
 
@@ -70,8 +70,9 @@ type Solver {
   search: Search = Search {},
 }
 
-// Returns each node's mate, and the prices that show that no matching is heavier.
-pub fn solve(node_count: Size, edges: [Edge]) -> (List<Size?>, Prices) {
+// No two edges may join the same nodes. Where several matchings are equally heavy, the same
+// arguments always give the same one.
+pub fn propose_heaviest(node_count: Size, edges: [Edge]) -> Proposal {
   var solver = Solver.new(node_count, edges)
   for edge in edges { solver.match_if_easy(edge) }
   for node in 0..node_count {
@@ -86,7 +87,7 @@ pub fn solve(node_count: Size, edges: [Edge]) -> (List<Size?>, Prices) {
   }
 
   nodes = List.filled_by(node_count, node => Size(solver.present_price(node)))
-  (solver.mates, Prices { nodes, groups })
+  Proposal { mates: solver.mates, prices: Prices { nodes, groups } }
 }
 
 fn Solver.needs_search(self, node: Size) -> Bool {

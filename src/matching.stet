@@ -2,12 +2,7 @@
 // The blossom module proposes one, and the proved checks here decide whether it's right.
 part proofs/matching
 
-import ./blossom
-
 pub data Edge { a: Size, b: Size, weight: Size }
-
-// The original has every edge that this node has, with the same weight.
-pub data StandIn { node: Size, original: Size }
 
 // Evidence of how heavy a matching can be. If every edge costs at least twice its weight, no
 // matching weighs more than half of what all the nodes and groups are worth.
@@ -15,6 +10,9 @@ pub data Prices { nodes: List<Size>, groups: List<Group> }
 
 // An edge pays a group's price if both its ends are in the group.
 pub data Group { nodes: Set<Size>, price: Size }
+
+// A matching that's yet to be checked. Each node's mate is at the node's own index.
+pub data Proposal { mates: List<Size?>, prices: Prices }
 
 pub spec fn touches(edge: Edge, node: Int) -> Bool { edge.a == node or edge.b == node }
 
@@ -50,28 +48,20 @@ pub spec fn is_heaviest(chosen: [Edge], edges: [Edge]) -> Bool {
   }
 }
 
-// No two edges may join the same nodes. Where several matchings are equally heavy, the same
-// arguments always give the same one, and it has a stand-in only if it has the original too.
-pub fn heaviest_matching(node_count: Size, edges: [Edge], stand_ins: [StandIn] = []) -> List<Edge> {
-  require every edge in edges { edge.a != edge.b and max(edge.a, edge.b) < node_count }
+// Returns the edges that join the proposal's mates, and panics unless its prices show that no
+// matching is heavier. So a caller may change a proposal first, with no proof that it's as heavy.
+pub fn checked_heaviest(proposal: Proposal, edges: [Edge]) -> List<Edge> {
+  require every edge in edges {
+    edge.a != edge.b and max(edge.a, edge.b) < proposal.mates.size
+  }
+
   claim is_heaviest(result, edges)
 
-  var (mates, prices) = blossom.solve(node_count, edges)
-  prefer_originals(edit mates, stand_ins)
+  Proposal { mates, prices } = proposal
   chosen = edges.filter(edge => mates[edge.a] == edge.b)
-  if not shares_no_node(node_count, chosen) { panic("the solver used a node twice") }
+  if not shares_no_node(mates.size, chosen) { panic("the solver used a node twice") }
   if not prices.show_heaviest(chosen, edges) { panic("the solver missed a heavier matching") }
   chosen
-}
-
-fn prefer_originals(edit mates: List<Size?>, stand_ins: [StandIn]) {
-  for StandIn { node, original } in stand_ins {
-    if mates[original] is none and mates[node] is some(mate) {
-      mates[original] = mate
-      mates[mate] = original
-      mates[node] = none
-    }
-  }
 }
 
 fn shares_no_node(node_count: Size, chosen: [Edge]) -> Bool {

@@ -1,4 +1,9 @@
 import random
+import ./blossom { propose_heaviest }
+
+fn heaviest_matching(node_count: Size, edges: [Edge]) -> List<Edge> {
+  checked_heaviest(propose_heaviest(node_count, edges), edges)
+}
 
 fn edges_of(triples: [(Size, Size, Size)]) -> List<Edge> {
   triples.map(((a, b, weight)) => Edge { a, b, weight })

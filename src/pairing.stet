@@ -1,14 +1,15 @@
 // Pairs up the entries of a whole contest, so that as many as possible are copied right.
 part proofs/pairing, proofs/right_copy
 
+import ./blossom { propose_heaviest }
 import ./entry { Entry }
 import ./evidence {
   Tolerance, copied_both, copied_call, copied_exchange, could_be_one_contact, earns_credit,
   may_pair, minutes_apart,
 }
 import ./matching {
-  Edge, StandIn, fewer_edges_than_nodes, has_edge, heaviest_matching, is_heaviest, is_matching,
-  joins, total_weight, touches,
+  Edge, checked_heaviest, fewer_edges_than_nodes, has_edge, is_heaviest, is_matching, joins,
+  total_weight, touches,
 }
 import ./pairing_terms {
   are_pairable, has_every_allowed, is_allowed, is_in_right_pair, is_pairing, misses_no_right_copy,
@@ -86,7 +87,9 @@ fn best_pairing(edges: [Edge], entries: [Entry], tolerance: Tolerance) -> List<E
   proved require has_every_allowed(edges, entries, tolerance)
   claim is_best_pairing(result, entries, tolerance)
 
-  pairs = heaviest_matching(entries.size, edges, unclaimed_copies(entries))
+  var proposal = propose_heaviest(entries.size, edges)
+  prefer_originals_to_x_qsos(edit proposal.mates, entries)
+  pairs = checked_heaviest(proposal, edges)
   proof fewer_edges_than_nodes(pairs, entries.size)
   prove every rival: List<Edge> {
     if is_pairing(rival, entries, tolerance) { is_no_better(rival, pairs, entries) }
@@ -100,19 +103,23 @@ fn best_pairing(edges: [Edge], entries: [Entry], tolerance: Tolerance) -> List<E
   pairs
 }
 
-// If its call was miscopied, an X-QSO fits just as well as the QSO that it repeats, but it mustn't
-// be paired in that one's place. A line's copies sort straight after it.
-fn unclaimed_copies(entries: [Entry]) -> List<StandIn> {
-  var copies = List<StandIn>(), original: Size = 0
+// If its call was miscopied, an X-QSO weighs just as much as the line that it repeats, so the
+// search may take either. This gives the X-QSO's partner to that original, if it has none.
+//
+// It has to come between the search and the check. A lower weight for the X-QSO would change
+// README.md's scores. After the check, nothing would show that the new pairs are allowed and still
+// the best, and the second chances rely on both.
+fn prefer_originals_to_x_qsos(edit mates: List<Size?>, entries: [Entry]) {
+  var original = 0
   for index, entry in entries {
     if not entry.is_copy {
-      original = index
-    } else if entry.is_unclaimed {
-      copies.push(StandIn { node: index, original })
+      original = index  // A line's copies sort straight after it.
+    } else if entry.is_unclaimed and mates[original] is none and mates[index] is some(mate) {
+      mates[original] = mate
+      mates[mate] = original
+      mates[index] = none
     }
   }
-
-  copies
 }
 
 // Every two entries that could be one contact, once each.
