@@ -6,11 +6,11 @@
 // less than twice its weight, and only a *tight* one, which costs exactly that, is matched. The
 // matching is the heaviest once every unmatched node's price is 0.
 //
-// Each search starts from one node and visits only what competes with it. So the time is close to
-// linear for a contest, whose graph is a great many tiny pieces. A long piece is cut up first.
+// Each search starts from one node and visits only what competes with it. The search_order
+// module chooses those nodes.
 import ./matching { Edge, Group, Prices, Proposal }
 
-type Neighbor { node: Size, weight: Size }
+pub data Neighbor { node: Size, weight: Size }
 
 // An edge that's followed in one direction.
 type Link { from: Size, to: Size }
@@ -60,8 +60,8 @@ type Search {
 }
 
 // During a search, a labeled blossom's prices are stored as they'd have been with the clock at 0.
-type Solver {
-  neighbors: List<List<Neighbor>>,
+pub type Solver {
+  pub readonly neighbors: List<List<Neighbor>>,
   prices: List<Int>,
   mates: List<Size?>,
   leaders: List<Size>,  // For each node, the leader of the largest blossom that holds it.
@@ -70,115 +70,9 @@ type Solver {
   search: Search = Search {},
 }
 
-// No two edges may join the same nodes. Where several matchings are equally heavy, the same
-// arguments always give the same one.
-pub fn propose_heaviest(node_count: Size, edges: [Edge]) -> Proposal {
-  var solver = Solver.new(node_count, edges)
-  for edge in edges { solver.match_if_easy(edge) }
-  for node in 0..node_count {
-    if solver.needs_search(node) { solver.settle(solver.layers_around(node)) }
-  }
-
-  var groups = List<Group>()
-  for id, blossom in solver.blossoms {
-    if blossom.price > 0 {
-      groups.push(Group { nodes: Set.of(solver.nodes_of(id)), price: blossom.price })
-    }
-  }
-
-  nodes = List.filled_by(node_count, node => Size(solver.present_price(node)))
-  Proposal { mates: solver.mates, prices: Prices { nodes, groups } }
-}
-
-fn Solver.needs_search(self, node: Size) -> Bool {
-  @mates[node] is none and @present_price(node) > 0
-}
-
-// The largest blossom that holds a node.
-fn Solver.outermost(self, node: Size) -> Size { @led[@leaders[node]] }
-
-fn Solver.nodes_of(self, id: Size) -> List<Size> {
-  var nodes = List<Size>(), pending: List<Size> = [id]
-  while pending.pop() is some(next) {
-    children = @blossoms[next].children
-    if children.is_empty() { nodes.push(next) }
-    for child in reverse children { pending.push(child) }
-  }
-
-  nodes
-}
-
-// In a long chain of ties, nearly every search would cross the whole chain. But no edge skips a
-// layer, so holding back the middle one keeps the other layers' searches within their own half.
-fn Solver.settle(edit self, layers: [List<Size>]) {
-  middle = layers.size / 2
-  if not @is_worth_cutting(layers, middle) {
-    @search_from_each(layers.flat_map(layer => layer))
-    return
-  }
-
-  for node in layers[middle] { @hold_back(node) }
-  @settle(layers[..middle])
-  @settle(layers[middle + 1..])
-  @search_from_each(layers[middle])
-}
-
-// A cut costs a search for each node that's held back, and one for its mate, so it only pays in a
-// long piece with many roots. These numbers were tuned on the scripts in test/. They affect only
-// the time, and the choice between equally heavy matchings.
-fn Solver.is_worth_cutting(self, layers: [List<Size>], middle: Size) -> Bool {
-  roots = layers.sum(layer => layer.count(node => @needs_search(node)))
-  layers.size > 6 and roots > 32 and roots >= 4 * layers[middle].size
-}
-
-// Puts a node out of reach until its own search. At over twice the weight of its heaviest edge,
-// an edge to it would be tight only if the other end's price were negative.
-fn Solver.hold_back(edit self, node: Size) {
-  if @mates[node].take() is some(mate) { @mates[mate] = none }
-  @prices[node] = 2 * @prices[node] + 1
-}
-
-// Takes the roots in an order that keeps halving the gaps between them. A search often stops about
-// where earlier ones began, so going from one end would cross them all every time.
-fn Solver.search_from_each(edit self, nodes: [Size]) {
-  places = List.filled_by(nodes.size, place => place)
-  for place in places.sorted_by(place => u64(place).reverse_bits()) {
-    if @needs_search(nodes[place]) { @search_from(nodes[place]) }
-  }
-}
-
-// The nodes that edges connect with this one, in layers by how many edges it takes.
-fn Solver.layers_around(self, start: Size) -> List<List<Size>> {
-  var layers = List<List<Size>>(), layer: List<Size> = [start], seen = Set.of(layer)
-  while not layer.is_empty() {
-    var next = List<Size>()
-    for node in layer {
-      for neighbor in @neighbors[node] {
-        if not seen.has(neighbor.node) {
-          seen.add(neighbor.node)
-          next.push(neighbor.node)
-        }
-      }
-    }
-
-    layers.push(replace(edit layer, next))
-  }
-
-  layers
-}
-
-// This settles most nodes without a search, and keeps searches from taking their edges away.
-fn Solver.match_if_easy(edit self, edge: Edge) {
-  is_tight = @prices[edge.a] + @prices[edge.b] == 2 * edge.weight
-  if is_tight and @mates[edge.a] is none and @mates[edge.b] is none {
-    @mates[edge.a] = edge.b
-    @mates[edge.b] = edge.a
-  }
-}
-
 // Each node starts at the weight of its heaviest edge, so an edge that's the best for both of its
 // ends is tight at once.
-fn Solver.new(node_count: Size, edges: [Edge]) -> Solver {
+pub fn Solver.new(node_count: Size, edges: [Edge]) -> Solver {
   var neighbors = List.filled(node_count, List<Neighbor>())
   var prices = List.filled(node_count, 0)
   for edge in edges {
@@ -198,8 +92,55 @@ fn Solver.new(node_count: Size, edges: [Edge]) -> Solver {
   }
 }
 
+// This settles most nodes without a search, and keeps searches from taking their edges away.
+pub fn Solver.match_if_easy(edit self, edge: Edge) {
+  is_tight = @prices[edge.a] + @prices[edge.b] == 2 * edge.weight
+  if is_tight and @mates[edge.a] is none and @mates[edge.b] is none {
+    @mates[edge.a] = edge.b
+    @mates[edge.b] = edge.a
+  }
+}
+
+pub fn Solver.needs_search(self, node: Size) -> Bool {
+  @mates[node] is none and @present_price(node) > 0
+}
+
+// Puts a node out of reach until its own search. At over twice the weight of its heaviest edge,
+// an edge to it would be tight only if the other end's price were negative.
+pub fn Solver.hold_back(edit self, node: Size) {
+  if @mates[node].take() is some(mate) { @mates[mate] = none }
+  @prices[node] = 2 * @prices[node] + 1
+}
+
+// This is the heaviest matching once no node needs a search.
+pub fn Solver.into_proposal(take self) -> Proposal {
+  var groups = List<Group>()
+  for id, blossom in @blossoms {
+    if blossom.price > 0 {
+      groups.push(Group { nodes: Set.of(@nodes_of(id)), price: blossom.price })
+    }
+  }
+
+  nodes = List.filled_by(@mates.size, node => Size(@present_price(node)))
+  Proposal { mates: @mates, prices: Prices { nodes, groups } }
+}
+
+// The largest blossom that holds a node.
+fn Solver.outermost(self, node: Size) -> Size { @led[@leaders[node]] }
+
+fn Solver.nodes_of(self, id: Size) -> List<Size> {
+  var nodes = List<Size>(), pending: List<Size> = [id]
+  while pending.pop() is some(next) {
+    children = @blossoms[next].children
+    if children.is_empty() { nodes.push(next) }
+    for child in reverse children { pending.push(child) }
+  }
+
+  nodes
+}
+
 // Grows a tree until the root is matched, or its price is 0.
-fn Solver.search_from(edit self, root: Size) {
+pub fn Solver.search_from(edit self, root: Size) {
   @add_to_tree(@outermost(root), :outer)
   loop {
     next = @search.events.pop(is_sooner) else panic("the root's price reaches 0 in the end")

@@ -1,5 +1,5 @@
 // The heaviest matching of a graph: the edges with the greatest total weight that share no node.
-// The blossom module proposes one, and the proved checks here decide whether it's right.
+// The search_order module proposes one, and the proved checks here decide whether it's right.
 part proofs/matching
 
 pub data Edge { a: Size, b: Size, weight: Size }

@@ -1,5 +1,5 @@
 import random
-import ./blossom { propose_heaviest }
+import ./search_order { propose_heaviest }
 
 fn heaviest_matching(node_count: Size, edges: [Edge]) -> List<Edge> {
   checked_heaviest(propose_heaviest(node_count, edges), edges)

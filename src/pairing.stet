@@ -1,7 +1,6 @@
 // Pairs up the entries of a whole contest, so that as many as possible are copied right.
 part proofs/pairing, proofs/right_copy
 
-import ./blossom { propose_heaviest }
 import ./entry { Entry }
 import ./evidence {
   Tolerance, copied_both, copied_call, copied_exchange, could_be_one_contact, earns_credit,
@@ -15,6 +14,7 @@ import ./pairing_terms {
   are_pairable, has_every_allowed, is_allowed, is_in_right_pair, is_pairing, misses_no_right_copy,
   pair_credits, pair_right, total_right,
 }
+import ./search_order { propose_heaviest }
 import ./second_chance {
   builds_on, is_safe_pairing, misses_no_chance, misses_no_pair, misses_no_uncounted_chance,
   with_second_chances,
