@@ -19,7 +19,7 @@ type Link { from: Size, to: Size }
 // The root is outer. An inner blossom is entered by an unmatched edge, and left by its base's mate.
 type Label = unreached | outer | inner(Link)
 
-// As a search's clock runs, outer nodes get cheaper and inner ones dearer. A blossom's own price
+// As a search's clock runs, outer nodes get cheaper and inner ones dearer. A blossom's cycle price
 // moves twice as fast the other way, which keeps the edges inside it tight.
 table price_rate(label: Label) -> Int {
   :unreached => 0
@@ -28,9 +28,6 @@ table price_rate(label: Label) -> Int {
 }
 
 // Blossom n, for each node n, is just that node. The others are cycles of smaller blossoms.
-//
-// Blossoms may nest thousands deep. So one takes over its largest child's leader and markup, and
-// that child's nodes aren't touched when it's formed or dissolved.
 type Blossom {
   leader: Size,               // One of its nodes, which stands for them all.
   size: Size = 1,             // How many nodes it holds.
@@ -38,8 +35,8 @@ type Blossom {
   children: List<Size> = [],  // The first one holds the base.
   links: List<Link> = [],     // From each child to the next. Those at odd indexes are matched.
   parent: Size? = none,
-  price: Int = 0,   // A single node's is in Solver.prices.
-  markup: Int = 0,  // While it has no parent, this is added to each of its nodes' prices.
+  cycle_price: Int = 0,   // What an edge inside it pays, on top of its ends' prices.
+  common_share: Int = 0,  // Part of each of its nodes' prices, while it's outermost.
   label: Label = :unreached,
 }
 
@@ -59,15 +56,29 @@ type Search {
   labeled: List<Size> = [],
 }
 
-// During a search, a labeled blossom's prices are stored as they'd have been with the clock at 0.
+// Blossoms may nest thousands deep, so forming or dissolving one mustn't touch all its nodes. It
+// takes over its largest child's leader and common share, and that child's nodes stay as they are.
+// So a node's blossom is found through a leader (`outermost`), and its price is kept in shares
+// (`node_price`).
 pub type Solver {
   pub readonly neighbors: List<List<Neighbor>>,
-  prices: List<Int>,
+  own_shares: List<Int>,
   mates: List<Size?>,
-  leaders: List<Size>,  // For each node, the leader of the largest blossom that holds it.
-  led: List<Size>,      // For each of those leaders, that blossom.
+  leader_of_node: List<Size>,
+  blossom_of_leader: List<Size>,
   blossoms: List<Blossom>,
   search: Search = Search {},
+}
+
+// The largest blossom that holds a node.
+fn Solver.outermost(self, node: Size) -> Size { @blossom_of_leader[@leader_of_node[node]] }
+
+// A node's price now: its own share, the share that's common to its outermost blossom, and how far
+// the clock has moved it. During a search, common shares and cycle prices are stored as they'd have
+// been with the clock at 0, so that nothing has to be updated as it runs.
+fn Solver.node_price(self, node: Size) -> Int {
+  blossom = @blossoms[@outermost(node)]
+  @own_shares[node] + blossom.common_share + price_rate(blossom.label) * @search.clock
 }
 
 // Each node starts at the weight of its heaviest edge, so an edge that's the best for both of its
@@ -84,17 +95,18 @@ pub fn Solver.new(node_count: Size, edges: [Edge]) -> Solver {
 
   Solver {
     neighbors,
-    prices,
+    own_shares: prices,
     mates: List.filled_by(node_count, _ => none),
-    leaders: List.filled_by(node_count, node => node),
-    led: List.filled_by(node_count, node => node),
+    leader_of_node: List.filled_by(node_count, node => node),
+    blossom_of_leader: List.filled_by(node_count, node => node),
     blossoms: List.filled_by(node_count, node => Blossom { leader: node, base: node }),
   }
 }
 
-// This settles most nodes without a search, and keeps searches from taking their edges away.
+// This settles most nodes without a search, and keeps searches from taking their edges away. It
+// has to come before any search, while a node's own share is all of its price.
 pub fn Solver.match_if_easy(edit self, edge: Edge) {
-  is_tight = @prices[edge.a] + @prices[edge.b] == 2 * edge.weight
+  is_tight = @own_shares[edge.a] + @own_shares[edge.b] == 2 * edge.weight
   if is_tight and @mates[edge.a] is none and @mates[edge.b] is none {
     @mates[edge.a] = edge.b
     @mates[edge.b] = edge.a
@@ -102,31 +114,29 @@ pub fn Solver.match_if_easy(edit self, edge: Edge) {
 }
 
 pub fn Solver.needs_search(self, node: Size) -> Bool {
-  @mates[node] is none and @present_price(node) > 0
+  @mates[node] is none and @node_price(node) > 0
 }
 
 // Puts a node out of reach until its own search. At over twice the weight of its heaviest edge,
-// an edge to it would be tight only if the other end's price were negative.
+// an edge to it would be tight only if the other end's price were negative. No search may have
+// reached the node yet.
 pub fn Solver.hold_back(edit self, node: Size) {
   if @mates[node].take() is some(mate) { @mates[mate] = none }
-  @prices[node] = 2 * @prices[node] + 1
+  @own_shares[node] = 2 * @own_shares[node] + 1
 }
 
 // This is the heaviest matching once no node needs a search.
 pub fn Solver.into_proposal(take self) -> Proposal {
   var groups = List<Group>()
   for id, blossom in @blossoms {
-    if blossom.price > 0 {
-      groups.push(Group { nodes: Set.of(@nodes_of(id)), price: blossom.price })
+    if blossom.cycle_price > 0 {
+      groups.push(Group { nodes: Set.of(@nodes_of(id)), price: blossom.cycle_price })
     }
   }
 
-  nodes = List.filled_by(@mates.size, node => Size(@present_price(node)))
+  nodes = List.filled_by(@mates.size, node => Size(@node_price(node)))
   Proposal { mates: @mates, prices: Prices { nodes, groups } }
 }
-
-// The largest blossom that holds a node.
-fn Solver.outermost(self, node: Size) -> Size { @led[@leaders[node]] }
 
 fn Solver.nodes_of(self, id: Size) -> List<Size> {
   var nodes = List<Size>(), pending: List<Size> = [id]
@@ -193,12 +203,12 @@ fn Solver.follow(edit self, link: Link) -> Bool {
 }
 
 fn Solver.add_to_tree(edit self, id: Size, label: Label) {
-  price = @blossoms[id].price
+  cycle_price = @blossoms[id].cycle_price
   @relabel(id, label)
   if label is :outer {
     for node in @nodes_of(id) { @schedule_outer(node) }
   } else if not @blossoms[id].children.is_empty() {
-    @schedule(@search.clock + price / 2, :blossom_free(id))
+    @schedule(@search.clock + cycle_price / 2, :blossom_free(id))
   }
 }
 
@@ -208,30 +218,25 @@ fn Solver.relabel(edit self, id: Size, label: Label) {
   shift = (price_rate(blossom.label) - price_rate(label)) * @search.clock
   blossom.label = label
   if label is not :unreached { @search.labeled.push(id) }
-  blossom.markup += shift
-  if not blossom.children.is_empty() { blossom.price -= 2 * shift }
-}
-
-fn Solver.present_price(self, node: Size) -> Int {
-  blossom = @blossoms[@outermost(node)]
-  @prices[node] + blossom.markup + price_rate(blossom.label) * @search.clock
+  blossom.common_share += shift
+  if not blossom.children.is_empty() { blossom.cycle_price -= 2 * shift }
 }
 
 // For an edge from an outer node. It's none if the edge isn't getting any cheaper.
 fn Solver.time_until_tight(self, node: Size, neighbor: Neighbor) -> Int? {
   id = @outermost(neighbor.node)
   if id == @outermost(node) { return none }
-  slack = @present_price(node) + @present_price(neighbor.node) - 2 * neighbor.weight
+  slack = @node_price(node) + @node_price(neighbor.node) - 2 * neighbor.weight
   match @blossoms[id].label {
     :unreached => slack
-    // This is exact. Blossoms' prices are even, so a tree's nodes' are all even or all odd.
+    // This is exact. Cycle prices are even, so a tree's nodes' are all even or all odd.
     :outer => slack / 2
     :inner(_) => none
   }
 }
 
 fn Solver.schedule_outer(edit self, node: Size) {
-  @schedule(@search.clock + @present_price(node), :node_free(node))
+  @schedule(@search.clock + @node_price(node), :node_free(node))
   for index in 0..@neighbors[node].size { @schedule_edge(node, @neighbors[node][index]) }
 }
 
@@ -304,23 +309,23 @@ fn Solver.form_blossom(edit self, closing: Link) {
   }
 
   largest = children.max_by(child => @blossoms[child].size) else panic("a cycle has children")
-  Blossom { leader, markup, .. } = @blossoms[largest]
-  for child in children { @regroup(child, leader, markup) }
-  @led[leader] = id
+  Blossom { leader, common_share, .. } = @blossoms[largest]
+  for child in children { @regroup(child, leader, common_share) }
+  @blossom_of_leader[leader] = id
 
   size = children.sum(child => @blossoms[child].size)
   base = @blossoms[children[0]].base
-  @blossoms.push(Blossom { leader, size, base, children, links, markup })
+  @blossoms.push(Blossom { leader, size, base, children, links, common_share })
   @relabel(id, :outer)
   for node in newly_outer { @schedule_outer(node) }
 }
 
-// Puts a blossom's nodes under a leader that has this markup. Their present prices don't change.
-fn Solver.regroup(edit self, id: Size, leader: Size, markup: Int) {
-  if @leaders[@blossoms[id].leader] == leader { return }
+// Puts a blossom's nodes under a leader that has this common share. Their prices don't change.
+fn Solver.regroup(edit self, id: Size, leader: Size, common_share: Int) {
+  if @leader_of_node[@blossoms[id].leader] == leader { return }
   for node in @nodes_of(id) {
-    @leaders[node] = leader
-    @prices[node] += @blossoms[id].markup - markup
+    @leader_of_node[node] = leader
+    @own_shares[node] += @blossoms[id].common_share - common_share
   }
 }
 
@@ -333,15 +338,15 @@ fn backward(path: [Link]) -> List<Link> {
 fn Solver.dissolve(edit self, id: Size) {
   entrance = @link_into(id) else panic("an inner blossom has a parent in the tree")
   @relabel(id, :unreached)
-  markup = @blossoms[id].markup
+  common_share = @blossoms[id].common_share
   children = replace(edit @blossoms[id].children, [])
   links = replace(edit @blossoms[id].links, [])
   for child in children {
     leader = @blossoms[child].leader
     @blossoms[child].parent = none
-    @blossoms[child].markup = markup
-    @regroup(child, leader, markup)
-    @led[leader] = child
+    @blossoms[child].common_share = common_share
+    @regroup(child, leader, common_share)
+    @blossom_of_leader[leader] = child
   }
 
   start = children.find(@outermost(entrance.to)) else panic("the entrance leads into the blossom")
