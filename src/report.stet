@@ -7,26 +7,7 @@ import ./entry { Entry, format_minute, mode_names }
 import ./evidence { Tolerance, copied_call, copied_exchange }
 import ./logbook { Format, Logbook }
 import ./period { Period, all_time }
-
-table Heading {
-  confirmed
-  miscopied
-  duplicated
-  absent
-  uncheckable
-  unclaimed
-  outside
-}
-
-table heading(verdict: Verdict) -> Heading {
-  :confirmed(_)  => :confirmed
-  :miscopied(_)  => :miscopied
-  :duplicated(_) => :duplicated
-  :absent        => :absent
-  :uncheckable   => :uncheckable
-  :unclaimed(_)  => :unclaimed
-  :outside(_)    => :outside
-}
+import ./totals { Heading, entry_headings, heading, promised_headings, shown_headings, totals_of }
 
 // Every report begins with this, and no log can.
 pub const opening = "Report for "
@@ -41,7 +22,7 @@ pub fn entrant_report(log: Logbook, outcome: Outcome, tolerance: Tolerance) -> T
 
   var sections: List<Text> = [
     first_line(log, tolerance, outcome.period),
-    aligned(totals(log, outcome).map(((name, count)) => [name, "{count}"])),
+    aligned(totals_of(log, outcome).map(total => [total.heading.name, "{total.count}"])),
   ]
 
   if not log.entries.is_empty() {
@@ -74,116 +55,12 @@ pub fn summary(logs: [Logbook], outcome: Outcome) -> Text {
 
   var rows = List<List<Text>>()
   for log in logs {
-    rows.push([log.station] + totals(log, outcome).map(((_, count)) => "{count}"))
+    rows.push([log.station] + totals_of(log, outcome).map(total => "{total.count}"))
   }
 
   rows.sort()
-  rows.insert(0, ["station"] + total_names(outcome))
+  rows.insert(0, ["station"] + shown_headings(outcome).map(kind => copy kind.name))
   aligned(rows)
-}
-
-fn total_names(outcome: Outcome) -> List<Text> {
-  count_up([], 0, outcome.has_unclaimed, outcome.period).map(((name, _)) => name)
-}
-
-// Each total is the number of rows that give its verdict, and together they count every line once.
-pub proof fn totals_match_rows(log: Logbook, outcome: Outcome) {
-  require outcome.covers(log)
-  claim if entry_rows(log, outcome) returns rows {
-    if totals(log, outcome) returns counts {
-      counts.size == 6 + Int(outcome.has_unclaimed) + Int(outcome.period != all_time)
-        and (every (name, count) in counts[..5] { count == rows.count(row => is_under(row, name)) })
-        and counts[5].0 == "unreadable"
-        and counts[5].1 == log.unreadable.size
-        and counts.sum(((_, count)) => count) == log.entries.size + log.unreadable.size
-    }
-  }
-
-  claim if entry_rows(log, outcome) returns rows {
-    if totals(log, outcome) returns counts {
-      if outcome.has_unclaimed and counts.get(6) is some((name, count)) {
-        name == "unclaimed" and count == rows.count(row => is_under(row, Heading.unclaimed.name))
-      }
-    }
-  }
-
-  claim if entry_rows(log, outcome) returns rows {
-    if totals(log, outcome) returns counts {
-      if outcome.period != all_time and counts.last() is some((name, count)) {
-        name == "outside" and count == rows.count(row => is_under(row, Heading.outside.name))
-      }
-    }
-  }
-
-  if headings_of(log, outcome) returns headings {
-    if entry_rows(log, outcome) returns rows {
-      prove every kind: Heading {
-        headings.count_of(kind) == rows.count(row => is_under(row, kind.name))
-      } by {
-        rows_are_counted(kind, headings, rows)
-      }
-
-      if totals(log, outcome) returns counts { first_totals_are_counted(counts, headings, rows) }
-    }
-  }
-}
-
-fn totals(log: Logbook, outcome: Outcome) -> List<(Text, Size)> {
-  proved require outcome.covers(log)
-  claim result.sum(((_, count)) => count) == log.entries.size + log.unreadable.size
-
-  count_up(headings_of(log, outcome), log.unreadable.size, outcome.has_unclaimed, outcome.period)
-}
-
-fn headings_of(log: Logbook, outcome: Outcome) -> List<Heading> {
-  proved require outcome.covers(log)
-
-  outcome.indexes_of(log).map(index => heading(outcome.verdicts[index]))
-}
-
-fn count_up(
-  headings: [Heading],
-  unreadable: Size,
-  has_unclaimed: Bool,
-  period: Period,
-) -> List<(Text, Size)> {
-  proved require has_unclaimed or not headings.has(:unclaimed)
-  proved require period != all_time or not headings.has(:outside)
-  claim result.size == 6 + Int(has_unclaimed) + Int(period != all_time)
-  claim result[5].0 == "unreadable" and result[5].1 == unreadable
-  claim if has_unclaimed {
-    result[6].0 == "unclaimed" and result[6].1 == headings.count_of(:unclaimed)
-  }
-
-  claim if period != all_time {
-    result.last() is some((name, count))
-      and name == "outside"
-      and count == headings.count_of(:outside)
-  }
-
-  claim every at, kind in Heading.all[..5] {
-    result[at].0 == kind.name and result[at].1 == headings.count_of(kind)
-  }
-
-  claim result.sum(((_, count)) => count) == headings.size + unreadable
-
-  proof every_heading_is_counted(headings)
-  var counts: List<(Text, Size)> = [
-    total(:confirmed, headings),
-    total(:miscopied, headings),
-    total(:duplicated, headings),
-    total(:absent, headings),
-    total(:uncheckable, headings),
-    ("unreadable", unreadable),
-  ]
-
-  if has_unclaimed { counts.push(total(:unclaimed, headings)) }
-  if period != all_time { counts.push(total(:outside, headings)) }
-  counts
-}
-
-fn total(kind: Heading, headings: [Heading]) -> (Text, Size) {
-  (kind.name, headings.count(other => other == kind))
 }
 
 // Whether a row has this line's number, and ends with this verdict.
