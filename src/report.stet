@@ -12,7 +12,28 @@ import ./totals { Heading, entry_headings, heading, promised_headings, shown_hea
 // Every report begins with this, and no log can.
 pub const opening = "Report for "
 
-const mode_column = 3
+// A column of a report's rows. Its name is its title.
+type Column = line | time | band | mode | call | sent | received | verdict
+
+const plain_columns: List<Column> = [:line, :time, :band, :call, :sent, :received, :verdict]
+
+const cabrillo_columns: List<Column> = [
+  :line,
+  :time,
+  :band,
+  :mode,
+  :call,
+  :sent,
+  :received,
+  :verdict,
+]
+
+fn columns_for(format: Format) -> [Column] {
+  match format {
+    :plain => plain_columns
+    :cabrillo => cabrillo_columns
+  }
+}
 
 // A station's call has no underscore, so no two entrants share a file.
 pub fn file_name(log: Logbook) -> Text { "{log.station.replace("/", "_")}.txt" }
@@ -27,9 +48,7 @@ pub fn entrant_report(log: Logbook, outcome: Outcome, tolerance: Tolerance) -> T
 
   if not log.entries.is_empty() {
     var rows = entry_rows(log, outcome)
-    var titles: List<Text> = ["line", "time", "band", "call", "sent", "received", "verdict"]
-    if log.format is :cabrillo { titles.insert(mode_column, "mode") }
-    rows.insert(0, titles)
+    rows.insert(0, columns_for(log.format).map(column => copy column.name))
     sections.push(aligned(rows))
   }
 
@@ -99,20 +118,23 @@ fn entry_row(outcome: Outcome, index: Size, format: Format) -> List<Text> {
   claim index < outcome.entries.size
     and shows(result, outcome.entries[index], outcome.verdicts[index], format)
 
+  columns_for(format).map(column => cell(column, outcome, index))
+}
+
+fn cell(column: Column, outcome: Outcome, index: Size) -> Text {
   entry = outcome.entries[index]
   verdict = outcome.verdicts[index]
-  var row: List<Text> = [
-    "{entry.line}",
-    format_minute(entry.minute),
-    entry.band,
-    or_blank(entry.call),
-    entry.sent,
-    or_blank(entry.received),
-    "{heading(verdict).name}: {explanation(entry, verdict, outcome.entries, outcome.period)}",
-  ]
-
-  if format is :cabrillo { row.insert(mode_column, mode_names[entry.mode]) }
-  row
+  match column {
+    :line => "{entry.line}"
+    :time => format_minute(entry.minute)
+    :band => entry.band
+    :mode => mode_names[entry.mode]
+    :call => or_blank(entry.call)
+    :sent => entry.sent
+    :received => or_blank(entry.received)
+    :verdict =>
+      "{heading(verdict).name}: {explanation(entry, verdict, outcome.entries, outcome.period)}"
+  }
 }
 
 fn explanation(entry: Entry, verdict: Verdict, entries: [Entry], period: Period) -> Text {
