@@ -1,4 +1,4 @@
-import ./rules { homes, prefixes, suffixes }
+import ./slow_model { homes, prefixes, suffixes }
 
 test are_alike {
   "K1ABC", "K1ABD"         => true
@@ -26,7 +26,7 @@ test "short calls are alike just when the model says so" {
   }
 
   for a in calls {
-    for b in calls { expect are_alike(a, b) == rules.are_similar(a, b) }
+    for b in calls { expect are_alike(a, b) == slow_model.are_similar(a, b) }
   }
 }
 
@@ -35,7 +35,7 @@ test "calls with parts are alike just when the model says so" {
     home => prefixes.flat_map(prefix => suffixes.map(suffix => "{prefix}{home}{suffix}"))
   )
   for a in calls {
-    for b in calls { expect are_alike(a, b) == rules.are_similar(a, b) }
+    for b in calls { expect are_alike(a, b) == slow_model.are_similar(a, b) }
   }
 }
 

@@ -165,7 +165,7 @@ test "the README's example" with scenarios {
   })
 }
 
-// model.tests checks these contests' verdicts. This checks that they reach the right reports.
+// random_contests.tests checks these contests' verdicts. This checks that they reach the reports.
 test "every line is in its owner's report once, whatever the files are called" (seed: u64)
     with scenarios {
   var rng = random.new(seed)

@@ -1,15 +1,15 @@
-// Compares whole contests with the slow model in rules.tests, and with what really happened.
+// Compares random contests with the model in slow_model.tests, and with what really happened.
 import random
 import ./contest { Outcome, cross_check }
 import ./entry { Entry, no_mode }
 import ./period { Period }
-import ./rules {
-  after_second_chances, are_similar, best_pairings, earns, fits, is_right, logs_again, looks_alike,
-  may_earn, partner_among, passes_over_qso, says, twins_of,
-}
 import ./samples {
   Contest, any_contest, contested_contest, crowded_contest, entrant_count, overheard_contest,
   repetitive_contest, stations, time_at,
+}
+import ./slow_model {
+  after_second_chances, are_similar, best_pairings, earns, fits, is_right, logs_again, looks_alike,
+  may_earn, partner_among, passes_over_qso, says, twins_of,
 }
 
 fn partner_of(outcome: Outcome, index: Size) -> Size? {
