@@ -1,6 +1,7 @@
 #!/bin/sh
 # Runs the built program, $PROGRAM, on a large contest and on logs that are hard to pair.
 set -eu
+. "$(dirname "$0")/common.sh"
 
 # Checks a folder within a minute, and compares the sums of the summary's columns. A sum that's
 # given as * is one that ties leave open. A third argument is passed on as an option.
@@ -14,13 +15,6 @@ expect_totals() {
     *) echo "$1: expected $2, but got $totals"; exit 1 ;;
   esac
 }
-
-# Minutes count from the start of 2027, and use only the first 28 days of each month.
-clock='function clock(m,  day) {
-  day = int(m / 1440)
-  return sprintf("%d-%02d-%02d %02d:%02d",
-    2027 + day / 336, 1 + day / 28 % 12, 1 + day % 28, m / 60 % 24, m % 60)
-}'
 
 # 500 stations all work each other. Station 0 miscopies every exchange, and station 1 every call.
 mkdir contest
