@@ -1,5 +1,7 @@
+import ./contest { cross_check }
 import ./entry { Minute, minute_of }
 import ./logbook { Logbook, parse_logbook }
+import ./period { Period, all_time }
 
 // A log whose entries are all on one day, so that each begins with just its time.
 pub fn log_text(station: Str, entries: [Str]) -> Text {
@@ -19,4 +21,15 @@ pub fn cabrillo_log(station: Str, entries: [Str]) -> Logbook {
   })
 
   parse_logbook("START-OF-LOG: 3.0\nCALLSIGN: {station}\n{lines.join("")}", exchange_words: 1)
+}
+
+// The verdicts of each log in the order of its lines, with a bar between logs.
+pub fn verdicts(logs: [Logbook], period: Period = all_time) -> Text {
+  outcome = cross_check(logs.map(log => log.for_period(period)), 5, period)
+  names = outcome.verdicts.map(verdict => copy "{verdict}".cut('(').0.trim_prefix(":"))
+  logs.map(log => outcome.indexes_of(log).map(index => names[index]).join(" ")).join(" | ")
+}
+
+pub fn two_logs(k1abc: [Str], w2xyz: [Str]) -> Text {
+  verdicts([log_of("K1ABC", k1abc), log_of("W2XYZ", w2xyz)])
 }
