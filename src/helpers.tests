@@ -13,14 +13,18 @@ pub fn minute_at(clock: Str) -> Minute { minute_of("2027-01-02", clock) else pan
 
 pub fn log_of(station: Str, entries: [Str]) -> Logbook { parse_logbook(log_text(station, entries)) }
 
+pub fn cabrillo_text(station: Str, lines: [Str]) -> Text {
+  "START-OF-LOG: 3.0\nCALLSIGN: {station}\n{lines.map(line => "{line}\n").join("")}END-OF-LOG:\n"
+}
+
 // Each entry is a QSO line with no frequency, date or own call, as in "QSO: CW 1200 1 W2XYZ 7".
 pub fn cabrillo_log(station: Str, entries: [Str]) -> Logbook {
   lines = entries.map(entry => {
     words = entry.words().list()
-    "{words[0]} 14025 {words[1]} 2027-01-02 {words[2]} {station} {words[3..].join(" ")}\n"
+    "{words[0]} 14025 {words[1]} 2027-01-02 {words[2]} {station} {words[3..].join(" ")}"
   })
 
-  parse_logbook("START-OF-LOG: 3.0\nCALLSIGN: {station}\n{lines.join("")}", exchange_words: 1)
+  parse_logbook(cabrillo_text(station, lines.map(line => line[..])), exchange_words: 1)
 }
 
 // The verdicts of each log in the order of its lines, with a bar between logs.

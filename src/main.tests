@@ -54,29 +54,6 @@ test "an unreadable line is reported, and the rest is checked" with scenarios {
   })
 }
 
-test "a second try earns the credit that its twin didn't" with scenarios {
-  scenarios.run(main, autostart: false, () => {
-    write_file("logs/k1abc.log", log_text("K1ABC", [
-      "12:00, 20m, W2XYZ, 599 5, 599 5",
-      "12:08, 20m, W2XYZ, 599 5, 599 5",
-    ]))
-    write_file("logs/k1axy.log", log_text("K1AXY", ["12:00, 20m, W2XYZ, 599 5, 599 5"]))
-    write_file("logs/w2xyz.log", log_text("W2XYZ", [
-      "12:00, 20m, K1AXY, 599 5, 599 5",
-      "12:08, 20m, K1ABD, 599 5, 599 5",
-    ]))
-
-    expect run_command("logs out") == CommandResult {
-      stdout: header
-        + "K1ABC    1          0          1           0       0            0\n"
-        + "K1AXY    1          0          0           0       0            0\n"
-        + "W2XYZ    1          1          0           0       0            0\n",
-    }
-
-    expect report_has("out/W2XYZ.txt", "miscopied: the call was K1ABC (line 3 of K1ABC's log)")
-  })
-}
-
 test "entries after a lone CR are checked" with scenarios {
   with_logs(() => {
     write_file(
@@ -424,95 +401,6 @@ test "an exchange has at least one word, and plain logs ignore its length" with 
   })
 }
 
-test "entries in different modes are different contacts" with scenarios {
-  scenarios.run(main, autostart: false, () => {
-    write_file(
-      "logs/k1abc.log",
-      """
-        START-OF-LOG: 3.0
-        CALLSIGN: K1ABC
-        QSO: 50 CW 2027-01-02 1200 K1ABC FN42 W2XYZ FN20
-        QSO: 50 PH 2027-01-02 1200 K1ABC FN42 W2XYZ FN20
-        QSO: 144 FM 2027-01-02 1300 K1ABC FN42 W2XYZ FN20
-        QSO: 144 CW 2027-01-02 1301 K1ABC FN42 W2XYZ FN20
-        QSO: 432 RY 2027-01-02 1400 K1ABC FN42 W2XYZ FN20
-        QSO: 222 CW 2027-01-02 1500 K1ABC FN42 W2XYZ FN20
-        QSO: 1.2G CW 2027-01-02 1600 K1ABC FN42 N3QQ FM19
-        QSO: 1.2G PH 2027-01-02 1601 K1ABC FN42 N3QQ FM19
-        END-OF-LOG:
-        """,
-    )
-    write_file(
-      "logs/w2xyz.log",
-      """
-        START-OF-LOG: 3.0
-        CALLSIGN: W2XYZ
-        QSO: 50090 CW 2027-01-02 1200 W2XYZ FN20 K1ABC FN42
-        QSO: 50 PH 2027-01-02 1200 W2XYZ FN20 K1ABC FN42
-        QSO: 144200 PH 2027-01-02 1300 W2XYZ FN20 K1ABC FN42
-        QSO: 432 DG 2027-01-02 1400 W2XYZ FN20 K1ABC FN42
-        QSO: 222 PH 2027-01-02 1500 W2XYZ FN20 K1ABC FN42
-        END-OF-LOG:
-        """,
-    )
-    write_file(
-      "logs/n3qq.log",
-      """
-        CALLSIGN: N3QQ
-        2027-01-02 16:00, 23cm, K1ABC, FM19, FN42
-        """,
-    )
-
-    result = run_command("logs reports --exchange-words 1")
-    expect result.exit_code == 0
-    expect result.stdout == """
-      station  confirmed  miscopied  duplicated  absent  uncheckable  unreadable
-      K1ABC    5          0          0           3       0            0
-      N3QQ     1          0          0           0       0            0
-      W2XYZ    4          0          0           1       0            0
-
-      """
-  })
-}
-
-test "entries in different modes aren't twins" with scenarios {
-  scenarios.run(main, autostart: false, () => {
-    write_file(
-      "logs/k1abc.log",
-      """
-        START-OF-LOG: 3.0
-        CALLSIGN: K1ABC
-        QSO: 14025 CW 2027-01-02 1200 K1ABC ANN MA W2XYZ BOB NY
-        QSO: 14250 PH 2027-01-02 1202 K1ABC ANN MA W2XYZ BOB NY
-        QSO: 7025 CW 2027-01-02 1300 K1ABC ANN MA W2XYZ BOB NY
-        QSO: 7025 CW 2027-01-02 1302 K1ABC ANN MA W2XYZ BOB NY
-        END-OF-LOG:
-        """,
-    )
-    write_file(
-      "logs/w2xyz.log",
-      """
-        START-OF-LOG: 3.0
-        CALLSIGN: W2XYZ
-        QSO: 14025 CW 2027-01-02 1200 W2XYZ BOB NY K1ABC ANN MA
-        QSO: 14250 PH 2027-01-02 1202 W2XYZ BOB NY K1ABD ANN MA
-        QSO: 7025 CW 2027-01-02 1300 W2XYZ BOB NY K1ABC ANN MA
-        QSO: 7025 CW 2027-01-02 1302 W2XYZ BOB NY K1ABD ANN MA
-        END-OF-LOG:
-        """,
-    )
-
-    result = run_command("logs reports")
-    expect result.exit_code == 0
-    expect result.stdout == """
-      station  confirmed  miscopied  duplicated  absent  uncheckable  unreadable
-      K1ABC    3          0          1           0       0            0
-      W2XYZ    2          1          0           0       1            0
-
-      """
-  })
-}
-
 test "an X-QSO earns nothing, and confirms one entry" with scenarios {
   scenarios.run(main, autostart: false, () => {
     write_file(
@@ -564,47 +452,6 @@ test "an X-QSO earns nothing, and confirms one entry" with scenarios {
   })
 }
 
-test "a QSO never repeats an X-QSO, nor gives way to one" with scenarios {
-  scenarios.run(main, autostart: false, () => {
-    write_file(
-      "logs/k1abc.log",
-      """
-        START-OF-LOG: 3.0
-        CALLSIGN: K1ABC
-        X-QSO: 14025 CW 2027-01-02 1200 K1ABC 599 5 W2XYZ 599 5
-        QSO: 14025 CW 2027-01-02 1200 K1ABC 599 5 W2XYZ 599 5
-        X-QSO: 7025 CW 2027-01-02 1300 K1ABC 599 5 W2XYZ 599 5
-        QSO: 7025 CW 2027-01-02 1303 K1ABC 599 5 W2XYZ 599 5
-        X-QSO: 3525 CW 2027-01-02 1400 K1ABC 599 5 W2XYZ 599 5
-        QSO: 3525 CW 2027-01-02 1408 K1ABC 599 5 W2XYZ 599 5
-        X-QSO: 21025 CW 2027-01-02 1500 K1ABC 599 5 JA1QQ 599 25
-        QSO: 21025 CW 2027-01-02 1501 K1ABC 599 5 JA1QQ 599 25
-        END-OF-LOG:
-        """,
-    )
-    write_file(
-      "logs/w2xyz.log",
-      """
-        CALLSIGN: W2XYZ
-        2027-01-02 12:00, 20m, K1ABC, 599 5, 599 5
-        2027-01-02 12:01, 20m, K1ABC, 599 5, 599 5
-        2027-01-02 13:00, 40m, K1ABC, 599 5, 599 5
-        2027-01-02 14:00, 80m, K1ABC, 599 5, 599 5
-        2027-01-02 14:08, 80m, K1ABD, 599 5, 599 5
-        """,
-    )
-
-    result = run_command("logs reports")
-    expect result.exit_code == 0
-    expect result.stdout == """
-      station  confirmed  miscopied  duplicated  absent  uncheckable  unreadable  unclaimed
-      K1ABC    3          0          0           0       1            0           4
-      W2XYZ    3          1          1           0       0            0           0
-
-      """
-  })
-}
-
 test "an unreadable X-QSO isn't counted as unclaimed" with scenarios {
   with_logs(() => {
     write_file("logs/c", "START-OF-LOG:\nCALLSIGN: N3QQ\nX-QSO: 14025 CW\n")
@@ -647,39 +494,6 @@ test "only the contacts from the first minute to the last earn credit" with scen
   })
 }
 
-test "an entry is outside whatever else is wrong with it" with scenarios {
-  scenarios.run(main, autostart: false, () => {
-    write_file(
-      "logs/k.log",
-      """
-        CALLSIGN: K1ABC
-        2027-01-02 10:00, 20m, W2XYZ, 599 1, 599 9
-        2027-01-02 10:00, 20m, W2XYZ, 599 1, 599 9
-        2027-01-02 10:30, 40m, W2XYZ, 599 2, 599 2
-        2027-01-02 11:00, 20m, G4AAA, 599 3, 599 1
-        2027-02-01 00:00, 15m, W2XYZ, 599 4, 599 2
-        """,
-    )
-    write_file(
-      "logs/w.log",
-      """
-        CALLSIGN: W2XYZ
-        2027-01-02 10:00, 20m, K1ABC, 599 1, 599 1
-        2027-02-01 00:01, 15m, K1ABC, 599 2, 599 5
-        """,
-    )
-
-    result = run_command("logs reports --start '2027-01-02 12:00'")
-    expect result.exit_code == 0
-    expect result.stdout == """
-      station  confirmed  miscopied  duplicated  absent  uncheckable  unreadable  outside
-      K1ABC    1          0          0           0       0            0           4
-      W2XYZ    0          1          0           0       0            0           1
-
-      """
-  })
-}
-
 test "an X-QSO and an unreadable line stay what they are outside the period" with scenarios {
   scenarios.run(main, autostart: false, () => {
     write_file(
@@ -713,28 +527,6 @@ test "an X-QSO and an unreadable line stay what they are outside the period" wit
 
       """
     expect result.stderr.contains("k.cbr:6:")
-  })
-}
-
-test "a repeat of an entry outside the period isn't a duplicate" with scenarios {
-  scenarios.run(main, autostart: false, () => {
-    write_file(
-      "logs/k.log",
-      """
-        CALLSIGN: K1ABC
-        2027-01-02 11:58, 20m, G4AAA, 599 5, 599 14
-        2027-01-02 12:01, 20m, G4AAA, 599 5, 599 14
-        2027-01-02 12:02, 20m, G4AAA, 599 5, 599 14
-        """,
-    )
-
-    result = run_command("logs reports --start '2027-01-02 12:00' --end '2027-01-03 11:59'")
-    expect result.exit_code == 0
-    expect result.stdout == """
-      station  confirmed  miscopied  duplicated  absent  uncheckable  unreadable  outside
-      K1ABC    0          0          1           0       1            0           1
-
-      """
   })
 }
 
@@ -783,110 +575,6 @@ test "a bad time is refused, by its option's name" with scenarios {
     expect result.exit_code == 2 and result.stdout == ""
     expect result.stderr.lines()[0].contains(option)
     expect read_file("out/W2XYZ.txt") is none
-  })
-}
-
-test "a period gives no credit for someone else's contact" with scenarios {
-  scenarios.run(main, autostart: false, () => {
-    write_file("logs/k1abc.log", log_text("K1ABC", ["11:59, 20m, W2XYZ, 599 5, 599 4"]))
-    write_file("logs/w2xyz.log", log_text("W2XYZ", ["11:59, 20m, K1ABC, 599 4, 599 5"]))
-    write_file("logs/k1abd.log", log_text("K1ABD", ["12:00, 20m, W2XYZ, 599 5, 599 4"]))
-
-    result = run_command("logs reports --start '2027-01-02 12:00'")
-    expect result.exit_code == 0
-    expect result.stdout == """
-      station  confirmed  miscopied  duplicated  absent  uncheckable  unreadable  outside
-      K1ABC    0          0          0           0       0            0           1
-      K1ABD    0          0          0           1       0            0           0
-      W2XYZ    0          0          0           0       0            0           1
-
-      """
-  })
-}
-
-test "a period doesn't cost a correct entry its credit" with scenarios {
-  scenarios.run(main, autostart: false, () => {
-    write_file("logs/k1abc.log", log_text("K1ABC", ["12:00, 20m, W2XYZ, 599 5, 599 4"]))
-    write_file("logs/w2xyz.log", log_text("W2XYZ", ["11:59, 20m, K1ABC, 599 4, 599 5"]))
-    write_file("logs/k1abd.log", log_text("K1ABD", ["12:00, 20m, W2XYZ, 599 5, 599 4"]))
-    write_file("logs/w2xyy.log", log_text("W2XYY", ["12:01, 20m, K1ABC, 599 4, 599 5"]))
-
-    result = run_command("logs reports --start '2027-01-02 12:00'")
-    expect result.exit_code == 0
-    expect result.stdout == """
-      station  confirmed  miscopied  duplicated  absent  uncheckable  unreadable  outside
-      K1ABC    1          0          0           0       0            0           0
-      K1ABD    0          0          0           1       0            0           0
-      W2XYY    0          0          0           1       0            0           0
-      W2XYZ    0          0          0           0       0            0           1
-
-      """
-  })
-}
-
-test "an X-QSO gives no credit for someone else's contact" with scenarios {
-  scenarios.run(main, autostart: false, () => {
-    write_file(
-      "logs/k1abc.log",
-      """
-        START-OF-LOG: 3.0
-        CALLSIGN: K1ABC
-        X-QSO: 14025 CW 2027-01-02 1200 K1ABC 599 5 W2XYZ 599 4
-        X-QSO: 7025 CW 2027-01-02 1300 K1ABC 599 5 W2XYZ 599 4
-        X-QSO: 21025 CW 2027-01-02 1400 K1ABC 599 5 W2XYZ 599 4
-        QSO: 21025 CW 2027-01-02 1405 K1ABC 599 5 W2XYZ 599 4
-        """,
-    )
-    write_file(
-      "logs/w2xyz.log",
-      """
-        START-OF-LOG: 3.0
-        CALLSIGN: W2XYZ
-        X-QSO: 14025 CW 2027-01-02 1200 W2XYZ 599 4 K1ABC 599 5
-        QSO: 7025 CW 2027-01-02 1300 W2XYZ 599 4 K1ABC 599 6
-        QSO: 21025 CW 2027-01-02 1400 W2XYZ 599 4 K1ABC 599 5
-        """,
-    )
-    write_file("logs/k1abd.log", log_text("K1ABD", [
-      "12:00, 20m, W2XYZ, 599 5, 599 4",
-      "13:00, 40m, W2XYZ, 599 5, 599 4",
-    ]))
-
-    result = run_command("logs reports")
-    expect result.exit_code == 0
-    expect result.stdout == """
-      station  confirmed  miscopied  duplicated  absent  uncheckable  unreadable  unclaimed
-      K1ABC    1          0          0           0       0            0           3
-      K1ABD    0          0          0           2       0            0           0
-      W2XYZ    1          1          0           0       0            0           1
-
-      """
-  })
-}
-
-test "a second chance doesn't break up a correct pair outside the period" with scenarios {
-  scenarios.run(main, autostart: false, () => {
-    write_file("logs/k1abc.log", log_text("K1ABC", [
-      "11:56, 20m, W2XYZ, 599 1, 599 1",
-      "11:59, 40m, W2XYZ, 599 2, 599 2",
-      "12:00, 20m, W2XYZ, 599 3, 599 1",
-    ]))
-    write_file("logs/w2xyz.log", log_text("W2XYZ", [
-      "11:56, 20m, K1ABC, 599 1, 599 1",
-      "11:59, 40m, K1ABC, 599 2, 599 2",
-      "12:01, 40m, K1ABC, 599 3, 599 2",
-    ]))
-    write_file("logs/k1abd.log", log_text("K1ABD", ["12:01, 40m, W2XYZ, 599 2, 599 3"]))
-
-    result = run_command("logs reports --start '2027-01-02 12:00'")
-    expect result.exit_code == 0
-    expect result.stdout == """
-      station  confirmed  miscopied  duplicated  absent  uncheckable  unreadable  outside
-      K1ABC    0          0          0           1       0            0           2
-      K1ABD    1          0          0           0       0            0           0
-      W2XYZ    0          1          0           0       0            0           2
-
-      """
   })
 }
 

@@ -1,14 +1,21 @@
 // The second chance of an entry that gave way to a twin.
+import ../contest { cross_check }
 import ../helpers { log_of, two_logs, verdicts }
+import ../report { entrant_report }
 
 // K1ABC's first try fits W2XYZ's contact with K1AXY, but K1AXY's own entry fits that better.
 test "an entry doesn't give way to a twin that earns nothing" {
-  (call, verdict) = each(("K1ABC", "confirmed"), ("K1ABD", "miscopied"))
-  expect verdicts([
+  (call, verdict, reason) = each(
+    ("K1ABC", "confirmed", "line 3 of K1ABC's log"),
+    ("K1ABD", "miscopied", "the call was K1ABC (line 3 of K1ABC's log)"),
+  )
+  logs = [
     log_of("K1ABC", ["12:00, 20m, W2XYZ, 599 5, 599 5", "12:08, 20m, W2XYZ, 599 5, 599 5"]),
     log_of("K1AXY", ["12:00, 20m, W2XYZ, 599 5, 599 5"]),
     log_of("W2XYZ", ["12:00, 20m, K1AXY, 599 5, 599 5", "12:08, 20m, {call}, 599 5, 599 5"]),
-  ]) == "duplicated confirmed | confirmed | confirmed {verdict}"
+  ]
+  expect verdicts(logs) == "duplicated confirmed | confirmed | confirmed {verdict}"
+  expect entrant_report(logs[2], cross_check(logs, 5), 5).contains("{verdict}: {reason}")
 }
 
 // Both of K1ABC's twins fit W2XYZ's contact with K1AXY best, so they give way to each other.
