@@ -1,17 +1,31 @@
 // These tests run the real main on a simulated machine.
 import random
 import server/scenarios { CommandResult, read_file, read_file_bytes, run_command, write_file }
-import ./helpers { log_text }
+import ./helpers { cabrillo_text, log_text }
 import ./samples { crowded_contest }
 import ./wording { expected_report, expected_summary, squeezed }
 
-const k1abc = "CALLSIGN: K1ABC/P\n2027-01-02 12:00, 20m, W2XYZ, 599 001, 599 007\n"
-const w2xyz = "CALLSIGN: W2XYZ\n2027-01-02 12:04, 20m, K1ABC/P, 599 007, 599 001\n"
-const example_logs = embed "../example/"
-const header = "station  confirmed  miscopied  duplicated  absent  uncheckable  unreadable\n"
+with scenarios
 
-fn with_logs(scene: fn()) {
-  scenarios.run(main, autostart: false, files: [("logs/a", k1abc), ("logs/b", w2xyz)], scene)
+const usual_a = "CALLSIGN: K1ABC/P\n2027-01-02 12:00, 20m, W2XYZ, 599 001, 599 007\n"
+const usual_b = "CALLSIGN: W2XYZ\n2027-01-02 12:04, 20m, K1ABC/P, 599 007, 599 001\n"
+const example_logs = embed "../example/"
+
+// Runs the scene on a machine that has these logs as logs/a, logs/b and so on.
+fn with_logs(logs: [Str], scene: fn()) {
+  names = ["logs/a", "logs/b", "logs/c"]
+  files: List<(Str, [u8])> = List.filled_by(logs.size, at => (names[at], logs[at].bytes))
+  scenarios.run(main, autostart: false, files: files, scene)
+}
+
+fn with_usual_logs(scene: fn()) { with_logs([usual_a, usual_b], scene) }
+
+fn summary(rows: [Str]) -> Text { summary_with([], rows) }
+
+fn summary_with(more_totals: [Str], rows: [Str]) -> Text {
+  heading = "station  confirmed  miscopied  duplicated  absent  uncheckable  unreadable"
+  more = more_totals.map(name => "  {name}").join("")
+  "{heading}{more}\n" + rows.map(row => "{row}\n").join("")
 }
 
 fn report_has(name: Str, text: Str) -> Bool { read_file(name) is some(all) and all.contains(text) }
@@ -21,12 +35,13 @@ fn refusal(reasons: [Str]) -> CommandResult {
   CommandResult { exit_code: 2, stderr: "{lines}crosscheck: no reports were written\n" }
 }
 
-test "each entrant gets a report, and the judge a summary" with scenarios {
-  with_logs(() => {
+test "each entrant gets a report, and the judge a summary" {
+  with_usual_logs(() => {
     expect run_command("logs out") == CommandResult {
-      stdout: header
-        + "K1ABC/P  1          0          0           0       0            0\n"
-        + "W2XYZ    1          0          0           0       0            0\n",
+      stdout: summary([
+        "K1ABC/P  1          0          0           0       0            0",
+        "W2XYZ    1          0          0           0       0            0",
+      ]),
     }
 
     expect report_has("out/K1ABC_P.txt", "confirmed: line 2 of W2XYZ's log")
@@ -34,8 +49,8 @@ test "each entrant gets a report, and the judge a summary" with scenarios {
   })
 }
 
-test "a second run replaces the reports, even inside the folder of logs" with scenarios {
-  with_logs(() => {
+test "a second run replaces the reports, even inside the folder of logs" {
+  with_usual_logs(() => {
     write_file("logs/.hidden", "not a log")
     expect run_command("logs logs/out").exit_code == 0
     expect run_command("logs logs/out --tolerance 3").exit_code == 0
@@ -43,9 +58,9 @@ test "a second run replaces the reports, even inside the folder of logs" with sc
   })
 }
 
-test "an unreadable line is reported, and the rest is checked" with scenarios {
-  with_logs(() => {
-    write_file("logs/b", w2xyz + "noon, 20m, N3QQ, 1, 2\n")
+test "an unreadable line is reported, and the rest is checked" {
+  with_usual_logs(() => {
+    write_file("logs/b", usual_b + "noon, 20m, N3QQ, 1, 2\n")
     result = run_command("logs out")
     expect result.exit_code == 1
     expect result.stderr == "crosscheck: b:3: expected a time such as 2027-01-02 13:45\n"
@@ -54,39 +69,40 @@ test "an unreadable line is reported, and the rest is checked" with scenarios {
   })
 }
 
-test "entries after a lone CR are checked" with scenarios {
-  with_logs(() => {
-    write_file(
-      "logs/a",
-      "CALLSIGN: K1ABC\n# 20m run\r"
-        + "2027-01-02 12:00, 20m, W2XYZ, 599 1, 599 1\r2027-01-02 12:05, 20m, G4AAA, 599 2, 599 1\r",
-    )
-    write_file("logs/b", log_text("W2XYZ", ["12:00, 20m, K1ABC, 599 1, 599 1"]))
+test "entries after a lone CR are checked" {
+  k1abc = "CALLSIGN: K1ABC\n# 20m run\r"
+    + "2027-01-02 12:00, 20m, W2XYZ, 599 1, 599 1\r2027-01-02 12:05, 20m, G4AAA, 599 2, 599 1\r"
+  w2xyz = log_text("W2XYZ", ["12:00, 20m, K1ABC, 599 1, 599 1"])
+
+  with_logs([k1abc, w2xyz], () => {
     expect run_command("logs out") == CommandResult {
-      stdout: header
-        + "K1ABC    1          0          0           0       1            0\n"
-        + "W2XYZ    1          0          0           0       0            0\n",
+      stdout: summary([
+        "K1ABC    1          0          0           0       1            0",
+        "W2XYZ    1          0          0           0       0            0",
+      ]),
     }
   })
 }
 
-test "a lone CR and a CR LF each count as one line end" with scenarios {
-  with_logs(() => {
-    write_file("logs/a", "CALLSIGN: K1ABC\r\r\n2027-01-02 12:00, 20m, W2XYZ, 599 1, 599 1\rjunk\r")
-    write_file("logs/b", "CALLSIGN: W2XYZ\r2027-01-02 12:00, 20m, K1ABC, 599 1, 599 1\r")
+test "a lone CR and a CR LF each count as one line end" {
+  k1abc = "CALLSIGN: K1ABC\r\r\n2027-01-02 12:00, 20m, W2XYZ, 599 1, 599 1\rjunk\r"
+  w2xyz = "CALLSIGN: W2XYZ\r2027-01-02 12:00, 20m, K1ABC, 599 1, 599 1\r"
+
+  with_logs([k1abc, w2xyz], () => {
     expect run_command("logs out") == CommandResult {
       exit_code: 1,
-      stdout: header
-        + "K1ABC    1          0          0           0       0            1\n"
-        + "W2XYZ    1          0          0           0       0            0\n",
+      stdout: summary([
+        "K1ABC    1          0          0           0       0            1",
+        "W2XYZ    1          0          0           0       0            0",
+      ]),
       stderr: "crosscheck: a:4: expected five fields: time, band, call, sent, received\n",
     }
   })
 }
 
-test "every file that stops the check is named, and nothing is written" with scenarios {
-  with_logs(() => {
-    write_file("logs/c", w2xyz)
+test "every file that stops the check is named, and nothing is written" {
+  with_usual_logs(() => {
+    write_file("logs/c", usual_b)
     write_file("logs/d", "Dear judge,")
     expect run_command("logs out") == refusal([
       "b and c are both logs from W2XYZ",
@@ -96,55 +112,47 @@ test "every file that stops the check is named, and nothing is written" with sce
   })
 }
 
-test "two logs that are joined at a comment are refused" with scenarios {
-  scenarios.run(main, autostart: false, () => {
-    write_file(
-      "logs/joined.log",
-      log_text("K1ABC", ["12:00, 20m, W2XYZ, 599 1, 599 1"])
-        + "# 73"
-        + log_text("G4AAA", ["12:05, 20m, W2XYZ, 599 1, 599 2"]),
-    )
-    write_file("logs/w2xyz.log", log_text("W2XYZ", [
-      "12:00, 20m, K1ABC, 599 1, 599 1",
-      "12:05, 20m, G4AAA, 599 2, 599 1",
-    ]))
+test "two logs that are joined at a comment are refused" {
+  joined = log_text("K1ABC", ["12:00, 20m, W2XYZ, 599 1, 599 1"])
+    + "# 73"
+    + log_text("G4AAA", ["12:05, 20m, W2XYZ, 599 1, 599 2"])
+  w2xyz = log_text("W2XYZ", ["12:00, 20m, K1ABC, 599 1, 599 1", "12:05, 20m, G4AAA, 599 2, 599 1"])
 
-    expect run_command("logs out")
-      == refusal(["joined.log:3: the file has CALLSIGN lines for two stations"])
+  with_logs([joined, w2xyz], () => {
+    expect run_command("logs out") == refusal(["a:3: the file has CALLSIGN lines for two stations"])
     expect read_file("out/K1ABC.txt") is none
   })
 }
 
-test "a CALLSIGN line may be commented out" with scenarios {
-  with_logs(() => {
-    write_file(
-      "logs/a",
-      "# CALLSIGN: K1OLD\n" + log_text("K1ABC", ["12:00, 20m, W2XYZ, 599 1, 599 1"]),
-    )
-    write_file("logs/b", log_text("W2XYZ", ["12:00, 20m, K1ABC, 599 1, 599 1"]))
+test "a CALLSIGN line may be commented out" {
+  k1abc = "# CALLSIGN: K1OLD\n" + log_text("K1ABC", ["12:00, 20m, W2XYZ, 599 1, 599 1"])
+  w2xyz = log_text("W2XYZ", ["12:00, 20m, K1ABC, 599 1, 599 1"])
+
+  with_logs([k1abc, w2xyz], () => {
     expect run_command("logs out") == CommandResult {
-      stdout: header
-        + "K1ABC    1          0          0           0       0            0\n"
-        + "W2XYZ    1          0          0           0       0            0\n",
+      stdout: summary([
+        "K1ABC    1          0          0           0       0            0",
+        "W2XYZ    1          0          0           0       0            0",
+      ]),
     }
   })
 }
 
-test "the README's example" with scenarios {
-  with_logs(() => {
+test "the README's example" {
+  with_logs([], () => {
     for (name, contents) in example_logs { write_file("example/{name}", contents) }
     expect run_command("example tmp/reports --tolerance 3") == CommandResult {
-      stdout: header
-        + "G4AAA    2          0          0           0       0            0\n"
-        + "K1ABC    1          1          1           1       1            0\n"
-        + "W2XYZ    1          1          0           0       0            0\n",
+      stdout: summary([
+        "G4AAA    2          0          0           0       0            0",
+        "K1ABC    1          1          1           1       1            0",
+        "W2XYZ    1          1          0           0       0            0",
+      ]),
     }
   })
 }
 
 // random_contests.tests checks these contests' verdicts. This checks that they reach the reports.
-test "every line is in its owner's report once, whatever the files are called" (seed: u64)
-    with scenarios {
+test "every line is in its owner's report once, whatever the files are called" (seed: u64) {
   var rng = random.new(seed)
   var contest = crowded_contest(edit rng), is_all_readable = true
   if each(false, true) { contest = contest.mixed(edit rng) }
@@ -163,7 +171,7 @@ test "every line is in its owner's report once, whatever the files are called" (
   if contest.period.end is some(end) { arguments.add(" --end '{format_minute(end)}'") }
   var names: List<Text> = ["a", "B.log", "c.txt", "4"]
   rng.shuffle(edit names)
-  scenarios.run(main, autostart: false, () => {
+  with_logs([], () => {
     for entrant, name in names { write_file("logs/{name}", contest.text_of(entrant)) }
     result = run_command(arguments)
     expect result.exit_code == if is_all_readable { 0 } else { 1 }
@@ -175,25 +183,25 @@ test "every line is in its owner's report once, whatever the files are called" (
   })
 }
 
-test "the tolerance is five minutes unless it's given" with scenarios {
-  with_logs(() => {
+test "the tolerance is five minutes unless it's given" {
+  with_usual_logs(() => {
     (time, verdict) = each(("12:05", "confirmed: "), ("12:06", "absent: "))
-    write_file("logs/b", w2xyz.replace("12:04", time))
+    write_file("logs/b", usual_b.replace("12:04", time))
     expect run_command("logs out").exit_code == 0
     expect report_has("out/W2XYZ.txt", verdict)
   })
 }
 
-test "a log that can't be opened stops the check" with scenarios {
-  with_logs(() => {
+test "a log that can't be opened stops the check" {
+  with_usual_logs(() => {
     scenarios.main_host().edit_disk(disk => disk.denied = ["logs/b"])
     expect run_command("logs out") == refusal(["\"logs/b\": access is denied"])
     expect read_file("out/K1ABC_P.txt") is none
   })
 }
 
-test "a wrong folder or tolerance is refused" with scenarios {
-  with_logs(() => {
+test "a wrong folder or tolerance is refused" {
+  with_usual_logs(() => {
     write_file("empty/.keep", "")
     expect run_command("empty out") == refusal(["the folder has no logs"])
     expect run_command("nowhere out") == refusal(["\"nowhere\": no such file or folder"])
@@ -203,363 +211,269 @@ test "a wrong folder or tolerance is refused" with scenarios {
   })
 }
 
-test "a report doesn't replace a log" with scenarios {
-  with_logs(() => {
-    write_file("logs/late/W2XYZ.txt", w2xyz)
+test "a report doesn't replace a log" {
+  with_usual_logs(() => {
+    write_file("logs/late/W2XYZ.txt", usual_b)
     expect run_command("logs logs/late")
       == refusal(["W2XYZ.txt is in the reports' folder, but isn't a report"])
-    expect read_file("logs/late/W2XYZ.txt") == w2xyz
+    expect read_file("logs/late/W2XYZ.txt") == usual_b
     expect read_file("logs/late/K1ABC_P.txt") is none
   })
 }
 
-test "a run changes no file but its own reports" (contents: List<u8>) with scenarios {
-  with_logs(() => {
+test "a run changes no file but its own reports" (contents: List<u8>) {
+  with_usual_logs(() => {
     name = each("out/K1ABC_P.txt", "out/W2XYZ.txt", "out/N3QQ.txt")
     write_file(name, contents)
     _ = run_command("logs out")
     expect read_file_bytes(name) == contents or contents.starts_with("Report for ")
-    expect read_file("logs/a") == k1abc and read_file("logs/b") == w2xyz
+    expect read_file("logs/a") == usual_a and read_file("logs/b") == usual_b
   })
 }
 
-test "a report that can't be saved is a failure" with scenarios {
-  with_logs(() => {
+test "a report that can't be saved is a failure" {
+  with_usual_logs(() => {
     write_file("out/W2XYZ.txt/in-the-way", "")
     result = run_command("logs out")
     expect result.exit_code == 3 and result.stderr.contains("the output is incomplete")
   })
 }
 
-test "a crash or a failing disk never leaves part of a report" with scenarios {
-  scenarios.run(main, autostart: false, files: [("logs/a", k1abc)], () => {
-    scenarios.check_all_or_nothing("logs out")
-  })
+test "a crash or a failing disk never leaves part of a report" {
+  with_logs([usual_a], () => { scenarios.check_all_or_nothing("logs out") })
 }
 
-test "Cabrillo logs are read as they come, alongside plain ones" with scenarios {
-  scenarios.run(main, autostart: false, () => {
-    write_file(
-      "logs/k1abc.log",
-      """
-        START-OF-LOG: 3.0
-        CONTEST: CQ-WPX-CW
-        CALLSIGN: K1ABC
-        CATEGORY-TRANSMITTER: TWO
-        ADDRESS: 1 Main St, Boston, MA
-        SOAPBOX: my old callsign: K1OLD
-        QSO: 14025 CW 2027-01-02 1200 K1ABC         599 0001  W2XYZ         599 0007  0
-        QSO:  7010 CW 2027-01-02 1210 K1ABC         599 0002  G4AAA         599 0001  1
-        QSO: 21030 CW 2027-01-02 1220 K1ABC         599 0003  JA1QQ         599 0120  0
-        END-OF-LOG:
-        """.replace("\n", "\r\n"),
-    )
-    write_file(
-      "logs/w2xyz.log",
-      """
-        # sent by mail
-        start-of-log: 2.0
-        qso:\t14026.5\tcw\t2027-01-02\t1202\tw2xyz\t599\t7\tk1abd\t599\t1
-        callsign: w2xyz
-        """,
-    )
-    write_file(
-      "logs/g4aaa.log",
-      """
-        CALLSIGN: G4AAA
-        2027-01-02 12:09, 40m, K1ABC, 599 1, 599 2
-        """,
-    )
+test "Cabrillo logs are read as they come, alongside plain ones" {
+  k1abc = """
+    START-OF-LOG: 3.0
+    CONTEST: CQ-WPX-CW
+    CALLSIGN: K1ABC
+    CATEGORY-TRANSMITTER: TWO
+    ADDRESS: 1 Main St, Boston, MA
+    SOAPBOX: my old callsign: K1OLD
+    QSO: 14025 CW 2027-01-02 1200 K1ABC         599 0001  W2XYZ         599 0007  0
+    QSO:  7010 CW 2027-01-02 1210 K1ABC         599 0002  G4AAA         599 0001  1
+    QSO: 21030 CW 2027-01-02 1220 K1ABC         599 0003  JA1QQ         599 0120  0
+    END-OF-LOG:
+    """.replace("\n", "\r\n")
+  w2xyz = """
+    # sent by mail
+    start-of-log: 2.0
+    qso:\t14026.5\tcw\t2027-01-02\t1202\tw2xyz\t599\t7\tk1abd\t599\t1
+    callsign: w2xyz
+    """
+  g4aaa = log_text("G4AAA", ["12:09, 40m, K1ABC, 599 1, 599 2"])
 
-    result = run_command("logs reports")
+  with_logs([k1abc, w2xyz, g4aaa], () => {
+    result = run_command("logs out")
     expect result.exit_code == 0
-    expect result.stdout == """
-      station  confirmed  miscopied  duplicated  absent  uncheckable  unreadable
-      G4AAA    1          0          0           0       0            0
-      K1ABC    2          0          0           0       1            0
-      W2XYZ    0          1          0           0       0            0
-
-      """
+    expect result.stdout == summary([
+      "G4AAA    1          0          0           0       0            0",
+      "K1ABC    2          0          0           0       1            0",
+      "W2XYZ    0          1          0           0       0            0",
+    ])
   })
 }
 
-test "too much or too little received costs only the one who copied it" with scenarios {
-  scenarios.run(main, autostart: false, () => {
-    write_file(
-      "logs/k1abc.log",
-      """
-        START-OF-LOG: 3.0
-        CALLSIGN: K1ABC
-        QSO: 1830 CW 2027-01-02 1000 K1ABC 599 1 W2XYZ 599 11
-        QSO: 3520 CW 2027-01-02 1100 K1ABC 599 2 W2XYZ 599 12
-        QSO: 7020 CW 2027-01-02 1200 K1ABC 599 3 W2XYZ 599 13
-        QSO: 14020 CW 2027-01-02 1300 K1ABC 599 4 W2XYZ 599 14
-        QSO: 21020 CW 2027-01-02 1400 K1ABC 599 5 W2XYZ 599 15
-        QSO: 28020 CW 2027-01-02 1500 K1ABC 599 6 W2XYZ 599 16
-        END-OF-LOG:
-        """,
-    )
-    write_file(
-      "logs/w2xyz.log",
-      """
-        START-OF-LOG: 3.0
-        CALLSIGN: W2XYZ
-        QSO: 1830 CW 2027-01-02 1000 W2XYZ 599 11 K1ABC
-        QSO: 3520 CW 2027-01-02 1100 W2XYZ 599 12 K1ABC 599
-        QSO: 7020 CW 2027-01-02 1200 W2XYZ 599 13 K1ABC 599 3 2
-        QSO: 14020 CW 2027-01-02 1300 W2XYZ 599 14 K1ABC 599 4 1
-        QSO: 21020 CW 2027-01-02 1400 W2XYZ 599 15 K1ABC 599 5 0 1
-        QSO: 28020 CW 2027-01-02 1500 W2XYZ 599 16
-        END-OF-LOG:
-        """,
-    )
+test "too much or too little received costs only the one who copied it" {
+  k1abc = cabrillo_text("K1ABC", [
+    "QSO: 1830 CW 2027-01-02 1000 K1ABC 599 1 W2XYZ 599 11",
+    "QSO: 3520 CW 2027-01-02 1100 K1ABC 599 2 W2XYZ 599 12",
+    "QSO: 7020 CW 2027-01-02 1200 K1ABC 599 3 W2XYZ 599 13",
+    "QSO: 14020 CW 2027-01-02 1300 K1ABC 599 4 W2XYZ 599 14",
+    "QSO: 21020 CW 2027-01-02 1400 K1ABC 599 5 W2XYZ 599 15",
+    "QSO: 28020 CW 2027-01-02 1500 K1ABC 599 6 W2XYZ 599 16",
+  ])
+  w2xyz = cabrillo_text("W2XYZ", [
+    "QSO: 1830 CW 2027-01-02 1000 W2XYZ 599 11 K1ABC",
+    "QSO: 3520 CW 2027-01-02 1100 W2XYZ 599 12 K1ABC 599",
+    "QSO: 7020 CW 2027-01-02 1200 W2XYZ 599 13 K1ABC 599 3 2",
+    "QSO: 14020 CW 2027-01-02 1300 W2XYZ 599 14 K1ABC 599 4 1",
+    "QSO: 21020 CW 2027-01-02 1400 W2XYZ 599 15 K1ABC 599 5 0 1",
+    "QSO: 28020 CW 2027-01-02 1500 W2XYZ 599 16",
+  ])
 
-    result = run_command("logs reports")
+  with_logs([k1abc, w2xyz], () => {
+    result = run_command("logs out")
     expect result.exit_code == 1
-    expect result.stdout == """
-      station  confirmed  miscopied  duplicated  absent  uncheckable  unreadable
-      K1ABC    5          0          0           1       0            0
-      W2XYZ    1          4          0           0       0            1
-
-      """
-    expect result.stderr.contains("w2xyz.log:8: expected a frequency, mode, date")
+    expect result.stdout == summary([
+      "K1ABC    5          0          0           1       0            0",
+      "W2XYZ    1          4          0           0       0            1",
+    ])
+    expect result.stderr.contains("crosscheck: b:8: expected a frequency, mode, date")
   })
 }
 
-test "a bad QSO is unreadable, and END-OF-LOG ends nothing" with scenarios {
-  scenarios.run(main, autostart: false, () => {
-    write_file(
-      "logs/k1abc.log",
-      """
-        START-OF-LOG: 3.0
-        CALLSIGN: K1ABC
-        QSO: 1800 CW 2027-01-02 0000 K1ABC 599 1 W2XYZ 599 1
-        QSO: 14350 CW 2027-01-02 0100 K1ABC 599 2 W2XYZ 599 2
-        QSO: 14350.1 CW 2027-01-02 0200 K1ABC 599 3 W2XYZ 599 3
-        QSO: 6999 CW 2027-01-02 0300 K1ABC 599 4 G4AAA 599 1
-        QSO: 7000 ZZ 2027-01-02 0400 K1ABC 599 5 G4AAA 599 2
-        QSO: 7000 CW 2027-01-02 0460 K1ABC 599 6 G4AAA 599 3
-        2027-01-02 05:00, 40m, G4AAA, 599 7, 599 4
-        END-OF-LOG:
-        QSO: 29700 FM 2027-01-02 2359 K1ABC/P 59 8 W2XYZ 59 4
-        """,
-    )
-    write_file(
-      "logs/w2xyz.log",
-      """
-        CALLSIGN: W2XYZ
-        2027-01-02 00:00, 160m, K1ABC, 599 1, 599 1
-        2027-01-02 01:00, 20m, K1ABC, 599 2, 599 2
-        2027-01-02 02:00, 20m, K1ABC, 599 3, 599 3
-        2027-01-02 23:59, 10m, K1ABC, 59 4, 59 8
-        """,
-    )
+test "a bad QSO is unreadable, and END-OF-LOG ends nothing" {
+  k1abc = cabrillo_text("K1ABC", [
+    "QSO: 1800 CW 2027-01-02 0000 K1ABC 599 1 W2XYZ 599 1",
+    "QSO: 14350 CW 2027-01-02 0100 K1ABC 599 2 W2XYZ 599 2",
+    "QSO: 14350.1 CW 2027-01-02 0200 K1ABC 599 3 W2XYZ 599 3",
+    "QSO: 6999 CW 2027-01-02 0300 K1ABC 599 4 G4AAA 599 1",
+    "QSO: 7000 ZZ 2027-01-02 0400 K1ABC 599 5 G4AAA 599 2",
+    "QSO: 7000 CW 2027-01-02 0460 K1ABC 599 6 G4AAA 599 3",
+    "2027-01-02 05:00, 40m, G4AAA, 599 7, 599 4",
+    "END-OF-LOG:",
+    "QSO: 29700 FM 2027-01-02 2359 K1ABC/P 59 8 W2XYZ 59 4",
+  ])
+  w2xyz = log_text("W2XYZ", [
+    "00:00, 160m, K1ABC, 599 1, 599 1",
+    "01:00, 20m, K1ABC, 599 2, 599 2",
+    "02:00, 20m, K1ABC, 599 3, 599 3",
+    "23:59, 10m, K1ABC, 59 4, 59 8",
+  ])
 
-    result = run_command("logs reports")
+  with_logs([k1abc, w2xyz], () => {
+    result = run_command("logs out")
     expect result.exit_code == 1
-    expect result.stdout == """
-      station  confirmed  miscopied  duplicated  absent  uncheckable  unreadable
-      K1ABC    3          0          0           0       0            5
-      W2XYZ    3          0          0           1       0            0
-
-      """
-    expect result.stderr.contains("k1abc.log:9: expected a tag such as QSO:")
+    expect result.stdout == summary([
+      "K1ABC    3          0          0           0       0            5",
+      "W2XYZ    3          0          0           1       0            0",
+    ])
+    expect result.stderr.contains("crosscheck: a:9: expected a tag such as QSO:")
   })
 }
 
-test "a log that's joined to END-OF-LOG is refused" with scenarios {
-  scenarios.run(main, autostart: false, () => {
-    write_file(
-      "logs/joined.log",
-      """
-        START-OF-LOG: 3.0
-        CALLSIGN: K1ABC
-        QSO: 14025 CW 2027-01-02 1200 K1ABC 599 1 W2XYZ 599 1
-        END-OF-LOG:CALLSIGN: G4AAA
-        2027-01-02 12:05, 20m, W2XYZ, 599 1, 599 2
-        """,
-    )
-    write_file(
-      "logs/w2xyz.log",
-      """
-        CALLSIGN: W2XYZ
-        2027-01-02 12:00, 20m, K1ABC, 599 1, 599 1
-        """,
-    )
+test "a log that's joined to END-OF-LOG is refused" {
+  joined = cabrillo_text("K1ABC", [
+    "QSO: 14025 CW 2027-01-02 1200 K1ABC 599 1 W2XYZ 599 1",
+    "END-OF-LOG:CALLSIGN: G4AAA",
+    "2027-01-02 12:05, 20m, W2XYZ, 599 1, 599 2",
+  ])
+  w2xyz = log_text("W2XYZ", ["12:00, 20m, K1ABC, 599 1, 599 1"])
 
-    result = run_command("logs reports")
+  with_logs([joined, w2xyz], () => {
+    result = run_command("logs out")
     expect result.exit_code == 2
     expect result.stdout == ""
-    expect result.stderr.contains("joined.log:4: the file has CALLSIGN lines for two stations")
+    expect result.stderr.contains("crosscheck: a:4: the file has CALLSIGN lines for two stations")
   })
 }
 
-test "an exchange has at least one word, and plain logs ignore its length" with scenarios {
-  with_logs(() => {
+test "an exchange has at least one word, and plain logs ignore its length" {
+  with_usual_logs(() => {
     expect run_command("logs out --exchange-words={each("0", "-1", "two")}").exit_code == 2
     expect run_command("logs out --exchange-words 1") == run_command("logs out")
   })
 }
 
-test "an X-QSO earns nothing, and confirms one entry" with scenarios {
-  scenarios.run(main, autostart: false, () => {
-    write_file(
-      "logs/k1abc.log",
-      """
-        START-OF-LOG: 3.0
-        CALLSIGN: K1ABC
-        X-QSO: 14025 CW 2027-01-02 1200 K1ABC 599 1 W2XYZ 599 1
-        X-QSO: 7025 CW 2027-01-02 1300 K1ABC 599 2 G4AAB 599 1
-        X-QSO: 21025 CW 2027-01-02 1400 K1ABC 599 3 JA1QQ 599 9
-        X-QSO: 3525 CW 2027-01-02 1500 K1ABC 599 4 W2XYZ 599 2
-        X-QSO: 28025 CW 2027-01-02 1600 K1ABC 599 5 G4AAA 599 2
-        END-OF-LOG:
-        """,
-    )
-    write_file(
-      "logs/w2xyz.log",
-      """
-        START-OF-LOG: 3.0
-        CALLSIGN: W2XYZ
-        QSO: 14025 CW 2027-01-02 1200 W2XYZ 599 1 K1ABC 599 1
-        QSO: 14025 CW 2027-01-02 1201 W2XYZ 599 1 K1ABC 599 1
-        X-QSO: 3525 CW 2027-01-02 1500 W2XYZ 599 2 K1ABC 599 4
-        END-OF-LOG:
-        """,
-    )
-    write_file(
-      "logs/g4aaa.log",
-      """
-        CALLSIGN: G4AAA
-        2027-01-02 13:00, 40m, K1ABC, 599 1, 599 2
-        2027-01-02 16:00, 10m, K1ABC, 599 2, 599 55
-        """,
-    )
+test "an X-QSO earns nothing, and confirms one entry" {
+  k1abc = cabrillo_text("K1ABC", [
+    "X-QSO: 14025 CW 2027-01-02 1200 K1ABC 599 1 W2XYZ 599 1",
+    "X-QSO: 7025 CW 2027-01-02 1300 K1ABC 599 2 G4AAB 599 1",
+    "X-QSO: 21025 CW 2027-01-02 1400 K1ABC 599 3 JA1QQ 599 9",
+    "X-QSO: 3525 CW 2027-01-02 1500 K1ABC 599 4 W2XYZ 599 2",
+    "X-QSO: 28025 CW 2027-01-02 1600 K1ABC 599 5 G4AAA 599 2",
+  ])
+  w2xyz = cabrillo_text("W2XYZ", [
+    "QSO: 14025 CW 2027-01-02 1200 W2XYZ 599 1 K1ABC 599 1",
+    "QSO: 14025 CW 2027-01-02 1201 W2XYZ 599 1 K1ABC 599 1",
+    "X-QSO: 3525 CW 2027-01-02 1500 W2XYZ 599 2 K1ABC 599 4",
+  ])
+  g4aaa = log_text("G4AAA", ["13:00, 40m, K1ABC, 599 1, 599 2", "16:00, 10m, K1ABC, 599 2, 599 55"])
 
-    result = run_command("logs reports")
+  with_logs([k1abc, w2xyz, g4aaa], () => {
+    result = run_command("logs out")
     expect result.exit_code == 0
-    expect result.stdout == """
-      station  confirmed  miscopied  duplicated  absent  uncheckable  unreadable  unclaimed
-      G4AAA    1          1          0           0       0            0           0
-      K1ABC    0          0          0           0       0            0           5
-      W2XYZ    1          0          1           0       0            0           1
+    expect result.stdout == summary_with(
+      ["unclaimed"],
+      [
+        "G4AAA    1          1          0           0       0            0           0",
+        "K1ABC    0          0          0           0       0            0           5",
+        "W2XYZ    1          0          1           0       0            0           1",
+      ],
+    )
 
-      """
-
-    expect report_has("reports/K1ABC.txt", "unclaimed: line 2 of G4AAA's log\n")
-    expect report_has("reports/K1ABC.txt", "unclaimed: not paired\n")
-    expect report_has("reports/G4AAA.txt", "unreadable   0\nunclaimed    0\n")
+    expect report_has("out/K1ABC.txt", "unclaimed: line 2 of G4AAA's log\n")
+    expect report_has("out/K1ABC.txt", "unclaimed: not paired\n")
+    expect report_has("out/G4AAA.txt", "unreadable   0\nunclaimed    0\n")
   })
 }
 
-test "an unreadable X-QSO isn't counted as unclaimed" with scenarios {
-  with_logs(() => {
+test "an unreadable X-QSO isn't counted as unclaimed" {
+  with_usual_logs(() => {
     write_file("logs/c", "START-OF-LOG:\nCALLSIGN: N3QQ\nX-QSO: 14025 CW\n")
     result = run_command("logs out")
-    expect result.exit_code == 1 and result.stdout.starts_with(header)
+    expect result.exit_code == 1 and result.stdout.starts_with(summary([]))
   })
 }
 
-test "only the contacts from the first minute to the last earn credit" with scenarios {
-  scenarios.run(main, autostart: false, () => {
-    write_file(
-      "logs/k.log",
-      """
-        CALLSIGN: K1ABC
-        2027-01-02 11:59, 40m, W2XYZ, 599 1, 599 1
-        2027-01-02 12:00, 20m, W2XYZ, 599 2, 599 2
-        2027-01-03 11:59, 15m, W2XYZ, 599 3, 599 3
-        2027-01-03 12:00, 10m, W2XYZ, 599 4, 599 4
-        """,
-    )
-    write_file(
-      "logs/w.log",
-      """
-        CALLSIGN: W2XYZ
-        2027-01-02 11:59, 40m, K1ABC, 599 1, 599 1
-        2027-01-02 12:00, 20m, K1ABC, 599 2, 599 2
-        2027-01-03 11:59, 15m, K1ABC, 599 3, 599 3
-        2027-01-03 12:00, 10m, K1ABC, 599 4, 599 4
-        """,
-    )
+test "only the contacts from the first minute to the last earn credit" {
+  k1abc = """
+    CALLSIGN: K1ABC
+    2027-01-02 11:59, 40m, W2XYZ, 599 1, 599 1
+    2027-01-02 12:00, 20m, W2XYZ, 599 2, 599 2
+    2027-01-03 11:59, 15m, W2XYZ, 599 3, 599 3
+    2027-01-03 12:00, 10m, W2XYZ, 599 4, 599 4
+    """
+  w2xyz = """
+    CALLSIGN: W2XYZ
+    2027-01-02 11:59, 40m, K1ABC, 599 1, 599 1
+    2027-01-02 12:00, 20m, K1ABC, 599 2, 599 2
+    2027-01-03 11:59, 15m, K1ABC, 599 3, 599 3
+    2027-01-03 12:00, 10m, K1ABC, 599 4, 599 4
+    """
 
-    result = run_command("logs reports --start '2027-01-02 12:00' --end '2027-01-03 11:59'")
+  with_logs([k1abc, w2xyz], () => {
+    result = run_command("logs out --start '2027-01-02 12:00' --end '2027-01-03 11:59'")
     expect result.exit_code == 0
-    expect result.stdout == """
-      station  confirmed  miscopied  duplicated  absent  uncheckable  unreadable  outside
-      K1ABC    2          0          0           0       0            0           2
-      W2XYZ    2          0          0           0       0            0           2
-
-      """
+    expect result.stdout == summary_with(
+      ["outside"],
+      [
+        "K1ABC    2          0          0           0       0            0           2",
+        "W2XYZ    2          0          0           0       0            0           2",
+      ],
+    )
   })
 }
 
-test "an X-QSO and an unreadable line stay what they are outside the period" with scenarios {
-  scenarios.run(main, autostart: false, () => {
-    write_file(
-      "logs/k.cbr",
-      """
-        START-OF-LOG: 3.0
-        CALLSIGN: K1ABC
-        QSO: 14025 CW 2026-12-31 0900 K1ABC 599 1 W2XYZ 599 1
-        QSO: 7010 CW 2027-01-03 1300 K1ABC 599 2 W2XYZ 599 2
-        X-QSO: 21010 CW 2027-01-03 1400 K1ABC 599 3 W2XYZ 599 3
-        QSO: 9999 CW 2027-01-03 1500 K1ABC 599 4 G4AAA 599 1
-        END-OF-LOG:
-        """,
-    )
-    write_file(
-      "logs/w.log",
-      """
-        CALLSIGN: W2XYZ
-        2026-12-31 09:00, 20m, K1ABC, 599 1, 599 1
-        2027-01-03 13:00, 40m, K1ABC, 599 2, 599 2
-        2027-01-03 14:00, 15m, K1ABC, 599 3, 599 3
-        """,
-    )
+test "an X-QSO and an unreadable line stay what they are outside the period" {
+  k1abc = cabrillo_text("K1ABC", [
+    "QSO: 14025 CW 2026-12-31 0900 K1ABC 599 1 W2XYZ 599 1",
+    "QSO: 7010 CW 2027-01-03 1300 K1ABC 599 2 W2XYZ 599 2",
+    "X-QSO: 21010 CW 2027-01-03 1400 K1ABC 599 3 W2XYZ 599 3",
+    "QSO: 9999 CW 2027-01-03 1500 K1ABC 599 4 G4AAA 599 1",
+  ])
+  w2xyz = """
+    CALLSIGN: W2XYZ
+    2026-12-31 09:00, 20m, K1ABC, 599 1, 599 1
+    2027-01-03 13:00, 40m, K1ABC, 599 2, 599 2
+    2027-01-03 14:00, 15m, K1ABC, 599 3, 599 3
+    """
 
-    result = run_command("logs reports --end '2027-01-03 11:59'")
+  with_logs([k1abc, w2xyz], () => {
+    result = run_command("logs out --end '2027-01-03 11:59'")
     expect result.exit_code == 1
-    expect result.stdout == """
-      station  confirmed  miscopied  duplicated  absent  uncheckable  unreadable  unclaimed  outside
-      K1ABC    1          0          0           0       0            1           1          1
-      W2XYZ    1          0          0           0       0            0           0          2
-
-      """
-    expect result.stderr.contains("k.cbr:6:")
+    expect result.stdout == summary_with(
+      ["unclaimed", "outside"],
+      [
+        "K1ABC    1          0          0           0       0            1           1          1",
+        "W2XYZ    1          0          0           0       0            0           0          2",
+      ],
+    )
+    expect result.stderr.contains("crosscheck: a:6:")
   })
 }
 
-test "a period may be one minute, and its total is shown even if it's 0" with scenarios {
-  scenarios.run(main, autostart: false, () => {
-    write_file(
-      "logs/k.log",
-      """
-        CALLSIGN: K1ABC
-        2027-01-02 12:00, 20m, W2XYZ, 599 1, 599 7
-        """,
-    )
-    write_file(
-      "logs/w.log",
-      """
-        CALLSIGN: W2XYZ
-        2027-01-02 12:00, 20m, K1ABD, 599 7, 599 1
-        """,
-    )
+test "a period may be one minute, and its total is shown even if it's 0" {
+  k1abc = log_text("K1ABC", ["12:00, 20m, W2XYZ, 599 1, 599 7"])
+  w2xyz = log_text("W2XYZ", ["12:00, 20m, K1ABD, 599 7, 599 1"])
 
-    result = run_command("logs reports --start '2027-01-02 12:00' --end '2027-01-02 12:00'")
+  with_logs([k1abc, w2xyz], () => {
+    result = run_command("logs out --start '2027-01-02 12:00' --end '2027-01-02 12:00'")
     expect result.exit_code == 0
-    expect result.stdout == """
-      station  confirmed  miscopied  duplicated  absent  uncheckable  unreadable  outside
-      K1ABC    1          0          0           0       0            0           0
-      W2XYZ    0          1          0           0       0            0           0
-
-      """
+    expect result.stdout == summary_with(
+      ["outside"],
+      [
+        "K1ABC    1          0          0           0       0            0           0",
+        "W2XYZ    0          1          0           0       0            0           0",
+      ],
+    )
   })
 }
 
-test "a start that's later than the end is refused" with scenarios {
-  with_logs(() => {
+test "a start that's later than the end is refused" {
+  with_usual_logs(() => {
     result = run_command("logs out --start '2027-01-02 12:01' --end '2027-01-02 12:00'")
     expect result.exit_code == 2 and result.stdout == ""
     expect result.stderr.contains("--start is later than the end")
@@ -567,8 +481,8 @@ test "a start that's later than the end is refused" with scenarios {
   })
 }
 
-test "a bad time is refused, by its option's name" with scenarios {
-  with_logs(() => {
+test "a bad time is refused, by its option's name" {
+  with_usual_logs(() => {
     option = each("--start", "--end")
     time = each("2027-02-30 12:00", "2027-01-02 24:00", "2027-01-02 1200", "2027-01-02", "")
     result = run_command("logs out {option} '{time}'")
@@ -578,131 +492,84 @@ test "a bad time is refused, by its option's name" with scenarios {
   })
 }
 
-test "a Cabrillo log whose entries all give another own call is refused" with scenarios {
-  scenarios.run(main, autostart: false, () => {
-    write_file(
-      "logs/slip.log",
-      """
-        START-OF-LOG: 3.0
-        CALLSIGN: K1ABD
-        QSO: 14025 CW 2027-01-02 1200 K1ABC 599 1 W2XYZ 599 7
-        QSO: 7025 CW 2027-01-02 1300 K1ABC 599 2 W2XYZ 599 8
-        END-OF-LOG:
-        """,
-    )
-    write_file("logs/w2xyz.log", log_text("W2XYZ", [
-      "12:00, 20m, K1ABC, 599 7, 599 1",
-      "13:00, 40m, K1ABC, 599 8, 599 2",
-    ]))
+test "a Cabrillo log whose entries all give another own call is refused" {
+  slip = cabrillo_text("K1ABD", [
+    "QSO: 14025 CW 2027-01-02 1200 K1ABC 599 1 W2XYZ 599 7",
+    "QSO: 7025 CW 2027-01-02 1300 K1ABC 599 2 W2XYZ 599 8",
+  ])
+  w2xyz = log_text("W2XYZ", ["12:00, 20m, K1ABC, 599 7, 599 1", "13:00, 40m, K1ABC, 599 8, 599 2"])
 
-    result = run_command("logs reports")
-    expect result == refusal([
-      "slip.log: its CALLSIGN line says K1ABD, but its first entry's own call is K1ABC",
-    ])
-    expect read_file("reports/W2XYZ.txt") is none
+  with_logs([slip, w2xyz], () => {
+    result = run_command("logs out")
+    expect result
+      == refusal(["a: its CALLSIGN line says K1ABD, but its first entry's own call is K1ABC"])
+    expect read_file("out/W2XYZ.txt") is none
   })
 }
 
-test "one entry with the station as its own call is enough, and an empty log needs none"
-    with scenarios {
-  scenarios.run(main, autostart: false, () => {
-    write_file(
-      "logs/k1abc.log",
-      """
-        START-OF-LOG: 3.0
-        CALLSIGN: K1ABC
-        QSO: 14025 CW 2027-01-02 1200 K1ABC/P 599 1 W2XYZ 599 7
-        X-QSO: 7025 CW 2027-01-02 1300 k1abc 599 2 W2XYZ 599 8
-        END-OF-LOG:
-        """,
-    )
-    write_file("logs/w2xyz.log", log_text("W2XYZ", [
-      "12:00, 20m, K1ABC, 599 7, 599 1",
-      "13:00, 40m, K1ABC, 599 8, 599 2",
-    ]))
-    write_file(
-      "logs/g4aaa.log",
-      """
-        START-OF-LOG: 3.0
-        CALLSIGN: G4AAA
-        END-OF-LOG:
-        """,
-    )
+test "one entry with the station as its own call is enough, and an empty log needs none" {
+  k1abc = cabrillo_text("K1ABC", [
+    "QSO: 14025 CW 2027-01-02 1200 K1ABC/P 599 1 W2XYZ 599 7",
+    "X-QSO: 7025 CW 2027-01-02 1300 k1abc 599 2 W2XYZ 599 8",
+  ])
+  w2xyz = log_text("W2XYZ", ["12:00, 20m, K1ABC, 599 7, 599 1", "13:00, 40m, K1ABC, 599 8, 599 2"])
+  g4aaa = cabrillo_text("G4AAA", [])
 
-    result = run_command("logs reports")
+  with_logs([k1abc, w2xyz, g4aaa], () => {
+    result = run_command("logs out")
     expect result.exit_code == 0
-    expect result.stdout == """
-      station  confirmed  miscopied  duplicated  absent  uncheckable  unreadable  unclaimed
-      G4AAA    0          0          0           0       0            0           0
-      K1ABC    1          0          0           0       0            0           1
-      W2XYZ    2          0          0           0       0            0           0
-
-      """
+    expect result.stdout == summary_with(
+      ["unclaimed"],
+      [
+        "G4AAA    0          0          0           0       0            0           0",
+        "K1ABC    1          0          0           0       0            0           1",
+        "W2XYZ    2          0          0           0       0            0           0",
+      ],
+    )
   })
 }
 
 const stray = "a contact is out of place, perhaps from a mistyped tag or a run-on line\n"
 
-test "a contact with a mistyped tag, or run on to a header, is unreadable" with scenarios {
-  scenarios.run(main, autostart: false, () => {
-    write_file(
-      "logs/k1abc.log",
-      """
-        START-OF-LOG: 3.0
-        CALLSIGN: K1ABC
-        OFFTIME: 2027-01-02 0300 2027-01-02 0743
-        SOAPBOX: First CW contest, from 2027-01-02 1200 on
-        QSO: 14025 CW 2027-01-02 1200 K1ABC 599 1 W2XYZ 599 7
-        QTC: 14025 CW 2027-01-02 1201 W2XYZ 001/1 K1ABC 1100 G4AAA 12
-        # QSO: 14025 CW 2027-01-02 1202 K1ABC 599 1 W2XYZ 599 7
-        QS0: 7025 CW 2027-01-02 1300 K1ABC 599 2 W2XYZ 599 8
-        SOAPBOX: Good funqso: 21025 ry 2027-01-02 1400 k1abc 599 3 g4aaa 599 1
-        END-OF-LOG:QSO: 28400 PH 2027-01-02 1500 K1ABC 59 4 G4AAA 59 2
-        """,
-    )
-    write_file("logs/w2xyz.log", log_text("W2XYZ", [
-      "12:00, 20m, K1ABC, 599 7, 599 1",
-      "13:00, 40m, K1ABC, 599 8, 599 2",
-    ]))
+test "a contact with a mistyped tag, or run on to a header, is unreadable" {
+  k1abc = cabrillo_text("K1ABC", [
+    "OFFTIME: 2027-01-02 0300 2027-01-02 0743",
+    "SOAPBOX: First CW contest, from 2027-01-02 1200 on",
+    "QSO: 14025 CW 2027-01-02 1200 K1ABC 599 1 W2XYZ 599 7",
+    "QTC: 14025 CW 2027-01-02 1201 W2XYZ 001/1 K1ABC 1100 G4AAA 12",
+    "# QSO: 14025 CW 2027-01-02 1202 K1ABC 599 1 W2XYZ 599 7",
+    "QS0: 7025 CW 2027-01-02 1300 K1ABC 599 2 W2XYZ 599 8",
+    "SOAPBOX: Good funqso: 21025 ry 2027-01-02 1400 k1abc 599 3 g4aaa 599 1",
+    "END-OF-LOG:QSO: 28400 PH 2027-01-02 1500 K1ABC 59 4 G4AAA 59 2",
+  ])
+  w2xyz = log_text("W2XYZ", ["12:00, 20m, K1ABC, 599 7, 599 1", "13:00, 40m, K1ABC, 599 8, 599 2"])
 
-    result = run_command("logs reports")
+  with_logs([k1abc, w2xyz], () => {
+    result = run_command("logs out")
     expect result.exit_code == 1
-    expect result.stdout == """
-      station  confirmed  miscopied  duplicated  absent  uncheckable  unreadable
-      K1ABC    1          0          0           0       0            3
-      W2XYZ    1          0          0           1       0            0
-
-      """
-    expect result.stderr == [8, 9, 10].map(line => "crosscheck: k1abc.log:{line}: {stray}").join("")
-    expect report_has("reports/K1ABC.txt", "Line 8 is unreadable: {stray}  QS0: 7025 CW")
+    expect result.stdout == summary([
+      "K1ABC    1          0          0           0       0            3",
+      "W2XYZ    1          0          0           1       0            0",
+    ])
+    expect result.stderr == [8, 9, 10].map(line => "crosscheck: a:{line}: {stray}").join("")
+    expect report_has("out/K1ABC.txt", "Line 8 is unreadable: {stray}  QS0: 7025 CW")
   })
 }
 
-test "an entry that has another run on to it is unreadable" with scenarios {
-  scenarios.run(main, autostart: false, () => {
-    write_file(
-      "logs/k1abc.log",
-      """
-        START-OF-LOG: 3.0
-        CALLSIGN: K1ABC
-        QSO: 14025 CW 2027-01-02 1200 K1ABC 599 1 W2XYZ 599 7QSO: 7025 CW 2027-01-02 1300 K1ABC 599 2 W2XYZ 599 8
-        QSO: 21025 CW 2027-01-02 1400 K1ABC 599 3 G4AAA 599 1
-        END-OF-LOG:
-        """,
-    )
-    write_file("logs/w2xyz.log", log_text("W2XYZ", [
-      "12:00, 20m, K1ABC, 599 7, 599 1",
-      "13:00, 40m, K1ABC, 599 8, 599 2",
-    ]))
+test "an entry that has another run on to it is unreadable" {
+  k1abc = cabrillo_text("K1ABC", [
+    "QSO: 14025 CW 2027-01-02 1200 K1ABC 599 1 W2XYZ 599 7QSO: 7025 CW 2027-01-02 1300 K1ABC 599 2 W2XYZ 599 8",
+    "QSO: 21025 CW 2027-01-02 1400 K1ABC 599 3 G4AAA 599 1",
+  ])
+  w2xyz = log_text("W2XYZ", ["12:00, 20m, K1ABC, 599 7, 599 1", "13:00, 40m, K1ABC, 599 8, 599 2"])
 
-    result = run_command("logs reports")
+  with_logs([k1abc, w2xyz], () => {
+    result = run_command("logs out")
     expect result.exit_code == 1
-    expect result.stdout == """
-      station  confirmed  miscopied  duplicated  absent  uncheckable  unreadable
-      K1ABC    0          0          0           0       1            1
-      W2XYZ    0          0          0           2       0            0
-
-      """
-    expect result.stderr == "crosscheck: k1abc.log:3: {stray}"
+    expect result.stdout == summary([
+      "K1ABC    0          0          0           0       1            1",
+      "W2XYZ    0          0          0           2       0            0",
+    ])
+    expect result.stderr == "crosscheck: a:3: {stray}"
   })
 }
