@@ -1,4 +1,4 @@
-// These tests run the real main on a simulated machine.
+// These tests run the real main on a simulated machine. The rules for verdicts are in verdicts/.
 import random
 import server/scenarios { CommandResult, read_file, read_file_bytes, run_command, write_file }
 import ./helpers { cabrillo_text, log_text }
@@ -35,6 +35,8 @@ fn refusal(reasons: [Str]) -> CommandResult {
   CommandResult { exit_code: 2, stderr: "{lines}crosscheck: no reports were written\n" }
 }
 
+// ---- A whole run ----
+
 test "each entrant gets a report, and the judge a summary" {
   with_usual_logs(() => {
     expect run_command("logs out") == CommandResult {
@@ -46,95 +48,6 @@ test "each entrant gets a report, and the judge a summary" {
 
     expect report_has("out/K1ABC_P.txt", "confirmed: line 2 of W2XYZ's log")
     expect report_has("out/W2XYZ.txt", "confirmed: line 2 of K1ABC/P's log")
-  })
-}
-
-test "a second run replaces the reports, even inside the folder of logs" {
-  with_usual_logs(() => {
-    write_file("logs/.hidden", "not a log")
-    expect run_command("logs logs/out").exit_code == 0
-    expect run_command("logs logs/out --tolerance 3").exit_code == 0
-    expect report_has("logs/out/W2XYZ.txt", "absent: K1ABC/P's log has no entry for it")
-  })
-}
-
-test "an unreadable line is reported, and the rest is checked" {
-  with_usual_logs(() => {
-    write_file("logs/b", usual_b + "noon, 20m, N3QQ, 1, 2\n")
-    result = run_command("logs out")
-    expect result.exit_code == 1
-    expect result.stderr == "crosscheck: b:3: expected a time such as 2027-01-02 13:45\n"
-    expect report_has("out/W2XYZ.txt", "Line 3 is unreadable")
-    expect report_has("out/W2XYZ.txt", "confirmed: line 2")
-  })
-}
-
-test "entries after a lone CR are checked" {
-  k1abc = "CALLSIGN: K1ABC\n# 20m run\r"
-    + "2027-01-02 12:00, 20m, W2XYZ, 599 1, 599 1\r2027-01-02 12:05, 20m, G4AAA, 599 2, 599 1\r"
-  w2xyz = log_text("W2XYZ", ["12:00, 20m, K1ABC, 599 1, 599 1"])
-
-  with_logs([k1abc, w2xyz], () => {
-    expect run_command("logs out") == CommandResult {
-      stdout: summary([
-        "K1ABC    1          0          0           0       1            0",
-        "W2XYZ    1          0          0           0       0            0",
-      ]),
-    }
-  })
-}
-
-test "a lone CR and a CR LF each count as one line end" {
-  k1abc = "CALLSIGN: K1ABC\r\r\n2027-01-02 12:00, 20m, W2XYZ, 599 1, 599 1\rjunk\r"
-  w2xyz = "CALLSIGN: W2XYZ\r2027-01-02 12:00, 20m, K1ABC, 599 1, 599 1\r"
-
-  with_logs([k1abc, w2xyz], () => {
-    expect run_command("logs out") == CommandResult {
-      exit_code: 1,
-      stdout: summary([
-        "K1ABC    1          0          0           0       0            1",
-        "W2XYZ    1          0          0           0       0            0",
-      ]),
-      stderr: "crosscheck: a:4: expected five fields: time, band, call, sent, received\n",
-    }
-  })
-}
-
-test "every file that stops the check is named, and nothing is written" {
-  with_usual_logs(() => {
-    write_file("logs/c", usual_b)
-    write_file("logs/d", "Dear judge,")
-    expect run_command("logs out") == refusal([
-      "b and c are both logs from W2XYZ",
-      "d isn't a log: it doesn't begin with a line such as CALLSIGN: K1ABC",
-    ])
-    expect read_file("out/K1ABC_P.txt") is none
-  })
-}
-
-test "two logs that are joined at a comment are refused" {
-  joined = log_text("K1ABC", ["12:00, 20m, W2XYZ, 599 1, 599 1"])
-    + "# 73"
-    + log_text("G4AAA", ["12:05, 20m, W2XYZ, 599 1, 599 2"])
-  w2xyz = log_text("W2XYZ", ["12:00, 20m, K1ABC, 599 1, 599 1", "12:05, 20m, G4AAA, 599 2, 599 1"])
-
-  with_logs([joined, w2xyz], () => {
-    expect run_command("logs out") == refusal(["a:3: the file has CALLSIGN lines for two stations"])
-    expect read_file("out/K1ABC.txt") is none
-  })
-}
-
-test "a CALLSIGN line may be commented out" {
-  k1abc = "# CALLSIGN: K1OLD\n" + log_text("K1ABC", ["12:00, 20m, W2XYZ, 599 1, 599 1"])
-  w2xyz = log_text("W2XYZ", ["12:00, 20m, K1ABC, 599 1, 599 1"])
-
-  with_logs([k1abc, w2xyz], () => {
-    expect run_command("logs out") == CommandResult {
-      stdout: summary([
-        "K1ABC    1          0          0           0       0            0",
-        "W2XYZ    1          0          0           0       0            0",
-      ]),
-    }
   })
 }
 
@@ -183,20 +96,14 @@ test "every line is in its owner's report once, whatever the files are called" (
   })
 }
 
+// ---- The options ----
+
 test "the tolerance is five minutes unless it's given" {
   with_usual_logs(() => {
     (time, verdict) = each(("12:05", "confirmed: "), ("12:06", "absent: "))
     write_file("logs/b", usual_b.replace("12:04", time))
     expect run_command("logs out").exit_code == 0
     expect report_has("out/W2XYZ.txt", verdict)
-  })
-}
-
-test "a log that can't be opened stops the check" {
-  with_usual_logs(() => {
-    scenarios.main_host().edit_disk(disk => disk.denied = ["logs/b"])
-    expect run_command("logs out") == refusal(["\"logs/b\": access is denied"])
-    expect read_file("out/K1ABC_P.txt") is none
   })
 }
 
@@ -211,36 +118,107 @@ test "a wrong folder or tolerance is refused" {
   })
 }
 
-test "a report doesn't replace a log" {
+test "an exchange has at least one word, and plain logs ignore its length" {
   with_usual_logs(() => {
-    write_file("logs/late/W2XYZ.txt", usual_b)
-    expect run_command("logs logs/late")
-      == refusal(["W2XYZ.txt is in the reports' folder, but isn't a report"])
-    expect read_file("logs/late/W2XYZ.txt") == usual_b
-    expect read_file("logs/late/K1ABC_P.txt") is none
+    expect run_command("logs out --exchange-words={each("0", "-1", "two")}").exit_code == 2
+    expect run_command("logs out --exchange-words 1") == run_command("logs out")
   })
 }
 
-test "a run changes no file but its own reports" (contents: List<u8>) {
-  with_usual_logs(() => {
-    name = each("out/K1ABC_P.txt", "out/W2XYZ.txt", "out/N3QQ.txt")
-    write_file(name, contents)
-    _ = run_command("logs out")
-    expect read_file_bytes(name) == contents or contents.starts_with("Report for ")
-    expect read_file("logs/a") == usual_a and read_file("logs/b") == usual_b
+test "--start and --end give the period's first and last minutes" {
+  k1abc = """
+    CALLSIGN: K1ABC
+    2027-01-02 11:59, 40m, W2XYZ, 599 1, 599 1
+    2027-01-02 12:00, 20m, W2XYZ, 599 2, 599 2
+    2027-01-03 11:59, 15m, W2XYZ, 599 3, 599 3
+    2027-01-03 12:00, 10m, W2XYZ, 599 4, 599 4
+    """
+  w2xyz = """
+    CALLSIGN: W2XYZ
+    2027-01-02 11:59, 40m, K1ABC, 599 1, 599 1
+    2027-01-02 12:00, 20m, K1ABC, 599 2, 599 2
+    2027-01-03 11:59, 15m, K1ABC, 599 3, 599 3
+    2027-01-03 12:00, 10m, K1ABC, 599 4, 599 4
+    """
+
+  with_logs([k1abc, w2xyz], () => {
+    result = run_command("logs out --start '2027-01-02 12:00' --end '2027-01-03 11:59'")
+    expect result.exit_code == 0
+    expect result.stdout == summary_with(
+      ["outside"],
+      [
+        "K1ABC    2          0          0           0       0            0           2",
+        "W2XYZ    2          0          0           0       0            0           2",
+      ],
+    )
   })
 }
 
-test "a report that can't be saved is a failure" {
+test "a start that's later than the end is refused" {
   with_usual_logs(() => {
-    write_file("out/W2XYZ.txt/in-the-way", "")
-    result = run_command("logs out")
-    expect result.exit_code == 3 and result.stderr.contains("the output is incomplete")
+    result = run_command("logs out --start '2027-01-02 12:01' --end '2027-01-02 12:00'")
+    expect result.exit_code == 2 and result.stdout == ""
+    expect result.stderr.contains("--start is later than the end")
+    expect read_file("out/W2XYZ.txt") is none
   })
 }
 
-test "a crash or a failing disk never leaves part of a report" {
-  with_logs([usual_a], () => { scenarios.check_all_or_nothing("logs out") })
+test "a bad time is refused, by its option's name" {
+  with_usual_logs(() => {
+    option = each("--start", "--end")
+    time = each("2027-02-30 12:00", "2027-01-02 24:00", "2027-01-02 1200", "2027-01-02", "")
+    result = run_command("logs out {option} '{time}'")
+    expect result.exit_code == 2 and result.stdout == ""
+    expect result.stderr.lines()[0].contains(option)
+    expect read_file("out/W2XYZ.txt") is none
+  })
+}
+
+// ---- Reading the logs ----
+
+test "entries after a lone CR are checked" {
+  k1abc = "CALLSIGN: K1ABC\n# 20m run\r"
+    + "2027-01-02 12:00, 20m, W2XYZ, 599 1, 599 1\r2027-01-02 12:05, 20m, G4AAA, 599 2, 599 1\r"
+  w2xyz = log_text("W2XYZ", ["12:00, 20m, K1ABC, 599 1, 599 1"])
+
+  with_logs([k1abc, w2xyz], () => {
+    expect run_command("logs out") == CommandResult {
+      stdout: summary([
+        "K1ABC    1          0          0           0       1            0",
+        "W2XYZ    1          0          0           0       0            0",
+      ]),
+    }
+  })
+}
+
+test "a lone CR and a CR LF each count as one line end" {
+  k1abc = "CALLSIGN: K1ABC\r\r\n2027-01-02 12:00, 20m, W2XYZ, 599 1, 599 1\rjunk\r"
+  w2xyz = "CALLSIGN: W2XYZ\r2027-01-02 12:00, 20m, K1ABC, 599 1, 599 1\r"
+
+  with_logs([k1abc, w2xyz], () => {
+    expect run_command("logs out") == CommandResult {
+      exit_code: 1,
+      stdout: summary([
+        "K1ABC    1          0          0           0       0            1",
+        "W2XYZ    1          0          0           0       0            0",
+      ]),
+      stderr: "crosscheck: a:4: expected five fields: time, band, call, sent, received\n",
+    }
+  })
+}
+
+test "a CALLSIGN line may be commented out" {
+  k1abc = "# CALLSIGN: K1OLD\n" + log_text("K1ABC", ["12:00, 20m, W2XYZ, 599 1, 599 1"])
+  w2xyz = log_text("W2XYZ", ["12:00, 20m, K1ABC, 599 1, 599 1"])
+
+  with_logs([k1abc, w2xyz], () => {
+    expect run_command("logs out") == CommandResult {
+      stdout: summary([
+        "K1ABC    1          0          0           0       0            0",
+        "W2XYZ    1          0          0           0       0            0",
+      ]),
+    }
+  })
 }
 
 test "Cabrillo logs are read as they come, alongside plain ones" {
@@ -304,6 +282,41 @@ test "too much or too little received costs only the one who copied it" {
   })
 }
 
+test "one entry with the station as its own call is enough, and an empty log needs none" {
+  k1abc = cabrillo_text("K1ABC", [
+    "QSO: 14025 CW 2027-01-02 1200 K1ABC/P 599 1 W2XYZ 599 7",
+    "X-QSO: 7025 CW 2027-01-02 1300 k1abc 599 2 W2XYZ 599 8",
+  ])
+  w2xyz = log_text("W2XYZ", ["12:00, 20m, K1ABC, 599 7, 599 1", "13:00, 40m, K1ABC, 599 8, 599 2"])
+  g4aaa = cabrillo_text("G4AAA", [])
+
+  with_logs([k1abc, w2xyz, g4aaa], () => {
+    result = run_command("logs out")
+    expect result.exit_code == 0
+    expect result.stdout == summary_with(
+      ["unclaimed"],
+      [
+        "G4AAA    0          0          0           0       0            0           0",
+        "K1ABC    1          0          0           0       0            0           1",
+        "W2XYZ    2          0          0           0       0            0           0",
+      ],
+    )
+  })
+}
+
+// ---- Unreadable lines ----
+
+test "an unreadable line is reported, and the rest is checked" {
+  with_usual_logs(() => {
+    write_file("logs/b", usual_b + "noon, 20m, N3QQ, 1, 2\n")
+    result = run_command("logs out")
+    expect result.exit_code == 1
+    expect result.stderr == "crosscheck: b:3: expected a time such as 2027-01-02 13:45\n"
+    expect report_has("out/W2XYZ.txt", "Line 3 is unreadable")
+    expect report_has("out/W2XYZ.txt", "confirmed: line 2")
+  })
+}
+
 test "a bad QSO is unreadable, and END-OF-LOG ends nothing" {
   k1abc = cabrillo_text("K1ABC", [
     "QSO: 1800 CW 2027-01-02 0000 K1ABC 599 1 W2XYZ 599 1",
@@ -331,201 +344,6 @@ test "a bad QSO is unreadable, and END-OF-LOG ends nothing" {
       "W2XYZ    3          0          0           1       0            0",
     ])
     expect result.stderr.contains("crosscheck: a:9: expected a tag such as QSO:")
-  })
-}
-
-test "a log that's joined to END-OF-LOG is refused" {
-  joined = cabrillo_text("K1ABC", [
-    "QSO: 14025 CW 2027-01-02 1200 K1ABC 599 1 W2XYZ 599 1",
-    "END-OF-LOG:CALLSIGN: G4AAA",
-    "2027-01-02 12:05, 20m, W2XYZ, 599 1, 599 2",
-  ])
-  w2xyz = log_text("W2XYZ", ["12:00, 20m, K1ABC, 599 1, 599 1"])
-
-  with_logs([joined, w2xyz], () => {
-    result = run_command("logs out")
-    expect result.exit_code == 2
-    expect result.stdout == ""
-    expect result.stderr.contains("crosscheck: a:4: the file has CALLSIGN lines for two stations")
-  })
-}
-
-test "an exchange has at least one word, and plain logs ignore its length" {
-  with_usual_logs(() => {
-    expect run_command("logs out --exchange-words={each("0", "-1", "two")}").exit_code == 2
-    expect run_command("logs out --exchange-words 1") == run_command("logs out")
-  })
-}
-
-test "an X-QSO earns nothing, and confirms one entry" {
-  k1abc = cabrillo_text("K1ABC", [
-    "X-QSO: 14025 CW 2027-01-02 1200 K1ABC 599 1 W2XYZ 599 1",
-    "X-QSO: 7025 CW 2027-01-02 1300 K1ABC 599 2 G4AAB 599 1",
-    "X-QSO: 21025 CW 2027-01-02 1400 K1ABC 599 3 JA1QQ 599 9",
-    "X-QSO: 3525 CW 2027-01-02 1500 K1ABC 599 4 W2XYZ 599 2",
-    "X-QSO: 28025 CW 2027-01-02 1600 K1ABC 599 5 G4AAA 599 2",
-  ])
-  w2xyz = cabrillo_text("W2XYZ", [
-    "QSO: 14025 CW 2027-01-02 1200 W2XYZ 599 1 K1ABC 599 1",
-    "QSO: 14025 CW 2027-01-02 1201 W2XYZ 599 1 K1ABC 599 1",
-    "X-QSO: 3525 CW 2027-01-02 1500 W2XYZ 599 2 K1ABC 599 4",
-  ])
-  g4aaa = log_text("G4AAA", ["13:00, 40m, K1ABC, 599 1, 599 2", "16:00, 10m, K1ABC, 599 2, 599 55"])
-
-  with_logs([k1abc, w2xyz, g4aaa], () => {
-    result = run_command("logs out")
-    expect result.exit_code == 0
-    expect result.stdout == summary_with(
-      ["unclaimed"],
-      [
-        "G4AAA    1          1          0           0       0            0           0",
-        "K1ABC    0          0          0           0       0            0           5",
-        "W2XYZ    1          0          1           0       0            0           1",
-      ],
-    )
-
-    expect report_has("out/K1ABC.txt", "unclaimed: line 2 of G4AAA's log\n")
-    expect report_has("out/K1ABC.txt", "unclaimed: not paired\n")
-    expect report_has("out/G4AAA.txt", "unreadable   0\nunclaimed    0\n")
-  })
-}
-
-test "an unreadable X-QSO isn't counted as unclaimed" {
-  with_usual_logs(() => {
-    write_file("logs/c", "START-OF-LOG:\nCALLSIGN: N3QQ\nX-QSO: 14025 CW\n")
-    result = run_command("logs out")
-    expect result.exit_code == 1 and result.stdout.starts_with(summary([]))
-  })
-}
-
-test "only the contacts from the first minute to the last earn credit" {
-  k1abc = """
-    CALLSIGN: K1ABC
-    2027-01-02 11:59, 40m, W2XYZ, 599 1, 599 1
-    2027-01-02 12:00, 20m, W2XYZ, 599 2, 599 2
-    2027-01-03 11:59, 15m, W2XYZ, 599 3, 599 3
-    2027-01-03 12:00, 10m, W2XYZ, 599 4, 599 4
-    """
-  w2xyz = """
-    CALLSIGN: W2XYZ
-    2027-01-02 11:59, 40m, K1ABC, 599 1, 599 1
-    2027-01-02 12:00, 20m, K1ABC, 599 2, 599 2
-    2027-01-03 11:59, 15m, K1ABC, 599 3, 599 3
-    2027-01-03 12:00, 10m, K1ABC, 599 4, 599 4
-    """
-
-  with_logs([k1abc, w2xyz], () => {
-    result = run_command("logs out --start '2027-01-02 12:00' --end '2027-01-03 11:59'")
-    expect result.exit_code == 0
-    expect result.stdout == summary_with(
-      ["outside"],
-      [
-        "K1ABC    2          0          0           0       0            0           2",
-        "W2XYZ    2          0          0           0       0            0           2",
-      ],
-    )
-  })
-}
-
-test "an X-QSO and an unreadable line stay what they are outside the period" {
-  k1abc = cabrillo_text("K1ABC", [
-    "QSO: 14025 CW 2026-12-31 0900 K1ABC 599 1 W2XYZ 599 1",
-    "QSO: 7010 CW 2027-01-03 1300 K1ABC 599 2 W2XYZ 599 2",
-    "X-QSO: 21010 CW 2027-01-03 1400 K1ABC 599 3 W2XYZ 599 3",
-    "QSO: 9999 CW 2027-01-03 1500 K1ABC 599 4 G4AAA 599 1",
-  ])
-  w2xyz = """
-    CALLSIGN: W2XYZ
-    2026-12-31 09:00, 20m, K1ABC, 599 1, 599 1
-    2027-01-03 13:00, 40m, K1ABC, 599 2, 599 2
-    2027-01-03 14:00, 15m, K1ABC, 599 3, 599 3
-    """
-
-  with_logs([k1abc, w2xyz], () => {
-    result = run_command("logs out --end '2027-01-03 11:59'")
-    expect result.exit_code == 1
-    expect result.stdout == summary_with(
-      ["unclaimed", "outside"],
-      [
-        "K1ABC    1          0          0           0       0            1           1          1",
-        "W2XYZ    1          0          0           0       0            0           0          2",
-      ],
-    )
-    expect result.stderr.contains("crosscheck: a:6:")
-  })
-}
-
-test "a period may be one minute, and its total is shown even if it's 0" {
-  k1abc = log_text("K1ABC", ["12:00, 20m, W2XYZ, 599 1, 599 7"])
-  w2xyz = log_text("W2XYZ", ["12:00, 20m, K1ABD, 599 7, 599 1"])
-
-  with_logs([k1abc, w2xyz], () => {
-    result = run_command("logs out --start '2027-01-02 12:00' --end '2027-01-02 12:00'")
-    expect result.exit_code == 0
-    expect result.stdout == summary_with(
-      ["outside"],
-      [
-        "K1ABC    1          0          0           0       0            0           0",
-        "W2XYZ    0          1          0           0       0            0           0",
-      ],
-    )
-  })
-}
-
-test "a start that's later than the end is refused" {
-  with_usual_logs(() => {
-    result = run_command("logs out --start '2027-01-02 12:01' --end '2027-01-02 12:00'")
-    expect result.exit_code == 2 and result.stdout == ""
-    expect result.stderr.contains("--start is later than the end")
-    expect read_file("out/W2XYZ.txt") is none
-  })
-}
-
-test "a bad time is refused, by its option's name" {
-  with_usual_logs(() => {
-    option = each("--start", "--end")
-    time = each("2027-02-30 12:00", "2027-01-02 24:00", "2027-01-02 1200", "2027-01-02", "")
-    result = run_command("logs out {option} '{time}'")
-    expect result.exit_code == 2 and result.stdout == ""
-    expect result.stderr.lines()[0].contains(option)
-    expect read_file("out/W2XYZ.txt") is none
-  })
-}
-
-test "a Cabrillo log whose entries all give another own call is refused" {
-  slip = cabrillo_text("K1ABD", [
-    "QSO: 14025 CW 2027-01-02 1200 K1ABC 599 1 W2XYZ 599 7",
-    "QSO: 7025 CW 2027-01-02 1300 K1ABC 599 2 W2XYZ 599 8",
-  ])
-  w2xyz = log_text("W2XYZ", ["12:00, 20m, K1ABC, 599 7, 599 1", "13:00, 40m, K1ABC, 599 8, 599 2"])
-
-  with_logs([slip, w2xyz], () => {
-    result = run_command("logs out")
-    expect result
-      == refusal(["a: its CALLSIGN line says K1ABD, but its first entry's own call is K1ABC"])
-    expect read_file("out/W2XYZ.txt") is none
-  })
-}
-
-test "one entry with the station as its own call is enough, and an empty log needs none" {
-  k1abc = cabrillo_text("K1ABC", [
-    "QSO: 14025 CW 2027-01-02 1200 K1ABC/P 599 1 W2XYZ 599 7",
-    "X-QSO: 7025 CW 2027-01-02 1300 k1abc 599 2 W2XYZ 599 8",
-  ])
-  w2xyz = log_text("W2XYZ", ["12:00, 20m, K1ABC, 599 7, 599 1", "13:00, 40m, K1ABC, 599 8, 599 2"])
-  g4aaa = cabrillo_text("G4AAA", [])
-
-  with_logs([k1abc, w2xyz, g4aaa], () => {
-    result = run_command("logs out")
-    expect result.exit_code == 0
-    expect result.stdout == summary_with(
-      ["unclaimed"],
-      [
-        "G4AAA    0          0          0           0       0            0           0",
-        "K1ABC    1          0          0           0       0            0           1",
-        "W2XYZ    2          0          0           0       0            0           0",
-      ],
-    )
   })
 }
 
@@ -572,4 +390,200 @@ test "an entry that has another run on to it is unreadable" {
     ])
     expect result.stderr == "crosscheck: a:3: {stray}"
   })
+}
+
+// ---- Files that stop the check ----
+
+test "every file that stops the check is named, and nothing is written" {
+  with_usual_logs(() => {
+    write_file("logs/c", usual_b)
+    write_file("logs/d", "Dear judge,")
+    expect run_command("logs out") == refusal([
+      "b and c are both logs from W2XYZ",
+      "d isn't a log: it doesn't begin with a line such as CALLSIGN: K1ABC",
+    ])
+    expect read_file("out/K1ABC_P.txt") is none
+  })
+}
+
+test "a log that can't be opened stops the check" {
+  with_usual_logs(() => {
+    scenarios.main_host().edit_disk(disk => disk.denied = ["logs/b"])
+    expect run_command("logs out") == refusal(["\"logs/b\": access is denied"])
+    expect read_file("out/K1ABC_P.txt") is none
+  })
+}
+
+test "two logs that are joined at a comment are refused" {
+  joined = log_text("K1ABC", ["12:00, 20m, W2XYZ, 599 1, 599 1"])
+    + "# 73"
+    + log_text("G4AAA", ["12:05, 20m, W2XYZ, 599 1, 599 2"])
+  w2xyz = log_text("W2XYZ", ["12:00, 20m, K1ABC, 599 1, 599 1", "12:05, 20m, G4AAA, 599 2, 599 1"])
+
+  with_logs([joined, w2xyz], () => {
+    expect run_command("logs out") == refusal(["a:3: the file has CALLSIGN lines for two stations"])
+    expect read_file("out/K1ABC.txt") is none
+  })
+}
+
+test "a log that's joined to END-OF-LOG is refused" {
+  joined = cabrillo_text("K1ABC", [
+    "QSO: 14025 CW 2027-01-02 1200 K1ABC 599 1 W2XYZ 599 1",
+    "END-OF-LOG:CALLSIGN: G4AAA",
+    "2027-01-02 12:05, 20m, W2XYZ, 599 1, 599 2",
+  ])
+  w2xyz = log_text("W2XYZ", ["12:00, 20m, K1ABC, 599 1, 599 1"])
+
+  with_logs([joined, w2xyz], () => {
+    result = run_command("logs out")
+    expect result.exit_code == 2
+    expect result.stdout == ""
+    expect result.stderr.contains("crosscheck: a:4: the file has CALLSIGN lines for two stations")
+  })
+}
+
+test "a Cabrillo log whose entries all give another own call is refused" {
+  slip = cabrillo_text("K1ABD", [
+    "QSO: 14025 CW 2027-01-02 1200 K1ABC 599 1 W2XYZ 599 7",
+    "QSO: 7025 CW 2027-01-02 1300 K1ABC 599 2 W2XYZ 599 8",
+  ])
+  w2xyz = log_text("W2XYZ", ["12:00, 20m, K1ABC, 599 7, 599 1", "13:00, 40m, K1ABC, 599 8, 599 2"])
+
+  with_logs([slip, w2xyz], () => {
+    result = run_command("logs out")
+    expect result
+      == refusal(["a: its CALLSIGN line says K1ABD, but its first entry's own call is K1ABC"])
+    expect read_file("out/W2XYZ.txt") is none
+  })
+}
+
+// ---- The totals that only some contests have ----
+
+test "an X-QSO is counted as unclaimed, and its row gives its partner" {
+  k1abc = cabrillo_text("K1ABC", [
+    "X-QSO: 14025 CW 2027-01-02 1200 K1ABC 599 1 W2XYZ 599 1",
+    "X-QSO: 7025 CW 2027-01-02 1300 K1ABC 599 2 G4AAB 599 1",
+    "X-QSO: 21025 CW 2027-01-02 1400 K1ABC 599 3 JA1QQ 599 9",
+    "X-QSO: 3525 CW 2027-01-02 1500 K1ABC 599 4 W2XYZ 599 2",
+    "X-QSO: 28025 CW 2027-01-02 1600 K1ABC 599 5 G4AAA 599 2",
+  ])
+  w2xyz = cabrillo_text("W2XYZ", [
+    "QSO: 14025 CW 2027-01-02 1200 W2XYZ 599 1 K1ABC 599 1",
+    "QSO: 14025 CW 2027-01-02 1201 W2XYZ 599 1 K1ABC 599 1",
+    "X-QSO: 3525 CW 2027-01-02 1500 W2XYZ 599 2 K1ABC 599 4",
+  ])
+  g4aaa = log_text("G4AAA", ["13:00, 40m, K1ABC, 599 1, 599 2", "16:00, 10m, K1ABC, 599 2, 599 55"])
+
+  with_logs([k1abc, w2xyz, g4aaa], () => {
+    result = run_command("logs out")
+    expect result.exit_code == 0
+    expect result.stdout == summary_with(
+      ["unclaimed"],
+      [
+        "G4AAA    1          1          0           0       0            0           0",
+        "K1ABC    0          0          0           0       0            0           5",
+        "W2XYZ    1          0          1           0       0            0           1",
+      ],
+    )
+
+    expect report_has("out/K1ABC.txt", "unclaimed: line 2 of G4AAA's log\n")
+    expect report_has("out/K1ABC.txt", "unclaimed: not paired\n")
+    expect report_has("out/G4AAA.txt", "unreadable   0\nunclaimed    0\n")
+  })
+}
+
+test "an unreadable X-QSO isn't counted as unclaimed" {
+  with_usual_logs(() => {
+    write_file("logs/c", "START-OF-LOG:\nCALLSIGN: N3QQ\nX-QSO: 14025 CW\n")
+    result = run_command("logs out")
+    expect result.exit_code == 1 and result.stdout.starts_with(summary([]))
+  })
+}
+
+test "a period may be one minute, and its total is shown even if it's 0" {
+  k1abc = log_text("K1ABC", ["12:00, 20m, W2XYZ, 599 1, 599 7"])
+  w2xyz = log_text("W2XYZ", ["12:00, 20m, K1ABD, 599 7, 599 1"])
+
+  with_logs([k1abc, w2xyz], () => {
+    result = run_command("logs out --start '2027-01-02 12:00' --end '2027-01-02 12:00'")
+    expect result.exit_code == 0
+    expect result.stdout == summary_with(
+      ["outside"],
+      [
+        "K1ABC    1          0          0           0       0            0           0",
+        "W2XYZ    0          1          0           0       0            0           0",
+      ],
+    )
+  })
+}
+
+test "an X-QSO and an unreadable line stay what they are outside the period" {
+  k1abc = cabrillo_text("K1ABC", [
+    "QSO: 14025 CW 2026-12-31 0900 K1ABC 599 1 W2XYZ 599 1",
+    "QSO: 7010 CW 2027-01-03 1300 K1ABC 599 2 W2XYZ 599 2",
+    "X-QSO: 21010 CW 2027-01-03 1400 K1ABC 599 3 W2XYZ 599 3",
+    "QSO: 9999 CW 2027-01-03 1500 K1ABC 599 4 G4AAA 599 1",
+  ])
+  w2xyz = """
+    CALLSIGN: W2XYZ
+    2026-12-31 09:00, 20m, K1ABC, 599 1, 599 1
+    2027-01-03 13:00, 40m, K1ABC, 599 2, 599 2
+    2027-01-03 14:00, 15m, K1ABC, 599 3, 599 3
+    """
+
+  with_logs([k1abc, w2xyz], () => {
+    result = run_command("logs out --end '2027-01-03 11:59'")
+    expect result.exit_code == 1
+    expect result.stdout == summary_with(
+      ["unclaimed", "outside"],
+      [
+        "K1ABC    1          0          0           0       0            1           1          1",
+        "W2XYZ    1          0          0           0       0            0           0          2",
+      ],
+    )
+    expect result.stderr.contains("crosscheck: a:6:")
+  })
+}
+
+// ---- Saving the reports ----
+
+test "a second run replaces the reports, even inside the folder of logs" {
+  with_usual_logs(() => {
+    write_file("logs/.hidden", "not a log")
+    expect run_command("logs logs/out").exit_code == 0
+    expect run_command("logs logs/out --tolerance 3").exit_code == 0
+    expect report_has("logs/out/W2XYZ.txt", "absent: K1ABC/P's log has no entry for it")
+  })
+}
+
+test "a report doesn't replace a log" {
+  with_usual_logs(() => {
+    write_file("logs/late/W2XYZ.txt", usual_b)
+    expect run_command("logs logs/late")
+      == refusal(["W2XYZ.txt is in the reports' folder, but isn't a report"])
+    expect read_file("logs/late/W2XYZ.txt") == usual_b
+    expect read_file("logs/late/K1ABC_P.txt") is none
+  })
+}
+
+test "a run changes no file but its own reports" (contents: List<u8>) {
+  with_usual_logs(() => {
+    name = each("out/K1ABC_P.txt", "out/W2XYZ.txt", "out/N3QQ.txt")
+    write_file(name, contents)
+    _ = run_command("logs out")
+    expect read_file_bytes(name) == contents or contents.starts_with("Report for ")
+    expect read_file("logs/a") == usual_a and read_file("logs/b") == usual_b
+  })
+}
+
+test "a report that can't be saved is a failure" {
+  with_usual_logs(() => {
+    write_file("out/W2XYZ.txt/in-the-way", "")
+    result = run_command("logs out")
+    expect result.exit_code == 3 and result.stderr.contains("the output is incomplete")
+  })
+}
+
+test "a crash or a failing disk never leaves part of a report" {
+  with_logs([usual_a], () => { scenarios.check_all_or_nothing("logs out") })
 }
