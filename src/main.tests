@@ -107,6 +107,30 @@ test "the tolerance is five minutes unless it's given" {
   })
 }
 
+test "a tolerance that's given includes its ends, and reaches across midnight" {
+  k1abc = """
+    CALLSIGN: K1ABC
+    2027-01-02 23:58, 20m, W2XYZ, MA, NY
+    2027-01-03 00:01, 20m, W2XYZ, MA, NY
+    2027-01-03 01:00, 40m, W2XYZ, MA, NY
+    """
+  w2xyz = """
+    CALLSIGN: W2XYZ
+    2027-01-03 00:00, 20m, K1ABC, NY, MA
+    2027-01-03 00:04, 20m, K1ABC, NY, MA
+    2027-01-03 01:04, 40m, K1ABC, NY, MA
+    """
+
+  with_logs([k1abc, w2xyz], () => {
+    expect run_command("logs out --tolerance 3") == CommandResult {
+      stdout: summary([
+        "K1ABC    2          0          0           1       0            0",
+        "W2XYZ    2          0          0           1       0            0",
+      ]),
+    }
+  })
+}
+
 test "a wrong folder or tolerance is refused" {
   with_usual_logs(() => {
     write_file("empty/.keep", "")
@@ -175,6 +199,22 @@ test "a bad time is refused, by its option's name" {
 }
 
 // ---- Reading the logs ----
+
+test "a hidden file is skipped, and so is a log in a subfolder" {
+  k1abc = log_text("K1ABC", ["12:00, 20m, W2XYZ, 599 1, 599 7", "13:00, 40m, G4AAA, 599 2, 599 1"])
+  w2xyz = log_text("W2XYZ", ["12:00, 20m, K1ABC, 599 7, 599 1"])
+
+  with_logs([k1abc, w2xyz], () => {
+    write_file("logs/.notes", "Not a log\n")
+    write_file("logs/late/g.log", log_text("G4AAA", ["13:00, 40m, K1ABC, 599 1, 599 2"]))
+    expect run_command("logs logs/out") == CommandResult {
+      stdout: summary([
+        "K1ABC    1          0          0           0       1            0",
+        "W2XYZ    1          0          0           0       0            0",
+      ]),
+    }
+  })
+}
 
 test "entries after a lone CR are checked" {
   k1abc = "CALLSIGN: K1ABC\n# 20m run\r"
@@ -406,6 +446,16 @@ test "every file that stops the check is named, and nothing is written" {
   })
 }
 
+test "two logs from one station are refused, whatever their formats and case" {
+  first = log_text("K1ABC", ["12:00, 20m, W2XYZ, 599 1, 599 7"])
+  again = cabrillo_text("k1abc", ["QSO: 14025 CW 2027-01-02 1200 K1ABC 599 1 W2XYZ 599 7"])
+
+  with_logs([again, first, usual_b], () => {
+    expect run_command("logs out") == refusal(["a and b are both logs from K1ABC"])
+    expect read_file("out/W2XYZ.txt") is none
+  })
+}
+
 test "a log that can't be opened stops the check" {
   with_usual_logs(() => {
     scenarios.main_host().edit_disk(disk => disk.denied = ["logs/b"])
@@ -457,6 +507,20 @@ test "a Cabrillo log whose entries all give another own call is refused" {
   })
 }
 
+test "an unreadable entry's own call neither saves a log nor is given in its refusal" {
+  slip = cabrillo_text("K1ABC", [
+    "QSO: 9999 CW 2027-01-02 1100 K1ABC 599 1 G4AAA 599 3",
+    "X-QSO: 14025 CW 2027-01-02 1200 k1abe 599 2 W2XYZ 599 7",
+    "QSO: 7025 CW 2027-01-02 1300 K1ABF 599 3 W2XYZ 599 8",
+  ])
+
+  with_logs([slip, usual_b], () => {
+    expect run_command("logs out")
+      == refusal(["a: its CALLSIGN line says K1ABC, but its first entry's own call is K1ABE"])
+    expect read_file("out/W2XYZ.txt") is none
+  })
+}
+
 // ---- The totals that only some contests have ----
 
 test "an X-QSO is counted as unclaimed, and its row gives its partner" {
@@ -489,6 +553,26 @@ test "an X-QSO is counted as unclaimed, and its row gives its partner" {
     expect report_has("out/K1ABC.txt", "unclaimed: line 2 of G4AAA's log\n")
     expect report_has("out/K1ABC.txt", "unclaimed: not paired\n")
     expect report_has("out/G4AAA.txt", "unreadable   0\nunclaimed    0\n")
+  })
+}
+
+test "an X-QSO that repeats a QSO is counted as unclaimed, and not as duplicated" {
+  k1abc = cabrillo_text("K1ABC", [
+    "X-QSO: 14025 CW 2027-01-02 1200 K1ABC 599 1 W2XYA 599 7",
+    "QSO: 14025 CW 2027-01-02 1200 K1ABC 599 1 W2XYA 599 7",
+  ])
+  w2xyz = log_text("W2XYZ", ["12:00, 20m, K1ABC, 599 7, 599 1"])
+
+  with_logs([k1abc, w2xyz], () => {
+    expect run_command("logs out") == CommandResult {
+      stdout: summary_with(
+        ["unclaimed"],
+        [
+          "K1ABC    0          1          0           0       0            0           1",
+          "W2XYZ    1          0          0           0       0            0           0",
+        ],
+      ),
+    }
   })
 }
 
@@ -557,12 +641,13 @@ test "a second run replaces the reports, even inside the folder of logs" {
 }
 
 test "a report doesn't replace a log" {
+  folder = each("logs/late", "out")
   with_usual_logs(() => {
-    write_file("logs/late/W2XYZ.txt", usual_b)
-    expect run_command("logs logs/late")
+    write_file("{folder}/W2XYZ.txt", usual_b)
+    expect run_command("logs {folder}")
       == refusal(["W2XYZ.txt is in the reports' folder, but isn't a report"])
-    expect read_file("logs/late/W2XYZ.txt") == usual_b
-    expect read_file("logs/late/K1ABC_P.txt") is none
+    expect read_file("{folder}/W2XYZ.txt") == usual_b
+    expect read_file("{folder}/K1ABC_P.txt") is none
   })
 }
 

@@ -25,6 +25,21 @@ test "a miscopied exchange costs only the operator who copied it" {
     == "miscopied | miscopied"
 }
 
+test "zeros before a word with a letter are a miscopy, and so is a remark after the entry" {
+  expect two_logs(
+    [
+      "12:00, 0.7m, w2xyz, 599 001, 599 007",
+      "13:00, 20m, W2XYZ, 1A, 002B",
+      "14:00, 40m, W2XYZ, 599 3, 599 9 # loud",
+    ],
+    [
+      "12:00, 70 CM, K1ABC, 599 7, 599 1",
+      "13:00, 20m, K1ABC, 2B, 1A",
+      "14:00, 40m, K1ABC, 599 9, 599 3",
+    ],
+  ) == "confirmed miscopied miscopied | confirmed confirmed confirmed"
+}
+
 test "a contact is absent if the other station sent a log, even an empty one" {
   expect two_logs(["12:00, 20m, W2XYZ, 1, 7", "12:01, 20m, N3QQ, 2, 4"], [])
     == "absent uncheckable | "

@@ -29,6 +29,22 @@ test "a zone that's sent to everyone doesn't identify a contact" {
   ) == "absent | uncheckable uncheckable"
 }
 
+test "a call's parts or two serials identify a contact, but a number that's sent twice doesn't" {
+  expect verdicts([
+    log_of("DL/K1ABC/P", [
+      "12:00, 20m, W2XYZ, 31, 7",
+      "13:00, 40m, W2XYZ, 32, 8",
+      "14:00, 80m, W2XYZ, 33, 9",
+    ]),
+    log_of("W2XYZ", [
+      "12:00, 20m, K1ABC, 7, 99",
+      "13:00, 40m, N9QQQ, 8, 32",
+      "14:00, 80m, G4AAA, 9, 33",
+      "15:00, 80m, JA1QQ, 9, 120",
+    ]),
+  ]) == "confirmed confirmed absent | miscopied miscopied uncheckable uncheckable"
+}
+
 test "a similar call isn't enough if neither exchange agrees" {
   expect two_logs(["12:00, 20m, W2XYZ, 1, 7"], ["12:01, 20m, K1ABD, 8, 2"])
     == "absent | uncheckable"
