@@ -1,22 +1,111 @@
 # crosscheck
 
-Cross-checks the logs of an amateur radio contest. It pairs each entry with at most one entry in the
-other station's log, and writes each entrant a report.
+In an amateur radio contest, operators contact as many stations as they can, and then each sends
+the judge a log. An entry in a log gives the time, the band, the other station's call sign and the
+exchange, which is a short message such as a serial number, as it was sent and as it was received.
 
-Build it with `stet release`, and then try it on the three logs in example/:
+This program is for the judge. It pairs each entry with at most one entry in the other station's
+log, and writes each entrant a report that says which contacts earn credit, and why the rest don't.
 
+Its main rules are proved. An entry is confirmed only by one in the other log that sent what it
+received, no entry confirms two others, and the order of the logs changes no verdict. The search for
+the best pairing isn't proved, but its answer is checked on every run. Reading a line's fields,
+wording the reports and saving them are only tested. [What's proved](#whats-proved) has the details.
+
+## Checking a contest
+Put the logs in one folder, and give the program that folder and another for the reports. The folder
+example/ has three logs, and this is K1ABC's:
+
+    CALLSIGN: K1ABC
+    # time, band, call, sent, received
+    2027-01-02 12:00, 20m, W2XYZ, 599 001, 599 001
+    2027-01-02 12:01, 20m, W2XYZ, 599 001, 599 001
+    2027-01-02 12:10, 40m, G4AAA, 599 002, 599 011
+    2027-01-02 12:20, 40m, W2XYZ, 599 003, 599 003
+    2027-01-02 12:30, 15m, JA1QQ, 599 004, 599 120
+
+Build the program, and check those logs:
+
+    stet release
     out/main example tmp/reports --tolerance 3
 
-That saves a report for each station, such as tmp/reports/K1ABC.txt, and prints the totals:
+That prints every station's totals:
 
     station  confirmed  miscopied  duplicated  absent  uncheckable  unreadable
     G4AAA    2          0          0           0       0            0
     K1ABC    1          1          1           1       1            0
     W2XYZ    1          1          0           0       0            0
 
-The tolerance is how many minutes two logs' times for a contact may differ by. It's 5 by default.
+It also saves a report for each station. This is tmp/reports/K1ABC.txt:
+
+    Report for K1ABC, with a tolerance of 3 minutes
+
+    confirmed    1
+    miscopied    1
+    duplicated   1
+    absent       1
+    uncheckable  1
+    unreadable   0
+
+    line  time              band  call   sent   received  verdict
+    3     2027-01-02 12:00  20m   W2XYZ  599 1  599 1     confirmed: line 2 of W2XYZ's log
+    4     2027-01-02 12:01  20m   W2XYZ  599 1  599 1     duplicated: repeats line 3
+    5     2027-01-02 12:10  40m   G4AAA  599 2  599 11    miscopied: the exchange was 599 1 (line 2 of G4AAA's log)
+    6     2027-01-02 12:20  40m   W2XYZ  599 3  599 3     absent: W2XYZ's log has no entry for it
+    7     2027-01-02 12:30  15m   JA1QQ  599 4  599 120   uncheckable: no log from JA1QQ
+
+W2XYZ wrote K1ABC's call as K1ABD. That's W2XYZ's mistake, so K1ABC's line 3 is still confirmed.
+
+| Option | Meaning |
+|-|-|
+| `--tolerance MINUTES` | This is how many minutes two logs' times for a contact may differ by. It's 5 by default. |
+| `--start TIME`, `--end TIME` | These are the first and last minutes of [the contest period](#the-contest-period). |
+| `--exchange-words N` | This is how many words a sent exchange has in a [Cabrillo](#cabrillo) log. It's 2 by default. |
+
+| Exit code | Meaning |
+|-|-|
+| 0 | Every line was checked. |
+| 1 | Some lines were unreadable. They're listed on standard error and in their owners' reports, and they confirm nothing. The rest were checked. |
+| 2 | No reports were written, because an argument is wrong, a file isn't a readable log, a Cabrillo log's entries don't give its station, two logs are from one station, or a report would replace a file that isn't a report. |
+| 3 | A report or the totals couldn't be written. |
+| 101 | The program found a bug in itself, such as a pairing that failed its check. |
+
+## Verdicts
+Every readable entry gets one verdict. Two entries are *paired* if they're taken to be the two sides
+of one contact. An *X-QSO* is an entry that its entrant leaves in the log but doesn't claim, and
+every other entry is *claimed*. From here on, "I" am an entrant, and "you" are the other operator.
+
+| Verdict | The entry |
+|-|-|
+| confirmed | is paired, and has the other station's call and exchange right. Only this earns credit. |
+| miscopied | is paired, but has the call or the exchange wrong. The report gives the right one. |
+| duplicated | isn't paired, and repeats a paired or an earlier entry that's claimed and within the period: it has the same call, band and mode, and either a time within the tolerance or the same two exchanges. |
+| absent | is none of those, and the station that it names sent a log. |
+| uncheckable | is none of those, and that station sent no log. |
+| unclaimed | is an X-QSO, which never gets another verdict. The report gives its partner, or says `not paired`. |
+| outside | is any other entry that's timed `before the start` or `after the end`, as the report says, whatever else is right or wrong with it. |
+
+## Limits to know before you judge
+- Leading zeros are ignored only in a word that's all digits. So `007` is the same as `7`, but
+  `002B` is a miscopy of `2B`.
+- A remark after an entry, such as `# loud`, becomes part of its received exchange. A correct copy
+  is then marked miscopied.
+- A wrong `--exchange-words` gives no warning, and the wrong word of each line is taken as the call.
+- A log that's cut short between lines gives no warning. The other stations' entries for its lost
+  contacts are marked absent.
+- A correct copy can lose on a tie to the operator who made the mistakes. Say that you work K1ABD
+  and miscopy its exchange, and minutes later work me, K1ABC, and log me as K1ABD. If K1ABD and I
+  send the same exchange, your second entry may be paired with K1ABD's, which leaves mine absent.
+- Equally good pairings can leave different [second chances](#second-chances), and so different
+  confirmed totals. The same logs always get the same pairing.
+- A rerun replaces a report even if the judge has added notes to it. An interrupted run can leave
+  old reports among the new.
+
+The sections on logs give the limits of each format, and [Size](#size) says which logs are slow.
 
 ## The contest period
+To give the contest a start and an end, add two options:
+
     out/main example tmp/reports --start "2027-01-02 12:00" --end "2027-01-03 11:59"
 
 Only entries within the period earn credit. The times are in UTC, and both minutes belong to it.
@@ -28,7 +117,7 @@ Each entry is judged by its own log's time, with no tolerance. One that's outsid
 so if I log a contact in the first minute and your clock puts it a minute early, I keep my credit.
 
 An entry outside is evidence just as one inside is, so it keeps its partner from a stray entry that
-fits less well. A period can still move credit between twins, since nothing gives way to a twin
+fits less well. A period can still move credit between [twins](#twins), since nothing gives way to a twin
 that's outside, or where the evidence is equal, since an entry that earns credit then wins. X-QSOs
 can do the same.
 
@@ -41,9 +130,9 @@ skipped. A log is either Cabrillo or plain, like this one:
     2027-01-02 12:00, 20m, W2XYZ, 599 001, 599 007
 
 Times are in UTC, and a band is a wavelength such as 20m or 70cm, which is the same band as 0.7m.
-Case, extra spaces and the leading zeros of an exchange's numbers are ignored, and so are blank
-lines and lines that begin with `#`. A line ends with LF, CR LF or a CR by itself, in any mixture,
-and line numbers count all three alike.
+Case, extra spaces and the leading zeros of an exchange's all-digit words are ignored, and so are
+blank lines and lines that begin with `#`. A line ends with LF, CR LF or a CR by itself, in any
+mixture, and line numbers count all three alike.
 
 A file with CALLSIGN lines for two stations is refused, even if one is run on to the end of an entry
 or a comment, as happens when a log with no final newline is joined to another. The message gives
@@ -52,8 +141,9 @@ CALLSIGN, such as `# CALLSIGN: K1OLD`, stays a comment. So a log that's joined t
 as `####` isn't noticed.
 
 ### Cabrillo
-A file is Cabrillo if it begins, after blanks and comments, with `START-OF-LOG:`. Case, spacing,
-comments and line ends are treated as in a plain log.
+Cabrillo is the format that logging programs write. A file is Cabrillo if it begins, after blanks
+and comments, with `START-OF-LOG:`. Case, spacing, comments and line ends are treated as in a plain
+log.
 
     START-OF-LOG: 3.0
     CONTEST: CQ-WPX-CW
@@ -70,7 +160,8 @@ as above, also if it's run on to an entry or to `END-OF-LOG:`, but isn't noticed
 Text holds a contact if three words in a row are one of the five modes, a date and a time, shaped
 like `CW 2027-01-02 1200`, in either case. A line that would be skipped is unreadable if it holds a
 contact after its tag, unless the tag is `QTC`. So is an entry whose received exchange holds one.
-That catches a mistyped tag such as `QS0:`, and a contact that's run on to another line.
+That catches a mistyped tag such as `QS0:`, and a contact that's run on to another line. (A QTC only
+passes on what other contacts were.)
 
 The limit is that such a contact still gets no row and no warning if its mode, date or time is
 misshapen too, as in `QS0: 7025 CW 2027-01-02 13:00`, if it's run on to a comment or a QTC, or if
@@ -101,26 +192,12 @@ credit. It's paired like any entry, but never earns credit. A QSO never counts a
 X-QSO, and where the two say exactly the same, the X-QSO is the repeat. If the contest has a
 readable X-QSO, the summary and every report have a total, `unclaimed`, after `unreadable`.
 
-## Exit codes
-| Exit code | Meaning |
-|-|-|
-| 0 | Every line was checked. |
-| 1 | Some lines were unreadable. They're listed on standard error and in their owners' reports, and they confirm nothing. The rest were checked. |
-| 2 | No reports were written, because an argument is wrong, a file isn't a readable log, a Cabrillo log's entries don't give its station, two logs are from one station, or a report would replace a file that isn't a report. |
-| 3 | A report or the totals couldn't be written. |
-| 101 | The program found a bug in itself, such as a pairing that failed its check. |
+## How entries are paired
+The program finds every two entries that may be paired, and sets aside the pairs that could give one
+contact credit twice. It chooses the best pairing from the rest, and then gives the pairs that it
+set aside a second chance.
 
-## Verdicts
-| Verdict | The entry |
-|-|-|
-| confirmed | is paired, and has the other station's call and exchange right. Only this earns credit. |
-| miscopied | is paired, but has the call or the exchange wrong. The report gives the right one. |
-| duplicated | isn't paired, and repeats a paired or an earlier entry that's claimed and within the period: it has the same call, band and mode, and either a time within the tolerance or the same two exchanges. |
-| absent | is none of those, and the station that it names sent a log. |
-| uncheckable | is none of those, and that station sent no log. |
-| unclaimed | is an X-QSO, which never gets another verdict. The report gives its partner, or says `not paired`. |
-| outside | is any other entry that's timed `before the start` or `after the end`, as the report says, whatever else is right or wrong with it. |
-
+### Which entries may be paired
 Two entries in different logs may be paired if they're on the same band and within the tolerance,
 aren't in different modes, and one of these holds:
 - Each names the other's station.
@@ -131,6 +208,7 @@ aren't in different modes, and one of these holds:
 Of the lines in a log that say exactly the same, only one may be paired with the station that they
 name. That's the first claimed one, or failing that the first X-QSO.
 
+### Twins
 Two of my entries are twins if they have the same call, band, mode and received exchange, and are at
 most twice the tolerance apart. They may be one contact. So a twin gives way if the other has better
 evidence: its pair with an entry that has my call wrong is set aside, unless that entry has what
@@ -139,6 +217,7 @@ has my call, then one that has my exchange, and then any that would confirm it. 
 later twin gives way. An X-QSO may give way to a QSO, but nothing gives way to an X-QSO. The same
 goes for an entry outside the period.
 
+### The best pairing, and ties
 A paired entry is *right* if it has the other station's call and exchange right, even if it's an
 X-QSO or outside the period. Of all the pairings that these rules allow, one with the most right
 entries is chosen first. Ties go to the pairing with the highest score. A pair scores its points
@@ -154,6 +233,7 @@ outweigh a point only if they save more than a day in all.
 | has both calls right, and neither exchange | 2 |
 | has a miscopied call, and one exchange right | 1 |
 
+### Second chances
 An entry that gave way then gets a second chance, since its twin may have earned nothing. The pairs
 that were set aside are tried one at a time, with the highest score first, and between equals in
 order of station, band and time. One is made if no twin of its entry is confirmed, and neither of
@@ -170,7 +250,7 @@ They show that the rules above are followed, and not that two paired entries wer
 contact. The entry that confirms mine needn't have my call, and a pairing with more right entries
 wins even over two entries that name each other.
 
-Of the logs:
+This is proved of the logs:
 - Each line other than a blank, a comment, a CALLSIGN line or a skipped Cabrillo line becomes one
   entry or is set aside as unreadable, and never both.
 - A Cabrillo line that holds a contact after its tag is never skipped, unless it's a comment or a
@@ -179,7 +259,7 @@ Of the logs:
 - Two logs from one station are never checked together.
 - A Cabrillo log that has entries is checked only if one of them gives its station as the own call.
 
-Of the verdicts:
+This is proved of the verdicts:
 - Every entry gets one verdict, and it's the one that the table of verdicts gives. A duplicated
   entry names a paired or an earlier entry that it really repeats.
 - Entries are paired only as the rules above allow. So if my entry is confirmed, its partner is in
@@ -200,7 +280,7 @@ Of the verdicts:
   neither line is an exact repeat, and no third entry could be paired with either.
 - The order of the logs changes no verdict.
 
-Of a report:
+This is proved of a report:
 - It has one row for each entry of the log, in the log's order, with that entry's line number and
   verdict.
 - Each verdict's total is the number of rows that give it, and the totals add up to the log's
@@ -224,6 +304,7 @@ from that check, and these rest on it most directly:
 The promises about twins and about the other operator's mistakes rest on it too.
 
 ### Only tested
+These are tested, and not proved:
 - Splitting a file into lines and a line into fields, recognizing its format, blanks, comments, tags
   and CALLSIGN lines, and reading times, bands, frequencies, modes, calls, own calls and exchanges.
 - That one matching own call is enough, and which own call a refusal gives.
@@ -256,3 +337,23 @@ Two kinds of input remain slow, and honest logs are unlikely to look like either
   many pairings tie. The worst that's known is three logs with six entries a minute in all, which
   is `tangle` in test/large.sh. A day of those took just over a second and 240 MB, and 16 days took
   20 seconds and 2.2 GB. With a tolerance of 10, a day took 3 seconds, and with 30 it took 16.
+
+## Finding your way in the code
+A run passes through these modules in src/, in this order.
+
+| Job | Modules |
+|-|-|
+| Read the options and the files | main |
+| Read one log | logbook, with callsign_line, entry, cabrillo, marks and period |
+| Find the entries that may be paired | pairing, with evidence, calls and twins |
+| Find the best pairing, and check it | search_order, blossom and matching |
+| Give second chances | second_chance and waiting |
+| Reach the verdicts | contest and repeats |
+| Word the reports | report and totals |
+
+To see what's claimed, start with `cross_check` in src/contest.stet, whose terms are in
+src/promises.stet. The longer proofs are in src/proofs/. The tests in src/verdicts/ show the rules
+one example at a time, src/main.tests runs the whole command, and the scripts in test/ run it on
+large logs. NOTES.md has the rules that any change must keep.
+
+Before you commit a change, run `stet prove --thorough` and `stet test --thorough --scripts`.

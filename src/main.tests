@@ -9,6 +9,7 @@ with scenarios
 
 const usual_a = "CALLSIGN: K1ABC/P\n2027-01-02 12:00, 20m, W2XYZ, 599 001, 599 007\n"
 const usual_b = "CALLSIGN: W2XYZ\n2027-01-02 12:04, 20m, K1ABC/P, 599 007, 599 001\n"
+const readme: [u8] = embed "../README.md"
 const example_logs = embed "../example/"
 
 // Runs the scene on a machine that has these logs as logs/a, logs/b and so on.
@@ -51,16 +52,26 @@ test "each entrant gets a report, and the judge a summary" {
   })
 }
 
-test "the README's example" {
+fn readme_shows(text: Str) -> Bool {
+  as_code = text.lines().map(line => if line.is_empty() { "\n" } else { "    {line}\n" }).join("")
+  not text.is_empty() and readme.contains("\n\n{as_code}\n")
+}
+
+test "the README's example runs as shown" {
   with_logs([], () => {
     for (name, contents) in example_logs { write_file("example/{name}", contents) }
-    expect run_command("example tmp/reports --tolerance 3") == CommandResult {
+    result = run_command("example tmp/reports --tolerance 3")
+    expect result == CommandResult {
       stdout: summary([
         "G4AAA    2          0          0           0       0            0",
         "K1ABC    1          1          1           1       1            0",
         "W2XYZ    1          1          0           0       0            0",
       ]),
     }
+
+    expect readme_shows(read_file("example/k1abc.log") else "")
+    expect readme_shows(result.stdout)
+    expect readme_shows(read_file("tmp/reports/K1ABC.txt") else "")
   })
 }
 
