@@ -56,12 +56,14 @@ It also saves a report for each station. This is tmp/reports/K1ABC.txt:
 
 W2XYZ wrote K1ABC's call as K1ABD. That's W2XYZ's mistake, so K1ABC's line 3 is still confirmed.
 
+### Options
 | Option | Meaning |
 |-|-|
 | `--tolerance MINUTES` | This is how many minutes two logs' times for a contact may differ by. It's 5 by default. |
 | `--start TIME`, `--end TIME` | These are the first and last minutes of [the contest period](#the-contest-period). |
 | `--exchange-words N` | This is how many words a sent exchange has in a [Cabrillo](#cabrillo) log. It's 2 by default. |
 
+### Exit codes
 | Exit code | Meaning |
 |-|-|
 | 0 | Every line was checked. |
@@ -117,9 +119,9 @@ Each entry is judged by its own log's time, with no tolerance. One that's outsid
 so if I log a contact in the first minute and your clock puts it a minute early, I keep my credit.
 
 An entry outside is evidence just as one inside is, so it keeps its partner from a stray entry that
-fits less well. A period can still move credit between [twins](#twins), since nothing gives way to a twin
-that's outside, or where the evidence is equal, since an entry that earns credit then wins. X-QSOs
-can do the same.
+fits less well. A period can still move credit between [twins](#twins), since nothing gives way to a
+twin that's outside, or where the evidence is equal, since an entry that earns credit then wins.
+X-QSOs can do the same.
 
 ## Logs
 Each file in the folder is one station's log, whatever its name. Hidden files and subfolders are
