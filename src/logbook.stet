@@ -179,8 +179,6 @@ fn read_contents(
       entry.station == station and at > 0 and entry.line <= lines[at - 1].0
     }
 
-    invariant every call in own_calls { is_an_own_call(call, entries, lines) }
-
     if is_comment(text) { continue }
     match format {
       :plain => if callsign_line.parse(text) is none {

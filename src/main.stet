@@ -113,6 +113,8 @@ fn read_logs(folder: Path, exchange_words: ExchangeWords, period: Period) -> Lis
   var logs = List<Logbook>(), file_names = Map<Text, Text>(), is_complete = true
   for name in io.list_names(folder) {
     invariant every log in logs { file_names.has(log.station) }
+
+    // A second log from a station is kept too, but then the run is refused.
     invariant if is_complete { are_from_different_stations(logs) }
 
     if name.starts_with(".") { continue }
